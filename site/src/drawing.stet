@@ -1,0 +1,42 @@
+// What the doodler has put on the site: strokes of ink, and areas to keep clear.
+import ./geometry { Box, Gap, Point, Segment }
+
+// Half the width of a stroke.
+pub const pen_radius = 4
+
+pub table Ink | label: Str | color: Literal | wash: Literal {
+  blue        | "Blue"     | "#2f5fb3"      | "#b5cdf2"
+  red         | "Red"      | "#cf4440"      | "#f7c3b8"
+  green       | "Green"    | "#2f855a"      | "#bce3c0"
+  purple      | "Purple"   | "#7b4bb0"      | "#dac6f0"
+  black       | "Black"    | "#33363f"      | "#e6e2d8"
+}
+
+// The pen goes straight from each point to the next. A dot is the same point twice.
+pub data Stroke { ink: Ink, points: List<Point> } where points.size >= 2
+
+pub data Drawing { strokes: List<Stroke> = [], clearings: List<Box> = [] }
+
+pub fn Drawing.is_empty(self) -> Bool { @strokes.is_empty() and @clearings.is_empty() }
+
+// The part of the stroke that ends at this point.
+pub fn Stroke.segment(self, end: Int) -> Segment {
+  require 1 <= end < @points.size
+
+  Segment { from: @points[end - 1], to: @points[end] }
+}
+
+// Whether the line stays at least `gap` from the middle of the stroke, all the way along.
+pub fn Stroke.keeps_from(self, line: Segment, gap: Gap) -> Bool {
+  claim result == every end in 1..@points.size { line.keeps_from(@segment(end), gap) }
+
+  for end in 1..@points.size {
+    if not line.keeps_from(@segment(end), gap) { return false }
+  }
+
+  true
+}
+
+pub fn Stroke.keeps_out_of(self, box: Box, gap: Gap) -> Bool {
+  every end in 1..@points.size { @segment(end).keeps_out_of(box, gap) }
+}

@@ -1,0 +1,110 @@
+// The rules of the site. The planner and the crew only propose pieces, and a Scaffold decides.
+import ./drawing { Drawing, pen_radius }
+import ./geometry { Box, Point }
+import ./piece { Piece }
+
+// `solids` are the filled insides of the drawing. `pieces` are in the order they were added.
+pub type Scaffold {
+  pub readonly drawing: Drawing,
+  pub readonly solids: List<Box>,
+  pub readonly pieces: List<Piece>,
+}
+  // A piece is added only after the pieces that support it.
+  claim every i, piece in @pieces { is_supported(piece, @pieces[..i]) }
+  // No piece passes through the drawing, or into an area that's to be kept clear.
+  claim every piece in @pieces { is_clear(piece, @drawing, @solids) }
+  // No piece hides another, so each one that's counted can be seen.
+  claim every i, piece in @pieces { is_new(piece, @pieces[..i]) }
+
+pub fn Scaffold.new(take drawing: Drawing, take solids: List<Box> = []) -> Scaffold {
+  claim result.pieces.is_empty() and result.drawing == drawing and result.solids == solids
+
+  Scaffold { drawing, solids, pieces: [] }
+}
+
+// Whether there's something to clamp a piece to at this point.
+pub fn is_firm(point: Point, pieces: [Piece]) -> Bool {
+  point.y == 0 or pieces.any(other => other.bears(point))
+}
+
+// Whether a worker could get onto this deck or ladder.
+fn has_way_in(piece: Piece, pieces: [Piece]) -> Bool {
+  piece.is_ground_ladder() or pieces.any(other => other.leads_to(piece))
+}
+
+pub fn is_supported(piece: Piece, pieces: [Piece]) -> Bool {
+  match piece.kind {
+    :upright | :brace | :prop => is_firm(piece.from, pieces)
+
+    // A ledger is held at both ends. Its far end may meet the tip of a brace, and that triangle is
+    // how a bridge gets out over empty air.
+    :ledger => is_firm(piece.from, pieces)
+      and (is_firm(piece.to, pieces)
+        or pieces.any(other => other.kind == :brace and other.to == piece.to))
+
+    :ladder =>
+      has_way_in(piece, pieces) and pieces.any(other => other.runs_through(:ledger, piece.to))
+
+    :deck => has_way_in(piece, pieces)
+      and pieces.any(
+        other => other.runs_through(:ledger, piece.from) and other.runs_through(:ledger, piece.to)
+      )
+  }
+}
+
+pub fn is_clear(piece: Piece, drawing: Drawing, solids: [Box]) -> Bool {
+  (line, girth) = (piece.line(), piece.kind.girth)
+  (drawing.strokes.all(stroke => stroke.keeps_from(line, pen_radius + girth)))
+    and (drawing.clearings.all(clearing => line.keeps_out_of(clearing, girth)))
+    and (solids.all(solid => line.keeps_out_of(solid, girth)))
+}
+
+fn is_new(piece: Piece, pieces: [Piece]) -> Bool { pieces.all(other => not piece.doubles(other)) }
+
+pub fn Scaffold.accepts(self, piece: Piece) -> Bool {
+  is_new(piece, @pieces) and is_supported(piece, @pieces) and is_clear(piece, @drawing, @solids)
+}
+
+// Adds the piece if the rules allow it, and says whether they did.
+pub fn Scaffold.add(edit self, piece: Piece) -> ignorable Bool {
+  claim result == old @accepts(piece)
+  claim @pieces == if result { old @pieces + [piece] } else { old @pieces }
+  claim @drawing == old @drawing and @solids == old @solids
+
+  if not @accepts(piece) { return false }
+  @pieces.push(piece)
+  true
+}
+
+// Puts up whichever of these pieces the rules allow. After the drawing has changed, that leaves out
+// the pieces that the new ink crosses, and all that depended on them.
+pub fn Scaffold.salvage(edit self, pieces: [Piece]) {
+  claim every piece in @pieces { old @pieces.has(piece) or pieces.has(piece) }
+  claim @drawing == old @drawing and @solids == old @solids
+
+  for piece in pieces { @add(piece) }
+}
+
+// The ladders and decks that lead from the ground to the one at this index, in walking order.
+pub fn Scaffold.way_to(self, index: Int) -> List<Piece> {
+  require 0 <= index < @pieces.size and @pieces[index].kind is :deck | :ladder
+  claim result.size > 0 and result[0].is_ground_ladder()
+  claim result[result.size - 1] == @pieces[index]
+  claim every i in 1..result.size { result[i - 1].leads_to(result[i]) }
+  claim every piece in result { @pieces.has(piece) }
+  claim never panics
+  claim terminates
+
+  var way: List<Piece> = [@pieces[index]], at = index
+  while not @pieces[at].is_ground_ladder() {
+    invariant 0 <= at < @pieces.size and @pieces[at].kind is :deck | :ladder
+    invariant 0 < way.size <= @pieces.size - at and way[0] == @pieces[at]
+
+    piece = @pieces[at]
+    at = @pieces[..at].find_last_where(other => other.leads_to(piece))
+      else panic("every deck and ladder has a way in")
+    way.insert(0, @pieces[at])
+  }
+
+  way
+}

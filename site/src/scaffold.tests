@@ -1,0 +1,67 @@
+import ./helpers { drawing_of, piece }
+
+const left_leg = piece(:upright, 32, 0, 32, 64)
+const right_leg = piece(:upright, 64, 0, 64, 64)
+const ledger = piece(:ledger, 32, 32, 64, 32)
+const ladder = piece(:ladder, 42, 0, 42, 32)
+const deck = piece(:deck, 32, 32, 64, 32)
+const tower: List<Piece> = [left_leg, right_leg, ledger, ladder, deck]
+
+fn built(pieces: [Piece], drawing: Drawing = Drawing {}) -> Scaffold {
+  var scaffold = Scaffold(drawing)
+  scaffold.salvage(pieces)
+  scaffold
+}
+
+test "each piece waits for its supports" {
+  expect built(tower).pieces == tower
+  expect not built([]).accepts(piece(:upright, 32, 32, 32, 64))
+  expect not built([left_leg]).accepts(ledger)
+  expect not built([left_leg, right_leg]).accepts(ladder)
+  expect not built([left_leg, right_leg, ledger]).accepts(deck)
+  expect not built(tower).accepts(piece(:prop, 48, 64, 48, 80))
+}
+
+test "a ledger can only reach out over the air to the tip of a brace" {
+  outrigger = piece(:ledger, 64, 32, 96, 32)
+  expect not built(tower).accepts(outrigger)
+
+  braced = built(tower + [piece(:brace, 64, 64, 96, 32)])
+  expect not braced.accepts(piece(:upright, 96, 32, 96, 64))
+  expect not braced.accepts(piece(:deck, 64, 32, 96, 32))
+  expect braced.accepts(outrigger)
+}
+
+test "a deck needs a ladder or a walkway that really meets it" {
+  scaffold = built(tower + [piece(:ledger, 32, 64, 64, 64)])
+  expect not scaffold.accepts(piece(:deck, 32, 64, 64, 64))
+  expect scaffold.accepts(piece(:ladder, 54, 32, 54, 64))
+  expect not built(scaffold.pieces.filter(it => it != deck)).accepts(piece(:ladder, 54, 32, 54, 64))
+}
+
+test "no piece is put along another" {
+  expect not built(tower).accepts(left_leg)
+  expect not built(tower).accepts(piece(:upright, 32, 32, 32, 96))
+  expect not built(tower).accepts(piece(:ledger, 64, 32, 32, 32))
+  expect built(tower).accepts(piece(:upright, 32, 64, 32, 96))
+}
+
+test "a stroke through one leg takes down all that rested on it" {
+  expect built(tower, drawing_of([(60, 50), (200, 50)])).pieces == [left_leg]
+  expect built(tower, drawing_of([(69, 50), (200, 50)])).pieces == [left_leg]
+  expect built(tower, drawing_of([(70, 50), (200, 50)])).pieces == tower
+}
+
+test "clearings and solids are kept out of" {
+  box = Box { left: 60, bottom: 40, right: 100, top: 100 }
+  expect not Scaffold(Drawing { clearings: [box] }).accepts(right_leg)
+  expect not Scaffold(Drawing {}, solids: [box]).accepts(right_leg)
+  expect Scaffold(Drawing { clearings: [box] }, solids: [box]).accepts(left_leg)
+}
+
+test "the way to a deck goes up the ladder and along the walkway" {
+  walkway = piece(:deck, 64, 32, 96, 32)
+  scaffold =
+    built(tower + [piece(:upright, 96, 0, 96, 32), piece(:ledger, 64, 32, 96, 32), walkway])
+  expect scaffold.way_to(7) == [ladder, deck, walkway]
+}
