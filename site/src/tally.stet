@@ -1,0 +1,44 @@
+// The parts in the yard's catalog, and how many of each a scaffold uses.
+import ./piece { Piece }
+
+pub table Part | label: Str   | color: Literal {
+  long_pole    | "6 m pole"   | "#34465e"
+  medium_pole  | "4 m pole"   | "#3f7f93"
+  short_pole   | "2 m pole"   | "#8494a5"
+  brace        | "Brace"      | "#a3adb8"
+  deck         | "Deck"       | "#b9773a"
+  ladder       | "Ladder"     | "#dfa617"
+  prop         | "Screw prop" | "#e8501f"
+}
+
+// Uprights and ledgers are cut from the same stock, so they go by their length.
+pub fn Part.of(piece: Piece) -> Part {
+  match piece.kind {
+    :upright | :ledger if piece.bays() == 3 => :long_pole
+    :upright | :ledger if piece.bays() == 2 => :medium_pole
+    :upright | :ledger => :short_pole
+    :brace => :brace
+    :deck => :deck
+    :ladder => :ladder
+    :prop => :prop
+  }
+}
+
+pub data Line { part: Part, count: Int }
+
+// A line for each part in the catalog, in which every piece is counted exactly once.
+pub fn tally(pieces: [Piece]) -> List<Line> {
+  claim result.map(line => line.part) == Part.all
+  claim every line in result {
+    line.count == pieces.count(piece => Part.of(piece) == line.part)
+  }
+
+  claim result.sum(line => line.count) == pieces.size
+
+  Part.all.map(part => Line { part, count: pieces.count(piece => Part.of(piece) == part) })
+}
+
+// The length of all the poles, laid end to end.
+pub fn meters_of_pole(pieces: [Piece]) -> Int {
+  pieces.sum(piece => if piece.kind is :upright | :ledger { 2 * piece.bays() } else { 0 })
+}
