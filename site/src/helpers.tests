@@ -12,3 +12,7 @@ pub fn stroke(corners: [(Int, Int)], ink: Ink = :blue) -> Stroke {
 }
 
 pub fn drawing_of(corners: [(Int, Int)]) -> Drawing { Drawing { strokes: [stroke(corners)] } }
+
+pub fn rectangle(left: Int, bottom: Int, right: Int, top: Int, ink: Ink = :blue) -> Stroke {
+  stroke([(left, bottom), (left, top), (right, top), (right, bottom), (left, bottom)], ink: ink)
+}

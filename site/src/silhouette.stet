@@ -1,0 +1,151 @@
+// The drawing as a grid of small cells, which tells its ink and its insides from the open air.
+import ./drawing { Ink, Stroke, pen_radius }
+import ./geometry { Box, Point, Segment, bay_size, site_height, site_width }
+
+// The side of a cell. It's small enough for a stroke to hide the steps in the edge of a fill.
+pub const grain = 4
+const grid_width = site_width / grain
+const grid_height = site_height / grain
+pub const cell_count = grid_width * grid_height
+
+// A shape that the ground closes is solid, like a tower, unless it has this much floor. Then it's a
+// hall or an arch, and the crew can work inside it.
+const hall_width = 8 * bay_size
+
+// Cells are numbered row by row, from the bottom left.
+pub type Cell = Int where 0 <= it < cell_count
+
+type Matter = air | ink(Ink) | inside
+
+pub type Silhouette { cells: List<Matter> }
+
+// A strip of the color that fills a closed shape.
+pub data Wash { box: Box, ink: Ink }
+
+pub fn cell_at(point: Point) -> Cell {
+  min(point.y / grain, grid_height - 1) * grid_width + min(point.x / grain, grid_width - 1)
+}
+
+pub fn center_of(cell: Cell) -> Point {
+  Point(cell % grid_width * grain + grain / 2, cell / grid_width * grain + grain / 2)
+}
+
+pub fn is_on_ground(cell: Cell) -> Bool { cell < grid_width }
+
+// Visits the cells that share a side with this one, and says which of them are in its row.
+pub fn each_neighbor(cell: Cell, visit: fn(Cell, Bool)) {
+  if cell % grid_width > 0 { visit(cell - 1, true) }
+  if cell % grid_width < grid_width - 1 { visit(cell + 1, true) }
+  if cell >= grid_width { visit(cell - grid_width, false) }
+  if cell < cell_count - grid_width { visit(cell + grid_width, false) }
+}
+
+// Spreads out from a cell, into every neighbor that `enter` accepts. It has to refuse a cell that
+// it has accepted before.
+pub fn flood(start: Cell, enter: fn(Cell) -> Bool) {
+  if not enter(start) { return }
+  var frontier: List<Cell> = [start]
+  while frontier.pop() is some(cell) {
+    each_neighbor(cell, (next, _) => if enter(next) { frontier.push(next) })
+  }
+}
+
+pub fn Silhouette.new(strokes: [Stroke]) -> Silhouette {
+  var silhouette = Silhouette { cells: List.filled(cell_count, Matter.inside) }
+  for stroke in strokes {
+    for end in 1..stroke.points.size { silhouette.trace(stroke.segment(end), stroke.ink) }
+  }
+
+  silhouette.let_air_in()
+  silhouette
+}
+
+fn Silhouette.trace(edit self, line: Segment, ink: Ink) {
+  (from, to) = (line.from, line.to)
+  steps = max((to.x - from.x).abs(), (to.y - from.y).abs()) / 2 + 1
+  for step in 0..=steps {
+    nib = Point(from.x + (to.x - from.x) * step / steps, from.y + (to.y - from.y) * step / steps)
+    each_cell_near(nib, pen_radius, cell => @cells[cell] = :ink(ink))
+  }
+}
+
+// Visits the cells whose centers are within `radius` of the point.
+fn each_cell_near(point: Point, radius: Int, visit: fn(Cell)) {
+  (low, high) =
+    (Point(point.x - radius, point.y - radius), Point(point.x + radius, point.y + radius))
+  for row in low.y / grain..=min(high.y / grain, grid_height - 1) {
+    for column in low.x / grain..=min(high.x / grain, grid_width - 1) {
+      (across, up) = (column * grain + grain / 2 - point.x, row * grain + grain / 2 - point.y)
+      if across * across + up * up <= radius * radius { visit(row * grid_width + column) }
+    }
+  }
+}
+
+// Air comes in from the top and the sides of the site, and along any wide stretch of ground.
+fn Silhouette.let_air_in(edit self) {
+  for row in 0..grid_height {
+    @fill_with_air(row * grid_width)
+    @fill_with_air((row + 1) * grid_width - 1)
+  }
+
+  var floor = 0
+  for column in 0..grid_width {
+    @fill_with_air(cell_count - 1 - column)
+    floor = if @cells[column] is :inside { floor + grain } else { 0 }
+    if floor >= hall_width { @fill_with_air(column) }
+  }
+}
+
+fn Silhouette.fill_with_air(edit self, start: Cell) {
+  flood(start, cell => {
+    if @cells[cell] is not :inside { return false }
+    @cells[cell] = :air
+    true
+  })
+}
+
+pub fn Silhouette.is_solid(self, cell: Cell) -> Bool { @cells[cell] is not :air }
+
+pub fn Silhouette.is_underside(self, cell: Cell) -> Bool {
+  not is_on_ground(cell) and @is_solid(cell) and not @is_solid(cell - grid_width)
+}
+
+// The solid cell that's nearest to the point, if there's one within `radius`.
+pub fn Silhouette.solid_near(self, point: Point, radius: Int) -> Cell? {
+  var found = List<Cell>()
+  each_cell_near(point, radius, cell => if @is_solid(cell) { found.push(cell) })
+  found.min_by(cell => center_of(cell).distance_to(point))
+}
+
+// Each closed shape takes the color of its outline. Its strips reach one cell under that outline.
+pub fn Silhouette.washes(self) -> List<Wash> {
+  var tints = List<Ink?>.filled(cell_count, none), washes = List<Wash>(), start = 0
+  for cell in 0..cell_count {
+    if @cells[cell] is not :inside { continue }
+
+    // Air fills the first and last columns, so there's always ink at each end of a strip.
+    if @cells[cell - 1] is :ink(outline) {
+      start = cell
+      if tints[cell] is none { @tint(edit tints, cell, outline) }
+    }
+
+    if @cells[cell + 1] is :ink(_) and tints[cell] is some(ink) {
+      washes.push(Wash { box: strip(start, cell), ink })
+    }
+  }
+
+  washes
+}
+
+fn Silhouette.tint(self, edit tints: List<Ink?>, start: Cell, ink: Ink) {
+  flood(start, cell => {
+    if @cells[cell] is not :inside or tints[cell] is not none { return false }
+    tints[cell] = ink
+    true
+  })
+}
+
+fn strip(first: Cell, last: Cell) -> Box {
+  (left, right, margin) = (center_of(first), center_of(last), grain + 1)
+  Box.around(Point(left.x - margin, left.y - margin), Point(right.x + margin, right.y + margin))
+}

@@ -1,0 +1,42 @@
+import ./helpers { rectangle, stroke }
+
+fn is_solid_at(strokes: [Stroke], x: Int, y: Int) -> Bool {
+  Silhouette(strokes).is_solid(cell_at(Point(x, y)))
+}
+
+test "a closed shape is solid, even if it took several strokes" {
+  cup = stroke([(100, 300), (100, 200), (200, 200), (200, 300)])
+  lid = stroke([(90, 300), (210, 300)])
+  expect is_solid_at([cup], 150, 200) and not is_solid_at([cup], 150, 250)
+  expect is_solid_at([cup, lid], 150, 250) and not is_solid_at([cup, lid], 150, 150)
+}
+
+test "the ground closes a tower, but leaves a wide arch open" {
+  expect is_solid_at([stroke([(100, 0), (100, 300), (300, 300), (300, 0)])], 200, 100)
+  expect not is_solid_at([stroke([(100, 0), (100, 300), (400, 300), (400, 0)])], 200, 100)
+}
+
+test "each closed shape is washed in the color of its own outline" {
+  washes =
+    Silhouette([rectangle(100, 100, 300, 300), rectangle(180, 180, 220, 220, ink: :red)]).washes()
+  expect washes.filter(wash => wash.box.has(Point(200, 200))).all(wash => wash.ink == :red)
+  expect washes.filter(wash => wash.box.has(Point(260, 200))).all(wash => wash.ink == :blue)
+  expect washes.any(wash => wash.box.has(Point(200, 200)))
+  expect washes.any(wash => wash.box.has(Point(260, 200)))
+}
+
+test "a wash meets its outline, and never shows outside it" {
+  washes = Silhouette([rectangle(101, 102, 203, 200)]).washes()
+  outer = Box { left: 97, bottom: 98, right: 207, top: 204 }
+  expect washes.all(wash => outer.has(Point(wash.box.left, wash.box.bottom)))
+  expect washes.all(wash => outer.has(Point(wash.box.right, wash.box.top)))
+  for corner in [Point(105, 106), Point(199, 196)] {
+    expect washes.any(wash => wash.box.has(corner))
+  }
+}
+
+test "a line round the very edge of the site fills all of it" {
+  frame = rectangle(0, 0, site_width, site_height)
+  expect is_solid_at([frame], 500, 300)
+  expect Silhouette([frame]).washes().size == grid_height - 2
+}
