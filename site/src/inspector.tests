@@ -1,0 +1,88 @@
+// A slow, plain check of the site's rules, which shares no code with Scaffold. It measures real
+// distances, and walks the site as a worker would.
+import ./drawing { Drawing, pen_radius }
+import ./geometry { Point }
+import ./helpers { drawing_of }
+import ./piece { Piece }
+
+pub fn inspect(pieces: [Piece], drawing: Drawing) {
+  expect pieces.filter(piece => hits(piece, drawing)) == []
+  expect unsupported(pieces) == []
+  expect cut_off_decks(pieces) == []
+}
+
+// Each whole-numbered point along a piece.
+fn points_on(piece: Piece) -> List<Point> {
+  (across, up) = (piece.to.x - piece.from.x, piece.to.y - piece.from.y)
+  steps = max(across.abs(), up.abs())
+  List.filled_by(
+    steps + 1,
+    i => Point(piece.from.x + across * i / steps, piece.from.y + up * i / steps),
+  )
+}
+
+fn hits(piece: Piece, drawing: Drawing) -> Bool {
+  points = points_on(piece)
+  for area in drawing.clearings {
+    if points.any(p => area.left <= p.x <= area.right and area.bottom <= p.y <= area.top) {
+      return true
+    }
+  }
+
+  room = F64(pen_radius + piece.kind.girth) - 0.001
+  for stroke in drawing.strokes {
+    for i in 1..stroke.points.size {
+      (a, b) = (stroke.points[i - 1], stroke.points[i])
+      if a.distance_to(piece.from) > a.distance_to(b) + 200.0 { continue }
+      if points.any(p => distance_to_line(p, a, b) < room) { return true }
+    }
+  }
+
+  false
+}
+
+fn distance_to_line(p: Point, a: Point, b: Point) -> F64 {
+  (across, up) = (F64(b.x - a.x), F64(b.y - a.y))
+  (x, y) = (F64(p.x - a.x), F64(p.y - a.y))
+  along = ((x * across + y * up) / max(across * across + up * up, 1.0)).clamp(0.0, 1.0)
+  (x - along * across).hypot(y - along * up)
+}
+
+// The pieces that were put up with nothing yet there to hold them.
+fn unsupported(pieces: [Piece]) -> List<Piece> {
+  var on_poles = Set<Point>(), brace_tips = Set<Point>(), loose = List<Piece>()
+  for piece in pieces {
+    is_start_held = piece.from.y == 0 or on_poles.has(piece.from)
+    is_held = match piece.kind {
+      :ledger => is_start_held and (on_poles.has(piece.to) or brace_tips.has(piece.to))
+      :deck => points_on(piece).all(point => on_poles.has(point))
+      :ladder => is_start_held and on_poles.has(piece.to)
+      else => is_start_held
+    }
+
+    if not is_held { loose.push(piece) }
+    if piece.kind is :upright | :ledger { on_poles.extend(points_on(piece)) }
+    if piece.kind == :brace { brace_tips.add(piece.to) }
+  }
+
+  loose
+}
+
+// The decks that a worker can't get to, whatever order the pieces came in.
+fn cut_off_decks(pieces: [Piece]) -> List<Piece> {
+  var visited = Set<Point>(), ahead = pieces.filter(piece => piece.kind is :deck | :ladder)
+  while ahead.find_where(piece => points_on(piece).any(p => p.y == 0 or visited.has(p)))
+      is some(i) {
+    visited.extend(points_on(ahead.remove(i)))
+  }
+
+  ahead.filter(piece => piece.kind == :deck)
+}
+
+test "the inspector finds a pole in the air, a pole through ink and a deck with no ladder" {
+  pole = Piece { kind: :upright, from: Point(32, 32), to: Point(32, 64) }
+  deck = Piece { kind: :deck, from: Point(32, 32), to: Point(64, 32) }
+  expect unsupported([pole]) == [pole]
+  expect hits(pole, drawing_of([(0, 50), (90, 40)]))
+  expect cut_off_decks([deck]) == [deck]
+}

@@ -1,0 +1,82 @@
+import ./drawing { Stroke, pen_radius }
+import ./geometry { Box, site_height, site_width }
+import ./helpers { rectangle, stroke }
+import ./inspector { inspect }
+
+fn plan_of(strokes: [Stroke], clearings: [Box] = []) -> Plan {
+  Plan(Drawing { strokes, clearings })
+}
+
+fn props_of(plan: Plan) -> List<Piece> { plan.scaffold.pieces.filter(it => it.kind == :prop) }
+
+const slab = rectangle(300, 210, 600, 260)
+
+test "a drawing that stands by itself gets no scaffolding" {
+  expect plan_of([]).scaffold.pieces.is_empty()
+  expect plan_of([rectangle(100, 0, 200, 400)]).scaffold.pieces.is_empty()
+}
+
+test "a floating slab is propped all along its underside, by props that touch it" {
+  plan = plan_of([slab])
+  expect plan.weak_spots.is_empty()
+  expect props_of(plan).all(prop => prop.to.y == 210 - pen_radius - 1)
+  for x in 300..=600 {
+    expect props_of(plan).any(prop => (prop.to.x - x).abs() <= 2 * bay_size)
+  }
+}
+
+test "something just off the ground is propped from the ground" {
+  plan = plan_of([rectangle(300, 24, 400, 60)])
+  expect plan.weak_spots.is_empty()
+  expect plan.scaffold.pieces.all(it => it.kind == :prop and it.from.y == 0)
+}
+
+test "a dot is propped wherever it is" {
+  (x, y) = (each(0, 13, 575, 576, site_width), each(20, 333, site_height))
+  plan = plan_of([stroke([(x, y), (x, y)])])
+  expect plan.weak_spots.is_empty() and props_of(plan).size == 1
+}
+
+test "a slab over a clearing is propped from a bridge" {
+  plan = plan_of([slab], clearings: [Box { left: 262, bottom: 0, right: 634, top: 90 }])
+  expect plan.weak_spots.is_empty()
+  feet = plan.scaffold.pieces.filter(it => it.kind == :upright and it.from.y == 0)
+  expect feet.map(it => it.from.x).sorted() == [224, 256, 640, 672]
+}
+
+test "an overhang that can't be reached is pointed out, and nothing is built for it" {
+  plan = plan_of([slab], clearings: [Box { left: 0, bottom: 0, right: site_width, top: 58 }])
+  expect plan.scaffold.pieces.is_empty() and not plan.weak_spots.is_empty()
+}
+
+test "a new stroke extends the scaffolding that's there" {
+  first = plan_of([slab]).scaffold.pieces
+  second = Plan(Drawing { strokes: [slab, rectangle(420, 400, 480, 440)] }, earlier: first)
+  expect second.scaffold.pieces[..first.size] == first
+  expect second.weak_spots.is_empty()
+  expect props_of(second).any(prop => prop.to.y > 380)
+}
+
+test "a stroke through the scaffolding has it rebuilt round the new ink" {
+  first = plan_of([slab]).scaffold.pieces
+  second = Plan(Drawing { strokes: [slab, stroke([(280, 100), (620, 100)])] }, earlier: first)
+  expect not first.all(it => second.scaffold.pieces.has(it))
+  expect second.weak_spots.is_empty()
+}
+
+type Mark = line(Point, Point, Point) | block(Point, Point) | clearing(Point, Point)
+
+test "any doodle passes inspection, after each of its marks" (marks: [Mark; 4]) {
+  set_time_limit(120s)
+  var drawing = Drawing {}, pieces = List<Piece>()
+  for mark in marks {
+    match mark {
+      :line(a, b, c) => drawing.strokes.push(Stroke { ink: :red, points: [a, b, c] })
+      :block(a, b) => drawing.strokes.push(rectangle(a.x, a.y, b.x, b.y))
+      :clearing(a, b) => drawing.clearings.push(Box.around(a, b))
+    }
+
+    pieces = Plan(drawing, earlier: pieces).scaffold.pieces
+    inspect(pieces, drawing)
+  }
+}

@@ -1,0 +1,82 @@
+// Chooses where a screw prop should meet an overhang, and what it should stand on.
+import ./balance { Balance }
+import ./bays { Bay, Routes }
+import ./drawing { pen_radius }
+import ./geometry { Point, bay_size }
+import ./piece { Piece, longest_pole }
+import ./scaffold { Scaffold, is_clear }
+import ./silhouette { Cell, Silhouette, center_of }
+
+// A prop is touching the drawing if its tip is this near a solid cell's center.
+const contact_radius = pen_radius + 2
+
+// How far short of its aim a prop may stop. One that stops sooner has run into something else.
+const most_shortfall = 12
+
+// A prop, with the bay whose top it stands on, or none if it stands on the ground.
+pub data Propping { prop: Piece, bay: Bay? }
+
+// `lean` is -1, 0 or 1, and `rise` is the height of the overhang above the foot.
+data Aim { foot: Point, lean: Int, rise: Int, bay: Bay?, cost: Int }
+
+// The cell that a prop is holding up.
+pub fn contact(prop: Piece, silhouette: Silhouette) -> Cell? {
+  silhouette.solid_near(prop.to, contact_radius)
+}
+
+// The cheapest way to prop one of these spots, which are all on one body.
+pub fn best_propping(
+  spots: [Cell],
+  routes: Routes,
+  scaffold: Scaffold,
+  silhouette: Silhouette,
+  balance: Balance,
+) -> Propping? {
+  for aim in spots.flat_map(spot => aims_at(center_of(spot), routes)).sorted_by(aim => aim.cost) {
+    prop = screw_out(aim, scaffold) else continue
+    held = contact(prop, silhouette) else continue
+    if balance.is_one_body(held, spots[0]) and not scaffold.pieces.any(it => it.doubles(prop)) {
+      return Propping { prop, bay: aim.bay }
+    }
+  }
+
+  none
+}
+
+// A prop can stand on the ground, or anywhere along the top of a bay that can be reached.
+fn aims_at(spot: Point, routes: Routes) -> List<Aim> {
+  var aims = List<Aim>()
+  for level in max(spot.y - longest_pole, 0).ceil_div(bay_size)..=spot.y / bay_size {
+    for lean in -1..=1 {
+      rise = spot.y - level * bay_size
+      x = spot.x - lean * rise
+      foot = Point(x, level * bay_size)
+      if foot.x != x { continue }
+
+      bay = if level > 0 { some(Bay { column: x / bay_size, level: level - 1 }) } else { none }
+      route_cost = if bay is some(under) { routes.cost_to(under) else continue } else { 0 }
+      aims.push(Aim { foot, lean, rise, bay, cost: route_cost + prop_cost(foot, lean, rise) })
+    }
+  }
+
+  aims
+}
+
+// A good prop is short and upright, and stands near the middle of its bay.
+fn prop_cost(foot: Point, lean: Int, rise: Int) -> Int {
+  off_center = (foot.x % bay_size - bay_size / 2).abs()
+  rise * rise * (1 + lean.abs()) / 50 + off_center / 4
+}
+
+// Lengthens a prop until it meets the ink.
+fn screw_out(aim: Aim, scaffold: Scaffold) -> Piece? {
+  var longest: Piece? = none
+  for rise in max(aim.rise - most_shortfall, 1)..=aim.rise {
+    tip = Point(aim.foot.x + aim.lean * rise, aim.foot.y + rise)
+    prop = Piece { kind: :prop, from: aim.foot, to: tip }
+    if not is_clear(prop, scaffold.drawing, scaffold.solids) { break }
+    longest = prop
+  }
+
+  longest
+}
