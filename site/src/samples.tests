@@ -1,0 +1,10 @@
+import ./inspector { inspect }
+import ./planner { Plan }
+
+test "every sample is propped all over, and passes inspection" {
+  drawing = each(:whale, :tower, :word, Sample.teapot).drawing()
+  plan = Plan(drawing)
+  expect plan.weak_spots == []
+  expect plan.scaffold.pieces.count(piece => piece.kind == :prop) >= 3
+  inspect(plan.scaffold.pieces, drawing)
+}
