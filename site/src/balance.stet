@@ -4,8 +4,13 @@ import ./silhouette {
   Cell, Silhouette, cell_count, center_of, each_neighbor, flood, grain, is_on_ground,
 }
 
-// How many cells a drawing can jut out sideways from whatever holds it.
-const safe_span = 2 * bay_size / grain
+// How many cells a drawing can jut out sideways from whatever holds it, before it gives way. The
+// crew likes to prop it a bay sooner than that.
+const longest_span = 3 * bay_size / grain
+const safety_margin = bay_size / grain
+
+// How far a body's center of mass can be outside its supports before it goes over.
+const tipping_allowance = 8
 
 // One connected lump of the drawing. `held` is the x of its leftmost and rightmost supports.
 type Body { weight: Int = 0, moment: Int = 0, left: Int, right: Int, held: (Int, Int)? = none }
@@ -62,7 +67,7 @@ pub fn Balance.hold(edit self, cells: [Cell]) {
     x: Int = center_of(cell).x
     (left, right) = body.held else (x, x)
     body.held = (min(left, x), max(right, x))
-    @slack[cell] = safe_span
+    @slack[cell] = longest_span
     frontier.push_back(cell)
   }
 
@@ -77,30 +82,39 @@ pub fn Balance.hold(edit self, cells: [Cell]) {
   }
 }
 
-// The undersides that need a prop, from the lowest up.
-pub fn Balance.overhangs(self) -> List<Cell> {
-  @undersides.filter(cell => @slack[cell] == 0 or @body(cell).tips_toward(center_of(cell).x))
+// The undersides that ought to have a prop, from the lowest up.
+pub fn Balance.overhangs(self) -> List<Cell> { @undersides.filter(cell => @wants_prop(cell)) }
+
+pub fn Balance.wants_prop(self, cell: Cell) -> Bool {
+  body = @body(cell)
+  @slack[cell] <= safety_margin or body.tips_toward(center_of(cell).x, body.steady_margin())
+}
+
+// Whether the drawing would really give way here, and isn't just short of a margin.
+pub fn Balance.is_failing(self, cell: Cell) -> Bool {
+  @slack[cell] == 0 or @body(cell).tips_toward(center_of(cell).x, -tipping_allowance)
 }
 
 pub fn Balance.is_one_body(self, a: Cell, b: Cell) -> Bool { @body_at[a] == @body_at[b] }
 
 fn Balance.body(self, cell: Cell) -> read Body {
-  @bodies[@body_at[cell] else panic("an underside is solid")]
+  @bodies[@body_at[cell] else panic("only a solid cell is in a body")]
 }
 
-// A body is steady once it's held on both sides of its center of mass. A wide one needs some
-// margin, and a thin one, such as a flagpole, is let off a little.
-fn Body.tips_toward(self, x: Int) -> Bool {
+// A wide body should be held well to each side of its center of mass. A flagpole needn't be.
+fn Body.steady_margin(self) -> Int { ((@right - @left - 40) / 4).clamp(-tipping_allowance, 20) }
+
+// Whether x is on a side of the center of mass that has no support at least `margin` out.
+fn Body.tips_toward(self, x: Int, margin: Int) -> Bool {
   (held_left, held_right) = @held else return true
   center = @moment / @weight
-  margin = min((@right - @left - 40) / 4, 20)
   x <= center - margin < held_left or held_right < center + margin <= x
 }
 
-// One point for each stretch of overhang, to point it out by.
+// One point for each stretch that would give way, to point it out by.
 pub fn Balance.weak_spots(self) -> List<Point> {
   var marked = List<Cell>()
-  for cell in @overhangs() {
+  for cell in @undersides.filter(cell => @is_failing(cell)) {
     is_marked = marked.any(
       other => @is_one_body(other, cell)
         and center_of(other).distance_to(center_of(cell)) < F64(4 * bay_size)

@@ -18,6 +18,12 @@ test "a long shelf sags from two bays out" {
   expect xs.min() == 266 and xs.max() == 402
 }
 
+test "a shelf gives way only from three bays out" {
+  wall = rectangle(100, 0, 200, 400)
+  expect balance_of([wall, stroke([(200, 300), (290, 300)])]).weak_spots() == []
+  expect balance_of([wall, stroke([(200, 300), (320, 300)])]).weak_spots() == [Point(298, 298)]
+}
+
 test "a thin tower that leans a little still tips, toward the side that it leans" {
   xs = overhang_xs(balance_of([stroke([(100, 0), (150, 400)])]))
   expect not xs.is_empty() and xs.all(x => x > 125)

@@ -16,6 +16,10 @@ pub fn Bay.corner(self, side: Int, height: Int) -> Point {
   Point((@column + side) * bay_size, (@level + height) * bay_size)
 }
 
+pub fn Bay.center(self) -> Point {
+  Point(@column * bay_size + bay_size / 2, @level * bay_size + bay_size / 2)
+}
+
 // The bays that have room for scaffolding, with all that goes on it.
 pub fn free_bays(scaffold: Scaffold) -> Set<Bay> {
   var free = Set<Bay>()

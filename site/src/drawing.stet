@@ -19,6 +19,10 @@ pub data Drawing { strokes: List<Stroke> = [], clearings: List<Box> = [] }
 
 pub fn Drawing.is_empty(self) -> Bool { @strokes.is_empty() and @clearings.is_empty() }
 
+pub fn Drawing.is_over_clearing(self, point: Point) -> Bool {
+  @clearings.any(box => box.left <= point.x <= box.right and box.top <= point.y)
+}
+
 // The part of the stroke that ends at this point.
 pub fn Stroke.segment(self, end: Int) -> Segment {
   require 1 <= end < @points.size

@@ -53,7 +53,8 @@ fn prop_overhangs(
       routes = Routes(free, built_bays(scaffold))
       tried.add(lowest)
     } else {
-      tried.extend(spots)
+      // A spot that's failing is worth more trouble, so it still gets a turn of its own.
+      tried.extend(spots.filter(cell => balance.is_failing(lowest) or not balance.is_failing(cell)))
     }
 
     waiting = balance.overhangs().filter(cell => not tried.has(cell))

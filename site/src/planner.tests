@@ -44,6 +44,17 @@ test "a slab over a clearing is propped from a bridge" {
   expect feet.map(it => it.from.x).sorted() == [224, 256, 640, 672]
 }
 
+test "even a narrow clearing under the load is bridged" {
+  ball = rectangle(380, 300, 480, 380)
+  plan = plan_of([ball], clearings: [Box { left: 358, bottom: 0, right: 506, top: 90 }])
+  expect plan.scaffold.pieces.count(it => it.kind == :deck and it.from.y == 96) == 7
+}
+
+test "a lopsided letter gets a few props, and not a heap of them in its corner" {
+  plan = plan_of([stroke([(316, 490), (308, 310), (410, 304)])])
+  expect plan.weak_spots.is_empty() and props_of(plan).size <= 3
+}
+
 test "an overhang that can't be reached is pointed out, and nothing is built for it" {
   plan = plan_of([slab], clearings: [Box { left: 0, bottom: 0, right: site_width, top: 58 }])
   expect plan.scaffold.pieces.is_empty() and not plan.weak_spots.is_empty()

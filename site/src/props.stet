@@ -1,7 +1,7 @@
 // Chooses where a screw prop should meet an overhang, and what it should stand on.
 import ./balance { Balance }
 import ./bays { Bay, Routes }
-import ./drawing { pen_radius }
+import ./drawing { Drawing, pen_radius }
 import ./geometry { Point, bay_size }
 import ./piece { Piece, longest_pole }
 import ./scaffold { Scaffold, is_clear }
@@ -12,6 +12,9 @@ const contact_radius = pen_radius + 2
 
 // How far short of its aim a prop may stop. One that stops sooner has run into something else.
 const most_shortfall = 12
+
+// An overhang that would just about hold is worth a tower or a bracket, but not a long bridge.
+const most_for_a_margin = 500
 
 // A prop, with the bay whose top it stands on, or none if it stands on the ground.
 pub data Propping { prop: Piece, bay: Bay? }
@@ -24,7 +27,8 @@ pub fn contact(prop: Piece, silhouette: Silhouette) -> Cell? {
   silhouette.solid_near(prop.to, contact_radius)
 }
 
-// The cheapest way to prop one of these spots, which are all on one body.
+// The cheapest way to prop one of these spots, which are all on one body. The first spot is the one
+// that called for it.
 pub fn best_propping(
   spots: [Cell],
   routes: Routes,
@@ -32,15 +36,29 @@ pub fn best_propping(
   silhouette: Silhouette,
   balance: Balance,
 ) -> Propping? {
-  for aim in spots.flat_map(spot => aims_at(center_of(spot), routes)).sorted_by(aim => aim.cost) {
+  var aims = spots.flat_map(spot => aims_at(center_of(spot), routes))
+  if scaffold.drawing.is_over_clearing(center_of(spots[0])) and silhouette.has_open_drop(spots[0]) {
+    // A bridge right under the load is better than a long prop that leans in from the side.
+    aims.sort_by(aim => (not is_on_bridge(aim, scaffold.drawing), aim.cost))
+  } else {
+    if not balance.is_failing(spots[0]) { aims.retain(aim => aim.cost <= most_for_a_margin) }
+    aims.sort_by(aim => aim.cost)
+  }
+
+  for aim in aims {
     prop = screw_out(aim, scaffold) else continue
     held = contact(prop, silhouette) else continue
-    if balance.is_one_body(held, spots[0]) and not scaffold.pieces.any(it => it.doubles(prop)) {
+    is_useful = balance.is_one_body(held, spots[0]) and balance.wants_prop(held)
+    if is_useful and not scaffold.pieces.any(it => it.doubles(prop)) {
       return Propping { prop, bay: aim.bay }
     }
   }
 
   none
+}
+
+fn is_on_bridge(aim: Aim, drawing: Drawing) -> Bool {
+  aim.bay is some(bay) and drawing.is_over_clearing(bay.center())
 }
 
 // A prop can stand on the ground, or anywhere along the top of a bay that can be reached.

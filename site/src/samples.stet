@@ -33,8 +33,8 @@ fn whale() -> Drawing {
       curve(:blue, [(243, 368), (300, 356), (370, 358), (412, 384)]),
       curve(:blue, [(490, 372), (520, 336), (580, 326), (580, 326), (566, 356), (545, 378)]),
       ring(:black, 392, 428, 4),
-      curve(:blue, [(400, 511), (396, 560), (374, 588), (348, 576)]),
-      curve(:blue, [(400, 511), (406, 566), (430, 598), (456, 588)]),
+      curve(:blue, [(400, 511), (398, 556), (384, 580), (364, 572)]),
+      curve(:blue, [(400, 511), (404, 564), (420, 592), (440, 584)]),
     ],
     clearings: [pen.clearing_between(Point(460, 0), Point(660, 80))],
   }

@@ -110,6 +110,15 @@ pub fn Silhouette.is_underside(self, cell: Cell) -> Bool {
   not is_on_ground(cell) and @is_solid(cell) and not @is_solid(cell - grid_width)
 }
 
+// Whether there's nothing but air between this cell and the ground.
+pub fn Silhouette.has_open_drop(self, cell: Cell) -> Bool {
+  for below in cell % grid_width..cell by grid_width {
+    if @is_solid(below) { return false }
+  }
+
+  true
+}
+
 // The solid cell that's nearest to the point, if there's one within `radius`.
 pub fn Silhouette.solid_near(self, point: Point, radius: Int) -> Cell? {
   var found = List<Cell>()
@@ -122,13 +131,10 @@ pub fn Silhouette.washes(self) -> List<Wash> {
   var tints = List<Ink?>.filled(cell_count, none), washes = List<Wash>(), start = 0
   for cell in 0..cell_count {
     if @cells[cell] is not :inside { continue }
+    if tints[cell] is none { @tint(edit tints, cell) }
 
     // Air fills the first and last columns, so there's always ink at each end of a strip.
-    if @cells[cell - 1] is :ink(outline) {
-      start = cell
-      if tints[cell] is none { @tint(edit tints, cell, outline) }
-    }
-
+    if @cells[cell - 1] is :ink(_) { start = cell }
     if @cells[cell + 1] is :ink(_) and tints[cell] is some(ink) {
       washes.push(Wash { box: strip(start, cell), ink })
     }
@@ -137,12 +143,16 @@ pub fn Silhouette.washes(self) -> List<Wash> {
   washes
 }
 
-fn Silhouette.tint(self, edit tints: List<Ink?>, start: Cell, ink: Ink) {
+// Tints one closed shape with the ink that makes up most of its outline.
+fn Silhouette.tint(self, edit tints: List<Ink?>, start: Cell) {
+  var shape = Set<Cell>(), outline = List<Ink>()
   flood(start, cell => {
-    if @cells[cell] is not :inside or tints[cell] is not none { return false }
-    tints[cell] = ink
-    true
+    if @cells[cell] is :ink(ink) { outline.push(ink) }
+    @cells[cell] is :inside and shape.add(cell)
   })
+
+  commonest = Ink.all.max_by(ink => outline.count(it => it == ink))
+  for cell in shape { tints[cell] = commonest }
 }
 
 fn strip(first: Cell, last: Cell) -> Box {

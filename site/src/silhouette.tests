@@ -25,6 +25,13 @@ test "each closed shape is washed in the color of its own outline" {
   expect washes.any(wash => wash.box.has(Point(260, 200)))
 }
 
+test "a shape with two inks round it takes the one there's more of" {
+  wall = stroke([(100, 100), (100, 200)], ink: :black)
+  washes =
+    Silhouette([wall, stroke([(100, 100), (200, 100), (200, 200), (100, 200)], ink: :red)]).washes()
+  expect not washes.is_empty() and washes.all(wash => wash.ink == :red)
+}
+
 test "a wash meets its outline, and never shows outside it" {
   washes = Silhouette([rectangle(101, 102, 203, 200)]).washes()
   outer = Box { left: 97, bottom: 98, right: 207, top: 204 }
