@@ -1,0 +1,61 @@
+import ./drawing { Drawing }
+import ./helpers { rectangle, stroke }
+import ./inspector { inspect }
+import ./jobs { middle }
+import ./planner { Plan }
+import ./samples { Sample }
+
+const tick = 0.05
+
+// Works until the last van has left, and returns how many seconds that took.
+fn work_to_end(edit crew: Crew, edit standing: Scaffold) -> F64 {
+  var seconds = 0.0
+  while not crew.gangs.is_empty() {
+    crew.work(edit standing, tick)
+    seconds += tick
+    expect seconds < 300.0
+    expect crew.gangs.all(gang => gang.way.all(piece => standing.pieces.has(piece)))
+  }
+
+  seconds
+}
+
+test "the gangs build each sample together in under a minute, standing only on what's built" {
+  drawing = each(:whale, :tower, :word, Sample.teapot).drawing()
+  plan = Plan(drawing).scaffold
+  var standing = Scaffold(drawing, solids: plan.solids), crew = Crew()
+  crew.assign(plan, standing)
+  expect crew.gangs.size > 1
+  expect work_to_end(edit crew, edit standing) < 60.0
+  expect Set.of(standing.pieces) == Set.of(plan.pieces)
+  inspect(standing.pieces, drawing)
+}
+
+test "every piece is fixed by someone who can reach it" {
+  drawing = each(:whale, :tower, :word, Sample.teapot).drawing()
+  for job in jobs_left(Plan(drawing).scaffold, Scaffold(drawing)) {
+    if job.way.last() is some(deck) {
+      expect middle(deck).distance_to(job.piece.from) < 40.0
+    } else {
+      expect job.piece.from.y <= 32 and (job.piece.from.x - (job.column * 32 + 16)).abs() <= 48
+    }
+  }
+}
+
+test "a gang whose tower is cut steps down to what's left, and builds the new plan" {
+  slab = rectangle(300, 310, 400, 360)
+  first = Plan(Drawing { strokes: [slab] }).scaffold
+  var standing = Scaffold(first.drawing, solids: first.solids), crew = Crew()
+  crew.assign(first, standing)
+  for _ in 0..200 { crew.work(edit standing, tick) }
+  expect crew.gangs.all(gang => gang.reach > 5.0)
+
+  drawing = Drawing { strokes: [slab, stroke([(250, 120), (450, 120)])] }
+  second = Plan(drawing, earlier: first.pieces).scaffold
+  var left = Scaffold(drawing, solids: second.solids)
+  left.salvage(standing.pieces)
+  crew.assign(second, left)
+  expect crew.gangs.all(gang => gang.reach <= 4.0)
+  _ = work_to_end(edit crew, edit left)
+  expect Set.of(left.pieces) == Set.of(second.pieces)
+}

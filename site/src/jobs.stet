@@ -1,0 +1,49 @@
+// Works out where a worker has to stand to fix each piece, and how to get there.
+import ./bays { Bay, built_bays }
+import ./geometry { Point, bay_size, columns }
+import ./piece { Piece }
+import ./scaffold { Scaffold }
+
+// From the middle of a deck, a worker can reach the four corners of its bay.
+const arms_reach = 40.0
+
+// `column` is the bay where the piece leaves the ground, and `way` is the ladders and decks that it
+// goes along from there. That's empty if it can be fixed from the ground.
+pub data Job { piece: Piece, column: Int, way: List<Piece> }
+
+// A job for each piece of the plan that isn't standing yet, in the plan's order.
+pub fn jobs_left(plan: Scaffold, standing: Scaffold) -> List<Job> {
+  (done, built) = (Set.of(standing.pieces), built_bays(plan))
+  var jobs = List<Job>()
+  for index, piece in plan.pieces {
+    if done.has(piece) { continue }
+
+    column = column_of(plan.pieces[index..])
+    is_low = piece.from.y == bay_size and piece.kind is :ledger | :deck | :prop
+    is_from_ground = piece.from.y == 0 or (is_low and built.has(Bay { column, level: 0 }))
+    if not is_from_ground and deck_for(piece, plan.pieces[..index]) is some(deck) {
+      way = plan.way_to(deck)
+      jobs.push(Job { piece, column: way[0].from.x / bay_size, way })
+    } else {
+      jobs.push(Job { piece, column, way: [] })
+    }
+  }
+
+  jobs
+}
+
+// The column of the first of these pieces. An upright is on the line between two, so it goes with
+// the piece that follows it.
+fn column_of(pieces: [Piece]) -> Int {
+  piece = pieces.first_where(it => it.kind != :upright) else pieces[0]
+  min((piece.from.x + piece.to.x) / 2 / bay_size, columns - 1)
+}
+
+// The index of the deck to work from. Of those within reach, the newest is where the gang will be.
+fn deck_for(piece: Piece, earlier: [Piece]) -> Int? {
+  earlier.find_last_where(
+    it => it.kind == :deck and middle(it).distance_to(piece.from) <= arms_reach
+  )
+}
+
+pub fn middle(deck: Piece) -> Point { Point((deck.from.x + deck.to.x) / 2, deck.from.y) }
