@@ -1,30 +1,21 @@
-import ./artwork { Clearing, InkLine, Washes }
-import ./parts { Pieces }
+import ./picture
 import ./planner { Plan }
 import ./samples { Sample }
-import ./scenery { Scenery, margin, picture_height, picture_top, picture_width }
+import ./scenery { margin, picture_height, picture_top, picture_width }
+import ./works
 
-var plan = Plan(Sample.whale.drawing())
+const view_box = "{-margin} {-picture_top} {picture_width} {picture_height}"
+
+task open_site { works.follow(Plan(Sample.whale.drawing())) }
 
 view Page() {
-  live drawing = @plan.scaffold.drawing
-
   <main>
     for sample in Sample.all {
-      <button on.click={@plan = Plan(sample.drawing())}>{sample.label}</button>
+      <button on.click={works.follow(Plan(sample.drawing()))}>{sample.label}</button>
     }
-    <svg
-      viewBox="{-margin} {-picture_top} {picture_width} {picture_height}"
-      role="img"
-      aria-label="The building site"
-    >
-      <g transform="scale(1 -1)">
-        <Scenery/>
-        for i, box in @drawing.clearings key i { <Clearing class="clearing" box={box}/> }
-        <Washes washes={@plan.washes}/>
-        <Pieces pieces={@plan.scaffold.pieces}/>
-        for i, stroke in @drawing.strokes key i { <InkLine class="ink" stroke={stroke}/> }
-      </g>
-    </svg>
+    <div class="stage">
+      <svg viewBox={view_box} role="img" aria-label="The building site"><picture.Still/></svg>
+      <svg class="overlay" viewBox={view_box} aria-hidden="true"><picture.Moving/></svg>
+    </div>
   </main>
 }

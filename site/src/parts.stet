@@ -68,3 +68,18 @@ fn prop_fittings(prop: Piece) -> Text {
   handle = "M {F64(from.x + to.x) / 2.0} {F64(from.y + to.y) / 2.0}"
   "{crossbar} {if to.y - from.y > 12 { handle + crossbar } else { "" }} M {from.x - 3} {from.y + 1} h 6"
 }
+
+// A part at a size that fits in a bay, lying level about the origin.
+pub view Miniature(part: Part) {
+  <Layer part={part} data-part={part.name}><path d={miniature_shape(part)}/></Layer>
+}
+
+table miniature_shape(part: Part) -> Str {
+  :long_pole   => "M -15 0 h 30"
+  :medium_pole => "M -11 0 h 22"
+  :short_pole  => "M -7 0 h 14"
+  :brace       => "M -10 -4 l 20 8"
+  :deck        => "M -11 -2 h 22 v 4 h -22 Z"
+  :ladder      => "M -12 -3 h 24 m 0 6 h -24 m 4 0 v -6 m 5.3 0 v 6 m 5.4 0 v -6 m 5.3 0 v 6"
+  :prop        => "M -9 0 h 18 m 0 -4 v 8 m -9 -1 v -6 m -9 0 v 6"
+}

@@ -1,0 +1,42 @@
+// The picture of the site, in two layers so that the crew can move without the rest being
+// repainted.
+import ./artwork { Clearing, InkLine, Washes }
+import ./chain
+import ./parts { Pieces }
+import ./scenery { Scenery }
+import ./workers { Figure, GangAtWork, Van }
+import ./works
+
+// The drawing and the pieces both come from one Scaffold, whose rules therefore hold of the
+// picture.
+pub view Still() {
+  live drawing = works.standing.drawing
+
+  <g transform="scale(1 -1)">
+    <Scenery/>
+    for i, box in @drawing.clearings key i { <Clearing class="clearing" box={box}/> }
+    <Washes washes={works.plan.washes}/>
+    <Pieces pieces={works.standing.pieces}/>
+    for i, stroke in @drawing.strokes key i { <InkLine class="ink" stroke={stroke}/> }
+  </g>
+}
+
+pub view Moving() {
+  live is_done = not works.crew.has_work()
+
+  <g transform="scale(1 -1)">
+    for gang in works.crew.gangs { <GangAtWork gang={gang}/> }
+    for lane in 0..2 {
+      for gang in works.crew.gangs if gang.column % 2 == lane { <Van gang={gang}/> }
+    }
+    if @is_done { <Lookouts/> }
+  </g>
+}
+
+view Lookouts() {
+  <g class="lookouts">
+    for worker in chain.lookouts(works.standing.pieces) {
+      <Figure worker={worker} looks={worker.number}/>
+    }
+  </g>
+}
