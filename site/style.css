@@ -1,8 +1,46 @@
 @import "stet/look";
 
-/* The build works out the page's colors from this one. `stet doc PAGE-PARTS.look` has the other settings, and the classes. */
-@palette { color: #2a5bd7 }
+@palette { color: #d9480f; gray: warm }
 
-.stage { position: relative }
-.stage svg { display: block; width: 100%; height: auto }
-.stage .overlay { position: absolute; inset: 0; pointer-events: none; will-change: transform }
+:root {
+  --radius: 10px;
+  --font-heading: ui-rounded, "Trebuchet MS", system-ui, sans-serif;
+  --paper: #fdf4e1;
+  background: light-dark(#f8f3e9, #1c1a17);
+}
+
+body {
+  background: none;
+  border-top: 8px solid;
+  border-image: repeating-linear-gradient(-45deg, #f7c531 0 14px, #33363f 14px 28px) 8;
+}
+
+/* The stage is as large as the window allows, without scrolling. */
+.app {
+  --stage-width: max(36rem, (100dvh - 12.5rem) * 1184 / 712);
+  display: grid;
+  grid-template-columns: minmax(0, var(--stage-width)) 17.5rem;
+  grid-template-areas: "masthead masthead" "tools panel" "stage panel" "report panel";
+  grid-template-rows: auto auto auto 1fr;
+  justify-content: center;
+  gap: 0.625rem 1.25rem;
+  padding: 0.875rem 1.25rem;
+}
+
+.masthead { grid-area: masthead; display: flex; flex-wrap: wrap; align-items: baseline; gap: 0 1rem }
+.masthead h1 { margin: 0; font-size: 1.6rem; font-weight: 800; letter-spacing: -0.02em }
+.masthead p { margin: 0; color: var(--muted-foreground) }
+
+.tools { grid-area: tools; display: flex; flex-wrap: wrap; align-items: center; gap: 0.5rem 1rem }
+.sheet-buttons { display: flex; gap: 0.25rem; margin-inline-start: auto }
+.inks { display: flex; gap: 0.5rem }
+.inks button { width: 1.6rem; height: 1.6rem; border-radius: 50%; box-shadow: 0 0 0 1px light-dark(transparent, #777) }
+.inks [aria-pressed="true"] { box-shadow: 0 0 0 2px var(--background), 0 0 0 4px var(--foreground) }
+
+@media (width < 60rem) {
+  .app {
+    grid-template-columns: minmax(0, var(--stage-width));
+    grid-template-areas: "masthead" "tools" "stage" "report" "panel";
+    padding-inline: 0.625rem;
+  }
+}

@@ -1,21 +1,20 @@
-import ./picture
+import widgets/tooltips
 import ./planner { Plan }
 import ./samples { Sample }
-import ./scenery { margin, picture_height, picture_top, picture_width }
+import ./stage { Stage }
+import ./toolbar { Toolbar }
 import ./works
-
-const view_box = "{-margin} {-picture_top} {picture_width} {picture_height}"
 
 task open_site { works.follow(Plan(Sample.whale.drawing())) }
 
 view Page() {
-  <main>
-    for sample in Sample.all {
-      <button on.click={works.follow(Plan(sample.drawing()))}>{sample.label}</button>
-    }
-    <div class="stage">
-      <svg viewBox={view_box} role="img" aria-label="The building site"><picture.Still/></svg>
-      <svg class="overlay" viewBox={view_box} aria-hidden="true"><picture.Moving/></svg>
-    </div>
+  <main class="app">
+    <header class="masthead">
+      <h1>"Scaffolding for Anything"</h1>
+      <p>"Draw something that could never stand, and a tiny crew will prop it up."</p>
+    </header>
+    <Toolbar/>
+    <Stage/>
+    <tooltips.Tooltips/>
   </main>
 }

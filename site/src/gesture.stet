@@ -1,0 +1,75 @@
+// One press, drag and release of a tool, and what it does to the drawing.
+import ./drawing { Drawing, Ink, Stroke, pen_radius }
+import ./geometry { Point, Segment }
+import ./pen
+
+const eraser_radius = 8
+
+pub table Tool | label: Str {
+  pen          | "Draw"
+  clearing     | "Keep clear"
+  eraser       | "Rub out"
+}
+
+// The indexes of the strokes and the clearings that the eraser has been over.
+pub data Rubbed { strokes: Set<Int> = Set(), clearings: Set<Int> = Set() }
+
+pub type Gesture =
+  | inking(Stroke)
+  | marking(from: Point, to: Point)
+  | rubbing(at: Point, rubbed: Rubbed)
+
+pub fn Gesture.new(tool: Tool, ink: Ink, point: Point, drawing: Drawing) -> Gesture {
+  match tool {
+    :pen => :inking(pen.start(ink, point))
+    :clearing => :marking(point, point)
+    :eraser => :rubbing(point, rub(Rubbed {}, point, point, drawing))
+  }
+}
+
+pub fn Gesture.move_to(edit self, point: Point, drawing: Drawing) {
+  match edit self {
+    :inking(stroke) => pen.follow(edit stroke, point)
+    :marking(_, to) => to = point
+    :rubbing(at, rubbed) => (rubbed, at) = (rub(rubbed, at, point, drawing), point)
+  }
+}
+
+fn rub(take rubbed: Rubbed, from: Point, to: Point, drawing: Drawing) -> Rubbed {
+  var sweep = pen.start(:black, from)
+  pen.draw_to(edit sweep, to)
+  for point in sweep.points {
+    dab = Segment { from: point, to: point }
+    for i, stroke in drawing.strokes {
+      if not stroke.keeps_from(dab, pen_radius + eraser_radius) { rubbed.strokes.add(i) }
+    }
+
+    for i, box in drawing.clearings {
+      if not dab.keeps_out_of(box, eraser_radius) { rubbed.clearings.add(i) }
+    }
+  }
+
+  rubbed
+}
+
+// What would go if the eraser were lifted now. Ink comes first, so that a stroke can be rubbed out
+// of a clearing without losing the clearing too.
+pub fn Gesture.doomed(self) -> Rubbed {
+  :rubbing(_, rubbed) = self else return Rubbed {}
+  if rubbed.strokes.is_empty() { rubbed } else { Rubbed { strokes: rubbed.strokes } }
+}
+
+pub fn Gesture.apply(self, edit drawing: Drawing) {
+  match self {
+    :inking(stroke) => {
+      finished = pen.finish(stroke, drawing)
+      drawing.strokes.push(finished)
+    }
+    :marking(from, to) => drawing.clearings.push_unique(pen.clearing_between(from, to))
+    :rubbing(_, _) => {
+      doomed = @doomed()
+      for i in reverse doomed.strokes.keys().sorted() { drawing.strokes.remove(i) }
+      for i in reverse doomed.clearings.keys().sorted() { drawing.clearings.remove(i) }
+    }
+  }
+}

@@ -1,0 +1,63 @@
+import test_tabs { css, wait }
+import ./page_helpers { begin, count_of, draw, open_empty, site }
+
+with test_tabs
+
+const shelf: List<(Int, Int)> = [(300, 100), (400, 100)]
+
+test "a stroke appears where it was drawn, in the chosen ink, and the crew props it" {
+  tab = open_empty()
+  expect count_of(tab, ".invitation") == 1
+  tab.click("Green")
+  draw(tab, shelf)
+  points = tab.attribute(css(".ink"), "points") else ""
+  expect points.starts_with("300,100 ") and points.ends_with(" 400,100")
+  expect tab.attribute(css(".ink"), "stroke") == "#2f855a"
+  expect count_of(tab, ".invitation") == 0
+  wait(12s)
+  expect count_of(tab, "[data-part=prop] .piece") == 2
+}
+
+test "rubbing out a stroke takes its scaffolding too, and Undo brings both back" {
+  tab = open_empty()
+  draw(tab, shelf)
+  wait(12s)
+  built = count_of(tab, ".piece")
+  tab.click("Rub out")
+  begin(tab, [(350, 150), (350, 60)])
+  expect count_of(tab, ".doomed") == 1 and count_of(tab, ".ink") == 1
+  tab.pointer_up()
+  expect count_of(tab, ".ink") == 0 and count_of(tab, ".piece") == 0
+  tab.click("Undo")
+  wait(12s)
+  expect count_of(tab, ".ink") == 1 and count_of(tab, ".piece") == built > 0
+  tab.click("Redo")
+  expect count_of(tab, ".ink") == 0 and tab.is_disabled("Redo")
+}
+
+test "rubbing at nothing isn't a step to undo, and New sheet is" {
+  tab = open_empty()
+  tab.click("Rub out")
+  draw(tab, shelf)
+  tab.click("Undo")
+  expect count_of(tab, ".ink") == 6 and tab.is_disabled("Undo")
+}
+
+test "a stroke that leaves the picture stays on the site" {
+  tab = open_empty()
+  draw(tab, [(100, 100), (100, -90)])
+  expect (tab.attribute(css(".ink"), "points") else "").ends_with(" 100,0")
+}
+
+test "a second finger doesn't disturb the first, and a canceled touch leaves nothing" {
+  tab = open_empty()
+  (x, y) = (300.0, -100.0)
+  tab.finger_down(site, x, y)
+  tab.finger_down(site, x, y - 100.0, finger: 2)
+  tab.finger_move(site, x + 50.0, y - 100.0, finger: 2)
+  tab.finger_up(finger: 2)
+  expect count_of(tab, ".ink") == 0
+  expect tab.attribute(css(".draft polyline"), "points") == "300,100 300,100"
+  tab.cancel_touch()
+  expect count_of(tab, ".ink") == 0 and count_of(tab, ".draft") == 0
+}

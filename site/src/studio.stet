@@ -1,0 +1,86 @@
+// The doodler's side of the page: the tool in hand, the gesture under way, and Undo.
+import extra/undo
+import ./drawing { Drawing, Ink }
+import ./geometry { Point }
+import ./gesture { Gesture, Tool }
+import ./planner { Plan }
+import ./works
+
+pub var tool = Tool.pen
+pub var ink = Ink.red
+pub var gesture: Gesture? = none
+
+// The pointer that's making the gesture. Any other finger is ignored until it's lifted.
+var pointer = 0
+
+var history = undo.History<Plan>.new(max_steps: 100)
+
+pub live drawing = works.plan.scaffold.drawing
+pub live can_undo = @history.can_undo()
+pub live can_redo = @history.can_redo()
+
+pub fn pick_tool(picked: Tool) { @tool = picked }
+
+pub fn pick_ink(picked: Ink) { (@tool, @ink) = (:pen, picked) }
+
+pub fn press(point: Point, id: Int) {
+  if @gesture is not none and id != @pointer { return }
+  @gesture = Gesture(@tool, @ink, point, @drawing)
+  @pointer = id
+}
+
+pub fn drag(point: Point, id: Int) {
+  if id != @pointer { return }
+  if edit @gesture is some(gesture) { gesture.move_to(point, @drawing) }
+}
+
+pub fn release(id: Int) {
+  if id != @pointer { return }
+  finished = @gesture.take() else return
+  var changed = copy @drawing
+  finished.apply(edit changed)
+  if changed == @drawing { return }
+
+  // Scaffolding that held something that has gone isn't wanted, so rubbing out plans afresh.
+  earlier = if finished is :rubbing(_, _) { [] } else { works.plan.scaffold.pieces }
+  adopt(Plan(changed, earlier: earlier))
+}
+
+pub fn cancel() { @gesture = none }
+
+pub fn lose_pointer(id: Int) {
+  if id == @pointer { cancel() }
+}
+
+// Replaces the whole drawing, which can be undone like any other change.
+pub fn open(next: Drawing) {
+  if next != @drawing { adopt(Plan(next)) }
+}
+
+pub fn step_back() {
+  var plan = copy works.plan
+  if @history.undo(edit plan) { show(plan) }
+}
+
+pub fn step_forward() {
+  var plan = copy works.plan
+  if @history.redo(edit plan) { show(plan) }
+}
+
+fn adopt(take plan: Plan) {
+  @history.record(works.plan)
+  show(plan)
+}
+
+fn show(take plan: Plan) {
+  cancel()
+  works.follow(plan)
+}
+
+// A button that's let go in another window is never reported.
+task drop_gesture_on_blur {
+  loop {
+    await Window.wait_for(["blur"])
+    cancel()
+  }
+}

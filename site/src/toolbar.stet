@@ -1,0 +1,69 @@
+// The tools, the inks, and the buttons that change the whole drawing.
+import icons { Icon }
+import widgets/menus
+import ./drawing { Drawing, Ink }
+import ./gesture { Tool }
+import ./samples { Sample }
+import ./studio
+
+pub view Toolbar() {
+  <div class="tools">
+    <div class="segmented" role="group" aria-label="Tool">
+      <ToolButton tool={:pen}><Icon name={icons.pencil}/></ToolButton>
+      <ToolButton tool={:clearing}><Icon name={icons.traffic_cone}/></ToolButton>
+      <ToolButton tool={:eraser}><Icon name={icons.eraser}/></ToolButton>
+    </div>
+    <div class="inks" role="group" aria-label="Ink">
+      for ink in Ink.all {
+        <button
+          class="plain"
+          aria-label={ink.label}
+          aria-pressed={studio.tool == :pen and studio.ink == ink}
+          style.background-color={ink.color}
+          on.click={studio.pick_ink(ink)}
+        ></button>
+      }
+    </div>
+    <div class="sheet-buttons">
+      <button
+        class="ghost icon"
+        aria-label="Undo"
+        data-tip="Undo"
+        disabled={not studio.can_undo}
+        on.click={studio.step_back()}
+      >
+        <Icon name={icons.undo_2}/>
+      </button>
+      <button
+        class="ghost icon"
+        aria-label="Redo"
+        data-tip="Redo"
+        disabled={not studio.can_redo}
+        on.click={studio.step_forward()}
+      >
+        <Icon name={icons.redo_2}/>
+      </button>
+      <menus.Menu class="ghost">
+        view label() { <Icon name={icons.shapes}/>"Examples" }
+        for sample in Sample.all {
+          <menus.MenuItem on.click={studio.open(sample.drawing())}>{sample.label}</menus.MenuItem>
+        }
+      </menus.Menu>
+      <button disabled={studio.drawing.is_empty()} on.click={start_afresh()}>
+        <Icon name={icons.file}/>"New sheet"
+      </button>
+    </div>
+  </div>
+}
+
+fn start_afresh() {
+  studio.open(Drawing {})
+  studio.pick_tool(:pen)
+}
+
+view ToolButton(tool: Tool, children: view()) {
+  <button aria-pressed={studio.tool == tool} on.click={studio.pick_tool(tool)}>
+    children()
+    {tool.label}
+  </button>
+}
