@@ -37,6 +37,23 @@ body {
 .inks button { width: 1.6rem; height: 1.6rem; border-radius: 50%; box-shadow: 0 0 0 1px light-dark(transparent, #777) }
 .inks [aria-pressed="true"] { box-shadow: 0 0 0 2px var(--background), 0 0 0 4px var(--foreground) }
 
+.panel { grid-area: panel; display: grid; gap: 0.75rem; align-content: start }
+.panel > section { padding: 0.875rem; border-radius: var(--radius); background: var(--card); box-shadow: 0 0 0 1px #8882 }
+.panel h2 { margin: 0 0.25rem 0.375rem; font-size: 1rem }
+
+/* Pointing at a line of the tally picks out those parts in the picture. */
+.layer { transition: opacity 0.15s }
+
+.app:has(tr:hover [data-part="long_pole"]) .layer:not([data-part="long_pole"]),
+.app:has(tr:hover [data-part="medium_pole"]) .layer:not([data-part="medium_pole"]),
+.app:has(tr:hover [data-part="short_pole"]) .layer:not([data-part="short_pole"]),
+.app:has(tr:hover [data-part="brace"]) .layer:not([data-part="brace"]),
+.app:has(tr:hover [data-part="deck"]) .layer:not([data-part="deck"]),
+.app:has(tr:hover [data-part="ladder"]) .layer:not([data-part="ladder"]),
+.app:has(tr:hover [data-part="prop"]) .layer:not([data-part="prop"]) {
+  opacity: 0.12;
+}
+
 @media (width < 60rem) {
   .app {
     grid-template-columns: minmax(0, var(--stage-width));

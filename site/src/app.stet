@@ -2,6 +2,7 @@ import widgets/tooltips
 import ./planner { Plan }
 import ./samples { Sample }
 import ./stage { Stage }
+import ./tally_panel { TallyPanel }
 import ./toolbar { Toolbar }
 import ./works
 
@@ -15,6 +16,7 @@ view Page() {
     </header>
     <Toolbar/>
     <Stage/>
+    <aside class="panel"><TallyPanel/></aside>
     <tooltips.Tooltips/>
   </main>
 }

@@ -1,5 +1,7 @@
 // Helpers for page tests, which draw on the stage and read the picture back.
 import test_tabs { BrowserTab, css, open_tab, role }
+import ./geometry { Point }
+import ./piece { Kind, Piece }
 
 pub const site = role(:img, "The building site")
 
@@ -25,3 +27,36 @@ pub fn draw(tab: BrowserTab, points: [(Int, Int)]) {
 }
 
 pub fn count_of(tab: BrowserTab, selector: Str) -> Int { tab.count(css(selector)) }
+
+// The words of an attribute of the picture, split at spaces and commas, that are whole numbers.
+fn numbers_in(tab: BrowserTab, selector: Str, attribute: Str) -> List<Int> {
+  text = tab.attribute(css(selector), attribute) else panic("{selector} has no {attribute}")
+  text.replace(",", " ").words().list().filter_map(word => word.to_int())
+}
+
+// The pieces that are drawn in one layer, as the ends of their center lines.
+pub fn lines_in(tab: BrowserTab, part: Str) -> List<(Point, Point)> {
+  pieces = ".stage .layer[data-part={part}] > .piece"
+  List.filled_by(count_of(tab, pieces), i => {
+    numbers = numbers_in(tab, "{pieces}:nth-child({i + 1})", "d")
+    (Point(numbers[0], numbers[1]), Point(numbers[2], numbers[3]))
+  })
+}
+
+// Every piece that is fixed in the picture.
+pub fn pictured_pieces(tab: BrowserTab) -> List<Piece> {
+  var pieces = List<Piece>()
+  for part in ["long_pole", "medium_pole", "short_pole", "brace", "ladder", "deck", "prop"] {
+    for (from, to) in lines_in(tab, part) {
+      pole = if from.x == to.x { Kind.upright } else { Kind.ledger }
+      pieces.push(Piece { kind: Kind.from_name(part) else pole, from, to })
+    }
+  }
+
+  pieces
+}
+
+// One column of the tally, where the first is 1.
+pub fn tally_column(tab: BrowserTab, column: Int) -> List<Text> {
+  tab.texts(css(".tally tbody tr > :nth-child({column})"))
+}

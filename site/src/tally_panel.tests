@@ -1,0 +1,59 @@
+import test_tabs { BrowserTab, css, open_tab, wait }
+import ./page_helpers { count_of, draw, lines_in, open_empty, tally_column }
+
+with test_tabs
+
+const part_names: List<Text> = [
+  "long_pole", "medium_pole", "short_pole", "brace", "deck", "ladder", "prop",
+]
+
+// What someone would find by counting the picture, with the pieces in the workers' hands.
+fn counted(tab: BrowserTab) -> List<Text> {
+  part_names.map(name => {
+    fixed = count_of(tab, ".stage [data-part={name}] > .piece")
+    "{fixed + count_of(tab, ".stage .load > [data-part={name}]")}"
+  })
+}
+
+test "an empty site has a tally of nothing" {
+  tab = open_empty()
+  expect tally_column(tab, 1)
+    == ["6 m pole", "4 m pole", "2 m pole", "Brace", "Deck", "Ladder", "Screw prop"]
+  expect tally_column(tab, 2) == List.filled(7, Text("0"))
+  expect tab.texts(css(".tally dd")) == ["0", "0", "0 m"]
+}
+
+// The dot needs one tower of four lifts. One leg is 6 m + 2 m, the other is 4 m + 4 m, and there's
+// a 2 m ledger and a brace at each lift. The lifts above the ground have a deck and a ladder.
+test "a dot's tower has the parts that were worked out by hand" {
+  tab = open_empty()
+  draw(tab, [(336, 150)])
+  expect tally_column(tab, 2) == List.filled(7, Text("0"))
+  expect tally_column(tab, 3) == ["1", "2", "5", "4", "3", "3", "1"]
+  wait(12s)
+  expect tally_column(tab, 2) == ["1", "2", "5", "4", "3", "3", "1"]
+  expect tab.texts(css(".tally dd")) == ["19", "0", "24 m"]
+}
+
+test "the tally matches the picture all through the work" {
+  tab = open_tab("/")
+  tab.set_frame_rate(20)
+  for _ in 0..30 {
+    wait(1100ms)
+    expect tally_column(tab, 2) == counted(tab)
+    expect tab.texts(css(".tally dd"))[..2]
+      == ["{count_of(tab, ".piece")}", "{count_of(tab, ".load")}"]
+  }
+
+  expect tally_column(tab, 2) == tally_column(tab, 3)
+}
+
+test "each pole is drawn at the length that it's counted as" {
+  tab = open_tab("/")
+  tab.set_frame_rate(20)
+  wait(33s)
+  for (part, length) in [("long_pole", 96.0), ("medium_pole", 64.0), ("short_pole", 32.0)] {
+    poles = lines_in(tab, part)
+    expect not poles.is_empty() and poles.all(((from, to)) => from.distance_to(to) == length)
+  }
+}
