@@ -1,4 +1,5 @@
 import widgets/tooltips
+import ./foreman { CrewPanel, Report }
 import ./planner { Plan }
 import ./samples { Sample }
 import ./stage { Stage }
@@ -16,7 +17,8 @@ view Page() {
     </header>
     <Toolbar/>
     <Stage/>
-    <aside class="panel"><TallyPanel/></aside>
+    <Report/>
+    <aside class="panel"><TallyPanel/><CrewPanel/></aside>
     <tooltips.Tooltips/>
   </main>
 }

@@ -1,7 +1,6 @@
 // Where each worker in a gang's chain is, and each piece that they're passing along it.
 import ./crew { Gang }
 import ./geometry { bay_size }
-import ./jobs { middle }
 import ./piece { Piece }
 
 // How far above its feet a worker holds a piece.
@@ -37,7 +36,7 @@ fn stations(gang: Gang) -> List<Station> {
     if piece.kind == :ladder {
       ladder_x = F64(piece.from.x)
     } else {
-      at = Spot { x: F64(middle(piece).x), y: F64(piece.from.y) + 3.5 }
+      at = Spot { x: F64(piece.middle().x), y: F64(piece.from.y) + 3.5 }
       found.push(Station { at, ladder_x: ladder_x.take() })
     }
   }
@@ -104,7 +103,7 @@ pub fn lookouts(pieces: [Piece]) -> List<Worker> {
   }
 
   List.filled_by(posts.size, number => {
-    post = middle(posts.key_at(number))
+    post = posts.key_at(number).middle()
     Worker {
       number,
       at: Spot { x: F64(post.x), y: F64(post.y) + 3.5 },
@@ -116,5 +115,5 @@ pub fn lookouts(pieces: [Piece]) -> List<Worker> {
 fn is_deck_under(piece: Piece, prop: Piece) -> Bool {
   piece.kind == :deck
     and piece.from.y == prop.from.y - bay_size
-    and middle(piece).x / bay_size == prop.from.x / bay_size
+    and piece.middle().x / bay_size == prop.from.x / bay_size
 }

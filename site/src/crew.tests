@@ -1,7 +1,6 @@
 import ./drawing { Drawing }
 import ./helpers { rectangle, stroke }
 import ./inspector { inspect }
-import ./jobs { middle }
 import ./planner { Plan }
 import ./samples { Sample }
 
@@ -35,7 +34,7 @@ test "every piece is fixed by someone who can reach it" {
   drawing = each(:whale, :tower, :word, Sample.teapot).drawing()
   for job in jobs_left(Plan(drawing).scaffold, Scaffold(drawing)) {
     if job.way.last() is some(deck) {
-      expect middle(deck).distance_to(job.piece.from) < 40.0
+      expect deck.middle().distance_to(job.piece.from) < 40.0
     } else {
       expect job.piece.from.y <= 32 and (job.piece.from.x - (job.column * 32 + 16)).abs() <= 48
     }

@@ -1,6 +1,6 @@
 // Works out where a worker has to stand to fix each piece, and how to get there.
 import ./bays { Bay, built_bays }
-import ./geometry { Point, bay_size, columns }
+import ./geometry { bay_size, columns }
 import ./piece { Piece }
 import ./scaffold { Scaffold }
 
@@ -36,14 +36,12 @@ pub fn jobs_left(plan: Scaffold, standing: Scaffold) -> List<Job> {
 // the piece that follows it.
 fn column_of(pieces: [Piece]) -> Int {
   piece = pieces.first_where(it => it.kind != :upright) else pieces[0]
-  min((piece.from.x + piece.to.x) / 2 / bay_size, columns - 1)
+  min(piece.middle().x / bay_size, columns - 1)
 }
 
 // The index of the deck to work from. Of those within reach, the newest is where the gang will be.
 fn deck_for(piece: Piece, earlier: [Piece]) -> Int? {
   earlier.find_last_where(
-    it => it.kind == :deck and middle(it).distance_to(piece.from) <= arms_reach
+    it => it.kind == :deck and it.middle().distance_to(piece.from) <= arms_reach
   )
 }
-
-pub fn middle(deck: Piece) -> Point { Point((deck.from.x + deck.to.x) / 2, deck.from.y) }

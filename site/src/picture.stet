@@ -2,6 +2,7 @@
 // repainted.
 import ./artwork { Clearing, InkLine, Washes }
 import ./chain
+import ./markers { Dust, Overhang, WeakSpot }
 import ./parts { Pieces }
 import ./scenery { Scenery }
 import ./workers { Figure, GangAtWork, Van }
@@ -22,14 +23,19 @@ pub view Still() {
 }
 
 pub view Moving() {
-  live is_done = not works.crew.has_work()
+  live props_to_come = works.plan.scaffold.pieces.filter(
+    piece => piece.kind == :prop and not works.standing.pieces.has(piece)
+  )
 
   <g transform="scale(1 -1)">
+    for spot in works.dust key spot { <Dust at={spot}/> }
+    for prop in @props_to_come key prop { <Overhang at={prop.to}/> }
+    for spot in works.plan.weak_spots key spot { <WeakSpot at={spot}/> }
     for gang in works.crew.gangs { <GangAtWork gang={gang}/> }
     for lane in 0..2 {
       for gang in works.crew.gangs if gang.column % 2 == lane { <Van gang={gang}/> }
     }
-    if @is_done { <Lookouts/> }
+    if works.crew.gangs.is_empty() { <Lookouts/> }
   </g>
 }
 

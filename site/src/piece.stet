@@ -37,6 +37,8 @@ fn is_pole_length(length: Int) -> Bool {
 
 pub fn Piece.line(self) -> Segment { Segment { from: @from, to: @to } }
 
+pub fn Piece.middle(self) -> Point { Point((@from.x + @to.x) / 2, (@from.y + @to.y) / 2) }
+
 // The length in bays of a pole.
 pub fn Piece.bays(self) -> Int {
   max((@to.x - @from.x).abs(), (@to.y - @from.y).abs()) / bay_size

@@ -21,6 +21,13 @@ svg { display: block; width: 100%; height: auto; touch-action: none }
 /* Each piece slides out from the end that's fixed first. */
 .stage :global(.piece) { animation: slide-out 0.25s ease-out }
 .stage :global(.lookouts) { animation: fade-in 0.6s }
+.stage :global(.lookouts .arm) { transform-origin: 1px 13.5px; animation: wave 0.45s 10 alternate ease-in-out }
+.stage :global(.overhang path) { animation: droop 0.7s infinite alternate ease-in-out }
+.stage :global(.dust) { opacity: 0; transform-box: fill-box; transform-origin: center; animation: puff 0.6s ease-out }
+
+@keyframes wave { to { rotate: 35deg } }
+@keyframes droop { to { translate: 0 -4px } }
+@keyframes puff { from { opacity: 0.9 } to { scale: 2 } }
 
 @keyframes slide-out {
   from { stroke-dasharray: 0 1; fill-opacity: 0 }

@@ -1,0 +1,8 @@
+.report { grid-area: report; margin: 0; min-height: 1.5em; font-weight: 600 }
+
+.crew { display: grid; gap: 0.625rem }
+.crew h2 { margin-bottom: 0 }
+progress { width: 100% }
+.segmented, .orders { display: flex; width: 100% }
+.orders { gap: 0.5rem }
+button { flex: auto; padding-inline: 0.5rem }

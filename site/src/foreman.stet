@@ -1,0 +1,36 @@
+// The report under the picture, and the buttons that boss the crew about.
+import icons { Icon }
+import ./report { report }
+import ./works { Pace }
+
+pub view Report() {
+  <p class="report" role="status">{report(works.plan, works.order, works.progress)}</p>
+}
+
+pub view CrewPanel() {
+  live planned = works.plan.scaffold.pieces.size
+
+  <section class="crew">
+    <h2>"The crew"</h2>
+    <progress
+      aria-label="Pieces fixed"
+      max={max(@planned, 1)}
+      value={works.standing.pieces.size}
+    ></progress>
+    <div class="segmented" role="group" aria-label="Pace">
+      for pace in Pace.all {
+        <button aria-pressed={works.pace == pace} on.click={works.set_pace(pace)}>
+          {pace.label}
+        </button>
+      }
+    </div>
+    <div class="orders">
+      <button disabled={works.progress == :done} on.click={works.finish()}>
+        <Icon name={icons.skip_forward}/>"Finish now"
+      </button>
+      <button disabled={@planned == 0} on.click={works.start_over()}>
+        <Icon name={icons.rotate_ccw}/>"Replay"
+      </button>
+    </div>
+  </section>
+}
