@@ -54,6 +54,9 @@ body {
   opacity: 0.12;
 }
 
+.poster-dialog { width: min(96vw, (100dvh - 10rem) * 1184 / 824 + 3rem); max-width: none }
+.poster { display: block; width: 100%; height: auto; border-radius: 6px; box-shadow: 0 0 0 1px #8884 }
+
 @media (width < 60rem) {
   .app {
     grid-template-columns: minmax(0, var(--stage-width));

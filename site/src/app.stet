@@ -1,6 +1,9 @@
+import icons { Icon }
 import widgets/tooltips
 import ./foreman { CrewPanel, Report }
 import ./planner { Plan }
+import ./poster { PosterDialog }
+import ./studio
 import ./samples { Sample }
 import ./stage { Stage }
 import ./tally_panel { TallyPanel }
@@ -10,6 +13,8 @@ import ./works
 task open_site { works.follow(Plan(Sample.whale.drawing())) }
 
 view Page() {
+  var shows_poster = false
+
   <main class="app">
     <header class="masthead">
       <h1>"Scaffolding for Anything"</h1>
@@ -18,7 +23,20 @@ view Page() {
     <Toolbar/>
     <Stage/>
     <Report/>
-    <aside class="panel"><TallyPanel/><CrewPanel/></aside>
+    <aside class="panel">
+      <TallyPanel/>
+      <CrewPanel/>
+      <button
+        class="primary"
+        disabled={studio.drawing.strokes.is_empty()}
+        on.click={@shows_poster = true}
+      >
+        <Icon name={icons.image}/>"Finished picture"
+      </button>
+    </aside>
+    if @shows_poster {
+      <PosterDialog plan={works.plan} on.close={@shows_poster = false}/>
+    }
     <tooltips.Tooltips/>
   </main>
 }

@@ -4,20 +4,23 @@ import ./artwork { Clearing, InkLine, Washes }
 import ./chain
 import ./markers { Dust, Overhang, WeakSpot }
 import ./parts { Pieces }
+import ./piece { Piece }
+import ./scaffold { Scaffold }
 import ./scenery { Scenery }
+import ./silhouette { Wash }
 import ./workers { Figure, GangAtWork, Van }
 import ./works
 
 // The drawing and the pieces both come from one Scaffold, whose rules therefore hold of the
 // picture.
-pub view Still() {
-  live drawing = works.standing.drawing
+pub view Still(scaffold: Scaffold, washes: [Wash]) {
+  live drawing = scaffold.drawing
 
   <g transform="scale(1 -1)">
     <Scenery/>
     for i, box in @drawing.clearings key i { <Clearing class="clearing" box={box}/> }
-    <Washes washes={works.plan.washes}/>
-    <Pieces pieces={works.standing.pieces}/>
+    <Washes washes={washes}/>
+    <Pieces pieces={scaffold.pieces}/>
     for i, stroke in @drawing.strokes key i { <InkLine class="ink" stroke={stroke}/> }
   </g>
 }
@@ -35,13 +38,13 @@ pub view Moving() {
     for lane in 0..2 {
       for gang in works.crew.gangs if gang.column % 2 == lane { <Van gang={gang}/> }
     }
-    if works.crew.gangs.is_empty() { <Lookouts/> }
+    if works.crew.gangs.is_empty() { <Lookouts pieces={works.standing.pieces}/> }
   </g>
 }
 
-view Lookouts() {
+pub view Lookouts(pieces: [Piece]) {
   <g class="lookouts">
-    for worker in chain.lookouts(works.standing.pieces) {
+    for worker in chain.lookouts(pieces) {
       <Figure worker={worker} looks={worker.number}/>
     }
   </g>

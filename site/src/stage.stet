@@ -6,6 +6,7 @@ import ./pen
 import ./picture
 import ./scenery { margin, picture_height, picture_top, picture_width }
 import ./studio
+import ./works
 
 const view_box = "{-margin} {-picture_top} {picture_width} {picture_height}"
 
@@ -20,7 +21,7 @@ pub view Stage() {
       on.pointerup={studio.release(event.id)}
       on.pointercancel={studio.lose_pointer(event.id)}
     >
-      <picture.Still/>
+      <picture.Still scaffold={works.standing} washes={works.plan.washes}/>
     </svg>
     <svg class="overlay" viewBox={view_box} aria-hidden="true">
       <picture.Moving/>

@@ -1,0 +1,32 @@
+import test_tabs { css, wait }
+import ./page_helpers { count_of, draw, open_empty }
+
+with test_tabs
+
+test "the poster shows the finished work and its tally, even while the crew is busy" {
+  tab = open_empty()
+  expect tab.is_disabled("Finished picture")
+  draw(tab, [(336, 150)])
+  tab.click("Finished picture")
+  expect count_of(tab, ".stage .piece") == 0 and count_of(tab, ".poster .piece") == 19
+  expect tab.texts(css(".poster .total")) == ["19 pieces, with 24 m of pole"]
+  expect tab.texts(css(".poster .line text")) == [
+    "1", "6 m pole", "2", "4 m pole", "5", "2 m pole", "4", "Brace", "3", "Deck", "3", "Ladder",
+    "1", "Screw prop",
+  ]
+  tab.click("Close")
+  expect count_of(tab, ".poster") == 0
+}
+
+test "the download is an SVG file with every piece and the tally" {
+  tab = open_empty()
+  draw(tab, [(336, 150)])
+  tab.click("Finished picture")
+  tab.click("Download SVG")
+  wait(1s)
+  [file] = tab.downloads() else panic("there should be one download")
+  text = file.text()
+  expect file.name == "scaffolding.svg" and text.contains(`xmlns="http://www.w3.org/2000/svg"`)
+  expect text.split_text("pathLength").list().size - 1 == 19
+  expect text.contains("19 pieces, with 24 m of pole")
+}
