@@ -1,16 +1,12 @@
 import icons { Icon }
 import widgets/tooltips
 import ./foreman { CrewPanel, Report }
-import ./planner { Plan }
 import ./poster { PosterDialog }
 import ./studio
-import ./samples { Sample }
 import ./stage { Stage }
 import ./tally_panel { TallyPanel }
 import ./toolbar { Toolbar }
 import ./works
-
-task open_site { works.follow(Plan(Sample.whale.drawing())) }
 
 view Page() {
   var shows_poster = false

@@ -1,4 +1,5 @@
 // What the doodler has put on the site: strokes of ink, and areas to keep clear.
+import json { Json }
 import ./geometry { Box, Gap, Point, Segment }
 
 // Half the width of a stroke.
@@ -12,10 +13,12 @@ pub table Ink | label: Str | color: Literal | wash: Literal {
   black       | "Black"    | "#33363f"      | "#e6e2d8"
 }
 
-// The pen goes straight from each point to the next. A dot is the same point twice.
-pub data Stroke { ink: Ink, points: List<Point> } where points.size >= 2
+pub Ink is Json
 
-pub data Drawing { strokes: List<Stroke> = [], clearings: List<Box> = [] }
+// The pen goes straight from each point to the next. A dot is the same point twice.
+pub data Stroke is Json { ink: Ink, points: List<Point> } where points.size >= 2
+
+pub data Drawing is Json { strokes: List<Stroke> = [], clearings: List<Box> = [] }
 
 pub fn Drawing.is_empty(self) -> Bool { @strokes.is_empty() and @clearings.is_empty() }
 

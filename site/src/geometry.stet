@@ -2,6 +2,8 @@
 // Everything is in whole units, so no answer here depends on rounding.
 part proofs/geometry
 
+import json { Json }
+
 // The width of a bay of scaffolding, and the height of a lift. It stands for 2 m.
 pub const bay_size = 32
 pub const columns = 36
@@ -13,9 +15,9 @@ pub type X = Int where 0 <= it <= site_width
 pub type Y = Int where 0 <= it <= site_height
 pub type Gap = Int where 1 <= it <= bay_size
 
-pub data Point { x: X, y: Y }
+pub data Point is Json { x: X, y: Y }
 pub data Segment { from: Point, to: Point }
-pub data Box { left: X, bottom: Y, right: X, top: Y } where left <= right and bottom <= top
+pub data Box is Json { left: X, bottom: Y, right: X, top: Y } where left <= right and bottom <= top
 
 // The point of the site that's nearest to these coordinates.
 pub fn Point.new(x: Int, y: Int) -> Point {

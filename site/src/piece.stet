@@ -1,4 +1,5 @@
 // The pieces that scaffolding is made of, and how two of them can meet.
+import json { Json }
 import ./geometry { Box, Point, Segment, bay_size }
 
 pub const longest_pole = 3 * bay_size
@@ -15,8 +16,10 @@ pub table Kind | girth: Girth {
   prop         | 1
 }
 
+pub Kind is Json
+
 // A piece is fixed at `from` first, and reaches out to `to`. It can only be a standard size.
-pub data Piece { kind: Kind, from: Point, to: Point } where is_standard(kind, from, to)
+pub data Piece is Json { kind: Kind, from: Point, to: Point } where is_standard(kind, from, to)
 
 pub fn is_standard(kind: Kind, from: Point, to: Point) -> Bool {
   (across, up) = ((to.x - from.x).abs(), (to.y - from.y).abs())

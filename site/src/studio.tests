@@ -1,0 +1,54 @@
+import test_tabs { open_blank_tab, open_tab, wait }
+import ./page_helpers { count_of, draw, open_empty, pictured_pieces }
+
+with test_tabs
+
+test "a reload brings back the drawing, with the very same scaffolding" {
+  tab = open_empty()
+  draw(tab, [(300, 150), (400, 150)])
+  draw(tab, [(280, 80), (330, 80)])
+  tab.click("Finish now")
+  before = pictured_pieces(tab)
+  tab.reload()
+  expect count_of(tab, ".ink") == 2 and not before.is_empty()
+  expect Set.of(pictured_pieces(tab)) == Set.of(before)
+}
+
+test "an empty sheet stays empty after a reload" {
+  tab = open_empty()
+  tab.reload()
+  expect count_of(tab, ".ink") == 0
+}
+
+test "a second tab follows the first, and can't undo its work" {
+  first = open_empty()
+  second = open_tab("/")
+  second.click("Examples")
+  second.click("Floating word")
+  wait(100ms)
+  expect count_of(first, ".ink") == 8 and first.is_disabled("Undo")
+  expect second.is_enabled("Undo")
+}
+
+test "saved text that can't be read gives the whale" {
+  tab = open_blank_tab()
+  tab.store(:local, "sheet", `{"drawing":{"strokes":[{"ink":"red","points":[]}]}}`)
+  tab.visit("/")
+  expect count_of(tab, ".ink") == 6
+}
+
+test "a saved pole that hangs in the air isn't put up" {
+  standing = `{"kind":"upright","from":{"x":32,"y":0},"to":{"x":32,"y":32}}`
+  floating = `{"kind":"upright","from":{"x":96,"y":64},"to":{"x":96,"y":96}}`
+  tab = open_blank_tab()
+  tab.store(:local, "sheet", `{"pieces":[` + standing + "," + floating + "]}")
+  tab.visit("/")
+  expect pictured_pieces(tab).map(piece => piece.from.x) == [32]
+}
+
+test "drawing goes on when the browser's storage is full" {
+  tab = open_tab("/")
+  tab.set_storage_full(true)
+  tab.click("New sheet")
+  expect count_of(tab, ".ink") == 0 and tab.is_enabled("Undo")
+}
