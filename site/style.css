@@ -30,6 +30,7 @@ body {
 .masthead { grid-area: masthead; display: flex; flex-wrap: wrap; align-items: baseline; gap: 0 1rem }
 .masthead h1 { margin: 0; font-size: 1.6rem; font-weight: 800; letter-spacing: -0.02em }
 .masthead p { margin: 0; color: var(--muted-foreground) }
+.masthead button { margin-inline-start: auto; align-self: center }
 
 .tools { grid-area: tools; display: flex; flex-wrap: wrap; align-items: center; gap: 0.5rem 1rem }
 .sheet-buttons { display: flex; gap: 0.25rem; margin-inline-start: auto }

@@ -1,5 +1,7 @@
 import icons { Icon }
+import widgets/shortcuts
 import widgets/tooltips
+import ./help { HelpDialog }
 import ./foreman { CrewPanel, Report }
 import ./poster { PosterDialog }
 import ./studio
@@ -10,11 +12,19 @@ import ./works
 
 view Page() {
   var shows_poster = false
+  var shows_help = false
+  var listener = shortcuts.Listener()
 
-  <main class="app">
+  <main
+    class="app"
+    on.keydown={if @listener.press(event, help.commands) is some(id) { help.run(id) }}
+  >
     <header class="masthead">
       <h1>"Scaffolding for Anything"</h1>
       <p>"Draw something that could never stand, and a tiny crew will prop it up."</p>
+      <button class="ghost small" on.click={@shows_help = true}>
+        <Icon name={icons.circle_question_mark}/>"How it works"
+      </button>
     </header>
     <Toolbar/>
     <Stage/>
@@ -33,6 +43,7 @@ view Page() {
     if @shows_poster {
       <PosterDialog plan={works.plan} on.close={@shows_poster = false}/>
     }
+    if @shows_help { <HelpDialog on.close={@shows_help = false}/> }
     <tooltips.Tooltips/>
   </main>
 }

@@ -1,4 +1,9 @@
-import test_tabs { css, open_tab, wait }
+import test_tabs { css, open_tab, role, wait }
+import ./drawing { Drawing }
+import ./geometry { Box }
+import ./helpers { stroke }
+import ./inspector { cut_off_decks, hits }
+import ./page_helpers { draw, open_empty, pictured_pieces }
 
 with test_tabs
 
@@ -12,4 +17,50 @@ test "the page opens on a whale, and a crew comes to prop it up" {
   wait(40s)
   expect tab.count(css("[data-part=prop] .piece")) == 9
   expect tab.count(css(".van")) == 0 and tab.count(css(".load")) == 0
+}
+
+test "the picture keeps the rules while someone draws and marks through the work" {
+  set_time_limit(120s)
+  (beam, slash) = ([(300, 210), (600, 210)], [(250, 60), (340, 130)])
+  tab = open_empty()
+  draw(tab, beam)
+  wait(5s)
+  tab.click("Keep clear")
+  draw(tab, [(400, 0), (500, 50)])
+  wait(3s)
+  tab.click("Draw")
+  draw(tab, slash)
+  clearing = Box { left: 390, bottom: 0, right: 506, top: 58 }
+  drawing = Drawing { strokes: [stroke(beam), stroke(slash)], clearings: [clearing] }
+  tab.click("Hurry")
+  for pause in [0s, 1s, 12s] {
+    wait(pause)
+    pieces = pictured_pieces(tab)
+    expect not pieces.is_empty() and cut_off_decks(pieces) == []
+    expect pieces.filter(piece => hits(piece, drawing)) == []
+  }
+
+  expect tab.has_text(css(".report"), "It stands!")
+  expect pictured_pieces(tab).any(it => it.kind == :deck and it.middle().x == 464)
+}
+
+test "the help opens and closes" {
+  tab = open_tab("/")
+  tab.click("How it works")
+  expect tab.has_text(role(:dialog), "Drop the stroke in hand")
+  tab.click("Got it")
+  expect tab.count(role(:dialog)) == 0
+}
+
+test "the page fits a phone" {
+  tab = open_tab("/")
+  tab.resize(360, 740)
+  expect not tab.overflows_horizontally(css("html"))
+}
+
+test "random presses never break the page" {
+  set_time_limit(120s)
+  tab = open_tab("/")
+  tab.set_frame_rate(4)
+  tab.run_random_steps(40)
 }

@@ -1,4 +1,6 @@
-.report { grid-area: report; margin: 0; min-height: 1.5em; font-weight: 600 }
+.footnotes { grid-area: report; display: flex; flex-wrap: wrap; justify-content: space-between; align-content: start; gap: 0 1rem }
+.footnotes p { margin: 0 }
+.report { font-weight: 600 }
 
 .crew { display: grid; gap: 0.625rem }
 .crew h2 { margin-bottom: 0 }

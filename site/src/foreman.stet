@@ -1,10 +1,14 @@
 // The report under the picture, and the buttons that boss the crew about.
 import icons { Icon }
 import ./report { report }
+import ./studio
 import ./works { Pace }
 
 pub view Report() {
-  <p class="report" role="status">{report(works.plan, works.order, works.progress)}</p>
+  <div class="footnotes">
+    <p class="report" role="status">{report(works.plan, works.order, works.progress)}</p>
+    <p class="muted">{studio.tool.hint}</p>
+  </div>
 }
 
 pub view CrewPanel() {

@@ -5,10 +5,10 @@ import ./pen
 
 const eraser_radius = 8
 
-pub table Tool | label: Str {
-  pen          | "Draw"
-  clearing     | "Keep clear"
-  eraser       | "Rub out"
+pub table Tool | label: Str   | hint: Str {
+  pen          | "Draw"       | "Draw anywhere in the sky."
+  clearing     | "Keep clear" | "Drag out an area where no pole may go."
+  eraser       | "Rub out"    | "Touch a stroke or a marked area to remove it."
 }
 
 // The indexes of the strokes and the clearings that the eraser has been over.

@@ -21,7 +21,7 @@ fn points_on(piece: Piece) -> List<Point> {
   )
 }
 
-fn hits(piece: Piece, drawing: Drawing) -> Bool {
+pub fn hits(piece: Piece, drawing: Drawing) -> Bool {
   points = points_on(piece)
   for area in drawing.clearings {
     if points.any(p => area.left <= p.x <= area.right and area.bottom <= p.y <= area.top) {
@@ -69,7 +69,7 @@ fn unsupported(pieces: [Piece]) -> List<Piece> {
 }
 
 // The decks that a worker can't get to, whatever order the pieces came in.
-fn cut_off_decks(pieces: [Piece]) -> List<Piece> {
+pub fn cut_off_decks(pieces: [Piece]) -> List<Piece> {
   var visited = Set<Point>(), ahead = pieces.filter(piece => piece.kind is :deck | :ladder)
   while ahead.find_where(piece => points_on(piece).any(p => p.y == 0 or visited.has(p)))
       is some(i) {

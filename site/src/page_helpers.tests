@@ -1,9 +1,9 @@
 // Helpers for page tests, which draw on the stage and read the picture back.
-import test_tabs { BrowserTab, css, open_tab, role }
+import test_tabs { BrowserTab, css, open_tab }
 import ./geometry { Point }
 import ./piece { Kind, Piece }
 
-pub const site = role(:img, "The building site")
+pub const site = css(".stage [role=application]")
 
 pub fn open_empty() -> BrowserTab {
   tab = open_tab("/")

@@ -12,6 +12,10 @@
 
 svg { display: block; width: 100%; height: auto; touch-action: none }
 
+svg:focus { outline: none }
+.stage:has(:focus-visible) { outline: 2px solid var(--ring); outline-offset: 2px }
+.nib { fill: none; stroke: #33363f; stroke-width: 2 }
+
 .overlay { position: absolute; inset: 0; pointer-events: none; will-change: transform }
 
 .draft { opacity: 0.75 }

@@ -1,6 +1,6 @@
 // The picture as a surface to draw on.
 import ./artwork { Clearing, InkLine }
-import ./geometry { Point }
+import ./geometry { Point, site_height, site_width }
 import ./gesture { Gesture }
 import ./pen
 import ./picture
@@ -10,13 +10,47 @@ import ./works
 
 const view_box = "{-margin} {-picture_top} {picture_width} {picture_height}"
 
+// The keyboard draws as one more pointer, with an id that no real one has.
+const keyboard = -99
+const key_step = 16
+
 pub view Stage() {
+  // Where the keyboard's pen is, once it has been used.
+  var nib: Point? = none
+
+  fn use_key(event: KeyEvent) {
+    at = @nib else Point(site_width / 2, site_height / 2)
+    if arrow(event.key) is some((across, up)) {
+      moved = Point(at.x + across * key_step, at.y + up * key_step)
+      studio.drag(moved, keyboard)
+      @nib = moved
+    } else if event.key == " " {
+      if not event.repeat { put_down_or_lift(at) }
+      @nib = at
+    } else {
+      return
+    }
+
+    event.prevent_default()
+  }
+
+  fn put_nib_away() {
+    @nib = none
+    studio.lose_pointer(keyboard)
+  }
+
   <div class="stage" data-tool={studio.tool.name}>
     <svg
       viewBox={view_box}
-      role="img"
-      aria-label="The building site"
-      on.pointerdown={if event.button == 0 { studio.press(point_at(event), event.id) }}
+      role="application"
+      aria-label="The building site. Arrow keys move the pen, and Space puts it down or lifts it."
+      tabindex="0"
+      on.keydown={use_key(event)}
+      on.blur={put_nib_away()}
+      on.pointerdown={
+        put_nib_away()
+        if event.button == 0 { studio.press(point_at(event), event.id) }
+      }
       on.pointermove={studio.drag(point_at(event), event.id)}
       on.pointerup={studio.release(event.id)}
       on.pointercancel={studio.lose_pointer(event.id)}
@@ -26,6 +60,7 @@ pub view Stage() {
     <svg class="overlay" viewBox={view_box} aria-hidden="true">
       <picture.Moving/>
       if studio.gesture is some(gesture) { <Draft gesture={gesture}/> }
+      if @nib is some(at) { <circle class="nib" cx={at.x} cy={-at.y} r="9"/> }
     </svg>
     if studio.drawing.is_empty() and studio.gesture is none {
       <p class="invitation">
@@ -34,6 +69,18 @@ pub view Stage() {
       </p>
     }
   </div>
+}
+
+table arrow(key: Str) -> (Int, Int)? {
+  "ArrowLeft"  => (-1, 0)
+  "ArrowRight" => (1, 0)
+  "ArrowUp"    => (0, 1)
+  "ArrowDown"  => (0, -1)
+  else         => none
+}
+
+fn put_down_or_lift(at: Point) {
+  if studio.gesture is none { studio.press(at, keyboard) } else { studio.release(keyboard) }
 }
 
 // The event is in pixels on the screen, and the picture may be drawn at any size.

@@ -61,3 +61,41 @@ test "a second finger doesn't disturb the first, and a canceled touch leaves not
   tab.cancel_touch()
   expect count_of(tab, ".ink") == 0 and count_of(tab, ".draft") == 0
 }
+
+test "the keyboard can draw" {
+  tab = open_empty()
+  tab.focus(site)
+  for key in ["down", "space", "right", "right", "space"] { tab.press(key) }
+  expect tab.attribute(css(".ink"), "points") == "576,304 576,304 584,304 592,304 600,304 608,304"
+}
+
+test "a keyboard stroke is dropped when the focus leaves" {
+  tab = open_empty()
+  tab.focus(site)
+  for key in ["space", "right"] { tab.press(key) }
+  expect count_of(tab, ".draft") == 1 and count_of(tab, ".nib") == 1
+  tab.press("tab")
+  expect count_of(tab, ".draft") == 0 and count_of(tab, ".nib") == 0 and count_of(tab, ".ink") == 0
+}
+
+test "Escape drops a stroke, and lifting the pointer afterward adds nothing" {
+  tab = open_empty()
+  begin(tab, shelf)
+  tab.press("escape")
+  tab.pointer_up()
+  expect count_of(tab, ".ink") == 0
+}
+
+test "Undo in the middle of rubbing out doesn't rub out of the older drawing" {
+  tab = open_empty()
+  draw(tab, shelf)
+  draw(tab, [(600, 100), (700, 100)])
+  tab.press("r")
+  begin(tab, [(650, 100)])
+  expect count_of(tab, ".doomed") == 1
+  tab.press("ctrl+z")
+  tab.pointer_up()
+  expect (tab.attribute(css(".ink"), "points") else "").starts_with("300,100 ")
+  tab.press("ctrl+shift+z")
+  expect count_of(tab, ".ink") == 2
+}

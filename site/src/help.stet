@@ -1,0 +1,43 @@
+// The keyboard shortcuts, and the dialog that explains the page.
+import widgets/dialog
+import widgets/shortcuts { Command }
+import ./gesture { Tool }
+import ./studio
+
+pub type Shortcut = pick(Tool) | step_back | step_forward | cancel
+
+pub const commands: List<Command<Shortcut>> = [
+  Command { id: :pick(:pen), label: "Draw", keys: "d" },
+  Command { id: :pick(:clearing), label: "Keep clear", keys: "k" },
+  Command { id: :pick(:eraser), label: "Rub out", keys: "r" },
+  Command { id: :step_back, label: "Undo", keys: "mod+z" },
+  Command { id: :step_forward, label: "Redo", keys: "mod+shift+z" },
+  Command { id: :cancel, label: "Drop the stroke in hand", keys: "escape" },
+]
+
+pub fn run(shortcut: Shortcut) {
+  match shortcut {
+    :pick(tool) => studio.pick_tool(tool)
+    :step_back => studio.step_back()
+    :step_forward => studio.step_forward()
+    :cancel => studio.cancel()
+  }
+}
+
+pub view HelpDialog(on.close) {
+  <dialog.Dialog aria-label="How it works" on.close={on.close()}>
+    <h2>"How it works"</h2>
+    <ul>
+      <li>"Anything that floats, tips or juts out too far gets propped."</li>
+      <li>"A closed shape is solid, and whatever you draw inside is part of it."</li>
+      <li>"Draw through the scaffolding, and the crew rebuilds it round your line."</li>
+      <li>"Mark an area to keep clear, and the crew bridges over it."</li>
+      <li>"Point at a line of the tally to find those parts in the picture."</li>
+      <li>
+        "To draw by keyboard, tab to the picture. The arrows move the pen, and Space puts it down or lifts it."
+      </li>
+    </ul>
+    <shortcuts.Sheet commands={commands}/>
+    <footer><button class="primary" on.click={on.close()}>"Got it"</button></footer>
+  </dialog.Dialog>
+}
