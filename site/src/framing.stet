@@ -126,11 +126,18 @@ pub fn add_walkways(edit scaffold: Scaffold, free: Set<Bay>) {
     for column in 0..columns {
       bay = Bay { column, level }
       gap = gap_after(bay, built, free) else continue
-      put(edit scaffold, :ledger, bay.corner(1, 0), bay.corner(gap + 1, 0))
-      for side in 1..=gap {
-        put(edit scaffold, :deck, bay.corner(side, 0), bay.corner(side + 1, 0))
-      }
+      lay_walkway(edit scaffold, bay, gap)
     }
+  }
+}
+
+// A walkway needs a deck to start from, and a ledger of its own for the whole way.
+fn lay_walkway(edit scaffold: Scaffold, bay: Bay, gap: Int) {
+  ledger = Piece { kind: :ledger, from: bay.corner(1, 0), to: bay.corner(gap + 1, 0) }
+  if not scaffold.pieces.any(it => it.runs_through(:deck, ledger.from)) { return }
+  if not scaffold.add(ledger) and not scaffold.pieces.has(ledger) { return }
+  for side in 1..=gap {
+    put(edit scaffold, :deck, bay.corner(side, 0), bay.corner(side + 1, 0))
   }
 }
 

@@ -64,3 +64,11 @@ test "towers within a pole's length are joined by walkways" {
     piece(:deck, 128, 96, 160, 96), piece(:deck, 160, 96, 192, 96),
   ]
 }
+
+test "no walkway is begun where the top of a lower tower is in its ledger's way" {
+  var scaffold = Scaffold(Drawing {})
+  for (column, level) in [(2, 4), (6, 4), (5, 2)] { reach(edit scaffold, column, level) }
+  before = scaffold.pieces.size
+  add_walkways(edit scaffold, free_bays(scaffold))
+  expect scaffold.pieces.size == before
+}

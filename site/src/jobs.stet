@@ -32,6 +32,11 @@ pub fn jobs_left(plan: Scaffold, standing: Scaffold) -> List<Job> {
   jobs
 }
 
+// Whether a worker on the ground, or on one of these earlier decks, could fix the piece.
+pub fn is_within_reach(piece: Piece, earlier: [Piece]) -> Bool {
+  piece.from.y <= bay_size or deck_for(piece, earlier) is not none
+}
+
 // The column of the first of these pieces. An upright is on the line between two, so it goes with
 // the piece that follows it.
 fn column_of(pieces: [Piece]) -> Int {

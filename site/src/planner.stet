@@ -4,15 +4,16 @@ import ./bays { Bay, Routes, built_bays, free_bays }
 import ./drawing { Drawing }
 import ./framing
 import ./geometry { Point, bay_size }
+import ./jobs { is_within_reach }
 import ./piece { Piece }
 import ./props { best_propping, contact }
-import ./scaffold { Scaffold }
+import ./scaffold { Scaffold, is_firm }
 import ./silhouette { Cell, Silhouette, Wash, center_of }
 
 // `weak_spots` are the overhangs that no prop could reach.
 pub data Plan { scaffold: Scaffold, washes: List<Wash> = [], weak_spots: List<Point> = [] }
 
-// The plan keeps all the earlier pieces that the drawing still allows, and extends them.
+// The plan keeps the earlier pieces that the drawing still allows, and extends them.
 pub fn Plan.new(drawing: Drawing, earlier: [Piece] = []) -> Plan {
   claim result.scaffold.drawing == drawing
   claim result.scaffold.solids == result.washes.map(wash => wash.box)
@@ -21,16 +22,60 @@ pub fn Plan.new(drawing: Drawing, earlier: [Piece] = []) -> Plan {
   washes = silhouette.washes()
   var scaffold = Scaffold(drawing, solids: washes.map(wash => wash.box))
   scaffold.salvage(earlier.filter(it => it.kind != :prop or contact(it, silhouette) is not none))
+  clear_stubs(edit scaffold)
 
-  var balance = Balance(silhouette)
-  balance.hold(
-    scaffold.pieces.filter(it => it.kind == :prop).filter_map(it => contact(it, silhouette))
-  )
-
+  var balance = propped_balance(scaffold, silhouette)
   free = free_bays(scaffold)
   prop_overhangs(edit scaffold, edit balance, silhouette, free)
   framing.add_walkways(edit scaffold, free)
   Plan { scaffold, washes, weak_spots: balance.weak_spots() }
+}
+
+// A plan that was saved. It has those of the pieces that the rules allow, and no new ones.
+pub fn Plan.restored(drawing: Drawing, pieces: [Piece]) -> Plan {
+  claim result.scaffold.drawing == drawing
+  claim result.scaffold.solids == result.washes.map(wash => wash.box)
+
+  silhouette = Silhouette(drawing.strokes)
+  washes = silhouette.washes()
+  var scaffold = Scaffold(drawing, solids: washes.map(wash => wash.box))
+  scaffold.salvage(pieces)
+  weak_spots = propped_balance(scaffold, silhouette).weak_spots()
+  Plan { scaffold, washes, weak_spots }
+}
+
+fn propped_balance(scaffold: Scaffold, silhouette: Silhouette) -> Balance {
+  props = scaffold.pieces.filter(piece => piece.kind == :prop)
+  var balance = Balance(silhouette)
+  balance.hold(props.filter_map(prop => contact(prop, silhouette)))
+  balance
+}
+
+// A stroke through the scaffolding leaves stubs that are of no use. Each one that's taken down may
+// leave others.
+fn clear_stubs(edit scaffold: Scaffold) {
+  claim scaffold.drawing == old scaffold.drawing and scaffold.solids == old scaffold.solids
+
+  loop {
+    var useful = List<Piece>()
+    for i, piece in scaffold.pieces {
+      if is_within_reach(piece, scaffold.pieces[..i]) and not is_loose_end(piece, scaffold.pieces) {
+        useful.push(piece)
+      }
+    }
+
+    if useful.size == scaffold.pieces.size { return }
+    scaffold = Scaffold(scaffold.drawing, solids: scaffold.solids)
+    scaffold.salvage(useful)
+  }
+}
+
+fn is_loose_end(piece: Piece, pieces: [Piece]) -> Bool {
+  match piece.kind {
+    :brace => not is_firm(piece.to, pieces)
+    :ladder => not pieces.any(other => piece.leads_to(other))
+    else => false
+  }
 }
 
 fn prop_overhangs(

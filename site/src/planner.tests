@@ -75,6 +75,14 @@ test "a stroke through the scaffolding has it rebuilt round the new ink" {
   expect second.weak_spots.is_empty()
 }
 
+test "a tower that loses a leg keeps no braces or ladders that lead nowhere" {
+  dot = stroke([(336, 150), (336, 150)])
+  first = plan_of([dot]).scaffold.pieces
+  fence = Box { left: 340, bottom: 70, right: site_width, top: site_height }
+  second = Plan(Drawing { clearings: [fence] }, earlier: first).scaffold.pieces
+  expect second.count(it => it.kind == :brace) == 2 and second.count(it => it.kind == :ladder) == 2
+}
+
 type Mark = line(Point, Point, Point) | block(Point, Point) | clearing(Point, Point)
 
 test "any doodle passes inspection, after each of its marks" (marks: [Mark; 4]) {
