@@ -1,4 +1,6 @@
 // The rules of the site. The planner and the crew only propose pieces, and a Scaffold decides.
+part proofs/scaffold
+
 import ./drawing { Drawing, pen_radius }
 import ./geometry { Box, Point }
 import ./piece { Piece }

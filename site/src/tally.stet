@@ -1,4 +1,5 @@
 // The parts in the yard's catalog, and how many of each a scaffold uses.
+import ./geometry { bay_size }
 import ./piece { Piece }
 
 pub table Part | label: Str   | color: Literal {
@@ -13,6 +14,13 @@ pub table Part | label: Str   | color: Literal {
 
 // Uprights and ledgers are cut from the same stock, so they go by their length.
 pub fn Part.of(piece: Piece) -> Part {
+  spec length = (piece.to.x - piece.from.x).abs() + (piece.to.y - piece.from.y).abs()
+  spec is_pole = piece.kind is :upright | :ledger
+  claim (result == :long_pole) == (is_pole and length == 3 * bay_size)
+  claim (result == :medium_pole) == (is_pole and length == 2 * bay_size)
+  claim (result == :short_pole) == (is_pole and length == bay_size)
+  claim is_pole or result.name == piece.kind.name
+
   match piece.kind {
     :upright | :ledger if piece.bays() == 3 => :long_pole
     :upright | :ledger if piece.bays() == 2 => :medium_pole

@@ -5,7 +5,7 @@ part of geometry
 pub data Fraction { steps: u16, whole: u16 } where 0 < whole and steps <= whole
 
 // A coordinate of that place, multiplied by `whole` to keep it exact.
-spec fn between(from: Int, to: Int, at: Fraction) -> Int {
+pub spec fn between(from: Int, to: Int, at: Fraction) -> Int {
   from * (at.whole - at.steps) + to * at.steps
 }
 

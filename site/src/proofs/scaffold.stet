@@ -1,0 +1,76 @@
+// What a Scaffold's rules come to, said without the functions that check them.
+part of scaffold
+
+import ../geometry {
+  Fraction, Segment, between, kept_segment_never_enters, kept_segments_never_meet,
+}
+
+spec fn is_on(point: Point, piece: Piece) -> Bool {
+  (min(piece.from.x, piece.to.x) <= point.x <= max(piece.from.x, piece.to.x))
+    and (min(piece.from.y, piece.to.y) <= point.y <= max(piece.from.y, piece.to.y))
+    and (piece.from.x == piece.to.x or piece.from.y == piece.to.y)
+}
+
+// Each piece starts on the ground, or has an end on a piece that was there before it. So nothing
+// floats, and no two pieces hold each other up.
+pub proof fn nothing_hangs_in_the_air(scaffold: Scaffold, index: Size) {
+  require index < scaffold.pieces.size
+
+  spec piece = scaffold.pieces[index]
+  claim piece.from.y == 0 or any other in scaffold.pieces[..index] { is_on(piece.from, other) }
+}
+
+// Each step of a way to a deck is between a deck and a deck or a ladder, and the two really meet.
+pub proof fn a_way_has_no_gaps(a: Piece, b: Piece) {
+  require a.leads_to(b)
+  claim a.kind is :deck | :ladder
+    and b.kind is :deck | :ladder
+    and (a.kind == :deck or b.kind == :deck)
+  claim is_on(b.from, a) or is_on(b.to, a) or is_on(a.to, b)
+}
+
+// No point on a piece's center line is nearer to the middle of a stroke than the pen's radius and
+// the piece's girth together.
+pub proof fn no_piece_enters_the_ink(
+  scaffold: Scaffold,
+  index: Size,
+  stroke: Size,
+  end: Size,
+  s: Fraction,
+  t: Fraction,
+) {
+  require index < scaffold.pieces.size and stroke < scaffold.drawing.strokes.size
+  require 1 <= end < scaffold.drawing.strokes[stroke].points.size and s.whole == t.whole
+
+  spec piece = scaffold.pieces[index]
+  spec a = scaffold.drawing.strokes[stroke].points[end - 1]
+  spec b = scaffold.drawing.strokes[stroke].points[end]
+  spec across = between(piece.from.x, piece.to.x, s) - between(a.x, b.x, t)
+  spec up = between(piece.from.y, piece.to.y, s) - between(a.y, b.y, t)
+  spec room = (pen_radius + piece.kind.girth) * s.whole
+  claim across * across + up * up >= room * room
+
+  kept_segments_never_meet(
+    piece.line(),
+    Segment { from: a, to: b },
+    pen_radius + piece.kind.girth,
+    s,
+    t,
+  )
+}
+
+// No point on a piece's center line is in an area that's kept clear, or in a filled shape.
+pub proof fn no_piece_trespasses(scaffold: Scaffold, index: Size, box: Box, at: Fraction) {
+  require index < scaffold.pieces.size
+  require scaffold.drawing.clearings.has(box) or scaffold.solids.has(box)
+
+  spec piece = scaffold.pieces[index]
+  spec x = between(piece.from.x, piece.to.x, at)
+  spec y = between(piece.from.y, piece.to.y, at)
+  claim x < box.left * at.whole
+    or x > box.right * at.whole
+    or y < box.bottom * at.whole
+    or y > box.top * at.whole
+
+  kept_segment_never_enters(piece.line(), box, piece.kind.girth, at)
+}
