@@ -19,8 +19,6 @@ pub proof fn kept_segments_never_meet(a: Segment, b: Segment, gap: Gap, s: Fract
   claim across * across + up * up >= (gap * s.whole) * (gap * s.whole)
 
   (p, q, u, v) = (a.from, a.to, b.from, b.to)
-  adds_up(p, q, s)
-  adds_up(u, v, t)
   if are_apart(p.x, q.x, u.x, v.x, gap) {
     stay_apart(p.x, q.x, u.x, v.x, gap, s, t)
     far_one_way(across, up, gap * s.whole)
@@ -51,48 +49,21 @@ pub proof fn kept_segment_never_enters(line: Segment, box: Box, gap: Gap, at: Fr
     or y > box.top * at.whole
 
   (p, q) = (line.from, line.to)
-  adds_up(p, q, at)
   stays_outside(p.x, q.x, box.left, box.right, gap, at)
   stays_outside(p.y, q.y, box.bottom, box.top, gap, at)
   stays_outside(p.x + p.y, q.x + q.y, box.left + box.bottom, box.right + box.top, slanted(gap), at)
   stays_outside(p.x - p.y, q.x - q.y, box.left - box.top, box.right - box.bottom, slanted(gap), at)
 }
 
-proof fn adds_up(p: Point, q: Point, at: Fraction) {
-  claim between(p.x + p.y, q.x + q.y, at) == between(p.x, q.x, at) + between(p.y, q.y, at)
-  claim between(p.x - p.y, q.x - q.y, at) == between(p.x, q.x, at) - between(p.y, q.y, at)
-}
-
-proof fn lies_between(a: Int, b: Int, low: Int, high: Int, at: Fraction) {
-  require low <= a <= high and low <= b <= high
-  claim low * at.whole <= between(a, b, at) <= high * at.whole
-
-  prove low * at.steps <= b * at.steps <= high * at.steps
-
-  spec rest = at.whole - at.steps
-  prove low * rest <= a * rest <= high * rest
-}
-
 proof fn stay_apart(a: Int, b: Int, c: Int, d: Int, gap: Int, s: Fraction, t: Fraction) {
   require s.whole == t.whole and (min(a, b) - max(c, d) >= gap or min(c, d) - max(a, b) >= gap)
   claim (between(a, b, s) - between(c, d, t)).abs() >= gap * s.whole
-
-  if min(a, b) - max(c, d) >= gap {
-    lies_between(a, b, max(c, d) + gap, max(a, b), s)
-  } else {
-    lies_between(a, b, min(a, b), min(c, d) - gap, s)
-  }
-
-  lies_between(c, d, min(c, d), max(c, d), t)
 }
 
 proof fn stays_outside(a: Int, b: Int, low: Int, high: Int, gap: Int, at: Fraction) {
   require gap > 0
   claim if min(a, b) - high >= gap { between(a, b, at) > high * at.whole }
   claim if low - max(a, b) >= gap { between(a, b, at) < low * at.whole }
-
-  if min(a, b) - high >= gap { lies_between(a, b, high + 1, max(a, b), at) }
-  if low - max(a, b) >= gap { lies_between(a, b, min(a, b), low - 1, at) }
 }
 
 proof fn far_one_way(along: Int, other: Int, gap: Int) {
@@ -103,15 +74,4 @@ proof fn far_one_way(along: Int, other: Int, gap: Int) {
 proof fn far_on_a_slant(x: Int, y: Int, gap: Int) {
   require gap >= 0 and (2 * (x + y).abs() >= 3 * gap or 2 * (x - y).abs() >= 3 * gap)
   claim x * x + y * y >= gap * gap
-
-  spec sum = 2 * (x + y)
-  spec difference = 2 * (x - y)
-  if sum.abs() >= 3 * gap {
-    far_one_way(sum, difference, 3 * gap)
-  } else {
-    far_one_way(difference, sum, 3 * gap)
-  }
-
-  prove sum * sum + difference * difference == 8 * (x * x + y * y)
-  prove gap * gap >= 0
 }
