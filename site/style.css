@@ -55,7 +55,7 @@ body {
   opacity: 0.12;
 }
 
-.poster-dialog { width: min(96vw, (100dvh - 10rem) * 1184 / 824 + 3rem); max-width: none }
+.poster-dialog { width: min(96vw, max(32rem, (100dvh - 10rem) * 1184 / 824 + 3rem)); max-width: none }
 .poster { display: block; width: 100%; height: auto; border-radius: 6px; box-shadow: 0 0 0 1px #8884 }
 
 @media (width < 60rem) {
@@ -64,4 +64,29 @@ body {
     grid-template-areas: "masthead" "tools" "stage" "report" "panel";
     padding-inline: 0.625rem;
   }
+}
+
+@media (width < 36rem) {
+  .masthead { display: grid; grid-template-columns: 1fr auto; gap: 0 0.5rem }
+  .masthead h1 { grid-column: 1 / -1; font-size: 1.4rem }
+  .masthead p { font-size: 0.85rem }
+  .tools { gap: 0.5rem }
+  .tools .segmented, .sheet-buttons { display: flex; width: 100% }
+  .tools .segmented button, .sheet-buttons > button { flex: auto }
+  .inks { order: 1; margin: 0.125rem auto; gap: 1rem }
+}
+
+/* On a phone that's on its side, the tools go beside the stage so that all of it is in view. */
+@media (height < 32rem) and (width > 36rem) {
+  .app {
+    grid-template-columns: minmax(0, calc((100dvh - 1.75rem) * 1184 / 712)) 10rem;
+    grid-template-areas: "stage tools" "report report" "masthead masthead" "panel panel";
+    padding: 0.5rem;
+  }
+
+  .stage { align-self: start }
+  .tools { align-content: start }
+  .tools .segmented { flex-direction: column; width: 100%; height: auto }
+  .inks { gap: 0.375rem }
+  .sheet-buttons { flex-wrap: wrap; justify-content: center }
 }

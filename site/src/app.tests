@@ -58,6 +58,13 @@ test "the page fits a phone" {
   expect not tab.overflows_horizontally(css("html"))
 }
 
+test "a phone on its side shows the whole stage" {
+  tab = open_tab("/")
+  tab.resize(844, 390)
+  stage = tab.bounding_box(css(".stage"))
+  expect stage.y + stage.height <= 390.0 and stage.width > 560.0
+}
+
 test "random presses never break the page" {
   set_time_limit(120s)
   tab = open_tab("/")

@@ -41,6 +41,7 @@ pub view Clearing(box: Box, ...g) {
     />
     <path d={outline(box)} fill="none" stroke="#f2be22" stroke-width="2.5"/>
     <path d={outline(box)} fill="none" stroke="#4a4333" stroke-width="2.5" stroke-dasharray="6 7"/>
+    if box.bottom == 0 and @width > 80 and box.top > 40 { <Ducks x={box.left + @width / 2}/> }
     if @width > 80 {
       <text
         transform="translate({box.left + @width / 2} {box.top - 15}) scale(1 -1)"
@@ -55,4 +56,28 @@ pub view Clearing(box: Box, ...g) {
       </text>
     }
   </g>
+}
+
+// Somebody has to be using the way that's kept clear.
+view Ducks(x: Int) {
+  <g transform="translate({x + 18} 0)"><Duck color="white"/></g>
+  for behind in 0..3 {
+    <g transform="translate({x + 2 - 11 * behind} 0) scale(0.55)"><Duck color="#ffdf4d"/></g>
+  }
+}
+
+view Duck(color: Literal) {
+  <path
+    d="M 0 0.5 h 2.5 M 0 0.5 v 3 M 7 12.5 h 3.5"
+    stroke="#e8801f"
+    stroke-width="1.6"
+    stroke-linecap="round"
+  />
+  <path
+    d="M -8 10 q 1 -7 8 -7 q 8 0 6 7.5 a 3.2 3.2 0 1 1 -4 0 q -4 -3 -10 -0.5 Z"
+    fill={color}
+    stroke="#8f8468"
+    stroke-width="0.8"
+  />
+  <circle cx="5" cy="13.5" r="0.7" fill="#33363f"/>
 }

@@ -20,7 +20,7 @@ svg:focus { outline: none }
 
 .draft { opacity: 0.75 }
 .draft :global(polyline.doomed) { stroke: var(--paper); stroke-width: 10 }
-.draft :global(.doomed path) { stroke: var(--paper); stroke-width: 5 }
+.draft :global(.doomed > path) { stroke: var(--paper); stroke-width: 5 }
 
 /* Each piece slides out from the end that's fixed first. */
 .stage :global(.piece) { animation: slide-out 0.25s ease-out }
