@@ -27,7 +27,14 @@ body {
   padding: 0.875rem 1.25rem;
 }
 
-.masthead { grid-area: masthead; display: flex; flex-wrap: wrap; align-items: baseline; gap: 0 1rem }
+.masthead {
+  grid-area: masthead;
+  display: flex;
+  flex-wrap: wrap;
+  align-items: baseline;
+  gap: 0 1rem;
+}
+
 .masthead h1 { margin: 0; font-size: 1.6rem; font-weight: 800; letter-spacing: -0.02em }
 .masthead p { margin: 0; color: var(--muted-foreground) }
 .masthead button { margin-inline-start: auto; align-self: center }
@@ -35,11 +42,25 @@ body {
 .tools { grid-area: tools; display: flex; flex-wrap: wrap; align-items: center; gap: 0.5rem 1rem }
 .sheet-buttons { display: flex; gap: 0.25rem; margin-inline-start: auto }
 .inks { display: flex; gap: 0.5rem }
-.inks button { width: 1.6rem; height: 1.6rem; border-radius: 50%; box-shadow: 0 0 0 1px light-dark(transparent, #777) }
+
+.inks button {
+  width: 1.6rem;
+  height: 1.6rem;
+  border-radius: 50%;
+  box-shadow: 0 0 0 1px light-dark(transparent, #777);
+}
+
 .inks [aria-pressed="true"] { box-shadow: 0 0 0 2px var(--background), 0 0 0 4px var(--foreground) }
 
 .panel { grid-area: panel; display: grid; gap: 0.75rem; align-content: start }
-.panel > section { padding: 0.875rem; border-radius: var(--radius); background: var(--card); box-shadow: 0 0 0 1px #8882 }
+
+.panel > section {
+  padding: 0.875rem;
+  border-radius: var(--radius);
+  background: var(--card);
+  box-shadow: 0 0 0 1px #8882;
+}
+
 .panel h2 { margin: 0 0.25rem 0.375rem; font-size: 1rem }
 
 /* Pointing at a line of the tally picks out those parts in the picture. */
@@ -55,8 +76,18 @@ body {
   opacity: 0.12;
 }
 
-.poster-dialog { width: min(96vw, max(32rem, (100dvh - 10rem) * 1184 / 824 + 3rem)); max-width: none }
-.poster { display: block; width: 100%; height: auto; border-radius: 6px; box-shadow: 0 0 0 1px #8884 }
+.poster-dialog {
+  width: min(96vw, max(32rem, (100dvh - 10rem) * 1184 / 824 + 3rem));
+  max-width: none;
+}
+
+.poster {
+  display: block;
+  width: 100%;
+  height: auto;
+  border-radius: 6px;
+  box-shadow: 0 0 0 1px #8884;
+}
 
 @media (width < 60rem) {
   .app {

@@ -1,11 +1,11 @@
 import icons { Icon }
 import widgets/shortcuts
 import widgets/tooltips
-import ./help { HelpDialog }
 import ./foreman { CrewPanel, Report }
+import ./help { HelpDialog }
 import ./poster { PosterDialog }
-import ./studio
 import ./stage { Stage }
+import ./studio
 import ./tally_panel { TallyPanel }
 import ./toolbar { Toolbar }
 import ./works

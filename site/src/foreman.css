@@ -1,4 +1,12 @@
-.footnotes { grid-area: report; display: flex; flex-wrap: wrap; justify-content: space-between; align-content: start; gap: 0 1rem }
+.footnotes {
+  grid-area: report;
+  display: flex;
+  flex-wrap: wrap;
+  justify-content: space-between;
+  align-content: start;
+  gap: 0 1rem;
+}
+
 .footnotes p { margin: 0 }
 .report { font-weight: 600 }
 

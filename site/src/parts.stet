@@ -1,5 +1,4 @@
-// Draws the scaffolding. Each piece is exactly one <path>, which begins with its center line's
-// ends.
+// Draws the scaffolding. Each piece is one <path>, which begins with the ends of its center line.
 import ./piece { Piece }
 import ./tally { Part }
 

@@ -1,5 +1,4 @@
-// The picture of the site, in two layers so that the crew can move without the rest being
-// repainted.
+// The picture of the site. It's in two layers, so the crew can move without repainting the rest.
 import ./artwork { Clearing, InkLine, Washes }
 import ./chain
 import ./markers { Dust, Overhang, WeakSpot }
@@ -11,8 +10,7 @@ import ./silhouette { Wash }
 import ./workers { Figure, GangAtWork, Van }
 import ./works
 
-// The drawing and the pieces both come from one Scaffold, whose rules therefore hold of the
-// picture.
+// The drawing and the pieces come from one Scaffold, so its rules hold of the picture.
 pub view Still(scaffold: Scaffold, washes: [Wash]) {
   live drawing = scaffold.drawing
 

@@ -25,9 +25,20 @@ svg:focus { outline: none }
 /* Each piece slides out from the end that's fixed first. */
 .stage :global(.piece) { animation: slide-out 0.25s ease-out }
 .stage :global(.lookouts) { animation: fade-in 0.6s }
-.stage :global(.lookouts .arm) { transform-origin: 1px 13.5px; animation: wave 0.45s 10 alternate ease-in-out }
+
+.stage :global(.lookouts .arm) {
+  transform-origin: 1px 13.5px;
+  animation: wave 0.45s 10 alternate ease-in-out;
+}
+
 .stage :global(.overhang path) { animation: droop 0.7s infinite alternate ease-in-out }
-.stage :global(.dust) { opacity: 0; transform-box: fill-box; transform-origin: center; animation: puff 0.6s ease-out }
+
+.stage :global(.dust) {
+  opacity: 0;
+  transform-box: fill-box;
+  transform-origin: center;
+  animation: puff 0.6s ease-out;
+}
 
 @keyframes wave { to { rotate: 35deg } }
 @keyframes droop { to { translate: 0 -4px } }
@@ -52,4 +63,7 @@ svg:focus { outline: none }
   pointer-events: none;
 }
 
-.invitation strong { display: block; font: 700 clamp(1rem, 2.4vw, 1.75rem) / 1.5 var(--font-heading) }
+.invitation strong {
+  display: block;
+  font: 700 clamp(1rem, 2.4vw, 1.75rem) / 1.5 var(--font-heading);
+}

@@ -1,7 +1,14 @@
 .tally :global(:is(th, tr:not(:hover), tr:not(:hover) > td)) { background: var(--card) }
 
 .part { display: flex; align-items: center; gap: 0.5rem; white-space: nowrap }
-.part svg { flex: none; width: 2.25rem; height: 1.125rem; border-radius: 4px; background: var(--paper) }
+
+.part svg {
+  flex: none;
+  width: 2.25rem;
+  height: 1.125rem;
+  border-radius: 4px;
+  background: var(--paper);
+}
 
 .tally :global(:is(th, td)) { padding: 0.3rem 0.25rem; height: auto }
 

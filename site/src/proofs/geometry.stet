@@ -9,8 +9,7 @@ pub spec fn between(from: Int, to: Int, at: Fraction) -> Int {
   from * (at.whole - at.steps) + to * at.steps
 }
 
-// Every point of one segment is at least `gap` from every point of the other, measured with a
-// ruler.
+// Every point of one segment is at least `gap` from every point of the other.
 pub proof fn kept_segments_never_meet(a: Segment, b: Segment, gap: Gap, s: Fraction, t: Fraction) {
   require a.keeps_from(b, gap) and s.whole == t.whole
 
