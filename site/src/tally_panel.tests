@@ -15,6 +15,12 @@ fn counted(tab: BrowserTab) -> List<Text> {
   })
 }
 
+// What someone would find by measuring the poles that are fixed in the picture.
+fn measured(tab: BrowserTab) -> Text {
+  poles = ["long_pole", "medium_pole", "short_pole"].flat_map(part => lines_in(tab, part))
+  "{poles.sum(((from, to)) => (to.x - from.x).abs() + (to.y - from.y).abs()) / 16} m"
+}
+
 test "an empty site has a tally of nothing" {
   tab = open_empty()
   expect tally_column(tab, 1)
@@ -55,5 +61,15 @@ test "each pole is drawn at the length that it's counted as" {
   for (part, length) in [("long_pole", 96.0), ("medium_pole", 64.0), ("short_pole", 32.0)] {
     poles = lines_in(tab, part)
     expect not poles.is_empty() and poles.all(((from, to)) => from.distance_to(to) == length)
+  }
+}
+
+test "the meters of pole are those that are fixed, and not those in hand or to come" {
+  tab = open_tab("/")
+  tab.set_frame_rate(20)
+  for _ in 0..3 {
+    wait(3s)
+    expect count_of(tab, ".load > [data-part$=pole]") > 0
+    expect tab.texts(css(".tally dd"))[2] == measured(tab) and measured(tab) != "0 m"
   }
 }
