@@ -76,6 +76,9 @@ fn hands(gang: Gang, number: Int) -> Spot {
 
 // The pieces that have left the van and aren't fixed yet.
 pub fn loads(gang: Gang) -> List<Load> {
+  claim result.size <= gang.jobs.size
+  claim every i, load in result { load.piece == gang.jobs[i].piece }
+
   route = stations(gang)
   var found = List<Load>()
   for i, job in gang.jobs {

@@ -28,12 +28,23 @@ pub type Crew { pub readonly gangs: List<Gang> = [] }
 
 pub fn Crew.new() -> Crew { Crew {} }
 
+// How many times this piece is on the gangs' lists.
+pub spec fn Crew.jobs_for(self, piece: Piece) -> Int { @gangs.sum(gang => gang.jobs_for(piece)) }
+
+spec fn Gang.jobs_for(self, piece: Piece) -> Int { @jobs.count(job => job.piece == piece) }
+
 pub fn Crew.has_work(self) -> Bool { @gangs.any(gang => not gang.jobs.is_empty()) }
 
 // Shares out what's left of the plan. A gang that's already on site carries on from where it is, or
 // from the last of its decks that's still standing.
 pub fn Crew.assign(edit self, plan: Scaffold, standing: Scaffold) {
-  for edit gang in @gangs {
+  claim every piece: Piece {
+    @jobs_for(piece) == if standing.pieces.has(piece) { 0 } else { plan.pieces.count_of(piece) }
+  }
+
+  for i, edit gang in @gangs {
+    invariant @gangs[..i].all(it => it.jobs.is_empty())
+
     gang.jobs.clear()
     gang.way.truncate(
       gang.way.find_where(piece => not standing.pieces.has(piece)) else gang.way.size
@@ -41,10 +52,13 @@ pub fn Crew.assign(edit self, plan: Scaffold, standing: Scaffold) {
     gang.reach = min(gang.reach, last_station(gang.way))
   }
 
-  for job in take jobs_left(plan, standing) {
-    if @gangs.all(gang => gang.column != job.column) { @gangs.push(Gang { column: job.column }) }
-    for edit gang in @gangs {
-      if gang.column == job.column { gang.jobs.push(copy job) }
+  jobs = jobs_left(plan, standing)
+  for i, job in jobs {
+    invariant every piece: Piece { @jobs_for(piece) == jobs[..i].count(it => it.piece == piece) }
+
+    match @gangs.find_where(gang => gang.column == job.column) {
+      some(at) => @gangs[at].jobs.push(job)
+      none => @gangs.push(Gang { column: job.column, jobs: [job] })
     }
   }
 }
@@ -52,8 +66,14 @@ pub fn Crew.assign(edit self, plan: Scaffold, standing: Scaffold) {
 // Gangs may have to wait for each other, but never all at once. The earliest job that's left is at
 // the front of some gang's list, and all that it needs is standing.
 pub fn Crew.work(edit self, edit standing: Scaffold, seconds: F64) {
+  claim standing.drawing == old standing.drawing and standing.solids == old standing.solids
+  claim every piece: Piece {
+    standing.pieces.count_of(piece) + @jobs_for(piece)
+      == old standing.pieces.count_of(piece) + old @jobs_for(piece)
+  }
+
   for edit gang in @gangs { gang.work(edit standing, seconds) }
-  @gangs.retain(gang => gang.van < 1.0)
+  @gangs.retain(gang => gang.van < 1.0 or not gang.jobs.is_empty())
 }
 
 fn Gang.work(edit self, edit standing: Scaffold, seconds: F64) {

@@ -13,6 +13,8 @@ pub data Job { piece: Piece, column: Int, way: List<Piece> }
 
 // A job for each piece of the plan that isn't standing yet, in the plan's order.
 pub fn jobs_left(plan: Scaffold, standing: Scaffold) -> List<Job> {
+  claim result.map(job => job.piece) == plan.pieces.filter(piece => not standing.pieces.has(piece))
+
   (done, built) = (Set.of(standing.pieces), built_bays(plan))
   var jobs = List<Job>()
   for index, piece in plan.pieces {

@@ -11,12 +11,19 @@ import ./scaffold { Scaffold, is_firm }
 import ./silhouette { Cell, Silhouette, Wash, center_of }
 
 // `weak_spots` are the overhangs that no prop could reach.
-pub data Plan { scaffold: Scaffold, washes: List<Wash> = [], weak_spots: List<Point> = [] }
+pub type Plan {
+  pub readonly scaffold: Scaffold,
+  pub readonly washes: List<Wash> = [],
+  pub readonly weak_spots: List<Point> = [],
+}
+  // The fills that are drawn are the ones that the pieces keep out of.
+  claim @scaffold.solids == @washes.map(wash => wash.box)
+
+pub fn Plan.empty() -> Plan { Plan { scaffold: Scaffold(Drawing {}) } }
 
 // The plan keeps the earlier pieces that the drawing still allows, and extends them.
 pub fn Plan.new(drawing: Drawing, earlier: [Piece] = []) -> Plan {
   claim result.scaffold.drawing == drawing
-  claim result.scaffold.solids == result.washes.map(wash => wash.box)
 
   silhouette = Silhouette(drawing.strokes)
   washes = silhouette.washes()
@@ -34,7 +41,6 @@ pub fn Plan.new(drawing: Drawing, earlier: [Piece] = []) -> Plan {
 // A plan that was saved. It has those of the pieces that the rules allow, and no new ones.
 pub fn Plan.restored(drawing: Drawing, pieces: [Piece]) -> Plan {
   claim result.scaffold.drawing == drawing
-  claim result.scaffold.solids == result.washes.map(wash => wash.box)
 
   silhouette = Silhouette(drawing.strokes)
   washes = silhouette.washes()

@@ -1,8 +1,6 @@
 // The foreman's word on how things stand.
 import ./planner { Plan }
-
-// What the latest change meant for the crew, in pieces.
-pub data Order { to_put_up: Int = 0, taken_down: Int = 0 }
+import ./project { Order }
 
 pub type Progress = working | paused | done
 

@@ -17,6 +17,7 @@ pub type Scaffold {
   claim every piece in @pieces { is_clear(piece, @drawing, @solids) }
   // No piece hides another, so each one that's counted can be seen.
   claim every i, piece in @pieces { is_new(piece, @pieces[..i]) }
+  claim every piece: Piece { @pieces.count_of(piece) <= 1 }
 
 pub fn Scaffold.new(take drawing: Drawing, take solids: List<Box> = []) -> Scaffold {
   claim result.pieces.is_empty() and result.drawing == drawing and result.solids == solids

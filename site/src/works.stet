@@ -1,11 +1,9 @@
 // The state of the site: the plan, how much of it is standing, and the crew that's putting it up.
-import ./crew { Crew }
-import ./drawing { Drawing }
 import ./geometry { Point }
 import ./piece { Piece }
 import ./planner { Plan }
-import ./report { Order, Progress }
-import ./scaffold { Scaffold }
+import ./project { Project }
+import ./report { Progress }
 
 // The crew is moved on by no more than this many seconds at a time.
 const longest_tick = 0.05
@@ -17,11 +15,14 @@ pub table Pace | label: Str  | ticks: Int {
   hurried      | "Hurry"     | 4
 }
 
-pub var plan = Plan { scaffold: Scaffold(Drawing {}) }
-pub var standing = Scaffold(Drawing {})
-pub var crew = Crew()
+var project = Project()
 pub var pace = Pace.steady
-pub var order = Order {}
+
+// The project changes in every frame, so a view reads just the part that it needs.
+pub live plan = @project.plan
+pub live standing = @project.standing
+pub live crew = @project.crew
+pub live order = @project.order
 
 // Where pieces have just come down.
 pub var dust = Set<Point>()
@@ -34,42 +35,24 @@ pub live progress: Progress = if not @crew.has_work() {
   :working
 }
 
-// Switches to a new plan. Whatever it shares with the last one stays up, and the rest comes down.
 pub fn follow(take next: Plan) {
-  wanted = Set.of(next.scaffold.pieces)
-  @plan = next
-  build_on(@standing.pieces.filter(piece => wanted.has(piece)))
+  raise_dust(@project.follow(next))
   if Window.matches_media("(prefers-reduced-motion)") { finish() }
 }
 
 pub fn start_over() {
-  build_on([])
-  @order.taken_down = 0
+  raise_dust(@project.start_over())
   if @pace == :paused { @pace = :steady }
 }
 
-fn build_on(pieces: [Piece]) {
-  var kept = Scaffold(@plan.scaffold.drawing, solids: @plan.scaffold.solids)
-  kept.salvage(pieces)
-  still_up = Set.of(kept.pieces)
-  gone = @standing.pieces.filter(piece => not still_up.has(piece))
-  @order = Order { to_put_up: @plan.scaffold.pieces.size - kept.pieces.size, taken_down: gone.size }
-  raise_dust(Set.of(gone.filter(piece => piece.kind == :brace).map(piece => piece.middle())))
-  @crew.assign(@plan.scaffold, kept)
-  @standing = kept
-}
-
-pub fn finish() {
-  @standing = @plan.scaffold
-  @crew = Crew()
-}
+pub fn finish() { @project.finish() }
 
 pub fn set_pace(chosen: Pace) { @pace = chosen }
 
-action raise_dust(spots: Set<Point>) {
+action raise_dust(gone: List<Piece>) {
   restart if running
 
-  @dust = spots
+  @dust = Set.of(gone.filter(piece => piece.kind == :brace).map(piece => piece.middle()))
   await sleep(600ms)
   @dust = Set()
 }
@@ -82,7 +65,7 @@ task work {
   loop {
     now = await Window.next_frame()
     seconds = min((now - last_frame) / 1000.0, longest_tick)
-    for _ in 0..max(@pace.ticks, 1) { @crew.work(edit @standing, seconds) }
+    for _ in 0..max(@pace.ticks, 1) { @project.work(seconds) }
     last_frame = now
   }
 }

@@ -1,0 +1,79 @@
+// A plan, how much of it is standing, and the crew that's putting up the rest. The page keeps them
+// in one Project, so no handler can get them out of step.
+part proofs/project
+
+import ./crew { Crew }
+import ./drawing { Drawing }
+import ./piece { Piece }
+import ./planner { Plan }
+import ./scaffold { Scaffold }
+
+// What the latest change meant for the crew, in pieces.
+pub data Order { to_put_up: Int = 0, taken_down: Int = 0 }
+
+pub type Project {
+  pub readonly plan: Plan,
+  pub readonly standing: Scaffold,
+  pub readonly crew: Crew,
+  pub readonly order: Order,
+}
+  // What stands was checked against the very drawing and fills that the plan has.
+  claim @standing.drawing == @plan.scaffold.drawing
+  claim @standing.solids == @plan.washes.map(wash => wash.box)
+  // Each piece of the plan is either standing or one gang's job, and nothing else is either.
+  claim every piece: Piece {
+    @standing.pieces.count_of(piece) + @crew.jobs_for(piece)
+      == @plan.scaffold.pieces.count_of(piece)
+  }
+
+pub fn Project.new() -> Project {
+  plan = Plan.empty()
+  Project { plan, standing: plan.scaffold, crew: Crew(), order: Order {} }
+}
+
+// Switches to a new plan. Whatever it shares with the last one stays up, and the rest comes down.
+// Returns the pieces that came down.
+pub fn Project.follow(edit self, take next: Plan) -> ignorable List<Piece> {
+  claim @plan == next
+  claim every piece in @standing.pieces { old @standing.pieces.has(piece) }
+  claim result == (old @standing.pieces).filter(piece => not @standing.pieces.has(piece))
+
+  wanted = Set.of(next.scaffold.pieces)
+  @build_on(next, @standing.pieces.filter(piece => wanted.has(piece)))
+}
+
+// Takes everything down, to build it again. Returns the pieces that came down.
+pub fn Project.start_over(edit self) -> ignorable List<Piece> {
+  claim @plan == old @plan and @standing.pieces.is_empty()
+
+  gone = @build_on(@plan, [])
+  @order.taken_down = 0
+  gone
+}
+
+fn Project.build_on(edit self, take plan: Plan, pieces: [Piece]) -> List<Piece> {
+  proved require every piece in pieces { plan.scaffold.pieces.has(piece) }
+  claim result == (old @standing.pieces).filter(piece => not @standing.pieces.has(piece))
+
+  var kept = Scaffold(plan.scaffold.drawing, solids: plan.scaffold.solids)
+  kept.salvage(pieces)
+  still_up = Set.of(kept.pieces)
+  gone = @standing.pieces.filter(piece => not still_up.has(piece))
+  @order = Order { to_put_up: plan.scaffold.pieces.size - kept.pieces.size, taken_down: gone.size }
+  @crew.assign(plan.scaffold, kept)
+  (@plan, @standing) = (plan, kept)
+  gone
+}
+
+pub fn Project.finish(edit self) {
+  claim @plan == old @plan and @standing == @plan.scaffold
+
+  @standing = @plan.scaffold
+  @crew = Crew()
+}
+
+pub fn Project.work(edit self, seconds: F64) {
+  claim @plan == old @plan
+
+  @crew.work(edit @standing, seconds)
+}

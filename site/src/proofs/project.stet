@@ -1,0 +1,24 @@
+// What a Project's claims come to, for someone who's watching the picture.
+part of project
+
+import ../silhouette { Wash }
+
+// Nothing stands that the plan doesn't have, and nothing that stands is brought up a second time.
+pub proof fn what_stands_is_planned(project: Project, piece: Piece) {
+  require project.standing.pieces.has(piece)
+  claim project.plan.scaffold.pieces.has(piece)
+  claim every gang in project.crew.gangs { gang.jobs.all(job => job.piece != piece) }
+}
+
+// The crew never downs tools with a piece of the plan missing.
+pub proof fn no_piece_is_forgotten(project: Project, piece: Piece) {
+  require not project.crew.has_work() and project.plan.scaffold.pieces.has(piece)
+  claim project.standing.pieces.has(piece)
+}
+
+// The picture takes its pieces from what's standing and its fills from the plan, and they don't
+// meet.
+pub proof fn nothing_stands_in_a_wash(project: Project, piece: Piece, wash: Wash) {
+  require project.standing.pieces.has(piece) and project.plan.washes.has(wash)
+  claim piece.line().keeps_out_of(wash.box, piece.kind.girth)
+}
