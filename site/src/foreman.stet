@@ -1,12 +1,11 @@
 // The report under the picture, and the buttons that boss the crew about.
 import icons { Icon }
-import ./report { report }
 import ./studio
 import ./works { Pace }
 
 pub view Report() {
   <div class="footnotes">
-    <p class="report" role="status">{report(works.plan, works.order, works.progress)}</p>
+    <p class="report" role="status">{works.news}</p>
     <p class="muted">{studio.tool.hint}</p>
   </div>
 }

@@ -39,6 +39,11 @@ test "a post stands by itself, and a dot that's fenced off is marked" {
   draw(tab, [(300, 300)])
   expect says(tab) == "No prop can reach 1 overhang, marked in red."
   expect count_of(tab, ".weak-spot") == 1 and count_of(tab, ".piece") == 0
+  draw(tab, [(656, 150)])
+  expect says(tab)
+    == "The crew is putting up 19 pieces. No prop can reach 1 overhang, marked in red."
+  tab.click("Finish now")
+  expect says(tab) == "No prop can reach 1 overhang, marked in red."
 }
 
 test "a tea break stops the work, and hurrying speeds it up" {

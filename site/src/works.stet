@@ -3,7 +3,7 @@ import ./geometry { Point }
 import ./piece { Piece }
 import ./planner { Plan }
 import ./project { Project }
-import ./report { Progress }
+import ./report { Progress, report }
 
 // The crew is moved on by no more than this many seconds at a time.
 const longest_tick = 0.05
@@ -22,18 +22,12 @@ pub var pace = Pace.steady
 pub live plan = @project.plan
 pub live standing = @project.standing
 pub live crew = @project.crew
-pub live order = @project.order
 
 // Where pieces have just come down.
 pub var dust = Set<Point>()
 
-pub live progress: Progress = if not @crew.has_work() {
-  :done
-} else if @pace == :paused {
-  :paused
-} else {
-  :working
-}
+pub live progress = Progress.of(@project, @pace == :paused)
+pub live news = report(@project, @pace == :paused)
 
 pub fn follow(take next: Plan) {
   raise_dust(@project.follow(next))

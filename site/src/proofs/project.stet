@@ -10,10 +10,14 @@ pub proof fn what_stands_is_planned(project: Project, piece: Piece) {
   claim every gang in project.crew.gangs { gang.jobs.all(job => job.piece != piece) }
 }
 
-// The crew never downs tools with a piece of the plan missing.
-pub proof fn no_piece_is_forgotten(project: Project, piece: Piece) {
-  require not project.crew.has_work() and project.plan.scaffold.pieces.has(piece)
-  claim project.standing.pieces.has(piece)
+// The crew has work for just as long as a piece of the plan is missing.
+pub proof fn work_ends_with_the_last_piece(project: Project) {
+  claim project.crew.has_work()
+    == any piece in project.plan.scaffold.pieces { not project.standing.pieces.has(piece) }
+
+  if project.crew.gangs.first_where(gang => not gang.jobs.is_empty()) is some(gang) {
+    prove project.crew.jobs_for(gang.jobs[0].piece) > 0
+  }
 }
 
 // The picture takes its pieces from what's standing and its fills from the plan, and they don't
