@@ -1,52 +1,66 @@
-// Runs the planner and the crew on scribbles like those that people make.
+// Runs the planner and the crew on random doodles, through the same Project as the page.
 import random
-import ./crew { Crew }
-import ./drawing { Drawing }
-import ./geometry { Point, site_height, site_width }
-import ./gesture { Gesture, Tool }
+import extra/undo
+import ./doodler { any_sweep, scribble }
 import ./inspector { inspect }
 import ./planner { Plan }
-import ./scaffold { Scaffold }
+import ./project { Project }
 
-// Adds a wandering line to the drawing, or now and then a clearing.
-pub fn scribble(edit drawing: Drawing, seed: Int) {
-  var rng = random.new(seed)
-  var x = F64(rng.below(site_width)), y = F64(rng.below(site_height)), heading = rng.float() * 6.28
-  tool: Tool = if rng.below(6) == 0 { :clearing } else { :pen }
-  var gesture = Gesture(tool, :blue, Point(x.to_int_clamped(), y.to_int_clamped()), drawing)
-  curl = rng.float() * 0.5 - 0.25
-  for _ in 0..rng.below(45) {
-    heading += curl + rng.float() * 0.4 - 0.2
-    (x, y) = (x + 10.0 * heading.cos(), y + 10.0 * heading.sin())
-    gesture.move_to(Point(x.to_int_clamped(), y.to_int_clamped()), drawing)
+fn work_for(edit project: Project, ticks: Int) {
+  for job in project.crew.gangs.flat_map(gang => gang.jobs) {
+    expect not job.way.is_empty() or job.piece.from.y <= 32
   }
 
-  gesture.apply(edit drawing)
+  for _ in 0..ticks { project.work(0.05) }
+  for gang in project.crew.gangs {
+    expect gang.way.all(piece => project.standing.pieces.has(piece))
+  }
+
+  inspect(project.standing.pieces, project.plan.scaffold.drawing)
+}
+
+fn work_to_end(edit project: Project) {
+  work_for(edit project, 3000)
+  plan = project.plan
+  expect project.crew.gangs.is_empty()
+  expect Set.of(project.standing.pieces) == Set.of(plan.scaffold.pieces)
+
+  // This is what a reload does.
+  expect Plan.restored(plan.scaffold.drawing, plan.scaffold.pieces) == plan
 }
 
 test "the crew keeps up with a doodler who never waits, and always finishes" {
   set_time_limit(120s)
   doodler = each(110..140)
-  var drawing = Drawing {}, plan = Plan(drawing), standing = Scaffold(drawing), crew = Crew()
+  var project = Project()
   for turn in 0..10 {
-    scribble(edit drawing, doodler * 100 + turn)
-    plan = Plan(drawing, earlier: plan.scaffold.pieces)
-    var kept = Scaffold(drawing, solids: plan.scaffold.solids)
-    kept.salvage(standing.pieces.filter(piece => plan.scaffold.pieces.has(piece)))
-    standing = kept
-    crew.assign(plan.scaffold, standing)
-    for job in crew.gangs.flat_map(gang => gang.jobs) {
-      expect not job.way.is_empty() or job.piece.from.y <= 32
-    }
-
-    for _ in 0..60 { crew.work(edit standing, 0.05) }
-    inspect(standing.pieces, drawing)
+    gesture = scribble(doodler * 100 + turn).gesture(project.plan.scaffold.drawing)
+    if gesture.revise(project.plan) is some(plan) { project.follow(plan) }
+    work_for(edit project, 60)
   }
 
-  for _ in 0..3000 { crew.work(edit standing, 0.05) }
-  expect crew.gangs.is_empty() and Set.of(standing.pieces) == Set.of(plan.scaffold.pieces)
-  inspect(standing.pieces, drawing)
+  work_to_end(edit project)
+}
 
-  // This is what a reload does.
-  expect Plan.restored(drawing, plan.scaffold.pieces) == plan
+test "it keeps up with one who also closes shapes, rubs out, undoes, redoes and replays" {
+  set_time_limit(120s)
+  var rng = random.new(each(0..30)), project = Project(), history = undo.History<Plan>.new()
+  for _ in 0..16 {
+    var plan = copy project.plan
+    match rng.below(10) {
+      0 | 1 => if history.undo(edit plan) { project.follow(plan) }
+      2 => if history.redo(edit plan) { project.follow(plan) }
+      3 => if rng.chance(0.5) { project.finish() } else { project.start_over() }
+      else => {
+        drawing = plan.scaffold.drawing
+        next = any_sweep(edit rng, drawing).gesture(drawing).revise(plan) else continue
+        history.record(plan)
+        project.follow(next)
+      }
+    }
+
+    work_for(edit project, rng.below(200))
+  }
+
+  work_to_end(edit project)
 }

@@ -2,6 +2,7 @@
 import ./drawing { Drawing, Ink, Stroke, pen_radius }
 import ./geometry { Point, Segment }
 import ./pen
+import ./planner { Plan }
 
 const eraser_radius = 8
 
@@ -72,4 +73,14 @@ pub fn Gesture.apply(self, edit drawing: Drawing) {
       for i in reverse doomed.clearings.keys().sorted() { drawing.clearings.remove(i) }
     }
   }
+}
+
+// The plan for the drawing as this gesture leaves it, or none if the drawing is unchanged.
+pub fn Gesture.revise(self, plan: Plan) -> Plan? {
+  var changed = copy plan.scaffold.drawing
+  @apply(edit changed)
+  if changed == plan.scaffold.drawing { return none }
+
+  // Scaffolding that held something that has gone isn't wanted, so rubbing out plans afresh.
+  Plan(changed, earlier: if self is :rubbing(_, _) { [] } else { plan.scaffold.pieces })
 }

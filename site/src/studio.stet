@@ -58,13 +58,7 @@ pub fn drag(point: Point, id: Int) {
 pub fn release(id: Int) {
   if id != @pointer { return }
   finished = @gesture.take() else return
-  var changed = copy @drawing
-  finished.apply(edit changed)
-  if changed == @drawing { return }
-
-  // Scaffolding that held something that has gone isn't wanted, so rubbing out plans afresh.
-  earlier = if finished is :rubbing(_, _) { [] } else { works.plan.scaffold.pieces }
-  adopt(Plan(changed, earlier: earlier))
+  if finished.revise(works.plan) is some(plan) { adopt(plan) }
 }
 
 pub fn cancel() { @gesture = none }
