@@ -27,7 +27,7 @@ test "the gangs build each sample together in under a minute, standing only on w
   expect crew.gangs.size > 1
   expect work_to_end(edit crew, edit standing) < 60.0
   expect Set.of(standing.pieces) == Set.of(plan.pieces)
-  inspect(standing.pieces, drawing)
+  inspect(standing)
 }
 
 test "every piece is fixed by someone who can reach it" {

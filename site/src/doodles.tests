@@ -16,7 +16,7 @@ fn work_for(edit project: Project, ticks: Int) {
     expect gang.way.all(piece => project.standing.pieces.has(piece))
   }
 
-  inspect(project.standing.pieces, project.plan.scaffold.drawing)
+  inspect(project.standing)
 }
 
 fn work_to_end(edit project: Project) {

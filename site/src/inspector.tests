@@ -1,14 +1,32 @@
 // A slow, plain check of the site's rules, which shares no code with Scaffold. It measures real
 // distances, and walks the site as a worker would.
 import ./drawing { Drawing, pen_radius }
-import ./geometry { Point }
+import ./geometry { Box, Point }
 import ./helpers { drawing_of }
 import ./piece { Piece }
+import ./scaffold { Scaffold }
+import ./survey { Survey, distance_to_line, peg_at }
 
-pub fn inspect(pieces: [Piece], drawing: Drawing) {
-  expect pieces.filter(piece => hits(piece, drawing)) == []
+pub fn inspect(scaffold: Scaffold) {
+  (pieces, drawing) = (scaffold.pieces, scaffold.drawing)
   expect unsupported(pieces) == []
+  inspect_picture(pieces, drawing, scaffold.solids)
+}
+
+// All that can be checked without knowing which piece came first.
+pub fn inspect_picture(pieces: [Piece], drawing: Drawing, fills: [Box]) {
+  expect pieces.filter(piece => hits(piece, drawing)) == []
   expect cut_off_decks(pieces) == []
+
+  survey = Survey(drawing.strokes, fills)
+  insides = survey.insides()
+  expect pieces.filter(piece => is_shut_in(piece, insides)) == []
+  expect survey.missed_fill(insides) is none
+  expect survey.spilled_fill() is none
+}
+
+fn is_shut_in(piece: Piece, insides: [Bool]) -> Bool {
+  points_on(piece).any(point => insides[peg_at(point)])
 }
 
 // Each whole-numbered point along a piece.
@@ -39,13 +57,6 @@ pub fn hits(piece: Piece, drawing: Drawing) -> Bool {
   }
 
   false
-}
-
-fn distance_to_line(p: Point, a: Point, b: Point) -> F64 {
-  (across, up) = (F64(b.x - a.x), F64(b.y - a.y))
-  (x, y) = (F64(p.x - a.x), F64(p.y - a.y))
-  along = ((x * across + y * up) / max(across * across + up * up, 1.0)).clamp(0.0, 1.0)
-  (x - along * across).hypot(y - along * up)
 }
 
 // The pieces that were put up with nothing yet there to hold them.
@@ -85,4 +96,11 @@ test "the inspector finds a pole in the air, a pole through ink and a deck with 
   expect unsupported([pole]) == [pole]
   expect hits(pole, drawing_of([(0, 50), (90, 40)]))
   expect cut_off_decks([deck]) == [deck]
+}
+
+test "the inspector finds a pole inside a tower that wasn't filled" {
+  tower = drawing_of([(100, 0), (100, 300), (300, 300), (300, 0)])
+  insides = Survey(tower.strokes, []).insides()
+  expect is_shut_in(Piece { kind: :upright, from: Point(192, 0), to: Point(192, 96) }, insides)
+  expect not is_shut_in(Piece { kind: :upright, from: Point(64, 0), to: Point(64, 96) }, insides)
 }

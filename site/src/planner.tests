@@ -95,7 +95,8 @@ test "any doodle passes inspection, after each of its marks" (marks: [Mark; 4]) 
       :clearing(a, b) => drawing.clearings.push(Box.around(a, b))
     }
 
-    pieces = Plan(drawing, earlier: pieces).scaffold.pieces
-    inspect(pieces, drawing)
+    plan = Plan(drawing, earlier: pieces)
+    inspect(plan.scaffold)
+    pieces = plan.scaffold.pieces
   }
 }

@@ -6,5 +6,5 @@ test "every sample is propped all over, and passes inspection" {
   plan = Plan(drawing)
   expect plan.weak_spots == []
   expect plan.scaffold.pieces.count(piece => piece.kind == :prop) >= 3
-  inspect(plan.scaffold.pieces, drawing)
+  inspect(plan.scaffold)
 }
