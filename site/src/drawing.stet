@@ -47,3 +47,7 @@ pub fn Stroke.keeps_from(self, line: Segment, gap: Gap) -> Bool {
 pub fn Stroke.keeps_out_of(self, box: Box, gap: Gap) -> Bool {
   every end in 1..@points.size { @segment(end).keeps_out_of(box, gap) }
 }
+
+pub fn Stroke.comes_near(self, point: Point, reach: Gap) -> Bool {
+  any end in 1..@points.size { @segment(end).comes_near(point, reach) }
+}

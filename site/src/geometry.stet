@@ -58,6 +58,18 @@ pub fn Segment.keeps_out_of(self, box: Box, gap: Gap) -> Bool {
     or are_apart(a.x - a.y, b.x - b.y, box.left - box.top, box.right - box.bottom, slanted(gap))
 }
 
+// Whether some point of the segment is within `reach` of this one. Unlike those above, it's exact.
+pub fn Segment.comes_near(self, point: Point, reach: Gap) -> Bool {
+  (across, up) = (@to.x - @from.x, @to.y - @from.y)
+  (x, y) = (point.x - @from.x, point.y - @from.y)
+  (along, aside) = (x * across + y * up, x * up - y * across)
+  if along <= 0 { return squared(x, y) <= reach * reach }
+  if along >= squared(across, up) { return squared(x - across, y - up) <= reach * reach }
+  aside * aside <= reach * reach * squared(across, up)
+}
+
+fn squared(across: Int, up: Int) -> Int { across * across + up * up }
+
 // Whether the numbers from a to b are at least `gap` away from the numbers from c to d.
 fn are_apart(a: Int, b: Int, c: Int, d: Int, gap: Int) -> Bool {
   min(a, b) - max(c, d) >= gap or min(c, d) - max(a, b) >= gap

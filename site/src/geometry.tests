@@ -21,4 +21,14 @@ test "a segment may pass a box's corner, but not cut it or lie inside" {
   expect not line(30, 30, 40, 40).keeps_out_of(box, 2)
 }
 
+test "a segment comes near a point beside it, or off either end" {
+  slope = line(100, 100, 140, 130)
+  for near in [Point(117, 119), Point(96, 97), Point(145, 130)] {
+    expect slope.comes_near(near, 5) and not slope.comes_near(near, 4)
+  }
+
+  expect line(9, 9, 9, 9).comes_near(Point(12, 13), 5)
+    and not line(9, 9, 9, 9).comes_near(Point(12, 14), 5)
+}
+
 expect Point(-5, 9000) == Point { x: 0, y: site_height }

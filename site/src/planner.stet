@@ -38,7 +38,7 @@ pub fn Plan.new(drawing: Drawing, earlier: [Piece] = []) -> Plan {
   Plan { scaffold, washes, weak_spots: balance.weak_spots() }
 }
 
-// A plan that was saved. It has those of the pieces that the rules allow, and no new ones.
+// A plan that was saved, just as it was. If the rules refuse any of its pieces, it's made good.
 pub fn Plan.restored(drawing: Drawing, pieces: [Piece]) -> Plan {
   claim result.scaffold.drawing == drawing
 
@@ -46,6 +46,7 @@ pub fn Plan.restored(drawing: Drawing, pieces: [Piece]) -> Plan {
   washes = silhouette.washes()
   var scaffold = Scaffold(drawing, solids: washes.map(wash => wash.box))
   scaffold.salvage(pieces)
+  if scaffold.pieces.size < pieces.size { return Plan(drawing, earlier: pieces) }
   weak_spots = propped_balance(scaffold, silhouette).weak_spots()
   Plan { scaffold, washes, weak_spots }
 }

@@ -1,6 +1,6 @@
 import ./drawing { Stroke, pen_radius }
 import ./geometry { Box, site_height, site_width }
-import ./helpers { rectangle, stroke }
+import ./helpers { piece, rectangle, stroke }
 import ./inspector { inspect }
 
 fn plan_of(strokes: [Stroke], clearings: [Box] = []) -> Plan {
@@ -58,6 +58,20 @@ test "a lopsided letter gets a few props, and not a heap of them in its corner" 
 test "an overhang that can't be reached is pointed out, and nothing is built for it" {
   plan = plan_of([slab], clearings: [Box { left: 0, bottom: 0, right: site_width, top: 58 }])
   expect plan.scaffold.pieces.is_empty() and not plan.weak_spots.is_empty()
+}
+
+test "a prop that a clearing stops just short of the ink doesn't count as holding it" {
+  plan = plan_of([stroke([(330, 206), (370, 206)])], clearings: [
+    Box { left: 262, bottom: 198, right: 442, top: 250 },
+  ])
+  expect props_of(plan) == [] and not plan.weak_spots.is_empty()
+}
+
+test "a saved prop that falls short is replaced by one that doesn't" {
+  plan = Plan.restored(Drawing { strokes: [stroke([(336, 50), (336, 50)])] }, [
+    piece(:prop, 336, 0, 336, 41),
+  ])
+  expect props_of(plan).map(prop => prop.to.y) == [45] and plan.weak_spots == []
 }
 
 test "a new stroke extends the scaffolding that's there" {

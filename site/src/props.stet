@@ -4,7 +4,7 @@ import ./bays { Bay, Routes }
 import ./drawing { Drawing, pen_radius }
 import ./geometry { Point, bay_size }
 import ./piece { Piece, longest_pole }
-import ./scaffold { Scaffold, is_clear }
+import ./scaffold { Scaffold, falls_short, is_clear }
 import ./silhouette { Cell, Silhouette, center_of }
 
 // A prop is touching the drawing if its tip is this near a solid cell's center.
@@ -86,7 +86,7 @@ fn prop_cost(foot: Point, lean: Int, rise: Int) -> Int {
   rise * rise * (1 + lean.abs()) / 50 + off_center / 4
 }
 
-// Lengthens a prop until it meets the ink.
+// Lengthens a prop until it meets the ink. It's no use if a clearing stops it first.
 fn screw_out(aim: Aim, scaffold: Scaffold) -> Piece? {
   var longest: Piece? = none
   for rise in max(aim.rise - most_shortfall, 1)..=aim.rise {
@@ -96,5 +96,5 @@ fn screw_out(aim: Aim, scaffold: Scaffold) -> Piece? {
     longest = prop
   }
 
-  longest
+  if falls_short(try longest, scaffold.drawing) { none } else { longest }
 }

@@ -5,6 +5,9 @@ import ./drawing { Drawing, pen_radius }
 import ./geometry { Box, Point }
 import ./piece { Piece }
 
+// A prop's tip may be this far from the edge of the ink. Its head fills some of that gap.
+const prop_play = 3
+
 // `solids` are the filled insides of the drawing. `pieces` are in the order they were added.
 pub type Scaffold {
   pub readonly drawing: Drawing,
@@ -15,6 +18,8 @@ pub type Scaffold {
   claim every i, piece in @pieces { is_supported(piece, @pieces[..i]) }
   // No piece passes through the drawing, or into an area that's to be kept clear.
   claim every piece in @pieces { is_clear(piece, @drawing, @solids) }
+  // Every prop touches the drawing.
+  claim every piece in @pieces { not falls_short(piece, @drawing) }
   // No piece hides another, so each one that's counted can be seen.
   claim every i, piece in @pieces { is_new(piece, @pieces[..i]) }
   claim every piece: Piece { @pieces.count_of(piece) <= 1 }
@@ -62,10 +67,19 @@ pub fn is_clear(piece: Piece, drawing: Drawing, solids: [Box]) -> Bool {
     and (solids.all(solid => line.keeps_out_of(solid, girth)))
 }
 
+// Whether this is a prop that doesn't get as far as any ink.
+pub fn falls_short(piece: Piece, drawing: Drawing) -> Bool {
+  piece.kind == :prop
+    and not drawing.strokes.any(stroke => stroke.comes_near(piece.to, pen_radius + prop_play))
+}
+
 fn is_new(piece: Piece, pieces: [Piece]) -> Bool { pieces.all(other => not piece.doubles(other)) }
 
 pub fn Scaffold.accepts(self, piece: Piece) -> Bool {
-  is_new(piece, @pieces) and is_supported(piece, @pieces) and is_clear(piece, @drawing, @solids)
+  is_new(piece, @pieces)
+    and is_supported(piece, @pieces)
+    and is_clear(piece, @drawing, @solids)
+    and not falls_short(piece, @drawing)
 }
 
 // Adds the piece if the rules allow it, and says whether they did.

@@ -19,7 +19,16 @@ test "each piece waits for its supports" {
   expect not built([left_leg]).accepts(ledger)
   expect not built([left_leg, right_leg]).accepts(ladder)
   expect not built([left_leg, right_leg, ledger]).accepts(deck)
-  expect not built(tower).accepts(piece(:prop, 48, 64, 48, 80))
+  dot = drawing_of([(48, 85), (48, 85)])
+  expect not built(tower, dot).accepts(piece(:prop, 48, 64, 48, 80))
+  expect built(tower, dot).accepts(piece(:prop, 48, 32, 48, 80))
+}
+
+test "a prop has to reach the ink, and not go into it" {
+  scaffold = built([], drawing_of([(0, 50), (100, 50)]))
+  expect [42, 43, 45, 46].map(y => scaffold.accepts(piece(:prop, 48, 0, 48, y)))
+    == [false, true, true, false]
+  expect not built([]).accepts(piece(:prop, 48, 0, 48, 45))
 }
 
 test "a ledger can only reach out over the air to the tip of a brace" {

@@ -54,6 +54,48 @@ pub proof fn kept_segment_never_enters(line: Segment, box: Box, gap: Gap, at: Fr
   stays_outside(p.x - p.y, q.x - q.y, box.left - box.top, box.right - box.bottom, slanted(gap), at)
 }
 
+// The point of the segment that's `steps` out of `whole` of the way along is within reach.
+pub spec fn is_within(line: Segment, steps: Int, whole: Int, point: Point, reach: Int) -> Bool {
+  across = (line.from.x - point.x) * whole + (line.to.x - line.from.x) * steps
+  up = (line.from.y - point.y) * whole + (line.to.y - line.from.y) * steps
+  0 <= steps <= whole
+    and whole > 0
+    and across * across + up * up <= (reach * whole) * (reach * whole)
+}
+
+pub proof fn near_segments_have_a_near_point(line: Segment, point: Point, reach: Gap) {
+  require line.comes_near(point, reach)
+  claim any steps: Int {
+    any whole: Int { is_within(line, steps, whole, point, reach) }
+  }
+
+  (across, up) = (line.to.x - line.from.x, line.to.y - line.from.y)
+  (x, y) = (point.x - line.from.x, point.y - line.from.y)
+  (along, whole) = (x * across + y * up, across * across + up * up)
+  if along <= 0 {
+    prove is_within(line, 0, 1, point, reach)
+  } else if along >= whole {
+    prove is_within(line, 1, 1, point, reach)
+  } else {
+    foot_is_near(x, y, across, up, reach)
+    prove is_within(line, along, whole, point, reach)
+  }
+}
+
+proof fn foot_is_near(x: Int, y: Int, across: Int, up: Int, reach: Int) {
+  spec whole = across * across + up * up
+  spec along = x * across + y * up
+  spec aside = x * up - y * across
+
+  require aside * aside <= reach * reach * whole
+
+  spec a = across * along - x * whole
+  spec b = up * along - y * whole
+  claim a * a + b * b <= (reach * whole) * (reach * whole)
+
+  prove a * a + b * b == aside * aside * whole
+}
+
 proof fn stay_apart(a: Int, b: Int, c: Int, d: Int, gap: Int, s: Fraction, t: Fraction) {
   require s.whole == t.whole and (min(a, b) - max(c, d) >= gap or min(c, d) - max(a, b) >= gap)
   claim (between(a, b, s) - between(c, d, t)).abs() >= gap * s.whole

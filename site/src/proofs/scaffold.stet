@@ -74,3 +74,11 @@ pub proof fn no_piece_trespasses(scaffold: Scaffold, index: Size, box: Box, at: 
 
   kept_segment_never_enters(piece.line(), box, piece.kind.girth, at)
 }
+
+// A prop's tip is within 7 units of a point on the middle of a stroke, which is 3 from its edge.
+pub proof fn every_prop_touches_ink(scaffold: Scaffold, prop: Piece) {
+  require scaffold.pieces.has(prop) and prop.kind == :prop
+  claim any stroke in scaffold.drawing.strokes {
+    any end in 1..stroke.points.size { stroke.segment(end).comes_near(prop.to, 7) }
+  }
+}
