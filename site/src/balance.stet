@@ -85,7 +85,18 @@ pub fn Balance.hold(edit self, cells: [Cell]) {
 // The undersides that ought to have a prop, from the lowest up.
 pub fn Balance.overhangs(self) -> List<Cell> { @undersides.filter(cell => @wants_prop(cell)) }
 
-pub fn Balance.wants_prop(self, cell: Cell) -> Bool {
+// The undersides where a prop would only just keep a body from going over, since they're so near
+// its center of mass. They'll do when no better place can be reached.
+pub fn Balance.last_resorts(self) -> List<Cell> {
+  @undersides.filter(cell => @is_failing(cell) and not @wants_prop(cell))
+}
+
+// Whether a prop that's meant for `spot` does its job by holding `held`.
+pub fn Balance.helps(self, held: Cell, spot: Cell) -> Bool {
+  @is_one_body(held, spot) and if @wants_prop(spot) { @wants_prop(held) } else { @is_failing(held) }
+}
+
+fn Balance.wants_prop(self, cell: Cell) -> Bool {
   body = @body(cell)
   @slack[cell] <= safety_margin or body.tips_toward(center_of(cell).x, body.steady_margin())
 }
@@ -114,12 +125,16 @@ fn Body.tips_toward(self, x: Int, margin: Int) -> Bool {
 // One point for each stretch that would give way, to point it out by.
 pub fn Balance.weak_spots(self) -> List<Point> {
   var marked = List<Cell>()
-  for cell in @undersides.filter(cell => @is_failing(cell)) {
+  for cell in @overhangs().filter(cell => @is_failing(cell)) {
     is_marked = marked.any(
       other => @is_one_body(other, cell)
         and center_of(other).distance_to(center_of(cell)) < F64(4 * bay_size)
     )
     if not is_marked { marked.push(cell) }
+  }
+
+  for cell in @last_resorts() {
+    if not marked.any(other => @is_one_body(other, cell)) { marked.push(cell) }
   }
 
   marked.map(center_of)

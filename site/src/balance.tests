@@ -29,6 +29,17 @@ test "a thin tower that leans a little still tips, toward the side that it leans
   expect not xs.is_empty() and xs.all(x => x > 125)
 }
 
+test "a tipping tower is marked where it wants a prop, and not at its center of mass" {
+  spots = balance_of([stroke([(100, 0), (200, 400)])]).weak_spots()
+  expect not spots.is_empty() and spots.all(spot => spot.x > 160)
+}
+
+test "a body whose weight is all at one edge is still marked when it tips that way" {
+  var balance = balance_of([stroke([(310, 630), (310, 120), (430, 120)])])
+  balance.hold([cell_at(Point(360, 118))])
+  expect balance.weak_spots() == [Point(310, 118)]
+}
+
 test "a floating block is steady only once it's held on both sides" {
   var balance = balance_of([rectangle(100, 200, 160, 260)])
   expect overhang_xs(balance).min() == 98 and overhang_xs(balance).max() == 162

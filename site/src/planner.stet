@@ -93,7 +93,7 @@ fn prop_overhangs(
 ) {
   // Each spot gets one try, so the work always ends.
   var tried = Set<Cell>(), routes = Routes(free, built_bays(scaffold))
-  var waiting = balance.overhangs()
+  var waiting = untried(balance, tried)
   while waiting.first() is some(lowest) {
     spots = waiting.filter(cell => balance.is_one_body(cell, lowest) and are_near(cell, lowest))
     if best_propping(spots, routes, scaffold, silhouette, balance) is some(propping) {
@@ -109,7 +109,16 @@ fn prop_overhangs(
       tried.extend(spots.filter(cell => balance.is_failing(lowest) or not balance.is_failing(cell)))
     }
 
-    waiting = balance.overhangs().filter(cell => not tried.has(cell))
+    waiting = untried(balance, tried)
+  }
+}
+
+fn untried(balance: Balance, tried: Set<Cell>) -> List<Cell> {
+  overhangs = balance.overhangs().filter(cell => not tried.has(cell))
+  if overhangs.is_empty() {
+    balance.last_resorts().filter(cell => not tried.has(cell))
+  } else {
+    overhangs
   }
 }
 

@@ -60,6 +60,12 @@ test "an overhang that can't be reached is pointed out, and nothing is built for
   expect plan.scaffold.pieces.is_empty() and not plan.weak_spots.is_empty()
 }
 
+test "a slab with one half fenced off is saved by a prop under its middle" {
+  fence = Box { left: 198, bottom: 0, right: 346, top: 314 }
+  plan = plan_of([rectangle(300, 210, 400, 260)], clearings: [fence])
+  expect plan.weak_spots == [] and props_of(plan).any(prop => prop.to.x <= 358)
+}
+
 test "a prop that a clearing stops just short of the ink doesn't count as holding it" {
   plan = plan_of([stroke([(330, 206), (370, 206)])], clearings: [
     Box { left: 262, bottom: 198, right: 442, top: 250 },

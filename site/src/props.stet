@@ -48,8 +48,7 @@ pub fn best_propping(
   for aim in aims {
     prop = screw_out(aim, scaffold) else continue
     held = contact(prop, silhouette) else continue
-    is_useful = balance.is_one_body(held, spots[0]) and balance.wants_prop(held)
-    if is_useful and not scaffold.pieces.any(it => it.doubles(prop)) {
+    if balance.helps(held, spots[0]) and not scaffold.pieces.any(it => it.doubles(prop)) {
       return Propping { prop, bay: aim.bay }
     }
   }
