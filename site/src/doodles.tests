@@ -2,9 +2,11 @@
 import random
 import extra/undo
 import ./doodler { any_sweep, scribble }
+import ./engineer { inspect_plan, inspect_standing }
 import ./inspector { inspect }
 import ./planner { Plan }
 import ./project { Project }
+import ./report { report }
 
 fn work_for(edit project: Project, ticks: Int) {
   for job in project.crew.gangs.flat_map(gang => gang.jobs) {
@@ -17,6 +19,13 @@ fn work_for(edit project: Project, ticks: Int) {
   }
 
   inspect(project.standing)
+  inspect_plan(project.plan)
+
+  // The foreman's word is judged by what's standing at that moment, with no marks to excuse it.
+  if report(project, false).contains("stands") {
+    standing = project.standing
+    inspect_standing(standing.pieces, standing.drawing, standing.solids, [])
+  }
 }
 
 fn work_to_end(edit project: Project) {

@@ -1,7 +1,9 @@
 import ./drawing { Stroke, pen_radius }
+import ./engineer { inspect_plan, inspect_standing }
 import ./geometry { Box, site_height, site_width }
 import ./helpers { piece, rectangle, stroke }
 import ./inspector { inspect }
+import ./pen
 
 fn plan_of(strokes: [Stroke], clearings: [Box] = []) -> Plan {
   Plan(Drawing { strokes, clearings })
@@ -105,18 +107,43 @@ test "a tower that loses a leg keeps no braces or ladders that lead nowhere" {
 
 type Mark = line(Point, Point, Point) | block(Point, Point) | clearing(Point, Point)
 
+fn add_mark(edit drawing: Drawing, mark: Mark) {
+  match mark {
+    :line(a, b, c) => drawing.strokes.push(Stroke { ink: :red, points: [a, b, c] })
+    :block(a, b) => drawing.strokes.push(rectangle(a.x, a.y, b.x, b.y))
+    :clearing(a, b) => drawing.clearings.push(Box.around(a, b))
+  }
+}
+
 test "any doodle passes inspection, after each of its marks" (marks: [Mark; 4]) {
   set_time_limit(120s)
   var drawing = Drawing {}, pieces = List<Piece>()
   for mark in marks {
-    match mark {
-      :line(a, b, c) => drawing.strokes.push(Stroke { ink: :red, points: [a, b, c] })
-      :block(a, b) => drawing.strokes.push(rectangle(a.x, a.y, b.x, b.y))
-      :clearing(a, b) => drawing.clearings.push(Box.around(a, b))
-    }
-
+    add_mark(edit drawing, mark)
     plan = Plan(drawing, earlier: pieces)
-    inspect(plan.scaffold)
     pieces = plan.scaffold.pieces
+    inspect(plan.scaffold)
+    inspect_standing(pieces, drawing, plan.scaffold.solids, plan.weak_spots)
   }
+}
+
+// Pieces keep well away from one long slanting step, so a prop may not get under it. The pen never
+// makes such a step.
+test "any doodle that's drawn with the pen is propped wherever that's easy" (marks: [Mark; 4]) {
+  set_time_limit(120s)
+  var drawing = Drawing {}, plan = Plan.empty()
+  for mark in marks {
+    add_mark(edit drawing, mark)
+    plan = Plan(
+      Drawing { ..drawing, strokes: drawing.strokes.map(retraced) },
+      earlier: plan.scaffold.pieces,
+    )
+    inspect_plan(plan)
+  }
+}
+
+fn retraced(line: Stroke) -> Stroke {
+  var traced = pen.start(line.ink, line.points[0])
+  for point in line.points { pen.draw_to(edit traced, point) }
+  traced
 }

@@ -1,3 +1,4 @@
+import ./engineer { inspect_plan }
 import ./inspector { inspect }
 import ./planner { Plan }
 
@@ -7,4 +8,5 @@ test "every sample is propped all over, and passes inspection" {
   expect plan.weak_spots == []
   expect plan.scaffold.pieces.count(piece => piece.kind == :prop) >= 3
   inspect(plan.scaffold)
+  inspect_plan(plan)
 }

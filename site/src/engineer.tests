@@ -1,0 +1,162 @@
+// A slow, plain check that a drawing would stand on its props, which shares no code with Balance.
+// It only objects to what would clearly fall, since the page works in cells of 25 cm.
+import ./drawing { Drawing, pen_radius }
+import ./geometry { Box, Point }
+import ./helpers { rectangle, stroke }
+import ./piece { Piece }
+import ./planner { Plan }
+import ./survey { Survey, beside, distance_to_line, peg_at, peg_count, pegs_in, point_of, spacing }
+
+// Ink holds on to whatever is this near to its middle.
+const grip = 7.0
+
+// A part clearly falls if it juts out 7 m from what holds it, or its weight is 1 m outside that.
+const breaking_span = 112
+const tipping_distance = 16
+
+// One red mark stands for the 8 m on each side of it. The rest allows for the cells.
+const mark_range = 128 + 8
+
+// The plan would stand but for its marks, and nothing's marked that's easy to prop.
+pub fn inspect_plan(plan: Plan) {
+  (drawing, fills) = (plan.scaffold.drawing, plan.washes.map(wash => wash.box))
+  inspect_standing(plan.scaffold.pieces, drawing, fills, plan.weak_spots)
+
+  survey = Survey(drawing.strokes, fills)
+  expect plan.weak_spots.filter(mark => has_easy_prop(mark, survey, drawing.clearings)) == []
+}
+
+// Every prop touches ink, all that would fall is marked, and every mark is on the drawing.
+pub fn inspect_standing(pieces: [Piece], drawing: Drawing, fills: [Box], marks: [Point]) {
+  props = pieces.filter(it => it.kind == :prop)
+  expect props.filter(prop => not touches_ink(prop, drawing)) == []
+
+  survey = Survey(drawing.strokes, fills)
+  expect unmarked_fall(survey, props, marks) is none
+  expect marks.filter(mark => not is_solid(survey, peg_at(mark))) == []
+}
+
+fn touches_ink(prop: Piece, drawing: Drawing) -> Bool {
+  drawing.strokes.any(line => any i in 1..line.points.size {
+    distance_to_line(prop.to, line.points[i - 1], line.points[i]) <= grip
+  })
+}
+
+fn is_solid(survey: Survey, peg: Int) -> Bool {
+  survey.to_ink[peg] <= grip or survey.is_filled[peg]
+}
+
+// The pegs of each lump that hangs together.
+fn lumps(survey: Survey) -> List<Set<Int>> {
+  var found = List<Set<Int>>(), is_seen = List.filled(peg_count, false)
+  for start in 0..peg_count {
+    if is_seen[start] or not is_solid(survey, start) { continue }
+    var lump = Set<Int>(), ahead: List<Int> = [start]
+    while ahead.pop() is some(peg) {
+      if is_seen[peg] or not is_solid(survey, peg) { continue }
+      is_seen[peg] = true
+      lump.add(peg)
+      ahead.extend(beside(peg))
+    }
+
+    found.push(lump)
+  }
+
+  found
+}
+
+// A point of the drawing that would fall and has no red mark, if there's one.
+fn unmarked_fall(survey: Survey, props: [Piece], marks: [Point]) -> Point? {
+  heads = props.flat_map(prop => pegs_in(Box.around(prop.to, prop.to), margin: spacing))
+  for lump in lumps(survey) {
+    held = lump.keys().filter(peg => point_of(peg).y == 0) + heads.filter(peg => lump.has(peg))
+    own_marks = marks.filter(mark => lump.has(peg_at(mark)))
+    if own_marks.is_empty() and tips(lump, held, survey) { return point_of(lump.key_at(0)) }
+    for point in out_of_span(lump, held) {
+      if own_marks.all(mark => (mark.x - point.x).abs() > mark_range) { return point }
+    }
+  }
+
+  none
+}
+
+fn tips(lump: Set<Int>, held: [Int], survey: Survey) -> Bool {
+  heavy = lump.keys().filter(peg => survey.to_ink[peg] <= F64(pen_radius) or survey.is_filled[peg])
+  center = heavy.sum(peg => point_of(peg).x) / heavy.size
+  held.all(peg => point_of(peg).x < center - tipping_distance)
+    or held.all(peg => point_of(peg).x > center + tipping_distance)
+}
+
+// The points that are too far sideways from what's held. Going up or down through a lump is free.
+fn out_of_span(lump: Set<Int>, held: [Int]) -> List<Point> {
+  var safe = Set<Int>(), ahead: List<Int> = held
+  for _ in 0..=breaking_span by spacing {
+    var further = List<Int>()
+    while ahead.pop() is some(peg) {
+      if not lump.has(peg) or not safe.add(peg) { continue }
+      further.extend(beside(peg)[..2])
+      ahead.extend(beside(peg)[2..])
+    }
+
+    ahead = further
+  }
+
+  lump.keys().filter(peg => not safe.has(peg)).map(point_of)
+}
+
+// Whether there's plenty of room for an upright prop under the mark, and a plain tower under that.
+// Without this, a planner could build nothing and mark everything.
+fn has_easy_prop(mark: Point, survey: Survey, clearings: [Box]) -> Bool {
+  left = min(mark.x / 32 * 32, 1120)
+  for floor in 0..mark.y - 16 by 32 {
+    prop = Box.around(Point(mark.x, floor), Point(mark.x, mark.y - 14))
+    tower = Box.around(Point(left, 0), Point(left + 32, floor))
+    if mark.y - floor <= 96
+        and is_roomy(prop, survey, clearings)
+        and (floor == 0 or is_roomy(tower, survey, clearings)) {
+      return true
+    }
+  }
+
+  false
+}
+
+fn is_roomy(box: Box, survey: Survey, clearings: [Box]) -> Bool {
+  pegs_in(box, margin: 4).all(peg => not is_solid(survey, peg)) and clearings.all(area => {
+    across = max(area.left - box.right, box.left - area.right)
+    max(across, max(area.bottom - box.top, box.bottom - area.top)) > 16
+  })
+}
+
+fn prop_to(x: Int, y: Int) -> Piece {
+  Piece { kind: :prop, from: Point(x, y - 20), to: Point(x, y) }
+}
+
+// Whether something would fall, with props and marks at these places along a beam from 300 to 700.
+fn beam_falls(props: [Int], marks: [Int] = []) -> Bool {
+  survey = Survey([stroke([(300, 200), (700, 200)])], [])
+  unmarked_fall(survey, props.map(x => prop_to(x, 195)), marks.map(x => Point(x, 198))) is not none
+}
+
+test "the engineer finds a beam that floats or sags, unless all of that is marked" {
+  expect beam_falls([]) and beam_falls([310, 690]) and beam_falls([500, 650])
+  expect not beam_falls([400, 600])
+  expect not beam_falls([500, 650], marks: [310]) and beam_falls([500, 650], marks: [690])
+}
+
+test "the engineer finds a block that tips, and counts the weight of its fill" {
+  (block, tail) = (rectangle(300, 200, 360, 400), stroke([(360, 200), (460, 200), (460, 600)]))
+  fill = Box { left: 300, bottom: 200, right: 360, top: 400 }
+  props = [prop_to(380, 195), prop_to(400, 195)]
+  expect unmarked_fall(Survey([block, tail], []), props, []) is none
+  expect unmarked_fall(Survey([block, tail], [fill]), props, []) is not none
+}
+
+test "the engineer finds a prop that falls short, and a mark that a prop could reach" {
+  dot = Drawing { strokes: [stroke([(336, 150), (336, 150)])] }
+  expect touches_ink(prop_to(336, 145), dot) and not touches_ink(prop_to(336, 141), dot)
+
+  (survey, mark) = (Survey(dot.strokes, []), Point(334, 146))
+  expect has_easy_prop(mark, survey, [])
+  expect not has_easy_prop(mark, survey, [Box { left: 300, bottom: 0, right: 400, top: 58 }])
+}
