@@ -1,6 +1,7 @@
 // Helpers for page tests, which draw on the stage and read the picture back.
 import test_tabs { BrowserTab, css, open_tab }
-import ./geometry { Point }
+import ./drawing { Drawing, Stroke }
+import ./geometry { Box, Point }
 import ./piece { Kind, Piece }
 
 pub const site = css(".stage [role=application]")
@@ -28,15 +29,16 @@ pub fn draw(tab: BrowserTab, points: [(Int, Int)]) {
 
 pub fn count_of(tab: BrowserTab, selector: Str) -> Int { tab.count(css(selector)) }
 
-// The words of an attribute of the picture, split at spaces and commas, that are whole numbers.
+// The words of an attribute of the picture, split at spaces, commas and brackets, that are whole
+// numbers.
 fn numbers_in(tab: BrowserTab, selector: Str, attribute: Str) -> List<Int> {
   text = tab.attribute(css(selector), attribute) else panic("{selector} has no {attribute}")
-  text.replace(",", " ").words().list().filter_map(word => word.to_int())
+  text.replace(",", " ").replace("(", " ").replace(")", " ").words().list().filter_map(word => word.to_int())
 }
 
 // The pieces that are drawn in one layer, as the ends of their center lines.
-pub fn lines_in(tab: BrowserTab, part: Str) -> List<(Point, Point)> {
-  pieces = ".stage .layer[data-part={part}] > .piece"
+pub fn lines_in(tab: BrowserTab, part: Str, picture: Str = ".stage") -> List<(Point, Point)> {
+  pieces = "{picture} .layer[data-part={part}] > .piece"
   List.filled_by(count_of(tab, pieces), i => {
     numbers = numbers_in(tab, "{pieces}:nth-child({i + 1})", "d")
     (Point(numbers[0], numbers[1]), Point(numbers[2], numbers[3]))
@@ -44,16 +46,41 @@ pub fn lines_in(tab: BrowserTab, part: Str) -> List<(Point, Point)> {
 }
 
 // Every piece that is fixed in the picture.
-pub fn pictured_pieces(tab: BrowserTab) -> List<Piece> {
+pub fn pictured_pieces(tab: BrowserTab, picture: Str = ".stage") -> List<Piece> {
   var pieces = List<Piece>()
   for part in ["long_pole", "medium_pole", "short_pole", "brace", "ladder", "deck", "prop"] {
-    for (from, to) in lines_in(tab, part) {
+    for (from, to) in lines_in(tab, part, picture: picture) {
       pole = if from.x == to.x { Kind.upright } else { Kind.ledger }
       pieces.push(Piece { kind: Kind.from_name(part) else pole, from, to })
     }
   }
 
   pieces
+}
+
+// The numbers in an attribute of each element of a class, or of the part of it that's `inside`.
+fn numbers_of_each(tab: BrowserTab, picture: Str, class: Str, attribute: Str, inside: Str = "") -> List<List<Int>> {
+  List.filled_by(count_of(tab, "{picture} .{class}"), i => numbers_in(tab, "{picture} :nth-child({i + 1} of .{class}){inside}", attribute))
+}
+
+// An outline goes from a box's bottom left corner to its right, its top and its left.
+fn boxes_in(outlines: [Int]) -> List<Box> {
+  outlines.chunks(5).map(it => Box { left: it[0], bottom: it[1], right: it[2], top: it[3] })
+}
+
+// What's drawn in a picture, leaving out its colors and the crew.
+pub data Pictured { drawing: Drawing, fills: List<Box>, pieces: List<Piece>, marks: List<Point> }
+
+pub fn read_picture(tab: BrowserTab, picture: Str) -> Pictured {
+  strokes = numbers_of_each(tab, picture, "ink", "points").map(numbers => Stroke { ink: :black, points: numbers.chunks(2).map(it => Point(it[0], it[1])) })
+  clearings = numbers_of_each(tab, picture, "clearing", "d", inside: " > [stroke-dasharray]")
+  Pictured {
+    drawing: Drawing { strokes, clearings: clearings.flat_map(it => boxes_in(it)) },
+    fills: numbers_of_each(tab, picture, "wash", "d").flat_map(it => boxes_in(it)),
+    pieces: pictured_pieces(tab, picture: picture),
+    // A sign hangs just under the spot that it marks.
+    marks: numbers_of_each(tab, picture, "weak-spot", "transform").map(it => Point(it[0], it[1] + 12)),
+  }
 }
 
 // One column of the tally, where the first is 1.

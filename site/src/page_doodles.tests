@@ -1,0 +1,54 @@
+// Doodles at random on the real page, and inspects what its SVG shows.
+import random
+import test_tabs { BrowserTab, css, wait }
+import ./doodler { any_sweep }
+import ./engineer { inspect_standing }
+import ./inspector { inspect_picture }
+import ./page_helpers { Pictured, draw, open_empty, read_picture }
+
+with test_tabs
+
+// The picture has to keep the rules at any moment, and to stand once the foreman says so.
+fn inspect_stage(tab: BrowserTab) -> Pictured {
+  seen = read_picture(tab, ".stage")
+  inspect_picture(seen.pieces, seen.drawing, seen.fills)
+  if tab.has_text(css(".report"), "stands") {
+    expect seen.marks == []
+    inspect_standing(seen.pieces, seen.drawing, seen.fills, [])
+  }
+
+  seen
+}
+
+test "the picture keeps the rules through Undo, Redo and a reload, and matches the poster" {
+  set_time_limit(120s)
+  var rng = random.new(each(0..4))
+  tab = open_empty()
+  var seen = inspect_stage(tab)
+  for _ in 0..6 {
+    sweep = any_sweep(edit rng, seen.drawing)
+    tab.click(sweep.tool.label)
+    draw(tab, sweep.path.map(point => (Int(point.x), Int(point.y))))
+    wait(2s)
+    before = copy seen.drawing
+    seen = inspect_stage(tab)
+    if seen.drawing != before and rng.chance(0.5) {
+      tab.click("Undo")
+      expect inspect_stage(tab).drawing == before
+      tab.click("Redo")
+      expect inspect_stage(tab).drawing == seen.drawing
+    }
+  }
+
+  tab.click("Finished picture")
+  poster = read_picture(tab, ".poster")
+  inspect_standing(poster.pieces, poster.drawing, poster.fills, poster.marks)
+  poles = poster.pieces.filter(it => it.kind is :upright | :ledger)
+  meters = poles.sum(it => (it.to.x - it.from.x).abs() + (it.to.y - it.from.y).abs()) / 16
+  expect tab.texts(css(".poster .total"))
+    == ["{poster.pieces.size.with_commas()} pieces, with {meters.with_commas()} m of pole"]
+
+  // A reload shows the work finished.
+  tab.reload()
+  expect inspect_stage(tab) == poster
+}
