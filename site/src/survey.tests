@@ -70,10 +70,10 @@ pub fn Survey.new(strokes: [Stroke], fills: [Box]) -> Survey {
 // Which pegs would be in the open air, if the pen had this radius. Air comes from the top and the
 // sides, and from any stretch of 16 m of bare ground.
 fn Survey.open_air(self, radius: F64) -> List<Bool> {
-  var ahead = List<Int>(), floor = 0
+  var ahead = List<Int>(), last_inked = 0
   for peg in 0..width {
-    floor = if @to_ink[peg] > radius { floor + spacing } else { 0 }
-    if floor >= 256 { ahead.push(peg) }
+    if (peg - last_inked) * spacing >= 256 { ahead.push(peg - 1) }
+    if @to_ink[peg] <= radius { last_inked = peg }
     ahead.push(peg_count - 1 - peg)
   }
 
@@ -107,10 +107,14 @@ pub fn Survey.missed_fill(self, insides: [Bool]) -> Point? {
   none
 }
 
+// Where two strokes cross, one cell in the corner can count as shut in. Its fill reaches a cell
+// further than the ink's own cells, which are up to 5 from the middle of a stroke.
+const speck_reach = 9.0
+
 // A point that has a fill and is surely in the open air, if there's one.
 pub fn Survey.spilled_fill(self) -> Point? {
   for peg, is_open in @open_air(double_pen) {
-    if is_open and @is_filled[peg] { return point_of(peg) }
+    if is_open and @is_filled[peg] and @to_ink[peg] > speck_reach { return point_of(peg) }
   }
 
   none
@@ -129,6 +133,13 @@ test "the survey knows a closed shape and a tower from a cup and an arch" {
   insides = survey.insides()
   middles = [Point(150, 450), Point(350, 450), Point(200, 100), Point(650, 100)]
   expect middles.map(point => insides[peg_at(point)]) == [true, false, true, false]
+}
+
+test "the survey measures an arch's floor from ink to ink" {
+  for (right, is_closed) in [(376, true), (378, false)] {
+    arch = stroke([(118, 0), (118, 200), (right, 200), (right, 0)])
+    expect Survey([arch], []).insides()[peg_at(Point(250, 100))] == is_closed
+  }
 }
 
 fn square_filled_to(top: Int) -> Survey {
