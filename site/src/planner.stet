@@ -91,19 +91,19 @@ fn prop_overhangs(
   silhouette: Silhouette,
   free: Set<Bay>,
 ) {
-  // Each spot gets one try, so the work always ends.
+  // Each turn adds a prop or gives up on a spot, so the work always ends.
   var tried = Set<Cell>(), routes = Routes(free, built_bays(scaffold))
   var waiting = untried(balance, tried)
   while waiting.first() is some(lowest) {
     spots = waiting.filter(cell => balance.is_one_body(cell, lowest) and are_near(cell, lowest))
     if best_propping(spots, routes, scaffold, silhouette, balance) is some(propping) {
       if propping.bay is some(bay) { framing.build(edit scaffold, routes.path_to(bay), free) }
-      if scaffold.add(propping.prop) and contact(propping.prop, silhouette) is some(held) {
-        balance.hold([held])
-      }
-
+      is_added = scaffold.add(propping.prop)
+      if is_added and contact(propping.prop, silhouette) is some(held) { balance.hold([held]) }
       routes = Routes(free, built_bays(scaffold))
-      tried.add(lowest)
+
+      // The prop may have gone to a neighbor, and left this spot to fall.
+      if not is_added or not balance.is_failing(lowest) { tried.add(lowest) }
     } else {
       // A spot that's failing is worth more trouble, so it still gets a turn of its own.
       tried.extend(spots.filter(cell => balance.is_failing(lowest) or not balance.is_failing(cell)))

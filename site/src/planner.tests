@@ -68,6 +68,11 @@ test "a slab with one half fenced off is saved by a prop under its middle" {
   expect plan.weak_spots == [] and props_of(plan).any(prop => prop.to.x <= 358)
 }
 
+test "a loose end whose prop goes to its neighbor still gets one of its own" {
+  plan = plan_of([stroke([(0, 39), (0, 120), (60, 120), (160, 41), (32, 41)])])
+  expect plan.weak_spots == [] and props_of(plan).any(prop => prop.to.x < 8)
+}
+
 test "a prop that a clearing stops just short of the ink doesn't count as holding it" {
   plan = plan_of([stroke([(330, 206), (370, 206)])], clearings: [
     Box { left: 262, bottom: 198, right: 442, top: 250 },
