@@ -33,7 +33,13 @@ pub fn count_of(tab: BrowserTab, selector: Str) -> Int { tab.count(css(selector)
 // numbers.
 fn numbers_in(tab: BrowserTab, selector: Str, attribute: Str) -> List<Int> {
   text = tab.attribute(css(selector), attribute) else panic("{selector} has no {attribute}")
-  text.replace(",", " ").replace("(", " ").replace(")", " ").words().list().filter_map(word => word.to_int())
+  text
+    .replace(",", " ")
+    .replace("(", " ")
+    .replace(")", " ")
+    .words()
+    .list()
+    .filter_map(word => word.to_int())
 }
 
 // The pieces that are drawn in one layer, as the ends of their center lines.
@@ -59,8 +65,17 @@ pub fn pictured_pieces(tab: BrowserTab, picture: Str = ".stage") -> List<Piece> 
 }
 
 // The numbers in an attribute of each element of a class, or of the part of it that's `inside`.
-fn numbers_of_each(tab: BrowserTab, picture: Str, class: Str, attribute: Str, inside: Str = "") -> List<List<Int>> {
-  List.filled_by(count_of(tab, "{picture} .{class}"), i => numbers_in(tab, "{picture} :nth-child({i + 1} of .{class}){inside}", attribute))
+fn numbers_of_each(
+  tab: BrowserTab,
+  picture: Str,
+  class: Str,
+  attribute: Str,
+  inside: Str = "",
+) -> List<List<Int>> {
+  List.filled_by(
+    count_of(tab, "{picture} .{class}"),
+    i => numbers_in(tab, "{picture} :nth-child({i + 1} of .{class}){inside}", attribute),
+  )
 }
 
 // An outline goes from a box's bottom left corner to its right, its top and its left.
@@ -72,14 +87,19 @@ fn boxes_in(outlines: [Int]) -> List<Box> {
 pub data Pictured { drawing: Drawing, fills: List<Box>, pieces: List<Piece>, marks: List<Point> }
 
 pub fn read_picture(tab: BrowserTab, picture: Str) -> Pictured {
-  strokes = numbers_of_each(tab, picture, "ink", "points").map(numbers => Stroke { ink: :black, points: numbers.chunks(2).map(it => Point(it[0], it[1])) })
+  strokes = numbers_of_each(tab, picture, "ink", "points").map(numbers => Stroke {
+    ink: :black,
+    points: numbers.chunks(2).map(it => Point(it[0], it[1])),
+  })
+
   clearings = numbers_of_each(tab, picture, "clearing", "d", inside: " > [stroke-dasharray]")
   Pictured {
     drawing: Drawing { strokes, clearings: clearings.flat_map(it => boxes_in(it)) },
     fills: numbers_of_each(tab, picture, "wash", "d").flat_map(it => boxes_in(it)),
     pieces: pictured_pieces(tab, picture: picture),
     // A sign hangs just under the spot that it marks.
-    marks: numbers_of_each(tab, picture, "weak-spot", "transform").map(it => Point(it[0], it[1] + 12)),
+    marks: numbers_of_each(tab, picture, "weak-spot", "transform")
+      .map(it => Point(it[0], it[1] + 12)),
   }
 }
 

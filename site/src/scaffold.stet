@@ -20,7 +20,7 @@ pub type Scaffold {
   claim every piece in @pieces { is_clear(piece, @drawing, @solids) }
   // Every prop touches the drawing.
   claim every piece in @pieces { not falls_short(piece, @drawing) }
-  // No piece hides another, so each one that's counted can be seen.
+  // No piece hides another or is there twice, so each one that's counted can be seen.
   claim every i, piece in @pieces { is_new(piece, @pieces[..i]) }
   claim every piece: Piece { @pieces.count_of(piece) <= 1 }
 

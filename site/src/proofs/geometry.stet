@@ -19,9 +19,11 @@ pub proof fn kept_segments_never_meet(a: Segment, b: Segment, gap: Gap, s: Fract
 
   (p, q, u, v) = (a.from, a.to, b.from, b.to)
   if are_apart(p.x, q.x, u.x, v.x, gap) {
+    // The gap across holds all the way along both segments.
     stay_apart(p.x, q.x, u.x, v.x, gap, s, t)
     far_one_way(across, up, gap * s.whole)
   } else if are_apart(p.y, q.y, u.y, v.y, gap) {
+    // So does the gap in height.
     stay_apart(p.y, q.y, u.y, v.y, gap, s, t)
     far_one_way(up, across, gap * s.whole)
   } else {
@@ -93,6 +95,7 @@ proof fn foot_is_near(x: Int, y: Int, across: Int, up: Int, reach: Int) {
   spec b = up * along - y * whole
   claim a * a + b * b <= (reach * whole) * (reach * whole)
 
+  // The way from the point to its foot is at right angles to the segment.
   prove a * a + b * b == aside * aside * whole
 }
 
