@@ -41,6 +41,20 @@ test "every piece is fixed by someone who can reach it" {
   }
 }
 
+// The post cuts the ledger of the first dot's tower, which leaves its two legs standing alone.
+test "a leg that's left alone goes to a gang beside it, and not to the next tower's" {
+  dots = [stroke([(336, 150), (336, 150)]), stroke([(816, 170), (816, 170)])]
+  drawing = Drawing { strokes: dots + [stroke([(336, 0), (336, 150)])] }
+  plan = Plan(drawing, earlier: Plan(Drawing { strokes: dots }).scaffold.pieces).scaffold
+  var crew = Crew()
+  crew.assign(plan, Scaffold(drawing))
+  legs = crew.gangs.flat_map(gang => {
+    gang.jobs.filter(job => job.piece.from.x < 400).map(job => (job.piece.from.x, gang.column))
+  })
+
+  expect legs == [(320, 10), (352, 11)]
+}
+
 test "a gang whose tower is cut steps down to what's left, and builds the new plan" {
   slab = rectangle(300, 310, 400, 360)
   first = Plan(Drawing { strokes: [slab] }).scaffold
