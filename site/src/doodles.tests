@@ -1,16 +1,27 @@
 // Runs the planner and the crew on random doodles, through the same Project as the page.
 import random
 import extra/undo
+import ./crew { Gang }
 import ./doodler { any_sweep, scribble }
 import ./engineer { inspect_plan, inspect_standing }
+import ./geometry { Point }
 import ./inspector { inspect }
+import ./jobs { Job }
 import ./planner { Plan }
 import ./project { Project }
 import ./report { report }
 
+// The gang's leader stands on the last deck of a job's way, or else on the ground by the van. From
+// there, the far corners of the bay are 36 away.
+fn is_in_arms_reach(job: Job, gang: Gang) -> Bool {
+  feet = job.way.last()?.middle() else Point(gang.column * 32 + 16, 0)
+  feet.distance_to(job.piece.from) <= 40.0
+}
+
 fn work_for(edit project: Project, ticks: Int) {
-  for job in project.crew.gangs.flat_map(gang => gang.jobs) {
-    expect not job.way.is_empty() or job.piece.from.y <= 32
+  for gang in project.crew.gangs {
+    expect gang.jobs.filter(job => not is_in_arms_reach(job, gang)) == []
+    expect gang.jobs.all(job => not job.way.is_empty() or job.piece.from.y <= 32)
   }
 
   for _ in 0..ticks { project.work(0.05) }

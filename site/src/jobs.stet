@@ -15,6 +15,11 @@ pub data Job { piece: Piece, column: Int, way: List<Piece> }
 pub fn jobs_left(plan: Scaffold, standing: Scaffold) -> List<Job> {
   claim result.map(job => job.piece) == plan.pieces.filter(piece => not standing.pieces.has(piece))
 
+  // A piece that's fixed from the ground starts in the worker's own bay, or on its edge.
+  claim every job in result {
+    if job.way.is_empty() { 0 <= job.piece.from.x - job.column * bay_size <= bay_size }
+  }
+
   (done, built) = (Set.of(standing.pieces), built_bays(plan))
   var jobs = List<Job>()
   for index, piece in plan.pieces {
