@@ -44,11 +44,13 @@ pub fn is_within_reach(piece: Piece, earlier: [Piece]) -> Bool {
   piece.from.y <= bay_size or deck_for(piece, earlier) is not none
 }
 
-// The column of the first of these pieces. An upright is on the line between two, so it goes with
-// the piece that follows it.
+// The column that the first of these pieces starts in. An upright is on the line between two, so it
+// goes in the one that's nearer to the piece that follows it.
 fn column_of(pieces: [Piece]) -> Int {
-  piece = pieces.first_where(it => it.kind != :upright) else pieces[0]
-  min(piece.middle().x / bay_size, columns - 1)
+  x = pieces[0].from.x
+  (left, right) = (max(x - 1, 0) / bay_size, min(x / bay_size, columns - 1))
+  next = pieces.first_where(it => it.kind != :upright) else pieces[0]
+  (next.middle().x / bay_size).clamp(left, right)
 }
 
 // The index of the deck to work from. Of those within reach, the newest is where the gang will be.
