@@ -80,6 +80,18 @@ test "a prop that a clearing stops just short of the ink doesn't count as holdin
   expect props_of(plan) == [] and not plan.weak_spots.is_empty()
 }
 
+test "a leaning prop isn't laid over a brace" {
+  plan = plan_of([stroke([(340, 80), (330, 190)]), stroke([(320, 270), (330, 270)])].map(retraced))
+  for prop in props_of(plan) {
+    lean = (prop.to.x - prop.from.x).clamp(-1, 1)
+    corner = Point(prop.from.x + lean * bay_size, prop.from.y + bay_size)
+    braces = plan.scaffold.pieces.filter(it => it.kind == :brace)
+    expect braces.filter(it => [it.from, it.to] == [prop.from, corner]) == []
+  }
+
+  expect plan.weak_spots == []
+}
+
 test "a saved prop that falls short is replaced by one that doesn't" {
   plan = Plan.restored(Drawing { strokes: [stroke([(336, 50), (336, 50)])] }, [
     piece(:prop, 336, 0, 336, 41),
