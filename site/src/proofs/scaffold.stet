@@ -82,3 +82,31 @@ pub proof fn every_prop_touches_ink(scaffold: Scaffold, prop: Piece) {
     any end in 1..stroke.points.size { stroke.segment(end).comes_near(prop.to, 7) }
   }
 }
+
+// Whether the point is on the center line of a piece, which may be at a slant.
+spec fn is_along(point: Point, piece: Piece) -> Bool {
+  (from, to) = (piece.from, piece.to)
+  (min(from.x, to.x) <= point.x <= max(from.x, to.x))
+    and (min(from.y, to.y) <= point.y <= max(from.y, to.y))
+    and (from.x == to.x or from.y == to.y or (point.x - from.x).abs() == (point.y - from.y).abs())
+}
+
+// Two pieces share no more than a point, so each one that the tally counts can be seen. Only a deck
+// or a ladder may lie along a piece of another kind, since it's wider and shows beside it.
+pub proof fn no_piece_hides_another(
+  scaffold: Scaffold,
+  earlier: Size,
+  later: Size,
+  a: Point,
+  b: Point,
+) {
+  require earlier < later < scaffold.pieces.size
+
+  spec one = scaffold.pieces[earlier]
+  spec other = scaffold.pieces[later]
+
+  require is_along(a, one) and is_along(a, other) and is_along(b, one) and is_along(b, other)
+
+  spec has_wide_one = one.kind is :deck | :ladder or other.kind is :deck | :ladder
+  claim a == b or (one.kind != other.kind and has_wide_one)
+}
