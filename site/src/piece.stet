@@ -70,9 +70,12 @@ pub fn Piece.leads_to(self, next: Piece) -> Bool {
 
 pub fn Piece.is_ground_ladder(self) -> Bool { @kind == :ladder and @from.y == 0 }
 
-// Whether two pieces of one kind lie along each other, so that one would hide part of the other.
+// Whether two pieces lie along each other, so that one would hide part of the other. A deck or a
+// ladder is wide enough to show beside a piece of another kind.
 pub fn Piece.doubles(self, other: Piece) -> Bool {
-  if @kind != other.kind { return false }
+  if @kind != other.kind and (@kind is :deck | :ladder or other.kind is :deck | :ladder) {
+    return false
+  }
 
   (a, b, c, d) = (@from, @to, other.from, other.to)
   is_on_one_line = all_equal(a.x, b.x, c.x, d.x)

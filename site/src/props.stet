@@ -68,7 +68,7 @@ fn aims_at(spot: Point, routes: Routes) -> List<Aim> {
       rise = spot.y - level * bay_size
       x = spot.x - lean * rise
       foot = Point(x, level * bay_size)
-      if foot.x != x { continue }
+      if foot.x != x or takes_place_of_brace(foot, lean, rise, routes) { continue }
 
       bay = if level > 0 { some(Bay { column: x / bay_size, level: level - 1 }) } else { none }
       route_cost = if bay is some(under) { routes.cost_to(under) else continue } else { 0 }
@@ -77,6 +77,14 @@ fn aims_at(spot: Point, routes: Routes) -> List<Aim> {
   }
 
   aims
+}
+
+// A prop that leans from a corner runs along the brace of any bay that could be built there.
+fn takes_place_of_brace(foot: Point, lean: Int, rise: Int, routes: Routes) -> Bool {
+  first = Bay { column: foot.x / bay_size + min(lean, 0), level: foot.y / bay_size }
+  foot.x % bay_size == 0 and any lift in 0..=rise / bay_size {
+    routes.cost_to(first.moved(lean * lift, lift)) is not none
+  }
 }
 
 // A good prop is short and upright, and stands near the middle of its bay.

@@ -55,6 +55,13 @@ test "no piece is put along another" {
   expect built(tower).accepts(piece(:upright, 32, 64, 32, 96))
 }
 
+test "a prop and a brace can't share a line, whichever came first" {
+  dot = drawing_of([(76, 76), (76, 76)])
+  (prop, brace) = (piece(:prop, 32, 32, 72, 72), piece(:brace, 32, 32, 64, 64))
+  expect built(tower + [prop, brace], dot).pieces == tower + [prop]
+  expect built(tower + [brace, prop], dot).pieces == tower + [brace]
+}
+
 test "a stroke through one leg takes down all that rested on it" {
   expect built(tower, drawing_of([(60, 50), (200, 50)])).pieces == [left_leg]
   expect built(tower, drawing_of([(69, 50), (200, 50)])).pieces == [left_leg]
