@@ -62,6 +62,13 @@ test "an overhang that can't be reached is pointed out, and nothing is built for
   expect plan.scaffold.pieces.is_empty() and not plan.weak_spots.is_empty()
 }
 
+test "a beam that a narrow clearing is marked across is carried from each side of it" {
+  beam = stroke([(200, 206), (700, 206)])
+  fence = Box { left: 390, bottom: 0, right: 474, top: 218 }
+  first = plan_of([beam]).scaffold.pieces
+  expect Plan(Drawing { strokes: [beam], clearings: [fence] }, earlier: first).weak_spots == []
+}
+
 test "a slab with one half fenced off is saved by a prop under its middle" {
   fence = Box { left: 198, bottom: 0, right: 346, top: 314 }
   plan = plan_of([rectangle(300, 210, 400, 260)], clearings: [fence])
