@@ -1,3 +1,4 @@
+import random
 import ./drawing { Stroke, pen_radius }
 import ./engineer { inspect_plan, inspect_standing }
 import ./geometry { Box, site_height, site_width }
@@ -164,6 +165,33 @@ test "any doodle that's drawn with the pen is propped wherever that's easy" (mar
     )
     inspect_plan(plan)
   }
+}
+
+// A part only gives way 6 m from what holds it. So a beam or a slab can cross 9 m that no prop may
+// enter, and its end can stick 4.5 m into such a place.
+test "whatever can be carried from outside a clearing stands, in any order of drawing" (seed: u32) {
+  set_time_limit(120s)
+  var rng = random.new(seed)
+  (left, bays) = (rng.between(8, 20) * bay_size, rng.between(3, 5))
+  fence = pen.clearing_between(Point(left, 0), Point(left + (bays - 1) * bay_size, site_height))
+  start = fence.left - rng.between(130, 250)
+  end = if rng.chance(0.5) {
+    fence.right + rng.between(100, 250)
+  } else {
+    fence.left + rng.between(40, 72)
+  }
+
+  (y, rise, thickness) = (rng.between(200, 400), rng.between(-100, 100), rng.below(2) * 40)
+  shape = stroke([
+    (start, y),
+    (end, y + rise),
+    (end, y + rise + thickness),
+    (start, y + thickness),
+    (start, y),
+  ])
+  drawing = Drawing { strokes: [retraced(shape)], clearings: [fence] }
+  expect Plan(drawing).weak_spots == []
+  expect Plan(drawing, earlier: plan_of(drawing.strokes).scaffold.pieces).weak_spots == []
 }
 
 fn retraced(line: Stroke) -> Stroke {
