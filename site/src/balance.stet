@@ -61,22 +61,30 @@ fn Balance.add_body(edit self, silhouette: Silhouette, start: Cell) {
 
 // Notes that these solid cells are now held up.
 pub fn Balance.hold(edit self, cells: [Cell]) {
-  var frontier = Deque<Cell>()
   for cell in cells {
     edit body = @bodies[@body_at[cell] else panic("only a solid cell can be held")]
     x: Int = center_of(cell).x
     (left, right) = body.held else (x, x)
     body.held = (min(left, x), max(right, x))
-    @slack[cell] = longest_span
+  }
+
+  spread(edit @slack, cells, @body_at)
+}
+
+// Gives these cells a whole span of slack, and their neighbors what's left of it. Support carries
+// any distance up or down through a body, but only so far across.
+fn spread(edit slack: List<Int>, cells: [Cell], body_at: [Int?]) {
+  var frontier = Deque<Cell>()
+  for cell in cells {
+    slack[cell] = longest_span
     frontier.push_back(cell)
   }
 
-  // Support carries any distance up or down through a body, but only so far across.
   while frontier.pop_front() is some(cell) {
     each_neighbor(cell, (next, is_beside) => {
-      slack = if is_beside { @slack[cell] - 1 } else { @slack[cell] }
-      if @body_at[next] is none or @slack[next] >= slack { return }
-      @slack[next] = slack
+      left = if is_beside { slack[cell] - 1 } else { slack[cell] }
+      if body_at[next] is none or slack[next] >= left { return }
+      slack[next] = left
       if is_beside { frontier.push_back(next) } else { frontier.push_front(next) }
     })
   }
@@ -89,6 +97,15 @@ pub fn Balance.overhangs(self) -> List<Cell> { @undersides.filter(cell => @wants
 // its center of mass. They'll do when no better place can be reached.
 pub fn Balance.last_resorts(self) -> List<Cell> {
   @undersides.filter(cell => @is_failing(cell) and not @wants_prop(cell))
+}
+
+// The sound undersides where a prop would carry some part that sags, with the nearest to it first.
+pub fn Balance.flanks(self) -> List<Cell> {
+  var nearness = List.filled(cell_count, 0)
+  spread(edit nearness, @undersides.filter(cell => @slack[cell] == 0), @body_at)
+  @undersides
+    .filter(cell => @slack[cell] > 0 and nearness[cell] > 0)
+    .sorted_by(cell => -nearness[cell])
 }
 
 // Whether a prop that's meant for `spot` does its job by holding `held`.

@@ -6,7 +6,7 @@ import ./framing
 import ./geometry { Point, bay_size }
 import ./jobs { is_within_reach }
 import ./piece { Piece }
-import ./props { best_propping, contact }
+import ./props { Propping, best_propping, contact }
 import ./scaffold { Scaffold, is_firm }
 import ./silhouette { Cell, Silhouette, Wash, center_of }
 
@@ -34,6 +34,7 @@ pub fn Plan.new(drawing: Drawing, earlier: [Piece] = []) -> Plan {
   var balance = propped_balance(scaffold, silhouette)
   free = free_bays(scaffold)
   prop_overhangs(edit scaffold, edit balance, silhouette, free)
+  prop_flanks(edit scaffold, edit balance, silhouette, free)
   framing.add_walkways(edit scaffold, free)
   Plan { scaffold, washes, weak_spots: balance.weak_spots() }
 }
@@ -96,11 +97,17 @@ fn prop_overhangs(
   var waiting = untried(balance, tried)
   while waiting.first() is some(lowest) {
     spots = waiting.filter(cell => balance.is_one_body(cell, lowest) and are_near(cell, lowest))
-    if best_propping(spots, routes, scaffold, silhouette, balance) is some(propping) {
-      if propping.bay is some(bay) { framing.build(edit scaffold, routes.path_to(bay), free) }
-      is_added = scaffold.add(propping.prop)
-      if is_added and contact(propping.prop, silhouette) is some(held) { balance.hold([held]) }
-      routes = Routes(free, built_bays(scaffold))
+    is_for_a_margin = not balance.is_failing(spots[0])
+    best = best_propping(
+      spots,
+      routes,
+      scaffold,
+      silhouette,
+      is_for_a_margin,
+      held => balance.helps(held, spots[0]),
+    )
+    if best is some(propping) {
+      is_added = put_up(propping, edit scaffold, edit balance, edit routes, free)
 
       // The prop may have gone to a neighbor, and left this spot to fall.
       if not is_added or not balance.is_failing(lowest) { tried.add(lowest) }
@@ -111,6 +118,38 @@ fn prop_overhangs(
 
     waiting = untried(balance, tried)
   }
+}
+
+// A stretch that sags where no prop can reach it may still be carried from beside it.
+fn prop_flanks(
+  edit scaffold: Scaffold,
+  edit balance: Balance,
+  silhouette: Silhouette,
+  free: Set<Bay>,
+) {
+  var flanks = Set.of(balance.flanks()), routes = Routes(free, built_bays(scaffold))
+  for spot in balance.flanks() {
+    if not flanks.has(spot) { continue }
+    propping = best_propping([spot], routes, scaffold, silhouette, false, held => flanks.has(held))
+      else continue
+    put_up(propping, edit scaffold, edit balance, edit routes, free)
+    flanks = Set.of(balance.flanks())
+  }
+}
+
+// Builds out to a prop and adds it. Returns false if the rules refuse it.
+fn put_up(
+  propping: Propping,
+  edit scaffold: Scaffold,
+  edit balance: Balance,
+  edit routes: Routes,
+  free: Set<Bay>,
+) -> ignorable Bool {
+  if propping.bay is some(bay) { framing.build(edit scaffold, routes.path_to(bay), free) }
+  routes = Routes(free, built_bays(scaffold))
+  if not scaffold.add(propping.prop) { return false }
+  balance.hold([propping.held])
+  true
 }
 
 fn untried(balance: Balance, tried: Set<Cell>) -> List<Cell> {

@@ -1,5 +1,4 @@
 // Chooses where a screw prop should meet an overhang, and what it should stand on.
-import ./balance { Balance }
 import ./bays { Bay, Routes }
 import ./drawing { Drawing, pen_radius }
 import ./geometry { Point, bay_size }
@@ -16,8 +15,8 @@ const most_shortfall = 12
 // An overhang that would just about hold is worth a tower or a bracket, but not a long bridge.
 const most_for_a_margin = 500
 
-// A prop, with the bay whose top it stands on, or none if it stands on the ground.
-pub data Propping { prop: Piece, bay: Bay? }
+// A prop, the cell that it holds, and the bay whose top it stands on unless it's on the ground.
+pub data Propping { prop: Piece, held: Cell, bay: Bay? }
 
 // `lean` is -1, 0 or 1, and `rise` is the height of the overhang above the foot.
 data Aim { foot: Point, lean: Int, rise: Int, bay: Bay?, cost: Int }
@@ -28,28 +27,29 @@ pub fn contact(prop: Piece, silhouette: Silhouette) -> Cell? {
 }
 
 // The cheapest way to prop one of these spots, which are all on one body. The first spot is the one
-// that called for it.
+// that called for it, and `helps` says whether holding a cell would do what's wanted.
 pub fn best_propping(
   spots: [Cell],
   routes: Routes,
   scaffold: Scaffold,
   silhouette: Silhouette,
-  balance: Balance,
+  is_for_a_margin: Bool,
+  helps: fn(Cell) -> Bool,
 ) -> Propping? {
   var aims = spots.flat_map(spot => aims_at(center_of(spot), routes))
   if scaffold.drawing.is_over_clearing(center_of(spots[0])) and silhouette.has_open_drop(spots[0]) {
     // A bridge right under the load is better than a long prop that leans in from the side.
     aims.sort_by(aim => (not is_on_bridge(aim, scaffold.drawing), aim.cost))
   } else {
-    if not balance.is_failing(spots[0]) { aims.retain(aim => aim.cost <= most_for_a_margin) }
+    if is_for_a_margin { aims.retain(aim => aim.cost <= most_for_a_margin) }
     aims.sort_by(aim => aim.cost)
   }
 
   for aim in aims {
     prop = screw_out(aim, scaffold) else continue
     held = contact(prop, silhouette) else continue
-    if balance.helps(held, spots[0]) and not scaffold.pieces.any(it => it.doubles(prop)) {
-      return Propping { prop, bay: aim.bay }
+    if helps(held) and not scaffold.pieces.any(it => it.doubles(prop)) {
+      return Propping { prop, held, bay: aim.bay }
     }
   }
 
