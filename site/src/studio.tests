@@ -1,4 +1,4 @@
-import test_tabs { open_blank_tab, open_tab, wait }
+import test_tabs { css, open_blank_tab, open_tab, wait }
 import ./page_helpers { count_of, draw, open_empty, pictured_pieces }
 
 with test_tabs
@@ -44,6 +44,14 @@ test "a saved pole that hangs in the air isn't put up" {
   tab.store(:local, "sheet", `{"pieces":[` + standing + "," + floating + "]}")
   tab.visit("/")
   expect pictured_pieces(tab).map(piece => piece.from.x) == [32]
+}
+
+test "a saved drawing that's short of props gets them, and isn't said to be out of reach" {
+  dot = `{"ink":"red","points":[{"x":336,"y":150},{"x":336,"y":150}]}`
+  tab = open_blank_tab()
+  tab.store(:local, "sheet", `{"drawing":{"strokes":[` + dot + `]},"pieces":[]}`)
+  tab.visit("/")
+  expect tab.texts(css(".report")) == ["It stands! That took 19 pieces, with 1 prop."]
 }
 
 test "drawing goes on when the browser's storage is full" {
