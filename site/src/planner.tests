@@ -167,6 +167,18 @@ test "any doodle that's drawn with the pen is propped wherever that's easy" (mar
   }
 }
 
+test "a plan that was saved with any of its pieces missing is made good" (
+  marks: [Mark; 3],
+  kept: u8,
+) {
+  set_time_limit(120s)
+  var drawing = Drawing {}
+  for mark in marks { add_mark(edit drawing, mark) }
+  drawing.strokes = drawing.strokes.map(retraced)
+  pieces = Plan(drawing).scaffold.pieces
+  inspect_plan(Plan.restored(drawing, pieces[..pieces.size * kept / 256]))
+}
+
 // A part only gives way 6 m from what holds it. So a beam or a slab can cross 9 m that no prop may
 // enter, and its end can stick 4.5 m into such a place.
 test "whatever can be carried from outside a clearing stands, in any order of drawing" (seed: u32) {
