@@ -46,7 +46,7 @@ fn work_to_end(edit project: Project) {
   expect Set.of(project.standing.pieces) == Set.of(plan.scaffold.pieces)
 
   // This is what a reload does.
-  expect Plan.restored(plan.scaffold.drawing, plan.scaffold.pieces) == plan
+  expect Plan(plan.scaffold.drawing, earlier: plan.scaffold.pieces) == plan
 }
 
 test "the crew keeps up with a doodler who never waits, and always finishes" {

@@ -33,23 +33,18 @@ pub fn Plan.new(drawing: Drawing, earlier: [Piece] = []) -> Plan {
 
   var balance = propped_balance(scaffold, silhouette)
   free = free_bays(scaffold)
-  prop_overhangs(edit scaffold, edit balance, silhouette, free)
-  prop_flanks(edit scaffold, edit balance, silhouette, free)
+
+  // New bays can make a prop worth having that wasn't before. Going on until none is left means
+  // that a finished plan comes back from here just as it was, as it has to after a reload.
+  loop {
+    size = copy scaffold.pieces.size
+    prop_overhangs(edit scaffold, edit balance, silhouette, free)
+    prop_flanks(edit scaffold, edit balance, silhouette, free)
+    if scaffold.pieces.size == size { break }
+  }
+
   framing.add_walkways(edit scaffold, free)
   Plan { scaffold, washes, weak_spots: balance.weak_spots() }
-}
-
-// A plan that was saved, just as it was. If the rules refuse any of its pieces, it's made good.
-pub fn Plan.restored(drawing: Drawing, pieces: [Piece]) -> Plan {
-  claim result.scaffold.drawing == drawing
-
-  silhouette = Silhouette(drawing.strokes)
-  washes = silhouette.washes()
-  var scaffold = Scaffold(drawing, solids: washes.map(wash => wash.box))
-  scaffold.salvage(pieces)
-  if scaffold.pieces.size < pieces.size { return Plan(drawing, earlier: pieces) }
-  weak_spots = propped_balance(scaffold, silhouette).weak_spots()
-  Plan { scaffold, washes, weak_spots }
 }
 
 fn propped_balance(scaffold: Scaffold, silhouette: Silhouette) -> Balance {

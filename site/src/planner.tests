@@ -101,7 +101,7 @@ test "a leaning prop isn't laid over a brace" {
 }
 
 test "a saved prop that falls short is replaced by one that doesn't" {
-  plan = Plan.restored(Drawing { strokes: [stroke([(336, 50), (336, 50)])] }, [
+  plan = Plan(Drawing { strokes: [stroke([(336, 50), (336, 50)])] }, earlier: [
     piece(:prop, 336, 0, 336, 41),
   ])
   expect props_of(plan).map(prop => prop.to.y) == [45] and plan.weak_spots == []
@@ -176,7 +176,7 @@ test "a plan that was saved with any of its pieces missing is made good" (
   for mark in marks { add_mark(edit drawing, mark) }
   drawing.strokes = drawing.strokes.map(retraced)
   pieces = Plan(drawing).scaffold.pieces
-  inspect_plan(Plan.restored(drawing, pieces[..pieces.size * kept / 256]))
+  inspect_plan(Plan(drawing, earlier: pieces[..pieces.size * kept / 256]))
 }
 
 // A part only gives way 6 m from what holds it. So a beam or a slab can cross 9 m that no prop may

@@ -36,7 +36,7 @@ fn load() {
   @history.clear()
   cancel()
   sheet = @saved.found else return works.follow(Plan(Sample.whale.drawing()))
-  works.follow(Plan.restored(sheet.drawing, sheet.pieces))
+  works.follow(Plan(sheet.drawing, earlier: sheet.pieces))
   works.finish()
 }
 
