@@ -16,6 +16,11 @@ test "the ground closes a tower, but leaves a wide arch open" {
   expect not is_solid_at([stroke([(100, 0), (100, 300), (400, 300), (400, 0)])], 200, 100)
 }
 
+test "a dot on the floor of a wide arch doesn't fill the arch in" {
+  arch = stroke([(100, 0), (100, 300), (550, 300), (550, 0)])
+  expect not is_solid_at([arch, stroke([(325, 10), (325, 0)])], 200, 100)
+}
+
 test "each closed shape is washed in the color of its own outline" {
   washes =
     Silhouette([rectangle(100, 100, 300, 300), rectangle(180, 180, 220, 220, ink: :red)]).washes()
