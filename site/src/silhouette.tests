@@ -1,3 +1,4 @@
+import random
 import ./helpers { rectangle, stroke }
 
 fn is_solid_at(strokes: [Stroke], x: Int, y: Int) -> Bool {
@@ -19,6 +20,26 @@ test "the ground closes a tower, but leaves a wide arch open" {
 test "a dot on the floor of a wide arch doesn't fill the arch in" {
   arch = stroke([(100, 0), (100, 300), (550, 300), (550, 0)])
   expect not is_solid_at([arch, stroke([(325, 10), (325, 0)])], 200, 100)
+}
+
+// Three things take up no more than 150 of the floor, which leaves over 256 under any of these.
+test "an arch stays open whatever small things stand on its floor" (seed: u32) {
+  var rng = random.new(seed)
+  right = rng.between(530, 900)
+  var strokes: List<Stroke> = [stroke([(100, 0), (100, 300), (right, 300), (right, 0)])]
+  for _ in 0..3 {
+    (x, width, top) = (rng.between(120, right - 60), rng.between(0, 36), rng.between(0, 200))
+    post = stroke([(x, 0), (x + width, top)])
+    tent = stroke([(x, 0), (x + width / 2, top), (x + width, 0)])
+    strokes.push([post, tent, rectangle(x, 0, x + width, top)][rng.below(3)])
+    expect not is_solid_at(strokes, 200, 250)
+  }
+}
+
+test "a beast whose legs are far apart is still solid" {
+  back = stroke([(100, 0), (100, 300), (600, 300), (600, 0)])
+  belly = stroke([(180, 0), (180, 150), (520, 150), (520, 0)])
+  expect is_solid_at([back, belly], 350, 250) and not is_solid_at([back, belly], 350, 100)
 }
 
 test "each closed shape is washed in the color of its own outline" {

@@ -68,25 +68,37 @@ pub fn Survey.new(strokes: [Stroke], fills: [Box]) -> Survey {
 }
 
 // Which pegs would be in the open air, if the pen had this radius. Air comes from the top and the
-// sides, and from any stretch of 16 m of bare ground.
+// sides, and into any space that has 16 m of bare ground in all.
 fn Survey.open_air(self, radius: F64) -> List<Bool> {
-  var ahead = List<Int>(), last_inked = 0
-  for peg in 0..width {
-    if (peg - last_inked) * spacing >= 256 { ahead.push(peg - 1) }
-    if @to_ink[peg] <= radius { last_inked = peg }
-    ahead.push(peg_count - 1 - peg)
-  }
+  var edges = List.filled_by(width, i => peg_count - 1 - i)
+  for row in 0..height { edges.extend([row * width, (row + 1) * width - 1]) }
 
-  for row in 0..height { ahead.extend([row * width, (row + 1) * width - 1]) }
+  var is_seen = List.filled(peg_count, false)
+  _ = @explore(edges, radius, edit is_seen)
+  var is_open = copy is_seen
+  for start in 0..width {
+    room = @explore([start], radius, edit is_seen)
+    floor = room.filter(peg => peg < width)
 
-  var is_open = List.filled(peg_count, false)
-  while ahead.pop() is some(peg) {
-    if is_open[peg] or @to_ink[peg] <= radius { continue }
-    is_open[peg] = true
-    ahead.extend(beside(peg))
+    // Each stretch is measured from ink to ink, so it has one more step than it has pegs.
+    if (floor.size + floor.count(peg => not floor.has(peg - 1))) * spacing < 256 { continue }
+    for peg in room { is_open[peg] = true }
   }
 
   is_open
+}
+
+// The pegs that can be got to from these without crossing ink, and haven't been seen before.
+fn Survey.explore(self, starts: [Int], radius: F64, edit is_seen: List<Bool>) -> List<Int> {
+  var found = List<Int>(), ahead: List<Int> = starts
+  while ahead.pop() is some(peg) {
+    if is_seen[peg] or @to_ink[peg] <= radius { continue }
+    is_seen[peg] = true
+    found.push(peg)
+    ahead.extend(beside(peg))
+  }
+
+  found
 }
 
 // The page works in cells of 25 cm, so strokes that barely touch or barely miss may go either way.
