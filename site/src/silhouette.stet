@@ -8,8 +8,8 @@ const grid_width = site_width / grain
 const grid_height = site_height / grain
 pub const cell_count = grid_width * grid_height
 
-// A shape that the ground closes is solid, like a tower, unless it has this much floor. Then it's a
-// hall or an arch, and the crew can work inside it.
+// A shape that the ground closes is solid, like a tower, unless it has this much bare floor in all.
+// Then it's a hall or an arch, and the crew can work inside it.
 const hall_width = 8 * bay_size
 
 // Cells are numbered row by row, from the bottom left.
@@ -81,17 +81,25 @@ fn each_cell_near(point: Point, radius: Int, visit: fn(Cell)) {
   }
 }
 
-// Air comes in from the top and the sides of the site, and along any wide stretch of ground.
+// Air comes in from the top and the sides of the site, and into any space with enough floor.
 fn Silhouette.let_air_in(edit self) {
   for row in 0..grid_height {
     @fill_with_air(row * grid_width)
     @fill_with_air((row + 1) * grid_width - 1)
   }
 
-  var floor = 0
+  for column in 0..grid_width { @fill_with_air(cell_count - 1 - column) }
+
+  var is_measured = List.filled(cell_count, false)
   for column in 0..grid_width {
-    @fill_with_air(cell_count - 1 - column)
-    floor = if @cells[column] is :inside { floor + grain } else { 0 }
+    var floor = 0
+    flood(column, cell => {
+      if @cells[cell] is not :inside or is_measured[cell] { return false }
+      is_measured[cell] = true
+      if is_on_ground(cell) { floor += grain }
+      true
+    })
+
     if floor >= hall_width { @fill_with_air(column) }
   }
 }
