@@ -1,5 +1,5 @@
 import test_tabs { BrowserTab, css, open_tab, wait }
-import ./page_helpers { count_of, draw, lines_in, open_empty, tally_column }
+import ./page_helpers { count_of, draw, lines_in, open_empty, site, tally_column }
 
 with test_tabs
 
@@ -72,4 +72,11 @@ test "the meters of pole are those that are fixed, and not those in hand or to c
     expect count_of(tab, ".load > [data-part$=pole]") > 0
     expect tab.texts(css(".tally dd"))[2] == measured(tab) and measured(tab) != "0 m"
   }
+}
+
+test "the keyboard can get to a line of the tally" {
+  tab = open_tab("/")
+  tab.focus(site)
+  for _ in 0..2 { tab.press("tab") }
+  expect tab.texts(css(".tally tr:focus .part")) == ["6 m pole"]
 }
