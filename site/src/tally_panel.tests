@@ -80,3 +80,28 @@ test "the keyboard can get to a line of the tally" {
   for _ in 0..2 { tab.press("tab") }
   expect tab.texts(css(".tally tr:focus .part")) == ["6 m pole"]
 }
+
+fn unfaded(tab: BrowserTab) -> List<Text> {
+  part_names.filter(name => count_of(tab, ".stage .layer[data-part={name}]:not(.faded)") == 1)
+}
+
+test "each line picks out its own parts, by keyboard as by mouse, until it's left" {
+  tab = open_tab("/")
+  tab.click("Finish now")
+  tab.focus(site)
+  tab.press("tab")
+  for name in part_names {
+    tab.press("tab")
+    expect unfaded(tab) == [name]
+  }
+
+  tab.press("tab")
+  expect unfaded(tab) == part_names
+  for name in part_names {
+    tab.hover(css(".tally tr:has([data-part={name}])"))
+    expect unfaded(tab) == [name]
+  }
+
+  tab.hover(css("h1"))
+  expect unfaded(tab) == part_names
+}
