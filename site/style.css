@@ -63,18 +63,9 @@ body {
 
 .panel h2 { margin: 0 0.25rem 0.375rem; font-size: 1rem }
 
-/* Pointing at a line of the tally picks out those parts in the picture. */
+/* While a line of the tally picks out its parts in the picture, the rest are faded. */
 .layer { transition: opacity 0.15s }
-
-.app:has(tr:hover [data-part="long_pole"]) .layer:not([data-part="long_pole"]),
-.app:has(tr:hover [data-part="medium_pole"]) .layer:not([data-part="medium_pole"]),
-.app:has(tr:hover [data-part="short_pole"]) .layer:not([data-part="short_pole"]),
-.app:has(tr:hover [data-part="brace"]) .layer:not([data-part="brace"]),
-.app:has(tr:hover [data-part="deck"]) .layer:not([data-part="deck"]),
-.app:has(tr:hover [data-part="ladder"]) .layer:not([data-part="ladder"]),
-.app:has(tr:hover [data-part="prop"]) .layer:not([data-part="prop"]) {
-  opacity: 0.12;
-}
+.layer.faded { opacity: 0.12 }
 
 .poster-dialog {
   width: min(96vw, max(32rem, (100dvh - 10rem) * 1184 / 824 + 3rem));

@@ -13,9 +13,10 @@ table thickness(part: Part) -> F64 {
   else    => 2.4
 }
 
-pub view Pieces(pieces: [Piece]) {
+pub view Pieces(pieces: [Piece], picked_out: Part?) {
   for part in layers {
-    <Layer part={part} class="layer" data-part={part.name}>
+    is_faded = picked_out is some(picked) and picked != part
+    <Layer part={part} class="layer" class.faded={is_faded} data-part={part.name}>
       for piece in pieces if Part.of(piece) == part key piece {
         <path class="piece" d={shape(piece)} pathLength="1"/>
       }

@@ -7,18 +7,19 @@ import ./piece { Piece }
 import ./scaffold { Scaffold }
 import ./scenery { Scenery }
 import ./silhouette { Wash }
+import ./tally { Part }
 import ./workers { Figure, GangAtWork, Van }
 import ./works
 
 // The drawing and the pieces come from one Scaffold, so its rules hold of the picture.
-pub view Still(scaffold: Scaffold, washes: [Wash]) {
+pub view Still(scaffold: Scaffold, washes: [Wash], picked_out: Part? = none) {
   live drawing = scaffold.drawing
 
   <g transform="scale(1 -1)">
     <Scenery/>
     for i, box in @drawing.clearings key i { <Clearing class="clearing" box={box}/> }
     <Washes washes={washes}/>
-    <Pieces pieces={scaffold.pieces}/>
+    <Pieces pieces={scaffold.pieces} picked_out={picked_out}/>
     for i, stroke in @drawing.strokes key i { <InkLine class="ink" stroke={stroke}/> }
   </g>
 }

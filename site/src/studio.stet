@@ -8,6 +8,7 @@ import ./gesture { Gesture, Tool }
 import ./piece { Piece }
 import ./planner { Plan }
 import ./samples { Sample }
+import ./tally { Part }
 import ./works
 
 // The pieces are saved too, since a plan depends on the order that things were drawn in.
@@ -16,6 +17,9 @@ data Sheet is Json { drawing: Drawing = Drawing {}, pieces: List<Piece> = [] }
 pub var tool = Tool.pen
 pub var ink = Ink.red
 pub var gesture: Gesture? = none
+
+// The part whose line in the tally has the pointer or the focus.
+pub var picked_out: Part? = none
 
 // The pointer that's making the gesture. Any other finger is ignored until it's lifted.
 var pointer = 0
@@ -43,6 +47,8 @@ fn load() {
 pub fn pick_tool(picked: Tool) { @tool = picked }
 
 pub fn pick_ink(picked: Ink) { (@tool, @ink) = (:pen, picked) }
+
+pub fn pick_out(part: Part?) { @picked_out = part }
 
 pub fn press(point: Point, id: Int) {
   if @gesture is not none and id != @pointer { return }

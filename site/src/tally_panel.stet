@@ -3,6 +3,7 @@ import fields
 import extra/data_table
 import ./chain
 import ./parts { Miniature }
+import ./studio
 import ./tally { Part, meters_of_pole, tally }
 import ./works
 
@@ -31,15 +32,28 @@ pub view TallyPanel() {
   <section class="tally">
     <h2>"Parts tally"</h2>
     <data_table.Table table={@table} label="Parts tally" cards={false}>
-      view cell(row, field) {
-        if field == "part" {
-          <span class="part">
-            <svg viewBox="-18 -8 36 16" aria-hidden="true"><Miniature part={row.part}/></svg>
-            {row.part.label}
-          </span>
-        } else {
-          "{@table.cell_text(row, field)}"
-        }
+      view row(index, row) {
+        <data_table.TableRow
+          table={@table}
+          index={index}
+          row={row}
+          tabindex="0"
+          on.pointerenter={studio.pick_out(row.record.part)}
+          on.pointerleave={studio.pick_out(none)}
+          on.focus={studio.pick_out(row.record.part)}
+          on.blur={studio.pick_out(none)}
+        >
+          view cell(line, field) {
+            if field == "part" {
+              <span class="part">
+                <svg viewBox="-18 -8 36 16" aria-hidden="true"><Miniature part={line.part}/></svg>
+                {line.part.label}
+              </span>
+            } else {
+              "{@table.cell_text(line, field)}"
+            }
+          }
+        </data_table.TableRow>
       }
     </data_table.Table>
     <dl>
