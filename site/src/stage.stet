@@ -55,7 +55,11 @@ pub view Stage() {
       on.pointerup={studio.release(event.id)}
       on.pointercancel={studio.lose_pointer(event.id)}
     >
-      <picture.Still scaffold={works.standing} washes={works.plan.washes} picked_out={studio.picked_out}/>
+      <picture.Still
+        scaffold={works.standing}
+        washes={works.plan.washes}
+        picked_out={studio.picked_out}
+      />
     </svg>
     <svg class="overlay" viewBox={view_box} aria-hidden="true">
       <picture.Moving/>

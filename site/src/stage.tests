@@ -69,6 +69,16 @@ test "the keyboard can draw" {
   expect tab.attribute(css(".ink"), "points") == "576,304 576,304 584,304 592,304 600,304 608,304"
 }
 
+test "the keyboard can draw at a slant" {
+  tab = open_empty()
+  tab.focus(site)
+  for key in ["space", "shift+right", "shift+up", "shift+right", "shift+up", "space"] {
+    tab.press(key)
+  }
+
+  expect tab.attribute(css(".ink"), "points") == "576,320 576,320 580,324 584,328"
+}
+
 test "a keyboard stroke is dropped when the focus leaves" {
   tab = open_empty()
   tab.focus(site)
