@@ -1,5 +1,6 @@
 import test_tabs { css, wait }
-import ./page_helpers { begin, count_of, draw, open_empty, site }
+import ./page_helpers { begin, count_of, draw, open_empty, read_picture, site }
+import ./survey { distance_to_line }
 
 with test_tabs
 
@@ -77,6 +78,31 @@ test "the keyboard can draw at a slant" {
   }
 
   expect tab.attribute(css(".ink"), "points") == "576,320 576,320 580,324 584,328"
+}
+
+test "the keyboard can follow a line at any slope, to within a stroke's width" {
+  (across, up) = (each(-12, -3, 0, 7, 12), each(-12, -5, 2, 12))
+  tab = open_empty()
+  tab.focus(site)
+  tab.press("space")
+
+  // Each press goes whichever way has fallen behind.
+  var x = 0, y = 0
+  while x < across.abs() or y < up.abs() {
+    if (2 * x + 1) * up.abs() < (2 * y + 1) * across.abs() {
+      tab.press(if across < 0 { "shift+left" } else { "shift+right" })
+      x += 1
+    } else {
+      tab.press(if up < 0 { "shift+down" } else { "shift+up" })
+      y += 1
+    }
+  }
+
+  tab.press("space")
+  (from, to) = (Point(576, 320), Point(576 + 4 * across, 320 + 4 * up))
+  points = read_picture(tab, ".stage").drawing.strokes[0].points
+  expect points.all(point => distance_to_line(point, from, to) <= 4.0)
+  expect points[0] == from and points[points.size - 1].distance_to(to) <= 4.0
 }
 
 test "a keyboard stroke is dropped when the focus leaves" {
