@@ -35,6 +35,7 @@ pub view HelpDialog(on.close) {
       <li>"Point at a line of the tally, or tab to it, to find those parts in the picture."</li>
       <li>
         "To draw by keyboard, tab to the picture. The arrows move the pen, and Space puts it down or lifts it."
+        " Hold Shift for the small steps that make slants and curves."
       </li>
     </ul>
     <shortcuts.Sheet commands={commands}/>

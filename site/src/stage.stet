@@ -14,6 +14,9 @@ const view_box = "{-margin} {-picture_top} {picture_width} {picture_height}"
 const keyboard = -99
 const key_step = 16
 
+// The pen waits for a second step this short, so two in different directions make a slant.
+const fine_key_step = 4
+
 pub view Stage() {
   // Where the keyboard's pen is, once it has been used.
   var nib: Point? = none
@@ -21,7 +24,8 @@ pub view Stage() {
   fn use_key(event: KeyEvent) {
     at = @nib else Point(site_width / 2, site_height / 2)
     if arrow(event.key) is some((across, up)) {
-      moved = Point(at.x + across * key_step, at.y + up * key_step)
+      step = if event.shift { fine_key_step } else { key_step }
+      moved = Point(at.x + across * step, at.y + up * step)
       studio.drag(moved, keyboard)
       @nib = moved
     } else if event.key == " " {
@@ -43,7 +47,7 @@ pub view Stage() {
     <svg
       viewBox={view_box}
       role="application"
-      aria-label="The building site. Arrow keys move the pen, and Space puts it down or lifts it."
+      aria-label="The building site. Arrow keys move the pen, finely with Shift, and Space puts it down or lifts it."
       tabindex="0"
       on.keydown={use_key(event)}
       on.blur={put_nib_away()}
