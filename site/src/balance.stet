@@ -82,9 +82,9 @@ fn spread(edit slack: List<Int>, cells: [Cell], body_at: [Int?]) {
 
   while frontier.pop_front() is some(cell) {
     each_neighbor(cell, (next, is_beside) => {
-      left = if is_beside { slack[cell] - 1 } else { slack[cell] }
-      if body_at[next] is none or slack[next] >= left { return }
-      slack[next] = left
+      remaining = if is_beside { slack[cell] - 1 } else { slack[cell] }
+      if body_at[next] is none or slack[next] >= remaining { return }
+      slack[next] = remaining
       if is_beside { frontier.push_back(next) } else { frontier.push_front(next) }
     })
   }

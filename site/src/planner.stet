@@ -92,14 +92,13 @@ fn prop_overhangs(
   var waiting = untried(balance, tried)
   while waiting.first() is some(lowest) {
     spots = waiting.filter(cell => balance.is_one_body(cell, lowest) and are_near(cell, lowest))
-    is_for_a_margin = not balance.is_failing(spots[0])
     best = best_propping(
       spots,
       routes,
       scaffold,
       silhouette,
-      is_for_a_margin,
       held => balance.helps(held, spots[0]),
+      is_for_a_margin: not balance.is_failing(spots[0]),
     )
     if best is some(propping) {
       is_added = put_up(propping, edit scaffold, edit balance, edit routes, free)
@@ -125,8 +124,8 @@ fn prop_flanks(
   var flanks = Set.of(balance.flanks()), routes = Routes(free, built_bays(scaffold))
   for spot in balance.flanks() {
     if not flanks.has(spot) { continue }
-    propping = best_propping([spot], routes, scaffold, silhouette, false, held => flanks.has(held))
-      else continue
+    propping =
+      best_propping([spot], routes, scaffold, silhouette, held => flanks.has(held)) else continue
     put_up(propping, edit scaffold, edit balance, edit routes, free)
     flanks = Set.of(balance.flanks())
   }

@@ -33,8 +33,8 @@ pub fn best_propping(
   routes: Routes,
   scaffold: Scaffold,
   silhouette: Silhouette,
-  is_for_a_margin: Bool,
   helps: fn(Cell) -> Bool,
+  is_for_a_margin: Bool = false,
 ) -> Propping? {
   var aims = spots.flat_map(spot => aims_at(center_of(spot), routes))
   if scaffold.drawing.is_over_clearing(center_of(spots[0])) and silhouette.has_open_drop(spots[0]) {
