@@ -77,6 +77,12 @@ pub fn Crew.work(edit self, edit standing: Scaffold, seconds: F64) {
 }
 
 fn Gang.work(edit self, edit standing: Scaffold, seconds: F64) {
+  claim standing.drawing == old standing.drawing and standing.solids == old standing.solids
+  claim every piece: Piece {
+    standing.pieces.count_of(piece) + @jobs_for(piece)
+      == old standing.pieces.count_of(piece) + old @jobs_for(piece)
+  }
+
   if @jobs.is_empty() { return @go_home(seconds) }
   if @van != 0.0 {
     @van = toward(@van, 0.0, seconds / seconds_to_park)
