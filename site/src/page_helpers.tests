@@ -86,15 +86,19 @@ fn boxes_in(outlines: [Int]) -> List<Box> {
 // What's drawn in a picture, leaving out its colors and the crew.
 pub data Pictured { drawing: Drawing, fills: List<Box>, pieces: List<Piece>, marks: List<Point> }
 
-pub fn read_picture(tab: BrowserTab, picture: Str) -> Pictured {
+pub fn read_drawing(tab: BrowserTab, picture: Str) -> Drawing {
   strokes = numbers_of_each(tab, picture, "ink", "points").map(numbers => Stroke {
     ink: :black,
     points: numbers.chunks(2).map(it => Point(it[0], it[1])),
   })
 
   clearings = numbers_of_each(tab, picture, "clearing", "d", inside: " > [stroke-dasharray]")
+  Drawing { strokes, clearings: clearings.flat_map(it => boxes_in(it)) }
+}
+
+pub fn read_picture(tab: BrowserTab, picture: Str) -> Pictured {
   Pictured {
-    drawing: Drawing { strokes, clearings: clearings.flat_map(it => boxes_in(it)) },
+    drawing: read_drawing(tab, picture),
     fills: numbers_of_each(tab, picture, "wash", "d").flat_map(it => boxes_in(it)),
     pieces: pictured_pieces(tab, picture: picture),
     // A sign hangs just under the spot that it marks.
