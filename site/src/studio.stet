@@ -1,18 +1,14 @@
 // The doodler's side of the page: the tool in hand, the gesture under way, Undo and saving.
-import json { Json }
 import storage
 import extra/undo
 import ./drawing { Drawing, Ink }
 import ./geometry { Point }
 import ./gesture { Gesture, Tool }
-import ./piece { Piece }
 import ./planner { Plan }
 import ./samples { Sample }
+import ./shelf { Sheet }
 import ./tally { Part }
 import ./works
-
-// The pieces are saved too, since a plan depends on the order that things were drawn in.
-data Sheet is Json { drawing: Drawing = Drawing {}, pieces: List<Piece> = [] }
 
 pub var tool = Tool.pen
 pub var ink = Ink.red
@@ -34,13 +30,13 @@ pub live can_redo = @history.can_redo()
 
 task open_site { load() }
 
-// Shows the saved sheet, or a whale on a first visit. Saved pieces go through the same rules as new
-// ones. The history is dropped, or Undo could erase what was drawn in another tab.
+// Shows the saved sheet, or a whale on a first visit. The history is dropped, or Undo could erase
+// what was drawn in another tab.
 fn load() {
   @history.clear()
   cancel()
   sheet = @saved.found else return works.follow(Plan(Sample.whale.drawing()))
-  works.follow(Plan(sheet.drawing, earlier: sheet.pieces))
+  works.follow(sheet.plan())
   works.finish()
 }
 
@@ -95,7 +91,7 @@ fn adopt(take plan: Plan) {
 
 fn show(take plan: Plan) {
   cancel()
-  @saved.set(Sheet { drawing: plan.scaffold.drawing, pieces: plan.scaffold.pieces })
+  @saved.set(Sheet.of(plan))
   works.follow(plan)
 }
 

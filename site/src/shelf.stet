@@ -1,0 +1,64 @@
+// A drawing as it's saved, and the shelf of earlier ones that can be brought back.
+import json { Json }
+import ./drawing { Drawing }
+import ./piece { Piece }
+import ./planner { Plan }
+import ./samples { Sample }
+
+const shelf_size = 5
+
+// The pieces are saved too, since a plan depends on the order that things were drawn in.
+pub data Sheet is Json { drawing: Drawing = Drawing {}, pieces: List<Piece> = [] }
+
+pub fn Sheet.of(plan: Plan) -> Sheet {
+  Sheet { drawing: plan.scaffold.drawing, pieces: plan.scaffold.pieces }
+}
+
+// Saved pieces go through the same rules as new ones.
+pub fn Sheet.plan(self) -> Plan {
+  claim result.scaffold.drawing == @drawing
+
+  Plan(@drawing, earlier: @pieces)
+}
+
+// An empty sheet or an unchanged example can be had again at any time.
+pub fn is_worth_keeping(drawing: Drawing) -> Bool {
+  not drawing.is_empty() and Sample.all.all(sample => sample.drawing() != drawing)
+}
+
+// The newest sheet is first.
+pub type Shelf { pub readonly sheets: List<Sheet> = [] }
+  claim @sheets.size <= 5
+  // allow(slow-guard): There are only five to compare.
+  claim every i, sheet in @sheets { @sheets[..i].all(newer => newer.drawing != sheet.drawing) }
+
+pub Shelf is Json
+
+pub fn Shelf.new() -> Shelf { Shelf {} }
+
+pub fn Shelf.put_away(edit self, sheet: Sheet) {
+  spec others = (old @sheets).filter(other => other.drawing != sheet.drawing)
+  claim @sheets == [sheet] + others[..min(others.size, 4)]
+
+  // No drawing is lost but the oldest of five, and only to one that wasn't there.
+  claim every i, earlier in old @sheets {
+    @sheets.any(it => it.drawing == earlier.drawing)
+      or (i == 4 and (old @sheets).all(it => it.drawing != sheet.drawing))
+  }
+
+  @sheets.retain(other => other.drawing != sheet.drawing)
+  @sheets.truncate(shelf_size - 1)
+  @sheets.insert(0, sheet)
+}
+
+// Each sheet has a line to itself, so one that can't be read doesn't take the others with it.
+pub fn Shelf.to_lines(self) -> Text { @sheets.map(sheet => json.encode(sheet)).join("\n") }
+
+pub fn Shelf.from_lines(text: Str) -> Shelf? {
+  var shelf = Shelf()
+  for line in reverse text.lines() {
+    if json.try_decode<Sheet>(line) is some(sheet) { shelf.put_away(sheet) }
+  }
+
+  shelf
+}
