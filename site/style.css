@@ -40,7 +40,7 @@ body {
 .masthead button { margin-inline-start: auto; align-self: center }
 
 .tools { grid-area: tools; display: flex; flex-wrap: wrap; align-items: center; gap: 0.5rem 1rem }
-.sheet-buttons { display: flex; gap: 0.25rem; margin-inline-start: auto }
+.sheet-buttons { display: flex; flex-wrap: wrap; gap: 0.25rem; margin-inline-start: auto }
 .inks { display: flex; gap: 0.5rem }
 
 .inks button {
@@ -110,5 +110,5 @@ body {
   .tools { align-content: start }
   .tools .segmented { flex-direction: column; width: 100%; height: auto }
   .inks { gap: 0.375rem }
-  .sheet-buttons { flex-wrap: wrap; justify-content: center }
+  .sheet-buttons { justify-content: center }
 }

@@ -86,3 +86,111 @@ test "whatever is done in either of two tabs, the last five drawings to be repla
     expect listed(tabs[rng.below(2)]) == replaced[..min(replaced.size, 5)]
   }
 }
+
+// Where the first stroke of each listed drawing starts.
+fn listed_dots(tab: BrowserTab) -> List<Int> { listed(tab).map(it => it.strokes[0].points[0].x) }
+
+fn shelve_dots(tab: BrowserTab, places: [Int]) {
+  for x in places {
+    draw(tab, [(x, 200)])
+    tab.click("New sheet")
+  }
+}
+
+test "six dots leave the last five, in every tab, and one that's put away again moves up" {
+  tab = open_empty()
+  expect tab.is_disabled("Earlier sheets")
+  shelve_dots(tab, [100, 200, 300, 400, 500, 600])
+  expect listed_dots(tab) == [600, 500, 400, 300, 200]
+  expect listed_dots(open_tab("/")) == [600, 500, 400, 300, 200]
+  pick(tab, 2)
+  expect listed_dots(tab) == [600, 500, 400, 300, 200]
+  tab.click("New sheet")
+  expect listed_dots(tab) == [400, 600, 500, 300, 200]
+}
+
+test "the oldest of five can be picked, though the drawing that it replaces pushes it out" {
+  tab = open_empty()
+  shelve_dots(tab, [100, 200, 300, 400, 500])
+  draw(tab, [(600, 200)])
+  pick(tab, 4)
+  expect tab.attribute(css(".ink"), "points") == "100,200 100,200"
+  expect listed_dots(tab) == [600, 500, 400, 300, 200]
+  tab.click("New sheet")
+  expect listed_dots(tab) == [100, 600, 500, 400, 300]
+}
+
+// The second beam is drawn through the first one's towers, so a fresh plan would be different.
+test "a pick brings back the inks, the areas and the very same scaffolding, and can be undone" {
+  tab = open_empty()
+  tab.click("Green")
+  draw(tab, [(300, 150), (400, 150)])
+  tab.click("Purple")
+  draw(tab, [(280, 80), (330, 80)])
+  tab.click("Keep clear")
+  draw(tab, [(600, 0), (700, 50)])
+  tab.click("Finish now")
+  before = read_picture(tab, ".stage")
+  tab.click("New sheet")
+  tab.click("Earlier sheets")
+  expect tab.texts(role(:menuitem)) == ["2 strokes, 1 area"]
+  tab.click(role(:menuitem))
+  tab.click("Finish now")
+  expect read_picture(tab, ".stage") == before
+  expect count_of(tab, `.ink[stroke="#2f855a"] + .ink[stroke="#7b4bb0"]`) == 1
+
+  // Picking the sheet that's open isn't a step.
+  pick(tab, 0)
+  tab.click("Undo")
+  expect read_drawing(tab, ".stage").is_empty() and listed(tab) == [before.drawing]
+}
+
+test "the list works by keyboard" {
+  tab = open_empty()
+  for steps in 0..2 {
+    dot_by_keyboard(tab, steps)
+    tab.click("New sheet")
+  }
+
+  tab.focus("Examples")
+  for key in ["tab", "enter", "down", "enter"] { tab.press(key) }
+  expect tab.attribute(css(".ink"), "points") == "576,320 576,320"
+  expect tab.is_focused("Earlier sheets")
+}
+
+test "all five can be reached on a phone, upright or on its side" {
+  (width, height) = each((320, 640), (844, 390))
+  tab = open_empty()
+  shelve_dots(tab, [100, 200, 300, 400, 500])
+  tab.resize(width, height)
+  expect not tab.overflows_horizontally(css("html"))
+  tab.tap("Earlier sheets")
+  menu = tab.bounding_box(role(:menu))
+  expect 0.0 <= menu.x and menu.x + menu.width <= F64(width)
+  expect 0.0 <= menu.y and menu.y + menu.height <= F64(height)
+  tab.tap(css("[role=menuitem]:last-child"))
+  expect tab.attribute(css(".ink"), "points") == "100,200 100,200"
+}
+
+test "an earlier sheet that can't be read is left out" {
+  tab = open_empty()
+  shelve_dots(tab, [100, 300, 500])
+  text = tab.stored(:local, "earlier") else panic("the list should be saved")
+  tab.store(:local, "earlier", text.replace(`"x":300`, "nonsense"))
+  tab.reload()
+  expect listed_dots(tab) == [500, 100]
+}
+
+test "with no room in the browser, the page says so, and the list is saved once there's room" {
+  tab = open_empty()
+  dot_by_keyboard(tab, 0)
+  expect not tab.has_text(css("body"), "couldn't be saved")
+  tab.set_storage_full(true)
+  tab.click("New sheet")
+  expect tab.has_text(css("body"), "couldn't be saved") and listed_dots(tab) == [576]
+  dot_by_keyboard(tab, 1)
+  tab.set_storage_full(false)
+  tab.click("New sheet")
+  tab.reload()
+  expect listed_dots(tab) == [592, 576]
+}

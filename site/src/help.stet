@@ -32,6 +32,7 @@ pub view HelpDialog(on.close) {
       <li>"A closed shape is solid, and whatever you draw inside is part of it."</li>
       <li>"Draw through the scaffolding, and the crew rebuilds it round your line."</li>
       <li>"Mark an area to keep clear, and the crew bridges over it."</li>
+      <li>"Earlier sheets keeps the last five drawings that you replaced."</li>
       <li>"Point at a line of the tally, or tab to it, to find those parts in the picture."</li>
       <li>
         "To draw by keyboard, tab to the picture. The arrows move the pen, and Space puts it down or lifts it."

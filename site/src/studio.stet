@@ -6,7 +6,7 @@ import ./geometry { Point }
 import ./gesture { Gesture, Tool }
 import ./planner { Plan }
 import ./samples { Sample }
-import ./shelf { Sheet }
+import ./shelf { Sheet, Shelf, is_worth_keeping }
 import ./tally { Part }
 import ./works
 
@@ -23,8 +23,10 @@ var pointer = 0
 var history = undo.History<Plan>.new(max_steps: 100)
 
 live saved = storage.slot("sheet", Sheet {}, on.outside_change: load())
+live shelved = storage.slot("earlier", Shelf(), from_text: Shelf.from_lines, to_text: Shelf.to_lines)
 
 pub live drawing = works.plan.scaffold.drawing
+pub live earlier_sheets = @shelved.value.sheets
 pub live can_undo = @history.can_undo()
 pub live can_redo = @history.can_redo()
 
@@ -69,9 +71,23 @@ pub fn lose_pointer(id: Int) {
   if id == @pointer { cancel() }
 }
 
-// Replaces the whole drawing, which can be undone like any other change.
 pub fn open(next: Drawing) {
-  if next != @drawing { adopt(Plan(next)) }
+  if next != @drawing { replace_with(Plan(next)) }
+}
+
+pub fn bring_back(sheet: Sheet) {
+  plan = sheet.plan()
+  if plan != works.plan { replace_with(plan) }
+}
+
+// Replaces the whole drawing, which can be undone like any other change. The old one is shelved
+// last, so that a browser that's nearly full can give it the room that it had as the saved sheet.
+fn replace_with(take plan: Plan) {
+  replaced = Sheet.of(works.plan)
+  adopt(plan)
+  if replaced.drawing != @drawing and is_worth_keeping(replaced.drawing) {
+    @shelved.change(it => it.put_away(replaced))
+  }
 }
 
 pub fn step_back() {

@@ -2,6 +2,7 @@
 import icons { Icon }
 import widgets/menus
 import ./drawing { Drawing, Ink }
+import ./earlier_sheets { EarlierSheets }
 import ./gesture { Tool }
 import ./samples { Sample }
 import ./studio
@@ -49,6 +50,7 @@ pub view Toolbar() {
           <menus.MenuItem on.click={studio.open(sample.drawing())}>{sample.label}</menus.MenuItem>
         }
       </menus.Menu>
+      <EarlierSheets/>
       <button disabled={studio.drawing.is_empty()} on.click={start_afresh()}>
         <Icon name={icons.file}/>"New sheet"
       </button>

@@ -1,0 +1,44 @@
+// The menu of drawings that were replaced, each with a small picture.
+import icons { Icon }
+import widgets/menus
+import ./artwork { Clearing, InkLine, Washes }
+import ./drawing { Drawing }
+import ./geometry { site_width }
+import ./parts { shape }
+import ./scenery { margin, picture_top, picture_width }
+import ./shelf { Sheet }
+import ./silhouette { Silhouette }
+import ./studio
+
+pub view EarlierSheets() {
+  <menus.Menu class="ghost" disabled={studio.earlier_sheets.is_empty()}>
+    view label() { <Icon name={icons.history}/>"Earlier sheets" }
+    for i, sheet in studio.earlier_sheets key i {
+      <menus.MenuItem on.click={studio.bring_back(sheet)}>
+        <Thumbnail sheet={sheet}/>
+        {contents(sheet.drawing)}
+      </menus.MenuItem>
+    }
+  </menus.Menu>
+}
+
+fn contents(drawing: Drawing) -> Text {
+  strokes = drawing.strokes.size.with_noun("stroke", "strokes")
+  if drawing.clearings.is_empty() { return strokes }
+  "{strokes}, {drawing.clearings.size.with_noun("area", "areas")}"
+}
+
+view Thumbnail(sheet: Sheet) {
+  <svg
+    class="thumbnail"
+    viewBox="{-margin} {-picture_top} {picture_width} {picture_top}"
+    aria-hidden="true"
+  >
+    <g transform="scale(1 -1)">
+      for i, box in sheet.drawing.clearings key i { <Clearing class="clearing" box={box}/> }
+      <Washes washes={Silhouette(sheet.drawing.strokes).washes()}/>
+      <path class="scaffolding" d={sheet.pieces.map(shape).join(" ")}/>
+      for i, stroke in sheet.drawing.strokes key i { <InkLine class="ink" stroke={stroke}/> }
+    </g>
+  </svg>
+}
