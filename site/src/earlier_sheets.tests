@@ -194,3 +194,14 @@ test "with no room in the browser, the page says so, and the list is saved once 
   tab.reload()
   expect listed_dots(tab) == [592, 576]
 }
+
+test "a saved drawing that can't be read is reported, and doesn't affect the list" {
+  tab = open_empty()
+  shelve_dots(tab, [100])
+  tab.store(:local, "sheet", "nonsense")
+  tab.reload()
+  expect count_of(tab, ".ink") == 6 and tab.is_visible("The saved drawing couldn't be read.")
+  expect listed_dots(tab) == [100]
+  draw(tab, [(100, 200)])
+  expect not tab.is_visible("The saved drawing couldn't be read.")
+}
