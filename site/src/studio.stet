@@ -23,7 +23,9 @@ var pointer = 0
 var history = undo.History<Plan>.new(max_steps: 100)
 
 live saved = storage.slot("sheet", Sheet {}, on.outside_change: load())
-live shelved = storage.slot("earlier", Shelf(), from_text: Shelf.from_lines, to_text: Shelf.to_lines)
+
+live shelved =
+  storage.slot("earlier", Shelf(), from_text: Shelf.from_lines, to_text: Shelf.to_lines)
 
 pub live drawing = works.plan.scaffold.drawing
 pub live earlier_sheets = @shelved.value.sheets

@@ -37,6 +37,38 @@ test "saved text that can't be read gives the whale" {
   expect count_of(tab, ".ink") == 6
 }
 
+const complaint = "The saved drawing couldn't be read."
+
+test "whatever is wrong with the saved text, the page says so until the next change" {
+  text = each("", "nonsense", "[]", `{"drawing":{"strokes":[{"ink":"r`, `{"pieces":[{}]}`)
+  change = each("New sheet", "Floating word", "another tab", "with no room")
+  tab = open_blank_tab()
+  tab.store(:local, "sheet", text)
+  tab.visit("/")
+  tab.click("Finish now")
+  tab.click("Green")
+  expect count_of(tab, ".ink") == 6 and tab.is_visible(complaint)
+  match change {
+    "another tab" => open_tab("/").click("New sheet")
+    "Floating word" => for label in ["Examples", change] { tab.click(label) }
+    else => {
+      tab.set_storage_full(change == "with no room")
+      tab.click("New sheet")
+    }
+  }
+
+  wait(100ms)
+  expect count_of(tab, ".ink") != 6 and not tab.is_visible(complaint)
+}
+
+test "a first visit, or one to a sheet that can be read, has no complaint" {
+  tab = open_tab("/")
+  expect not tab.is_visible(complaint)
+  tab.click("New sheet")
+  tab.reload()
+  expect not tab.is_visible(complaint)
+}
+
 test "a saved pole that hangs in the air isn't put up" {
   standing = `{"kind":"upright","from":{"x":32,"y":0},"to":{"x":32,"y":32}}`
   floating = `{"kind":"upright","from":{"x":96,"y":64},"to":{"x":96,"y":96}}`
