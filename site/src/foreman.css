@@ -8,6 +8,7 @@
 }
 
 .footnotes p { margin: 0 }
+.footnotes .alert { flex-basis: 100%; margin-bottom: 0.375rem; padding-block: 0.375rem }
 .report { font-weight: 600 }
 
 .crew { display: grid; gap: 0.625rem }

@@ -5,6 +5,9 @@ import ./works { Pace }
 
 pub view Report() {
   <div class="footnotes">
+    if studio.is_unreadable {
+      <p class="alert warning" role="alert">"The saved drawing couldn't be read."</p>
+    }
     <p class="report" role="status">{works.news}</p>
     <p class="muted">{studio.tool.hint}</p>
   </div>

@@ -22,7 +22,10 @@ var pointer = 0
 
 var history = undo.History<Plan>.new(max_steps: 100)
 
-live saved = storage.slot("sheet", Sheet {}, on.outside_change: load())
+// A slot doesn't save its own default over text that it can't read. So that's a sheet which no
+// change can make: the whale, before it has been planned.
+live saved =
+  storage.slot("sheet", Sheet { drawing: Sample.whale.drawing() }, on.outside_change: load())
 
 live shelved =
   storage.slot("earlier", Shelf(), from_text: Shelf.from_lines, to_text: Shelf.to_lines)
@@ -32,6 +35,9 @@ pub live earlier_sheets = @shelved.value.sheets
 pub live can_undo = @history.can_undo()
 pub live can_redo = @history.can_redo()
 
+// After a change that there was no room to save, the bad text is still there, but it's old news.
+pub live is_unreadable = @saved.is_unreadable and not @saved.has_failed
+
 task open_site { load() }
 
 // Shows the saved sheet, or a whale on a first visit. The history is dropped, or Undo could erase
@@ -39,9 +45,8 @@ task open_site { load() }
 fn load() {
   @history.clear()
   cancel()
-  sheet = @saved.found else return works.follow(Plan(Sample.whale.drawing()))
-  works.follow(sheet.plan())
-  works.finish()
+  works.follow(@saved.value.plan())
+  if @saved.found is not none { works.finish() }
 }
 
 pub fn pick_tool(picked: Tool) { @tool = picked }

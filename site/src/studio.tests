@@ -59,6 +59,8 @@ test "whatever is wrong with the saved text, the page says so until the next cha
 
   wait(100ms)
   expect count_of(tab, ".ink") != 6 and not tab.is_visible(complaint)
+  tab.reload()
+  expect tab.is_visible(complaint) == (change == "with no room")
 }
 
 test "a first visit, or one to a sheet that can be read, has no complaint" {
