@@ -1,6 +1,7 @@
 // Runs the planner and the crew on random doodles, through the same Project as the page.
 import random
 import extra/undo
+import ./auditor { audit }
 import ./crew { Gang }
 import ./doodler { any_sweep, scribble }
 import ./engineer { inspect_plan, inspect_standing }
@@ -31,6 +32,7 @@ fn work_for(edit project: Project, ticks: Int) {
 
   inspect(project.standing)
   inspect_plan(project.plan)
+  audit(project.plan.scaffold.pieces)
 
   // The foreman's word is judged by what's standing at that moment, with no marks to excuse it.
   if report(project, false).contains("stands") {

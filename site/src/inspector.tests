@@ -30,7 +30,7 @@ fn is_shut_in(piece: Piece, insides: [Bool]) -> Bool {
 }
 
 // Each whole-numbered point along a piece.
-fn points_on(piece: Piece) -> List<Point> {
+pub fn points_on(piece: Piece) -> List<Point> {
   (across, up) = (piece.to.x - piece.from.x, piece.to.y - piece.from.y)
   steps = max(across.abs(), up.abs())
   List.filled_by(

@@ -1,6 +1,7 @@
 // Doodles at random on the real page, and inspects what its SVG shows.
 import random
 import test_tabs { BrowserTab, css, wait }
+import ./auditor { audit }
 import ./doodler { any_sweep }
 import ./engineer { inspect_standing }
 import ./inspector { inspect_picture }
@@ -43,6 +44,7 @@ test "the picture keeps the rules through Undo, Redo and a reload, and matches t
   tab.click("Finished picture")
   poster = read_picture(tab, ".poster")
   inspect_standing(poster.pieces, poster.drawing, poster.fills, poster.marks)
+  audit(poster.pieces)
   poles = poster.pieces.filter(it => it.kind is :upright | :ledger)
   meters = poles.sum(it => (it.to.x - it.from.x).abs() + (it.to.y - it.from.y).abs()) / 16
   expect tab.texts(css(".poster .total"))

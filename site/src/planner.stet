@@ -18,6 +18,26 @@ pub type Plan {
 }
   // The fills that are drawn are the ones that the pieces keep out of.
   claim @scaffold.solids == @washes.map(wash => wash.box)
+  // No pole or brace ends in the air.
+  claim every piece in @scaffold.pieces {
+    if piece.kind is :upright | :ledger | :brace {
+      is_joined(piece, piece.from, @scaffold.pieces)
+        and is_joined(piece, piece.to, @scaffold.pieces)
+    }
+  }
+
+// Whether this end of a piece is on the ground, on another pole, or at an end of a brace or the
+// foot of a prop.
+spec fn is_joined(piece: Piece, end: Point, pieces: [Piece]) -> Bool {
+  end.y == 0 or any other in pieces {
+    other != piece and match other.kind {
+      :upright | :ledger => other.bears(end)
+      :brace => end == other.from or end == other.to
+      :prop => end == other.from
+      :deck | :ladder => false
+    }
+  }
+}
 
 pub fn Plan.empty() -> Plan { Plan { scaffold: Scaffold(Drawing {}) } }
 

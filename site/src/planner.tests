@@ -1,4 +1,5 @@
 import random
+import ./auditor { audit }
 import ./drawing { Stroke, pen_radius }
 import ./engineer { inspect_plan, inspect_standing }
 import ./geometry { Box, site_height, site_width }
@@ -149,6 +150,7 @@ test "any doodle passes inspection, after each of its marks" (marks: [Mark; 4]) 
     pieces = plan.scaffold.pieces
     inspect(plan.scaffold)
     inspect_standing(pieces, drawing, plan.scaffold.solids, plan.weak_spots)
+    audit(pieces)
   }
 }
 
@@ -164,6 +166,7 @@ test "any doodle that's drawn with the pen is propped wherever that's easy" (mar
       earlier: plan.scaffold.pieces,
     )
     inspect_plan(plan)
+    audit(plan.scaffold.pieces)
   }
 }
 
@@ -176,7 +179,9 @@ test "a plan that was saved with any of its pieces missing is made good" (
   for mark in marks { add_mark(edit drawing, mark) }
   drawing.strokes = drawing.strokes.map(retraced)
   pieces = Plan(drawing).scaffold.pieces
-  inspect_plan(Plan(drawing, earlier: pieces[..pieces.size * kept / 256]))
+  plan = Plan(drawing, earlier: pieces[..pieces.size * kept / 256])
+  inspect_plan(plan)
+  audit(plan.scaffold.pieces)
 }
 
 // A part only gives way 6 m from what holds it. So a beam or a slab can cross 9 m that no prop may

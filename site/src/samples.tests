@@ -1,3 +1,4 @@
+import ./auditor { audit }
 import ./engineer { inspect_plan }
 import ./inspector { inspect }
 import ./planner { Plan }
@@ -9,4 +10,5 @@ test "every sample is propped all over, and passes inspection" {
   expect plan.scaffold.pieces.count(piece => piece.kind == :prop) >= 3
   inspect(plan.scaffold)
   inspect_plan(plan)
+  audit(plan.scaffold.pieces)
 }
