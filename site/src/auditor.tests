@@ -25,9 +25,11 @@ fn loose_ends(pieces: [Piece]) -> List<Piece> {
 
 fn props_of(pieces: [Piece]) -> List<Piece> { pieces.filter(it => it.kind == :prop) }
 
-// The pieces that aren't joined to any prop, other than by the ground.
+// The pieces that aren't joined to any prop, or to a deck within reach of one, but by the ground.
 fn without_a_prop(pieces: [Piece]) -> List<Piece> {
-  var joined = Set.of(props_of(pieces).map(prop => prop.from))
+  feet = props_of(pieces).map(prop => prop.from)
+  stands = pieces.filter(it => it.kind == :deck).map(deck => deck.middle())
+  var joined = Set.of(feet + stands.filter(at => feet.any(foot => foot.distance_to(at) <= 40.0)))
   var rest = pieces.filter(it => it.kind != :prop).map(points_on)
   loop {
     size = copy rest.size
@@ -44,80 +46,136 @@ fn without_a_prop(pieces: [Piece]) -> List<Piece> {
 // A bay goes by its column and level.
 fn bay_of(piece: Piece) -> (Int, Int) { (piece.middle().x / 32, piece.middle().y / 32) }
 
-// A stroke may have taken a bay's brace. It's still a bay if it has a ladder, or a floor and a top.
+pub fn on_poles(pieces: [Piece]) -> Set<Point> {
+  Set.of(pieces.filter(it => it.kind is :upright | :ledger).flat_map(points_on))
+}
+
+// A stroke may have taken a bay's brace. It's still a bay if it has a ladder, or all four sides.
 fn bays_in(pieces: [Piece]) -> Set<(Int, Int)> {
-  tops = Set.of(pieces.filter(it => it.kind == :ledger).flat_map(points_on))
+  poles = on_poles(pieces)
   Set.of(
     pieces
       .filter(it => {
-        it.kind is :brace | :ladder
-          or (it.kind == :deck and tops.has(Point(it.middle().x, it.from.y + 32)))
+        (x, y) = (it.middle().x, it.from.y)
+        sides = [Point(x - 16, y + 16), Point(x + 16, y + 16), Point(x, y + 32)]
+        it.kind is :brace | :ladder or (it.kind == :deck and sides.all(side => poles.has(side)))
       })
       .map(bay_of)
   )
 }
 
+// Whether a pole goes up beside this place that's all that a stroke has left of a bay.
+fn has_lone_leg(x: Int, y: Int, bays: Set<(Int, Int)>, poles: Set<Point>) -> Bool {
+  any line in x..=x + 1 {
+    poles.has(Point(line * 32, y * 32 + 16))
+      and not bays.has((line - 1, y))
+      and not bays.has((line, y))
+  }
+}
+
+fn has_prop(x: Int, y: Int, props: [Piece]) -> Bool {
+  props.any(prop => prop.from.y == (y + 1) * 32 and 0 <= prop.from.x - x * 32 <= 32)
+}
+
+// A walkway that has had something built on it is a bridge, and has to start from somewhere.
+fn ends_a_loaded_walkway(x: Int, y: Int, pieces: [Piece]) -> Bool {
+  pieces.any(ledger => {
+    ledger.kind == :ledger
+      and (ledger.from == Point(x * 32 + 32, y * 32) or ledger.to == Point(x * 32, y * 32))
+      and pieces.any(
+        it => it.kind == :upright
+          and it.from.y == y * 32
+          and ledger.from.x < it.from.x < ledger.to.x
+      )
+  })
+}
+
 // The decks that are outside any bay, and not on a walkway from one bay to another.
 fn stray_decks(pieces: [Piece]) -> List<Piece> {
-  bays = bays_in(pieces)
+  (bays, poles) = (bays_in(pieces), on_poles(pieces))
   pieces.filter(deck => {
     (x, y) = bay_of(deck)
-    is_placed = bays.has((x, y))
-      or (y % 3 == 0 and [-1, 1].all(way => any step in 1..=3 { bays.has((x + way * step, y)) }))
-    deck.kind == :deck and not is_placed and can_be_built(pieces.filter(it => it != deck))
+    reach = if y % 3 == 0 { 3 } else { 0 }
+    is_placed = [-1, 1].all(way => any step in 0..=reach {
+      bays.has((x + way * step, y)) or has_lone_leg(x + way * step, y, bays, poles)
+    })
+
+    deck.kind == :deck
+      and not is_placed
+      and not has_prop(x, y, props_of(pieces))
+      and not ends_a_loaded_walkway(x, y, pieces)
+      and stranded(pieces.filter(it => it != deck)).all(it => it.kind is :deck | :ladder)
   })
 }
 
 fn idle_bays(pieces: [Piece]) -> List<(Int, Int)> {
-  bays = bays_in(pieces)
-  hung = Set.of(pieces.filter(it => it.kind == :ladder and it.to.y < it.from.y).map(bay_of))
-  feet = props_of(pieces).map(prop => prop.from)
+  (bays, poles) = (bays_in(pieces), on_poles(pieces))
+  hangers = pieces.filter(it => it.kind == :upright and it.to.y < it.from.y)
+  climbs = pieces.filter(it => it.kind == :ladder and it.to.y > it.from.y).map(bay_of)
+  hung = Set.of(hangers
+    .flat_map(it => owners(it, bays))
+    .filter(((x, y)) => { bays.has((x, y + 1)) and not climbs.has((x, y)) }))
+
+  props = props_of(pieces)
   spanning = Set.of(bays.keys().filter(((x, y)) => {
     y > 0 and not hung.has((x, y)) and (not bays.has((x, y - 1)) or hung.has((x, y - 1)))
   }))
 
   loaded = Set.of(bays.keys().filter(((x, y)) => {
-    feet.any(foot => foot.y == (y + 1) * 32 and 0 <= foot.x - x * 32 <= 32)
+    has_prop(x, y, props)
       or (bays.has((x, y + 1)) and not hung.has((x, y)))
       or hung.has((x, y - 1))
+      or has_lone_leg(x, y + 1, bays, poles)
+      or ends_a_loaded_walkway(x, y, pieces)
   }))
 
   var idle = List<(Int, Int)>()
   for (x, y) in pieces.filter(it => it.kind == :brace).map(bay_of) {
-    // It carries a bridge if there's a load on one side of it, and it lands there or on the other.
+    if loaded.has((x, y)) { continue }
+
+    // It carries a bridge that's in use on one side of it, if that lands here or on the other side.
     carries_a_bridge = [-1, 1].any(way => {
-      var load = x + way, landing = x
-      while spanning.has((load, y)) and not loaded.has((load, y)) { load += way }
+      var landing = x, span = List<(Int, Int)>()
       while spanning.has((landing, y)) { landing -= way }
-      spanning.has((load, y)) and bays.has((landing, y))
+      while spanning.has((x + way * (span.size + 1), y)) {
+        span.push((x + way * (span.size + 1), y))
+      }
+
+      bays.has((landing, y))
+        and (span.any(bay => loaded.has(bay))
+          or span.any(bay => props_of(stranded(without(bay, pieces, bays))) != []))
     })
 
-    if loaded.has((x, y)) or carries_a_bridge { continue }
-    if can_be_built(without_bay(pieces, x, y, bays)) { idle.push((x, y)) }
+    if carries_a_bridge { continue }
+
+    // A walkway is no reason to keep it, and nor is a deck that leads to nothing else.
+    lost = stranded(without((x, y), pieces, bays))
+    if lost.all(
+      it => it.kind is :deck | :ladder or (it.kind == :ledger and owners(it, bays) == [])
+    ) {
+      idle.push((x, y))
+    }
   }
 
   idle
 }
 
-// Leaves out the pieces that are part of this bay and no other.
-fn without_bay(pieces: [Piece], x: Int, y: Int, bays: Set<(Int, Int)>) -> List<Piece> {
-  pieces.filter(piece => {
-    owners = if piece.kind is :upright | :ledger {
-      points_on(piece)
-        .filter(at => (at.x + at.y) % 32 == 16)
-        .flat_map(at => [((at.x - 1).floor_div(32), (at.y - 1) / 32), (at.x / 32, at.y / 32)])
-        .filter(bay => bays.has(bay))
-    } else {
-      [bay_of(piece)]
-    }
-
-    piece.kind == :prop or owners != [(x, y)]
-  })
+// The bays that a piece is part of.
+fn owners(piece: Piece, bays: Set<(Int, Int)>) -> List<(Int, Int)> {
+  if piece.kind is not :upright | :ledger { return [bay_of(piece)] }
+  points_on(piece)
+    .filter(at => (at.x + at.y) % 32 == 16)
+    .flat_map(at => [((at.x - 1).floor_div(32), (at.y - 1) / 32), (at.x / 32, at.y / 32)])
+    .filter(bay => bays.has(bay))
 }
 
-// Whether a crew could put up all of the props and braces, in some order, from the ground and from
-// the decks that it has got to.
-fn can_be_built(pieces: [Piece]) -> Bool {
+fn without(bay: (Int, Int), pieces: [Piece], bays: Set<(Int, Int)>) -> List<Piece> {
+  pieces.filter(it => it.kind == :prop or owners(it, bays) != [bay])
+}
+
+// The pieces that a crew couldn't put up in any order, from the ground and the decks that it has
+// got to.
+fn stranded(pieces: [Piece]) -> List<Piece> {
   var firm = Set<Point>(), tips = Set<Point>(), trodden = Set<Point>(), stands = List<Point>()
   var left: List<Piece> = pieces
   loop {
@@ -141,7 +199,7 @@ fn can_be_built(pieces: [Piece]) -> Bool {
       false
     })
 
-    if left.size == size { return left.all(it => it.kind is not :prop | :brace) }
+    if left.size == size { return left }
   }
 }
 

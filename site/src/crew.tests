@@ -45,8 +45,10 @@ test "every piece is fixed by someone who can reach it" {
 test "a leg that's left alone goes to a gang beside it, and not to the next tower's" {
   dots = [stroke([(336, 150), (336, 150)]), stroke([(816, 170), (816, 170)])]
   drawing = Drawing { strokes: dots + [stroke([(336, 0), (336, 150)])] }
-  plan = Plan(drawing, earlier: Plan(Drawing { strokes: dots }).scaffold.pieces).scaffold
-  var crew = Crew()
+  var plan = Scaffold(drawing), crew = Crew()
+  plan.salvage(Plan(Drawing { strokes: dots }).scaffold.pieces
+    .filter(it => { it.from.x > 400 or (it.kind == :upright and it.from.y == 0) }))
+
   crew.assign(plan, Scaffold(drawing))
   legs = crew.gangs.flat_map(gang => {
     gang.jobs.filter(job => job.piece.from.x < 400).map(job => (job.piece.from.x, gang.column))

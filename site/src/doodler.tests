@@ -3,6 +3,7 @@ import random { Rng }
 import ./drawing { Drawing }
 import ./geometry { Point, site_height, site_width }
 import ./gesture { Gesture, Tool }
+import ./piece { Piece }
 
 // A press at the first point, and a drag through the rest.
 pub data Sweep { tool: Tool, path: List<Point> }
@@ -46,6 +47,18 @@ pub fn any_sweep(edit rng: Rng, drawing: Drawing) -> Sweep {
     4 => through(:clearing, [(left, 0), (right, height)])
     5 => Sweep { tool: :eraser, path: [near_ink(edit rng, drawing, within: 4), at] }
     else => scribble(rng.below(1_000_000))
+  }
+}
+
+// A dot, a dash or a small clearing on one of these pieces, which brings down a part of them.
+pub fn sweep_at(edit rng: Rng, pieces: [Piece]) -> Sweep {
+  at = rng.choice(pieces)?.middle() else return scribble(rng.below(1_000_000))
+  (x, y) = (at.x + rng.between(-9, 9), at.y + rng.between(-9, 9))
+  far = (x + rng.between(-70, 70), y + rng.between(-70, 70))
+  match rng.below(4) {
+    0 => through(:clearing, [(x, y), far])
+    1 => through(:pen, [(x, y), far])
+    else => through(:pen, [(x, y)])
   }
 }
 

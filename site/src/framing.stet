@@ -7,7 +7,7 @@ import ./piece { Kind, Piece }
 import ./scaffold { Scaffold, is_firm }
 
 // Towers are joined by a walkway at every third lift.
-const lifts_between_walkways = 3
+pub fn is_walkway_level(level: Int) -> Bool { level % 3 == 0 }
 
 // Builds a path that starts on the ground. Each bridge on it gets a pier at its far end, if there's
 // anywhere to put one.
@@ -122,7 +122,7 @@ fn ladder_ends(bay: Bay) -> (Point, Point) {
 pub fn add_walkways(edit scaffold: Scaffold, free: Set<Bay>) {
   built = built_bays(scaffold)
   for level in reverse 1..levels {
-    if level % lifts_between_walkways != 0 { continue }
+    if not is_walkway_level(level) { continue }
     for column in 0..columns {
       bay = Bay { column, level }
       gap = gap_after(bay, built, free) else continue

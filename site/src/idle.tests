@@ -3,6 +3,7 @@ import ./bays { Bay, built_bays }
 import ./doodler { Sweep }
 import ./geometry { Point }
 import ./gesture { Tool }
+import ./helpers { piece }
 import ./page_helpers { count_of, draw, open_empty, pictured_pieces, tally_column }
 import ./planner { Plan }
 
@@ -56,4 +57,62 @@ test "a walkway doesn't keep a tower that ends under an area with nothing on it"
   expect plan.weak_spots == []
     and built_bays(plan.scaffold).keys().all(bay => bay.column != 20 or bay.level > 6)
   expect Plan(plan.scaffold.drawing, earlier: plan.scaffold.pieces) == plan
+}
+
+fn dots(places: [(Int, Int)]) -> Plan {
+  var plan = Plan.empty()
+  for place in places { plan = after(plan, :pen, [place]) }
+  plan
+}
+
+fn columns_at(plan: Plan, level: Int) -> List<Int> {
+  built_bays(plan.scaffold).keys().filter(bay => bay.level == level).map(bay => bay.column).sorted()
+}
+
+// Keeping a dot's own bay clear takes its prop, and leaves no way to give it another.
+fn fenced_off(plan: Plan, dot: (Int, Int)) -> Plan { after(plan, :clearing, [dot]) }
+
+test "a prop that still touches ink stays, though the drawing could do without it" {
+  first = dot_in_the_sky()
+  held = after(first, :pen, [(630, 0), (630, 400), (592, 400)])
+  expect Plan(held.scaffold.drawing).scaffold.pieces.all(it => it.from.y == 0)
+  expect first.scaffold.pieces.all(it => held.scaffold.pieces.has(it))
+}
+
+test "when the middle one of three towers goes, the others are joined by a walkway" {
+  three = dots([(336, 150), (400, 150), (464, 150)])
+  expect columns_at(three, 0) == [10, 12, 14]
+  two = fenced_off(three, (400, 150))
+  expect columns_at(two, 0) == [10, 14]
+  expect two.scaffold.pieces.has(piece(:ledger, 352, 96, 448, 96))
+  expect two.scaffold.pieces.size == 2 * 19 + 4
+}
+
+test "a tower stays whole when the one that it shared a leg with goes" {
+  plan = fenced_off(dots([(336, 400), (368, 240)]), (336, 400))
+  expect columns_at(plan, 0) == [11]
+  expect plan.scaffold.pieces.size == dots([(368, 240)]).scaffold.pieces.size
+}
+
+test "a bridge keeps both of its piers while it has a load, and neither after that" {
+  bridged = after(after(Plan.empty(), :clearing, [(400, 0), (520, 80)]), :pen, [(464, 215)])
+  expect columns_at(bridged, 0) == [11, 17]
+  expect columns_at(after(bridged, :pen, [(900, 150)]), 3) == [11, 12, 13, 14, 15, 16, 17, 28]
+  expect fenced_off(bridged, (464, 215)).scaffold.pieces == []
+}
+
+// The area is inside the third lift. It takes the ladder there, and leaves the legs.
+test "a tower with no prop stays as far as it's the only way to one" {
+  plan = after(dots([(336, 280)]), :clearing, [(336, 80)])
+  expect plan.weak_spots == []
+  expect columns_at(plan, 0) == [10, 11] and columns_at(plan, 3) == [10, 11]
+  expect columns_at(plan, 4) == [10]
+}
+
+test "a tower that was built up to a walkway keeps its share of that when the walkway goes" {
+  walkway = piece(:ledger, 352, 96, 448, 96)
+  three = dots([(336, 280), (464, 280), (400, 125)])
+  expect three.scaffold.pieces.has(walkway)
+  one = fenced_off(fenced_off(three, (336, 280)), (464, 280))
+  expect columns_at(one, 0) == [12] and one.scaffold.pieces.has(piece(:ledger, 384, 96, 416, 96))
 }

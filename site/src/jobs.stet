@@ -5,7 +5,7 @@ import ./piece { Piece }
 import ./scaffold { Scaffold }
 
 // From the middle of a deck, a worker can reach the four corners of its bay.
-const arms_reach = 40.0
+pub const arms_reach = 40
 
 // `column` is the bay where the piece leaves the ground, and `way` is the ladders and decks that it
 // goes along from there. That's empty if it can be fixed from the ground.
@@ -56,6 +56,6 @@ fn column_of(pieces: [Piece]) -> Int {
 // The index of the deck to work from. Of those within reach, the newest is where the gang will be.
 fn deck_for(piece: Piece, earlier: [Piece]) -> Int? {
   earlier.find_last_where(
-    it => it.kind == :deck and it.middle().distance_to(piece.from) <= arms_reach
+    it => it.kind == :deck and it.middle().distance_to(piece.from) <= F64(arms_reach)
   )
 }

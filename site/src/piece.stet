@@ -47,6 +47,18 @@ pub fn Piece.bays(self) -> Int {
   max((@to.x - @from.x).abs(), (@to.y - @from.y).abs()) / bay_size
 }
 
+// The part of a pole that's from `start` to `end` bays along it.
+pub fn Piece.stretch(self, start: Int, end: Int) -> Piece {
+  require @kind is :upright | :ledger and 0 <= start < end <= @bays()
+
+  (across, up) = ((@to.x - @from.x) / @bays(), (@to.y - @from.y) / @bays())
+  Piece {
+    kind: @kind,
+    from: Point(@from.x + across * start, @from.y + up * start),
+    to: Point(@from.x + across * end, @from.y + up * end),
+  }
+}
+
 // Whether this is a piece of the given kind that runs through the point. It's only for the kinds
 // that are level or upright.
 pub fn Piece.runs_through(self, kind: Kind, point: Point) -> Bool {

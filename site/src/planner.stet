@@ -4,10 +4,11 @@ import ./bays { Bay, Routes, built_bays, free_bays }
 import ./drawing { Drawing }
 import ./framing
 import ./geometry { Point, bay_size }
+import ./idle { is_loose, take_down_idle }
 import ./jobs { is_within_reach }
 import ./piece { Piece }
 import ./props { Propping, best_propping, contact }
-import ./scaffold { Scaffold, is_firm }
+import ./scaffold { Scaffold }
 import ./silhouette { Cell, Silhouette, Wash, center_of }
 
 // `weak_spots` are the overhangs that no prop could reach.
@@ -51,20 +52,36 @@ pub fn Plan.new(drawing: Drawing, earlier: [Piece] = []) -> Plan {
   scaffold.salvage(earlier.filter(it => it.kind != :prop or contact(it, silhouette) is not none))
   clear_stubs(edit scaffold)
 
-  var balance = propped_balance(scaffold, silhouette)
+  // Nothing is idle until the new props have had the chance to use it. What comes down may then
+  // have been in the way of a prop or a walkway, so this goes on until it has nothing new to try.
   free = free_bays(scaffold)
+  var tried = Set<List<Piece>>(), balance = propped_balance(scaffold, silhouette)
+  loop {
+    tried.add(scaffold.pieces)
+    add_props(edit scaffold, edit balance, silhouette, free)
+    framing.add_walkways(edit scaffold, free)
+    if not take_down_idle(edit scaffold) { break }
+    balance = propped_balance(scaffold, silhouette)
+    if tried.has(scaffold.pieces) { break }
+  }
 
-  // New bays can make a prop worth having that wasn't before. Going on until none is left means
-  // that a finished plan comes back from here just as it was, as it has to after a reload.
+  Plan { scaffold, washes, weak_spots: balance.weak_spots() }
+}
+
+// New bays can make a prop worth having that wasn't before. Going on until none is left means that
+// a finished plan comes back from the planner just as it was, as it has to after a reload.
+fn add_props(
+  edit scaffold: Scaffold,
+  edit balance: Balance,
+  silhouette: Silhouette,
+  free: Set<Bay>,
+) {
   loop {
     size = copy scaffold.pieces.size
     prop_overhangs(edit scaffold, edit balance, silhouette, free)
     prop_flanks(edit scaffold, edit balance, silhouette, free)
-    if scaffold.pieces.size == size { break }
+    if scaffold.pieces.size == size { return }
   }
-
-  framing.add_walkways(edit scaffold, free)
-  Plan { scaffold, washes, weak_spots: balance.weak_spots() }
 }
 
 fn propped_balance(scaffold: Scaffold, silhouette: Silhouette) -> Balance {
@@ -82,22 +99,14 @@ fn clear_stubs(edit scaffold: Scaffold) {
   loop {
     var useful = List<Piece>()
     for i, piece in scaffold.pieces {
-      if is_within_reach(piece, scaffold.pieces[..i]) and not is_loose_end(piece, scaffold.pieces) {
-        useful.push(piece)
-      }
+      // A bare upright is left for now, since the new work may be built on it.
+      is_stub = piece.kind != :upright and is_loose(piece, scaffold.pieces)
+      if is_within_reach(piece, scaffold.pieces[..i]) and not is_stub { useful.push(piece) }
     }
 
     if useful.size == scaffold.pieces.size { return }
     scaffold = Scaffold(scaffold.drawing, solids: scaffold.solids)
     scaffold.salvage(useful)
-  }
-}
-
-fn is_loose_end(piece: Piece, pieces: [Piece]) -> Bool {
-  match piece.kind {
-    :brace => not is_firm(piece.to, pieces)
-    :ladder => not pieces.any(other => piece.leads_to(other))
-    else => false
   }
 }
 

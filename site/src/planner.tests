@@ -1,10 +1,11 @@
 import random
-import ./auditor { audit }
+import ./auditor { audit, on_poles }
+import ./doodler { any_sweep, sweep_at }
 import ./drawing { Stroke, pen_radius }
 import ./engineer { inspect_plan, inspect_standing }
 import ./geometry { Box, site_height, site_width }
 import ./helpers { piece, rectangle, stroke }
-import ./inspector { inspect }
+import ./inspector { cut_off_decks, inspect }
 import ./pen
 
 fn plan_of(strokes: [Stroke], clearings: [Box] = []) -> Plan {
@@ -127,8 +128,14 @@ test "a tower that loses a leg keeps no braces or ladders that lead nowhere" {
   dot = stroke([(336, 150), (336, 150)])
   first = plan_of([dot]).scaffold.pieces
   fence = Box { left: 340, bottom: 70, right: site_width, top: site_height }
-  second = Plan(Drawing { clearings: [fence] }, earlier: first).scaffold.pieces
+  var stump = Scaffold(Drawing { clearings: [fence] })
+  stump.salvage(first)
+  clear_stubs(edit stump)
+  second = stump.pieces
   expect second.count(it => it.kind == :brace) == 2 and second.count(it => it.kind == :ladder) == 2
+
+  // With no prop to carry, the rest comes down too.
+  expect Plan(stump.drawing, earlier: first).scaffold.pieces == []
 }
 
 type Mark = line(Point, Point, Point) | block(Point, Point) | clearing(Point, Point)
@@ -182,6 +189,67 @@ test "a plan that was saved with any of its pieces missing is made good" (
   plan = Plan(drawing, earlier: pieces[..pieces.size * kept / 256])
   inspect_plan(plan)
   audit(plan.scaffold.pieces)
+}
+
+// The plan as it would be if nothing came down for being idle.
+fn with_nothing_taken_down(plan: Plan, earlier: [Piece]) -> (List<Piece>, List<Point>) {
+  silhouette = Silhouette(plan.scaffold.drawing.strokes)
+  var scaffold = Scaffold(plan.scaffold.drawing, solids: plan.scaffold.solids)
+  scaffold.salvage(earlier)
+  clear_stubs(edit scaffold)
+  var balance = propped_balance(scaffold, silhouette)
+  add_props(edit scaffold, edit balance, silhouette, free_bays(scaffold))
+  (scaffold.pieces, balance.weak_spots())
+}
+
+fn audit_change(earlier: [Piece], plan: Plan) {
+  pieces = plan.scaffold.pieces
+  (whole, marks) = with_nothing_taken_down(plan, earlier)
+  inspect(plan.scaffold)
+  audit(pieces)
+  expect every i, piece in pieces { is_within_reach(piece, pieces[..i]) }
+  expect Plan(plan.scaffold.drawing, earlier: pieces) == plan
+
+  // Every prop stays, and the marks can only change if there's room for one more.
+  props = whole.filter(it => it.kind == :prop)
+  expect props.filter(prop => not pieces.has(prop)) == []
+  expect plan.weak_spots == marks or (props_of(plan).size > props.size)
+
+  // A bay that stays and had all four sides keeps them.
+  (had, has) = (on_poles(whole), on_poles(pieces))
+  centers = built_bays(plan.scaffold).keys().map(bay => bay.center())
+  for at in centers {
+    sides = [(-16, 0), (16, 0), (0, 16), (0, -16)].map(((x, y)) => Point(at.x + x, at.y + y))
+    if sides.all(it => it.y == 0 or had.has(it)) {
+      expect sides.filter(it => it.y > 0 and not has.has(it)) == []
+    }
+  }
+
+  // It keeps its deck too, unless there's no way to that any more.
+  lost = whole.filter(it => it.kind is :deck | :ladder and not pieces.any(kept => kept.doubles(it)))
+  floors = lost.filter(it => it.kind == :deck and centers.has(Point(it.middle().x, it.from.y + 16)))
+  expect cut_off_decks(pieces + floors + lost.filter(it => it.kind == :ladder)) == floors
+}
+
+fn damage(seed: Int) {
+  var rng = random.new(seed), plan = Plan.empty()
+  for turn in 0..12 {
+    (drawing, earlier) = (copy plan.scaffold.drawing, copy plan.scaffold.pieces)
+    sweep = if turn < 3 or rng.chance(0.3) {
+      any_sweep(edit rng, drawing)
+    } else {
+      sweep_at(edit rng, earlier)
+    }
+
+    if sweep.tool == :eraser { continue }
+    plan = sweep.gesture(drawing).revise(plan) else continue
+    audit_change(earlier, plan)
+  }
+}
+
+test "however the scaffolding is cut, what's idle comes down, and no prop or bay that's in use" {
+  set_time_limit(120s)
+  damage(each(0..30))
 }
 
 // A part only gives way 6 m from what holds it. So a beam or a slab can cross 9 m that no prop may

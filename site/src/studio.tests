@@ -1,4 +1,6 @@
-import test_tabs { css, open_blank_tab, open_tab, wait }
+import json
+import test_tabs { BrowserTab, css, open_blank_tab, open_tab, wait }
+import ./helpers { piece, stroke }
 import ./page_helpers { count_of, draw, open_empty, pictured_pieces }
 
 with test_tabs
@@ -71,13 +73,30 @@ test "a first visit, or one to a sheet that can be read, has no complaint" {
   expect not tab.is_visible(complaint)
 }
 
-test "a saved pole that hangs in the air isn't put up" {
-  standing = `{"kind":"upright","from":{"x":32,"y":0},"to":{"x":32,"y":32}}`
-  floating = `{"kind":"upright","from":{"x":96,"y":64},"to":{"x":96,"y":96}}`
+fn open_saved(sheet: Sheet) -> BrowserTab {
   tab = open_blank_tab()
-  tab.store(:local, "sheet", `{"pieces":[` + standing + "," + floating + "]}")
+  tab.store(:local, "sheet", json.encode(sheet))
   tab.visit("/")
-  expect pictured_pieces(tab).map(piece => piece.from.x) == [32]
+  tab
+}
+
+// Each pole has a prop on it, so neither is idle.
+test "a saved pole that hangs in the air isn't put up" {
+  (standing, floating) = (piece(:upright, 40, 0, 40, 32), piece(:upright, 100, 64, 100, 96))
+  tab = open_saved(Sheet {
+    drawing: Drawing { strokes: [stroke([(40, 60), (40, 60)]), stroke([(100, 120), (100, 120)])] },
+    pieces: [standing, piece(:prop, 40, 32, 40, 55), floating, piece(:prop, 100, 96, 100, 115)],
+  })
+
+  expect pictured_pieces(tab).has(standing) and not pictured_pieces(tab).has(floating)
+}
+
+test "idle scaffolding that was saved comes down as it loads" {
+  kept = Sheet.of(Plan(Drawing { strokes: [stroke([(336, 150), (336, 150)])] }))
+  idle = Sheet.of(Plan(Drawing { strokes: [stroke([(592, 400), (592, 400)])] }))
+  bare_pole = piece(:upright, 320, 128, 320, 192)
+  tab = open_saved(Sheet { ..kept, pieces: idle.pieces + kept.pieces + [bare_pole] })
+  expect Set.of(pictured_pieces(tab)) == Set.of(kept.pieces)
 }
 
 test "a saved drawing that's short of props gets them, and isn't said to be out of reach" {
