@@ -3,7 +3,7 @@ import random
 import extra/undo
 import ./auditor { audit }
 import ./crew { Gang }
-import ./doodler { any_sweep, scribble }
+import ./doodler { any_sweep, scribble, sweep_at }
 import ./engineer { inspect_plan, inspect_standing }
 import ./geometry { Point }
 import ./inspector { inspect }
@@ -82,6 +82,19 @@ test "it keeps up with one who also closes shapes, rubs out, undoes, redoes and 
     }
 
     work_for(edit project, rng.below(200))
+  }
+
+  work_to_end(edit project)
+}
+
+test "it keeps up with one who aims at the scaffolding" {
+  set_time_limit(120s)
+  var rng = random.new(each(0..12)), project = Project()
+  for turn in 0..10 {
+    plan = copy project.plan
+    sweep = sweep_at(edit rng, if turn < 3 { [] } else { plan.scaffold.pieces })
+    project.follow(sweep.gesture(plan.scaffold.drawing).revise(plan) else continue)
+    work_for(edit project, rng.below(600))
   }
 
   work_to_end(edit project)

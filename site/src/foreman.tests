@@ -20,15 +20,14 @@ test "the report follows a dot from its order to its last piece" {
 }
 
 // The new dot is on the top ledger. That goes, and so does the prop on it. The top lift is then
-// idle, so its brace, deck and ladder go too, and one leg is changed for a shorter one, with its
-// ledger.
+// idle, so its brace, deck and ladder go too, and one leg is changed for a shorter one.
 test "the report counts the pieces that a stroke brings down" {
   tab = open_empty()
   draw(tab, [(336, 150)])
   tab.click("Finish now")
   draw(tab, [(336, 128)])
-  expect count_of(tab, ".piece") == 12
-  expect says(tab).starts_with("The crew took down 7 pieces, and is putting up ")
+  expect count_of(tab, ".piece") == 14
+  expect says(tab).starts_with("The crew took down 6 pieces, and is putting up ")
 }
 
 test "a post stands by itself, and a dot that's fenced off is marked" {

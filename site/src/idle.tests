@@ -6,6 +6,7 @@ import ./gesture { Tool }
 import ./helpers { piece }
 import ./page_helpers { count_of, draw, open_empty, pictured_pieces, tally_column }
 import ./planner { Plan }
+import ./project { Project }
 
 fn after(plan: Plan, tool: Tool, path: [(Int, Int)]) -> Plan {
   sweep = Sweep { tool, path: path.map(((x, y)) => Point(x, y)) }
@@ -115,4 +116,16 @@ test "a tower that was built up to a walkway keeps its share of that when the wa
   expect three.scaffold.pieces.has(walkway)
   one = fenced_off(fenced_off(three, (336, 280)), (464, 280))
   expect columns_at(one, 0) == [12] and one.scaffold.pieces.has(piece(:ledger, 384, 96, 416, 96))
+}
+
+// The tall tower's leg goes on past the top of the short one, whose ledger and prop it holds.
+test "a prop stays up while the pole under it is changed for a shorter one" {
+  both = dots([(336, 400), (368, 240)])
+  var project = Project()
+  project.follow(both)
+  project.finish()
+  project.follow(fenced_off(both, (336, 400)))
+  expect project.standing.pieces.any(it => not both.scaffold.pieces.has(it))
+  expect Set.of(project.standing.pieces) == Set.of(project.plan.scaffold.pieces)
+  expect not project.crew.has_work()
 }

@@ -65,6 +65,13 @@ pub fn Piece.runs_through(self, kind: Kind, point: Point) -> Bool {
   @kind == kind and Box.around(@from, @to).has(point)
 }
 
+// Whether this pole or ladder runs all the way along another, which could take its place.
+pub fn Piece.covers(self, other: Piece) -> Bool {
+  other.kind is :upright | :ledger | :ladder
+    and @runs_through(other.kind, other.from)
+    and @runs_through(other.kind, other.to)
+}
+
 // Whether another piece can be clamped to this one at the point.
 pub fn Piece.bears(self, point: Point) -> Bool {
   @runs_through(:upright, point) or @runs_through(:ledger, point)

@@ -7,6 +7,7 @@ import ./geometry { Box, site_height, site_width }
 import ./helpers { piece, rectangle, stroke }
 import ./inspector { cut_off_decks, inspect }
 import ./pen
+import ./project { Project }
 
 fn plan_of(strokes: [Stroke], clearings: [Box] = []) -> Plan {
   Plan(Drawing { strokes, clearings })
@@ -191,12 +192,18 @@ test "a plan that was saved with any of its pieces missing is made good" (
   audit(plan.scaffold.pieces)
 }
 
-// The plan as it would be if nothing came down for being idle.
-fn with_nothing_taken_down(plan: Plan, earlier: [Piece]) -> (List<Piece>, List<Point>) {
-  silhouette = Silhouette(plan.scaffold.drawing.strokes)
+// What a change leaves of the earlier pieces, before anything is added or found to be idle.
+fn spared(plan: Plan, earlier: [Piece]) -> Scaffold {
   var scaffold = Scaffold(plan.scaffold.drawing, solids: plan.scaffold.solids)
   scaffold.salvage(earlier)
   clear_stubs(edit scaffold)
+  scaffold
+}
+
+// The plan as it would be if nothing came down for being idle.
+fn with_nothing_taken_down(plan: Plan, earlier: [Piece]) -> (List<Piece>, List<Point>) {
+  silhouette = Silhouette(plan.scaffold.drawing.strokes)
+  var scaffold = spared(plan, earlier)
   var balance = propped_balance(scaffold, silhouette)
   add_props(edit scaffold, edit balance, silhouette, free_bays(scaffold))
   (scaffold.pieces, balance.weak_spots())
@@ -232,7 +239,7 @@ fn audit_change(earlier: [Piece], plan: Plan) {
 }
 
 fn damage(seed: Int) {
-  var rng = random.new(seed), plan = Plan.empty()
+  var rng = random.new(seed), plan = Plan.empty(), project = Project()
   for turn in 0..12 {
     (drawing, earlier) = (copy plan.scaffold.drawing, copy plan.scaffold.pieces)
     sweep = if turn < 3 or rng.chance(0.3) {
@@ -244,6 +251,17 @@ fn damage(seed: Int) {
     if sweep.tool == :eraser { continue }
     plan = sweep.gesture(drawing).revise(plan) else continue
     audit_change(earlier, plan)
+
+    // A prop that stays isn't taken down and put back, unless the old work moves onto new bays.
+    project.follow(plan)
+    left = spared(plan, earlier)
+    (old_bays, bays) = (built_bays(left), built_bays(plan.scaffold))
+    if not bays.keys().any(bay => not old_bays.has(bay) and old_bays.has(bay.moved(0, 1))) {
+      expect left.pieces.filter(it => it.kind == :prop and not project.standing.pieces.has(it))
+        == []
+    }
+
+    project.finish()
   }
 }
 

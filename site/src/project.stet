@@ -6,7 +6,7 @@ import ./crew { Crew }
 import ./drawing { Drawing }
 import ./piece { Piece }
 import ./planner { Plan }
-import ./scaffold { Scaffold }
+import ./scaffold { Scaffold, is_clear }
 
 // What the latest change meant for the crew, in pieces.
 pub data Order { to_put_up: Int = 0, taken_down: Int = 0 }
@@ -35,11 +35,23 @@ pub fn Project.new() -> Project {
 // Returns the pieces that came down.
 pub fn Project.follow(edit self, take next: Plan) -> ignorable List<Piece> {
   claim @plan == next
-  claim every piece in @standing.pieces { old @standing.pieces.has(piece) }
+  claim every piece in @standing.pieces {
+    (old @standing.pieces).any(was => was == piece or was.covers(piece))
+  }
+
   claim result == (old @standing.pieces).filter(piece => not @standing.pieces.has(piece))
 
-  wanted = Set.of(next.scaffold.pieces)
-  @build_on(next, @standing.pieces.filter(piece => wanted.has(piece)))
+  (wanted, up) = (Set.of(next.scaffold.pieces), Set.of(@standing.pieces))
+  shared = @standing.pieces.filter(piece => wanted.has(piece))
+
+  // A pole that's only too long is changed on the spot, so that what it holds can stay up. That, or
+  // a deck whose way in has changed, may have to go back in the plan's order.
+  spare = @standing.pieces.filter(
+    piece => not wanted.has(piece) and is_clear(piece, next.scaffold.drawing, next.scaffold.solids)
+  )
+  in_place =
+    next.scaffold.pieces.filter(piece => up.has(piece) or spare.any(it => it.covers(piece)))
+  @build_on(next, shared + in_place)
 }
 
 // Takes everything down, to build it again. Returns the pieces that came down.
@@ -53,6 +65,7 @@ pub fn Project.start_over(edit self) -> ignorable List<Piece> {
 
 fn Project.build_on(edit self, take plan: Plan, pieces: [Piece]) -> List<Piece> {
   proved require every piece in pieces { plan.scaffold.pieces.has(piece) }
+  claim every piece in @standing.pieces { pieces.has(piece) }
   claim result == (old @standing.pieces).filter(piece => not @standing.pieces.has(piece))
 
   var kept = Scaffold(plan.scaffold.drawing, solids: plan.scaffold.solids)
