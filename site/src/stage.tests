@@ -105,13 +105,26 @@ test "the keyboard can follow a line at any slope, to within a stroke's width" {
   expect points[0] == from and points[points.size - 1].distance_to(to) <= 4.0
 }
 
-test "a keyboard stroke is dropped when the focus leaves" {
+test "a keyboard stroke joins the drawing when the focus leaves, as one step of Undo" {
   tab = open_empty()
   tab.focus(site)
-  for key in ["space", "right"] { tab.press(key) }
+  for key in ["space", "right", "right", "right", "right"] { tab.press(key) }
   expect count_of(tab, ".draft") == 1 and count_of(tab, ".nib") == 1
   tab.press("tab")
-  expect count_of(tab, ".draft") == 0 and count_of(tab, ".nib") == 0 and count_of(tab, ".ink") == 0
+  expect count_of(tab, ".draft") == 0 and count_of(tab, ".nib") == 0 and count_of(tab, ".ink") == 1
+  points = tab.attribute(css(".ink"), "points") else ""
+  expect points.starts_with("576,320 ") and points.ends_with(" 640,320")
+  tab.click("Finish now")
+  expect tab.has_text(css(".report"), "It stands!")
+  tab.click("Undo")
+  expect count_of(tab, ".ink") == 0
+}
+
+test "Escape before the focus leaves still drops a keyboard stroke" {
+  tab = open_empty()
+  tab.focus(site)
+  for key in ["space", "right", "right", "right", "right", "escape", "tab"] { tab.press(key) }
+  expect count_of(tab, ".draft") == 0 and count_of(tab, ".ink") == 0
 }
 
 test "Escape drops a stroke, and lifting the pointer afterward adds nothing" {
