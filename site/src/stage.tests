@@ -148,3 +148,41 @@ test "Undo in the middle of rubbing out doesn't rub out of the older drawing" {
   tab.press("ctrl+shift+z")
   expect count_of(tab, ".ink") == 2
 }
+
+test "however the focus leaves, a stroke in hand is kept, and an area or a rubbing out isn't" {
+  set_time_limit(120s)
+  (tool, hand) = (each("Draw", "Keep clear", "Rub out"), each("keyboard", "mouse"))
+  tab = open_empty()
+  draw(tab, [(592, 200), (592, 400)])
+  tab.click(tool)
+  if hand == "mouse" {
+    begin(tab, [(576, 320), (640, 320)])
+  } else {
+    tab.focus(site)
+    for key in ["space", "right", "right", "right", "right"] { tab.press(key) }
+  }
+
+  if each("picture", "window") == "picture" {
+    tab.press("tab")
+  } else {
+    tab.hide()
+    tab.show()
+  }
+
+  // The button may be let go later, or never.
+  expect count_of(tab, ".draft") == 0
+  if hand == "mouse" { tab.pointer_up() }
+  expect count_of(tab, ".ink") == if tool == "Draw" { 2 } else { 1 }
+  expect count_of(tab, ".clearing") == 0
+  tab.click("Undo")
+  expect count_of(tab, ".ink") == if tool == "Draw" { 1 } else { 0 }
+}
+
+test "a keyboard stroke is kept when the mouse takes over" {
+  tab = open_empty()
+  tab.focus(site)
+  for key in ["space", "right"] { tab.press(key) }
+  draw(tab, shelf)
+  starts = read_picture(tab, ".stage").drawing.strokes.map(stroke => stroke.points[0])
+  expect starts == [Point(576, 320), Point(300, 100)]
+}
