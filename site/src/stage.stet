@@ -38,11 +38,6 @@ pub view Stage() {
     event.prevent_default()
   }
 
-  fn put_nib_away() {
-    @nib = none
-    studio.lose_pointer(keyboard)
-  }
-
   <div class="stage" data-tool={studio.tool.name}>
     <svg
       viewBox={view_box}
@@ -50,9 +45,13 @@ pub view Stage() {
       aria-label="The building site. Arrow keys move the pen, finely with Shift, and Space puts it down or lifts it."
       tabindex="0"
       on.keydown={use_key(event)}
-      on.blur={put_nib_away()}
+      on.blur={
+        @nib = none
+        studio.interrupt()
+      }
       on.pointerdown={
-        put_nib_away()
+        @nib = none
+        studio.interrupt_pointer(keyboard)
         if event.button == 0 { studio.press(point_at(event), event.id) }
       }
       on.pointermove={studio.drag(point_at(event), event.id)}

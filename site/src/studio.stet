@@ -78,6 +78,16 @@ pub fn lose_pointer(id: Int) {
   if id == @pointer { cancel() }
 }
 
+// Ends a gesture that can't go on. The stroke so far is kept, since it can't be drawn again, but
+// half of an area or a rubbing out would do something that wasn't meant.
+pub fn interrupt() {
+  if @gesture is some(:inking(_)) { release(@pointer) } else { cancel() }
+}
+
+pub fn interrupt_pointer(id: Int) {
+  if id == @pointer { interrupt() }
+}
+
 pub fn open(next: Drawing) {
   if next != @drawing { replace_with(Plan(next)) }
 }
@@ -119,9 +129,9 @@ fn show(take plan: Plan) {
 }
 
 // A button that's let go in another window is never reported.
-task drop_gesture_on_blur {
+task end_gesture_on_blur {
   loop {
     await Window.wait_for(["blur"])
-    cancel()
+    interrupt()
   }
 }
