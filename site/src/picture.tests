@@ -8,7 +8,7 @@ test "a closed shape is filled with a wash of its ink, and an open one isn't" {
   draw(tab, [(100, 300), (100, 200), (200, 200), (200, 300)])
   expect count_of(tab, ".wash") == 0
   draw(tab, [(200, 300), (100, 300)])
-  expect tab.attribute(css(".wash"), "fill") == "#f7c3b8"
+  expect tab.attribute(css(".wash"), "fill") == "#b5cdf2"
   strips = tab.attribute(css(".wash"), "d") else ""
   expect strips.starts_with("M 101 201 H 199 V 211 H 101 Z")
   expect strips.ends_with("M 101 289 H 199 V 299 H 101 Z")

@@ -114,6 +114,7 @@ test "a keyboard stroke joins the drawing when the focus leaves, as one step of 
   expect count_of(tab, ".draft") == 0 and count_of(tab, ".nib") == 0 and count_of(tab, ".ink") == 1
   points = tab.attribute(css(".ink"), "points") else ""
   expect points.starts_with("576,320 ") and points.ends_with(" 640,320")
+  expect tab.attribute(css(".ink"), "stroke") == "#2f5fb3"
   tab.click("Finish now")
   expect tab.has_text(css(".report"), "It stands!")
   tab.click("Undo")

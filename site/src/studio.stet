@@ -11,7 +11,7 @@ import ./tally { Part }
 import ./works
 
 pub var tool = Tool.pen
-pub var ink = Ink.red
+pub var ink = Ink.blue
 pub var gesture: Gesture? = none
 
 // The part whose line in the tally has the pointer or the focus.
