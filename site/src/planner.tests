@@ -1,6 +1,6 @@
 import random
 import ./auditor { audit, on_poles }
-import ./doodler { any_sweep, sweep_at }
+import ./doodler { any_sweep, scribble, sweep_at }
 import ./drawing { Stroke, pen_radius }
 import ./engineer { inspect_plan, inspect_standing }
 import ./geometry { Box, site_height, site_width }
@@ -190,6 +190,32 @@ test "a plan that was saved with any of its pieces missing is made good" (
   plan = Plan(drawing, earlier: pieces[..pieces.size * kept / 256])
   inspect_plan(plan)
   audit(plan.scaffold.pieces)
+}
+
+test "a saved plan that's off the grid, as only an editor could leave it, is made good too" {
+  set_time_limit(120s)
+  var rng = random.new(each(0..20))
+  plan = scribble(rng.below(1000)).gesture(Drawing {}).revise(Plan.empty()) else return
+  shift = rng.between(1, 31)
+  moved = plan.scaffold.pieces
+    .filter(it => max(it.from.x, it.to.x) + shift <= site_width)
+    .map(it => {
+      Piece { ..it, from: Point(it.from.x + shift, it.from.y), to: Point(it.to.x + shift, it.to.y) }
+    })
+
+  strokes = plan.scaffold.drawing.strokes.map(line => {
+    Stroke { ..line, points: line.points.map(point => Point(point.x + shift, point.y)) }
+  })
+
+  loaded = Plan(Drawing { strokes }, earlier: moved)
+  inspect(loaded.scaffold)
+  inspect_standing(
+    loaded.scaffold.pieces,
+    Drawing { strokes },
+    loaded.scaffold.solids,
+    loaded.weak_spots,
+  )
+  expect Plan(Drawing { strokes }, earlier: loaded.scaffold.pieces) == loaded
 }
 
 // What a change leaves of the earlier pieces, before anything is added or found to be idle.
