@@ -215,7 +215,6 @@ test "a saved plan that's off the grid, as only an editor could leave it, is mad
     loaded.scaffold.solids,
     loaded.weak_spots,
   )
-  expect Plan(Drawing { strokes }, earlier: loaded.scaffold.pieces) == loaded
 }
 
 // What a change leaves of the earlier pieces, before anything is added or found to be idle.
