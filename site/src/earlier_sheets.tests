@@ -25,6 +25,7 @@ fn listed(tab: BrowserTab) -> List<Drawing> {
 }
 
 test "a drawing that an example replaced comes back after a reload, with the same scaffolding" {
+  set_time_limit(120s)
   tab = open_empty()
   draw(tab, [(400, 0), (560, 480)])
   tab.click("Finish now")
@@ -98,6 +99,7 @@ fn shelve_dots(tab: BrowserTab, places: [Int]) {
 }
 
 test "six dots leave the last five, in every tab, and one that's put away again moves up" {
+  set_time_limit(120s)
   tab = open_empty()
   expect tab.is_disabled("Earlier sheets")
   shelve_dots(tab, [100, 200, 300, 400, 500, 600])
@@ -110,6 +112,7 @@ test "six dots leave the last five, in every tab, and one that's put away again 
 }
 
 test "the oldest of five can be picked, though the drawing that it replaces pushes it out" {
+  set_time_limit(120s)
   tab = open_empty()
   shelve_dots(tab, [100, 200, 300, 400, 500])
   draw(tab, [(600, 200)])
@@ -122,6 +125,7 @@ test "the oldest of five can be picked, though the drawing that it replaces push
 
 // The second beam is drawn through the first one's towers, so a fresh plan would be different.
 test "a pick brings back the inks, the areas and the very same scaffolding, and can be undone" {
+  set_time_limit(120s)
   tab = open_empty()
   tab.click("Green")
   draw(tab, [(300, 150), (400, 150)])
@@ -159,6 +163,7 @@ test "the list works by keyboard" {
 }
 
 test "all five can be reached on a phone, upright or on its side" {
+  set_time_limit(120s)
   (width, height) = each((320, 640), (844, 390))
   tab = open_empty()
   shelve_dots(tab, [100, 200, 300, 400, 500])

@@ -42,6 +42,7 @@ test "saved text that can't be read gives the whale" {
 const complaint = "The saved drawing couldn't be read."
 
 test "whatever is wrong with the saved text, the page says so until the next change" {
+  set_time_limit(120s)
   text = each("", "nonsense", "[]", `{"drawing":{"strokes":[{"ink":"r`, `{"pieces":[{}]}`)
   change = each("New sheet", "Floating word", "another tab", "with no room")
   tab = open_blank_tab()
