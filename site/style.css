@@ -92,10 +92,14 @@ body {
   .masthead { display: grid; grid-template-columns: 1fr auto; gap: 0 0.5rem }
   .masthead h1 { grid-column: 1 / -1; font-size: 1.4rem }
   .masthead p { font-size: 0.85rem }
-  .tools { gap: 0.5rem }
-  .tools .segmented, .sheet-buttons { display: flex; width: 100% }
+
+  /* Undo and Redo share a row with the inks, which leaves the last one for the other buttons. */
+  .tools { gap: 0.5rem 0.25rem }
+  .tools .segmented { display: flex; width: 100% }
+  .sheet-buttons { display: contents }
   .tools .segmented button, .sheet-buttons > button { flex: auto }
-  .inks { order: 1; margin: 0.125rem auto; gap: 1rem }
+  .sheet-buttons > button { padding-inline: 0.375rem }
+  .inks { width: 68%; justify-content: space-around }
 }
 
 /* On a phone that's on its side, the tools go beside the stage so that all of it is in view. */

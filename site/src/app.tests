@@ -58,6 +58,18 @@ test "the page fits a phone" {
   expect not tab.overflows_horizontally(css("html"))
 }
 
+test "the toolbar takes three rows on a phone" {
+  tab = open_tab("/")
+  tab.resize(each(360, 390, 430), 800)
+  middles = ["Draw", "Rub out", "Blue", "Redo", "Examples", "New sheet"].map(label => {
+    box = tab.bounding_box(role(:button, label))
+    (box.y + box.height / 2.0).round()
+  })
+
+  expect middles.chunks(2).all(row => row[0] == row[1])
+  expect tab.bounding_box(css(".tools")).height < 120.0
+}
+
 test "a phone on its side shows the whole stage" {
   tab = open_tab("/")
   tab.resize(844, 390)
