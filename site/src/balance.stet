@@ -1,8 +1,7 @@
 // Finds the overhangs: the parts of a drawing that would sag, tip over or fall.
+import ./bodies { Bodies, Body, Slice }
 import ./geometry { Point, bay_size }
-import ./silhouette {
-  Cell, Silhouette, cell_count, center_of, each_neighbor, flood, grain, is_on_ground,
-}
+import ./silhouette { Cell, center_of, grain, is_on_ground }
 
 // How many cells a drawing can jut out sideways from whatever holds it, before it gives way. The
 // crew likes to prop it a bay sooner than that.
@@ -12,100 +11,78 @@ const safety_margin = bay_size / grain
 // How far a body's center of mass can be outside its supports before it goes over.
 const tipping_allowance = 8
 
-// One connected lump of the drawing. `held` is the x of its leftmost and rightmost supports.
-type Body { weight: Int = 0, moment: Int = 0, left: Int, right: Int, held: (Int, Int)? = none }
-
 pub type Balance {
-  bodies: List<Body> = [],
-  // The index of each solid cell's body.
-  body_at: List<Int?>,
-  // How much further the drawing could jut out from each cell. It's 0 where it has gone too far.
+  bodies: Frozen<Bodies>,
+  // The x of each body's leftmost and rightmost supports.
+  held: List<(Int, Int)?>,
+  // How much further the drawing could jut out from each slice. It's 0 where it has gone too far.
   slack: List<Int>,
-  undersides: List<Cell> = [],
 }
 
 // The drawing as it is with only the ground to hold it.
-pub fn Balance.new(silhouette: Silhouette) -> Balance {
+pub fn Balance.new(bodies: Frozen<Bodies>) -> Balance {
   var balance = Balance {
-    body_at: List.filled(cell_count, none),
-    slack: List.filled(cell_count, 0),
+    bodies,
+    held: List.filled(bodies.lumps.size, none),
+    slack: List.filled(bodies.slices.size, 0),
   }
 
-  var footing = List<Cell>()
-  for cell in 0..cell_count {
-    if not silhouette.is_solid(cell) { continue }
-    if balance.body_at[cell] is none { balance.add_body(silhouette, cell) }
-    if silhouette.is_underside(cell) { balance.undersides.push(cell) }
-    if is_on_ground(cell) { footing.push(cell) }
-  }
-
-  balance.hold(footing)
+  balance.hold(bodies.slices.map(slice => slice.bottom).filter(is_on_ground))
   balance
-}
-
-fn Balance.add_body(edit self, silhouette: Silhouette, start: Cell) {
-  var body = Body { left: center_of(start).x, right: center_of(start).x }
-  index = @bodies.size
-  flood(start, cell => {
-    if not silhouette.is_solid(cell) or @body_at[cell] is not none { return false }
-    @body_at[cell] = index
-    x = center_of(cell).x
-    body.weight += 1
-    body.moment += x
-    (body.left, body.right) = (min(body.left, x), max(body.right, x))
-    true
-  })
-
-  @bodies.push(body)
 }
 
 // Notes that these solid cells are now held up.
 pub fn Balance.hold(edit self, cells: [Cell]) {
   for cell in cells {
-    edit body = @bodies[@body_at[cell] else panic("only a solid cell can be held")]
+    body = @body_at(cell)
     x: Int = center_of(cell).x
-    (left, right) = body.held else (x, x)
-    body.held = (min(left, x), max(right, x))
+    (left, right) = @held[body] else (x, x)
+    @held[body] = (min(left, x), max(right, x))
   }
 
-  spread(edit @slack, cells, @body_at)
+  starts = cells.map(cell => @slice_at(cell))
+  spread(edit @slack, starts, @bodies.slices)
 }
 
-// Gives these cells a whole span of slack, and their neighbors what's left of it. Support carries
+// Gives these slices a whole span of slack, and their neighbors what's left of it. Support carries
 // any distance up or down through a body, but only so far across.
-fn spread(edit slack: List<Int>, cells: [Cell], body_at: [Int?]) {
-  var frontier = Deque<Cell>()
-  for cell in cells {
-    slack[cell] = longest_span
-    frontier.push_back(cell)
+fn spread(edit slack: List<Int>, starts: [Int], slices: [Slice]) {
+  var frontier = Deque<Int>()
+  for start in starts {
+    slack[start] = longest_span
+    frontier.push_back(start)
   }
 
-  while frontier.pop_front() is some(cell) {
-    each_neighbor(cell, (next, is_beside) => {
-      remaining = if is_beside { slack[cell] - 1 } else { slack[cell] }
-      if body_at[next] is none or slack[next] >= remaining { return }
-      slack[next] = remaining
-      if is_beside { frontier.push_back(next) } else { frontier.push_front(next) }
-    })
+  while frontier.pop_front() is some(index) {
+    for next in slices[index].beside {
+      if slack[next] >= slack[index] - 1 { continue }
+      slack[next] = slack[index] - 1
+      frontier.push_back(next)
+    }
   }
+}
+
+fn Balance.undersides(self) -> List<Cell> {
+  @bodies.slices.map(slice => slice.bottom).filter(cell => not is_on_ground(cell))
 }
 
 // The undersides that ought to have a prop, from the lowest up.
-pub fn Balance.overhangs(self) -> List<Cell> { @undersides.filter(cell => @wants_prop(cell)) }
+pub fn Balance.overhangs(self) -> List<Cell> { @undersides().filter(cell => @wants_prop(cell)) }
 
 // The undersides where a prop would only just keep a body from going over, since they're so near
 // its center of mass. They'll do when no better place can be reached.
 pub fn Balance.last_resorts(self) -> List<Cell> {
-  @undersides.filter(cell => @is_failing(cell) and not @wants_prop(cell))
+  @undersides().filter(cell => @is_failing(cell) and not @wants_prop(cell))
 }
 
 // The sound undersides where a prop would carry some part that sags, with the nearest to it first.
 pub fn Balance.flanks(self) -> List<Cell> {
-  var nearness = List.filled(cell_count, 0)
-  spread(edit nearness, @undersides.filter(cell => @slack[cell] == 0), @body_at)
-  @undersides
-    .filter(cell => @slack[cell] > 0 and nearness[cell] > 0)
-    .sorted_by(cell => -nearness[cell])
+  var nearness = List.filled(@slack.size, 0)
+  sagging = @undersides().map(cell => @slice_at(cell)).filter(index => @slack[index] == 0)
+  spread(edit nearness, sagging, @bodies.slices)
+  @undersides()
+    .filter(cell => @slack_at(cell) > 0 and nearness[@slice_at(cell)] > 0)
+    .sorted_by(cell => -nearness[@slice_at(cell)])
 }
 
 // Whether a prop that's meant for `spot` does its job by holding `held`.
@@ -114,28 +91,35 @@ pub fn Balance.helps(self, held: Cell, spot: Cell) -> Bool {
 }
 
 fn Balance.wants_prop(self, cell: Cell) -> Bool {
-  body = @body(cell)
-  @slack[cell] <= safety_margin or body.tips_toward(center_of(cell).x, body.steady_margin())
+  @slack_at(cell) <= safety_margin
+    or @tips_toward(cell, steady_margin(@bodies.lumps[@body_at(cell)]))
 }
 
 // Whether the drawing would really give way here, and isn't just short of a margin.
 pub fn Balance.is_failing(self, cell: Cell) -> Bool {
-  @slack[cell] == 0 or @body(cell).tips_toward(center_of(cell).x, -tipping_allowance)
+  @slack_at(cell) == 0 or @tips_toward(cell, -tipping_allowance)
 }
 
-pub fn Balance.is_one_body(self, a: Cell, b: Cell) -> Bool { @body_at[a] == @body_at[b] }
+pub fn Balance.is_one_body(self, a: Cell, b: Cell) -> Bool { @body_at(a) == @body_at(b) }
 
-fn Balance.body(self, cell: Cell) -> read Body {
-  @bodies[@body_at[cell] else panic("only a solid cell is in a body")]
+fn Balance.slice_at(self, cell: Cell) -> Int {
+  @bodies.slice_at(cell) else panic("only a solid cell is in a body")
 }
+
+fn Balance.body_at(self, cell: Cell) -> Int { @bodies.slices[@slice_at(cell)].body }
+
+fn Balance.slack_at(self, cell: Cell) -> Int { @slack[@slice_at(cell)] }
 
 // A wide body should be held well to each side of its center of mass. A flagpole needn't be.
-fn Body.steady_margin(self) -> Int { ((@right - @left - 40) / 4).clamp(-tipping_allowance, 20) }
+fn steady_margin(body: Body) -> Int {
+  ((body.right - body.left - 40) / 4).clamp(-tipping_allowance, 20)
+}
 
-// Whether x is on a side of the center of mass that has no support at least `margin` out.
-fn Body.tips_toward(self, x: Int, margin: Int) -> Bool {
-  (held_left, held_right) = @held else return true
-  center = @moment / @weight
+// Whether a cell is on a side of its body's center of mass with no support at least `margin` out.
+fn Balance.tips_toward(self, cell: Cell, margin: Int) -> Bool {
+  (body, x) = (@body_at(cell), center_of(cell).x)
+  (held_left, held_right) = @held[body] else return true
+  center = @bodies.lumps[body].center()
   x <= center - margin < held_left or held_right < center + margin <= x
 }
 

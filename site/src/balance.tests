@@ -1,8 +1,8 @@
 import ./drawing { Stroke }
 import ./helpers { rectangle, stroke }
-import ./silhouette { cell_at }
+import ./silhouette { Silhouette, cell_at }
 
-fn balance_of(strokes: [Stroke]) -> Balance { Balance(Silhouette(strokes)) }
+fn balance_of(strokes: [Stroke]) -> Balance { Balance(Frozen.of(Bodies(Silhouette(strokes)))) }
 
 fn overhang_xs(balance: Balance) -> List<Int> { balance.overhangs().map(cell => center_of(cell).x) }
 

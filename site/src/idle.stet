@@ -16,7 +16,7 @@ pub fn take_down_idle(edit scaffold: Scaffold) -> Bool {
   loop {
     useful = without_loose_ends(pieces_in_use(scaffold.pieces))
     if useful == scaffold.pieces { return has_changed }
-    scaffold = Scaffold(scaffold.drawing, solids: scaffold.solids)
+    scaffold.take_down()
     scaffold.salvage(useful)
     has_changed = true
   }

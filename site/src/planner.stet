@@ -46,22 +46,22 @@ pub fn Plan.empty() -> Plan { Plan { scaffold: Scaffold(Drawing {}) } }
 pub fn Plan.new(drawing: Drawing, earlier: [Piece] = []) -> Plan {
   claim result.scaffold.drawing == drawing
 
-  silhouette = Silhouette(drawing.strokes)
-  washes = silhouette.washes()
+  washes = Silhouette(drawing.strokes).washes()
   var scaffold = Scaffold(drawing, solids: washes.map(wash => wash.box))
-  scaffold.salvage(earlier.filter(it => it.kind != :prop or contact(it, silhouette) is not none))
+  touching = earlier.filter(it => it.kind != :prop or contact(it, scaffold.bodies) is not none)
+  scaffold.salvage(touching)
   clear_stubs(edit scaffold)
 
   // Nothing is idle until the new props have had the chance to use it. What comes down may then
   // have been in the way of a prop or a walkway, so this goes on until it has nothing new to try.
   free = free_bays(scaffold)
-  var tried = Set<List<Piece>>(), balance = propped_balance(scaffold, silhouette)
+  var tried = Set<List<Piece>>(), balance = propped_balance(scaffold)
   loop {
     tried.add(scaffold.pieces)
-    add_props(edit scaffold, edit balance, silhouette, free)
+    add_props(edit scaffold, edit balance, free)
     framing.add_walkways(edit scaffold, free)
     if not take_down_idle(edit scaffold) { break }
-    balance = propped_balance(scaffold, silhouette)
+    balance = propped_balance(scaffold)
     if tried.has(scaffold.pieces) { break }
   }
 
@@ -70,24 +70,19 @@ pub fn Plan.new(drawing: Drawing, earlier: [Piece] = []) -> Plan {
 
 // New bays can make a prop worth having that wasn't before. Going on until none is left means that
 // a finished plan comes back from the planner just as it was, as it has to after a reload.
-fn add_props(
-  edit scaffold: Scaffold,
-  edit balance: Balance,
-  silhouette: Silhouette,
-  free: Set<Bay>,
-) {
+fn add_props(edit scaffold: Scaffold, edit balance: Balance, free: Set<Bay>) {
   loop {
     size = copy scaffold.pieces.size
-    prop_overhangs(edit scaffold, edit balance, silhouette, free)
-    prop_flanks(edit scaffold, edit balance, silhouette, free)
+    prop_overhangs(edit scaffold, edit balance, free)
+    prop_flanks(edit scaffold, edit balance, free)
     if scaffold.pieces.size == size { return }
   }
 }
 
-fn propped_balance(scaffold: Scaffold, silhouette: Silhouette) -> Balance {
+fn propped_balance(scaffold: Scaffold) -> Balance {
   props = scaffold.pieces.filter(piece => piece.kind == :prop)
-  var balance = Balance(silhouette)
-  balance.hold(props.filter_map(prop => contact(prop, silhouette)))
+  var balance = Balance(scaffold.bodies)
+  balance.hold(props.filter_map(prop => contact(prop, scaffold.bodies)))
   balance
 }
 
@@ -105,17 +100,12 @@ fn clear_stubs(edit scaffold: Scaffold) {
     }
 
     if useful.size == scaffold.pieces.size { return }
-    scaffold = Scaffold(scaffold.drawing, solids: scaffold.solids)
+    scaffold.take_down()
     scaffold.salvage(useful)
   }
 }
 
-fn prop_overhangs(
-  edit scaffold: Scaffold,
-  edit balance: Balance,
-  silhouette: Silhouette,
-  free: Set<Bay>,
-) {
+fn prop_overhangs(edit scaffold: Scaffold, edit balance: Balance, free: Set<Bay>) {
   // Each turn adds a prop or gives up on a spot, so the work always ends.
   var tried = Set<Cell>(), routes = Routes(free, built_bays(scaffold))
   var waiting = untried(balance, tried)
@@ -125,7 +115,6 @@ fn prop_overhangs(
       spots,
       routes,
       scaffold,
-      silhouette,
       held => balance.helps(held, spots[0]),
       is_for_a_margin: not balance.is_failing(spots[0]),
     )
@@ -144,17 +133,11 @@ fn prop_overhangs(
 }
 
 // A stretch that sags where no prop can reach it may still be carried from beside it.
-fn prop_flanks(
-  edit scaffold: Scaffold,
-  edit balance: Balance,
-  silhouette: Silhouette,
-  free: Set<Bay>,
-) {
+fn prop_flanks(edit scaffold: Scaffold, edit balance: Balance, free: Set<Bay>) {
   var flanks = Set.of(balance.flanks()), routes = Routes(free, built_bays(scaffold))
   for spot in balance.flanks() {
     if not flanks.has(spot) { continue }
-    propping =
-      best_propping([spot], routes, scaffold, silhouette, held => flanks.has(held)) else continue
+    propping = best_propping([spot], routes, scaffold, held => flanks.has(held)) else continue
     put_up(propping, edit scaffold, edit balance, edit routes, free)
     flanks = Set.of(balance.flanks())
   }

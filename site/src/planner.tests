@@ -227,10 +227,9 @@ fn spared(plan: Plan, earlier: [Piece]) -> Scaffold {
 
 // The plan as it would be if nothing came down for being idle.
 fn with_nothing_taken_down(plan: Plan, earlier: [Piece]) -> (List<Piece>, List<Point>) {
-  silhouette = Silhouette(plan.scaffold.drawing.strokes)
   var scaffold = spared(plan, earlier)
-  var balance = propped_balance(scaffold, silhouette)
-  add_props(edit scaffold, edit balance, silhouette, free_bays(scaffold))
+  var balance = propped_balance(scaffold)
+  add_props(edit scaffold, edit balance, free_bays(scaffold))
   (scaffold.pieces, balance.weak_spots())
 }
 

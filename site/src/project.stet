@@ -68,7 +68,8 @@ fn Project.build_on(edit self, take plan: Plan, pieces: [Piece]) -> List<Piece> 
   claim every piece in @standing.pieces { pieces.has(piece) }
   claim result == (old @standing.pieces).filter(piece => not @standing.pieces.has(piece))
 
-  var kept = Scaffold(plan.scaffold.drawing, solids: plan.scaffold.solids)
+  var kept = plan.scaffold
+  kept.take_down()
   kept.salvage(pieces)
   still_up = Set.of(kept.pieces)
   gone = @standing.pieces.filter(piece => not still_up.has(piece))

@@ -1,10 +1,11 @@
 // Chooses where a screw prop should meet an overhang, and what it should stand on.
 import ./bays { Bay, Routes }
+import ./bodies { Bodies }
 import ./drawing { Drawing, pen_radius }
 import ./geometry { Point, bay_size }
 import ./piece { Piece, longest_pole }
 import ./scaffold { Scaffold, falls_short, is_clear }
-import ./silhouette { Cell, Silhouette, center_of }
+import ./silhouette { Cell, center_of }
 
 // A prop is touching the drawing if its tip is this near a solid cell's center.
 const contact_radius = pen_radius + 2
@@ -22,9 +23,7 @@ pub data Propping { prop: Piece, held: Cell, bay: Bay? }
 data Aim { foot: Point, lean: Int, rise: Int, bay: Bay?, cost: Int }
 
 // The cell that a prop is holding up.
-pub fn contact(prop: Piece, silhouette: Silhouette) -> Cell? {
-  silhouette.solid_near(prop.to, contact_radius)
-}
+pub fn contact(prop: Piece, bodies: Bodies) -> Cell? { bodies.solid_near(prop.to, contact_radius) }
 
 // The cheapest way to prop one of these spots, which are all on one body. The first spot is the one
 // that called for it, and `helps` says whether holding a cell would do what's wanted.
@@ -32,12 +31,12 @@ pub fn best_propping(
   spots: [Cell],
   routes: Routes,
   scaffold: Scaffold,
-  silhouette: Silhouette,
   helps: fn(Cell) -> Bool,
   is_for_a_margin: Bool = false,
 ) -> Propping? {
   var aims = spots.flat_map(spot => aims_at(center_of(spot), routes))
-  if scaffold.drawing.is_over_clearing(center_of(spots[0])) and silhouette.has_open_drop(spots[0]) {
+  if scaffold.drawing.is_over_clearing(center_of(spots[0]))
+      and scaffold.bodies.has_open_drop(spots[0]) {
     // A bridge right under the load is better than a long prop that leans in from the side.
     aims.sort_by(aim => (not is_on_bridge(aim, scaffold.drawing), aim.cost))
   } else {
@@ -47,7 +46,7 @@ pub fn best_propping(
 
   for aim in aims {
     prop = screw_out(aim, scaffold) else continue
-    held = contact(prop, silhouette) else continue
+    held = contact(prop, scaffold.bodies) else continue
     if helps(held) and not scaffold.pieces.any(it => it.doubles(prop)) {
       return Propping { prop, held, bay: aim.bay }
     }

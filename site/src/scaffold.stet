@@ -1,9 +1,11 @@
 // The rules of the site. The planner and the crew only propose pieces, and a Scaffold decides.
 part proofs/scaffold
 
+import ./bodies { Bodies }
 import ./drawing { Drawing, pen_radius }
 import ./geometry { Box, Point }
 import ./piece { Piece }
+import ./silhouette { Silhouette }
 
 // A prop's tip may be this far from the edge of the ink. Its head fills some of that gap.
 const prop_play = 3
@@ -12,6 +14,7 @@ const prop_play = 3
 pub type Scaffold {
   pub readonly drawing: Drawing,
   pub readonly solids: List<Box>,
+  pub readonly bodies: Frozen<Bodies>,
   pub readonly pieces: List<Piece>,
 }
   // A piece is added only after the pieces that support it.
@@ -27,7 +30,14 @@ pub type Scaffold {
 pub fn Scaffold.new(take drawing: Drawing, take solids: List<Box> = []) -> Scaffold {
   claim result.pieces.is_empty() and result.drawing == drawing and result.solids == solids
 
-  Scaffold { drawing, solids, pieces: [] }
+  bodies = Frozen.of(Bodies(Silhouette(drawing.strokes)))
+  Scaffold { drawing, solids, bodies, pieces: [] }
+}
+
+pub fn Scaffold.take_down(edit self) {
+  claim @pieces.is_empty() and @drawing == old @drawing and @solids == old @solids
+
+  @pieces.clear()
 }
 
 // Whether there's something to clamp a piece to at this point.

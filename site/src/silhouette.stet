@@ -4,7 +4,7 @@ import ./geometry { Box, Point, Segment, bay_size, site_height, site_width }
 
 // The side of a cell. It's small enough for a stroke to hide the steps in the edge of a fill.
 pub const grain = 4
-const grid_width = site_width / grain
+pub const grid_width = site_width / grain
 const grid_height = site_height / grain
 pub const cell_count = grid_width * grid_height
 
@@ -32,21 +32,21 @@ pub fn center_of(cell: Cell) -> Point {
 
 pub fn is_on_ground(cell: Cell) -> Bool { cell < grid_width }
 
-// Visits the cells that share a side with this one, and says which of them are in its row.
-pub fn each_neighbor(cell: Cell, visit: fn(Cell, Bool)) {
-  if cell % grid_width > 0 { visit(cell - 1, true) }
-  if cell % grid_width < grid_width - 1 { visit(cell + 1, true) }
-  if cell >= grid_width { visit(cell - grid_width, false) }
-  if cell < cell_count - grid_width { visit(cell + grid_width, false) }
+// Visits the cells that share a side with this one.
+fn each_neighbor(cell: Cell, visit: fn(Cell)) {
+  if cell % grid_width > 0 { visit(cell - 1) }
+  if cell % grid_width < grid_width - 1 { visit(cell + 1) }
+  if cell >= grid_width { visit(cell - grid_width) }
+  if cell < cell_count - grid_width { visit(cell + grid_width) }
 }
 
 // Spreads out from a cell, into every neighbor that `enter` accepts. It has to refuse a cell that
 // it has accepted before.
-pub fn flood(start: Cell, enter: fn(Cell) -> Bool) {
+fn flood(start: Cell, enter: fn(Cell) -> Bool) {
   if not enter(start) { return }
   var frontier: List<Cell> = [start]
   while frontier.pop() is some(cell) {
-    each_neighbor(cell, (next, _) => if enter(next) { frontier.push(next) })
+    each_neighbor(cell, next => if enter(next) { frontier.push(next) })
   }
 }
 
@@ -70,7 +70,7 @@ fn Silhouette.trace(edit self, line: Segment, ink: Ink) {
 }
 
 // Visits the cells whose centers are within `radius` of the point.
-fn each_cell_near(point: Point, radius: Int, visit: fn(Cell)) {
+pub fn each_cell_near(point: Point, radius: Int, visit: fn(Cell)) {
   (low, high) =
     (Point(point.x - radius, point.y - radius), Point(point.x + radius, point.y + radius))
   for row in low.y / grain..=min(high.y / grain, grid_height - 1) {
@@ -113,26 +113,6 @@ fn Silhouette.fill_with_air(edit self, start: Cell) {
 }
 
 pub fn Silhouette.is_solid(self, cell: Cell) -> Bool { @cells[cell] is not :air }
-
-pub fn Silhouette.is_underside(self, cell: Cell) -> Bool {
-  not is_on_ground(cell) and @is_solid(cell) and not @is_solid(cell - grid_width)
-}
-
-// Whether there's nothing but air between this cell and the ground.
-pub fn Silhouette.has_open_drop(self, cell: Cell) -> Bool {
-  for below in cell % grid_width..cell by grid_width {
-    if @is_solid(below) { return false }
-  }
-
-  true
-}
-
-// The solid cell that's nearest to the point, if there's one within `radius`.
-pub fn Silhouette.solid_near(self, point: Point, radius: Int) -> Cell? {
-  var found = List<Cell>()
-  each_cell_near(point, radius, cell => if @is_solid(cell) { found.push(cell) })
-  found.min_by(cell => center_of(cell).distance_to(point))
-}
 
 // Each closed shape takes the color of its outline. Its strips reach one cell under that outline.
 pub fn Silhouette.washes(self) -> List<Wash> {

@@ -1,0 +1,91 @@
+// The drawing as lumps that hang together, each cut into upright slices. That's all that's needed
+// to weigh it, and is small enough for every plan to keep.
+import ./geometry { Point }
+import ./silhouette {
+  Cell, Silhouette, cell_count, center_of, each_cell_near, grid_width, is_on_ground,
+}
+
+// A run of solid cells, one above another. `beside` has the indexes of the slices that it touches.
+pub data Slice { bottom: Cell, top: Cell, body: Int = 0, beside: List<Int> = [] }
+
+// One connected lump of the drawing.
+pub data Body { weight: Int = 0, moment: Int = 0, left: Int, right: Int }
+
+// The x of its center of mass.
+pub fn Body.center(self) -> Int { @moment / @weight }
+
+// The slices and the lumps are in order from the lowest up.
+pub type Bodies {
+  pub readonly slices: List<Slice> = [],
+  pub readonly lumps: List<Body> = [],
+  // The indexes of the slices in each column of cells.
+  columns: List<List<Int>> = List.filled(grid_width, []),
+}
+
+pub fn Bodies.new(silhouette: Silhouette) -> Bodies {
+  var bodies = Bodies {}
+  for cell in 0..cell_count {
+    if silhouette.is_solid(cell) { bodies.add_cell(cell) }
+  }
+
+  var is_seen = List.filled(bodies.slices.size, false)
+  for start in 0..is_seen.size {
+    if not is_seen[start] { bodies.add_lump(start, edit is_seen) }
+  }
+
+  bodies
+}
+
+fn Bodies.add_cell(edit self, cell: Cell) {
+  below = if is_on_ground(cell) { none } else { @slice_at(cell - grid_width) }
+  index = below else @slices.size
+  if below is none {
+    @columns[cell % grid_width].push(index)
+    @slices.push(Slice { bottom: cell, top: cell })
+  }
+
+  @slices[index].top = cell
+  if cell % grid_width > 0 and @slice_at(cell - 1) is some(left) {
+    @slices[index].beside.push_unique(left)
+    @slices[left].beside.push_unique(index)
+  }
+}
+
+fn Bodies.add_lump(edit self, start: Int, edit is_seen: List<Bool>) {
+  first = center_of(@slices[start].bottom)
+  var body = Body { left: first.x, right: first.x }, ahead: List<Int> = [start]
+  while ahead.pop() is some(index) {
+    if is_seen[index] { continue }
+    is_seen[index] = true
+    edit slice = @slices[index]
+    slice.body = @lumps.size
+    (x, weight) = (center_of(slice.bottom).x, (slice.top - slice.bottom) / grid_width + 1)
+    body.weight += weight
+    body.moment += weight * x
+    (body.left, body.right) = (min(body.left, x), max(body.right, x))
+    ahead.extend(slice.beside)
+  }
+
+  @lumps.push(body)
+}
+
+// The index of the slice that a cell is in, unless it's air.
+pub fn Bodies.slice_at(self, cell: Cell) -> Int? {
+  for index in @columns[cell % grid_width] {
+    if @slices[index].bottom <= cell <= @slices[index].top { return index }
+  }
+
+  none
+}
+
+// Whether there's nothing but air between this underside and the ground.
+pub fn Bodies.has_open_drop(self, cell: Cell) -> Bool {
+  @columns[cell % grid_width].all(index => @slices[index].bottom >= cell)
+}
+
+// The solid cell that's nearest to the point, if there's one within `radius`.
+pub fn Bodies.solid_near(self, point: Point, radius: Int) -> Cell? {
+  var found = List<Cell>()
+  each_cell_near(point, radius, cell => if @slice_at(cell) is not none { found.push(cell) })
+  found.min_by(cell => center_of(cell).distance_to(point))
+}
