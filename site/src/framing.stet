@@ -4,7 +4,7 @@
 import ./bays { Bay, built_bays }
 import ./geometry { Point, bay_size, columns, levels }
 import ./piece { Kind, Piece }
-import ./scaffold { Scaffold, is_firm }
+import ./scaffold { Scaffold, can_clamp }
 
 // Towers are joined by a walkway at every third lift.
 pub fn is_walkway_level(level: Int) -> Bool { level % 3 == 0 }
@@ -88,7 +88,10 @@ fn hang(edit scaffold: Scaffold, bay: Bay) {
 // With nothing under the far corner, a brace goes out first to hold the floor.
 fn reach_into(edit scaffold: Scaffold, bay: Bay, near: Int = 0) {
   (inner, outer) = (bay.corner(near, 0), bay.corner(1 - near, 0))
-  if not is_firm(outer, scaffold.pieces) { put(edit scaffold, :brace, bay.corner(near, 1), outer) }
+  if not can_clamp(outer, scaffold.pieces) {
+    put(edit scaffold, :brace, bay.corner(near, 1), outer)
+  }
+
   put(edit scaffold, :ledger, inner, outer)
   put(edit scaffold, :deck, inner, outer)
 }

@@ -4,7 +4,7 @@ import ./framing { is_walkway_level }
 import ./geometry { Box, Point, bay_size }
 import ./layout { Layout, bays_of }
 import ./piece { Piece }
-import ./scaffold { Scaffold, is_firm }
+import ./scaffold { Scaffold, can_clamp }
 import ./sequence { in_building_order }
 
 // Returns whether anything changed. Each turn leaves less scaffolding, so the work always ends.
@@ -40,7 +40,7 @@ pub fn is_loose(piece: Piece, pieces: [Piece]) -> Bool {
   match piece.kind {
     :upright =>
       piece.to.y > 0 and not pieces.any(other => other != piece and meets(other, piece.to))
-    :brace => not is_firm(piece.to, pieces)
+    :brace => not can_clamp(piece.to, pieces)
     :ladder => not pieces.any(other => piece.leads_to(other))
     else => false
   }

@@ -2,7 +2,7 @@
 import ./bays { Bay }
 import ./geometry { Box, Point, bay_size }
 import ./piece { Piece }
-import ./scaffold { is_firm }
+import ./scaffold { can_clamp }
 
 // The bays that a piece is part of. A pole is on the line between two, a deck is the floor of one,
 // and a prop goes with the one that it stands on.
@@ -56,7 +56,7 @@ pub fn Layout.new(pieces: [Piece]) -> Layout {
 fn is_closed_in(deck: Piece, pieces: [Piece]) -> Bool {
   (middle, half) = (deck.middle(), bay_size / 2)
   [(-half, half), (0, bay_size), (half, half)].all(((across, up)) => {
-    is_firm(Point(middle.x + across, middle.y + up), pieces)
+    can_clamp(Point(middle.x + across, middle.y + up), pieces)
   })
 }
 

@@ -41,7 +41,7 @@ pub fn Scaffold.take_down(edit self) {
 }
 
 // Whether there's something to clamp a piece to at this point.
-pub fn is_firm(point: Point, pieces: [Piece]) -> Bool {
+pub fn can_clamp(point: Point, pieces: [Piece]) -> Bool {
   point.y == 0 or pieces.any(other => other.bears(point))
 }
 
@@ -52,12 +52,12 @@ fn has_way_in(piece: Piece, pieces: [Piece]) -> Bool {
 
 pub fn is_supported(piece: Piece, pieces: [Piece]) -> Bool {
   match piece.kind {
-    :upright | :brace | :prop => is_firm(piece.from, pieces)
+    :upright | :brace | :prop => can_clamp(piece.from, pieces)
 
     // A ledger is held at both ends. Its far end may meet the tip of a brace, and that triangle is
     // how a bridge gets out over empty air.
-    :ledger => is_firm(piece.from, pieces)
-      and (is_firm(piece.to, pieces)
+    :ledger => can_clamp(piece.from, pieces)
+      and (can_clamp(piece.to, pieces)
         or pieces.any(other => other.kind == :brace and other.to == piece.to))
 
     :ladder =>
