@@ -1,6 +1,7 @@
 // Finds the overhangs: the parts of a drawing that would sag, tip over or fall.
 import ./bodies { Bodies, Body, Slice }
 import ./geometry { Point, bay_size }
+import ./piece { Piece }
 import ./silhouette { Cell, center_of, grain, is_on_ground }
 
 // How many cells a drawing can jut out sideways from whatever holds it, before it gives way. The
@@ -19,15 +20,18 @@ pub type Balance {
   slack: List<Int>,
 }
 
-// The drawing as it is with only the ground to hold it.
-pub fn Balance.new(bodies: Frozen<Bodies>) -> Balance {
+// The drawing as it is with only the ground and the props among these pieces to hold it. The pieces
+// themselves weigh nothing.
+pub fn Balance.new(bodies: Frozen<Bodies>, pieces: [Piece] = []) -> Balance {
   var balance = Balance {
     bodies,
     held: List.filled(bodies.lumps.size, none),
     slack: List.filled(bodies.slices.size, 0),
   }
 
-  balance.hold(bodies.slices.map(slice => slice.bottom).filter(is_on_ground))
+  grounded = bodies.slices.map(slice => slice.bottom).filter(is_on_ground)
+  props = pieces.filter(piece => piece.kind == :prop)
+  balance.hold(grounded + props.filter_map(prop => bodies.contact(prop.to)))
   balance
 }
 
@@ -98,6 +102,15 @@ fn Balance.wants_prop(self, cell: Cell) -> Bool {
 // Whether the drawing would really give way here, and isn't just short of a margin.
 pub fn Balance.is_failing(self, cell: Cell) -> Bool {
   @slack_at(cell) == 0 or @tips_toward(cell, -tipping_allowance)
+}
+
+// Whether the point touches ink that doesn't fall, tip or sag. More props never make that false.
+pub fn Balance.is_firm(self, point: Point) -> Bool {
+  cell = @bodies.contact(point) else return false
+  body = @body_at(cell)
+  (left, right) = @held[body] else return false
+  @slack_at(cell) > 0
+    and left - tipping_allowance <= @bodies.lumps[body].center() <= right + tipping_allowance
 }
 
 pub fn Balance.is_one_body(self, a: Cell, b: Cell) -> Bool { @body_at(a) == @body_at(b) }

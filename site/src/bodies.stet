@@ -1,9 +1,13 @@
 // The drawing as lumps that hang together, each cut into upright slices. That's all that's needed
 // to weigh it, and is small enough for every plan to keep.
+import ./drawing { pen_radius }
 import ./geometry { Point }
 import ./silhouette {
   Cell, Silhouette, cell_count, center_of, each_cell_near, grid_width, is_on_ground,
 }
+
+// A piece is touching the drawing if it's this near a solid cell's center.
+const contact_radius = pen_radius + 2
 
 // A run of solid cells, one above another. `beside` has the indexes of the slices that it touches.
 pub data Slice { bottom: Cell, top: Cell, body: Int = 0, beside: List<Int> = [] }
@@ -83,9 +87,9 @@ pub fn Bodies.has_open_drop(self, cell: Cell) -> Bool {
   @columns[cell % grid_width].all(index => @slices[index].bottom >= cell)
 }
 
-// The solid cell that's nearest to the point, if there's one within `radius`.
-pub fn Bodies.solid_near(self, point: Point, radius: Int) -> Cell? {
+// The solid cell that the end of a piece would touch at this point.
+pub fn Bodies.contact(self, point: Point) -> Cell? {
   var found = List<Cell>()
-  each_cell_near(point, radius, cell => if @slice_at(cell) is not none { found.push(cell) })
+  each_cell_near(point, contact_radius, cell => if @slice_at(cell) is not none { found.push(cell) })
   found.min_by(cell => center_of(cell).distance_to(point))
 }

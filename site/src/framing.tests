@@ -20,7 +20,7 @@ test "a tower of five lifts takes the longest poles that fit, with its joints st
     piece(:upright, 64, 0, 64, 96), piece(:upright, 96, 0, 96, 64),
     piece(:upright, 96, 64, 96, 160), piece(:upright, 64, 96, 64, 160),
   ]
-  expect tally(scaffold.pieces).map(line => line.count) == [2, 2, 5, 5, 4, 4, 0]
+  expect tally(scaffold.pieces).map(line => line.count) == [2, 2, 5, 5, 4, 4, 0, 0, 0]
 }
 
 test "building a path again adds nothing" {

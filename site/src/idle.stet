@@ -90,11 +90,11 @@ fn pieces_in(bays: Set<Bay>, pieces: [Piece]) -> List<Piece> {
   pieces.flat_map(piece => {
     own = bays_of(piece)
     is_kept = match piece.kind {
-      :prop => true
+      :prop | :rope => true
       :ledger => return if walkways.has(piece) { [piece] } else { stretches_along(bays, piece) }
       :deck => bays.has(own[0]) or walkways.any(ledger => ledger.bears(piece.middle()))
       :ladder => bays.has(own[0]) and bays.has(own[0].moved(0, 1))
-      :upright | :brace => own.any(bay => bays.has(bay))
+      :upright | :brace | :jack => own.any(bay => bays.has(bay))
     }
 
     if is_kept { [piece] } else { [] }

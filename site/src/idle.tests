@@ -23,7 +23,7 @@ test "a post up to a dot leaves no piece in the picture or the tally" with test_
   draw(tab, [(592, 0), (592, 400)])
   expect tab.texts(css(".report")) == ["That stands by itself. Try something wilder."]
   expect count_of(tab, ".piece") == 0
-  expect tally_column(tab, 2) + tally_column(tab, 3) == List.filled(14, Text("0"))
+  expect tally_column(tab, 2) + tally_column(tab, 3) == List.filled(18, Text("0"))
 }
 
 test "a dot that's fenced off keeps its red mark and no tower, until Undo" with test_tabs {

@@ -6,6 +6,10 @@ import ./piece { Kind, Piece }
 
 pub const site = css(".stage [role=application]")
 
+pub const part_names: List<Text> = [
+  "long_pole", "medium_pole", "short_pole", "brace", "deck", "ladder", "prop", "jack", "rope",
+]
+
 pub fn open_empty() -> BrowserTab {
   tab = open_tab("/")
   tab.set_frame_rate(20)
@@ -54,7 +58,7 @@ pub fn lines_in(tab: BrowserTab, part: Str, picture: Str = ".stage") -> List<(Po
 // Every piece that is fixed in the picture.
 pub fn pictured_pieces(tab: BrowserTab, picture: Str = ".stage") -> List<Piece> {
   var pieces = List<Piece>()
-  for part in ["long_pole", "medium_pole", "short_pole", "brace", "ladder", "deck", "prop"] {
+  for part in part_names {
     for (from, to) in lines_in(tab, part, picture: picture) {
       pole = if from.x == to.x { Kind.upright } else { Kind.ledger }
       pieces.push(Piece { kind: Kind.from_name(part) else pole, from, to })

@@ -2,7 +2,7 @@
 import ./artwork { Clearing, InkLine, Washes }
 import ./chain
 import ./markers { Dust, Overhang, WeakSpot }
-import ./parts { Pieces }
+import ./parts { Pieces, before_ink, behind_ink }
 import ./piece { Piece }
 import ./scaffold { Scaffold }
 import ./scenery { Scenery }
@@ -19,8 +19,9 @@ pub view Still(scaffold: Scaffold, washes: [Wash], picked_out: Part? = none) {
     <Scenery/>
     for i, box in @drawing.clearings key i { <Clearing class="clearing" box={box}/> }
     <Washes washes={washes}/>
-    <Pieces pieces={scaffold.pieces} picked_out={picked_out}/>
+    <Pieces pieces={scaffold.pieces} layers={behind_ink} picked_out={picked_out}/>
     for i, stroke in @drawing.strokes key i { <InkLine class="ink" stroke={stroke}/> }
+    <Pieces pieces={scaffold.pieces} layers={before_ink} picked_out={picked_out}/>
   </g>
 }
 

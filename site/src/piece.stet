@@ -14,6 +14,8 @@ pub table Kind | girth: Girth {
   deck         | 4
   ladder       | 4
   prop         | 1
+  jack         | 1
+  rope         | 4
 }
 
 pub Kind is Json
@@ -31,6 +33,8 @@ pub fn is_standard(kind: Kind, from: Point, to: Point) -> Bool {
     :ladder => across == 0 and up == bay_size
     // A prop screws out to any length within its range, straight up or at a slant.
     :prop => 0 < to.y - from.y <= longest_pole and (across == 0 or across == up)
+    :jack => 0 < to.y - from.y <= longest_pole and across == 0
+    :rope => 0 < to.y - from.y and across == 0
   }
 }
 
@@ -74,20 +78,22 @@ pub fn Piece.covers(self, other: Piece) -> Bool {
 
 // Whether another piece can be clamped to this one at the point.
 pub fn Piece.bears(self, point: Point) -> Bool {
-  @runs_through(:upright, point) or @runs_through(:ledger, point)
+  @runs_through(:upright, point) or @runs_through(:ledger, point) or (@kind == :jack and @to == point)
 }
 
-// Whether a worker can step from this piece to the next, which takes a deck and a deck or a ladder.
+// Whether a worker can step from this piece to the next. Each is a deck or a ladder of either sort,
+// and only a rope ladder can carry on from another without a deck between them.
 pub fn Piece.leads_to(self, next: Piece) -> Bool {
   match next.kind {
     :ladder => @runs_through(:deck, next.from)
-    :deck if @kind == :ladder => next.runs_through(:deck, @to)
+    :rope => @runs_through(:deck, next.from) or (@kind == :rope and @to == next.from)
+    :deck if @kind is :ladder | :rope => next.runs_through(:deck, @to)
     :deck => @runs_through(:deck, next.from) or @runs_through(:deck, next.to)
     else => false
   }
 }
 
-pub fn Piece.is_ground_ladder(self) -> Bool { @kind == :ladder and @from.y == 0 }
+pub fn Piece.is_ground_ladder(self) -> Bool { @kind is :ladder | :rope and @from.y == 0 }
 
 // Whether two pieces lie along each other, so that one would hide part of the other. A deck or a
 // ladder is wide enough to show beside a piece of another kind.

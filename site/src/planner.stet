@@ -7,7 +7,7 @@ import ./geometry { Point, bay_size }
 import ./idle { is_loose, take_down_idle }
 import ./jobs { is_within_reach }
 import ./piece { Piece }
-import ./props { Propping, best_propping, contact }
+import ./props { Propping, best_propping }
 import ./scaffold { Scaffold }
 import ./silhouette { Cell, Silhouette, Wash, center_of }
 
@@ -35,7 +35,8 @@ spec fn is_joined(piece: Piece, end: Point, pieces: [Piece]) -> Bool {
       :upright | :ledger => other.bears(end)
       :brace => end == other.from or end == other.to
       :prop => end == other.from
-      :deck | :ladder => false
+      :jack => end == other.to
+      :deck | :ladder | :rope => false
     }
   }
 }
@@ -48,20 +49,20 @@ pub fn Plan.new(drawing: Drawing, earlier: [Piece] = []) -> Plan {
 
   washes = Silhouette(drawing.strokes).washes()
   var scaffold = Scaffold(drawing, solids: washes.map(wash => wash.box))
-  touching = earlier.filter(it => it.kind != :prop or contact(it, scaffold.bodies) is not none)
+  touching = earlier.filter(it => it.kind != :prop or scaffold.bodies.contact(it.to) is not none)
   scaffold.salvage(touching)
   clear_stubs(edit scaffold)
 
   // Nothing is idle until the new props have had the chance to use it. What comes down may then
   // have been in the way of a prop or a walkway, so this goes on until it has nothing new to try.
   free = free_bays(scaffold)
-  var tried = Set<List<Piece>>(), balance = propped_balance(scaffold)
+  var tried = Set<List<Piece>>(), balance = scaffold.balance()
   loop {
     tried.add(scaffold.pieces)
     add_props(edit scaffold, edit balance, free)
     framing.add_walkways(edit scaffold, free)
     if not take_down_idle(edit scaffold) { break }
-    balance = propped_balance(scaffold)
+    balance = scaffold.balance()
     if tried.has(scaffold.pieces) { break }
   }
 
@@ -77,13 +78,6 @@ fn add_props(edit scaffold: Scaffold, edit balance: Balance, free: Set<Bay>) {
     prop_flanks(edit scaffold, edit balance, free)
     if scaffold.pieces.size == size { return }
   }
-}
-
-fn propped_balance(scaffold: Scaffold) -> Balance {
-  props = scaffold.pieces.filter(piece => piece.kind == :prop)
-  var balance = Balance(scaffold.bodies)
-  balance.hold(props.filter_map(prop => contact(prop, scaffold.bodies)))
-  balance
 }
 
 // A stroke through the scaffolding leaves stubs that are of no use. Each one that's taken down may

@@ -228,7 +228,7 @@ fn spared(plan: Plan, earlier: [Piece]) -> Scaffold {
 // The plan as it would be if nothing came down for being idle.
 fn with_nothing_taken_down(plan: Plan, earlier: [Piece]) -> (List<Piece>, List<Point>) {
   var scaffold = spared(plan, earlier)
-  var balance = propped_balance(scaffold)
+  var balance = scaffold.balance()
   add_props(edit scaffold, edit balance, free_bays(scaffold))
   (scaffold.pieces, balance.weak_spots())
 }

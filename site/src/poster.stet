@@ -10,7 +10,7 @@ import ./scenery { margin, picture_height, picture_top, picture_width, road_dept
 import ./tally { Line, meters_of_pole, tally }
 
 const caption_height = 112
-const line_width = 162
+const line_width = 125
 
 pub view PosterDialog(plan: Plan, on.close) {
   <dialog.Dialog class="poster-dialog" aria-label="The finished picture" on.close={on.close()}>
@@ -60,8 +60,8 @@ view Poster(plan: Plan) {
 
 view TallyLine(line: Line, x: Int) {
   <g class="line" transform="translate({x} 56)">
-    <g transform="translate(24 18) scale(1.5)"><Miniature part={line.part}/></g>
-    <text x="58" y="18" font-size="22" font-weight="700">{line.count.with_commas()}</text>
-    <text x="58" y="36" font-size="14">{line.part.label}</text>
+    <g transform="translate(20 18) scale(1.25)"><Miniature part={line.part}/></g>
+    <text x="46" y="18" font-size="22" font-weight="700">{line.count.with_commas()}</text>
+    <text x="46" y="36" font-size="14">{line.part.label}</text>
   </g>
 }

@@ -12,7 +12,7 @@ test "the poster shows the finished work and its tally, even while the crew is b
   expect tab.texts(css(".poster .total")) == ["19 pieces, with 24 m of pole"]
   expect tab.texts(css(".poster .line text")) == [
     "1", "6 m pole", "2", "4 m pole", "5", "2 m pole", "4", "Brace", "3", "Deck", "3", "Ladder",
-    "1", "Screw prop",
+    "1", "Screw prop", "0", "Base jack", "0", "Rope ladder",
   ]
   tab.click("Close")
   expect count_of(tab, ".poster") == 0

@@ -7,9 +7,6 @@ import ./piece { Piece, longest_pole }
 import ./scaffold { Scaffold, falls_short, is_clear }
 import ./silhouette { Cell, center_of }
 
-// A prop is touching the drawing if its tip is this near a solid cell's center.
-const contact_radius = pen_radius + 2
-
 // How far short of its aim a prop may stop. One that stops sooner has run into something else.
 const most_shortfall = 12
 
@@ -21,9 +18,6 @@ pub data Propping { prop: Piece, held: Cell, bay: Bay? }
 
 // `lean` is -1, 0 or 1, and `rise` is the height of the overhang above the foot.
 data Aim { foot: Point, lean: Int, rise: Int, bay: Bay?, cost: Int }
-
-// The cell that a prop is holding up.
-pub fn contact(prop: Piece, bodies: Bodies) -> Cell? { bodies.solid_near(prop.to, contact_radius) }
 
 // The cheapest way to prop one of these spots, which are all on one body. The first spot is the one
 // that called for it, and `helps` says whether holding a cell would do what's wanted.
@@ -46,7 +40,7 @@ pub fn best_propping(
 
   for aim in aims {
     prop = screw_out(aim, scaffold) else continue
-    held = contact(prop, scaffold.bodies) else continue
+    held = scaffold.bodies.contact(prop.to) else continue
     if helps(held) and not scaffold.pieces.any(it => it.doubles(prop)) {
       return Propping { prop, held, bay: aim.bay }
     }

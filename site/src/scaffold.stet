@@ -1,25 +1,31 @@
 // The rules of the site. The planner and the crew only propose pieces, and a Scaffold decides.
 part proofs/scaffold
 
+import ./balance { Balance }
 import ./bodies { Bodies }
 import ./drawing { Drawing, pen_radius }
 import ./geometry { Box, Point }
 import ./piece { Piece }
 import ./silhouette { Silhouette }
 
-// A prop's tip may be this far from the edge of the ink. Its head fills some of that gap.
-const prop_play = 3
+// A prop's tip, a foot or a hook may be this far from the middle of a stroke, which is 3 from its
+// edge. The fitting on the end fills some of that gap.
+const touching_distance = pen_radius + 3
 
-// `solids` are the filled insides of the drawing. `pieces` are in the order they were added.
+// `solids` are the filled insides of the drawing, and `bodies` is the drawing as it's weighed.
+// `pieces` are in the order they were added.
 pub type Scaffold {
   pub readonly drawing: Drawing,
   pub readonly solids: List<Box>,
   pub readonly bodies: Frozen<Bodies>,
   pub readonly pieces: List<Piece>,
 }
-  // A piece is added only after the pieces that support it.
-  claim every i, piece in @pieces { is_supported(piece, @pieces[..i]) }
-  // No piece passes through the drawing, or into an area that's to be kept clear.
+  // A piece is added only after the pieces that support it, or that make firm the ink which does.
+  claim every i, piece in @pieces {
+    is_supported(piece, @pieces[..i]) or is_on_firm_ink(piece, @pieces[..i], @drawing, @bodies)
+  }
+  // No piece but a rope ladder passes through the drawing, and none into an area that's to be kept
+  // clear.
   claim every piece in @pieces { is_clear(piece, @drawing, @solids) }
   // Every prop touches the drawing.
   claim every piece in @pieces { not falls_short(piece, @drawing) }
@@ -40,6 +46,8 @@ pub fn Scaffold.take_down(edit self) {
   @pieces.clear()
 }
 
+pub fn Scaffold.balance(self) -> Balance { Balance(@bodies, pieces: @pieces) }
+
 // Whether there's something to clamp a piece to at this point.
 pub fn can_clamp(point: Point, pieces: [Piece]) -> Bool {
   point.y == 0 or pieces.any(other => other.bears(point))
@@ -50,9 +58,11 @@ fn has_way_in(piece: Piece, pieces: [Piece]) -> Bool {
   piece.is_ground_ladder() or pieces.any(other => other.leads_to(piece))
 }
 
+// Whether the ground and these pieces would hold the piece, with no help from the drawing.
 pub fn is_supported(piece: Piece, pieces: [Piece]) -> Bool {
   match piece.kind {
     :upright | :brace | :prop => can_clamp(piece.from, pieces)
+    :jack => false
 
     // A ledger is held at both ends. Its far end may meet the tip of a brace, and that triangle is
     // how a bridge gets out over empty air.
@@ -60,7 +70,7 @@ pub fn is_supported(piece: Piece, pieces: [Piece]) -> Bool {
       and (can_clamp(piece.to, pieces)
         or pieces.any(other => other.kind == :brace and other.to == piece.to))
 
-    :ladder =>
+    :ladder | :rope =>
       has_way_in(piece, pieces) and pieces.any(other => other.runs_through(:ledger, piece.to))
 
     :deck => has_way_in(piece, pieces)
@@ -70,24 +80,51 @@ pub fn is_supported(piece: Piece, pieces: [Piece]) -> Bool {
   }
 }
 
+fn is_on_firm_ink(piece: Piece, pieces: [Piece], drawing: Drawing, bodies: Frozen<Bodies>) -> Bool {
+  grip_on_ink(piece, pieces, drawing) is some(grip)
+    and Balance(bodies, pieces: pieces).is_firm(grip)
+}
+
+// The place where the drawing would hold this piece, if it were firm there.
+pub fn grip_on_ink(piece: Piece, pieces: [Piece], drawing: Drawing) -> Point? {
+  match piece.kind {
+    :prop | :jack if is_on_top_of_ink(piece.from, drawing) => underfoot(piece.from)
+    :rope if has_way_in(piece, pieces) and touches_ink(piece.to, drawing) => piece.to
+    else => none
+  }
+}
+
+// A foot has to have the stroke under it, and not just beside it.
+pub fn is_on_top_of_ink(foot: Point, drawing: Drawing) -> Bool {
+  drawing.strokes.any(stroke => {
+    stroke.comes_near(foot, touching_distance) and stroke.comes_near(underfoot(foot), pen_radius)
+  })
+}
+
+pub fn underfoot(foot: Point) -> Point { Point(foot.x, foot.y - touching_distance) }
+
+pub fn touches_ink(point: Point, drawing: Drawing) -> Bool {
+  drawing.strokes.any(stroke => stroke.comes_near(point, touching_distance))
+}
+
 pub fn is_clear(piece: Piece, drawing: Drawing, solids: [Box]) -> Bool {
   (line, girth) = (piece.line(), piece.kind.girth)
+  if not drawing.clearings.all(clearing => line.keeps_out_of(clearing, girth)) { return false }
+  if piece.kind == :rope { return true }
   (drawing.strokes.all(stroke => stroke.keeps_from(line, pen_radius + girth)))
-    and (drawing.clearings.all(clearing => line.keeps_out_of(clearing, girth)))
     and (solids.all(solid => line.keeps_out_of(solid, girth)))
 }
 
 // Whether this is a prop that doesn't get as far as any ink.
 pub fn falls_short(piece: Piece, drawing: Drawing) -> Bool {
-  piece.kind == :prop
-    and not drawing.strokes.any(stroke => stroke.comes_near(piece.to, pen_radius + prop_play))
+  piece.kind == :prop and not touches_ink(piece.to, drawing)
 }
 
 fn is_new(piece: Piece, pieces: [Piece]) -> Bool { pieces.all(other => not piece.doubles(other)) }
 
 pub fn Scaffold.accepts(self, piece: Piece) -> Bool {
   is_new(piece, @pieces)
-    and is_supported(piece, @pieces)
+    and (is_supported(piece, @pieces) or is_on_firm_ink(piece, @pieces, @drawing, @bodies))
     and is_clear(piece, @drawing, @solids)
     and not falls_short(piece, @drawing)
 }
@@ -114,7 +151,7 @@ pub fn Scaffold.salvage(edit self, pieces: [Piece]) {
 
 // The ladders and decks that lead from the ground to the one at this index, in walking order.
 pub fn Scaffold.way_to(self, index: Int) -> List<Piece> {
-  require 0 <= index < @pieces.size and @pieces[index].kind is :deck | :ladder
+  require 0 <= index < @pieces.size and @pieces[index].kind is :deck | :ladder | :rope
   claim result.size > 0 and result[0].is_ground_ladder()
   claim result[result.size - 1] == @pieces[index]
   claim every i in 1..result.size { result[i - 1].leads_to(result[i]) }
@@ -124,7 +161,7 @@ pub fn Scaffold.way_to(self, index: Int) -> List<Piece> {
 
   var way: List<Piece> = [@pieces[index]], at = index
   while not @pieces[at].is_ground_ladder() {
-    invariant 0 <= at < @pieces.size and @pieces[at].kind is :deck | :ladder
+    invariant 0 <= at < @pieces.size and @pieces[at].kind is :deck | :ladder | :rope
     invariant 0 < way.size <= @pieces.size - at and way[0] == @pieces[at]
 
     piece = @pieces[at]

@@ -1,4 +1,4 @@
-import ./helpers { drawing_of, piece }
+import ./helpers { drawing_of, piece, stroke }
 
 const left_leg = piece(:upright, 32, 0, 32, 64)
 const right_leg = piece(:upright, 64, 0, 64, 64)
@@ -80,4 +80,60 @@ test "the way to a deck goes up the ladder and along the walkway" {
   scaffold =
     built(tower + [piece(:upright, 96, 0, 96, 32), piece(:ledger, 64, 32, 96, 32), walkway])
   expect scaffold.way_to(7) == [ladder, deck, walkway]
+}
+
+// A beam from 100 to 400, just off the ground, with a dot over its left end.
+const beam = Drawing { strokes: [stroke([(100, 52), (400, 52)]), stroke([(150, 100), (150, 100)])] }
+
+fn under_beam(x: Int) -> Piece { piece(:prop, x, 0, x, 47) }
+
+test "nothing is fixed on ink that would fall, tip or sag" {
+  on_ink = each(
+    piece(:prop, 150, 57, 150, 95),
+    piece(:jack, 150, 57, 150, 64),
+    piece(:rope, 150, 0, 150, 54),
+  )
+  expect not built([], beam).accepts(on_ink)
+  expect not built([under_beam(142)], beam).accepts(on_ink)
+  expect not built([under_beam(246)], beam).accepts(on_ink)
+  expect built([under_beam(242)], beam).accepts(on_ink)
+  expect built([under_beam(142), under_beam(390)], beam).accepts(on_ink)
+}
+
+test "a foot is on top of the ink, and as close to it as a prop's tip" {
+  scaffold = built([under_beam(242)], beam)
+  expect [56, 57, 59, 60].map(y => scaffold.accepts(piece(:jack, 200, y, 200, 96)))
+    == [false, true, true, false]
+  expect not scaffold.accepts(piece(:jack, 200, 46, 200, 47))
+  expect not scaffold.accepts(piece(:jack, 20, 0, 20, 32))
+  expect not built([], drawing_of([(100, 0), (100, 200)])).accepts(piece(:jack, 106, 90, 106, 96))
+}
+
+test "two parts can't hold each other up" {
+  hook = stroke([(150, 52), (190, 52), (190, 150), (150, 150)])
+  drawing = Drawing { strokes: [hook, stroke([(140, 100), (170, 100)])] }
+  props: List<Piece> = [piece(:prop, 158, 57, 158, 95), piece(:prop, 162, 105, 162, 145)]
+  expect built(props + props, drawing).pieces == []
+  expect built([under_beam(178)] + props, drawing).pieces.size == 3
+}
+
+const raft: List<Piece> = [
+  under_beam(242), piece(:rope, 206, 0, 206, 54), piece(:jack, 192, 57, 192, 64),
+  piece(:jack, 224, 57, 224, 64), piece(:ledger, 192, 64, 224, 64), piece(:rope, 206, 54, 206, 64),
+  piece(:deck, 192, 64, 224, 64),
+]
+
+test "a deck on jacks is reached by one rope ladder to the ink, and another to its ledger" {
+  expect built(raft, beam).way_to(6) == [raft[1], raft[5], raft[6]]
+  missing = each(0..6)
+  expect not built(raft.filter(it => it != raft[missing]), beam).pieces.has(raft[6])
+}
+
+test "a rope ladder passes in front of ink and fills, but not into a clearing" {
+  (post, box) = (stroke([(100, 0), (100, 200)]), Box { left: 90, bottom: 40, right: 110, top: 60 })
+  rope = piece(:rope, 100, 0, 100, 207)
+  expect Scaffold(Drawing { strokes: [post] }, solids: [box]).accepts(rope)
+  expect not Scaffold(Drawing { strokes: [post] }).accepts(piece(:rope, 100, 0, 100, 208))
+  expect not Scaffold(Drawing { strokes: [post] }).accepts(piece(:rope, 100, 9, 100, 207))
+  expect not Scaffold(Drawing { strokes: [post], clearings: [box] }).accepts(rope)
 }

@@ -2,14 +2,16 @@
 import ./geometry { bay_size }
 import ./piece { Piece }
 
-pub table Part | label: Str   | color: Literal {
-  long_pole    | "6 m pole"   | "#34465e"
-  medium_pole  | "4 m pole"   | "#3f7f93"
-  short_pole   | "2 m pole"   | "#8494a5"
-  brace        | "Brace"      | "#a3adb8"
-  deck         | "Deck"       | "#b9773a"
-  ladder       | "Ladder"     | "#dfa617"
-  prop         | "Screw prop" | "#e8501f"
+pub table Part | label: Str    | color: Literal {
+  long_pole    | "6 m pole"    | "#34465e"
+  medium_pole  | "4 m pole"    | "#3f7f93"
+  short_pole   | "2 m pole"    | "#8494a5"
+  brace        | "Brace"       | "#a3adb8"
+  deck         | "Deck"        | "#b9773a"
+  ladder       | "Ladder"      | "#dfa617"
+  prop         | "Screw prop"  | "#e8501f"
+  jack         | "Base jack"   | "#d4149b"
+  rope         | "Rope ladder" | "#5c3410"
 }
 
 // The length of a piece that's level or upright.
@@ -34,6 +36,8 @@ pub fn Part.of(piece: Piece) -> Part {
     :deck => :deck
     :ladder => :ladder
     :prop => :prop
+    :jack => :jack
+    :rope => :rope
   }
 }
 

@@ -1,11 +1,7 @@
 import test_tabs { BrowserTab, css, open_tab, wait }
-import ./page_helpers { count_of, draw, lines_in, open_empty, site, tally_column }
+import ./page_helpers { count_of, draw, lines_in, open_empty, part_names, site, tally_column }
 
 with test_tabs
-
-const part_names: List<Text> = [
-  "long_pole", "medium_pole", "short_pole", "brace", "deck", "ladder", "prop",
-]
 
 // What someone would find by counting the picture, with the pieces in the workers' hands.
 fn counted(tab: BrowserTab) -> List<Text> {
@@ -23,9 +19,11 @@ fn measured(tab: BrowserTab) -> Text {
 
 test "an empty site has a tally of nothing" {
   tab = open_empty()
-  expect tally_column(tab, 1)
-    == ["6 m pole", "4 m pole", "2 m pole", "Brace", "Deck", "Ladder", "Screw prop"]
-  expect tally_column(tab, 2) == List.filled(7, Text("0"))
+  expect tally_column(tab, 1) == [
+    "6 m pole", "4 m pole", "2 m pole", "Brace", "Deck", "Ladder", "Screw prop", "Base jack",
+    "Rope ladder",
+  ]
+  expect tally_column(tab, 2) == List.filled(9, Text("0"))
   expect tab.texts(css(".tally dd")) == ["0", "0", "0 m"]
 }
 
@@ -34,10 +32,10 @@ test "an empty site has a tally of nothing" {
 test "a dot's tower has the parts that were worked out by hand" {
   tab = open_empty()
   draw(tab, [(336, 150)])
-  expect tally_column(tab, 2) == List.filled(7, Text("0"))
-  expect tally_column(tab, 3) == ["1", "2", "5", "4", "3", "3", "1"]
+  expect tally_column(tab, 2) == List.filled(9, Text("0"))
+  expect tally_column(tab, 3) == ["1", "2", "5", "4", "3", "3", "1", "0", "0"]
   wait(12s)
-  expect tally_column(tab, 2) == ["1", "2", "5", "4", "3", "3", "1"]
+  expect tally_column(tab, 2) == ["1", "2", "5", "4", "3", "3", "1", "0", "0"]
   expect tab.texts(css(".tally dd")) == ["19", "0", "24 m"]
 }
 
