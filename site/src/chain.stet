@@ -1,6 +1,7 @@
 // Where each worker in a gang's chain is, and each piece that they're passing along it.
 import ./crew { Gang }
 import ./geometry { bay_size }
+import ./jobs { stands_along }
 import ./piece { Piece }
 
 // How far above its feet a worker holds a piece.
@@ -32,13 +33,14 @@ fn stations(gang: Gang) -> List<Station> {
   van = parking_spot(gang)
   var found: List<Station> = [Station { at: van }, Station { at: Spot { x: van.x, y: 0.0 } }]
   var ladder_x: F64? = none
-  for piece in gang.way {
-    if piece.kind == :ladder {
-      ladder_x = F64(piece.from.x)
-    } else {
-      at = Spot { x: F64(piece.middle().x), y: F64(piece.from.y) + 3.5 }
-      found.push(Station { at, ladder_x: ladder_x.take() })
+  for i, piece in gang.way {
+    if piece.kind != :deck { ladder_x = F64(piece.from.x) }
+    for stand in stands_along(gang.way, i) {
+      at = Spot { x: F64(stand.x), y: F64(stand.y) + if piece.kind == :deck { 3.5 } else { 0.0 } }
+      found.push(Station { at, ladder_x })
     }
+
+    if piece.kind == :deck { ladder_x = none }
   }
 
   found

@@ -26,3 +26,11 @@ test "one lookout watches two props on the same bay" {
   props = [piece(:prop, 70, 64, 70, 80), piece(:prop, 90, 64, 90, 80)]
   expect lookouts(way + props).map(worker => worker.at.x) == [80.0]
 }
+
+test "a chain goes up rope ladders no more than a lift apart, and steps off onto the deck" {
+  ropes: List<Piece> = [
+    piece(:rope, 70, 0, 70, 84), piece(:rope, 70, 84, 70, 96), piece(:deck, 64, 96, 96, 96),
+  ]
+  spots = workers(Gang { column: 2, way: ropes, reach: 5.0 }).map(it => (it.at.x, it.at.y))
+  expect spots == [(80.0, 99.5), (70.0, 84.0), (70.0, 56.0), (70.0, 28.0), (80.0, 0.0)]
+}

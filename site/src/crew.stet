@@ -1,6 +1,6 @@
 // The crew puts a plan up, a piece at a time. Each ladder from the ground has its own gang, which
 // parks a van there and strings itself out along the decks to pass the pieces up.
-import ./jobs { Job, jobs_left }
+import ./jobs { Job, jobs_left, stands_along }
 import ./piece { Piece }
 import ./scaffold { Scaffold }
 
@@ -11,8 +11,8 @@ const seconds_to_park = 0.9
 // A gang with more jobs than this works faster in proportion, so that no drawing takes too long.
 const comfortable_load = 45.0
 
-// A chain's stations are numbered from the van, which is 0. The ground is 1, and then each deck has
-// one. `reach` is how far along them the gang's leader is.
+// A chain's stations are numbered from the van, which is 0. The ground is 1, and then each stand on
+// its way has one. `reach` is how far along them the gang's leader is.
 pub data Gang {
   key column: Int,
   jobs: List<Job> = [],
@@ -113,8 +113,9 @@ fn Gang.move_to_job(edit self, standing: Scaffold, stations: F64) -> Bool {
     @way = wanted
   }
 
-  @reach = toward(@reach, last_station(@way), stations)
-  @reach == last_station(@way)
+  post = last_station(@way) - F64(@jobs[0].stands_short)
+  @reach = toward(@reach, post, stations)
+  @reach == post
 }
 
 fn Gang.go_home(edit self, seconds: F64) {
@@ -125,7 +126,11 @@ fn Gang.go_home(edit self, seconds: F64) {
   }
 }
 
-fn last_station(way: [Piece]) -> F64 { F64(1 + way.count(piece => piece.kind == :deck)) }
+fn last_station(way: [Piece]) -> F64 {
+  var station = 1
+  for i in 0..way.size { station += stands_along(way, i).size }
+  F64(station)
+}
 
 fn shared_start(a: [Piece], b: [Piece]) -> Int {
   var size = 0

@@ -1,5 +1,5 @@
 import ./drawing { Drawing }
-import ./helpers { rectangle, stroke }
+import ./helpers { piece, rectangle, stroke }
 import ./inspector { inspect }
 import ./planner { Plan }
 import ./samples { Sample }
@@ -73,4 +73,16 @@ test "a gang whose tower is cut steps down to what's left, and builds the new pl
   expect crew.gangs.all(gang => gang.reach <= 4.0)
   _ = work_to_end(edit crew, edit left)
   expect Set.of(left.pieces) == Set.of(second.pieces)
+}
+
+// The shelf is at the second of the rope ladder's six stands.
+test "a prop on a shelf is fixed from part of the way up a rope ladder" {
+  (wall, shelf) = (rectangle(100, 0, 200, 188), stroke([(200, 60), (240, 60)]))
+  var plan = Scaffold(Drawing { strokes: [wall, shelf, stroke([(220, 100), (220, 100)])] })
+  var standing = copy plan, crew = Crew()
+  plan.salvage([piece(:rope, 190, 0, 190, 192), piece(:prop, 220, 65, 220, 95)])
+  crew.assign(plan, standing)
+  while crew.has_work() { crew.work(edit standing, tick) }
+  expect standing.pieces.size == 2
+    and crew.gangs.map(gang => (gang.column, gang.reach)) == [(5, 3.0)]
 }
