@@ -10,6 +10,33 @@ pub fn audit(pieces: [Piece]) {
   expect idle_bays(pieces) == []
   expect without_a_prop(pieces) == []
   expect stray_decks(pieces) == []
+  expect idle_ropes(pieces) == []
+}
+
+// The props and jacks that stand on ink.
+fn on_ink(pieces: [Piece]) -> List<Piece> {
+  poles = on_poles(pieces)
+  pieces.filter(it => it.kind is :prop | :jack and it.from.y > 0 and not poles.has(it.from))
+}
+
+// A rope ladder has to lead to a deck or to another, or pass within reach of a foot on the ink.
+fn idle_ropes(pieces: [Piece]) -> List<Piece> {
+  feet = on_ink(pieces).map(it => it.from)
+  onward = Set.of(pieces.filter(it => it.kind == :deck).flat_map(points_on))
+  pieces.filter(rope => {
+    rope.kind == :rope
+      and not onward.has(rope.to)
+      and not pieces.any(it => it.kind == :rope and it.from == rope.to)
+      and not stands_on(rope).any(at => feet.any(foot => foot.distance_to(at) <= 40.0))
+  })
+}
+
+fn stands_on(piece: Piece) -> List<Point> {
+  match piece.kind {
+    :deck => [piece.middle()]
+    :rope => points_on(piece)
+    else => []
+  }
 }
 
 // The poles and braces with an end that isn't on the ground, a pole, a brace or a prop's foot.
@@ -25,10 +52,10 @@ fn loose_ends(pieces: [Piece]) -> List<Piece> {
 
 fn props_of(pieces: [Piece]) -> List<Piece> { pieces.filter(it => it.kind == :prop) }
 
-// The pieces that aren't joined to any prop, or to a deck within reach of one, but by the ground.
+// The pieces that aren't joined to any prop, or to a stand within reach of one, but by the ground.
 fn without_a_prop(pieces: [Piece]) -> List<Piece> {
   feet = props_of(pieces).map(prop => prop.from)
-  stands = pieces.filter(it => it.kind == :deck).map(deck => deck.middle())
+  stands = pieces.flat_map(stands_on)
   var joined = Set.of(feet + stands.filter(at => feet.any(foot => foot.distance_to(at) <= 40.0)))
   var rest = pieces.filter(it => it.kind != :prop).map(points_on)
   loop {
@@ -104,7 +131,7 @@ fn stray_decks(pieces: [Piece]) -> List<Piece> {
       and not is_placed
       and not has_prop(x, y, props_of(pieces))
       and not ends_a_loaded_walkway(x, y, pieces)
-      and stranded(pieces.filter(it => it != deck)).all(it => it.kind is :deck | :ladder)
+      and stranded(pieces.filter(it => it != deck), pieces).all(it => it.kind is :deck | :ladder)
   })
 }
 
@@ -143,13 +170,13 @@ fn idle_bays(pieces: [Piece]) -> List<(Int, Int)> {
 
       bays.has((landing, y))
         and (span.any(bay => loaded.has(bay))
-          or span.any(bay => props_of(stranded(without(bay, pieces, bays))) != []))
+          or span.any(bay => props_of(stranded(without(bay, pieces, bays), pieces)) != []))
     })
 
     if carries_a_bridge { continue }
 
     // A walkway is no reason to keep it, and nor is a deck that leads to nothing else.
-    lost = stranded(without((x, y), pieces, bays))
+    lost = stranded(without((x, y), pieces, bays), pieces)
     if lost.all(
       it => it.kind is :deck | :ladder or (it.kind == :ledger and owners(it, bays) == [])
     ) {
@@ -170,14 +197,16 @@ fn owners(piece: Piece, bays: Set<(Int, Int)>) -> List<(Int, Int)> {
 }
 
 fn without(bay: (Int, Int), pieces: [Piece], bays: Set<(Int, Int)>) -> List<Piece> {
-  pieces.filter(it => it.kind == :prop or owners(it, bays) != [bay])
+  pieces.filter(it => it.kind is :prop | :jack | :rope or owners(it, bays) != [bay])
 }
 
 // The pieces that a crew couldn't put up in any order, from the ground and the decks that it has
-// got to.
-fn stranded(pieces: [Piece]) -> List<Piece> {
+// and rope ladders that it has got to. It takes all ink to be firm.
+fn stranded(pieces: [Piece], whole: [Piece]) -> List<Piece> {
+  footings = on_ink(whole).map(it => it.from)
   var firm = Set<Point>(), tips = Set<Point>(), trodden = Set<Point>(), stands = List<Point>()
   var left: List<Piece> = pieces
+  firm.extend(footings)
   loop {
     size = copy left.size
     left.retain(piece => {
@@ -187,6 +216,7 @@ fn stranded(pieces: [Piece]) -> List<Piece> {
         :ledger => is_start_firm and (firm.has(piece.to) or tips.has(piece.to))
         :deck => points.all(it => firm.has(it)) and points.any(it => trodden.has(it))
         :ladder => firm.has(piece.to) and (piece.from.y == 0 or trodden.has(piece.from))
+        :rope => piece.from.y == 0 or trodden.has(piece.from)
         else => is_start_firm
       }
 
@@ -195,7 +225,8 @@ fn stranded(pieces: [Piece]) -> List<Piece> {
       if piece.kind is :upright | :ledger { firm.extend(points) }
       if piece.kind is :deck | :ladder { trodden.extend(points) }
       if piece.kind == :brace { tips.add(piece.to) }
-      if piece.kind == :deck { stands.push(piece.middle()) }
+      if piece.kind == :rope { trodden.add(piece.to) }
+      stands.extend(stands_on(piece))
       false
     })
 
@@ -221,4 +252,11 @@ test "the auditor finds a bare pole, a lone leg, and a bay or a deck that serves
 
   deck = helpers.piece(:deck, 32, 32, 64, 32)
   expect stray_decks(propped + [helpers.piece(:ladder, 42, 0, 42, 32), deck]) == [deck]
+}
+
+test "the auditor finds a rope ladder that leads to no prop" {
+  (prop, rope) = (helpers.piece(:prop, 48, 105, 48, 130), helpers.piece(:rope, 70, 0, 70, 102))
+  audit([rope, prop])
+  far = helpers.piece(:rope, 90, 0, 90, 102)
+  expect idle_ropes([rope, prop, far]) == [far]
 }

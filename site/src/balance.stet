@@ -39,13 +39,17 @@ pub fn Balance.new(bodies: Frozen<Bodies>, pieces: [Piece] = []) -> Balance {
 pub fn Balance.hold(edit self, cells: [Cell]) {
   for cell in cells {
     body = @body_at(cell)
-    x: Int = center_of(cell).x
-    (left, right) = @held[body] else (x, x)
-    @held[body] = (min(left, x), max(right, x))
+    @held[body] = widened(@held[body], cell)
   }
 
   starts = cells.map(cell => @slice_at(cell))
   spread(edit @slack, starts, @bodies.slices)
+}
+
+fn widened(held: (Int, Int)?, cell: Cell) -> (Int, Int) {
+  x: Int = center_of(cell).x
+  (left, right) = held else (x, x)
+  (min(left, x), max(right, x))
 }
 
 // Gives these slices a whole span of slack, and their neighbors what's left of it. Support carries
@@ -108,9 +112,42 @@ pub fn Balance.is_failing(self, cell: Cell) -> Bool {
 pub fn Balance.is_firm(self, point: Point) -> Bool {
   cell = @bodies.contact(point) else return false
   body = @body_at(cell)
-  (left, right) = @held[body] else return false
-  @slack_at(cell) > 0
-    and left - tipping_allowance <= @bodies.lumps[body].center() <= right + tipping_allowance
+  @slack_at(cell) > 0 and is_steady(@bodies.lumps[body], @held[body])
+}
+
+fn is_steady(body: Body, held: (Int, Int)?) -> Bool {
+  (left, right) = held else return false
+  left - tipping_allowance <= body.center() <= right + tipping_allowance
+}
+
+// The undersides that would give way, a body at a time from the lowest up.
+pub fn Balance.failures(self) -> List<Cell> {
+  @undersides().filter(cell => @is_failing(cell)).sorted_by(cell => @body_at(cell))
+}
+
+// The undersides where a prop would keep this cell from sagging.
+pub fn Balance.carriers(self, cell: Cell) -> List<Cell> {
+  @span_of(cell).map(index => @bodies.slices[index].bottom).filter(it => not is_on_ground(it))
+}
+
+// How much good a prop would do here. That's the number of slices that would stop sagging, and a
+// span's worth more if the body would stop tipping.
+pub fn Balance.relief(self, cell: Cell) -> Int {
+  (body, held) = (@bodies.lumps[@body_at(cell)], @held[@body_at(cell)])
+  is_saved = not is_steady(body, held) and is_steady(body, widened(held, cell))
+  @span_of(cell).count(index => @slack[index] == 0) + if is_saved { longest_span } else { 0 }
+}
+
+// The slices that would have some slack if this cell were held.
+fn Balance.span_of(self, cell: Cell) -> List<Int> {
+  var span = Set.of([@slice_at(cell)]), done = 0
+  for _ in 1..longest_span {
+    size = copy span.size
+    for i in done..size { span.extend(@bodies.slices[span.key_at(i)].beside) }
+    done = size
+  }
+
+  span.keys()
 }
 
 pub fn Balance.is_one_body(self, a: Cell, b: Cell) -> Bool { @body_at(a) == @body_at(b) }

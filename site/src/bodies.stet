@@ -3,7 +3,7 @@
 import ./drawing { pen_radius }
 import ./geometry { Point }
 import ./silhouette {
-  Cell, Silhouette, cell_count, center_of, each_cell_near, grid_width, is_on_ground,
+  Cell, Silhouette, cell_count, center_of, grain, each_cell_near, grid_width, is_on_ground,
 }
 
 // A piece is touching the drawing if it's this near a solid cell's center.
@@ -80,6 +80,13 @@ pub fn Bodies.slice_at(self, cell: Cell) -> Int? {
   }
 
   none
+}
+
+// The top cell of each slice from one x to another.
+pub fn Bodies.tops_between(self, left: Int, right: Int) -> List<Cell> {
+  @columns[left / grain..min(right / grain + 1, grid_width)].flat_map(
+    column => column.map(index => @slices[index].top)
+  )
 }
 
 // Whether there's nothing but air between this underside and the ground.

@@ -4,6 +4,7 @@ import ./drawing { Drawing }
 import ./geometry { Point, site_height, site_width }
 import ./gesture { Gesture, Tool }
 import ./piece { Piece }
+import ./planner { Plan }
 
 // A press at the first point, and a drag through the rest.
 pub data Sweep { tool: Tool, path: List<Point> }
@@ -12,6 +13,10 @@ pub fn Sweep.gesture(self, drawing: Drawing) -> Gesture {
   var gesture = Gesture(@tool, :blue, @path[0], drawing)
   for point in @path[1..] { gesture.move_to(point, drawing) }
   gesture
+}
+
+pub fn after(plan: Plan, tool: Tool, path: [(Int, Int)]) -> Plan {
+  through(tool, path).gesture(plan.scaffold.drawing).revise(plan) else panic("that should change the drawing")
 }
 
 // A wandering line, or now and then a clearing.

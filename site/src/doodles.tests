@@ -2,6 +2,7 @@
 import random
 import extra/undo
 import ./auditor { audit }
+import ./chain
 import ./crew { Gang }
 import ./doodler { any_sweep, scribble, sweep_at }
 import ./engineer { inspect_plan, inspect_standing }
@@ -13,10 +14,25 @@ import ./project { Project }
 import ./report { report }
 
 // The gang's leader stands on the last deck of a job's way, or else on the ground by the van. From
-// there, the far corners of the bay are 36 away.
+// there, the far corners of the bay are 36 away. One on a rope ladder is watched at work instead.
 fn is_in_arms_reach(job: Job, gang: Gang) -> Bool {
+  if job.way.last()?.kind == :rope { return true }
   feet = job.way.last()?.middle() else Point(gang.column * 32 + 16, 0)
   feet.distance_to(job.piece.from) <= 40.0
+}
+
+fn work_watching_ropes(edit project: Project) {
+  on_ropes = project.crew.gangs
+    .filter_map(gang => gang.jobs.first())
+    .filter(job => job.way.last()?.kind == :rope)
+  project.work(0.05)
+  for job in on_ropes {
+    if not project.standing.pieces.has(job.piece) { continue }
+    gang =
+      project.crew.gangs.first_where(it => it.column == job.column) else panic("it's still on site")
+    leader = chain.workers(gang)[0].at
+    expect (leader.x - F64(job.piece.from.x)).hypot(leader.y - F64(job.piece.from.y)) <= 40.0
+  }
 }
 
 fn work_for(edit project: Project, ticks: Int) {
@@ -25,7 +41,7 @@ fn work_for(edit project: Project, ticks: Int) {
     expect gang.jobs.all(job => not job.way.is_empty() or job.piece.from.y <= 32)
   }
 
-  for _ in 0..ticks { project.work(0.05) }
+  for _ in 0..ticks { work_watching_ropes(edit project) }
   for gang in project.crew.gangs {
     expect gang.way.all(piece => project.standing.pieces.has(piece))
   }

@@ -24,6 +24,7 @@ pub fn inspect_plan(plan: Plan) {
 
   survey = Survey(drawing.strokes, fills)
   expect plan.weak_spots.filter(mark => has_easy_prop(mark, survey, drawing.clearings)) == []
+  expect easy_from_ink(plan.weak_spots, plan.scaffold.pieces, survey, drawing.clearings) == []
 }
 
 // Every prop touches ink, all that would fall is marked, and every mark is on the drawing.
@@ -42,18 +43,18 @@ fn touches_ink(prop: Piece, drawing: Drawing) -> Bool {
   })
 }
 
-fn is_solid(survey: Survey, peg: Int) -> Bool {
-  survey.to_ink[peg] <= grip or survey.is_filled[peg]
+fn is_solid(survey: Survey, peg: Int, radius: F64 = grip) -> Bool {
+  survey.to_ink[peg] <= radius or survey.is_filled[peg]
 }
 
 // The pegs of each lump that hangs together.
-fn lumps(survey: Survey) -> List<Set<Int>> {
+fn lumps(survey: Survey, radius: F64 = grip) -> List<Set<Int>> {
   var found = List<Set<Int>>(), is_seen = List.filled(peg_count, false)
   for start in 0..peg_count {
-    if is_seen[start] or not is_solid(survey, start) { continue }
+    if is_seen[start] or not is_solid(survey, start, radius: radius) { continue }
     var lump = Set<Int>(), ahead: List<Int> = [start]
     while ahead.pop() is some(peg) {
-      if is_seen[peg] or not is_solid(survey, peg) { continue }
+      if is_seen[peg] or not is_solid(survey, peg, radius: radius) { continue }
       is_seen[peg] = true
       lump.add(peg)
       ahead.extend(beside(peg))
@@ -67,9 +68,8 @@ fn lumps(survey: Survey) -> List<Set<Int>> {
 
 // A point of the drawing that would fall and has no red mark, if there's one.
 fn unmarked_fall(survey: Survey, props: [Piece], marks: [Point]) -> Point? {
-  heads = props.flat_map(prop => pegs_in(Box.around(prop.to, prop.to), margin: spacing))
   for lump in lumps(survey) {
-    held = lump.keys().filter(peg => point_of(peg).y == 0) + heads.filter(peg => lump.has(peg))
+    held = held_pegs(lump, props)
     own_marks = marks.filter(mark => lump.has(peg_at(mark)))
     if own_marks.is_empty() and tips(lump, held, survey) { return point_of(lump.key_at(0)) }
     for point in out_of_span(lump, held) {
@@ -80,17 +80,22 @@ fn unmarked_fall(survey: Survey, props: [Piece], marks: [Point]) -> Point? {
   none
 }
 
-fn tips(lump: Set<Int>, held: [Int], survey: Survey) -> Bool {
+fn held_pegs(lump: Set<Int>, props: [Piece], margin: Int = spacing) -> List<Int> {
+  heads = props.flat_map(prop => pegs_in(Box.around(prop.to, prop.to), margin: margin))
+  lump.keys().filter(peg => point_of(peg).y == 0) + heads.filter(peg => lump.has(peg))
+}
+
+fn tips(lump: Set<Int>, held: [Int], survey: Survey, allowance: Int = tipping_distance) -> Bool {
   heavy = lump.keys().filter(peg => survey.to_ink[peg] <= F64(pen_radius) or survey.is_filled[peg])
   center = heavy.sum(peg => point_of(peg).x) / heavy.size
-  held.all(peg => point_of(peg).x < center - tipping_distance)
-    or held.all(peg => point_of(peg).x > center + tipping_distance)
+  held.all(peg => point_of(peg).x < center - allowance)
+    or held.all(peg => point_of(peg).x > center + allowance)
 }
 
 // The points that are too far sideways from what's held. Going up or down through a lump is free.
-fn out_of_span(lump: Set<Int>, held: [Int]) -> List<Point> {
+fn out_of_span(lump: Set<Int>, held: [Int], span: Int = breaking_span) -> List<Point> {
   var safe = Set<Int>(), ahead: List<Int> = held
-  for _ in 0..=breaking_span by spacing {
+  for _ in 0..=span by spacing {
     var further = List<Int>()
     while ahead.pop() is some(peg) {
       if not lump.has(peg) or not safe.add(peg) { continue }
@@ -102,6 +107,76 @@ fn out_of_span(lump: Set<Int>, held: [Int]) -> List<Point> {
   }
 
   lump.keys().filter(peg => not safe.has(peg)).map(point_of)
+}
+
+// Strokes that barely touch or barely miss may count either way. So the drawing is taken apart into
+// lumps twice, with a pen that's a little too wide and one that's a little too narrow.
+fn readings(survey: Survey) -> List<List<Set<Int>>> { [lumps(survey), lumps(survey, radius: 3.0)] }
+
+// Whether a lump at the point is firm on the ground and these props, by the limits that are given.
+fn is_firm(
+  point: Point,
+  reading: [Set<Int>],
+  props: [Piece],
+  survey: Survey,
+  limits: (Int, Int),
+) -> Bool {
+  near = pegs_in(Box.around(point, point), margin: 6)
+  reading.filter(lump => near.any(peg => lump.has(peg))).any(lump => {
+    held = held_pegs(lump, props, margin: 6)
+    sagging = Set.of(out_of_span(lump, held, span: limits.0))
+    not tips(lump, held, survey, allowance: limits.1)
+      and near.any(peg => lump.has(peg) and not sagging.has(point_of(peg)))
+  })
+}
+
+// Those of the pieces on ink that were fixed while it would clearly still fall, tip or sag.
+pub fn on_weak_ink(
+  on_ink: [Piece],
+  pieces: [Piece],
+  drawing: Drawing,
+  fills: [Box],
+) -> List<Piece> {
+  if on_ink.is_empty() { return [] }
+  survey = Survey(drawing.strokes, fills)
+  both = readings(survey)
+  on_ink.filter(fixed => {
+    earlier = pieces[..pieces.find(fixed) else panic("it's one of the pieces")]
+    props = earlier.filter(it => it.kind == :prop)
+    end = if fixed.kind == :rope { fixed.to } else { fixed.from }
+    not both.any(reading => is_firm(end, reading, props, survey, (breaking_span, tipping_distance)))
+  })
+}
+
+// The marks that are well within an upright prop's length of ink that's clearly firm and not steep,
+// with plenty of room for the prop, and for a rope ladder from the ground.
+fn easy_from_ink(marks: [Point], pieces: [Piece], survey: Survey, clearings: [Box]) -> List<Point> {
+  if marks.is_empty() { return [] }
+  (both, props) = (readings(survey), pieces.filter(it => it.kind == :prop))
+  marks.filter(mark => {
+    feet = surface(mark.x - 8, mark.x + 8, mark.y - 24, survey) else return false
+    shaft = Box.around(Point(mark.x, feet[0].y + 24), Point(mark.x, mark.y - 14))
+    mark.y - feet[0].y <= 80
+      and is_roomy(shaft, survey, clearings)
+      and clearings.all(
+        area => area.left > mark.x + 48 or area.right < mark.x - 48 or area.bottom > mark.y
+      )
+      and feet.all(foot => both.all(reading => is_firm(foot, reading, props, survey, (72, 0))))
+  })
+}
+
+// The top of the ink that's next below this height, at each end of a stretch. It's none if the ink
+// is missing anywhere along the stretch, or slopes by more than 45 degrees.
+fn surface(left: Int, right: Int, below: Int, survey: Survey) -> List<Point>? {
+  var tops = List<Point>()
+  for x in left..=right by 4 {
+    var y = below
+    while y > 0 and not is_solid(survey, peg_at(Point(x, y)), radius: 4.0) { y -= 1 }
+    if y <= 0 or y == below or ((tops.last()?.y else y) - y).abs() > 4 { return none }
+    tops.push(Point(x, y))
+  }
+
+  [tops[0], tops[tops.size - 1]]
 }
 
 // Whether there's plenty of room for an upright prop under the mark, and a plain tower under that.
@@ -159,4 +234,21 @@ test "the engineer finds a prop that falls short, and a mark that a prop could r
   (survey, mark) = (Survey(dot.strokes, []), Point(334, 146))
   expect has_easy_prop(mark, survey, [])
   expect not has_easy_prop(mark, survey, [Box { left: 300, bottom: 0, right: 400, top: 58 }])
+}
+
+test "the engineer finds a prop that's on a beam too soon, and a mark that one could reach" {
+  (beam, dot) = (stroke([(300, 200), (700, 200)]), stroke([(400, 260), (400, 260)]))
+  drawing = Drawing { strokes: [beam, dot] }
+  (left, right, upper) =
+    (prop_to(400, 195), prop_to(600, 195), helpers.piece(:prop, 400, 205, 400, 255))
+  expect on_weak_ink([upper], [left, right, upper], drawing, []) == []
+  expect on_weak_ink([upper], [left, upper, right], drawing, []) == [upper]
+  expect on_weak_ink([upper], [prop_to(530, 195), prop_to(534, 195), upper], drawing, []) == [upper]
+
+  (survey, marks) = (Survey(drawing.strokes, []), [Point(398, 258)])
+  expect easy_from_ink(marks, [left, right], survey, []) == marks
+  expect easy_from_ink(marks, [left], survey, []) == []
+  expect easy_from_ink(marks, [left, right], survey, [
+    Box { left: 0, bottom: 0, right: 900, top: 26 },
+  ]) == []
 }

@@ -30,6 +30,16 @@ pub fn Box.around(a: Point, b: Point) -> Box {
   Box { left: min(a.x, b.x), bottom: min(a.y, b.y), right: max(a.x, b.x), top: max(a.y, b.y) }
 }
 
+// The smallest box that has all of these points.
+pub fn Box.round(points: [Point]) -> Box? {
+  (xs, ys) = (points.map(it => it.x), points.map(it => it.y))
+  Box.around(Point(try xs.min(), try ys.min()), Point(try xs.max(), try ys.max()))
+}
+
+pub fn Box.grown_by(self, margin: Int) -> Box {
+  Box.around(Point(@left - margin, @bottom - margin), Point(@right + margin, @top + margin))
+}
+
 pub fn Box.has(self, point: Point) -> Bool {
   @left <= point.x <= @right and @bottom <= point.y <= @top
 }

@@ -2,6 +2,7 @@
 import ./bays { Bay }
 import ./framing { is_walkway_level }
 import ./geometry { Box, Point, bay_size }
+import ./jobs { can_reach, is_within_reach }
 import ./layout { Layout, bays_of }
 import ./piece { Piece }
 import ./scaffold { Scaffold, can_clamp }
@@ -14,7 +15,7 @@ pub fn take_down_idle(edit scaffold: Scaffold) -> Bool {
 
   var has_changed = false
   loop {
-    useful = without_loose_ends(pieces_in_use(scaffold.pieces))
+    useful = without_loose_ends(without_spare_ropes(pieces_in_use(scaffold), scaffold))
     if useful == scaffold.pieces { return has_changed }
     scaffold.take_down()
     scaffold.salvage(useful)
@@ -56,32 +57,56 @@ fn meets(piece: Piece, point: Point) -> Bool {
 
 // The pieces of the bays that hold up a prop, and of as few others as the crew needs to build
 // those.
-fn pieces_in_use(pieces: [Piece]) -> List<Piece> {
-  layout = Layout(pieces)
+fn pieces_in_use(scaffold: Scaffold) -> List<Piece> {
+  (pieces, layout) = (scaffold.pieces, Layout(scaffold.pieces))
   if pieces_in(layout.bearing, pieces) == pieces { return pieces }
 
   // Where either would do, a whole bay is kept and not just one of its poles.
   var kept = Set.of(pieces.flat_map(bays_of))
   spare = kept.keys().filter(bay => not layout.bearing.has(bay))
-  shed(edit kept, spare.sorted_by(bay => not layout.is_framed(bay)), layout, pieces)
-  in_building_order(pieces_in(kept, pieces)).0
+  shed(edit kept, spare.sorted_by(bay => not layout.is_framed(bay)), layout, scaffold)
+  in_building_order(pieces_in(kept, pieces), scaffold).0
 }
 
 // Drops each of these bays that the bearing ones can be built without, from the last to the first.
 // Nearly always that's all of them, so it tries them together before it tries them by halves.
-fn shed(edit kept: Set<Bay>, spare: [Bay], layout: Layout, pieces: [Piece]) {
+fn shed(edit kept: Set<Bay>, spare: [Bay], layout: Layout, scaffold: Scaffold) {
   gone = layout.with_loads(spare)
   fewer = Set.of(kept.keys().filter(bay => not gone.has(bay)))
-  (_, stranded) = in_building_order(pieces_in(fewer, pieces))
+  (_, stranded) = in_building_order(pieces_in(fewer, scaffold.pieces), scaffold)
 
   // A deck or a ladder is only there for getting to the rest.
-  missed = stranded.filter(piece => piece.kind is not :deck | :ladder).flat_map(bays_of)
-  if not missed.any(bay => layout.bearing.has(bay)) {
+  missed = stranded.filter(piece => piece.kind is not :deck | :ladder | :rope)
+  if not missed.any(it => it.kind == :prop or bays_of(it).any(bay => layout.bearing.has(bay))) {
     kept = fewer
   } else if spare.size > 1 {
-    shed(edit kept, spare[spare.size / 2..], layout, pieces)
-    shed(edit kept, spare[..spare.size / 2], layout, pieces)
+    shed(edit kept, spare[spare.size / 2..], layout, scaffold)
+    shed(edit kept, spare[..spare.size / 2], layout, scaffold)
   }
+}
+
+// Drops each rope ladder that all the other parts can be built without, from the longest down.
+fn without_spare_ropes(take pieces: List<Piece>, site: Scaffold) -> List<Piece> {
+  var kept = pieces
+  for rope in kept.filter(it => it.kind == :rope).sorted_by(it => it.from.y - it.to.y) {
+    others = kept.filter(it => it != rope)
+    if is_only_way(rope, others) { continue }
+    (order, stranded) = in_building_order(others, site)
+    if stranded.all(it => it.kind == :rope) { kept = order }
+  }
+
+  kept
+}
+
+// Whether some piece plainly needs this rope ladder, which saves trying to build them without it.
+fn is_only_way(rope: Piece, others: [Piece]) -> Bool {
+  others.any(piece => {
+    if rope.leads_to(piece) {
+      return not others.any(it => it != piece and it.leads_to(piece))
+    }
+
+    can_reach(piece.from, [rope]) and not is_within_reach(piece, others)
+  })
 }
 
 // The pieces that make up these bays, and the walkways from one of them to another.

@@ -1,17 +1,12 @@
 import test_tabs { css, wait }
 import ./bays { Bay, built_bays }
-import ./doodler { Sweep }
+import ./doodler { after }
 import ./geometry { Point }
 import ./gesture { Tool }
 import ./helpers { piece }
 import ./page_helpers { count_of, draw, open_empty, pictured_pieces, tally_column }
 import ./planner { Plan }
 import ./project { Project }
-
-fn after(plan: Plan, tool: Tool, path: [(Int, Int)]) -> Plan {
-  sweep = Sweep { tool, path: path.map(((x, y)) => Point(x, y)) }
-  sweep.gesture(plan.scaffold.drawing).revise(plan) else panic("that should change the drawing")
-}
 
 fn dot_in_the_sky() -> Plan { after(Plan.empty(), :pen, [(592, 400)]) }
 

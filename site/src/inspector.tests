@@ -1,6 +1,7 @@
 // A slow, plain check of the site's rules, which shares no code with Scaffold. It measures real
 // distances, and walks the site as a worker would.
 import ./drawing { Drawing, pen_radius }
+import ./engineer { on_weak_ink }
 import ./geometry { Box, Point }
 import ./helpers { drawing_of }
 import ./piece { Piece }
@@ -9,7 +10,9 @@ import ./survey { Survey, distance_to_line, peg_at }
 
 pub fn inspect(scaffold: Scaffold) {
   (pieces, drawing) = (scaffold.pieces, scaffold.drawing)
-  expect unsupported(pieces) == []
+  on_ink = unsupported(pieces)
+  expect on_ink.filter(piece => not meets_ink(piece, drawing)) == []
+  expect on_weak_ink(on_ink, pieces, drawing, scaffold.solids) == []
   inspect_picture(pieces, drawing, scaffold.solids)
 }
 
@@ -26,7 +29,16 @@ pub fn inspect_picture(pieces: [Piece], drawing: Drawing, fills: [Box]) {
 }
 
 fn is_shut_in(piece: Piece, insides: [Bool]) -> Bool {
-  points_on(piece).any(point => insides[peg_at(point)])
+  piece.kind != :rope and points_on(piece).any(point => insides[peg_at(point)])
+}
+
+// Whether it's a rope ladder whose top touches a stroke, or a prop or a jack that stands on one.
+fn meets_ink(piece: Piece, drawing: Drawing) -> Bool {
+  end = if piece.kind == :rope { piece.to } else { piece.from }
+  piece.kind is :prop | :jack | :rope and drawing.strokes.any(line => any i in 1..line.points.size {
+    (a, b) = (line.points[i - 1], line.points[i])
+    distance_to_line(end, a, b) <= 7.0 and (piece.kind == :rope or min(a.y, b.y) < end.y)
+  })
 }
 
 // Each whole-numbered point along a piece.
@@ -47,6 +59,7 @@ pub fn hits(piece: Piece, drawing: Drawing) -> Bool {
     }
   }
 
+  if piece.kind == :rope { return false }
   room = F64(pen_radius + piece.kind.girth) - 0.001
   for stroke in drawing.strokes {
     for i in 1..stroke.points.size {
@@ -59,7 +72,7 @@ pub fn hits(piece: Piece, drawing: Drawing) -> Bool {
   false
 }
 
-// The pieces that were put up with nothing yet there to hold them.
+// The pieces that were put up with no ground or scaffolding yet there to hold them.
 fn unsupported(pieces: [Piece]) -> List<Piece> {
   var on_poles = Set<Point>(), brace_tips = Set<Point>(), loose = List<Piece>()
   for piece in pieces {
@@ -68,26 +81,33 @@ fn unsupported(pieces: [Piece]) -> List<Piece> {
       :ledger => is_start_held and (on_poles.has(piece.to) or brace_tips.has(piece.to))
       :deck => points_on(piece).all(point => on_poles.has(point))
       :ladder => is_start_held and on_poles.has(piece.to)
+      :rope => on_poles.has(piece.to)
+      :jack => false
       else => is_start_held
     }
 
     if not is_held { loose.push(piece) }
     if piece.kind is :upright | :ledger { on_poles.extend(points_on(piece)) }
+    if piece.kind == :jack { on_poles.add(piece.to) }
     if piece.kind == :brace { brace_tips.add(piece.to) }
   }
 
   loose
 }
 
-// The decks that a worker can't get to, whatever order the pieces came in.
+// The decks and rope ladders that a worker can't get to, whatever order the pieces came in.
 pub fn cut_off_decks(pieces: [Piece]) -> List<Piece> {
-  var visited = Set<Point>(), ahead = pieces.filter(piece => piece.kind is :deck | :ladder)
-  while ahead.find_where(piece => points_on(piece).any(p => p.y == 0 or visited.has(p)))
-      is some(i) {
-    visited.extend(points_on(ahead.remove(i)))
+  var visited = Set<Point>(), ahead = pieces.filter(piece => piece.kind is :deck | :ladder | :rope)
+  while ahead.find_where(piece => ways_on(piece).any(p => p.y == 0 or visited.has(p))) is some(i) {
+    piece = ahead.remove(i)
+    visited.extend(ways_on(piece) + [piece.to])
   }
 
-  ahead.filter(piece => piece.kind == :deck)
+  ahead.filter(piece => piece.kind != :ladder)
+}
+
+fn ways_on(piece: Piece) -> List<Point> {
+  if piece.kind == :rope { [piece.from] } else { points_on(piece) }
 }
 
 test "the inspector finds a pole in the air, a pole through ink and a deck with no ladder" {

@@ -63,7 +63,9 @@ fn post_for(point: Point, earlier: [Piece]) -> Int? {
   deck = earlier.find_last_where(it => it.kind == :deck and is_near(it.middle(), point))
   if deck is not none { return deck }
   earlier.find_last_where(
-    it => it.kind == :rope and (it.from.x - point.x).abs() <= arms_reach and stands_on(it).any(stand => is_near(stand, point))
+    it => it.kind == :rope
+      and (it.from.x - point.x).abs() <= arms_reach
+      and stands_on(it).any(stand => is_near(stand, point))
   )
 }
 

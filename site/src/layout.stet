@@ -47,7 +47,8 @@ pub fn Layout.new(pieces: [Piece]) -> Layout {
     hangers.flat_map(bays_of).filter(bay => framed.has(bay.moved(0, 1)) and not climbed.has(bay))
 
   var layout = Layout { framed, hung: Set.of(hung) }
-  under_props = pieces.filter(it => it.kind == :prop).flat_map(bays_of)
+  under_props =
+    pieces.filter(it => it.kind == :prop and can_clamp(it.from, pieces)).flat_map(bays_of)
   layout.bearing = spread(under_props, bay => layout.supports(bay))
   layout
 }

@@ -3,17 +3,19 @@ import ./piece { Piece }
 import ./tally { Part }
 
 // From the back to the front.
-pub const behind_ink: List<Part> = [:brace, :ladder, :short_pole, :medium_pole, :long_pole, :deck, :prop, :jack]
+pub const behind_ink: List<Part> = [
+  :brace, :ladder, :short_pole, :medium_pole, :long_pole, :deck, :prop, :jack,
+]
 
 pub const before_ink: List<Part> = [:rope]
 
 table thickness(part: Part) -> F64 {
-  :brace  => 1.3
-  :ladder => 1.3
-  :deck   => 1.0
-  :prop   => 2.0
+  :brace         => 1.3
+  :ladder        => 1.3
+  :deck          => 1.0
+  :prop          => 2.0
   :jack or :rope => 1.8
-  else    => 2.4
+  else           => 2.4
 }
 
 pub view Pieces(pieces: [Piece], layers: [Part], picked_out: Part?) {
@@ -109,6 +111,6 @@ table miniature_shape(part: Part) -> Str {
   :deck        => "M -11 -2 h 22 v 4 h -22 Z"
   :ladder      => "M -12 -3 h 24 m 0 6 h -24 m 4 0 v -6 m 5.3 0 v 6 m 5.4 0 v -6 m 5.3 0 v 6"
   :prop        => "M -9 0 h 18 m 0 -4 v 8 m -9 -1 v -6 m -9 0 v 6"
-  :jack => "M -8 -1.5 h 17 v 3 h -17 Z M -9 -6 l 4 4 v 4 l -4 4 Z M 3 -4 h 2.5 v 8 h -2.5 Z"
-  :rope => small_rope
+  :jack        => "M -8 -1.5 h 17 v 3 h -17 Z M -9 -6 l 4 4 v 4 l -4 4 Z M 3 -4 h 2.5 v 8 h -2.5 Z"
+  :rope        => small_rope
 }

@@ -78,7 +78,9 @@ pub fn Piece.covers(self, other: Piece) -> Bool {
 
 // Whether another piece can be clamped to this one at the point.
 pub fn Piece.bears(self, point: Point) -> Bool {
-  @runs_through(:upright, point) or @runs_through(:ledger, point) or (@kind == :jack and @to == point)
+  @runs_through(:upright, point)
+    or @runs_through(:ledger, point)
+    or (@kind == :jack and @to == point)
 }
 
 // Whether a worker can step from this piece to the next. Each is a deck or a ladder of either sort,

@@ -6,9 +6,10 @@ import ./framing
 import ./geometry { Point, bay_size }
 import ./idle { is_loose, take_down_idle }
 import ./jobs { is_within_reach }
+import ./on_ink { prop_from_ink }
 import ./piece { Piece }
 import ./props { Propping, best_propping }
-import ./scaffold { Scaffold }
+import ./scaffold { Scaffold, is_supported }
 import ./silhouette { Cell, Silhouette, Wash, center_of }
 
 // `weak_spots` are the overhangs that no prop could reach.
@@ -50,8 +51,7 @@ pub fn Plan.new(drawing: Drawing, earlier: [Piece] = []) -> Plan {
   washes = Silhouette(drawing.strokes).washes()
   var scaffold = Scaffold(drawing, solids: washes.map(wash => wash.box))
   touching = earlier.filter(it => it.kind != :prop or scaffold.bodies.contact(it.to) is not none)
-  scaffold.salvage(touching)
-  clear_stubs(edit scaffold)
+  restore(edit scaffold, touching)
 
   // Nothing is idle until the new props have had the chance to use it. What comes down may then
   // have been in the way of a prop or a walkway, so this goes on until it has nothing new to try.
@@ -76,7 +76,29 @@ fn add_props(edit scaffold: Scaffold, edit balance: Balance, free: Set<Bay>) {
     size = copy scaffold.pieces.size
     prop_overhangs(edit scaffold, edit balance, free)
     prop_flanks(edit scaffold, edit balance, free)
+
+    // The ink is only built on once the ground can do no more.
+    if scaffold.pieces.size == size { prop_from_ink(edit scaffold, edit balance) }
     if scaffold.pieces.size == size { return }
+  }
+}
+
+// Ink that has lost one prop may be kept firm by a later one. What stands on it then has to wait
+// for that, and so takes another turn.
+fn restore(edit scaffold: Scaffold, earlier: [Piece]) {
+  claim scaffold.drawing == old scaffold.drawing and scaffold.solids == old scaffold.solids
+
+  loop {
+    size = copy scaffold.pieces.size
+    scaffold.salvage(earlier)
+    clear_stubs(edit scaffold)
+    is_any_late = earlier.any(it => {
+      it.kind is :prop | :jack | :rope
+        and scaffold.accepts(it)
+        and not is_supported(it, scaffold.pieces)
+    })
+
+    if scaffold.pieces.size <= size or not is_any_late { return }
   }
 }
 

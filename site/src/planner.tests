@@ -220,8 +220,7 @@ test "a saved plan that's off the grid, as only an editor could leave it, is mad
 // What a change leaves of the earlier pieces, before anything is added or found to be idle.
 fn spared(plan: Plan, earlier: [Piece]) -> Scaffold {
   var scaffold = Scaffold(plan.scaffold.drawing, solids: plan.scaffold.solids)
-  scaffold.salvage(earlier)
-  clear_stubs(edit scaffold)
+  restore(edit scaffold, earlier)
   scaffold
 }
 

@@ -8,7 +8,7 @@ import ./scaffold { Scaffold, falls_short, is_clear }
 import ./silhouette { Cell, center_of }
 
 // How far short of its aim a prop may stop. One that stops sooner has run into something else.
-const most_shortfall = 12
+pub const most_shortfall = 12
 
 // An overhang that would just about hold is worth a tower or a bracket, but not a long bridge.
 const most_for_a_margin = 500
@@ -17,7 +17,7 @@ const most_for_a_margin = 500
 pub data Propping { prop: Piece, held: Cell, bay: Bay? }
 
 // `lean` is -1, 0 or 1, and `rise` is the height of the overhang above the foot.
-data Aim { foot: Point, lean: Int, rise: Int, bay: Bay?, cost: Int }
+pub data Aim { foot: Point, lean: Int, rise: Int, bay: Bay?, cost: Int }
 
 // The cheapest way to prop one of these spots, which are all on one body. The first spot is the one
 // that called for it, and `helps` says whether holding a cell would do what's wanted.
@@ -53,7 +53,8 @@ fn is_on_bridge(aim: Aim, drawing: Drawing) -> Bool {
   aim.bay is some(bay) and drawing.is_over_clearing(bay.center())
 }
 
-// A prop can stand on the ground, or anywhere along the top of a bay that can be reached.
+// A prop can stand on the ground, or anywhere along the top of a bay that can be reached, though
+// it's best near the middle.
 fn aims_at(spot: Point, routes: Routes) -> List<Aim> {
   var aims = List<Aim>()
   for level in max(spot.y - longest_pole, 0).ceil_div(bay_size)..=spot.y / bay_size {
@@ -65,7 +66,9 @@ fn aims_at(spot: Point, routes: Routes) -> List<Aim> {
 
       bay = if level > 0 { some(Bay { column: x / bay_size, level: level - 1 }) } else { none }
       route_cost = if bay is some(under) { routes.cost_to(under) else continue } else { 0 }
-      aims.push(Aim { foot, lean, rise, bay, cost: route_cost + prop_cost(foot, lean, rise) })
+      off_center = (x % bay_size - bay_size / 2).abs()
+      cost = route_cost + prop_cost(lean, rise) + off_center / 4
+      aims.push(Aim { foot, lean, rise, bay, cost })
     }
   }
 
@@ -80,16 +83,13 @@ fn takes_place_of_brace(foot: Point, lean: Int, rise: Int, routes: Routes) -> Bo
   }
 }
 
-// A good prop is short and upright, and stands near the middle of its bay.
-fn prop_cost(foot: Point, lean: Int, rise: Int) -> Int {
-  off_center = (foot.x % bay_size - bay_size / 2).abs()
-  rise * rise * (1 + lean.abs()) / 50 + off_center / 4
-}
+// A good prop is short and upright.
+pub fn prop_cost(lean: Int, rise: Int) -> Int { rise * rise * (1 + lean.abs()) / 50 }
 
 // Lengthens a prop until it meets the ink. It's no use if a clearing stops it first.
-fn screw_out(aim: Aim, scaffold: Scaffold) -> Piece? {
+pub fn screw_out(aim: Aim, scaffold: Scaffold) -> Piece? {
   var longest: Piece? = none
-  for rise in max(aim.rise - most_shortfall, 1)..=aim.rise {
+  for rise in max(aim.rise - most_shortfall, 1)..=min(aim.rise, longest_pole) {
     tip = Point(aim.foot.x + aim.lean * rise, aim.foot.y + rise)
     prop = Piece { kind: :prop, from: aim.foot, to: tip }
     if not is_clear(prop, scaffold.drawing, scaffold.solids) { break }

@@ -1,0 +1,75 @@
+import ./auditor { audit }
+import ./doodler { after }
+import ./engineer { inspect_plan }
+import ./inspector { inspect }
+import ./piece { Kind, Piece }
+import ./planner { Plan }
+
+const horizon: List<(Int, Int)> = [(0, 130), (1152, 130)]
+
+// The plan after these strokes, which has to pass every check after each of them.
+fn drawn(strokes: [List<(Int, Int)>], onto: Plan = Plan.empty()) -> Plan {
+  var plan = copy onto
+  for path in strokes { plan = checked(after(plan, :pen, path)) }
+  plan
+}
+
+fn checked(take plan: Plan) -> Plan {
+  inspect(plan.scaffold)
+  inspect_plan(plan)
+  audit(plan.scaffold.pieces)
+  expect Plan(plan.scaffold.drawing, earlier: plan.scaffold.pieces) == plan
+  plan
+}
+
+fn all_of(kind: Kind, plan: Plan) -> List<Piece> {
+  plan.scaffold.pieces.filter(it => it.kind == kind)
+}
+
+test "a dot just over the horizon takes one prop, and one short rope ladder from a deck" {
+  first = drawn([horizon])
+  plan = drawn([[(592, 170)]], onto: first)
+  [rope, prop] = plan.scaffold.pieces[253..] else panic("there should be two more pieces")
+  expect plan.weak_spots == [] and plan.scaffold.pieces[..253] == first.scaffold.pieces
+  expect rope.kind == :rope and rope.from.y >= 64 and (prop.from.y, prop.to.y) == (135, 165)
+}
+
+fn roof(height: Int) -> List<(Int, Int)> { [(270, height), (570, height + 200), (870, height)] }
+
+// How far a point is above the first roof.
+fn over_roof(point: Point) -> Int { point.y - 350 + (point.x - 570).abs() * 2 / 3 }
+
+test "three roofs stand on each other, until the ground is kept clear" {
+  plan = drawn([roof(150), roof(198), roof(246)])
+  feet = all_of(:prop, plan).map(prop => over_roof(prop.from))
+  expect plan.weak_spots == [] and feet.any(it => 0 < it < 12) and feet.any(it => 48 < it < 60)
+
+  cleared = checked(after(plan, :clearing, [(0, 5), (1152, 100)]))
+  expect cleared.scaffold.pieces == []
+  expect Set.of(cleared.weak_spots.map(spot => (over_roof(spot) + 24) / 48)) == Set.of([0, 1, 2])
+}
+
+test "nothing is built on ink while the ground can do the job" {
+  plan = drawn([[(500, 0), (500, 100), (600, 100), (600, 0)], [(550, 170)]])
+  expect plan.weak_spots == [] and all_of(:rope, plan) == []
+}
+
+test "a rope ladder comes down with the prop that it served" {
+  plan = drawn([horizon, [(592, 180)]])
+  fenced = checked(after(plan, :clearing, [(592, 180)]))
+  expect all_of(:rope, plan).size == 1 and fenced.scaffold.pieces == plan.scaffold.pieces[..253]
+}
+
+test "of two rope ladders to one prop, the shorter stays" {
+  plan = drawn([horizon, [(592, 170)]])
+  spare = Piece { kind: :rope, from: Point(556, 0), to: Point(556, 134) }
+  pieces = plan.scaffold.pieces
+  expect Plan(plan.scaffold.drawing, earlier: pieces[..253] + [spare] + pieces[253..]) == plan
+}
+
+test "a prop on ink stays if that ink is kept firm by a prop that came later" {
+  plan = drawn([horizon, [(592, 170)]])
+  pieces = plan.scaffold.pieces
+  loaded = Plan(plan.scaffold.drawing, earlier: pieces[253..] + pieces[..253])
+  expect loaded == plan
+}
