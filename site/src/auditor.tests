@@ -39,22 +39,26 @@ fn stands_on(piece: Piece) -> List<Point> {
   }
 }
 
-// The poles and braces with an end that isn't on the ground, a pole, a brace or a prop's foot.
+// The poles and braces with an end that isn't on the ground, a pole, a brace, a jack or a prop's
+// foot, and the jacks with nothing on top.
 fn loose_ends(pieces: [Piece]) -> List<Piece> {
-  frame = pieces.filter(it => it.kind is :upright | :ledger | :brace)
+  frame = pieces.filter(it => it.kind is :upright | :ledger | :brace | :jack)
   var meetings = Map<Point, Int>()
   for point in frame.flat_map(points_on) + props_of(pieces).map(prop => prop.from) {
     meetings.get_or_insert(point, 0) += 1
   }
 
-  frame.filter(it => [it.from, it.to].any(end => end.y > 0 and meetings[end] == 1))
+  frame.filter(it => {
+    ends: List<Point> = if it.kind == :jack { [it.to] } else { [it.from, it.to] }
+    ends.any(end => end.y > 0 and meetings[end] == 1)
+  })
 }
 
 fn props_of(pieces: [Piece]) -> List<Piece> { pieces.filter(it => it.kind == :prop) }
 
 // The pieces that aren't joined to any prop, or to a stand within reach of one, but by the ground.
 fn without_a_prop(pieces: [Piece]) -> List<Piece> {
-  feet = props_of(pieces).map(prop => prop.from)
+  feet = (props_of(pieces) + on_ink(pieces)).map(it => it.from)
   stands = pieces.flat_map(stands_on)
   var joined = Set.of(feet + stands.filter(at => feet.any(foot => foot.distance_to(at) <= 40.0)))
   var rest = pieces.filter(it => it.kind != :prop).map(points_on)
@@ -144,8 +148,13 @@ fn idle_bays(pieces: [Piece]) -> List<(Int, Int)> {
     .filter(((x, y)) => { bays.has((x, y + 1)) and not climbs.has((x, y)) }))
 
   props = props_of(pieces)
+  jacked = pieces.filter(it => it.kind == :jack).map(it => it.to)
   spanning = Set.of(bays.keys().filter(((x, y)) => {
-    y > 0 and not hung.has((x, y)) and (not bays.has((x, y - 1)) or hung.has((x, y - 1)))
+    is_footed = jacked.has(Point(x * 32, y * 32)) and jacked.has(Point(x * 32 + 32, y * 32))
+    y > 0
+      and not is_footed
+      and not hung.has((x, y))
+      and (not bays.has((x, y - 1)) or hung.has((x, y - 1)))
   }))
 
   loaded = Set.of(bays.keys().filter(((x, y)) => {
@@ -224,6 +233,7 @@ fn stranded(pieces: [Piece], whole: [Piece]) -> List<Piece> {
       if not is_held or not is_near { return true }
       if piece.kind is :upright | :ledger { firm.extend(points) }
       if piece.kind is :deck | :ladder { trodden.extend(points) }
+      if piece.kind == :jack { firm.add(piece.to) }
       if piece.kind == :brace { tips.add(piece.to) }
       if piece.kind == :rope { trodden.add(piece.to) }
       stands.extend(stands_on(piece))

@@ -54,10 +54,14 @@ data Arrival { bay: Bay, cost: Int, from: Bay? }
 pub type Routes { arrivals: Map<Bay, Arrival> }
 
 pub fn Routes.new(free: Set<Bay>, built: Set<Bay>) -> Routes {
+  Routes.from(Map.of(free.keys().filter(bay => bay.level == 0), bay => (bay, 0)), free, built)
+}
+
+// `starts` are the bays that a route may begin in, with what it costs to get onto their floors.
+pub fn Routes.from(starts: Map<Bay, Int>, free: Set<Bay>, built: Set<Bay>) -> Routes {
   var arrivals = Map<Bay, Arrival>(), frontier = Heap<Arrival>()
-  for bay in free {
-    if bay.level > 0 { continue }
-    frontier.push(Arrival { bay, cost: step_cost(bay, 1, built), from: none }, is_cheaper)
+  for bay, cost in starts {
+    frontier.push(Arrival { bay, cost: cost + step_cost(bay, 1, built), from: none }, is_cheaper)
   }
 
   while frontier.pop(is_cheaper) is some(arrival) {
@@ -89,7 +93,7 @@ fn step_cost(bay: Bay, up: Int, built: Set<Bay>) -> Int {
 
 pub fn Routes.cost_to(self, bay: Bay) -> Int? { @arrivals.get(bay)?.cost }
 
-// The bays from the ground to this one, which has to be within reach.
+// The bays from the start of the route to this one, which has to be within reach.
 pub fn Routes.path_to(self, bay: Bay) -> List<Bay> {
   var path: List<Bay> = [bay]
   while @arrivals[path[0]].from is some(previous) { path.insert(0, previous) }

@@ -148,21 +148,39 @@ pub fn on_weak_ink(
   })
 }
 
-// The marks that are well within an upright prop's length of ink that's clearly firm and not steep,
-// with plenty of room for the prop, and for a rope ladder from the ground.
+// The marks over ink that's clearly firm and not steep, with plenty of room for an upright prop on
+// that ink or on a plain tower, and for a rope ladder from the ground.
 fn easy_from_ink(marks: [Point], pieces: [Piece], survey: Survey, clearings: [Box]) -> List<Point> {
   if marks.is_empty() { return [] }
   (both, props) = (readings(survey), pieces.filter(it => it.kind == :prop))
   marks.filter(mark => {
-    feet = surface(mark.x - 8, mark.x + 8, mark.y - 24, survey) else return false
-    shaft = Box.around(Point(mark.x, feet[0].y + 24), Point(mark.x, mark.y - 14))
-    mark.y - feet[0].y <= 80
-      and is_roomy(shaft, survey, clearings)
-      and clearings.all(
-        area => area.left > mark.x + 48 or area.right < mark.x - 48 or area.bottom > mark.y
+    has_way_up = clearings.all(
+      area => area.left > mark.x + 48 or area.right < mark.x - 48 or area.bottom > mark.y
+    )
+    has_way_up
+      and [feet_of_prop(mark, survey, clearings), feet_of_tower(mark, survey, clearings)].any(
+        feet => feet is some(all_feet)
+          and all_feet.all(
+            foot => both.all(reading => is_firm(foot, reading, props, survey, (72, 0)))
+          )
       )
-      and feet.all(foot => both.all(reading => is_firm(foot, reading, props, survey, (72, 0))))
   })
+}
+
+fn feet_of_prop(mark: Point, survey: Survey, clearings: [Box]) -> List<Point>? {
+  feet = try surface(mark.x - 8, mark.x + 8, mark.y - 24, survey)
+  shaft = Box.around(Point(mark.x, feet[0].y + 24), Point(mark.x, mark.y - 14))
+  if mark.y - feet[0].y <= 80 and is_roomy(shaft, survey, clearings) { feet } else { none }
+}
+
+fn feet_of_tower(mark: Point, survey: Survey, clearings: [Box]) -> List<Point>? {
+  left = min(mark.x / 32 * 32, 1120)
+  feet = try surface(left - 8, left + 40, mark.y - 24, survey)
+  (bottom, top) = (max(feet[0].y, feet[1].y) + 24, (mark.y - 24) / 32 * 32)
+  tower = Box.around(Point(left, bottom), Point(left + 32, top))
+  shaft = Box.around(Point(mark.x, top), Point(mark.x, mark.y - 14))
+  has_room = is_roomy(tower, survey, clearings) and is_roomy(shaft, survey, clearings)
+  if top >= bottom + 56 and has_room { feet } else { none }
 }
 
 // The top of the ink that's next below this height, at each end of a stretch. It's none if the ink
@@ -247,6 +265,7 @@ test "the engineer finds a prop that's on a beam too soon, and a mark that one c
 
   (survey, marks) = (Survey(drawing.strokes, []), [Point(398, 258)])
   expect easy_from_ink(marks, [left, right], survey, []) == marks
+  expect easy_from_ink([Point(598, 500)], [left, right], survey, []) != []
   expect easy_from_ink(marks, [left], survey, []) == []
   expect easy_from_ink(marks, [left, right], survey, [
     Box { left: 0, bottom: 0, right: 900, top: 26 },

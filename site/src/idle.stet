@@ -29,7 +29,7 @@ fn without_loose_ends(take pieces: List<Piece>) -> List<Piece> {
 
   var left = pieces
   while left.find_last_where(piece => is_loose(piece, left)) is some(i) {
-    bays = left[i].bays()
+    bays = if left[i].kind == :upright { left[i].bays() } else { 1 }
     if bays > 1 { left[i] = left[i].stretch(0, bays - 1) } else { left.remove(i) }
   }
 
@@ -39,7 +39,7 @@ fn without_loose_ends(take pieces: List<Piece>) -> List<Piece> {
 // Whether the far end of a piece leads nowhere.
 pub fn is_loose(piece: Piece, pieces: [Piece]) -> Bool {
   match piece.kind {
-    :upright =>
+    :upright | :jack =>
       piece.to.y > 0 and not pieces.any(other => other != piece and meets(other, piece.to))
     :brace => not can_clamp(piece.to, pieces)
     :ladder => not pieces.any(other => piece.leads_to(other))

@@ -5,12 +5,13 @@ import ./piece { Piece }
 import ./scaffold { can_clamp }
 
 // The bays that a piece is part of. A pole is on the line between two, a deck is the floor of one,
-// and a prop goes with the one that it stands on.
+// a jack is under two, and a prop goes with the one that it stands on.
 pub fn bays_of(piece: Piece) -> List<Bay> {
   (from, box) = (piece.from, Box.around(piece.from, piece.to))
   match piece.kind {
     :prop if from.y == 0 => []
     :prop => [Bay { column: from.x / bay_size, level: (from.y - 1) / bay_size }]
+    :jack => indexes(from.x, from.x).map(column => Bay { column, level: box.top / bay_size })
     :upright | :ledger => indexes(box.left, box.right).flat_map(column => {
       indexes(box.bottom, box.top).map(level => Bay { column, level })
     })
@@ -28,6 +29,8 @@ pub type Layout {
   // The bays that are there, though a stroke may have taken some of their pieces.
   framed: Set<Bay>,
   hung: Set<Bay>,
+  // The bays that have a jack under each leg.
+  footed: Set<Bay>,
   // The bays that props stand on, and all that hold those up.
   pub readonly bearing: Set<Bay> = Set(),
 }
@@ -46,7 +49,10 @@ pub fn Layout.new(pieces: [Piece]) -> Layout {
   hung =
     hangers.flat_map(bays_of).filter(bay => framed.has(bay.moved(0, 1)) and not climbed.has(bay))
 
-  var layout = Layout { framed, hung: Set.of(hung) }
+  jacked = pieces.filter(it => it.kind == :jack).flat_map(bays_of)
+  footed = jacked.filter(bay => jacked.count(it => it == bay) == 2)
+
+  var layout = Layout { framed, hung: Set.of(hung), footed: Set.of(footed) }
   under_props =
     pieces.filter(it => it.kind == :prop and can_clamp(it.from, pieces)).flat_map(bays_of)
   layout.bearing = spread(under_props, bay => layout.supports(bay))
@@ -82,7 +88,7 @@ fn spread(start: [Bay], next: fn(Bay) -> List<Bay>) -> Set<Bay> {
 
 // A bridge is held from each side on which it lands, so it keeps both of its piers.
 fn Layout.supports(self, bay: Bay) -> List<Bay> {
-  if bay.level == 0 or not @framed.has(bay) { return [] }
+  if bay.level == 0 or @footed.has(bay) or not @framed.has(bay) { return [] }
   if @hung.has(bay) { return [bay.moved(0, 1)] }
   if not @is_bridge(bay) { return [bay.moved(0, -1)] }
 
@@ -96,11 +102,12 @@ fn Layout.supports(self, bay: Bay) -> List<Bay> {
   beside
 }
 
-// Whether a bay neither stands on the ground or another bay, nor hangs from one.
+// Whether a bay neither stands on the ground, jacks or another bay, nor hangs from one.
 fn Layout.is_bridge(self, bay: Bay) -> Bool {
   below = bay.moved(0, -1)
   @framed.has(bay)
     and bay.level > 0
+    and not @footed.has(bay)
     and not @hung.has(bay)
     and (not @framed.has(below) or @hung.has(below))
 }

@@ -1,9 +1,13 @@
 // Props what the ground can't, from ink that's firm.
 import ./balance { Balance }
-import ./footings { drop_from, foot_below }
+import ./bays { Bay, Routes, built_bays }
+import ./footings { Footing, drop_from, foot_below, footing_on, jack_under }
+import ./framing
 import ./geometry { Box, Point, bay_size }
 import ./jobs { is_within_reach }
-import ./props { Aim, prop_cost, screw_out }
+import ./layout { bays_of }
+import ./piece { Piece }
+import ./props { Aim, aims_at, prop_cost, screw_out }
 import ./ropes { Access }
 import ./scaffold { Scaffold }
 import ./silhouette { Cell, center_of }
@@ -12,17 +16,69 @@ import ./silhouette { Cell, center_of }
 const cost_of_a_prop = 100
 
 // Goes through the drawing a body at a time, since each may be the footing for the next.
-pub fn prop_from_ink(edit scaffold: Scaffold, edit balance: Balance) {
+pub fn prop_from_ink(edit scaffold: Scaffold, edit balance: Balance, free: Set<Bay>) {
+  failures = balance.failures()
+  if failures.is_empty() { return }
+
   // Each turn leaves less that would give way, or gives up on some spots, so the work always ends.
-  var tried = Set<Cell>()
-  for failing in balance.failures() {
+  var tried = Set<Cell>(), heights = Heights(scaffold, balance, free)
+  for failing in failures {
     while balance.is_failing(failing) {
       spots = balance.carriers(failing).filter(spot => not tried.has(spot))
       before = copy balance
-      if not prop_one(spots, edit scaffold, edit balance, spot => before.relief(spot)) {
+      if not heights.prop_one(spots, edit scaffold, edit balance, spot => before.relief(spot)) {
         tried.extend(spots)
         break
       }
+    }
+  }
+}
+
+// The bays that no route from the ground gets to, and the ways to them from the ink.
+type Heights {
+  free: Set<Bay>,
+  // The two jacks for each of those bays that's just above ink, firm or not.
+  jacks: Map<Bay, List<Piece>>,
+  footings: Map<Bay, Footing> = Map(),
+  routes: Routes,
+}
+
+fn Heights.new(scaffold: Scaffold, balance: Balance, all_free: Set<Bay>) -> Heights {
+  from_ground = Routes(all_free, Set())
+  free = Set.of(all_free.keys().filter(bay => from_ground.cost_to(bay) is none))
+  var heights = Heights { free, jacks: Map(), routes: from_ground }
+  for bay in free {
+    if free.has(bay.moved(0, -1)) { continue }
+    left = jack_under(bay.corner(0, 0), scaffold) else continue
+    heights.jacks[bay] = [left, jack_under(bay.corner(1, 0), scaffold) else continue]
+  }
+
+  heights.survey(scaffold, balance)
+  heights
+}
+
+// A route starts in a bay that has a deck already, or on a new footing.
+fn Heights.survey(edit self, scaffold: Scaffold, balance: Balance) {
+  built = built_bays(scaffold)
+  decked = scaffold.pieces.filter(it => it.kind == :deck).flat_map(bays_of)
+  for jack in scaffold.pieces.filter(it => it.kind == :jack) { @give_way_to(jack) }
+  var starts = Map.of(decked.filter(bay => built.has(bay) and @free.has(bay)), bay => (bay, 0))
+  @footings.clear()
+  for bay, jacks in @jacks {
+    if starts.has(bay) or not @free.has(bay) { continue }
+    footing = footing_on(jacks, scaffold, balance) else continue
+    starts[bay] = footing.cost
+    @footings[bay] = footing
+  }
+
+  @routes = Routes.from(starts, @free, built)
+}
+
+// A long jack is where the side of a lower bay would have to go.
+fn Heights.give_way_to(edit self, jack: Piece) {
+  for level in jack.from.y / bay_size..jack.to.y / bay_size {
+    for side in 0..2 {
+      @free.swap_remove(Bay { column: jack.to.x / bay_size - side, level })
     }
   }
 }
@@ -32,39 +88,81 @@ data Choice { spot: Cell, aim: Aim }
 
 // Adds the prop that does the most good for its cost, at one of these spots. Returns false if
 // there's none that does any.
-fn prop_one(
+fn Heights.prop_one(
+  edit self,
   spots: [Cell],
   edit scaffold: Scaffold,
   edit balance: Balance,
   good: fn(Cell) -> Int,
 ) -> Bool {
   worth = Map.of(spots, spot => (spot, good(spot)))
-  var choices =
-    spots.filter(spot => worth[spot] > 0).flat_map(spot => stands_under(spot, scaffold, balance))
-  access = Access(Box.round(choices.map(it => it.aim.foot)) else return false, scaffold, balance)
-  choices = choices.filter_map(choice => {
-    cost = choice.aim.cost + (try access.ropes_to(choice.aim.foot)).sum(rope => rope.cost)
-    Choice { ..choice, aim: Aim { ..choice.aim, cost } }
-  })
-
+  useful = spots.filter(spot => worth[spot] > 0)
+  choices = from_ink(useful, scaffold, balance) + useful.flat_map(spot => @from_bays(spot))
+  var refused = Set<Bay>()
   for choice in choices.sorted_by(it => 1000 * (cost_of_a_prop + it.aim.cost) / worth[it.spot]) {
-    aim = placed(choice, scaffold) else continue
-    prop = screw_out(aim, scaffold) else continue
+    if choice.aim.bay is some(bay) and refused.has(bay) { continue }
+    prop = screw_out(placed(choice, scaffold) else continue, scaffold) else continue
     held = scaffold.bodies.contact(prop.to) else continue
     if not balance.is_one_body(held, choice.spot) or good(held) == 0 { continue }
+    if scaffold.pieces.any(it => it.doubles(prop)) { continue }
 
-    var extended = copy scaffold
-    for rope in access.ropes_to(aim.foot) else continue { extended.add(rope.piece) }
-    if not is_within_reach(prop, extended.pieces) or not extended.add(prop) { continue }
-    scaffold = extended
-    balance.hold([held])
-    return true
+    if @with_prop(prop, choice.aim.bay, scaffold, balance) is some(extended) {
+      scaffold = extended
+      balance.hold([held])
+      @survey(scaffold, balance)
+      return true
+    }
+
+    if choice.aim.bay is some(bay) { refused.add(bay) }
   }
 
   false
 }
 
-// The props that could stand on firm ink under a spot.
+// The scaffold with this prop and all that it needs, if the rules allow them and the crew can fix
+// them.
+fn Heights.with_prop(
+  self,
+  prop: Piece,
+  bay: Bay?,
+  scaffold: Scaffold,
+  balance: Balance,
+) -> Scaffold? {
+  var extended = copy scaffold
+  if bay is some(under) {
+    path = @routes.path_to(under)
+    if @footings.get(path[0]) is some(footing) { extended.salvage(footing.pieces) }
+    framing.build(edit extended, path, @free)
+  } else {
+    access = Access(Box.around(prop.from, prop.from), scaffold, balance)
+    extended.salvage((try access.ropes_to(prop.from)).map(rope => rope.piece))
+  }
+
+  if not extended.add(prop) { return none }
+  pieces = extended.pieces
+  is_in_reach = every i in scaffold.pieces.size..pieces.size {
+    is_within_reach(pieces[i], pieces[..i])
+  }
+
+  if is_in_reach { extended } else { none }
+}
+
+fn Heights.from_bays(self, spot: Cell) -> List<Choice> {
+  aims_at(center_of(spot), @routes)
+    .filter(aim => aim.bay is not none)
+    .map(aim => Choice { spot, aim })
+}
+
+// The props that could stand on the ink itself. Each one's cost includes getting to its foot.
+fn from_ink(spots: [Cell], scaffold: Scaffold, balance: Balance) -> List<Choice> {
+  choices = spots.flat_map(spot => stands_under(spot, scaffold, balance))
+  access = Access(Box.round(choices.map(it => it.aim.foot)) else return [], scaffold, balance)
+  choices.filter_map(choice => {
+    cost = choice.aim.cost + (try access.ropes_to(choice.aim.foot)).sum(rope => rope.cost)
+    Choice { ..choice, aim: Aim { ..choice.aim, cost } }
+  })
+}
+
 fn stands_under(spot: Cell, scaffold: Scaffold, balance: Balance) -> List<Choice> {
   top = center_of(spot)
   [0, -1, 1].filter_map(lean => {
@@ -78,6 +176,7 @@ fn stands_under(spot: Cell, scaffold: Scaffold, balance: Balance) -> List<Choice
 }
 
 fn placed(choice: Choice, scaffold: Scaffold) -> Aim? {
+  if choice.aim.bay is not none { return choice.aim }
   top = center_of(choice.spot)
   foot = try foot_below(top, choice.aim.lean, scaffold)
   Aim { ..choice.aim, foot, rise: top.y - foot.y }

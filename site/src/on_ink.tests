@@ -2,7 +2,7 @@ import ./auditor { audit }
 import ./doodler { after }
 import ./engineer { inspect_plan }
 import ./inspector { inspect }
-import ./piece { Kind, Piece }
+import ./piece { Kind }
 import ./planner { Plan }
 
 const horizon: List<(Int, Int)> = [(0, 130), (1152, 130)]
@@ -72,4 +72,73 @@ test "a prop on ink stays if that ink is kept firm by a prop that came later" {
   pieces = plan.scaffold.pieces
   loaded = Plan(plan.scaffold.drawing, earlier: pieces[253..] + pieces[..253])
   expect loaded == plan
+}
+
+const dot: List<(Int, Int)> = [(592, 400)]
+
+// The pieces that are on both sides of the horizon.
+fn crossing(plan: Plan) -> List<Piece> {
+  plan.scaffold.pieces.filter(it => (it.from.y < 130) != (it.to.y < 130))
+}
+
+test "a dot high over the horizon gets a tower on two jacks, and the first pieces all stay" {
+  first = drawn([horizon])
+  plan = drawn([dot], onto: first)
+  expect first.scaffold.pieces.size == 253 and all_of(:prop, first).size == 19
+  expect plan.weak_spots == [] and plan.scaffold.pieces[..253] == first.scaffold.pieces
+  expect all_of(:jack, plan).map(it => (it.from.x, it.from.y, it.to.y))
+    == [(576, 135, 160), (608, 135, 160)]
+  expect crossing(plan).map(it => it.kind) == [:rope] and all_of(:rope, plan).size == 2
+}
+
+test "it stands if the dot is drawn first, or if a sheet from before there were jacks is loaded" {
+  expect drawn([dot, horizon]).weak_spots == []
+  plan = drawn([horizon, dot])
+  expect Plan(plan.scaffold.drawing, earlier: drawn([horizon]).scaffold.pieces) == plan
+}
+
+test "without the horizon, the dot has its usual tower" {
+  plan = checked(after(drawn([horizon, dot]), :eraser, [(100, 130)]))
+  expect plan == drawn([dot]) and plan.scaffold.pieces.size == 56
+}
+
+const hill: List<(Int, Int)> = [(0, 0), (576, 200), (1152, 0), (0, 0)]
+
+test "a tower on a solid hill has a rope ladder from the ground, unless that's kept clear" {
+  plan = drawn([hill, dot])
+  expect plan.weak_spots == [] and all_of(:rope, plan).count(it => it.from.y == 0) == 1
+  cleared = checked(after(plan, :clearing, [(0, 5), (1152, 30)]))
+  expect cleared.scaffold.pieces == [] and cleared.weak_spots.size == 1
+}
+
+test "a tower stands on a slope of 45 degrees, at any height" {
+  set_time_limit(120s)
+  foot = each(0..32)
+  plan =
+    drawn([[(0, 0), (0, foot), (500, foot + 500), (1152, 500), (1152, 0), (0, 0)], [(144, 400)]])
+  expect plan.weak_spots == [] and all_of(:jack, plan).map(it => it.to.x) == [128, 160]
+}
+
+test "a tower on the horizon reaches over a clearing, and stays only while its prop does" {
+  fenced = checked(after(drawn([horizon]), :clearing, [(500, 150), (700, 250)]))
+  plan = drawn([dot], onto: fenced)
+  expect plan.weak_spots == [] and all_of(:jack, plan).size == 2
+  posted = drawn([[(592, 130), (592, 400)]], onto: plan)
+  expect posted.weak_spots == []
+  expect Plan(posted.scaffold.drawing).scaffold.pieces.all(it => it.to.y < 130)
+}
+
+test "a boat at sea stands, and so does a bird over it" {
+  plan = drawn([
+    [(0, 110), (1152, 110)],
+    [(430, 190), (480, 110), (680, 110), (730, 190), (430, 190)],
+    [(580, 190), (580, 400), (720, 225), (580, 225)],
+    [(200, 480)],
+  ])
+  expect plan.weak_spots == []
+}
+
+test "jacks and rope ladders come down with the prop that they served" {
+  plan = drawn([horizon, dot])
+  expect checked(after(plan, :clearing, dot)).scaffold.pieces == plan.scaffold.pieces[..253]
 }

@@ -78,7 +78,7 @@ fn add_props(edit scaffold: Scaffold, edit balance: Balance, free: Set<Bay>) {
     prop_flanks(edit scaffold, edit balance, free)
 
     // The ink is only built on once the ground can do no more.
-    if scaffold.pieces.size == size { prop_from_ink(edit scaffold, edit balance) }
+    if scaffold.pieces.size == size { prop_from_ink(edit scaffold, edit balance, free) }
     if scaffold.pieces.size == size { return }
   }
 }

@@ -55,7 +55,7 @@ fn is_on_bridge(aim: Aim, drawing: Drawing) -> Bool {
 
 // A prop can stand on the ground, or anywhere along the top of a bay that can be reached, though
 // it's best near the middle.
-fn aims_at(spot: Point, routes: Routes) -> List<Aim> {
+pub fn aims_at(spot: Point, routes: Routes) -> List<Aim> {
   var aims = List<Aim>()
   for level in max(spot.y - longest_pole, 0).ceil_div(bay_size)..=spot.y / bay_size {
     for lean in -1..=1 {
