@@ -44,6 +44,13 @@ pub fn Stroke.keeps_from(self, line: Segment, gap: Gap) -> Bool {
   true
 }
 
+// The same, for a line that starts just above the stroke.
+pub fn Stroke.keeps_from_foot(self, line: Segment, gap: Gap) -> Bool {
+  every end in 1..@points.size {
+    line.keeps_from(@segment(end), gap) or line.starts_clear_of(@segment(end), gap)
+  }
+}
+
 pub fn Stroke.keeps_out_of(self, box: Box, gap: Gap) -> Bool {
   every end in 1..@points.size { @segment(end).keeps_out_of(box, gap) }
 }

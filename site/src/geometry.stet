@@ -59,7 +59,24 @@ pub fn Segment.keeps_from(self, other: Segment, gap: Gap) -> Bool {
     or are_apart(a.x - a.y, b.x - b.y, c.x - c.y, d.x - d.y, slanted(gap))
 }
 
-// The same test, between a segment and all that's in a box.
+// Whether a corridor of this width fits between this segment's start and the other, at whatever
+// angle suits them. It's slower, but a foot needs it to get close to a slope.
+pub fn Segment.starts_clear_of(self, other: Segment, gap: Gap) -> Bool {
+  (start, c, d) = (@from, other.from, other.to)
+  @is_apart_toward(other, d.y - c.y, c.x - d.x, gap)
+    or @is_apart_toward(other, start.x - c.x, start.y - c.y, gap)
+    or @is_apart_toward(other, start.x - d.x, start.y - d.y, gap)
+}
+
+// Whether two segments are at least `gap` apart, as measured in one direction.
+fn Segment.is_apart_toward(self, other: Segment, across: Int, up: Int, gap: Gap) -> Bool {
+  (a, b) = (@from.x * across + @from.y * up, @to.x * across + @to.y * up)
+  (c, d) = (other.from.x * across + other.from.y * up, other.to.x * across + other.to.y * up)
+  room = max(min(a, b) - max(c, d), min(c, d) - max(a, b))
+  room > 0 and room * room >= gap * gap * squared(across, up)
+}
+
+// The first test again, between a segment and all that's in a box.
 pub fn Segment.keeps_out_of(self, box: Box, gap: Gap) -> Bool {
   (a, b) = (@from, @to)
   are_apart(a.x, b.x, box.left, box.right, gap)

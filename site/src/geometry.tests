@@ -14,6 +14,14 @@ test "parallel diagonals are apart, though the boxes round them overlap" {
   expect not line(0, 0, 40, 40).keeps_from(line(8, 0, 48, 40), 6)
 }
 
+test "a foot can get as close to a slope as to a level line" {
+  slope = line(0, 0, 120, 50)
+  expect not line(60, 31, 60, 90).keeps_from(slope, 5)
+  expect line(60, 31, 60, 90).starts_clear_of(slope, 5)
+  expect not line(60, 30, 60, 90).starts_clear_of(slope, 5)
+  expect not line(60, 9, 60, 90).starts_clear_of(slope, 5)
+}
+
 test "a segment may pass a box's corner, but not cut it or lie inside" {
   box = Box { left: 20, bottom: 20, right: 60, top: 60 }
   expect line(0, 30, 30, 0).keeps_out_of(box, 2)

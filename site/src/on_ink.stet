@@ -15,6 +15,9 @@ import ./silhouette { Cell, center_of }
 // What any prop costs, so that one which carries a lot is better than two which carry a little.
 const cost_of_a_prop = 100
 
+// There are few props up here, so one that leans looks as if it might slip.
+const cost_of_leaning = 100
+
 // Goes through the drawing a body at a time, since each may be the footing for the next.
 pub fn prop_from_ink(edit scaffold: Scaffold, edit balance: Balance, free: Set<Bay>) {
   failures = balance.failures()
@@ -86,6 +89,10 @@ fn Heights.give_way_to(edit self, jack: Piece) {
 // A way to prop a spot. A foot that's on the ink has only been placed roughly.
 data Choice { spot: Cell, aim: Aim }
 
+fn Choice.cost(self) -> Int {
+  cost_of_a_prop + cost_of_leaning * @aim.lean.abs() + @aim.cost
+}
+
 // Adds the prop that does the most good for its cost, at one of these spots. Returns false if
 // there's none that does any.
 fn Heights.prop_one(
@@ -99,7 +106,7 @@ fn Heights.prop_one(
   useful = spots.filter(spot => worth[spot] > 0)
   choices = from_ink(useful, scaffold, balance) + useful.flat_map(spot => @from_bays(spot))
   var refused = Set<Bay>()
-  for choice in choices.sorted_by(it => 1000 * (cost_of_a_prop + it.aim.cost) / worth[it.spot]) {
+  for choice in choices.sorted_by(it => 1000 * it.cost() / worth[it.spot]) {
     if choice.aim.bay is some(bay) and refused.has(bay) { continue }
     prop = screw_out(placed(choice, scaffold) else continue, scaffold) else continue
     held = scaffold.bodies.contact(prop.to) else continue

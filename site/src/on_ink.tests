@@ -111,12 +111,21 @@ test "a tower on a solid hill has a rope ladder from the ground, unless that's k
   expect cleared.scaffold.pieces == [] and cleared.weak_spots.size == 1
 }
 
-test "a tower stands on a slope of 45 degrees, at any height" {
+test "a tower or a lone prop stands right under a dot, on any slope up to 45 degrees" {
   set_time_limit(120s)
-  foot = each(0..32)
-  plan =
-    drawn([[(0, 0), (0, foot), (500, foot + 500), (1152, 500), (1152, 0), (0, 0)], [(144, 400)]])
-  expect plan.weak_spots == [] and all_of(:jack, plan).map(it => it.to.x) == [128, 160]
+  (foot, rise) = (each(0..32), each(60, 170, 250, 380, 500))
+  slope = after(Plan.empty(), :pen, [
+    (0, 0),
+    (0, foot),
+    (500, foot + rise),
+    (1152, 500),
+    (1152, 0),
+    (0, 0),
+  ])
+  (high, low) =
+    (after(slope, :pen, [(144, 400)]), after(slope, :pen, [(144, foot + rise * 144 / 500 + 40)]))
+  expect high.weak_spots == [] and all_of(:jack, high).map(it => it.to.x) == [128, 160]
+  expect low.weak_spots == [] and all_of(:prop, low).map(it => it.to.x - it.from.x) == [0]
 }
 
 test "a tower on the horizon reaches over a clearing, and stays only while its prop does" {

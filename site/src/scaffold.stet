@@ -111,8 +111,15 @@ pub fn is_clear(piece: Piece, drawing: Drawing, solids: [Box]) -> Bool {
   (line, girth) = (piece.line(), piece.kind.girth)
   if not drawing.clearings.all(clearing => line.keeps_out_of(clearing, girth)) { return false }
   if piece.kind == :rope { return true }
-  (drawing.strokes.all(stroke => stroke.keeps_from(line, pen_radius + girth)))
-    and (solids.all(solid => line.keeps_out_of(solid, girth)))
+  keeps_from_ink(piece, drawing) and solids.all(solid => line.keeps_out_of(solid, girth))
+}
+
+fn keeps_from_ink(piece: Piece, drawing: Drawing) -> Bool {
+  (line, gap) = (piece.line(), pen_radius + piece.kind.girth)
+  if drawing.strokes.all(stroke => stroke.keeps_from(line, gap)) { return true }
+  piece.kind is :prop | :jack
+    and is_on_top_of_ink(piece.from, drawing)
+    and drawing.strokes.all(stroke => stroke.keeps_from_foot(line, gap))
 }
 
 // Whether this is a prop that doesn't get as far as any ink.
