@@ -11,6 +11,7 @@ import ./props { Aim, aims_at, prop_cost, screw_out }
 import ./ropes { Access }
 import ./scaffold { Scaffold }
 import ./silhouette { Cell, center_of }
+import ./sliding { Slide, body_near }
 
 // What any prop costs, so that one which carries a lot is better than two which carry a little.
 const cost_of_a_prop = 100
@@ -29,12 +30,34 @@ pub fn prop_from_ink(edit scaffold: Scaffold, edit balance: Balance, free: Set<B
     while balance.is_failing(failing) {
       spots = balance.carriers(failing).filter(spot => not tried.has(spot))
       before = copy balance
-      if not heights.prop_one(spots, edit scaffold, edit balance, spot => before.relief(spot)) {
+      if not heights.prop_one(
+        spots,
+        edit scaffold,
+        edit balance,
+        spot => before.relief(spot),
+        _ => true,
+      ) {
         tried.extend(spots)
         break
       }
     }
   }
+}
+
+// Gives a part that would slide a prop that's upright or leans the other way, if one can reach.
+pub fn stop_slide(slide: Slide, edit scaffold: Scaffold, edit balance: Balance, free: Set<Bay>) {
+  bodies = copy scaffold.bodies
+  var heights = Heights(scaffold, balance, free)
+  _ = heights.prop_one(
+    slide.spots,
+    edit scaffold,
+    edit balance,
+    _ => 1,
+    aim => {
+      aim.lean != slide.lean
+        and (aim.bay is not none or body_near(aim.foot, bodies.value) != slide.body)
+    },
+  )
 }
 
 // The bays that no route from the ground gets to, and the ways to them from the ink.
@@ -101,12 +124,14 @@ fn Heights.prop_one(
   edit scaffold: Scaffold,
   edit balance: Balance,
   good: fn(Cell) -> Int,
+  suits: fn(Aim) -> Bool,
 ) -> Bool {
   worth = Map.of(spots, spot => (spot, good(spot)))
   useful = spots.filter(spot => worth[spot] > 0)
   choices = from_ink(useful, scaffold, balance) + useful.flat_map(spot => @from_bays(spot))
   var refused = Set<Bay>()
   for choice in choices.sorted_by(it => 1000 * it.cost() / worth[it.spot]) {
+    if not suits(choice.aim) { continue }
     if choice.aim.bay is some(bay) and refused.has(bay) { continue }
     prop = screw_out(placed(choice, scaffold) else continue, scaffold) else continue
     held = scaffold.bodies.contact(prop.to) else continue

@@ -1,30 +1,8 @@
-import ./auditor { audit }
 import ./doodler { after }
-import ./engineer { inspect_plan }
-import ./inspector { inspect }
-import ./piece { Kind }
 import ./planner { Plan }
+import ./sketches { all_of, checked, drawn }
 
 const horizon: List<(Int, Int)> = [(0, 130), (1152, 130)]
-
-// The plan after these strokes, which has to pass every check after each of them.
-fn drawn(strokes: [List<(Int, Int)>], onto: Plan = Plan.empty()) -> Plan {
-  var plan = copy onto
-  for path in strokes { plan = checked(after(plan, :pen, path)) }
-  plan
-}
-
-fn checked(take plan: Plan) -> Plan {
-  inspect(plan.scaffold)
-  inspect_plan(plan)
-  audit(plan.scaffold.pieces)
-  expect Plan(plan.scaffold.drawing, earlier: plan.scaffold.pieces) == plan
-  plan
-}
-
-fn all_of(kind: Kind, plan: Plan) -> List<Piece> {
-  plan.scaffold.pieces.filter(it => it.kind == kind)
-}
 
 test "a dot just over the horizon takes one prop, and one short rope ladder from a deck" {
   first = drawn([horizon])

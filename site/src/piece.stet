@@ -46,6 +46,9 @@ pub fn Piece.line(self) -> Segment { Segment { from: @from, to: @to } }
 
 pub fn Piece.middle(self) -> Point { Point((@from.x + @to.x) / 2, (@from.y + @to.y) / 2) }
 
+// Which way a prop leans from its foot: -1 to the left, 1 to the right, or 0.
+pub fn Piece.lean(self) -> Int { (@to.x - @from.x).clamp(-1, 1) }
+
 // The length in bays of a pole.
 pub fn Piece.bays(self) -> Int {
   max((@to.x - @from.x).abs(), (@to.y - @from.y).abs()) / bay_size

@@ -6,11 +6,12 @@ import ./framing
 import ./geometry { Point, bay_size }
 import ./idle { is_loose, take_down_idle }
 import ./jobs { is_within_reach }
-import ./on_ink { prop_from_ink }
+import ./on_ink { prop_from_ink, stop_slide }
 import ./piece { Piece }
 import ./props { Propping, best_propping }
 import ./scaffold { Scaffold, is_supported }
 import ./silhouette { Cell, Silhouette, Wash, center_of }
+import ./sliding { slides }
 
 // `weak_spots` are the overhangs that no prop could reach.
 pub type Plan {
@@ -79,6 +80,7 @@ fn add_props(edit scaffold: Scaffold, edit balance: Balance, free: Set<Bay>) {
 
     // The ink is only built on once the ground can do no more.
     if scaffold.pieces.size == size { prop_from_ink(edit scaffold, edit balance, free) }
+    if scaffold.pieces.size == size { stop_slides(edit scaffold, edit balance, free) }
     if scaffold.pieces.size == size { return }
   }
 }
@@ -156,6 +158,22 @@ fn prop_flanks(edit scaffold: Scaffold, edit balance: Balance, free: Set<Bay>) {
     propping = best_propping([spot], routes, scaffold, held => flanks.has(held)) else continue
     put_up(propping, edit scaffold, edit balance, edit routes, free)
     flanks = Set.of(balance.flanks())
+  }
+}
+
+fn stop_slides(edit scaffold: Scaffold, edit balance: Balance, free: Set<Bay>) {
+  for slide in slides(scaffold) {
+    var routes = Routes(free, built_bays(scaffold))
+    best = best_propping(
+      slide.spots,
+      routes,
+      scaffold,
+      held => balance.is_one_body(held, slide.spots[0]),
+      unwanted_lean: slide.lean,
+    )
+    is_stopped =
+      best is some(propping) and put_up(propping, edit scaffold, edit balance, edit routes, free)
+    if not is_stopped { stop_slide(slide, edit scaffold, edit balance, free) }
   }
 }
 

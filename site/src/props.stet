@@ -27,8 +27,10 @@ pub fn best_propping(
   scaffold: Scaffold,
   helps: fn(Cell) -> Bool,
   is_for_a_margin: Bool = false,
+  unwanted_lean: Int? = none,
 ) -> Propping? {
   var aims = spots.flat_map(spot => aims_at(center_of(spot), routes))
+  aims.retain(aim => unwanted_lean != aim.lean)
   if scaffold.drawing.is_over_clearing(center_of(spots[0]))
       and scaffold.bodies.has_open_drop(spots[0]) {
     // A bridge right under the load is better than a long prop that leans in from the side.

@@ -12,3 +12,10 @@ test "every sample is propped all over, and passes inspection" {
   inspect_plan(plan)
   audit(plan.scaffold.pieces)
 }
+
+test "the first four samples get the pieces that they always have, and none on the ink" {
+  (sample, size) =
+    each((Sample.whale, 412), (Sample.tower, 113), (Sample.word, 698), (Sample.teapot, 409))
+  pieces = Plan(sample.drawing()).scaffold.pieces
+  expect pieces.size == size and pieces.all(it => it.kind is not :jack | :rope)
+}

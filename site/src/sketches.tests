@@ -1,0 +1,26 @@
+// Draws strokes one after another, and puts each plan past the slow checks.
+import ./auditor { audit }
+import ./doodler { after }
+import ./engineer { inspect_plan }
+import ./inspector { inspect }
+import ./piece { Kind, Piece }
+import ./planner { Plan }
+
+// The plan after these strokes, which has to pass every check after each of them.
+pub fn drawn(strokes: [List<(Int, Int)>], onto: Plan = Plan.empty()) -> Plan {
+  var plan = copy onto
+  for path in strokes { plan = checked(after(plan, :pen, path)) }
+  plan
+}
+
+pub fn checked(take plan: Plan) -> Plan {
+  inspect(plan.scaffold)
+  inspect_plan(plan)
+  audit(plan.scaffold.pieces)
+  expect Plan(plan.scaffold.drawing, earlier: plan.scaffold.pieces) == plan
+  plan
+}
+
+pub fn all_of(kind: Kind, plan: Plan) -> List<Piece> {
+  plan.scaffold.pieces.filter(it => it.kind == kind)
+}
