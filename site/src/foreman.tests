@@ -30,6 +30,9 @@ test "the report counts the pieces that a stroke brings down" {
   expect says(tab).starts_with("The crew took down 6 pieces, and is putting up ")
 }
 
+const warning = "No prop can reach 1 overhang, marked in red. "
+  + "Draw something firm below, or rub out what's in the way."
+
 test "a post stands by itself, and a dot that's fenced off is marked" {
   tab = open_empty()
   draw(tab, [(800, 0), (800, 200)])
@@ -38,13 +41,12 @@ test "a post stands by itself, and a dot that's fenced off is marked" {
   draw(tab, [(200, 200), (400, 400)])
   tab.click("Draw")
   draw(tab, [(300, 300)])
-  expect says(tab) == "No prop can reach 1 overhang, marked in red."
+  expect says(tab) == warning
   expect count_of(tab, ".weak-spot") == 1 and count_of(tab, ".piece") == 0
   draw(tab, [(656, 150)])
-  expect says(tab)
-    == "The crew is putting up 19 pieces. No prop can reach 1 overhang, marked in red."
+  expect says(tab) == "The crew is putting up 19 pieces. {warning}"
   tab.click("Finish now")
-  expect says(tab) == "No prop can reach 1 overhang, marked in red."
+  expect says(tab) == warning
 }
 
 test "a tea break stops the work, and hurrying speeds it up" {

@@ -36,7 +36,8 @@ pub fn report(project: Project, is_paused: Bool) -> Text {
 fn warning(plan: Plan) -> Text {
   claim result.starts_with("No prop can reach")
 
-  "No prop can reach {plan.weak_spots.size.with_noun("overhang", "overhangs")}, marked in red."
+  overhangs = plan.weak_spots.size.with_noun("overhang", "overhangs")
+  "No prop can reach {overhangs}, marked in red. Draw something firm below, or rub out what's in the way."
 }
 
 fn work_in_hand(order: Order) -> Text {
