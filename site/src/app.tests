@@ -48,6 +48,7 @@ test "the help opens and closes" {
   tab = open_tab("/")
   tab.click("How it works")
   expect tab.has_text(role(:dialog), "Drop the stroke in hand")
+  expect tab.has_text(role(:dialog), "base jack") and tab.has_text(role(:dialog), "rope ladders")
   tab.click("Got it")
   expect tab.count(role(:dialog)) == 0
 }

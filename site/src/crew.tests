@@ -20,7 +20,7 @@ fn work_to_end(edit crew: Crew, edit standing: Scaffold) -> F64 {
 }
 
 test "the gangs build each sample together in under a minute, standing only on what's built" {
-  drawing = each(:whale, :tower, :word, Sample.teapot).drawing()
+  drawing = each(Sample.all).drawing()
   plan = Plan(drawing).scaffold
   var standing = Scaffold(drawing, solids: plan.solids), crew = Crew()
   crew.assign(plan, standing)

@@ -80,7 +80,7 @@ fn hook_under(x: Int, floor: Box, scaffold: Scaffold, balance: Balance) -> Point
 
 fn footing_from(lower: [Rope], jacks: [Piece], x: Int, nearby: [Piece], scaffold: Scaffold) -> Footing? {
   first = lower.map(rope => rope.piece)
-  posts = nearby + first
+  posts = nearby + first + jacks
   if not jacks.all(jack => can_reach(jack.from, posts)) { return none }
   near = try jacks.find_where(jack => can_reach(jack.to, posts))
   ledger = Piece { kind: :ledger, from: jacks[near].to, to: jacks[1 - near].to }

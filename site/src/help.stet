@@ -32,6 +32,14 @@ pub view HelpDialog(on.close) {
       <li>"A closed shape is solid, and whatever you draw inside is part of it."</li>
       <li>"Draw through the scaffolding, and the crew rebuilds it round your line."</li>
       <li>"Mark an area to keep clear, and the crew bridges over it."</li>
+      <li>
+        "Where the ground won't do, the crew builds on firm ink, which doesn't fall, tip or sag."
+        " A prop can stand on it, and so can a tower, with a pink base jack under each leg."
+      </li>
+      <li>
+        "Workers get up there by rope ladders, which hook onto firm ink or a level pole."
+        " No other part passes in front of your drawing. Boat at sea, in Examples, has both."
+      </li>
       <li>"Earlier sheets keeps the last five drawings that you replaced."</li>
       <li>"Point at a line of the tally, or tab to it, to find those parts in the picture."</li>
       <li>

@@ -62,6 +62,6 @@ view TallyLine(line: Line, x: Int) {
   <g class="line" transform="translate({x} 56)">
     <g transform="translate(20 18) scale(1.25)"><Miniature part={line.part}/></g>
     <text x="46" y="18" font-size="22" font-weight="700">{line.count.with_commas()}</text>
-    <text x="46" y="36" font-size="14">{line.part.label}</text>
+    <text x="46" y="36" font-size="13">{line.part.label}</text>
   </g>
 }

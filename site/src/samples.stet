@@ -9,6 +9,7 @@ pub table Sample | label: Str {
   tower          | "Leaning tower"
   word           | "Floating word"
   teapot         | "Tea for a giant"
+  boat           | "Boat at sea"
 }
 
 pub fn Sample.drawing(self) -> Drawing {
@@ -17,6 +18,7 @@ pub fn Sample.drawing(self) -> Drawing {
     :tower => tower()
     :word => word()
     :teapot => teapot()
+    :boat => boat()
   }
 }
 
@@ -102,6 +104,22 @@ fn teapot() -> Drawing {
         (736, 186),
       ]),
       curve(:red, [(878, 178), (914, 176), (910, 140), (864, 128)]),
+    ],
+  }
+}
+
+// The sea goes right across the site, so whatever is above it has to be propped from the ink.
+fn boat() -> Drawing {
+  Drawing {
+    strokes: [
+      curve(:blue, List.filled_by(19, i => (64 * i, if i % 2 == 0 { 108 } else { 122 }))),
+      lines(:red, [(400, 200), (456, 116), (684, 116), (750, 200), (400, 200)]),
+      lines(:black, [(560, 200), (560, 470)]),
+      lines(:purple, [(560, 440), (724, 250), (560, 250)]),
+      lines(:purple, [(560, 400), (480, 250), (560, 250)]),
+      lines(:green, [(560, 470), (560, 500), (612, 485), (560, 470)]),
+      ring(:red, 976, 500, 52),
+      curve(:black, [(168, 432), (190, 438), (208, 416), (208, 416), (226, 438), (248, 432)]),
     ],
   }
 }

@@ -4,7 +4,7 @@ import ./inspector { inspect }
 import ./planner { Plan }
 
 test "every sample is propped all over, and passes inspection" {
-  drawing = each(:whale, :tower, :word, Sample.teapot).drawing()
+  drawing = each(Sample.all).drawing()
   plan = Plan(drawing)
   expect plan.weak_spots == []
   expect plan.scaffold.pieces.count(piece => piece.kind == :prop) >= 3
@@ -18,4 +18,9 @@ test "the first four samples get the pieces that they always have, and none on t
     each((Sample.whale, 412), (Sample.tower, 113), (Sample.word, 698), (Sample.teapot, 409))
   pieces = Plan(sample.drawing()).scaffold.pieces
   expect pieces.size == size and pieces.all(it => it.kind is not :jack | :rope)
+}
+
+test "the boat uses both base jacks and rope ladders" {
+  pieces = Plan(Sample.boat.drawing()).scaffold.pieces
+  expect pieces.any(it => it.kind == :jack) and pieces.any(it => it.kind == :rope)
 }
