@@ -31,10 +31,34 @@ fn idle_ropes(pieces: [Piece]) -> List<Piece> {
   })
 }
 
+// The decks that work on the ink is done from, or that a rope ladder starts on. Another rope ladder
+// may look as if it would do, but be hooked on the very ink that this work makes firm.
+fn landings(pieces: [Piece]) -> List<Piece> {
+  feet = on_ink(pieces).map(it => it.from)
+  ropes = Set.of(pieces.filter(it => it.kind == :rope).map(it => it.from))
+  pieces.filter(deck => {
+    deck.kind == :deck
+      and (points_on(deck).any(at => ropes.has(at))
+        or feet.any(foot => foot.distance_to(deck.middle()) <= 40.0))
+  })
+}
+
+// Whether a deck is in this bay, or on a walkway that ends at it.
+fn is_at_or_beside(deck: Piece, x: Int, y: Int, bays: Set<(Int, Int)>) -> Bool {
+  (column, level) = bay_of(deck)
+  reach = if y % 3 == 0 and not bays.has((column, level)) { 3 } else { 0 }
+  level == y and (column - x).abs() <= reach
+}
+
+// Workers spread out evenly up a rope ladder, as few as will leave them no more than a lift apart.
 fn stands_on(piece: Piece) -> List<Point> {
   match piece.kind {
     :deck => [piece.middle()]
-    :rope => points_on(piece)
+    :rope => {
+      rungs = points_on(piece)
+      workers = (rungs.size + 30) / 32
+      List.filled_by(workers, i => rungs[(rungs.size - 1) * (i + 1) / workers])
+    }
     else => []
   }
 }
@@ -123,24 +147,28 @@ fn ends_a_loaded_walkway(x: Int, y: Int, pieces: [Piece]) -> Bool {
 
 // The decks that are outside any bay, and not on a walkway from one bay to another.
 fn stray_decks(pieces: [Piece]) -> List<Piece> {
-  (bays, poles) = (bays_in(pieces), on_poles(pieces))
+  (bays, poles, in_use) = (bays_in(pieces), on_poles(pieces), landings(pieces))
   pieces.filter(deck => {
     (x, y) = bay_of(deck)
     reach = if y % 3 == 0 { 3 } else { 0 }
     is_placed = [-1, 1].all(way => any step in 0..=reach {
-      bays.has((x + way * step, y)) or has_lone_leg(x + way * step, y, bays, poles)
+      bays.has((x + way * step, y))
+        or has_lone_leg(x + way * step, y, bays, poles)
+        or in_use.any(it => bay_of(it) == (x + way * step, y))
     })
 
     deck.kind == :deck
       and not is_placed
+      and not in_use.any(it => is_at_or_beside(it, x, y, bays))
       and not has_prop(x, y, props_of(pieces))
       and not ends_a_loaded_walkway(x, y, pieces)
-      and stranded(pieces.filter(it => it != deck), pieces).all(it => it.kind is :deck | :ladder)
+      and stranded(pieces.filter(it => it != deck), pieces)
+        .all(it => it.kind is :deck | :ladder and not in_use.has(it))
   })
 }
 
 fn idle_bays(pieces: [Piece]) -> List<(Int, Int)> {
-  (bays, poles) = (bays_in(pieces), on_poles(pieces))
+  (bays, poles, in_use) = (bays_in(pieces), on_poles(pieces), landings(pieces))
   hangers = pieces.filter(it => it.kind == :upright and it.to.y < it.from.y)
   climbs = pieces.filter(it => it.kind == :ladder and it.to.y > it.from.y).map(bay_of)
   hung = Set.of(hangers
@@ -159,6 +187,8 @@ fn idle_bays(pieces: [Piece]) -> List<(Int, Int)> {
 
   loaded = Set.of(bays.keys().filter(((x, y)) => {
     has_prop(x, y, props)
+      or pieces.any(it => it.kind == :rope and it.to.y == y * 32 and it.to.x / 32 == x)
+      or in_use.any(deck => is_at_or_beside(deck, x, y, bays))
       or (bays.has((x, y + 1)) and not hung.has((x, y)))
       or hung.has((x, y - 1))
       or has_lone_leg(x, y + 1, bays, poles)
@@ -186,9 +216,10 @@ fn idle_bays(pieces: [Piece]) -> List<(Int, Int)> {
 
     // A walkway is no reason to keep it, and nor is a deck that leads to nothing else.
     lost = stranded(without((x, y), pieces, bays), pieces)
-    if lost.all(
-      it => it.kind is :deck | :ladder or (it.kind == :ledger and owners(it, bays) == [])
-    ) {
+    if not lost.any(it => in_use.has(it))
+        and lost.all(
+          it => it.kind is :deck | :ladder or (it.kind == :ledger and owners(it, bays) == [])
+        ) {
       idle.push((x, y))
     }
   }
@@ -214,7 +245,7 @@ fn without(bay: (Int, Int), pieces: [Piece], bays: Set<(Int, Int)>) -> List<Piec
 fn stranded(pieces: [Piece], whole: [Piece]) -> List<Piece> {
   footings = on_ink(whole).map(it => it.from)
   var firm = Set<Point>(), tips = Set<Point>(), trodden = Set<Point>(), stands = List<Point>()
-  var left: List<Piece> = pieces
+  var rope_feet = Set<Point>(), left: List<Piece> = pieces
   firm.extend(footings)
   loop {
     size = copy left.size
@@ -225,7 +256,7 @@ fn stranded(pieces: [Piece], whole: [Piece]) -> List<Piece> {
         :ledger => is_start_firm and (firm.has(piece.to) or tips.has(piece.to))
         :deck => points.all(it => firm.has(it)) and points.any(it => trodden.has(it))
         :ladder => firm.has(piece.to) and (piece.from.y == 0 or trodden.has(piece.from))
-        :rope => piece.from.y == 0 or trodden.has(piece.from)
+        :rope => piece.from.y == 0 or rope_feet.has(piece.from)
         else => is_start_firm
       }
 
@@ -236,6 +267,7 @@ fn stranded(pieces: [Piece], whole: [Piece]) -> List<Piece> {
       if piece.kind == :jack { firm.add(piece.to) }
       if piece.kind == :brace { tips.add(piece.to) }
       if piece.kind == :rope { trodden.add(piece.to) }
+      if piece.kind is :deck | :rope { rope_feet.extend(points) }
       stands.extend(stands_on(piece))
       false
     })

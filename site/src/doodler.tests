@@ -55,6 +55,14 @@ pub fn any_sweep(edit rng: Rng, drawing: Drawing) -> Sweep {
   }
 }
 
+// A line right across the site, which leaves the ground no way to what's above it. One that's low
+// may be a solid hill.
+pub fn landscape(edit rng: Rng) -> Sweep {
+  (height, swell, steps) = (rng.between(20, 330), rng.between(0, 90), rng.between(1, 6))
+  line = List.filled_by(steps + 1, i => (site_width * i / steps, height + rng.between(-swell, swell)))
+  through(:pen, if rng.below(5) == 0 { line + [(site_width, 0), (0, 0), line[0]] } else { line })
+}
+
 // A dot, a dash or a small clearing on one of these pieces, which brings down a part of them.
 pub fn sweep_at(edit rng: Rng, pieces: [Piece]) -> Sweep {
   at = rng.choice(pieces)?.middle() else return scribble(rng.below(1_000_000))

@@ -4,7 +4,7 @@ import extra/undo
 import ./auditor { audit }
 import ./chain
 import ./crew { Gang }
-import ./doodler { any_sweep, scribble, sweep_at }
+import ./doodler { any_sweep, landscape, scribble, sweep_at }
 import ./engineer { inspect_plan, inspect_standing }
 import ./geometry { Point }
 import ./inspector { inspect }
@@ -80,10 +80,9 @@ test "the crew keeps up with a doodler who never waits, and always finishes" {
   work_to_end(edit project)
 }
 
-test "it keeps up with one who also closes shapes, rubs out, undoes, redoes and replays" {
-  set_time_limit(120s)
-  var rng = random.new(each(0..30)), project = Project(), history = undo.History<Plan>.new()
-  for _ in 0..16 {
+fn doodle_freely(edit rng: random.Rng, edit project: Project, turns: Int, is_aimed: Bool = false) {
+  var history = undo.History<Plan>.new()
+  for _ in 0..turns {
     var plan = copy project.plan
     match rng.below(10) {
       0 | 1 => if history.undo(edit plan) { project.follow(plan) }
@@ -91,7 +90,13 @@ test "it keeps up with one who also closes shapes, rubs out, undoes, redoes and 
       3 => if rng.chance(0.5) { project.finish() } else { project.start_over() }
       else => {
         drawing = plan.scaffold.drawing
-        next = any_sweep(edit rng, drawing).gesture(drawing).revise(plan) else continue
+        sweep = if is_aimed and rng.chance(0.4) {
+          sweep_at(edit rng, plan.scaffold.pieces.filter(it => it.kind is :prop | :jack | :rope))
+        } else {
+          any_sweep(edit rng, drawing)
+        }
+
+        next = sweep.gesture(drawing).revise(plan) else continue
         history.record(plan)
         project.follow(next)
       }
@@ -101,6 +106,26 @@ test "it keeps up with one who also closes shapes, rubs out, undoes, redoes and 
   }
 
   work_to_end(edit project)
+}
+
+test "it keeps up with one who also closes shapes, rubs out, undoes, redoes and replays" {
+  set_time_limit(120s)
+  var rng = random.new(each(0..30)), project = Project()
+  doodle_freely(edit rng, edit project, 16)
+}
+
+fn doodle_over_landscape(seed: Int) {
+  var rng = random.new(seed), project = Project()
+  for sweep in [landscape(edit rng), scribble(seed), landscape(edit rng)] {
+    project.follow(sweep.gesture(project.plan.scaffold.drawing).revise(project.plan) else continue)
+  }
+
+  doodle_freely(edit rng, edit project, 10, is_aimed: true)
+}
+
+test "it keeps up with one whose doodles have to be propped from the ink" {
+  set_time_limit(120s)
+  doodle_over_landscape(each(0..8))
 }
 
 test "it keeps up with one who aims at the scaffolding" {

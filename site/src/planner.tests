@@ -1,6 +1,6 @@
 import random
 import ./auditor { audit, on_poles }
-import ./doodler { any_sweep, scribble, sweep_at }
+import ./doodler { any_sweep, landscape, scribble, sweep_at }
 import ./drawing { Stroke, pen_radius }
 import ./engineer { inspect_plan, inspect_standing }
 import ./geometry { Box, site_height, site_width }
@@ -261,11 +261,13 @@ fn audit_change(earlier: [Piece], plan: Plan) {
   expect cut_off_decks(pieces + floors + lost.filter(it => it.kind == :ladder)) == floors
 }
 
-fn damage(seed: Int) {
+fn damage(seed: Int, landscapes: Int = 0) {
   var rng = random.new(seed), plan = Plan.empty(), project = Project()
   for turn in 0..12 {
     (drawing, earlier) = (copy plan.scaffold.drawing, copy plan.scaffold.pieces)
-    sweep = if turn < 3 or rng.chance(0.3) {
+    sweep = if turn < landscapes {
+      landscape(edit rng)
+    } else if turn < 3 or rng.chance(0.3) {
       any_sweep(edit rng, drawing)
     } else {
       sweep_at(edit rng, earlier)
@@ -291,6 +293,11 @@ fn damage(seed: Int) {
 test "however the scaffolding is cut, what's idle comes down, and no prop or bay that's in use" {
   set_time_limit(120s)
   damage(each(0..30))
+}
+
+test "the same goes for scaffolding on the ink" {
+  set_time_limit(120s)
+  damage(each(0..8), landscapes: 2)
 }
 
 // A part only gives way 6 m from what holds it. So a beam or a slab can cross 9 m that no prop may
