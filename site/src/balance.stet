@@ -1,5 +1,5 @@
 // Finds the overhangs: the parts of a drawing that would sag, tip over or fall.
-import ./bodies { Bodies, Body, Slice }
+import ./bodies { Bodies, Body, Slice, contact_radius }
 import ./geometry { Point, bay_size }
 import ./piece { Piece }
 import ./silhouette { Cell, center_of, grain, is_on_ground }
@@ -29,9 +29,8 @@ pub fn Balance.new(bodies: Frozen<Bodies>, pieces: [Piece] = []) -> Balance {
     slack: List.filled(bodies.slices.size, 0),
   }
 
-  grounded = bodies.slices.map(slice => slice.bottom).filter(is_on_ground)
   props = pieces.filter(piece => piece.kind == :prop)
-  balance.hold(grounded + props.filter_map(prop => bodies.contact(prop.to)))
+  balance.hold(bodies.grounded + props.filter_map(prop => bodies.contact(prop.to)))
   balance
 }
 
@@ -115,6 +114,15 @@ pub fn Balance.is_firm(self, point: Point) -> Bool {
   @slack_at(cell) > 0 and is_steady(@bodies.lumps[body], @held[body])
 }
 
+// The same question, for one point alone. It's quick, since it leaves out the props that are too
+// far away to touch that body.
+pub fn is_firm_on(pieces: [Piece], point: Point, bodies: Frozen<Bodies>) -> Bool {
+  body = bodies.body_near(point) else return false
+  around = bodies.lumps[body].box.grown_by(contact_radius)
+  Balance(bodies, pieces: pieces.filter(it => it.kind == :prop and around.has(it.to)))
+    .is_firm(point)
+}
+
 fn is_steady(body: Body, held: (Int, Int)?) -> Bool {
   (left, right) = held else return false
   left - tipping_allowance <= body.center() <= right + tipping_allowance
@@ -162,7 +170,7 @@ fn Balance.slack_at(self, cell: Cell) -> Int { @slack[@slice_at(cell)] }
 
 // A wide body should be held well to each side of its center of mass. A flagpole needn't be.
 fn steady_margin(body: Body) -> Int {
-  ((body.right - body.left - 40) / 4).clamp(-tipping_allowance, 20)
+  ((body.box.right - body.box.left - 40) / 4).clamp(-tipping_allowance, 20)
 }
 
 // Whether a cell is on a side of its body's center of mass with no support at least `margin` out.

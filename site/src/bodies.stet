@@ -1,19 +1,19 @@
 // The drawing as lumps that hang together, each cut into upright slices. That's all that's needed
 // to weigh it, and is small enough for every plan to keep.
 import ./drawing { pen_radius }
-import ./geometry { Point }
+import ./geometry { Box, Point }
 import ./silhouette {
-  Cell, Silhouette, cell_count, center_of, grain, each_cell_near, grid_width, is_on_ground,
+  Cell, Silhouette, cell_at, cell_count, center_of, grain, each_cell_near, grid_width, is_on_ground,
 }
 
 // A piece is touching the drawing if it's this near a solid cell's center.
-const contact_radius = pen_radius + 2
+pub const contact_radius = pen_radius + 2
 
 // A run of solid cells, one above another. `beside` has the indexes of the slices that it touches.
 pub data Slice { bottom: Cell, top: Cell, body: Int = 0, beside: List<Int> = [] }
 
-// One connected lump of the drawing.
-pub data Body { weight: Int = 0, moment: Int = 0, left: Int, right: Int }
+// One connected lump of the drawing. `box` goes through the centers of its outermost cells.
+pub data Body { weight: Int = 0, moment: Int = 0, box: Box }
 
 // The x of its center of mass.
 pub fn Body.center(self) -> Int { @moment / @weight }
@@ -22,6 +22,8 @@ pub fn Body.center(self) -> Int { @moment / @weight }
 pub type Bodies {
   pub readonly slices: List<Slice> = [],
   pub readonly lumps: List<Body> = [],
+  // The solid cells that are on the ground.
+  pub readonly grounded: List<Cell> = [],
   // The indexes of the slices in each column of cells.
   columns: List<List<Int>> = List.filled(grid_width, []),
 }
@@ -49,6 +51,7 @@ fn Bodies.add_cell(edit self, cell: Cell) {
   }
 
   @slices[index].top = cell
+  if is_on_ground(cell) { @grounded.push(cell) }
   if cell % grid_width > 0 and @slice_at(cell - 1) is some(left) {
     @slices[index].beside.push_unique(left)
     @slices[left].beside.push_unique(index)
@@ -57,7 +60,7 @@ fn Bodies.add_cell(edit self, cell: Cell) {
 
 fn Bodies.add_lump(edit self, start: Int, edit is_seen: List<Bool>) {
   first = center_of(@slices[start].bottom)
-  var body = Body { left: first.x, right: first.x }, ahead: List<Int> = [start]
+  var body = Body { box: Box.around(first, first) }, ahead: List<Int> = [start]
   while ahead.pop() is some(index) {
     if is_seen[index] { continue }
     is_seen[index] = true
@@ -66,7 +69,10 @@ fn Bodies.add_lump(edit self, start: Int, edit is_seen: List<Bool>) {
     (x, weight) = (center_of(slice.bottom).x, (slice.top - slice.bottom) / grid_width + 1)
     body.weight += weight
     body.moment += weight * x
-    (body.left, body.right) = (min(body.left, x), max(body.right, x))
+    body.box = Box.around(
+      Point(min(body.box.left, x), first.y),
+      Point(max(body.box.right, x), max(body.box.top, center_of(slice.top).y)),
+    )
     ahead.extend(slice.beside)
   }
 
@@ -75,11 +81,9 @@ fn Bodies.add_lump(edit self, start: Int, edit is_seen: List<Bool>) {
 
 // The index of the slice that a cell is in, unless it's air.
 pub fn Bodies.slice_at(self, cell: Cell) -> Int? {
-  for index in @columns[cell % grid_width] {
-    if @slices[index].bottom <= cell <= @slices[index].top { return index }
-  }
-
-  none
+  column = @columns[cell % grid_width]
+  index = try column.get(column.partition_point(it => @slices[it].top < cell))
+  if @slices[index].bottom <= cell { index } else { none }
 }
 
 // The top cell of each slice from one x to another.
@@ -96,7 +100,14 @@ pub fn Bodies.has_open_drop(self, cell: Cell) -> Bool {
 
 // The solid cell that the end of a piece would touch at this point.
 pub fn Bodies.contact(self, point: Point) -> Cell? {
+  own = cell_at(point)
+  if center_of(own) == point and @slice_at(own) is not none { return own }
   var found = List<Cell>()
   each_cell_near(point, contact_radius, cell => if @slice_at(cell) is not none { found.push(cell) })
   found.min_by(cell => center_of(cell).distance_to(point))
+}
+
+// The index of the body that the end of a piece would touch at this point.
+pub fn Bodies.body_near(self, point: Point) -> Int? {
+  @slices[try @slice_at(try @contact(point))].body
 }

@@ -7,7 +7,7 @@ test "a cup on its side is one lump, with two slices in a column through its mou
   bodies = Bodies(Silhouette([cup, rectangle(400, 0, 440, 40)]))
   (lower, mouth, upper) =
     (cell_at(Point(150, 200)), cell_at(Point(150, 250)), cell_at(Point(150, 300)))
-  expect bodies.lumps.map(body => (body.left, body.right)) == [(398, 442), (98, 202)]
+  expect bodies.lumps.map(body => (body.box.left, body.box.right)) == [(398, 442), (98, 202)]
   expect bodies.slice_at(mouth) is none and bodies.slice_at(lower) != bodies.slice_at(upper)
   expect bodies.has_open_drop(cell_at(Point(150, 198))) and not bodies.has_open_drop(upper)
 }

@@ -16,7 +16,8 @@ pub fn Sweep.gesture(self, drawing: Drawing) -> Gesture {
 }
 
 pub fn after(plan: Plan, tool: Tool, path: [(Int, Int)]) -> Plan {
-  through(tool, path).gesture(plan.scaffold.drawing).revise(plan) else panic("that should change the drawing")
+  through(tool, path).gesture(plan.scaffold.drawing).revise(plan)
+    else panic("that should change the drawing")
 }
 
 // A wandering line, or now and then a clearing.
@@ -59,7 +60,8 @@ pub fn any_sweep(edit rng: Rng, drawing: Drawing) -> Sweep {
 // may be a solid hill.
 pub fn landscape(edit rng: Rng) -> Sweep {
   (height, swell, steps) = (rng.between(20, 330), rng.between(0, 90), rng.between(1, 6))
-  line = List.filled_by(steps + 1, i => (site_width * i / steps, height + rng.between(-swell, swell)))
+  line =
+    List.filled_by(steps + 1, i => (site_width * i / steps, height + rng.between(-swell, swell)))
   through(:pen, if rng.below(5) == 0 { line + [(site_width, 0), (0, 0), line[0]] } else { line })
 }
 

@@ -9,8 +9,8 @@ import ./scaffold { Scaffold, can_clamp }
 // Towers are joined by a walkway at every third lift.
 pub fn is_walkway_level(level: Int) -> Bool { level % 3 == 0 }
 
-// Builds a path whose first bay has a floor. Each bridge on it gets a pier at its far end, if there's
-// open ground to put one on.
+// Builds a path whose first bay has a floor. Each bridge on it gets a pier at its far end, if
+// there's open ground to put one on.
 pub fn build(edit scaffold: Scaffold, path: [Bay], free: Set<Bay>) {
   var start = 0
   for end, bay in path {

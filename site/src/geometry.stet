@@ -87,6 +87,7 @@ pub fn Segment.keeps_out_of(self, box: Box, gap: Gap) -> Bool {
 
 // Whether some point of the segment is within `reach` of this one. Unlike those above, it's exact.
 pub fn Segment.comes_near(self, point: Point, reach: Gap) -> Bool {
+  if are_apart(@from.y, @to.y, point.y, point.y, reach + 1) { return false }
   (across, up) = (@to.x - @from.x, @to.y - @from.y)
   (x, y) = (point.x - @from.x, point.y - @from.y)
   (along, aside) = (x * across + y * up, x * up - y * across)

@@ -1,8 +1,6 @@
 import test_tabs { css, wait }
 import ./bays { Bay, built_bays }
 import ./doodler { after }
-import ./geometry { Point }
-import ./gesture { Tool }
 import ./helpers { piece }
 import ./page_helpers { count_of, draw, open_empty, pictured_pieces, tally_column }
 import ./planner { Plan }

@@ -11,7 +11,7 @@ import ./props { Aim, aims_at, prop_cost, screw_out }
 import ./ropes { Access }
 import ./scaffold { Scaffold }
 import ./silhouette { Cell, center_of }
-import ./sliding { Slide, body_near }
+import ./sliding { Slide }
 
 // What any prop costs, so that one which carries a lot is better than two which carry a little.
 const cost_of_a_prop = 100
@@ -54,8 +54,7 @@ pub fn stop_slide(slide: Slide, edit scaffold: Scaffold, edit balance: Balance, 
     edit balance,
     _ => 1,
     aim => {
-      aim.lean != slide.lean
-        and (aim.bay is not none or body_near(aim.foot, bodies.value) != slide.body)
+      aim.lean != slide.lean and (aim.bay is not none or bodies.body_near(aim.foot) != slide.body)
     },
   )
 }
@@ -89,15 +88,22 @@ fn Heights.survey(edit self, scaffold: Scaffold, balance: Balance) {
   decked = scaffold.pieces.filter(it => it.kind == :deck).flat_map(bays_of)
   for jack in scaffold.pieces.filter(it => it.kind == :jack) { @give_way_to(jack) }
   var starts = Map.of(decked.filter(bay => built.has(bay) and @free.has(bay)), bay => (bay, 0))
-  @footings.clear()
   for bay, jacks in @jacks {
     if starts.has(bay) or not @free.has(bay) { continue }
-    footing = footing_on(jacks, scaffold, balance) else continue
-    starts[bay] = footing.cost
-    @footings[bay] = footing
+    if not @footings.has(bay) {
+      @footings[bay] = footing_on(jacks, scaffold, balance) else continue
+    }
+
+    starts[bay] = @footings[bay].cost
   }
 
   @routes = Routes.from(starts, @free, built)
+}
+
+// New pieces may be in the way of a footing that's near them, or make it cheaper.
+fn Heights.forget_footings_by(edit self, added: [Piece]) {
+  columns = Set.of(added.map(piece => piece.middle().x / bay_size))
+  @footings.retain((bay, _) => not any step in -2..=2 { columns.has(bay.column + step) })
 }
 
 // A long jack is where the side of a lower bay would have to go.
@@ -139,6 +145,7 @@ fn Heights.prop_one(
     if scaffold.pieces.any(it => it.doubles(prop)) { continue }
 
     if @with_prop(prop, choice.aim.bay, scaffold, balance) is some(extended) {
+      @forget_footings_by(extended.pieces[scaffold.pieces.size..])
       scaffold = extended
       balance.hold([held])
       @survey(scaffold, balance)

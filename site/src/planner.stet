@@ -10,7 +10,7 @@ import ./on_ink { prop_from_ink, stop_slide }
 import ./piece { Piece }
 import ./props { Propping, best_propping }
 import ./scaffold { Scaffold, is_supported }
-import ./silhouette { Cell, Silhouette, Wash, center_of }
+import ./silhouette { Cell, Silhouette, Wash, center_of, grain, grid_width }
 import ./sliding { slides }
 
 // `weak_spots` are the overhangs that no prop could reach.
@@ -128,7 +128,7 @@ fn prop_overhangs(edit scaffold: Scaffold, edit balance: Balance, free: Set<Bay>
   var tried = Set<Cell>(), routes = Routes(free, built_bays(scaffold))
   var waiting = untried(balance, tried)
   while waiting.first() is some(lowest) {
-    spots = waiting.filter(cell => balance.is_one_body(cell, lowest) and are_near(cell, lowest))
+    spots = waiting.filter(cell => are_near(cell, lowest) and balance.is_one_body(cell, lowest))
     best = best_propping(
       spots,
       routes,
@@ -141,12 +141,13 @@ fn prop_overhangs(edit scaffold: Scaffold, edit balance: Balance, free: Set<Bay>
 
       // The prop may have gone to a neighbor, and left this spot to fall.
       if not is_added or not balance.is_failing(lowest) { tried.add(lowest) }
+      waiting = untried(balance, tried)
     } else {
       // A spot that's failing is worth more trouble, so it still gets a turn of its own.
       tried.extend(spots.filter(cell => balance.is_failing(lowest) or not balance.is_failing(cell)))
+      waiting.retain(cell => not are_near(cell, lowest) or not tried.has(cell))
+      if waiting.is_empty() { waiting = untried(balance, tried) }
     }
-
-    waiting = untried(balance, tried)
   }
 }
 
@@ -201,4 +202,7 @@ fn untried(balance: Balance, tried: Set<Cell>) -> List<Cell> {
   }
 }
 
-fn are_near(a: Cell, b: Cell) -> Bool { center_of(a).distance_to(center_of(b)) <= F64(bay_size) }
+fn are_near(a: Cell, b: Cell) -> Bool {
+  (a - b).abs() <= (bay_size / grain) * grid_width
+    and center_of(a).distance_to(center_of(b)) <= F64(bay_size)
+}

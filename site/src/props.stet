@@ -2,7 +2,7 @@
 import ./bays { Bay, Routes }
 import ./bodies { Bodies }
 import ./drawing { Drawing, pen_radius }
-import ./geometry { Point, bay_size }
+import ./geometry { Box, Point, bay_size }
 import ./piece { Piece, longest_pole }
 import ./scaffold { Scaffold, falls_short, is_clear }
 import ./silhouette { Cell, center_of }
@@ -90,13 +90,20 @@ pub fn prop_cost(lean: Int, rise: Int) -> Int { rise * rise * (1 + lean.abs()) /
 
 // Lengthens a prop until it meets the ink. It's no use if a clearing stops it first.
 pub fn screw_out(aim: Aim, scaffold: Scaffold) -> Piece? {
+  drawing =
+    ink_by(aim.foot, Point(aim.foot.x + aim.lean * aim.rise, aim.foot.y + aim.rise), scaffold)
   var longest: Piece? = none
   for rise in max(aim.rise - most_shortfall, 1)..=min(aim.rise, longest_pole) {
     tip = Point(aim.foot.x + aim.lean * rise, aim.foot.y + rise)
     prop = Piece { kind: :prop, from: aim.foot, to: tip }
-    if not is_clear(prop, scaffold.drawing, scaffold.solids) { break }
+    if not is_clear(prop, drawing, scaffold.solids) { break }
     longest = prop
   }
 
-  if falls_short(try longest, scaffold.drawing) { none } else { longest }
+  if falls_short(try longest, drawing) { none } else { longest }
+}
+
+// All of the drawing that could matter to a prop or a jack between two points.
+pub fn ink_by(a: Point, b: Point, scaffold: Scaffold) -> Drawing {
+  scaffold.drawing.cropped(Box.around(a, b).grown_by(most_shortfall))
 }

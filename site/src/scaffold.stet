@@ -1,7 +1,7 @@
 // The rules of the site. The planner and the crew only propose pieces, and a Scaffold decides.
 part proofs/scaffold
 
-import ./balance { Balance }
+import ./balance { Balance, is_firm_on }
 import ./bodies { Bodies }
 import ./drawing { Drawing, pen_radius }
 import ./geometry { Box, Point }
@@ -81,8 +81,7 @@ pub fn is_supported(piece: Piece, pieces: [Piece]) -> Bool {
 }
 
 fn is_on_firm_ink(piece: Piece, pieces: [Piece], drawing: Drawing, bodies: Frozen<Bodies>) -> Bool {
-  grip_on_ink(piece, pieces, drawing) is some(grip)
-    and Balance(bodies, pieces: pieces).is_firm(grip)
+  grip_on_ink(piece, pieces, drawing) is some(grip) and is_firm_on(pieces, grip, bodies)
 }
 
 // The place where the drawing would hold this piece, if it were firm there.
@@ -118,6 +117,7 @@ fn keeps_from_ink(piece: Piece, drawing: Drawing) -> Bool {
   (line, gap) = (piece.line(), pen_radius + piece.kind.girth)
   if drawing.strokes.all(stroke => stroke.keeps_from(line, gap)) { return true }
   piece.kind is :prop | :jack
+    and piece.from.y > 0
     and is_on_top_of_ink(piece.from, drawing)
     and drawing.strokes.all(stroke => stroke.keeps_from_foot(line, gap))
 }

@@ -11,10 +11,10 @@ pub data Slide { body: Int, spots: List<Cell>, lean: Int }
 pub fn slides(scaffold: Scaffold) -> List<Slide> {
   var leans = Map<Int, List<Int>>()
   for prop in scaffold.pieces.filter(it => it.kind == :prop) {
-    body = body_near(prop.to, scaffold.bodies.value) else continue
+    body = scaffold.bodies.body_near(prop.to) else continue
 
     // A prop that stands on the same body is only a strut, and doesn't stop it sliding.
-    is_strut = body_near(underfoot(prop.from), scaffold.bodies.value) == body
+    is_strut = scaffold.bodies.body_near(underfoot(prop.from)) == body
       and not can_clamp(prop.from, scaffold.pieces)
     if not is_strut { leans.get_or_insert(body, []).push(prop.lean()) }
   }
@@ -27,8 +27,4 @@ pub fn slides(scaffold: Scaffold) -> List<Slide> {
   }
 
   found
-}
-
-pub fn body_near(point: Point, bodies: Bodies) -> Int? {
-  bodies.slices[try bodies.slice_at(try bodies.contact(point))].body
 }
