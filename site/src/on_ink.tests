@@ -32,6 +32,13 @@ test "nothing is built on ink while the ground can do the job" {
   expect plan.weak_spots == [] and all_of(:rope, plan) == []
 }
 
+test "a prop whose ledger is cut isn't left standing on the stroke that cut it" {
+  first = drawn([[(336, 50)]])
+  plan = drawn([[(344, 0), (344, 27), (328, 27)]], onto: first)
+  expect all_of(:prop, first).map(it => it.from.y) == [32]
+  expect plan.weak_spots == [] and all_of(:prop, plan).all(it => it.from.y == 0 or it.lean() != 0)
+}
+
 test "a rope ladder comes down with the prop that it served" {
   plan = drawn([horizon, [(592, 180)]])
   fenced = checked(after(plan, :clearing, [(592, 180)]))

@@ -9,7 +9,7 @@ import ./jobs { is_within_reach }
 import ./on_ink { prop_from_ink, stop_slide }
 import ./piece { Piece }
 import ./props { Propping, best_propping }
-import ./scaffold { Scaffold, is_supported }
+import ./scaffold { Scaffold, can_clamp, is_supported }
 import ./silhouette { Cell, Silhouette, Wash, center_of, grain, grid_width }
 import ./sliding { slides }
 
@@ -92,7 +92,10 @@ fn restore(edit scaffold: Scaffold, earlier: [Piece]) {
 
   loop {
     size = copy scaffold.pieces.size
-    scaffold.salvage(earlier)
+    for piece in earlier {
+      if not has_lost_its_pole(piece, earlier, scaffold) { scaffold.add(piece) }
+    }
+
     clear_stubs(edit scaffold)
     is_any_late = earlier.any(it => {
       it.kind is :prop | :jack | :rope
@@ -102,6 +105,11 @@ fn restore(edit scaffold: Scaffold, earlier: [Piece]) {
 
     if scaffold.pieces.size <= size or not is_any_late { return }
   }
+}
+
+// Such a prop comes down, even if the stroke that cut the pole is right under its foot.
+fn has_lost_its_pole(piece: Piece, earlier: [Piece], scaffold: Scaffold) -> Bool {
+  piece.kind == :prop and not can_clamp(piece.from, scaffold.pieces) and can_clamp(piece.from, earlier)
 }
 
 // A stroke through the scaffolding leaves stubs that are of no use. Each one that's taken down may
