@@ -25,6 +25,7 @@ pub fn inspect_plan(plan: Plan) {
   survey = Survey(drawing.strokes, fills)
   expect plan.weak_spots.filter(mark => has_easy_prop(mark, survey, drawing.clearings)) == []
   expect easy_from_ink(plan.weak_spots, plan.scaffold.pieces, survey, drawing.clearings) == []
+  expect easily_stopped_slide(plan.scaffold.pieces, survey, drawing.clearings) is none
 }
 
 // Every prop touches ink, all that would fall is marked, and every mark is on the drawing.
@@ -167,6 +168,36 @@ fn easy_from_ink(marks: [Point], pieces: [Piece], survey: Survey, clearings: [Bo
   })
 }
 
+// A place where an upright prop would easily reach a floating lump whose props all lean one way.
+fn easily_stopped_slide(pieces: [Piece], survey: Survey, clearings: [Box]) -> Point? {
+  props = pieces.filter(it => it.kind == :prop)
+  if props.count(it => it.from.x != it.to.x) < 2 { return none }
+  both = readings(survey)
+  for lump in both[1] {
+    own = props_under(lump, props)
+    leans = Set.of(own.map(it => (it.to.x - it.from.x).clamp(-1, 1)))
+    if own.size < 2 or leans.size > 1 or leans.has(0) { continue }
+
+    // A lump that may be part of a larger one is left alone.
+    whole = both[0].first_where(it => it.has(lump.key_at(0))) else continue
+    if props_under(whole, props) != own or whole.keys().any(peg => point_of(peg).y == 0) {
+      continue
+    }
+
+    undersides = lump.keys().filter(peg => not lump.has(beside(peg)[2])).map(point_of)
+    if undersides.first_where(it => it.x % 32 == 16 and has_easy_prop(it, survey, clearings))
+        is some(spot) {
+      return spot
+    }
+  }
+
+  none
+}
+
+fn props_under(lump: Set<Int>, props: [Piece]) -> List<Piece> {
+  props.filter(it => pegs_in(Box.around(it.to, it.to), margin: 4).any(peg => lump.has(peg)))
+}
+
 fn feet_of_prop(mark: Point, survey: Survey, clearings: [Box]) -> List<Point>? {
   feet = try surface(mark.x - 8, mark.x + 8, mark.y - 24, survey)
   shaft = Box.around(Point(mark.x, feet[0].y + 24), Point(mark.x, mark.y - 14))
@@ -270,4 +301,11 @@ test "the engineer finds a prop that's on a beam too soon, and a mark that one c
   expect easy_from_ink(marks, [left, right], survey, [
     Box { left: 0, bottom: 0, right: 900, top: 26 },
   ]) == []
+}
+
+test "the engineer finds a bar that would slide off its props" {
+  survey = Survey([stroke([(120, 60), (150, 60)])], [])
+  leaning = [70, 85].map(x => helpers.piece(:prop, x, 0, x + 55, 55))
+  expect easily_stopped_slide(leaning, survey, []) is not none
+  expect easily_stopped_slide(leaning + [prop_to(130, 55)], survey, []) is none
 }

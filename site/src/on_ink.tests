@@ -1,5 +1,9 @@
+import ./chain
 import ./doodler { after }
+import ./inspector { inspect }
+import ./piece { Piece }
 import ./planner { Plan }
+import ./project { Project }
 import ./sketches { all_of, checked, drawn }
 
 const horizon: List<(Int, Int)> = [(0, 130), (1152, 130)]
@@ -135,4 +139,47 @@ test "a boat at sea stands, and so does a bird over it" {
 test "jacks and rope ladders come down with the prop that they served" {
   plan = drawn([horizon, dot])
   expect checked(after(plan, :clearing, dot)).scaffold.pieces == plan.scaffold.pieces[..253]
+}
+
+test "the crew waits for the line to be firm, and passes the upper tower up the rope ladder" {
+  var project = Project(), handed_up = Set<Piece>()
+  project.follow(drawn([horizon, dot]))
+  x = F64(all_of(:rope, project.plan)[0].from.x)
+  while project.crew.has_work() {
+    project.work(0.02)
+    for gang in project.crew.gangs {
+      climbers = chain.workers(gang).map(worker => worker.at).filter(at => at.x == x)
+      for load in chain.loads(gang) {
+        is_in_hand = climbers.any(at => (at.y + 16.0 - load.at.y).abs() <= 16.0)
+        if 120.0 < load.at.y < 140.0 and is_in_hand { handed_up.add(load.piece) }
+      }
+    }
+  }
+
+  inspect(project.standing)
+  expect project.plan.scaffold.pieces.filter(it => it.from.y >= 160 and not handed_up.has(it)) == []
+}
+
+// The area takes the props from under the tower's feet, and the crew bridges it to put in others.
+test "when ink stops being firm, what stood on it comes down until it's firm again" {
+  first = drawn([[(0, 230), (1152, 230)], dot])
+  next = checked(after(first, :clearing, [(450, 0), (730, 60)]))
+  var project = Project()
+  project.follow(first)
+  project.finish()
+  project.follow(next)
+  expect all_of(:jack, first).size == 2 and project.standing.pieces.all(it => it.to.y < 230)
+
+  while project.crew.has_work() { project.work(0.05) }
+  inspect(project.standing)
+  expect next.weak_spots == [] and project.standing.pieces.count(it => it.kind == :jack) == 2
+}
+
+// The area cuts the props under the right two thirds, and nothing can take their place.
+test "what stands on a beam comes down when the beam would tip, though its own prop is still there" {
+  first = drawn([[(0, 230), (1152, 230)], [(208, 400)]])
+  next = checked(after(first, :clearing, [(400, 0), (1152, 220)]))
+  expect all_of(:jack, first).size == 2
+    and all_of(:prop, next).any(it => (it.to.x - 208).abs() < 64)
+  expect next.scaffold.pieces.all(it => it.to.y < 230)
 }

@@ -109,7 +109,9 @@ fn restore(edit scaffold: Scaffold, earlier: [Piece]) {
 
 // Such a prop comes down, even if the stroke that cut the pole is right under its foot.
 fn has_lost_its_pole(piece: Piece, earlier: [Piece], scaffold: Scaffold) -> Bool {
-  piece.kind == :prop and not can_clamp(piece.from, scaffold.pieces) and can_clamp(piece.from, earlier)
+  piece.kind == :prop
+    and not can_clamp(piece.from, scaffold.pieces)
+    and can_clamp(piece.from, earlier)
 }
 
 // A stroke through the scaffolding leaves stubs that are of no use. Each one that's taken down may

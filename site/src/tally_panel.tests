@@ -52,6 +52,22 @@ test "the tally matches the picture all through the work" {
   expect tally_column(tab, 2) == tally_column(tab, 3)
 }
 
+test "it matches the boat's picture too, with jacks and rope ladders in hand" {
+  set_time_limit(120s)
+  tab = open_empty()
+  tab.click("Examples")
+  tab.click("Boat at sea")
+  var was_in_hand = Set<Text>()
+  for _ in 0..90 {
+    wait(300ms)
+    expect tally_column(tab, 2) == counted(tab)
+    was_in_hand.extend(part_names.filter(name => count_of(tab, ".load > [data-part={name}]") > 0))
+  }
+
+  expect was_in_hand == Set.of(part_names) and tally_column(tab, 2) == tally_column(tab, 3)
+  expect tab.texts(css(".tally dd"))[2] == measured(tab)
+}
+
 test "each pole is drawn at the length that it's counted as" {
   tab = open_tab("/")
   tab.set_frame_rate(20)
