@@ -23,6 +23,13 @@ pub type Balance {
 // The drawing as it is with only the ground and the props among these pieces to hold it. The pieces
 // themselves weigh nothing.
 pub fn Balance.new(bodies: Frozen<Bodies>, pieces: [Piece] = []) -> Balance {
+  claim result.bodies == bodies
+  claim every body, span in result.held {
+    if span is some((left, right)) {
+      is_held_at(left, body, pieces, bodies.value) and is_held_at(right, body, pieces, bodies.value)
+    }
+  }
+
   var balance = Balance {
     bodies,
     held: List.filled(bodies.lumps.size, none),
@@ -36,7 +43,11 @@ pub fn Balance.new(bodies: Frozen<Bodies>, pieces: [Piece] = []) -> Balance {
 
 // Notes that these solid cells are now held up.
 pub fn Balance.hold(edit self, cells: [Cell]) {
+  claim @bodies == old @bodies and comes_from(@held, old @held, cells, @bodies.value)
+
   for cell in cells {
+    invariant comes_from(@held, old @held, cells, @bodies.value)
+
     body = @body_at(cell)
     @held[body] = widened(@held[body], cell)
   }
@@ -117,10 +128,55 @@ pub fn Balance.is_firm(self, point: Point) -> Bool {
 // The same question, for one point alone. It's quick, since it leaves out the props that are too
 // far away to touch that body.
 pub fn is_firm_on(pieces: [Piece], point: Point, bodies: Frozen<Bodies>) -> Bool {
+  claim if result { is_held_on_both_sides(point, pieces, bodies.value) }
+
   body = bodies.body_near(point) else return false
   around = bodies.lumps[body].box.grown_by(contact_radius)
   Balance(bodies, pieces: pieces.filter(it => it.kind == :prop and around.has(it.to)))
     .is_firm(point)
+}
+
+// Whether the ground or these props hold the very body that's at the point, on both sides of its
+// center of mass or within 50 cm of that.
+pub spec fn is_held_on_both_sides(point: Point, pieces: [Piece], bodies: Bodies) -> Bool {
+  body = bodies.body_near(point) else return false
+  lump = bodies.lumps.get(body) else return false
+  if lump.weight == 0 { return false }
+  center = lump.moment / lump.weight
+  (any x: Int { is_held_at(x, body, pieces, bodies) and x <= center + 8 })
+    and (any x: Int { is_held_at(x, body, pieces, bodies) and x >= center - 8 })
+}
+
+spec fn is_held_at(x: Int, body: Int, pieces: [Piece], bodies: Bodies) -> Bool {
+  has_cell_at(x, body, bodies.grounded, bodies) or any piece in pieces {
+    piece.kind == :prop and bodies.contact(piece.to) is some(cell) and is_at(x, body, cell, bodies)
+  }
+}
+
+spec fn has_cell_at(x: Int, body: Int, cells: [Cell], bodies: Bodies) -> Bool {
+  any cell in cells { is_at(x, body, cell, bodies) }
+}
+
+spec fn is_at(x: Int, body: Int, cell: Cell, bodies: Bodies) -> Bool {
+  center_of(cell).x == x
+    and bodies.slice_at(cell) is some(index)
+    and bodies.slices[index].body == body
+}
+
+// Whether each end of a body's supports was there before, or is at one of these cells.
+spec fn comes_from(
+  held: [(Int, Int)?],
+  before: [(Int, Int)?],
+  cells: [Cell],
+  bodies: Bodies,
+) -> Bool {
+  held.size == before.size and every body, span in held {
+    if span is some((left, right)) {
+      ((before[body] is some(was) and was.0 == left) or has_cell_at(left, body, cells, bodies))
+        and ((before[body] is some(was) and was.1 == right)
+          or has_cell_at(right, body, cells, bodies))
+    }
+  }
 }
 
 fn is_steady(body: Body, held: (Int, Int)?) -> Bool {

@@ -61,6 +61,10 @@ pub fn Crew.assign(edit self, plan: Scaffold, standing: Scaffold) {
       none => @gangs.push(Gang { column: job.column, jobs: [job] })
     }
   }
+
+  prove every piece: Piece {
+    @jobs_for(piece) == jobs.map(job => job.piece).count_of(piece)
+  }
 }
 
 // Gangs may have to wait for each other, but never all at once. The earliest job that's left is at

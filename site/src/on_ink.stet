@@ -21,6 +21,8 @@ const cost_of_leaning = 100
 
 // Goes through the drawing a body at a time, since each may be the footing for the next.
 pub fn prop_from_ink(edit scaffold: Scaffold, edit balance: Balance, free: Set<Bay>) {
+  claim scaffold.drawing == old scaffold.drawing and scaffold.solids == old scaffold.solids
+
   failures = balance.failures()
   if failures.is_empty() { return }
 
@@ -46,6 +48,8 @@ pub fn prop_from_ink(edit scaffold: Scaffold, edit balance: Balance, free: Set<B
 
 // Gives a part that would slide a prop that's upright or leans the other way, if one can reach.
 pub fn stop_slide(slide: Slide, edit scaffold: Scaffold, edit balance: Balance, free: Set<Bay>) {
+  claim scaffold.drawing == old scaffold.drawing and scaffold.solids == old scaffold.solids
+
   bodies = copy scaffold.bodies
   var heights = Heights(scaffold, balance, free)
   _ = heights.prop_one(
@@ -132,6 +136,8 @@ fn Heights.prop_one(
   good: fn(Cell) -> Int,
   suits: fn(Aim) -> Bool,
 ) -> Bool {
+  claim scaffold.drawing == old scaffold.drawing and scaffold.solids == old scaffold.solids
+
   worth = Map.of(spots, spot => (spot, good(spot)))
   useful = spots.filter(spot => worth[spot] > 0)
   choices = from_ink(useful, scaffold, balance) + useful.flat_map(spot => @from_bays(spot))
@@ -167,6 +173,10 @@ fn Heights.with_prop(
   scaffold: Scaffold,
   balance: Balance,
 ) -> Scaffold? {
+  claim if result is some(it) {
+    it.drawing == scaffold.drawing and it.solids == scaffold.solids
+  }
+
   var extended = copy scaffold
   if bay is some(under) {
     path = @routes.path_to(under)

@@ -21,6 +21,10 @@ pub type Plan {
 }
   // The fills that are drawn are the ones that the pieces keep out of.
   claim @scaffold.solids == @washes.map(wash => wash.box)
+  // No jack is left with nothing on it.
+  claim every piece in @scaffold.pieces {
+    if piece.kind == :jack { is_joined(piece, piece.to, @scaffold.pieces) }
+  }
   // No pole or brace ends in the air.
   claim every piece in @scaffold.pieces {
     if piece.kind is :upright | :ledger | :brace {
@@ -29,8 +33,8 @@ pub type Plan {
     }
   }
 
-// Whether this end of a piece is on the ground, on another pole, or at an end of a brace or the
-// foot of a prop.
+// Whether this end of a piece is on the ground, on another pole, at an end of a brace, on top of
+// a jack or at the foot of a prop.
 spec fn is_joined(piece: Piece, end: Point, pieces: [Piece]) -> Bool {
   end.y == 0 or any other in pieces {
     other != piece and match other.kind {
@@ -73,6 +77,8 @@ pub fn Plan.new(drawing: Drawing, earlier: [Piece] = []) -> Plan {
 // New bays can make a prop worth having that wasn't before. Going on until none is left means that
 // a finished plan comes back from the planner just as it was, as it has to after a reload.
 fn add_props(edit scaffold: Scaffold, edit balance: Balance, free: Set<Bay>) {
+  claim scaffold.drawing == old scaffold.drawing and scaffold.solids == old scaffold.solids
+
   loop {
     size = copy scaffold.pieces.size
     prop_overhangs(edit scaffold, edit balance, free)
@@ -173,6 +179,8 @@ fn prop_flanks(edit scaffold: Scaffold, edit balance: Balance, free: Set<Bay>) {
 }
 
 fn stop_slides(edit scaffold: Scaffold, edit balance: Balance, free: Set<Bay>) {
+  claim scaffold.drawing == old scaffold.drawing and scaffold.solids == old scaffold.solids
+
   for slide in slides(scaffold) {
     var routes = Routes(free, built_bays(scaffold))
     best = best_propping(

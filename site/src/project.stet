@@ -51,6 +51,10 @@ pub fn Project.follow(edit self, take next: Plan) -> ignorable List<Piece> {
   )
   in_place =
     next.scaffold.pieces.filter(piece => up.has(piece) or spare.any(it => it.covers(piece)))
+  prove every piece in shared + in_place {
+    @standing.pieces.any(was => was == piece or was.covers(piece))
+  }
+
   @build_on(next, shared + in_place)
 }
 

@@ -20,6 +20,7 @@ pub type Scaffold {
   pub readonly bodies: Frozen<Bodies>,
   pub readonly pieces: List<Piece>,
 }
+  claim @bodies.value == Bodies(Silhouette(@drawing.strokes))
   // A piece is added only after the pieces that support it, or that make firm the ink which does.
   claim every i, piece in @pieces {
     is_supported(piece, @pieces[..i]) or is_on_firm_ink(piece, @pieces[..i], @drawing, @bodies)

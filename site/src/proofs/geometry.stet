@@ -11,14 +11,20 @@ pub spec fn between(from: Int, to: Int, at: Fraction) -> Int {
 
 // Every point of one segment is at least `gap` from every point of the other.
 pub proof fn kept_segments_never_meet(a: Segment, b: Segment, gap: Gap, s: Fraction, t: Fraction) {
-  require a.keeps_from(b, gap) and s.whole == t.whole
+  require (a.keeps_from(b, gap) or a.starts_clear_of(b, gap)) and s.whole == t.whole
 
   spec across = between(a.from.x, a.to.x, s) - between(b.from.x, b.to.x, t)
   spec up = between(a.from.y, a.to.y, s) - between(b.from.y, b.to.y, t)
   claim across * across + up * up >= (gap * s.whole) * (gap * s.whole)
 
   (p, q, u, v) = (a.from, a.to, b.from, b.to)
-  if are_apart(p.x, q.x, u.x, v.x, gap) {
+  if a.is_apart_toward(b, v.y - u.y, u.x - v.x, gap) {
+    far_in_a_direction(a, b, v.y - u.y, u.x - v.x, gap, s, t)
+  } else if a.is_apart_toward(b, p.x - u.x, p.y - u.y, gap) {
+    far_in_a_direction(a, b, p.x - u.x, p.y - u.y, gap, s, t)
+  } else if a.is_apart_toward(b, p.x - v.x, p.y - v.y, gap) {
+    far_in_a_direction(a, b, p.x - v.x, p.y - v.y, gap, s, t)
+  } else if are_apart(p.x, q.x, u.x, v.x, gap) {
     // The gap across holds all the way along both segments.
     stay_apart(p.x, q.x, u.x, v.x, gap, s, t)
     far_one_way(across, up, gap * s.whole)
@@ -36,6 +42,61 @@ pub proof fn kept_segments_never_meet(a: Segment, b: Segment, gap: Gap, s: Fract
     prove 2 * (slanted(gap) * s.whole) >= 3 * (gap * s.whole)
     far_on_a_slant(across, up, gap * s.whole)
   }
+}
+
+proof fn far_in_a_direction(
+  a: Segment,
+  b: Segment,
+  x: Int,
+  y: Int,
+  gap: Gap,
+  s: Fraction,
+  t: Fraction,
+) {
+  require x.abs() <= site_width and y.abs() <= site_width
+  require a.is_apart_toward(b, x, y, gap) and s.whole == t.whole
+
+  spec across = between(a.from.x, a.to.x, s) - between(b.from.x, b.to.x, t)
+  spec up = between(a.from.y, a.to.y, s) - between(b.from.y, b.to.y, t)
+  claim across * across + up * up >= (gap * s.whole) * (gap * s.whole)
+
+  (p, q) = (a.from.x * x + a.from.y * y, a.to.x * x + a.to.y * y)
+  (u, v) = (b.from.x * x + b.from.y * y, b.to.x * x + b.to.y * y)
+  room = max(min(p, q) - max(u, v), min(u, v) - max(p, q))
+  stay_apart(p, q, u, v, room, s, t)
+  prove between(p, q, s) - between(u, v, t) == across * x + up * y
+  no_shorter_than_its_shadow(across, up, x, y, room, gap, s.whole)
+}
+
+// A distance is at least as long as it measures in any one direction.
+proof fn no_shorter_than_its_shadow(
+  across: Int,
+  up: Int,
+  x: Int,
+  y: Int,
+  room: Int,
+  gap: Int,
+  whole: Int,
+) {
+  spec shadow = across * x + up * y
+
+  require room > 0 and whole > 0 and shadow.abs() >= room * whole
+  require room * room >= gap * gap * (x * x + y * y)
+
+  claim across * across + up * up >= (gap * whole) * (gap * whole)
+
+  aside = across * y - up * x
+  prove (across * across + up * up) * (x * x + y * y) == shadow * shadow + aside * aside
+  far_one_way(shadow, 0, room * whole)
+  prove shadow * shadow >= (room * whole) * (room * whole)
+  prove (room * whole) * (room * whole) >= (gap * whole) * (gap * whole) * (x * x + y * y)
+  prove x * x + y * y > 0
+  cancel(across * across + up * up, (gap * whole) * (gap * whole), x * x + y * y)
+}
+
+proof fn cancel(a: Int, b: Int, factor: Int) {
+  require factor > 0 and a * factor >= b * factor
+  claim a >= b
 }
 
 // No point of the segment is in the box.

@@ -20,9 +20,10 @@ pub proof fn work_ends_with_the_last_piece(project: Project) {
   }
 }
 
-// The picture takes its pieces from what's standing and its fills from the plan, and they don't
-// meet.
+// The picture takes its pieces from what's standing and its fills from the plan, and only a rope
+// ladder meets a fill.
 pub proof fn nothing_stands_in_a_wash(project: Project, piece: Piece, wash: Wash) {
   require project.standing.pieces.has(piece) and project.plan.washes.has(wash)
+  require piece.kind != :rope
   claim piece.line().keeps_out_of(wash.box, piece.kind.girth)
 }

@@ -1,6 +1,7 @@
 // What a Scaffold's rules come to, said without the functions that check them.
 part of scaffold
 
+import ../balance { is_held_on_both_sides }
 import ../geometry {
   Fraction, Segment, between, kept_segment_never_enters, kept_segments_never_meet,
 }
@@ -11,26 +12,62 @@ spec fn is_on(point: Point, piece: Piece) -> Bool {
     and (piece.from.x == piece.to.x or piece.from.y == piece.to.y)
 }
 
-// Each piece starts on the ground, or has an end on a piece that was there before it. So nothing
-// floats, and no two pieces hold each other up.
+// Each piece starts on the ground, or has an end on a piece that was there before it, or is a prop
+// or a jack on top of ink that those pieces had made firm. So nothing floats, and no two pieces
+// hold each other up.
 pub proof fn nothing_hangs_in_the_air(scaffold: Scaffold, index: Size) {
   require index < scaffold.pieces.size
 
   spec piece = scaffold.pieces[index]
-  claim piece.from.y == 0 or any other in scaffold.pieces[..index] { is_on(piece.from, other) }
+  spec earlier = scaffold.pieces[..index]
+  claim piece.from.y == 0
+    or (any other in earlier { is_on(piece.from, other) })
+    or (piece.kind is :prop | :jack
+      and is_by_ink(piece.from, scaffold.drawing)
+      and is_held_on_both_sides(underfoot(piece.from), earlier, scaffold.bodies.value))
+
+  if not is_supported(piece, earlier) {
+    prove is_on_firm_ink(piece, earlier, scaffold.drawing, scaffold.bodies)
+    if piece.kind == :rope {
+      prove has_way_in(piece, earlier)
+    } else {
+      prove grip_on_ink(piece, earlier, scaffold.drawing) == underfoot(piece.from)
+      prove is_held_on_both_sides(underfoot(piece.from), earlier, scaffold.bodies.value)
+    }
+  }
 }
 
-// Each step of a way to a deck is between a deck and a deck or a ladder, and the two really meet.
+// A rope ladder hooks on a ledger that was there before it, or on ink that earlier pieces had made
+// firm.
+pub proof fn every_rope_has_a_hook(scaffold: Scaffold, index: Size) {
+  require index < scaffold.pieces.size and scaffold.pieces[index].kind == :rope
+
+  spec hook = scaffold.pieces[index].to
+  spec earlier = scaffold.pieces[..index]
+  claim (any other in earlier { other.kind == :ledger and is_on(hook, other) })
+    or (is_by_ink(hook, scaffold.drawing)
+      and is_held_on_both_sides(hook, earlier, scaffold.bodies.value))
+}
+
+// Whether the point is within 7 units of the middle of a stroke, which is 3 from its edge.
+spec fn is_by_ink(point: Point, drawing: Drawing) -> Bool {
+  any stroke in drawing.strokes {
+    any end in 1..stroke.points.size { stroke.segment(end).comes_near(point, 7) }
+  }
+}
+
+// Each step of a way to a deck is between a deck and a deck or a ladder, or from one rope ladder to
+// another, and the two really meet.
 pub proof fn a_way_has_no_gaps(a: Piece, b: Piece) {
   require a.leads_to(b)
-  claim a.kind is :deck | :ladder
-    and b.kind is :deck | :ladder
-    and (a.kind == :deck or b.kind == :deck)
+  claim a.kind is :deck | :ladder | :rope
+    and b.kind is :deck | :ladder | :rope
+    and (a.kind == :deck or b.kind == :deck or (a.kind == :rope and b.kind == :rope))
   claim is_on(b.from, a) or is_on(b.to, a) or is_on(a.to, b)
 }
 
 // No point on a piece's center line is nearer to the middle of a stroke than the pen's radius and
-// the piece's girth together.
+// the piece's girth together, unless it's a rope ladder.
 pub proof fn no_piece_enters_the_ink(
   scaffold: Scaffold,
   index: Size,
@@ -40,6 +77,7 @@ pub proof fn no_piece_enters_the_ink(
   t: Fraction,
 ) {
   require index < scaffold.pieces.size and stroke < scaffold.drawing.strokes.size
+  require scaffold.pieces[index].kind != :rope
   require 1 <= end < scaffold.drawing.strokes[stroke].points.size and s.whole == t.whole
 
   spec piece = scaffold.pieces[index]
@@ -59,10 +97,12 @@ pub proof fn no_piece_enters_the_ink(
   )
 }
 
-// No point on a piece's center line is in an area that's kept clear, or in a filled shape.
+// No point on a piece's center line is in an area that's kept clear. Only a rope ladder's may be in
+// a filled shape.
 pub proof fn no_piece_trespasses(scaffold: Scaffold, index: Size, box: Box, at: Fraction) {
   require index < scaffold.pieces.size
-  require scaffold.drawing.clearings.has(box) or scaffold.solids.has(box)
+  require scaffold.drawing.clearings.has(box)
+    or (scaffold.solids.has(box) and scaffold.pieces[index].kind != :rope)
 
   spec piece = scaffold.pieces[index]
   spec x = between(piece.from.x, piece.to.x, at)
@@ -75,12 +115,9 @@ pub proof fn no_piece_trespasses(scaffold: Scaffold, index: Size, box: Box, at: 
   kept_segment_never_enters(piece.line(), box, piece.kind.girth, at)
 }
 
-// A prop's tip is within 7 units of a point on the middle of a stroke, which is 3 from its edge.
 pub proof fn every_prop_touches_ink(scaffold: Scaffold, prop: Piece) {
   require scaffold.pieces.has(prop) and prop.kind == :prop
-  claim any stroke in scaffold.drawing.strokes {
-    any end in 1..stroke.points.size { stroke.segment(end).comes_near(prop.to, 7) }
-  }
+  claim is_by_ink(prop.to, scaffold.drawing)
 }
 
 // Whether the point is on the center line of a piece, which may be at a slant.
