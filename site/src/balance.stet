@@ -46,8 +46,6 @@ pub fn Balance.hold(edit self, cells: [Cell]) {
   claim @bodies == old @bodies and comes_from(@held, old @held, cells, @bodies.value)
 
   for cell in cells {
-    invariant comes_from(@held, old @held, cells, @bodies.value)
-
     body = @body_at(cell)
     @held[body] = widened(@held[body], cell)
   }

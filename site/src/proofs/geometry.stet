@@ -64,7 +64,6 @@ proof fn far_in_a_direction(
   (u, v) = (b.from.x * x + b.from.y * y, b.to.x * x + b.to.y * y)
   room = max(min(p, q) - max(u, v), min(u, v) - max(p, q))
   stay_apart(p, q, u, v, room, s, t)
-  prove between(p, q, s) - between(u, v, t) == across * x + up * y
   no_shorter_than_its_shadow(across, up, x, y, room, gap, s.whole)
 }
 
@@ -88,7 +87,6 @@ proof fn no_shorter_than_its_shadow(
   aside = across * y - up * x
   prove (across * across + up * up) * (x * x + y * y) == shadow * shadow + aside * aside
   far_one_way(shadow, 0, room * whole)
-  prove shadow * shadow >= (room * whole) * (room * whole)
   prove (room * whole) * (room * whole) >= (gap * whole) * (gap * whole) * (x * x + y * y)
   prove x * x + y * y > 0
   cancel(across * across + up * up, (gap * whole) * (gap * whole), x * x + y * y)
