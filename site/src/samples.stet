@@ -113,11 +113,11 @@ fn boat() -> Drawing {
   Drawing {
     strokes: [
       curve(:blue, List.filled_by(19, i => (64 * i, if i % 2 == 0 { 108 } else { 122 }))),
-      lines(:red, [(400, 200), (456, 116), (684, 116), (750, 200), (400, 200)]),
-      lines(:black, [(560, 200), (560, 470)]),
-      lines(:purple, [(560, 440), (724, 250), (560, 250)]),
-      lines(:purple, [(560, 400), (480, 250), (560, 250)]),
-      lines(:green, [(560, 470), (560, 500), (612, 485), (560, 470)]),
+      lines(:red, [(368, 200), (424, 116), (652, 116), (718, 200), (368, 200)]),
+      lines(:black, [(528, 200), (528, 470)]),
+      lines(:purple, [(528, 440), (692, 250), (528, 250)]),
+      lines(:purple, [(528, 400), (448, 250), (528, 250)]),
+      lines(:green, [(528, 470), (528, 500), (580, 485), (528, 470)]),
       ring(:red, 976, 500, 52),
       curve(:black, [(168, 432), (190, 438), (208, 416), (208, 416), (226, 438), (248, 432)]),
     ],
