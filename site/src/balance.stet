@@ -189,19 +189,25 @@ pub fn Balance.failures(self) -> List<Cell> {
 
 // The undersides where a prop would keep this cell from sagging.
 pub fn Balance.carriers(self, cell: Cell) -> List<Cell> {
-  @span_of(cell).map(index => @bodies.slices[index].bottom).filter(it => not is_on_ground(it))
+  @span_of(cell).keys().map(index => @bodies.slices[index].bottom).filter(it => not is_on_ground(it))
 }
 
-// How much good a prop would do here. That's the number of slices that would stop sagging, and a
-// span's worth more if the body would stop tipping.
+// How much good a prop would do here. That's the number of slices that would stop sagging, a span's
+// worth more if none beside those would be left to, and another if the body would stop tipping.
 pub fn Balance.relief(self, cell: Cell) -> Int {
+  span = @span_of(cell)
+  mended = span.keys().filter(index => @slack[index] == 0)
+  is_finished = not mended.is_empty() and mended.all(index => {
+    @bodies.slices[index].beside.all(next => @slack[next] > 0 or span.has(next))
+  })
+
   (body, held) = (@bodies.lumps[@body_at(cell)], @held[@body_at(cell)])
   is_saved = not is_steady(body, held) and is_steady(body, widened(held, cell))
-  @span_of(cell).count(index => @slack[index] == 0) + if is_saved { longest_span } else { 0 }
+  mended.size + longest_span * [is_finished, is_saved].count(it => it)
 }
 
 // The slices that would have some slack if this cell were held.
-fn Balance.span_of(self, cell: Cell) -> List<Int> {
+fn Balance.span_of(self, cell: Cell) -> Set<Int> {
   var span = Set.of([@slice_at(cell)]), done = 0
   for _ in 1..longest_span {
     size = copy span.size
@@ -209,7 +215,7 @@ fn Balance.span_of(self, cell: Cell) -> List<Int> {
     done = size
   }
 
-  span.keys()
+  span
 }
 
 pub fn Balance.is_one_body(self, a: Cell, b: Cell) -> Bool { @body_at(a) == @body_at(b) }

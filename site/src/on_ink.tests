@@ -113,7 +113,10 @@ test "a tower or a lone prop stands right under a dot, on any slope up to 45 deg
   ])
   (high, low) =
     (after(slope, :pen, [(144, 400)]), after(slope, :pen, [(144, foot + rise * 144 / 500 + 40)]))
-  expect high.weak_spots == [] and all_of(:jack, high).map(it => it.to.x) == [128, 160]
+
+  // On a steep slope, the next bay up is used if the rope ladder would have to hide a jack.
+  legs = all_of(:jack, high).map(it => it.to.x)
+  expect high.weak_spots == [] and (legs == [128, 160] or (rise >= 380 and legs == [160, 192]))
   expect low.weak_spots == [] and all_of(:prop, low).map(it => it.to.x - it.from.x) == [0]
 }
 
@@ -182,4 +185,14 @@ test "what stands on a beam comes down when the beam would tip, though its own p
   expect all_of(:jack, first).size == 2
     and all_of(:prop, next).any(it => (it.to.x - 208).abs() < 64)
   expect next.scaffold.pieces.all(it => it.to.y < 230)
+}
+
+test "lines over one another take few props, and no rope ladder hides a jack" {
+  set_time_limit(120s)
+  plan = drawn(List.filled_by(3, i => [(0, 70 + i * 100), (1152, 80 + i * 105)]))
+  expect plan.weak_spots == [] and all_of(:prop, plan).count(it => it.to.y > 100) <= 14
+  for jack in all_of(:jack, plan) {
+    beside = all_of(:rope, plan).filter(it => it.from.y < jack.to.y and it.to.y > jack.from.y)
+    expect beside.all(rope => (rope.from.x - jack.from.x).abs() > 4)
+  }
 }

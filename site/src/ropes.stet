@@ -57,15 +57,19 @@ pub fn rope_up_to(hook: Point, nearby: [Piece], scaffold: Scaffold) -> Rope? {
   piece = Piece { kind: :rope, from: Point(hook.x, start else 0), to: hook }
   if not is_clear(piece, scaffold.drawing, scaffold.solids) { return none }
   if beside.any(it => it.doubles(piece)) { return none }
-  hidden = beside.sum(it => shared_height(it, piece))
-  Rope { piece, cost: cost_of_a_rope + piece.to.y - piece.from.y + 2 * hidden }
+  hidden = beside.sum(it => cost_of_hiding(it, piece))
+  Rope { piece, cost: cost_of_a_rope + piece.to.y - piece.from.y + hidden }
 }
 
 fn is_start_at(post: Piece, x: Int) -> Bool {
   post.kind is :deck | :rope and post.runs_through(post.kind, Point(x, post.to.y))
 }
 
-fn shared_height(other: Piece, rope: Piece) -> Int {
+// A jack may be so short that a rope ladder would hide all of it.
+fn cost_of_hiding(other: Piece, rope: Piece) -> Int {
   (low, high) = (min(other.from.y, other.to.y), max(other.from.y, other.to.y))
-  max(min(high, rope.to.y) - max(low, rope.from.y), 0)
+  height = min(high, rope.to.y) - max(low, rope.from.y)
+  if height <= 0 { return 0 }
+  is_behind = other.kind == :jack and (other.from.x - rope.from.x).abs() <= Kind.rope.girth
+  2 * height + if is_behind { 3 * cost_of_a_rope } else { 0 }
 }
