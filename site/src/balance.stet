@@ -189,7 +189,10 @@ pub fn Balance.failures(self) -> List<Cell> {
 
 // The undersides where a prop would keep this cell from sagging.
 pub fn Balance.carriers(self, cell: Cell) -> List<Cell> {
-  @span_of(cell).keys().map(index => @bodies.slices[index].bottom).filter(it => not is_on_ground(it))
+  @span_of(cell)
+    .keys()
+    .map(index => @bodies.slices[index].bottom)
+    .filter(it => not is_on_ground(it))
 }
 
 // How much good a prop would do here. That's the number of slices that would stop sagging, a span's
