@@ -7,16 +7,16 @@ import ./piece { Piece }
 import ./planner { Plan }
 
 // A press at the first point, and a drag through the rest.
-pub data Sweep { tool: Tool, path: List<Point> }
+pub data Sweep { tool: Tool, path: List<Point>, is_helium: Bool = false }
 
 pub fn Sweep.gesture(self, drawing: Drawing) -> Gesture {
-  var gesture = Gesture(@tool, :blue, @path[0], drawing)
+  var gesture = Gesture(@tool, :blue, @path[0], drawing, is_helium: @is_helium)
   for point in @path[1..] { gesture.move_to(point, drawing) }
   gesture
 }
 
-pub fn after(plan: Plan, tool: Tool, path: [(Int, Int)]) -> Plan {
-  through(tool, path).gesture(plan.scaffold.drawing).revise(plan)
+pub fn after(plan: Plan, tool: Tool, path: [(Int, Int)], is_helium: Bool = false) -> Plan {
+  Sweep { ..through(tool, path), is_helium }.gesture(plan.scaffold.drawing).revise(plan)
     else panic("that should change the drawing")
 }
 

@@ -15,12 +15,18 @@ pub table Ink | label: Str | color: Literal | wash: Literal {
 
 pub Ink is Json
 
-// The pen goes straight from each point to the next. A dot is the same point twice.
-pub data Stroke is Json { ink: Ink, points: List<Point> } where points.size >= 2
+// The pen goes straight from each point to the next. A dot is the same point twice. A helium stroke
+// is in the scaffolding's way like any other, but it weighs nothing and holds nothing up.
+pub data Stroke is Json { ink: Ink, points: List<Point>, is_helium: Bool = false }
+  where points.size >= 2
 
 pub data Drawing is Json { strokes: List<Stroke> = [], clearings: List<Box> = [] }
 
 pub fn Drawing.is_empty(self) -> Bool { @strokes.is_empty() and @clearings.is_empty() }
+
+pub fn Drawing.ordinary_strokes(self) -> List<Stroke> {
+  @strokes.filter(stroke => not stroke.is_helium)
+}
 
 pub fn Drawing.is_over_clearing(self, point: Point) -> Bool {
   @clearings.any(box => box.left <= point.x <= box.right and box.top <= point.y)
@@ -37,7 +43,7 @@ pub fn Drawing.cropped(self, box: Box) -> Drawing {
       }
 
       if end - start >= 2 {
-        strokes.push(Stroke { ink: stroke.ink, points: stroke.points[start..end] })
+        strokes.push(Stroke { ..stroke, points: stroke.points[start..end] })
       }
 
       start = end

@@ -2,9 +2,10 @@
 // It only objects to what would clearly fall, since the page works in cells of 25 cm.
 import ./drawing { Drawing, pen_radius }
 import ./geometry { Box, Point }
-import ./helpers { rectangle, stroke }
+import ./helpers { in_helium, rectangle, stroke }
 import ./piece { Piece }
 import ./planner { Plan }
+import ./silhouette { Silhouette }
 import ./survey { Survey, beside, distance_to_line, peg_at, peg_count, pegs_in, point_of, spacing }
 
 // Ink holds on to whatever is this near to its middle.
@@ -17,23 +18,51 @@ const tipping_distance = 16
 // One red mark stands for the 8 m on each side of it. The rest allows for the cells.
 const mark_range = 128 + 8
 
+// The drawing and its fills as they would be if the helium weren't there. No picture shows those
+// fills, so they're put past the survey here.
+pub fn without_helium(drawing: Drawing, fills: [Box]) -> (Drawing, List<Box>) {
+  strokes = drawing.strokes.filter(line => not line.is_helium)
+  if strokes == drawing.strokes { return (drawing, fills) }
+  heavy_fills = Silhouette(strokes).washes().map(wash => wash.box)
+  survey = Survey(strokes, heavy_fills)
+  expect survey.missed_fill(survey.insides()) is none and survey.spilled_fill() is none
+  (Drawing { ..drawing, strokes }, heavy_fills)
+}
+
+// Helium may lie right on top of other ink, where it's in the way of a prop's tip or its foot.
+const helium_margin = 8
+
+fn boxes_round_helium(drawing: Drawing) -> List<Box> {
+  drawing.strokes.filter(line => line.is_helium).flat_map(line => {
+    List.filled_by(
+      line.points.size - 1,
+      i => Box.around(line.points[i], line.points[i + 1]).grown_by(helium_margin),
+    )
+  })
+}
+
 // The plan would stand but for its marks, and nothing's marked that's easy to prop.
 pub fn inspect_plan(plan: Plan) {
   (drawing, fills) = (plan.scaffold.drawing, plan.washes.map(wash => wash.box))
   inspect_standing(plan.scaffold.pieces, drawing, fills, plan.weak_spots)
 
-  survey = Survey(drawing.strokes, fills)
-  expect plan.weak_spots.filter(mark => has_easy_prop(mark, survey, drawing.clearings)) == []
-  expect easy_from_ink(plan.weak_spots, plan.scaffold.pieces, survey, drawing.clearings) == []
-  expect easily_stopped_slide(plan.scaffold.pieces, survey, drawing.clearings) is none
+  (heavy, heavy_fills) = without_helium(drawing, fills)
+  helium = boxes_round_helium(drawing) + fills.filter(fill => not heavy_fills.has(fill))
+  (survey, pieces) = (Survey(heavy.strokes, heavy_fills), plan.scaffold.pieces)
+  in_the_way = drawing.clearings + helium
+  expect plan.weak_spots.filter(mark => has_easy_prop(mark, survey, in_the_way)) == []
+  expect easy_from_ink(plan.weak_spots, pieces, survey, drawing.clearings, helium: helium) == []
+  expect easily_stopped_slide(pieces, survey, in_the_way) is none
 }
 
-// Every prop touches ink, all that would fall is marked, and every mark is on the drawing.
+// Leaving out the helium, every prop touches ink, all that would fall is marked, and every mark is
+// on the drawing.
 pub fn inspect_standing(pieces: [Piece], drawing: Drawing, fills: [Box], marks: [Point]) {
   props = pieces.filter(it => it.kind == :prop)
-  expect props.filter(prop => not touches_ink(prop, drawing)) == []
+  (heavy, heavy_fills) = without_helium(drawing, fills)
+  expect props.filter(prop => not touches_ink(prop, heavy)) == []
 
-  survey = Survey(drawing.strokes, fills)
+  survey = Survey(heavy.strokes, heavy_fills)
   expect unmarked_fall(survey, props, marks) is none
   expect marks.filter(mark => not is_solid(survey, peg_at(mark))) == []
 }
@@ -150,16 +179,23 @@ pub fn on_weak_ink(
 }
 
 // The marks over ink that's clearly firm and not steep, with plenty of room for an upright prop on
-// that ink or on a plain tower, and for a rope ladder from the ground.
-fn easy_from_ink(marks: [Point], pieces: [Piece], survey: Survey, clearings: [Box]) -> List<Point> {
+// that ink or on a plain tower, and for a rope ladder from the ground, which may pass the helium.
+fn easy_from_ink(
+  marks: [Point],
+  pieces: [Piece],
+  survey: Survey,
+  clearings: [Box],
+  helium: [Box] = [],
+) -> List<Point> {
   if marks.is_empty() { return [] }
+  in_the_way = clearings + helium
   (both, props) = (readings(survey), pieces.filter(it => it.kind == :prop))
   marks.filter(mark => {
     has_way_up = clearings.all(
       area => area.left > mark.x + 48 or area.right < mark.x - 48 or area.bottom > mark.y
     )
     has_way_up
-      and [feet_of_prop(mark, survey, clearings), feet_of_tower(mark, survey, clearings)].any(
+      and [feet_of_prop(mark, survey, in_the_way), feet_of_tower(mark, survey, in_the_way)].any(
         feet => feet is some(all_feet)
           and all_feet.all(
             foot => both.all(reading => is_firm(foot, reading, props, survey, (72, 0)))
@@ -308,4 +344,11 @@ test "the engineer finds a bar that would slide off its props" {
   leaning = [70, 85].map(x => helpers.piece(:prop, x, 0, x + 55, 55))
   expect easily_stopped_slide(leaning, survey, []) is not none
   expect easily_stopped_slide(leaning + [prop_to(130, 55)], survey, []) is none
+}
+
+test "the engineer leaves out helium, and the fill of a shape that it closes" {
+  cup = stroke([(300, 300), (300, 200), (400, 200), (400, 300)])
+  drawing = Drawing { strokes: [cup, in_helium(stroke([(300, 300), (400, 300)]))] }
+  fill = Box { left: 300, bottom: 200, right: 400, top: 300 }
+  expect without_helium(drawing, [fill]) == (Drawing { strokes: [cup] }, [])
 }

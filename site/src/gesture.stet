@@ -20,9 +20,15 @@ pub type Gesture =
   | marking(from: Point, to: Point)
   | rubbing(at: Point, rubbed: Rubbed)
 
-pub fn Gesture.new(tool: Tool, ink: Ink, point: Point, drawing: Drawing) -> Gesture {
+pub fn Gesture.new(
+  tool: Tool,
+  ink: Ink,
+  point: Point,
+  drawing: Drawing,
+  is_helium: Bool = false,
+) -> Gesture {
   match tool {
-    :pen => :inking(pen.start(ink, point))
+    :pen => :inking(pen.start(ink, point, is_helium: is_helium))
     :clearing => :marking(point, point)
     :eraser => :rubbing(point, rub(Rubbed {}, point, point, drawing))
   }

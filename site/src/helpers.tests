@@ -16,3 +16,5 @@ pub fn drawing_of(corners: [(Int, Int)]) -> Drawing { Drawing { strokes: [stroke
 pub fn rectangle(left: Int, bottom: Int, right: Int, top: Int, ink: Ink = :blue) -> Stroke {
   stroke([(left, bottom), (left, top), (right, top), (right, bottom), (left, bottom)], ink: ink)
 }
+
+pub fn in_helium(line: Stroke) -> Stroke { Stroke { ..line, is_helium: true } }

@@ -1,7 +1,7 @@
 // A slow, plain check of the site's rules, which shares no code with Scaffold. It measures real
 // distances, and walks the site as a worker would.
 import ./drawing { Drawing, pen_radius }
-import ./engineer { on_weak_ink }
+import ./engineer { on_weak_ink, without_helium }
 import ./geometry { Box, Point }
 import ./helpers { drawing_of }
 import ./piece { Piece }
@@ -11,8 +11,9 @@ import ./survey { Survey, distance_to_line, peg_at }
 pub fn inspect(scaffold: Scaffold) {
   (pieces, drawing) = (scaffold.pieces, scaffold.drawing)
   on_ink = unsupported(pieces)
-  expect on_ink.filter(piece => not meets_ink(piece, drawing)) == []
-  expect on_weak_ink(on_ink, pieces, drawing, scaffold.solids) == []
+  (heavy, heavy_fills) = without_helium(drawing, scaffold.solids)
+  expect on_ink.filter(piece => not meets_ink(piece, heavy)) == []
+  expect on_weak_ink(on_ink, pieces, heavy, heavy_fills) == []
   inspect_picture(pieces, drawing, scaffold.solids)
 }
 

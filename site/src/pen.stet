@@ -15,7 +15,9 @@ const closing_distance = 28.0
 // A clearing stops short of its bays' edges, which leaves room for a pole right beside it.
 const clearing_inset = 6
 
-pub fn start(ink: Ink, point: Point) -> Stroke { Stroke { ink, points: [point, point] } }
+pub fn start(ink: Ink, point: Point, is_helium: Bool = false) -> Stroke {
+  Stroke { ink, points: [point, point], is_helium }
+}
 
 // Follows the pointer, unless it has hardly moved.
 pub fn follow(edit stroke: Stroke, point: Point) {

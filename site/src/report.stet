@@ -17,12 +17,13 @@ spec fn says_it_stands(text: Str) -> Bool {
 pub fn report(project: Project, is_paused: Bool) -> Text {
   // The foreman says that it stands just when every piece is up and nothing is marked in red.
   spec is_all_up = project.plan.scaffold.pieces.all(piece => project.standing.pieces.has(piece))
-  spec has_ink = not project.plan.scaffold.drawing.strokes.is_empty()
-  claim says_it_stands(result) == (has_ink and is_all_up and project.plan.weak_spots.is_empty())
+  spec has_weight = project.plan.scaffold.drawing.strokes.any(stroke => not stroke.is_helium)
+  claim says_it_stands(result) == (has_weight and is_all_up and project.plan.weak_spots.is_empty())
+  claim if not has_weight { result == "Nothing to prop up yet." }
 
   proof work_ends_with_the_last_piece(project)
   (plan, order) = (project.plan, project.order)
-  if plan.scaffold.drawing.strokes.is_empty() { return "Nothing to prop up yet." }
+  if plan.scaffold.drawing.strokes.all(stroke => stroke.is_helium) { return "Nothing to prop up yet." }
 
   news = match Progress.of(project, is_paused) {
     :paused => "The crew is on a tea break."

@@ -12,15 +12,15 @@ import ./silhouette { Silhouette }
 // edge. The fitting on the end fills some of that gap.
 const touching_distance = pen_radius + 3
 
-// `solids` are the filled insides of the drawing, and `bodies` is the drawing as it's weighed.
-// `pieces` are in the order they were added.
+// `solids` are the filled insides of the drawing, and `bodies` is the drawing as it's weighed,
+// which is without its helium. `pieces` are in the order they were added.
 pub type Scaffold {
   pub readonly drawing: Drawing,
   pub readonly solids: List<Box>,
   pub readonly bodies: Frozen<Bodies>,
   pub readonly pieces: List<Piece>,
 }
-  claim @bodies.value == Bodies(Silhouette(@drawing.strokes))
+  claim @bodies.value == Bodies(Silhouette(@drawing.ordinary_strokes()))
   // A piece is added only after the pieces that support it, or that make firm the ink which does.
   claim every i, piece in @pieces {
     is_supported(piece, @pieces[..i]) or is_on_firm_ink(piece, @pieces[..i], @drawing, @bodies)
@@ -28,7 +28,7 @@ pub type Scaffold {
   // No piece but a rope ladder passes through the drawing, and none into an area that's to be kept
   // clear.
   claim every piece in @pieces { is_clear(piece, @drawing, @solids) }
-  // Every prop touches the drawing.
+  // Every prop touches ink that isn't helium.
   claim every piece in @pieces { not falls_short(piece, @drawing) }
   // No piece hides another or is there twice, so each one that's counted can be seen.
   claim every i, piece in @pieces { is_new(piece, @pieces[..i]) }
@@ -37,7 +37,7 @@ pub type Scaffold {
 pub fn Scaffold.new(take drawing: Drawing, take solids: List<Box> = []) -> Scaffold {
   claim result.pieces.is_empty() and result.drawing == drawing and result.solids == solids
 
-  bodies = Frozen.of(Bodies(Silhouette(drawing.strokes)))
+  bodies = Frozen.of(Bodies(Silhouette(drawing.ordinary_strokes())))
   Scaffold { drawing, solids, bodies, pieces: [] }
 }
 
@@ -97,14 +97,19 @@ pub fn grip_on_ink(piece: Piece, pieces: [Piece], drawing: Drawing) -> Point? {
 // A foot has to have the stroke under it, and not just beside it.
 pub fn is_on_top_of_ink(foot: Point, drawing: Drawing) -> Bool {
   drawing.strokes.any(stroke => {
-    stroke.comes_near(foot, touching_distance) and stroke.comes_near(underfoot(foot), pen_radius)
+    not stroke.is_helium
+      and stroke.comes_near(foot, touching_distance)
+      and stroke.comes_near(underfoot(foot), pen_radius)
   })
 }
 
 pub fn underfoot(foot: Point) -> Point { Point(foot.x, foot.y - touching_distance) }
 
+// Helium doesn't count, since no piece holds it or is held by it.
 pub fn touches_ink(point: Point, drawing: Drawing) -> Bool {
-  drawing.strokes.any(stroke => stroke.comes_near(point, touching_distance))
+  drawing.strokes.any(
+    stroke => not stroke.is_helium and stroke.comes_near(point, touching_distance)
+  )
 }
 
 pub fn is_clear(piece: Piece, drawing: Drawing, solids: [Box]) -> Bool {

@@ -1,4 +1,4 @@
-import ./helpers { drawing_of, piece, stroke }
+import ./helpers { drawing_of, in_helium, piece, stroke }
 
 const left_leg = piece(:upright, 32, 0, 32, 64)
 const right_leg = piece(:upright, 64, 0, 64, 64)
@@ -136,4 +136,19 @@ test "a rope ladder passes in front of ink and fills, but not into a clearing" {
   expect not Scaffold(Drawing { strokes: [post] }).accepts(piece(:rope, 100, 0, 100, 208))
   expect not Scaffold(Drawing { strokes: [post] }).accepts(piece(:rope, 100, 9, 100, 207))
   expect not Scaffold(Drawing { strokes: [post], clearings: [box] }).accepts(rope)
+}
+
+test "helium is in a pole's way, and no prop holds it" {
+  (dot, pole) = (stroke([(100, 52), (100, 52)]), piece(:upright, 100, 0, 100, 64))
+  expect Scaffold(Drawing { strokes: [dot] }).accepts(under_beam(100))
+  floating = Scaffold(Drawing { strokes: [in_helium(dot)] })
+  expect not floating.accepts(under_beam(100)) and not floating.accepts(pole)
+}
+
+test "nothing is fixed on helium, even where it lies along firm ink" {
+  on_top = each(piece(:jack, 200, 60, 200, 96), piece(:rope, 200, 0, 200, 60))
+  stripe = stroke([(180, 55), (220, 55)])
+  expect built([under_beam(242)], Drawing { strokes: beam.strokes + [stripe] }).accepts(on_top)
+  drawing = Drawing { strokes: beam.strokes + [in_helium(stripe)] }
+  expect not built([under_beam(242)], drawing).accepts(on_top)
 }

@@ -1,0 +1,92 @@
+// What the planner makes of helium.
+import ./planner { Plan }
+import ./project { Project }
+import ./report { report }
+import ./sketches { all_of, drawn }
+
+const dot: List<(Int, Int)> = [(592, 400)]
+const sun: List<(Int, Int)> = [(900, 480), (1000, 480), (1000, 560), (900, 560), (900, 480)]
+const horizon: List<(Int, Int)> = [(0, 130), (1152, 130)]
+
+fn with_helium(path: List<(Int, Int)>, onto: Plan = Plan.empty()) -> Plan {
+  drawn([path], onto: onto, is_helium: true)
+}
+
+// What the foreman says once the crew has finished each of these plans in turn.
+fn last_word(plans: [Plan]) -> Text {
+  var project = Project()
+  for plan in plans {
+    project.follow(plan)
+    project.finish()
+  }
+
+  report(project, false)
+}
+
+test "a bird in helium gets no piece and no mark" {
+  bird: List<(Int, Int)> = [(170, 500), (200, 480), (230, 500)]
+  (flying, heavy) = (with_helium(bird), drawn([bird]))
+  expect flying.scaffold.pieces == [] and flying.weak_spots == []
+  expect last_word([flying]) == "Nothing to prop up yet."
+  expect last_word([heavy]) == "It stands! That took 152 pieces, with 2 props."
+}
+
+test "a sun in helium is filled as ever, and leaves the dot's pieces as they were" {
+  first = drawn([dot])
+  (flying, heavy) = (with_helium(sun, onto: first), drawn([sun], onto: first))
+  expect flying.scaffold.pieces == first.scaffold.pieces and heavy.scaffold.pieces.size == 194
+  expect flying.washes == heavy.washes and not flying.washes.is_empty()
+  expect last_word([first, flying]) == "No more is needed. It stands on 56 pieces, with 1 prop."
+}
+
+test "a banner in helium doesn't tip its flagpole" {
+  pole = drawn([[(300, 0), (300, 400)]])
+  banner: List<(Int, Int)> = [(300, 400), (800, 420)]
+  flying = with_helium(banner, onto: pole)
+  expect flying.scaffold.pieces == [] and drawn([banner], onto: pole).scaffold.pieces.size == 432
+  expect last_word([pole, flying]) == "That stands by itself. Try something wilder."
+}
+
+test "a box on a balloon's string needs its props as ever, whichever is drawn first" {
+  box: List<(Int, Int)> = [(520, 300), (640, 300), (640, 380), (520, 380), (520, 300)]
+  string: List<(Int, Int)> = [(580, 380), (580, 480), (1000, 600)]
+  alone = drawn([box])
+  expect alone.scaffold.pieces.size == 89 and all_of(:prop, alone).size == 3
+  expect with_helium(string, onto: alone).scaffold.pieces == alone.scaffold.pieces
+  expect drawn([box], onto: with_helium(string)).scaffold.pieces == alone.scaffold.pieces
+  expect drawn([string], onto: alone).scaffold.pieces.size == 446
+}
+
+test "a post in helium holds nothing up" {
+  post: List<(Int, Int)> = [(600, 0), (600, 400)]
+  expect drawn([dot], onto: drawn([post])).scaffold.pieces == []
+  plan = drawn([dot], onto: with_helium(post))
+  expect all_of(:prop, plan).size == 1 and plan.weak_spots == []
+}
+
+test "the fill of a shape that helium closes has no weight" {
+  sail: List<(Int, Int)> = [(300, 500), (500, 500), (500, 200), (300, 200)]
+  plan = with_helium(sail, onto: drawn([[(300, 0), (300, 500)]]))
+  expect not plan.washes.is_empty() and plan.weak_spots == [] and plan.scaffold.pieces == []
+}
+
+test "the crew builds round helium that's drawn through the scaffolding" {
+  first = drawn([dot])
+  plan = with_helium([(560, 200), (620, 200)], onto: first)
+  expect plan.scaffold.pieces != first.scaffold.pieces
+  expect all_of(:prop, plan).size == 1 and plan.weak_spots == []
+}
+
+test "ink that's above a horizon of helium, or shut inside helium, is marked in red" {
+  (helium, x, y) = each((horizon, 592, 400), (sun, 950, 520))
+  plan = drawn([[(x, y)]], onto: with_helium(helium))
+  [mark] = plan.weak_spots else panic("the dot should have one mark")
+  expect (mark.x - x).abs() <= 4 and (mark.y - y).abs() <= 4 and plan.scaffold.pieces == []
+}
+
+test "a rope ladder passes in front of helium, on its way to firm ink" {
+  pool: List<(Int, Int)> = [(400, 40), (750, 40), (750, 70), (400, 70), (400, 40)]
+  hill = drawn([[(0, 0), (576, 200), (1152, 0), (0, 0)], dot])
+  expect not all_of(:rope, hill).is_empty()
+  expect with_helium(pool, onto: hill).scaffold.pieces == hill.scaffold.pieces
+}
