@@ -51,6 +51,7 @@ body {
 }
 
 .inks [aria-pressed="true"] { box-shadow: 0 0 0 2px var(--background), 0 0 0 4px var(--foreground) }
+.helium { align-content: center; min-height: 2rem; column-gap: 0.375rem }
 
 .panel { grid-area: panel; display: grid; gap: 0.75rem; align-content: start }
 
@@ -66,6 +67,8 @@ body {
 /* While a line of the tally picks out its parts in the picture, the rest are faded. */
 .layer { transition: opacity 0.15s }
 .layer.faded { opacity: 0.12 }
+
+.help-dialog { width: min(96vw, 42rem); max-width: none }
 
 .poster-dialog {
   width: min(96vw, max(32rem, (100dvh - 10rem) * 1184 / 824 + 3rem));
@@ -93,13 +96,16 @@ body {
   .masthead h1 { grid-column: 1 / -1; font-size: 1.4rem }
   .masthead p { font-size: 0.85rem }
 
-  /* Undo and Redo share a row with the inks, which leaves the last one for the other buttons. */
+  /* Helium, Undo and Redo share a row with the inks, which leaves the last one for the other buttons. */
   .tools { gap: 0.5rem 0.25rem }
   .tools .segmented { display: flex; width: 100% }
   .sheet-buttons { display: contents }
   .tools .segmented button, .sheet-buttons > button { flex: auto }
   .sheet-buttons > button { padding-inline: 0.375rem }
-  .inks { width: 68%; justify-content: space-around }
+
+  /* This leaves room for those three at the size that they have on a touch screen. */
+  .inks { flex: 1 0 calc(100% - 13.5rem); justify-content: space-around; gap: 0.25rem }
+  .helium { padding-inline-start: 0.375rem }
 }
 
 /* On a phone that's on its side, the tools go beside the stage so that all of it is in view. */
@@ -111,8 +117,8 @@ body {
   }
 
   .stage { align-self: start }
-  .tools { align-content: start }
+  .tools { align-content: start; row-gap: 0.25rem }
   .tools .segmented { flex-direction: column; width: 100%; height: auto }
   .inks { gap: 0.375rem }
-  .sheet-buttons { justify-content: center }
+  .sheet-buttons { justify-content: center; row-gap: 0 }
 }

@@ -17,7 +17,7 @@ view Page() {
 
   <main
     class="app"
-    on.keydown={if @listener.press(event, help.commands) is some(id) { help.run(id) }}
+    on.keydown={if @listener.press(event, help.commands) is some(id) { help.run(id, event.repeat) }}
   >
     <header class="masthead">
       <h1>"Scaffolding for Anything"</h1>

@@ -1,4 +1,4 @@
-import test_tabs { css, open_tab, role, wait }
+import test_tabs { css, open_blank_tab, open_tab, role, wait }
 import ./drawing { Drawing }
 import ./geometry { Box }
 import ./helpers { stroke }
@@ -49,6 +49,8 @@ test "the help opens and closes" {
   tab.click("How it works")
   expect tab.has_text(role(:dialog), "Drop the stroke in hand")
   expect tab.has_text(role(:dialog), "base jack") and tab.has_text(role(:dialog), "rope ladders")
+  expect tab.has_text(role(:dialog), "A helium stroke is paler")
+  expect tab.has_text(role(:dialog), "Helium on or off")
   tab.click("Got it")
   expect tab.count(role(:dialog)) == 0
 }
@@ -60,22 +62,37 @@ test "the page fits a phone" {
 }
 
 test "the toolbar takes three rows on a phone" {
-  tab = open_tab("/")
-  tab.resize(each(360, 390, 430), 800)
+  (width, has_touch) = each((360, false), (390, false), (430, false), (390, true), (430, true))
+  tab = open_blank_tab()
+  if has_touch { tab.add_touch_screen() }
+  tab.visit("/")
+  tab.resize(width, 800)
   middles = ["Draw", "Rub out", "Blue", "Redo", "Examples", "New sheet"].map(label => {
     box = tab.bounding_box(role(:button, label))
     (box.y + box.height / 2.0).round()
   })
 
   expect middles.chunks(2).all(row => row[0] == row[1])
-  expect tab.bounding_box(css(".tools")).height < 120.0
+
+  // Buttons are taller on a touch screen.
+  expect tab.bounding_box(css(".tools")).height < if has_touch { 150.0 } else { 120.0 }
+
+  (helium, undo) = (tab.bounding_box(css(".helium")), tab.bounding_box(role(:button, "Undo")))
+  black = tab.bounding_box(role(:button, "Black"))
+  expect (helium.y + helium.height / 2.0).round() == middles[2]
+  expect black.x + black.width <= helium.x and helium.x + helium.width <= undo.x
+  expect not tab.overflows_horizontally(css("html"))
 }
 
-test "a phone on its side shows the whole stage" {
-  tab = open_tab("/")
+test "a phone on its side shows the whole stage, and all of the tools" {
+  tab = open_blank_tab()
+  if each(false, true) { tab.add_touch_screen() }
+  tab.visit("/")
   tab.resize(844, 390)
   stage = tab.bounding_box(css(".stage"))
   expect stage.y + stage.height <= 390.0 and stage.width > 560.0
+  tools = tab.bounding_box(css(".tools"))
+  expect tools.y + tools.height <= 390.0
 }
 
 test "random presses never break the page" {

@@ -20,7 +20,7 @@ pub view InkLine(stroke: Stroke, ...polyline) {
   <polyline
     points={stroke.points.map(point => "{point.x},{point.y}").join(" ")}
     fill="none"
-    stroke={stroke.ink.color}
+    stroke={if stroke.is_helium { stroke.ink.pale } else { stroke.ink.color }}
     stroke-width={2 * pen_radius}
     stroke-linecap="round"
     stroke-linejoin="round"

@@ -5,12 +5,13 @@ import ./geometry { Box, Gap, Point, Segment }
 // Half the width of a stroke.
 pub const pen_radius = 4
 
-pub table Ink | label: Str | color: Literal | wash: Literal {
-  blue        | "Blue"     | "#2f5fb3"      | "#b5cdf2"
-  red         | "Red"      | "#cf4440"      | "#f7c3b8"
-  green       | "Green"    | "#2f855a"      | "#bce3c0"
-  purple      | "Purple"   | "#7b4bb0"      | "#dac6f0"
-  black       | "Black"    | "#33363f"      | "#e6e2d8"
+// `pale` is for a line of helium, and `wash` is for a fill.
+pub table Ink | label: Str | color: Literal | pale: Literal | wash: Literal {
+  blue        | "Blue"     | "#2f5fb3"      | "#6896e0"     | "#b5cdf2"
+  red         | "Red"      | "#cf4440"      | "#ea7f7a"     | "#f7c3b8"
+  green       | "Green"    | "#2f855a"      | "#56ad80"     | "#bce3c0"
+  purple      | "Purple"   | "#7b4bb0"      | "#ab84d9"     | "#dac6f0"
+  black       | "Black"    | "#33363f"      | "#858a96"     | "#e6e2d8"
 }
 
 pub Ink is Json

@@ -4,20 +4,23 @@ import widgets/shortcuts { Command }
 import ./gesture { Tool }
 import ./studio
 
-pub type Shortcut = pick(Tool) | step_back | step_forward | cancel
+pub type Shortcut = pick(Tool) | helium | step_back | step_forward | cancel
 
 pub const commands: List<Command<Shortcut>> = [
   Command { id: :pick(:pen), label: "Draw", keys: "d" },
   Command { id: :pick(:clearing), label: "Keep clear", keys: "k" },
   Command { id: :pick(:eraser), label: "Rub out", keys: "r" },
+  Command { id: :helium, label: "Helium on or off", keys: "h" },
   Command { id: :step_back, label: "Undo", keys: "mod+z" },
   Command { id: :step_forward, label: "Redo", keys: "mod+shift+z" },
   Command { id: :cancel, label: "Drop the stroke in hand", keys: "escape" },
 ]
 
-pub fn run(shortcut: Shortcut) {
+// A key that's held down repeats, which would make a switch flicker.
+pub fn run(shortcut: Shortcut, is_repeat: Bool) {
   match shortcut {
     :pick(tool) => studio.pick_tool(tool)
+    :helium => if not is_repeat { studio.switch_helium() }
     :step_back => studio.step_back()
     :step_forward => studio.step_forward()
     :cancel => studio.cancel()
@@ -25,7 +28,7 @@ pub fn run(shortcut: Shortcut) {
 }
 
 pub view HelpDialog(on.close) {
-  <dialog.Dialog aria-label="How it works" on.close={on.close()}>
+  <dialog.Dialog class="help-dialog" aria-label="How it works" on.close={on.close()}>
     <h2>"How it works"</h2>
     <ul>
       <li>"Anything that floats, tips or juts out too far gets propped."</li>
@@ -39,6 +42,10 @@ pub view HelpDialog(on.close) {
       <li>
         "Workers get up there by rope ladders, which hook onto firm ink or a level pole."
         " No other part passes in front of your drawing. Boat at sea, in Examples, has both."
+      </li>
+      <li>
+        "Switch on Helium for things that are meant to fly. A helium stroke is paler, and stays where you put it."
+        " It weighs nothing and holds nothing up, but the crew still has to build round it."
       </li>
       <li>"Earlier sheets keeps the last five drawings that you replaced."</li>
       <li>"Point at a line of the tally, or tab to it, to find those parts in the picture."</li>

@@ -1,6 +1,6 @@
 // Helpers for page tests, which draw on the stage and read the picture back.
 import test_tabs { BrowserTab, css, open_tab }
-import ./drawing { Drawing, Stroke }
+import ./drawing { Drawing, Ink, Stroke }
 import ./geometry { Box, Point }
 import ./piece { Kind, Piece }
 
@@ -87,13 +87,18 @@ fn boxes_in(outlines: [Int]) -> List<Box> {
   outlines.chunks(5).map(it => Box { left: it[0], bottom: it[1], right: it[2], top: it[3] })
 }
 
-// What's drawn in a picture, leaving out its colors and the crew.
+// What's drawn in a picture, leaving out its colors and the crew. A pale line is helium.
 pub data Pictured { drawing: Drawing, fills: List<Box>, pieces: List<Piece>, marks: List<Point> }
 
 pub fn read_drawing(tab: BrowserTab, picture: Str) -> Drawing {
-  strokes = numbers_of_each(tab, picture, "ink", "points").map(numbers => Stroke {
-    ink: :black,
-    points: numbers.chunks(2).map(it => Point(it[0], it[1])),
+  lines = numbers_of_each(tab, picture, "ink", "points")
+  strokes = List.filled_by(lines.size, i => {
+    color = tab.attribute(css("{picture} :nth-child({i + 1} of .ink)"), "stroke")
+    Stroke {
+      ink: :black,
+      points: lines[i].chunks(2).map(it => Point(it[0], it[1])),
+      is_helium: Ink.all.any(ink => color == "{ink.pale}"),
+    }
   })
 
   clearings = numbers_of_each(tab, picture, "clearing", "d", inside: " > [stroke-dasharray]")

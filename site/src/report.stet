@@ -23,7 +23,9 @@ pub fn report(project: Project, is_paused: Bool) -> Text {
 
   proof work_ends_with_the_last_piece(project)
   (plan, order) = (project.plan, project.order)
-  if plan.scaffold.drawing.strokes.all(stroke => stroke.is_helium) { return "Nothing to prop up yet." }
+  if plan.scaffold.drawing.strokes.all(stroke => stroke.is_helium) {
+    return "Nothing to prop up yet."
+  }
 
   news = match Progress.of(project, is_paused) {
     :paused => "The crew is on a tea break."

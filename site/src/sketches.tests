@@ -7,9 +7,16 @@ import ./piece { Kind, Piece }
 import ./planner { Plan }
 
 // The plan after these strokes, which has to pass every check after each of them.
-pub fn drawn(strokes: [List<(Int, Int)>], onto: Plan = Plan.empty(), is_helium: Bool = false) -> Plan {
+pub fn drawn(
+  strokes: [List<(Int, Int)>],
+  onto: Plan = Plan.empty(),
+  is_helium: Bool = false,
+) -> Plan {
   var plan = copy onto
-  for path in strokes { plan = checked(after(plan, :pen, path, is_helium: is_helium)) }
+  for path in strokes {
+    plan = checked(after(plan, :pen, path, is_helium: is_helium))
+  }
+
   plan
 }
 

@@ -12,6 +12,7 @@ import ./works
 
 pub var tool = Tool.pen
 pub var ink = Ink.blue
+pub var is_helium_on = false
 pub var gesture: Gesture? = none
 
 // The part whose line in the tally has the pointer or the focus.
@@ -53,11 +54,16 @@ pub fn pick_tool(picked: Tool) { @tool = picked }
 
 pub fn pick_ink(picked: Ink) { (@tool, @ink) = (:pen, picked) }
 
+pub fn switch_helium() {
+  @is_helium_on = not @is_helium_on
+  if @is_helium_on { @tool = :pen }
+}
+
 pub fn pick_out(part: Part?) { @picked_out = part }
 
 pub fn press(point: Point, id: Int) {
   if @gesture is not none and id != @pointer { return }
-  @gesture = Gesture(@tool, @ink, point, @drawing)
+  @gesture = Gesture(@tool, @ink, point, @drawing, is_helium: @is_helium_on)
   @pointer = id
 }
 

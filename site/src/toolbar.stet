@@ -25,6 +25,7 @@ pub view Toolbar() {
         ></button>
       }
     </div>
+    <HeliumSwitch/>
     <div class="sheet-buttons">
       <button
         class="ghost icon"
@@ -61,6 +62,23 @@ pub view Toolbar() {
 fn start_afresh() {
   studio.open(Drawing {})
   studio.pick_tool(:pen)
+}
+
+view HeliumSwitch() {
+  <label class="helium">
+    <input
+      type="checkbox"
+      role="switch"
+      checked={studio.is_helium_on}
+      on.change={studio.switch_helium()}
+    />
+    "Helium"
+  </label>
+
+  // The key works while the focus is elsewhere, when a screen reader wouldn't see the switch move.
+  <span class="sr-only" aria-live="polite">
+    if studio.is_helium_on { "Helium is on." } else { "Helium is off." }
+  </span>
 }
 
 view ToolButton(tool: Tool, children: view()) {
