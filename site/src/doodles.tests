@@ -4,7 +4,7 @@ import extra/undo
 import ./auditor { audit }
 import ./chain
 import ./crew { Gang }
-import ./doodler { any_sweep, landscape, scribble, sweep_at }
+import ./doodler { Sweep, any_sweep, landscape, scribble, sweep_at }
 import ./engineer { inspect_plan, inspect_standing }
 import ./geometry { Point }
 import ./inspector { inspect }
@@ -80,7 +80,13 @@ test "the crew keeps up with a doodler who never waits, and always finishes" {
   work_to_end(edit project)
 }
 
-fn doodle_freely(edit rng: random.Rng, edit project: Project, turns: Int, is_aimed: Bool = false) {
+fn doodle_freely(
+  edit rng: random.Rng,
+  edit project: Project,
+  turns: Int,
+  is_aimed: Bool = false,
+  has_helium: Bool = false,
+) {
   var history = undo.History<Plan>.new()
   for _ in 0..turns {
     var plan = copy project.plan
@@ -96,7 +102,8 @@ fn doodle_freely(edit rng: random.Rng, edit project: Project, turns: Int, is_aim
           any_sweep(edit rng, drawing)
         }
 
-        next = sweep.gesture(drawing).revise(plan) else continue
+        is_helium = has_helium and rng.chance(0.5)
+        next = Sweep { ..sweep, is_helium }.gesture(drawing).revise(plan) else continue
         history.record(plan)
         project.follow(next)
       }
@@ -114,18 +121,29 @@ test "it keeps up with one who also closes shapes, rubs out, undoes, redoes and 
   doodle_freely(edit rng, edit project, 16)
 }
 
-fn doodle_over_landscape(seed: Int) {
+fn doodle_over_landscape(seed: Int, has_helium: Bool = false) {
   var rng = random.new(seed), project = Project()
   for sweep in [landscape(edit rng), scribble(seed), landscape(edit rng)] {
     project.follow(sweep.gesture(project.plan.scaffold.drawing).revise(project.plan) else continue)
   }
 
-  doodle_freely(edit rng, edit project, 10, is_aimed: true)
+  doodle_freely(edit rng, edit project, 10, is_aimed: true, has_helium: has_helium)
 }
 
 test "it keeps up with one whose doodles have to be propped from the ink" {
   set_time_limit(120s)
   doodle_over_landscape(each(0..8))
+}
+
+test "it keeps up with one who draws half of the strokes in helium" {
+  set_time_limit(120s)
+  var rng = random.new(each(0..16)), project = Project()
+  doodle_freely(edit rng, edit project, 16, is_aimed: true, has_helium: true)
+}
+
+test "it keeps up with one who draws in helium round what's built on the ink" {
+  set_time_limit(120s)
+  doodle_over_landscape(each(0..6), has_helium: true)
 }
 
 test "it keeps up with one who aims at the scaffolding" {

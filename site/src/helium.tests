@@ -1,7 +1,10 @@
 // What the planner makes of helium.
+import random
+import ./doodler { Sweep, any_sweep }
 import ./planner { Plan }
 import ./project { Project }
 import ./report { report }
+import ./scaffold { is_clear }
 import ./sketches { all_of, drawn }
 
 const dot: List<(Int, Int)> = [(592, 400)]
@@ -89,4 +92,35 @@ test "a rope ladder passes in front of helium, on its way to firm ink" {
   hill = drawn([[(0, 0), (576, 200), (1152, 0), (0, 0)], dot])
   expect not all_of(:rope, hill).is_empty()
   expect with_helium(pool, onto: hill).scaffold.pieces == hill.scaffold.pieces
+}
+
+fn swept(plan: Plan, sweep: Sweep) -> Plan {
+  sweep.gesture(plan.scaffold.drawing).revise(plan) else plan
+}
+
+test "a sheet with only helium never gets a piece or a mark" {
+  var rng = random.new(each(0..20)), plan = Plan.empty()
+  for _ in 0..6 {
+    plan = swept(plan, Sweep { ..any_sweep(edit rng, plan.scaffold.drawing), is_helium: true })
+    expect plan.scaffold.pieces == [] and plan.weak_spots == []
+    expect last_word([plan]) == "Nothing to prop up yet."
+  }
+}
+
+test "helium that's in no piece's way changes no piece of a drawing that stands" {
+  set_time_limit(120s)
+  var rng = random.new(each(0..30)), plan = Plan.empty()
+  for _ in 0..3 {
+    plan = swept(plan, any_sweep(edit rng, plan.scaffold.drawing))
+  }
+
+  if not plan.weak_spots.is_empty() { return }
+  for _ in 0..6 {
+    sweep = Sweep { ..any_sweep(edit rng, plan.scaffold.drawing), tool: :pen, is_helium: true }
+    next = swept(plan, sweep)
+    if plan.scaffold.pieces.all(it => is_clear(it, next.scaffold.drawing, next.scaffold.solids)) {
+      expect next.scaffold.pieces == plan.scaffold.pieces and next.weak_spots == []
+      plan = next
+    }
+  }
 }

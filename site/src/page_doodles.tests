@@ -23,16 +23,23 @@ fn inspect_stage(tab: BrowserTab) -> Pictured {
 
 test "the picture keeps the rules through Undo, Redo and a reload, and matches the poster" {
   set_time_limit(120s)
-  var rng = random.new(each(0..4))
+  (seed, has_helium) = each((0, false), (1, false), (2, false), (3, false), (4, true), (5, true))
+  var rng = random.new(seed)
   tab = open_empty()
   var seen = inspect_stage(tab)
   for _ in 0..6 {
     sweep = any_sweep(edit rng, seen.drawing)
+    if has_helium and rng.chance(0.6) { tab.click("Helium") }
     tab.click(sweep.tool.label)
     draw(tab, sweep.path.map(point => (Int(point.x), Int(point.y))))
     wait(2s)
     before = copy seen.drawing
     seen = inspect_stage(tab)
+    if sweep.tool == :pen {
+      expect seen.drawing.strokes[..before.strokes.size] == before.strokes
+      expect seen.drawing.strokes.last()?.is_helium == tab.is_checked("Helium")
+    }
+
     if seen.drawing != before and rng.chance(0.5) {
       tab.click("Undo")
       expect inspect_stage(tab).drawing == before
