@@ -26,6 +26,12 @@ pub data Drawing is Json { strokes: List<Stroke> = [], clearings: List<Box> = []
 pub fn Drawing.is_empty(self) -> Bool { @strokes.is_empty() and @clearings.is_empty() }
 
 pub fn Drawing.ordinary_strokes(self) -> List<Stroke> {
+  claim every stroke: Stroke {
+    result.has(stroke) == (@strokes.has(stroke) and not stroke.is_helium)
+  }
+
+  claim if @strokes.all(stroke => not stroke.is_helium) { result == @strokes }
+
   @strokes.filter(stroke => not stroke.is_helium)
 }
 

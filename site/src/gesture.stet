@@ -20,6 +20,8 @@ pub type Gesture =
   | marking(from: Point, to: Point)
   | rubbing(at: Point, rubbed: Rubbed)
 
+spec fn Gesture.is_helium(self) -> Bool { self is :inking(stroke) and stroke.is_helium }
+
 pub fn Gesture.new(
   tool: Tool,
   ink: Ink,
@@ -27,6 +29,8 @@ pub fn Gesture.new(
   drawing: Drawing,
   is_helium: Bool = false,
 ) -> Gesture {
+  claim result.is_helium() == (tool == :pen and is_helium)
+
   match tool {
     :pen => :inking(pen.start(ink, point, is_helium: is_helium))
     :clearing => :marking(point, point)
@@ -35,6 +39,8 @@ pub fn Gesture.new(
 }
 
 pub fn Gesture.move_to(edit self, point: Point, drawing: Drawing) {
+  claim @is_helium() == old @is_helium()
+
   match edit self {
     :inking(stroke) => pen.follow(edit stroke, point)
     :marking(_, to) => to = point
@@ -67,6 +73,15 @@ pub fn Gesture.doomed(self) -> Rubbed {
 }
 
 pub fn Gesture.apply(self, edit drawing: Drawing) {
+  // A new stroke is helium just if it was begun so, and no stroke that's there already is altered.
+  claim if self is :inking(_) {
+    drawing.strokes.size == old drawing.strokes.size + 1
+      and drawing.strokes[..old drawing.strokes.size] == old drawing.strokes
+      and drawing.strokes[old drawing.strokes.size].is_helium == @is_helium()
+  } else {
+    every stroke in drawing.strokes { (old drawing.strokes).has(stroke) }
+  }
+
   match self {
     :inking(stroke) => {
       finished = pen.finish(stroke, drawing)

@@ -25,6 +25,8 @@ pub fn follow(edit stroke: Stroke, point: Point) {
 }
 
 pub fn draw_to(edit stroke: Stroke, to: Point) {
+  claim stroke.is_helium == old stroke.is_helium
+
   from = copy tip(stroke)
   (across, up) = (to.x - from.x, to.y - from.y)
   steps = max(across.abs(), up.abs()).ceil_div(longest_step)
@@ -37,6 +39,8 @@ fn tip(stroke: Stroke) -> Point { stroke.points[stroke.points.size - 1] }
 
 // Closes a loop that nearly closes, or else joins each end to whatever it nearly touches.
 pub fn finish(take stroke: Stroke, drawing: Drawing) -> Stroke {
+  claim result.is_helium == stroke.is_helium
+
   var finished = stroke
   first = copy finished.points[0]
   has_traveled = finished.points.any(point => point.distance_to(first) > 2.0 * closing_distance)

@@ -47,12 +47,20 @@ pub proof fn every_rope_has_a_hook(scaffold: Scaffold, index: Size) {
   claim (any other in earlier { other.kind == :ledger and is_on(hook, other) })
     or (is_by_ink(hook, scaffold.drawing)
       and is_held_on_both_sides(hook, earlier, scaffold.bodies.value))
+
+  if not is_supported(scaffold.pieces[index], earlier) {
+    prove is_on_firm_ink(scaffold.pieces[index], earlier, scaffold.drawing, scaffold.bodies)
+    prove touches_ink(hook, scaffold.drawing)
+    prove is_held_on_both_sides(hook, earlier, scaffold.bodies.value)
+  }
 }
 
-// Whether the point is within 7 units of the middle of a stroke, which is 3 from its edge.
+// Whether the point is within 7 units of the middle of a stroke that isn't helium, which is 3 from
+// its edge.
 spec fn is_by_ink(point: Point, drawing: Drawing) -> Bool {
   any stroke in drawing.strokes {
-    any end in 1..stroke.points.size { stroke.segment(end).comes_near(point, 7) }
+    not stroke.is_helium
+      and any end in 1..stroke.points.size { stroke.segment(end).comes_near(point, 7) }
   }
 }
 
