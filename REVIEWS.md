@@ -63,3 +63,56 @@ README.md allows each of these, or says nothing, but a doodler could be hurt by 
 - **On a phone, a tap on a line of the tally keeps the other parts faded** while you go on drawing,
   until you tap somewhere else.
 - **On a phone, "How it works" opens scrolled to its end.**
+
+## 2027-01-09, a second look (0266e86)
+
+The code is as the review above found it, and its findings aren't repeated. Points and cases are as
+there, and each was seen on the released page in Chromium.
+
+**Tried.** Everyday doodles (stick figures, tables, a rainbow, faces, rain, grass and a spiral),
+coloring in up to 29,000 points, Keep clear and Rub out by keyboard, Undo or another tab in
+mid-rubbing, a frozen tab, blocked storage, a saved sheet that's cut short or malformed, shortcuts
+with a dialog or a menu open, Tea break, Replay, reduced motion, high contrast, narrow phones and
+phones on their side. In tests that I didn't commit, 2,400 handwritten words and 4,000 doodles full
+of areas and bridges were planned again as by a reload after each gesture, and built by the crew.
+900 of the words went past the project's slow checks, and the 4,000 past those for idle scaffolding
+and cut-off decks. Nothing panicked, no reload changed a piece, the crew always finished, and I
+found no proved rule broken. The checks objected once, to what seems to be a single spare brace.
+
+### Bugs, worst first
+
+**1. An area that's kept clear can't be seen inside a filled shape, though it still stops the crew.**
+
+- Input: draw a sea through (0, 0), (0, 150), (1152, 150), (1152, 0) and (0, 0), and tap (592, 400).
+  It stands on 39 pieces. Keep clear from (20, 10) to (1130, 60).
+- Right: the area shows, as it does elsewhere. It's a marked area, it's why the dot can't be
+  propped, and the foreman says to "rub out what's in the way".
+- Seen: all 39 pieces come down and the dot gets a red mark, but there's no trace of the area, on
+  the stage or in the finished picture. After a reload there's no Undo either. Rubbing out the blank
+  fill at (300, 30) brings the 39 back. It needs no special shape: an area from (450, 10) to
+  (590, 100) vanishes in the same way inside a box from (400, 0) to (640, 200).
+
+**2. A new stroke gets "No prop can reach" where a prop can.**
+
+- Input: write LWT. Draw through (85, 192), (80, 111) and (136, 109), and then through (186, 194),
+  (199, 110), (215, 166), (229, 112) and (239, 194). Keep clear from (242, 0) to (332, 83). Draw
+  from (275, 192) to (327, 198), and then from (303, 195) to (303, 113).
+- Right: it stands. A red mark is for what no prop can reach, and the page can prop this very
+  drawing: tap (900, 100) and rub that out, and it stands on 59 pieces with 5 props.
+- Seen: the T has a red mark, the foreman says "No prop can reach 1 overhang", and a reload keeps
+  it. This is the reverse of bug 1 above, where it's the fresh plan that fails, so planning afresh
+  isn't always the better of the two. It's rare: one of the 2,400 words. A few more of them stood as
+  drawn, but had a mark when planned afresh.
+
+### For the owner to decide
+
+- **In high contrast, the inks can't be told apart.** With forced colors on, the four that aren't
+  picked are empty circles, with no name in sight. The crew's progress bar disappears too.
+- **Keep clear stops short of the site's edge.** Drag it from (0, 0) to (570, 100), and tap (0, 90).
+  A prop goes up in the 6 units that are left, inside what was dragged out.
+- **A small loop isn't closed, where a larger one with a wider gap is.** A ring 50 across with its
+  ends 17 apart stays open and unfilled. One that's 64 across with its ends 22 apart is filled.
+- **Earlier sheets can all have the same name.** A screen reader gets only "1 stroke" for each of
+  five different dots, since the small pictures are hidden from it.
+- **On a phone 320 wide, the page is 6 pixels too wide,** and the toolbar takes four rows. It fits
+  at 360.
