@@ -123,6 +123,21 @@ test "the oldest of five can be picked, though the drawing that it replaces push
   expect listed_dots(tab) == [100, 600, 500, 400, 300]
 }
 
+test "the oldest of five is listed again once its pick is undone, and the sixth once it's redone" {
+  set_time_limit(120s)
+  (is_redone, open, spare) = each((false, 600, 100), (true, 100, 600))
+  tab = open_empty()
+  shelve_dots(tab, [100, 200, 300, 400, 500])
+  draw(tab, [(600, 200)])
+  pick(tab, 4)
+  tab.click("Undo")
+  if is_redone { tab.click("Redo") }
+  tab.reload()
+  expect tab.attribute(css(".ink"), "points") == "{open},200 {open},200"
+  expect listed_dots(tab) == [spare, 500, 400, 300, 200]
+  expect listed_dots(open_tab("/")) == [spare, 500, 400, 300, 200]
+}
+
 // The second beam is drawn through the first one's towers, so a fresh plan would be different.
 test "a pick brings back the inks, the areas and the very same scaffolding, and can be undone" {
   set_time_limit(120s)
