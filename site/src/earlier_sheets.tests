@@ -46,46 +46,113 @@ fn dot_by_keyboard(tab: BrowserTab, steps_right: Int) {
   for key in ["space", "space", "tab"] { tab.press(key) }
 }
 
-test "whatever is done in either of two tabs, the last five drawings to be replaced are listed" {
-  set_time_limit(120s)
-  var rng = random.new(each(0..4)), replaced = List<Drawing>()
+type Move = dot(steps_right: Int) | new_sheet | example | pick | undo | redo | reload
+
+data Change { before: Drawing, after: Drawing, move: Move }
+
+// What Earlier sheets should list, and the changes that Undo and Redo would go through.
+data Diary {
+  whale: Drawing,
+  listed: List<Drawing> = [],
+  done: List<Change> = [],
+  undone: List<Change> = [],
+}
+
+fn Diary.is_own(self, drawing: Drawing) -> Bool { not drawing.is_empty() and drawing != @whale }
+
+// Returns whether the change was a pick, or the undoing or redoing of one.
+fn Diary.note(edit self, change: Change) -> Bool {
+  var cause = copy change
+  match change.move {
+    :undo => {
+      cause = @done.pop() else panic("there was nothing to undo")
+      @undone.push(cause)
+    }
+    :redo => {
+      cause = @undone.pop() else panic("there was nothing to redo")
+      @done.push(cause)
+    }
+    else => @done.push(change)
+  }
+
+  if not @is_own(change.before) { return cause.move == :pick }
+  if change.move is :new_sheet | :example | :pick {
+    @listed = [change.before] + @listed.filter(it => it != change.before)
+  } else if cause.move == :pick and not @listed.has(change.before) {
+    if @listed.size == 5 { @listed.retain(it => it != change.after) }
+    @listed.insert(0, change.before)
+  }
+
+  @listed.truncate(5)
+  cause.move == :pick
+}
+
+fn make(move: Move, tab: BrowserTab, diary: Diary, edit rng: random.Rng) {
+  match move {
+    :dot(steps_right) => dot_by_keyboard(tab, steps_right)
+    :new_sheet => if tab.is_enabled("New sheet") { tab.click("New sheet") }
+    :example => for label in ["Examples", "Whale in midair"] { tab.click(label) }
+    :pick => if not diary.listed.is_empty() {
+      // The oldest is the one at risk.
+      place = min(rng.below(diary.listed.size + 2), diary.listed.size - 1)
+      pick(tab, place)
+      expect read_drawing(tab, ".stage") == diary.listed[place]
+    }
+    :undo => if tab.is_enabled("Undo") { tab.click("Undo") }
+    :redo => if tab.is_enabled("Redo") { tab.click("Redo") }
+    :reload => tab.reload()
+  }
+}
+
+// Makes each move in one of the first `busy_tabs` of two tabs, and then looks at the list in
+// either.
+fn follow_moves(moves: [Move], edit rng: random.Rng, busy_tabs: Int = 2) {
   tabs = [open_tab("/"), open_tab("/")]
   for tab in tabs { tab.click("Tea break") }
-  whale = read_drawing(tabs[0], ".stage")
-  for _ in 0..40 {
-    tab = tabs[rng.below(2)]
+  var diary = Diary { whale: read_drawing(tabs[0], ".stage") }
+  for move in moves {
+    tab = tabs[rng.below(busy_tabs)]
     before = read_drawing(tab, ".stage")
-    var is_replacing = true
-    match rng.below(12) {
-      0 | 1 | 2 => if not before.is_empty() { tab.click("New sheet") }
-      3 => {
-        tab.click("Examples")
-        tab.click("Whale in midair")
-      }
-      4 | 5 => if not replaced.is_empty() {
-        place = rng.below(min(replaced.size, 5))
-        pick(tab, place)
-        expect read_drawing(tab, ".stage") == replaced[place]
-      }
-      else => {
-        is_replacing = false
-        match rng.below(6) {
-          0 => tab.reload()
-          1 => if tab.is_enabled("Undo") { tab.click("Undo") }
-          else => dot_by_keyboard(tab, rng.below(8))
-        }
-      }
-    }
-
+    make(move, tab, diary, edit rng)
     wait(50ms)
-    is_mine = not before.is_empty() and before != whale
-    if is_replacing and is_mine and read_drawing(tab, ".stage") != before {
-      replaced.retain(drawing => drawing != before)
-      replaced.insert(0, before)
-    }
+    (after, seen) = (read_drawing(tab, ".stage"), listed(tabs[rng.below(2)]))
+    is_pick = after != before and diary.note(Change { before, after, move })
 
-    expect listed(tabs[rng.below(2)]) == replaced[..min(replaced.size, 5)]
+    // Whatever else becomes of the list, it has the one of a pick's two drawings that isn't open.
+    if is_pick and diary.is_own(before) { expect seen.has(before) }
+    expect seen == diary.listed
   }
+}
+
+test "whatever is done in either of two tabs, the last five drawings to be replaced are listed" {
+  set_time_limit(120s)
+  var rng = random.new(each(0..4))
+  moves = List<Move>.filled_by(40, _ => match rng.below(13) {
+    0..=2 => :new_sheet
+    3 => :example
+    4 | 5 => :pick
+    6 => :reload
+    7 => :undo
+    8 => :redo
+    else => :dot(rng.below(8))
+  })
+
+  follow_moves(moves, edit rng)
+}
+
+test "with a full list, no run of picks, Undo and Redo loses either drawing of a pick" {
+  set_time_limit(120s)
+  var rng = random.new(each(0..4))
+  filling = List<Move>.filled_by(12, i => if i % 2 == 0 { :new_sheet } else { :dot(i / 2) })
+  moves = List<Move>.filled_by(30, _ => match rng.below(12) {
+    0 => :new_sheet
+    1 => :dot(rng.below(8))
+    2..=4 => :pick
+    5..=8 => :undo
+    else => :redo
+  })
+
+  follow_moves(filling + moves + [:reload], edit rng, busy_tabs: 1)
 }
 
 // Where the first stroke of each listed drawing starts.
