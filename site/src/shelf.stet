@@ -51,6 +51,24 @@ pub fn Shelf.put_away(edit self, sheet: Sheet) {
   @sheets.insert(0, sheet)
 }
 
+// Puts a sheet away unless it's there already. If that needs room, the drawing that's open gives up
+// its place, since it's saved anyway.
+pub fn Shelf.keep(edit self, sheet: Sheet, open: Drawing) {
+  spec was_there = (old @sheets).any(it => it.drawing == sheet.drawing)
+  claim if was_there { @sheets == old @sheets } else { @sheets.first() == sheet }
+
+  // Only a full shelf loses a drawing. That's the open one if it's there, and else the oldest.
+  spec has_open = (old @sheets).any(it => it.drawing == open)
+  claim every i, earlier in old @sheets {
+    @sheets.has(earlier)
+      or (old @sheets.size == 5 and if has_open { earlier.drawing == open } else { i == 4 })
+  }
+
+  if @sheets.any(it => it.drawing == sheet.drawing) { return }
+  if @sheets.size == shelf_size { @sheets.retain(other => other.drawing != open) }
+  @put_away(sheet)
+}
+
 // Each sheet has a line to itself, so one that can't be read doesn't take the others with it.
 pub fn Shelf.to_lines(self) -> Text { @sheets.map(sheet => json.encode(sheet)).join("\n") }
 

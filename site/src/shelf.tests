@@ -21,6 +21,18 @@ test "a drawing that's put away again keeps the scaffolding that it had last" {
   expect shelf.sheets == [propped, dot_at(2)]
 }
 
+test "a sheet that's kept takes the open one's place if it needs one, and else the oldest's" {
+  (count, kept, open, expected) = each(
+    (5, 9, 3, [9, 5, 4, 2, 1]),
+    (5, 9, 8, [9, 5, 4, 3, 2]),
+    (4, 9, 3, [9, 4, 3, 2, 1]),
+    (5, 2, 3, [5, 4, 3, 2, 1]),
+  )
+  var shelf = shelf_of([1, 2, 3, 4, 5][..count])
+  shelf.keep(dot_at(kept), dot_at(open).drawing)
+  expect shelf.sheets == expected.map(dot_at)
+}
+
 test "anything is worth keeping but an empty sheet or an unchanged example" {
   area = Box { left: 6, bottom: 0, right: 26, top: 26 }
   example = each(:whale, :tower, :word, Sample.teapot).drawing()

@@ -21,7 +21,12 @@ pub var picked_out: Part? = none
 // The pointer that's making the gesture. Any other finger is ignored until it's lifted.
 var pointer = 0
 
-var history = undo.History<Plan>.new(max_steps: 100)
+// A plan, and whether the change that led to it was a pick from Earlier sheets.
+data Version { plan: Plan, is_picked: Bool }
+
+var history = undo.History<Version>.new(max_steps: 100)
+var is_picked = false
+live version = Version { plan: works.plan, is_picked: @is_picked }
 
 // A slot doesn't save its own default over text that it can't read. So that's a sheet which no
 // change can make: the whale, before it has been planned.
@@ -100,38 +105,49 @@ pub fn open(next: Drawing) {
 
 pub fn bring_back(sheet: Sheet) {
   plan = sheet.plan()
-  if plan != works.plan { replace_with(plan) }
+  if plan != works.plan { replace_with(plan, is_picked: true) }
 }
 
 // Replaces the whole drawing, which can be undone like any other change. The old one is shelved
 // last, so that a browser that's nearly full can give it the room that it had as the saved sheet.
-fn replace_with(take plan: Plan) {
+fn replace_with(take plan: Plan, is_picked: Bool = false) {
   replaced = Sheet.of(works.plan)
-  adopt(plan)
+  adopt(plan, is_picked: is_picked)
   if replaced.drawing != @drawing and is_worth_keeping(replaced.drawing) {
     @shelved.change(it => it.put_away(replaced))
   }
 }
 
 pub fn step_back() {
-  var plan = copy works.plan
-  if @history.undo(edit plan) { show(plan) }
+  var reached = copy @version
+  if @history.undo(edit reached) { step_to(reached, is_over_pick: @is_picked) }
 }
 
 pub fn step_forward() {
-  var plan = copy works.plan
-  if @history.redo(edit plan) { show(plan) }
+  var reached = copy @version
+  if @history.redo(edit reached) { step_to(reached, is_over_pick: reached.is_picked) }
 }
 
-fn adopt(take plan: Plan) {
-  @history.record(works.plan)
-  show(plan)
+// The history doesn't outlast a reload, so whichever of a pick's two drawings is left has to be on
+// the shelf.
+fn step_to(take reached: Version, is_over_pick: Bool = false) {
+  (left, opened) = (Sheet.of(works.plan), copy reached.plan.scaffold.drawing)
+  show(reached)
+  if is_over_pick and is_worth_keeping(left.drawing) {
+    @shelved.change(it => it.keep(left, opened))
+  }
 }
 
-fn show(take plan: Plan) {
+fn adopt(take plan: Plan, is_picked: Bool = false) {
+  @history.record(@version)
+  show(Version { plan, is_picked })
+}
+
+fn show(take next: Version) {
   cancel()
-  @saved.set(Sheet.of(plan))
-  works.follow(plan)
+  @saved.set(Sheet.of(next.plan))
+  @is_picked = next.is_picked
+  works.follow(next.plan)
 }
 
 // A button that's let go in another window is never reported.
