@@ -282,6 +282,29 @@ test "with no room in the browser, the page says so, and the list is saved once 
   expect listed_dots(tab) == [592, 576]
 }
 
+const room_in_chromium = 5 * 1024 * 1024
+
+// There's no room for the long line to be both saved and listed, even for a moment.
+test "a pick, its Undo and its Redo lose neither drawing in a browser with no room to spare" {
+  set_time_limit(120s)
+  (is_oldest_long, steps) = each((true, 0), (false, 1), (true, 2))
+  tab = open_empty()
+  for x in [100, 200, 300, 400, 500, 600] {
+    if x > 100 { tab.click("New sheet") }
+    is_long = x == if is_oldest_long { 100 } else { 600 }
+    draw(tab, [(x, 200), (x, if is_long { 600 } else { 200 })])
+  }
+
+  used = tab.stored_keys(:local).sum(key => key.size + (tab.stored(:local, key) else "").size)
+  tab.store(:local, "filler", "x".repeat(room_in_chromium - used - 300))
+  pick(tab, 4)
+  for label in ["Undo", "Redo"][..steps] { tab.click(label) }
+  tab.reload()
+  open = read_drawing(tab, ".stage").strokes[0].points[0].x
+  expect open == if steps == 1 { 600 } else { 100 }
+  expect (listed_dots(tab) + [open]).sorted() == [100, 200, 300, 400, 500, 600]
+}
+
 test "a saved drawing that can't be read is reported, and doesn't affect the list" {
   tab = open_empty()
   shelve_dots(tab, [100])
