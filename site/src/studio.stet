@@ -115,6 +115,7 @@ fn replace_with(take plan: Plan, is_picked: Bool = false) {
   adopt(plan, is_picked: is_picked)
   if replaced.drawing != @drawing and is_worth_keeping(replaced.drawing) {
     @shelved.change(it => it.put_away(replaced))
+    retry_save()
   }
 }
 
@@ -135,7 +136,13 @@ fn step_to(take reached: Version, is_over_pick: Bool = false) {
   show(reached)
   if is_over_pick and is_worth_keeping(left.drawing) {
     @shelved.change(it => it.keep(left, opened))
+    retry_save()
   }
+}
+
+// There may only be room to save the open drawing once it has left the shelf.
+fn retry_save() {
+  if @saved.has_failed { @saved.set(Sheet.of(works.plan)) }
 }
 
 fn adopt(take plan: Plan, is_picked: Bool = false) {
