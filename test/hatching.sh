@@ -18,4 +18,9 @@ check() {
       END { exit failed || first + NR - 1 != 30 }'
 }
 
-check 25 500
+failed=0
+check 25 500 || failed=1
+
+# The work depends on the slant, since a line may have to wait for its neighbor to be firm.
+for run in -500 -250 120 250 380; do check 29 "$run" || failed=1; done
+exit $failed
