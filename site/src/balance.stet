@@ -63,17 +63,14 @@ fn widened(held: (Int, Int)?, cell: Cell) -> (Int, Int) {
 // Gives these slices a whole span of slack, and their neighbors what's left of it. Support carries
 // any distance up or down through a body, but only so far across.
 fn spread(edit slack: List<Int>, starts: [Int], slices: [Slice]) {
-  var frontier = Deque<Int>()
-  for start in starts {
-    slack[start] = longest_span
-    frontier.push_back(start)
-  }
-
-  while frontier.pop_front() is some(index) {
+  for start in starts { slack[start] = longest_span }
+  var frontier: List<Int> = starts, done = 0
+  while frontier.get(done) is some(index) {
+    done += 1
     for next in slices[index].beside {
       if slack[next] >= slack[index] - 1 { continue }
       slack[next] = slack[index] - 1
-      frontier.push_back(next)
+      frontier.push(next)
     }
   }
 }
@@ -189,18 +186,17 @@ pub fn Balance.failures(self) -> List<Cell> {
 
 // The undersides where a prop would keep this cell from sagging.
 pub fn Balance.carriers(self, cell: Cell) -> List<Cell> {
-  @span_of(cell)
-    .keys()
-    .map(index => @bodies.slices[index].bottom)
-    .filter(it => not is_on_ground(it))
+  @span_of(cell).map(index => @bodies.slices[index].bottom).filter(it => not is_on_ground(it))
 }
 
 // How much good a prop would do here. That's the number of slices that would stop sagging, a span's
 // worth more if none beside those would be left to, and another if the body would stop tipping.
 pub fn Balance.relief(self, cell: Cell) -> Int {
   span = @span_of(cell)
-  mended = span.keys().filter(index => @slack[index] == 0)
-  is_finished = not mended.is_empty() and mended.all(index => {
+  mended = span.filter(index => @slack[index] == 0)
+
+  // A slice that would be left to sag is beside one of the farthest, so those are asked first.
+  is_finished = not mended.is_empty() and mended.reversed().all(index => {
     @bodies.slices[index].beside.all(next => @slack[next] > 0 or span.has(next))
   })
 
@@ -209,13 +205,19 @@ pub fn Balance.relief(self, cell: Cell) -> Int {
   mended.size + longest_span * [is_finished, is_saved].count(it => it)
 }
 
-// The slices that would have some slack if this cell were held.
-fn Balance.span_of(self, cell: Cell) -> Set<Int> {
-  var span = Set.of([@slice_at(cell)]), done = 0
+// The slices that would have some slack if this cell were held, with the nearest first. Each step
+// is into the next column, so a slice can only have been met on this step or two steps before.
+fn Balance.span_of(self, cell: Cell) -> List<Int> {
+  var span: List<Int> = [@slice_at(cell)], recent = 0, done = 0
   for _ in 1..longest_span {
     size = copy span.size
-    for i in done..size { span.extend(@bodies.slices[span.key_at(i)].beside) }
-    done = size
+    for i in done..size {
+      for next in @bodies.slices[span[i]].beside {
+        if not any j in recent..span.size { span[j] == next } { span.push(next) }
+      }
+    }
+
+    (recent, done) = (done, size)
   }
 
   span

@@ -78,7 +78,11 @@ pub fn Stroke.segment(self, end: Int) -> Segment {
 pub fn Stroke.keeps_from(self, line: Segment, gap: Gap) -> Bool {
   claim result == every end in 1..@points.size { line.keeps_from(@segment(end), gap) }
 
+  // Most of a stroke is well to one side of the line, which is quick to see.
+  (left, right) = (min(line.from.x, line.to.x) - gap, max(line.from.x, line.to.x) + gap)
   for end in 1..@points.size {
+    (a, b) = (@points[end - 1].x, @points[end].x)
+    if (a <= left and b <= left) or (a >= right and b >= right) { continue }
     if not line.keeps_from(@segment(end), gap) { return false }
   }
 

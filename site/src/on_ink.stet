@@ -31,12 +31,12 @@ pub fn prop_from_ink(edit scaffold: Scaffold, edit balance: Balance, free: Set<B
   for failing in failures {
     while balance.is_failing(failing) {
       spots = balance.carriers(failing).filter(spot => not tried.has(spot))
-      before = copy balance
+      if spots.is_empty() { break }
       if not heights.prop_one(
         spots,
         edit scaffold,
         edit balance,
-        spot => before.relief(spot),
+        (now, spot) => now.relief(spot),
         _ => true,
       ) {
         tried.extend(spots)
@@ -56,7 +56,7 @@ pub fn stop_slide(slide: Slide, edit scaffold: Scaffold, edit balance: Balance, 
     slide.spots,
     edit scaffold,
     edit balance,
-    _ => 1,
+    (_, _) => 1,
     aim => {
       aim.lean != slide.lean and (aim.bay is not none or bodies.body_near(aim.foot) != slide.body)
     },
@@ -133,21 +133,25 @@ fn Heights.prop_one(
   spots: [Cell],
   edit scaffold: Scaffold,
   edit balance: Balance,
-  good: fn(Cell) -> Int,
+  good: fn(Balance, Cell) -> Int,
   suits: fn(Aim) -> Bool,
 ) -> Bool {
   claim scaffold.drawing == old scaffold.drawing and scaffold.solids == old scaffold.solids
 
-  worth = Map.of(spots, spot => (spot, good(spot)))
-  useful = spots.filter(spot => worth[spot] > 0)
-  choices = from_ink(useful, scaffold, balance) + useful.flat_map(spot => @from_bays(spot))
+  // Most spots have nothing to stand a prop on, so only the others are weighed up.
+  stands = spots.flat_map(spot => stands_under(spot, scaffold, balance))
+  on_bays = spots.flat_map(spot => @from_bays(spot))
+  in_reach = Set.of((stands + on_bays).map(it => it.spot))
+  worth = Map.of(in_reach.keys(), spot => (spot, good(balance, spot)))
+  choices = with_access(stands.filter(it => worth[it.spot] > 0), scaffold, balance)
+    + on_bays.filter(it => worth[it.spot] > 0)
   var refused = Set<Bay>()
   for choice in choices.sorted_by(it => 1000 * it.cost() / worth[it.spot]) {
     if not suits(choice.aim) { continue }
     if choice.aim.bay is some(bay) and refused.has(bay) { continue }
     prop = screw_out(placed(choice, scaffold) else continue, scaffold) else continue
     held = scaffold.bodies.contact(prop.to) else continue
-    if not balance.is_one_body(held, choice.spot) or good(held) == 0 { continue }
+    if not balance.is_one_body(held, choice.spot) or good(balance, held) == 0 { continue }
     if scaffold.pieces.any(it => it.doubles(prop)) { continue }
 
     if @with_prop(prop, choice.aim.bay, scaffold, balance) is some(extended) {
@@ -202,9 +206,8 @@ fn Heights.from_bays(self, spot: Cell) -> List<Choice> {
     .map(aim => Choice { spot, aim })
 }
 
-// The props that could stand on the ink itself. Each one's cost includes getting to its foot.
-fn from_ink(spots: [Cell], scaffold: Scaffold, balance: Balance) -> List<Choice> {
-  choices = spots.flat_map(spot => stands_under(spot, scaffold, balance))
+// The props on the ink itself whose feet a worker can get to, with the cost of that added.
+fn with_access(choices: [Choice], scaffold: Scaffold, balance: Balance) -> List<Choice> {
   access = Access(Box.round(choices.map(it => it.aim.foot)) else return [], scaffold, balance)
   choices.filter_map(choice => {
     cost = choice.aim.cost + (try access.ropes_to(choice.aim.foot)).sum(rope => rope.cost)

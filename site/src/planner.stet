@@ -13,6 +13,9 @@ import ./scaffold { Scaffold, can_clamp, is_supported }
 import ./silhouette { Cell, Silhouette, Wash, center_of, grain, grid_width }
 import ./sliding { slides }
 
+// Spots that are within this many cells of each other are tried together.
+const nearness = bay_size / grain
+
 // `weak_spots` are the overhangs that no prop could reach.
 pub type Plan {
   pub readonly scaffold: Scaffold,
@@ -61,12 +64,17 @@ pub fn Plan.new(drawing: Drawing, earlier: [Piece] = []) -> Plan {
   // Nothing is idle until the new props have had the chance to use it. What comes down may then
   // have been in the way of a prop or a walkway, so this goes on until it has nothing new to try.
   free = free_bays(scaffold)
-  var tried = Set<List<Piece>>(), balance = scaffold.balance()
+  var tried = Set<List<Piece>>(), tidied = List<Piece>(), balance = scaffold.balance()
   loop {
+    invariant every piece in tidied { not is_loose(piece, tidied) }
+
     tried.add(scaffold.pieces)
     add_props(edit scaffold, edit balance, free)
     framing.add_walkways(edit scaffold, free)
-    if not take_down_idle(edit scaffold) { break }
+
+    // A search for what's idle is slow, and would find nothing in what the last one left.
+    if tidied == scaffold.pieces or not take_down_idle(edit scaffold) { break }
+    tidied = copy scaffold.pieces
     balance = scaffold.balance()
     if tried.has(scaffold.pieces) { break }
   }
@@ -144,7 +152,9 @@ fn prop_overhangs(edit scaffold: Scaffold, edit balance: Balance, free: Set<Bay>
   var tried = Set<Cell>(), routes = Routes(free, built_bays(scaffold))
   var waiting = untried(balance, tried)
   while waiting.first() is some(lowest) {
-    spots = waiting.filter(cell => are_near(cell, lowest) and balance.is_one_body(cell, lowest))
+    // They're in order, so only the first few can be near the lowest.
+    low = waiting.partition_point(cell => cell - lowest <= nearness * grid_width)
+    spots = waiting[..low].filter(it => are_near(it, lowest) and balance.is_one_body(it, lowest))
     best = best_propping(
       spots,
       routes,
@@ -161,7 +171,8 @@ fn prop_overhangs(edit scaffold: Scaffold, edit balance: Balance, free: Set<Bay>
     } else {
       // A spot that's failing is worth more trouble, so it still gets a turn of its own.
       tried.extend(spots.filter(cell => balance.is_failing(lowest) or not balance.is_failing(cell)))
-      waiting.retain(cell => not are_near(cell, lowest) or not tried.has(cell))
+      left = waiting[..low].filter(cell => not are_near(cell, lowest) or not tried.has(cell))
+      waiting.replace_range(0, low, left)
       if waiting.is_empty() { waiting = untried(balance, tried) }
     }
   }
@@ -221,6 +232,6 @@ fn untried(balance: Balance, tried: Set<Cell>) -> List<Cell> {
 }
 
 fn are_near(a: Cell, b: Cell) -> Bool {
-  (a - b).abs() <= (bay_size / grain) * grid_width
-    and center_of(a).distance_to(center_of(b)) <= F64(bay_size)
+  (across, up) = (a % grid_width - b % grid_width, a / grid_width - b / grid_width)
+  across * across + up * up <= nearness * nearness
 }

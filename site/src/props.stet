@@ -105,5 +105,6 @@ pub fn screw_out(aim: Aim, scaffold: Scaffold) -> Piece? {
 
 // All of the drawing that could matter to a prop or a jack between two points.
 pub fn ink_by(a: Point, b: Point, scaffold: Scaffold) -> Drawing {
-  scaffold.drawing.cropped(Box.around(a, b).grown_by(most_shortfall))
+  box = Box.around(a, b).grown_by(most_shortfall)
+  scaffold.atlas.near(box).cropped(box)
 }

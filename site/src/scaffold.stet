@@ -1,6 +1,7 @@
 // The rules of the site. The planner and the crew only propose pieces, and a Scaffold decides.
 part proofs/scaffold
 
+import ./atlas { Atlas }
 import ./balance { Balance, is_firm_on }
 import ./bodies { Bodies }
 import ./drawing { Drawing, pen_radius }
@@ -10,14 +11,16 @@ import ./silhouette { Silhouette }
 
 // A prop's tip, a foot or a hook may be this far from the middle of a stroke, which is 3 from its
 // edge. The fitting on the end fills some of that gap.
-const touching_distance = pen_radius + 3
+pub const touching_distance = pen_radius + 3
 
 // `solids` are the filled insides of the drawing, and `bodies` is the drawing as it's weighed,
-// which is without its helium. `pieces` are in the order they were added.
+// which is without its helium. `atlas` is for the planner, and no rule relies on it. `pieces` are
+// in the order they were added.
 pub type Scaffold {
   pub readonly drawing: Drawing,
   pub readonly solids: List<Box>,
   pub readonly bodies: Frozen<Bodies>,
+  pub readonly atlas: Frozen<Atlas>,
   pub readonly pieces: List<Piece>,
 }
   claim @bodies.value == Bodies(Silhouette(@drawing.ordinary_strokes()))
@@ -38,7 +41,7 @@ pub fn Scaffold.new(take drawing: Drawing, take solids: List<Box> = []) -> Scaff
   claim result.pieces.is_empty() and result.drawing == drawing and result.solids == solids
 
   bodies = Frozen.of(Bodies(Silhouette(drawing.ordinary_strokes())))
-  Scaffold { drawing, solids, bodies, pieces: [] }
+  Scaffold { drawing, solids, bodies, atlas: Frozen.of(Atlas(drawing)), pieces: [] }
 }
 
 pub fn Scaffold.take_down(edit self) {
@@ -82,16 +85,20 @@ pub fn is_supported(piece: Piece, pieces: [Piece]) -> Bool {
 }
 
 fn is_on_firm_ink(piece: Piece, pieces: [Piece], drawing: Drawing, bodies: Frozen<Bodies>) -> Bool {
-  grip_on_ink(piece, pieces, drawing) is some(grip) and is_firm_on(pieces, grip, bodies)
+  grips_ink(piece, pieces, drawing) and is_firm_on(pieces, grip_of(piece), bodies)
 }
 
-// The place where the drawing would hold this piece, if it were firm there.
-pub fn grip_on_ink(piece: Piece, pieces: [Piece], drawing: Drawing) -> Point? {
+// Whether the drawing would hold this piece, if it were firm at the piece's grip.
+pub fn grips_ink(piece: Piece, pieces: [Piece], drawing: Drawing) -> Bool {
   match piece.kind {
-    :prop | :jack if is_on_top_of_ink(piece.from, drawing) => underfoot(piece.from)
-    :rope if has_way_in(piece, pieces) and touches_ink(piece.to, drawing) => piece.to
-    else => none
+    :prop | :jack => is_on_top_of_ink(piece.from, drawing)
+    :rope => has_way_in(piece, pieces) and touches_ink(piece.to, drawing)
+    else => false
   }
+}
+
+pub fn grip_of(piece: Piece) -> Point {
+  if piece.kind == :rope { piece.to } else { underfoot(piece.from) }
 }
 
 // A foot has to have the stroke under it, and not just beside it.

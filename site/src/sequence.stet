@@ -1,9 +1,10 @@
 // Finds an order in which the crew can put up a set of pieces.
+import ./atlas { each_square_of, square_at, square_count }
 import ./balance { Balance }
-import ./geometry { Box, Point, bay_size, columns, levels }
+import ./geometry { Box }
 import ./jobs { arms_reach, is_within_reach }
 import ./piece { Piece }
-import ./scaffold { Scaffold, grip_on_ink, is_supported }
+import ./scaffold { Scaffold, grip_of, grips_ink, is_supported, touching_distance }
 
 // Returns the pieces in an order that the crew can follow on this site, and those that it can't put
 // up at all.
@@ -29,31 +30,29 @@ fn turned(ladder: Piece) -> Piece { Piece { ..ladder, from: ladder.to, to: ladde
 type Sequence {
   balance: Balance,
   pieces: List<Piece> = [],
-  near: List<List<Piece>> = List.filled((columns + 1) * (levels + 1), []),
+  near: List<List<Piece>> = List.filled(square_count, []),
 }
-
-fn square(column: Int, level: Int) -> Int { level * (columns + 1) + column }
-
-fn square_at(point: Point) -> Int { square(point.x / bay_size, point.y / bay_size) }
 
 // Adds the piece if it has its supports and a worker can reach it, and says whether it did.
 fn Sequence.add(edit self, piece: Piece, site: Scaffold) -> Bool {
   at_start = @near[square_at(piece.from)]
   if not is_within_reach(piece, at_start) { return false }
-  if not is_supported(piece, at_start + @near[square_at(piece.to)]) {
-    grip = grip_on_ink(piece, at_start, site.drawing) else return false
-    if not @balance.is_firm(grip) { return false }
-  }
+  is_held = is_supported(piece, at_start + @near[square_at(piece.to)])
+    or @is_on_firm_ink(piece, at_start, site)
+  if not is_held { return false }
 
   @pieces.push(piece)
   if piece.kind == :prop and site.bodies.contact(piece.to) is some(held) { @balance.hold([held]) }
   margin = if piece.kind is :deck | :rope { arms_reach } else { 0 }
   box = Box.around(piece.from, piece.to).grown_by(margin)
-  for level in box.bottom / bay_size..=box.top / bay_size {
-    for column in box.left / bay_size..=box.right / bay_size {
-      @near[square(column, level)].push(piece)
-    }
-  }
-
+  each_square_of(box, square => @near[square].push(piece))
   true
+}
+
+// A piece may be tried many times before its ink is firm, so that's asked first.
+fn Sequence.is_on_firm_ink(self, piece: Piece, at_start: [Piece], site: Scaffold) -> Bool {
+  grip = grip_of(piece)
+  if piece.kind is not :prop | :jack | :rope or not @balance.is_firm(grip) { return false }
+  around = Box.around(grip, grip).grown_by(2 * touching_distance)
+  grips_ink(piece, at_start, site.atlas.near(around))
 }

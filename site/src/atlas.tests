@@ -1,0 +1,24 @@
+import random
+import ./doodler { any_sweep }
+import ./helpers { in_helium, stroke }
+
+test "what's near a box is one part of each stroke there, even if it leaves and comes back" {
+  loop_out: List<(Int, Int)> = [(70, 10), (10, 10), (10, 300), (20, 300), (20, 10), (70, 20)]
+  far = stroke([(500, 500), (600, 500)])
+  drawing = Drawing { strokes: [far, in_helium(stroke([(200, 10)] + loop_out + [(200, 20)]))] }
+  near = Atlas(drawing).near(Box { left: 0, bottom: 0, right: 25, top: 25 })
+  expect near.strokes == [in_helium(stroke(loop_out))]
+}
+
+test "no ink that comes into a box is left out of what's near it" (seed: u32, boxes: [Box; 8]) {
+  var rng = random.new(seed), drawing = Drawing {}
+  for _ in 0..8 {
+    any_sweep(edit rng, drawing).gesture(drawing).apply(edit drawing)
+  }
+
+  atlas = Atlas(drawing)
+  for box in boxes {
+    (found, all) = (atlas.near(box).cropped(box), drawing.cropped(box))
+    expect Set.of(found.strokes) == Set.of(all.strokes) and found.clearings == all.clearings
+  }
+}
