@@ -98,6 +98,12 @@ pub fn Gesture.apply(self, edit drawing: Drawing) {
 
 // The plan for the drawing as this gesture leaves it, or none if the drawing is unchanged.
 pub fn Gesture.revise(self, plan: Plan) -> Plan? {
+  // A change only brings more red marks if neither way of planning would leave fewer.
+  claim if result is some(next) and next.weak_spots.size > plan.weak_spots.size {
+    next.weak_spots.size <= Plan(next.scaffold.drawing).weak_spots.size
+      and next.weak_spots.size <= Plan(next.scaffold.drawing, earlier: plan.scaffold.pieces).weak_spots.size
+  }
+
   var changed = copy plan.scaffold.drawing
   @apply(edit changed)
   if changed == plan.scaffold.drawing { return none }

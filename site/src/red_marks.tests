@@ -1,6 +1,10 @@
 // A change that would bring more red marks gets the better of two plans.
+import random
 import test_tabs { BrowserTab, css }
+import ./doodler { Sweep, after }
+import ./geometry { Point }
 import ./page_helpers { count_of, draw, open_empty, pictured_pieces }
+import ./planner { Plan }
 
 const hook: List<(Int, Int)> = [(86, 14), (59, 85), (0, 308), (0, 160)]
 
@@ -54,5 +58,42 @@ test "a word's last stroke has the site planned afresh, if only that will prop i
     tab.click("Undo")
     finish(tab)
     expect Set.of(pictured_pieces(tab)) == before
+  }
+}
+
+// Small strokes and areas that are crowded together, where one prop may take the place that
+// another needs.
+fn crowded(edit rng: random.Rng) -> Plan {
+  var plan = Plan.empty()
+  for _ in 0..8 {
+    (x, y) = (rng.between(0, 200), rng.between(40, 220))
+    path = List.filled_by(3, _ => Point(x + rng.between(-50, 50), y + rng.between(-50, 50)))
+    sweep = if rng.chance(0.2) {
+      Sweep { tool: :clearing, path: path[..1] }
+    } else {
+      Sweep { tool: :pen, path }
+    }
+
+    plan = sweep.gesture(plan.scaffold.drawing).revise(plan) else continue
+  }
+
+  plan
+}
+
+test "a stroke that changes no piece or mark leaves no more marks once it's rubbed out" {
+  set_time_limit(120s)
+  var rng = random.new(each(440..500))
+  plan = crowded(edit rng)
+  for is_helium in [true, true, true, false] {
+    dot = (rng.below(1152), rng.below(640))
+    added = after(plan, :pen, [dot], is_helium: is_helium)
+    if added.scaffold.pieces != plan.scaffold.pieces or added.weak_spots != plan.weak_spots {
+      continue
+    }
+
+    rubbed = after(added, :eraser, [dot])
+    if rubbed.scaffold.drawing == plan.scaffold.drawing {
+      expect rubbed.weak_spots.size <= plan.weak_spots.size
+    }
   }
 }
