@@ -101,7 +101,16 @@ pub fn Gesture.revise(self, plan: Plan) -> Plan? {
   // A change only brings more red marks if neither way of planning would leave fewer.
   claim if result is some(next) and next.weak_spots.size > plan.weak_spots.size {
     next.weak_spots.size <= Plan(next.scaffold.drawing).weak_spots.size
-      and next.weak_spots.size <= Plan(next.scaffold.drawing, earlier: plan.scaffold.pieces).weak_spots.size
+      and next.weak_spots.size
+        <= Plan(next.scaffold.drawing, earlier: plan.scaffold.pieces).weak_spots.size
+  }
+
+  // Otherwise, and in a tie, rubbing out plans afresh and the other tools extend what's there.
+  claim if result is some(next) {
+    earlier = if self is :rubbing(_, _) { [] } else { plan.scaffold.pieces }
+    first_choice = Plan(next.scaffold.drawing, earlier: earlier)
+    next == first_choice
+      or max(next.weak_spots.size, plan.weak_spots.size) < first_choice.weak_spots.size
   }
 
   var changed = copy plan.scaffold.drawing
@@ -109,5 +118,12 @@ pub fn Gesture.revise(self, plan: Plan) -> Plan? {
   if changed == plan.scaffold.drawing { return none }
 
   // Scaffolding that held something that has gone isn't wanted, so rubbing out plans afresh.
-  Plan(changed, earlier: if self is :rubbing(_, _) { [] } else { plan.scaffold.pieces })
+  (is_afresh, pieces) = (self is :rubbing(_, _), plan.scaffold.pieces)
+  usual = Plan(changed, earlier: if is_afresh { [] } else { pieces })
+  if usual.weak_spots.size <= plan.weak_spots.size or pieces.is_empty() { return usual }
+
+  // One prop can be in the way of another, so either way of planning may reach what the other
+  // can't.
+  other = Plan(changed, earlier: if is_afresh { pieces } else { [] })
+  if other.weak_spots.size < usual.weak_spots.size { other } else { usual }
 }
