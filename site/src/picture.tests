@@ -1,4 +1,4 @@
-import test_tabs { css }
+import test_tabs { BrowserTab, css, wait }
 import ./page_helpers { count_of, draw, lines_in, open_empty }
 
 with test_tabs
@@ -29,4 +29,47 @@ test "an overhang's arrow is where its prop will touch" {
   [(foot, tip)] = lines_in(tab, "prop") else panic("a dot needs one prop")
   expect arrow == "translate({tip.x} {tip.y})"
   expect foot.y == 128 and tip.y == 145 and (tip.x - 336).abs() <= 2
+}
+
+fn mark_area(tab: BrowserTab, from: (Int, Int), to: (Int, Int)) {
+  tab.click("Keep clear")
+  draw(tab, [from, to])
+  tab.click("Draw")
+}
+
+test "an area in the sea shows on the stage and in the download, and can be rubbed out" {
+  set_time_limit(120s)
+  tab = open_empty()
+  draw(tab, [(0, 0), (1152, 0), (1152, 150), (0, 150), (0, 0)])
+  draw(tab, [(592, 400)])
+  tab.click("Finish now")
+  expect count_of(tab, ".piece") == 39
+  mark_area(tab, (20, 10), (1130, 60))
+  expect count_of(tab, ".piece") == 0 and count_of(tab, ".weak-spot") == 1
+
+  // What comes later in an SVG is in front.
+  expect tab.texts(css(".stage .wash ~ .clearing")) == ["KEEP CLEAR"]
+  tab.click("Finished picture")
+  tab.click("Download SVG")
+  wait(1s)
+  (behind, _) = tab.downloads()[0].text().cut_text("KEEP CLEAR")
+  expect behind.contains(`class="wash`) and not behind.contains(`class="ink`)
+
+  tab.click("Close")
+  tab.click("Rub out")
+  draw(tab, [(300, 30)])
+  tab.click("Finish now")
+  expect [".clearing", ".wash", ".piece"].map(it => count_of(tab, it)) == [0, 1, 39]
+}
+
+test "an area shows in a box that's drawn round it, and in a box of helium" {
+  set_time_limit(120s)
+  tab = open_empty()
+  mark_area(tab, (450, 10), (590, 100))
+  draw(tab, [(400, 0), (640, 0), (640, 200), (400, 200), (400, 0)])
+  expect count_of(tab, ".wash ~ .clearing") == 1
+  tab.click("Helium")
+  draw(tab, [(400, 200), (700, 200), (700, 400), (400, 400), (400, 200)])
+  mark_area(tab, (450, 240), (600, 340))
+  expect count_of(tab, ".wash ~ .clearing") == 2 and count_of(tab, ".clearing ~ .wash") == 0
 }
