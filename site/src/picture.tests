@@ -1,5 +1,10 @@
-import test_tabs { BrowserTab, css, wait }
+import json
+import test_tabs { BrowserTab, css, open_blank_tab, wait }
+import ./drawing { Drawing, Ink, Stroke }
+import ./geometry { Box }
+import ./helpers { rectangle }
 import ./page_helpers { count_of, draw, lines_in, open_empty }
+import ./shelf { Sheet }
 
 with test_tabs
 
@@ -72,4 +77,32 @@ test "an area shows in a box that's drawn round it, and in a box of helium" {
   draw(tab, [(400, 200), (700, 200), (700, 400), (400, 400), (400, 200)])
   mark_area(tab, (450, 240), (600, 340))
   expect count_of(tab, ".wash ~ .clearing") == 2 and count_of(tab, ".clearing ~ .wash") == 0
+}
+
+fn expect_areas_between_fills_and_lines(tab: BrowserTab, picture: Str, areas: Int) {
+  expect count_of(tab, "{picture} .wash ~ .clearing") == areas
+  expect count_of(tab, "{picture} .clearing ~ .wash, {picture} .ink ~ .clearing") == 0
+
+  // The fill's color shows through the area's own, which is an eighth as strong.
+  expect count_of(tab, "{picture} .clearing > rect[fill='#f6c94522']") == areas
+}
+
+test "every picture of any drawing has its areas over all the fills, and under all the lines" (
+  shapes: [(Ink, Bool); 3],
+  areas: [Box; 2],
+) {
+  set_time_limit(120s)
+  strokes = List.filled_by(shapes.size, i => {
+    (ink, is_helium) = shapes[i]
+    Stroke { ..rectangle(100 + 300 * i, 0, 300 + 300 * i, 200, ink: ink), is_helium }
+  })
+
+  tab = open_blank_tab()
+  tab.store(:local, "sheet", json.encode(Sheet { drawing: Drawing { strokes, clearings: areas } }))
+  tab.visit("/")
+  expect_areas_between_fills_and_lines(tab, ".stage", areas.size)
+  tab.click("Finished picture")
+  expect_areas_between_fills_and_lines(tab, ".poster", areas.size)
+  for label in ["Close", "New sheet", "Earlier sheets"] { tab.click(label) }
+  expect_areas_between_fills_and_lines(tab, ".thumbnail", areas.size)
 }
