@@ -35,8 +35,8 @@ view Thumbnail(sheet: Sheet) {
     aria-hidden="true"
   >
     <g transform="scale(1 -1)">
-      for i, box in sheet.drawing.clearings key i { <Clearing class="clearing" box={box}/> }
       <Washes washes={Silhouette(sheet.drawing.strokes).washes()}/>
+      for i, box in sheet.drawing.clearings key i { <Clearing class="clearing" box={box}/> }
       <path class="scaffolding" d={sheet.pieces.map(shape).join(" ")}/>
       for i, stroke in sheet.drawing.strokes key i { <InkLine class="ink" stroke={stroke}/> }
     </g>

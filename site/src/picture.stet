@@ -17,8 +17,8 @@ pub view Still(scaffold: Scaffold, washes: [Wash], picked_out: Part? = none) {
 
   <g transform="scale(1 -1)">
     <Scenery/>
-    for i, box in @drawing.clearings key i { <Clearing class="clearing" box={box}/> }
     <Washes washes={washes}/>
+    for i, box in @drawing.clearings key i { <Clearing class="clearing" box={box}/> }
     <Pieces pieces={scaffold.pieces} layers={behind_ink} picked_out={picked_out}/>
     for i, stroke in @drawing.strokes key i { <InkLine class="ink" stroke={stroke}/> }
     <Pieces pieces={scaffold.pieces} layers={before_ink} picked_out={picked_out}/>

@@ -87,16 +87,14 @@ fn expect_areas_between_fills_and_lines(tab: BrowserTab, picture: Str, areas: In
   expect count_of(tab, "{picture} .clearing > rect[fill='#f6c94522']") == areas
 }
 
-test "every picture of any drawing has its areas over all the fills, and under all the lines" (
-  shapes: [(Ink, Bool); 3],
-  areas: [Box; 2],
-) {
+test "every picture has its areas over fills of any kind, and under all the lines" {
   set_time_limit(120s)
-  strokes = List.filled_by(shapes.size, i => {
-    (ink, is_helium) = shapes[i]
-    Stroke { ..rectangle(100 + 300 * i, 0, 300 + 300 * i, 200, ink: ink), is_helium }
+  is_helium = each(false, true)
+  strokes = Ink.all.map(ink => {
+    Stroke { ..rectangle(50 + 200 * Int(ink), 0, 200 + 200 * Int(ink), 200, ink: ink), is_helium }
   })
 
+  areas = [0, 100].map(bottom => Box { left: 70, bottom, right: 1000, top: bottom + 60 })
   tab = open_blank_tab()
   tab.store(:local, "sheet", json.encode(Sheet { drawing: Drawing { strokes, clearings: areas } }))
   tab.visit("/")
