@@ -1,4 +1,4 @@
-import test_tabs { css, open_blank_tab, open_tab, role, wait }
+import test_tabs { BrowserTab, becomes_true, css, open_blank_tab, open_tab, role, wait }
 import ./drawing { Drawing }
 import ./geometry { Box }
 import ./helpers { stroke }
@@ -53,6 +53,30 @@ test "the help opens and closes" {
   expect tab.has_text(role(:dialog), "Helium on or off")
   tab.click("Got it")
   expect tab.count(role(:dialog)) == 0
+}
+
+// Whether the top of an element is neither scrolled out of the dialog nor off the screen.
+fn starts_in_view(tab: BrowserTab, selector: Str) -> Bool {
+  (frame, box) = (tab.bounding_box(role(:dialog)), tab.bounding_box(css(selector)))
+  max(frame.y, 0.0) <= box.y < frame.y + frame.height
+}
+
+test "the help opens at its top each time, and the keyboard scrolls it and closes it" {
+  (width, height) = each((390, 800), (1280, 600))
+  tab = open_tab("/")
+  tab.click("Tea break")
+  tab.resize(width, height)
+  for is_last in [false, true] {
+    tab.click("How it works")
+    expect starts_in_view(tab, "dialog h2") and starts_in_view(tab, "dialog h2 + ul")
+    tab.press("end")
+    expect becomes_true(
+      5s,
+      () => starts_in_view(tab, "dialog footer") and not starts_in_view(tab, "dialog h2"),
+    )
+    if is_last { tab.press("escape") } else { tab.click("Got it") }
+    expect tab.count(role(:dialog)) == 0 and tab.is_focused("How it works")
+  }
 }
 
 test "the page fits a phone" {
