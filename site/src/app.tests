@@ -79,6 +79,19 @@ test "the help opens at its top each time, and the keyboard scrolls it and close
   }
 }
 
+test "every dialog opens at its top with the focus in view, in a window of any shape" {
+  set_time_limit(120s)
+  label = each("How it works", "Finished picture")
+  tab = open_tab("/")
+  tab.click("Tea break")
+  for (width, height) in [(360, 640), (844, 390), (667, 320), (1280, 400), (1280, 800)] {
+    tab.resize(width, height)
+    tab.click(label)
+    expect starts_in_view(tab, "dialog > :first-child") and starts_in_view(tab, "dialog :focus")
+    tab.press("escape")
+  }
+}
+
 test "the page fits a phone" {
   tab = open_tab("/")
   tab.resize(360, 740)
