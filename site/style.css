@@ -69,11 +69,15 @@ body {
 .layer.faded { opacity: 0.12 }
 
 .help-dialog { width: min(96vw, 42rem); max-width: none }
+.help-dialog h2:focus { outline: none }
 
 .poster-dialog {
   width: min(96vw, max(32rem, (100dvh - 10rem) * 1184 / 824 + 3rem));
   max-width: none;
 }
+
+/* Download has the focus, so a short dialog would scroll to its end if that weren't in view. */
+.poster-dialog > footer { position: sticky; bottom: 0 }
 
 .poster {
   display: block;

@@ -29,7 +29,8 @@ pub fn run(shortcut: Shortcut, is_repeat: Bool) {
 
 pub view HelpDialog(on.close) {
   <dialog.Dialog class="help-dialog" aria-label="How it works" on.close={on.close()}>
-    <h2>"How it works"</h2>
+    // A dialog scrolls to whatever has the focus, which would otherwise be the button at its end.
+    <h2 tabindex="-1" autofocus>"How it works"</h2>
     <ul>
       <li>"Anything that floats, tips or juts out too far gets propped."</li>
       <li>"A closed shape is solid, and whatever you draw inside is part of it."</li>
