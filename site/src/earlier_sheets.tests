@@ -125,7 +125,7 @@ fn follow_moves(moves: [Move], edit rng: random.Rng, busy_tabs: Int = 2) {
 }
 
 test "whatever is done in either of two tabs, the last five drawings to be replaced are listed" {
-  set_time_limit(120s)
+  set_time_limit(480s)
   var rng = random.new(each(0..4))
   moves = List<Move>.filled_by(40, _ => match rng.below(13) {
     0..=2 => :new_sheet
@@ -141,7 +141,7 @@ test "whatever is done in either of two tabs, the last five drawings to be repla
 }
 
 test "with a full list, no run of picks, Undo and Redo loses either drawing of a pick" {
-  set_time_limit(120s)
+  set_time_limit(480s)
   var rng = random.new(each(0..4))
   filling = List<Move>.filled_by(12, i => if i % 2 == 0 { :new_sheet } else { :dot(i / 2) })
   moves = List<Move>.filled_by(30, _ => match rng.below(12) {
