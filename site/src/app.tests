@@ -1,9 +1,9 @@
 import test_tabs { BrowserTab, becomes_true, css, open_blank_tab, open_tab, role, wait }
 import ./drawing { Drawing }
 import ./geometry { Box }
-import ./helpers { stroke }
-import ./inspector { cut_off_decks, hits }
-import ./page_helpers { draw, open_empty, pictured_pieces }
+import ./slow_checks/inspector { cut_off_decks, hits }
+import ./test_helpers/page { draw, open_empty, pictured_pieces }
+import ./test_helpers/shapes { stroke }
 
 with test_tabs
 

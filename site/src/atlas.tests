@@ -1,6 +1,6 @@
 import random
-import ./doodler { any_sweep }
-import ./helpers { in_helium, stroke }
+import ./test_helpers/doodler { any_sweep }
+import ./test_helpers/shapes { in_helium, stroke }
 
 test "what's near a box is one part of each stroke there, even if it leaves and comes back" {
   loop_out: List<(Int, Int)> = [(70, 10), (10, 10), (10, 300), (20, 300), (20, 10), (70, 20)]

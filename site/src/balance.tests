@@ -1,6 +1,6 @@
 import ./drawing { Stroke }
-import ./helpers { rectangle, stroke }
 import ./silhouette { Silhouette, cell_at }
+import ./test_helpers/shapes { rectangle, stroke }
 
 fn balance_of(strokes: [Stroke]) -> Balance { Balance(Frozen.of(Bodies(Silhouette(strokes)))) }
 

@@ -1,5 +1,5 @@
-import ./helpers { rectangle, stroke }
 import ./silhouette { cell_at }
+import ./test_helpers/shapes { rectangle, stroke }
 
 const cup = stroke([(100, 300), (200, 300), (200, 200), (100, 200)])
 

@@ -1,5 +1,5 @@
-import ./helpers { piece }
 import ./jobs { Job }
+import ./test_helpers/shapes { piece }
 
 const way: List<Piece> = [
   piece(:ladder, 74, 0, 74, 32), piece(:deck, 64, 32, 96, 32), piece(:deck, 96, 32, 128, 32),

@@ -1,8 +1,8 @@
 import ./drawing { Drawing }
-import ./helpers { piece, rectangle, stroke }
-import ./inspector { inspect }
 import ./planner { Plan }
 import ./samples { Sample }
+import ./slow_checks/inspector { inspect }
+import ./test_helpers/shapes { piece, rectangle, stroke }
 
 const tick = 0.05
 

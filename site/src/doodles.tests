@@ -1,17 +1,17 @@
 // Runs the planner and the crew on random doodles, through the same Project as the page.
 import random
 import extra/undo
-import ./auditor { audit }
 import ./chain
 import ./crew { Gang }
-import ./doodler { Sweep, any_sweep, landscape, scribble, sweep_at }
-import ./engineer { inspect_plan, inspect_standing }
 import ./geometry { Point }
-import ./inspector { inspect }
 import ./jobs { Job }
 import ./planner { Plan }
 import ./project { Project }
 import ./report { report }
+import ./slow_checks/auditor { audit }
+import ./slow_checks/engineer { inspect_plan, inspect_standing }
+import ./slow_checks/inspector { inspect }
+import ./test_helpers/doodler { Sweep, any_sweep, landscape, scribble, sweep_at }
 
 // The gang's leader stands on the last deck of a job's way, or else on the ground by the van. From
 // there, the far corners of the bay are 36 away. One on a rope ladder is watched at work instead.

@@ -1,4 +1,4 @@
-import ./helpers { in_helium, stroke }
+import ./test_helpers/shapes { in_helium, stroke }
 
 test "a cropped drawing has the stretches that come into the box, and no join between them" {
   zigzag =

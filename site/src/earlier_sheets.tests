@@ -1,7 +1,7 @@
 import random
 import test_tabs { BrowserTab, css, open_tab, role, wait }
 import ./drawing { Drawing }
-import ./page_helpers { count_of, draw, open_empty, read_drawing, read_picture, site }
+import ./test_helpers/page { count_of, draw, open_empty, read_drawing, read_picture, site }
 
 with test_tabs
 

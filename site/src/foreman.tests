@@ -1,5 +1,5 @@
 import test_tabs { BrowserTab, css, open_blank_tab, open_tab, role, wait }
-import ./page_helpers { count_of, draw, open_empty }
+import ./test_helpers/page { count_of, draw, open_empty }
 
 with test_tabs
 

@@ -1,8 +1,8 @@
 import ./bays { Routes, free_bays }
 import ./drawing { Drawing }
 import ./geometry { Box }
-import ./helpers { drawing_of, piece }
 import ./tally { tally }
+import ./test_helpers/shapes { drawing_of, piece }
 
 fn reach(edit scaffold: Scaffold, column: Int, level: Int) {
   free = free_bays(scaffold)

@@ -1,4 +1,4 @@
-import ./helpers { stroke }
+import ./test_helpers/shapes { stroke }
 
 fn after(drawing: Drawing, tool: Tool, from: Point, to: Point) -> Drawing {
   var gesture = Gesture(tool, :red, from, drawing), changed = copy drawing

@@ -2,10 +2,10 @@
 // test/hatching.sh limits the work that these take, and `stet profile` times the page's test.
 import json
 import test_tabs { css, open_blank_tab }
-import ./doodler { after }
-import ./page_helpers { draw }
 import ./planner { Plan }
 import ./shelf { Sheet }
+import ./test_helpers/doodler { after }
+import ./test_helpers/page { draw }
 
 // Each line starts 21 to the right of the last, and goes this far across on its way up.
 fn line(index: Int, run: Int = 500) -> List<(Int, Int)> {

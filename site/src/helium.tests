@@ -1,11 +1,11 @@
 // What the planner makes of helium.
 import random
-import ./doodler { Sweep, any_sweep }
 import ./planner { Plan }
 import ./project { Project }
 import ./report { report }
 import ./scaffold { is_clear }
-import ./sketches { all_of, drawn }
+import ./test_helpers/doodler { Sweep, any_sweep }
+import ./test_helpers/sketches { all_of, drawn }
 
 const dot: List<(Int, Int)> = [(592, 400)]
 const sun: List<(Int, Int)> = [(900, 480), (1000, 480), (1000, 560), (900, 560), (900, 480)]

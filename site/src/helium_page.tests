@@ -1,10 +1,10 @@
 // Helium, as it's seen on the real page.
 import test_tabs { BrowserTab, css, open_blank_tab, open_tab, role, wait }
 import ./drawing { Ink }
-import ./page_helpers {
+import ./samples { Sample }
+import ./test_helpers/page {
   count_of, draw, open_empty, pictured_pieces, read_drawing, read_picture, site,
 }
-import ./samples { Sample }
 
 with test_tabs
 

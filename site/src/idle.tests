@@ -1,10 +1,10 @@
 import test_tabs { css, wait }
 import ./bays { Bay, built_bays }
-import ./doodler { after }
-import ./helpers { piece }
-import ./page_helpers { count_of, draw, open_empty, pictured_pieces, tally_column }
 import ./planner { Plan }
 import ./project { Project }
+import ./test_helpers/doodler { after }
+import ./test_helpers/page { count_of, draw, open_empty, pictured_pieces, tally_column }
+import ./test_helpers/shapes { piece }
 
 fn dot_in_the_sky() -> Plan { after(Plan.empty(), :pen, [(592, 400)]) }
 

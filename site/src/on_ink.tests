@@ -1,10 +1,10 @@
 import ./chain
-import ./doodler { after }
-import ./inspector { inspect }
 import ./piece { Piece }
 import ./planner { Plan }
 import ./project { Project }
-import ./sketches { all_of, checked, drawn }
+import ./slow_checks/inspector { inspect }
+import ./test_helpers/doodler { after }
+import ./test_helpers/sketches { all_of, checked, drawn }
 
 const horizon: List<(Int, Int)> = [(0, 130), (1152, 130)]
 

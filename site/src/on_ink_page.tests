@@ -1,7 +1,7 @@
 // Building on the drawing, as it's seen on the real page.
 import test_tabs { BrowserTab, becomes_true, css, wait }
-import ./inspector { inspect_picture }
-import ./page_helpers {
+import ./slow_checks/inspector { inspect_picture }
+import ./test_helpers/page {
   count_of, draw, lines_in, open_empty, pictured_pieces, read_picture, tally_column,
 }
 

@@ -1,11 +1,11 @@
 // Doodles at random on the real page, and inspects what its SVG shows.
 import random
 import test_tabs { BrowserTab, css, wait }
-import ./auditor { audit }
-import ./doodler { any_sweep }
-import ./engineer { inspect_standing }
-import ./inspector { inspect_picture }
-import ./page_helpers { Pictured, draw, open_empty, read_picture }
+import ./slow_checks/auditor { audit }
+import ./slow_checks/engineer { inspect_standing }
+import ./slow_checks/inspector { inspect_picture }
+import ./test_helpers/doodler { any_sweep }
+import ./test_helpers/page { Pictured, draw, open_empty, read_picture }
 
 with test_tabs
 

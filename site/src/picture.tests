@@ -2,9 +2,9 @@ import json
 import test_tabs { BrowserTab, css, open_blank_tab, wait }
 import ./drawing { Drawing, Ink, Stroke }
 import ./geometry { Box }
-import ./helpers { rectangle }
-import ./page_helpers { count_of, draw, lines_in, open_empty }
 import ./shelf { Sheet }
+import ./test_helpers/page { count_of, draw, lines_in, open_empty }
+import ./test_helpers/shapes { rectangle }
 
 with test_tabs
 

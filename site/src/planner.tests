@@ -1,13 +1,13 @@
 import random
-import ./auditor { audit, on_poles }
-import ./doodler { any_sweep, landscape, scribble, sweep_at }
 import ./drawing { Stroke, pen_radius }
-import ./engineer { inspect_plan, inspect_standing }
 import ./geometry { Box, site_height, site_width }
-import ./helpers { piece, rectangle, stroke }
-import ./inspector { cut_off_decks, inspect }
 import ./pen
 import ./project { Project }
+import ./slow_checks/auditor { audit, on_poles }
+import ./slow_checks/engineer { inspect_plan, inspect_standing }
+import ./slow_checks/inspector { cut_off_decks, inspect }
+import ./test_helpers/doodler { any_sweep, landscape, scribble, sweep_at }
+import ./test_helpers/shapes { piece, rectangle, stroke }
 
 fn plan_of(strokes: [Stroke], clearings: [Box] = []) -> Plan {
   Plan(Drawing { strokes, clearings })

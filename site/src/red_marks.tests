@@ -1,10 +1,10 @@
 // A change that would bring more red marks gets the better of two plans.
 import random
 import test_tabs { BrowserTab, css }
-import ./doodler { Sweep, after }
 import ./geometry { Point }
-import ./page_helpers { count_of, draw, open_empty, pictured_pieces }
 import ./planner { Plan }
+import ./test_helpers/doodler { Sweep, after }
+import ./test_helpers/page { count_of, draw, open_empty, pictured_pieces }
 
 const hook: List<(Int, Int)> = [(86, 14), (59, 85), (0, 308), (0, 160)]
 

@@ -1,7 +1,7 @@
-import ./auditor { audit }
-import ./engineer { inspect_plan }
-import ./inspector { inspect }
 import ./planner { Plan }
+import ./slow_checks/auditor { audit }
+import ./slow_checks/engineer { inspect_plan }
+import ./slow_checks/inspector { inspect }
 
 test "every sample is propped all over, and passes inspection" {
   drawing = each(Sample.all).drawing()

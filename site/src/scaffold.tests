@@ -1,4 +1,4 @@
-import ./helpers { drawing_of, in_helium, piece, stroke }
+import ./test_helpers/shapes { drawing_of, in_helium, piece, stroke }
 
 const left_leg = piece(:upright, 32, 0, 32, 64)
 const right_leg = piece(:upright, 64, 0, 64, 64)

@@ -1,5 +1,5 @@
 import ./geometry { Box }
-import ./helpers { drawing_of, piece }
+import ./test_helpers/shapes { drawing_of, piece }
 
 fn dot_at(x: Int) -> Sheet { Sheet { drawing: drawing_of([(x, 200), (x, 200)]) } }
 

@@ -1,5 +1,5 @@
 import random
-import ./helpers { rectangle, stroke }
+import ./test_helpers/shapes { rectangle, stroke }
 
 fn is_solid_at(strokes: [Stroke], x: Int, y: Int) -> Bool {
   Silhouette(strokes).is_solid(cell_at(Point(x, y)))

@@ -1,8 +1,8 @@
 import ./drawing { Drawing, Stroke }
 import ./geometry { Box }
-import ./helpers { rectangle, stroke }
 import ./planner { Plan }
-import ./sketches { all_of, checked, drawn }
+import ./test_helpers/shapes { rectangle, stroke }
+import ./test_helpers/sketches { all_of, checked, drawn }
 
 fn leans_above(height: Int, plan: Plan) -> List<Int> {
   all_of(:prop, plan).filter(it => it.to.y > height).map(it => it.lean())

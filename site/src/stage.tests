@@ -1,6 +1,6 @@
 import test_tabs { css, wait }
-import ./page_helpers { begin, count_of, draw, open_empty, read_picture, site }
-import ./survey { distance_to_line }
+import ./slow_checks/survey { distance_to_line }
+import ./test_helpers/page { begin, count_of, draw, open_empty, read_picture, site }
 
 with test_tabs
 

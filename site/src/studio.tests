@@ -1,7 +1,7 @@
 import json
 import test_tabs { BrowserTab, css, open_blank_tab, open_tab, wait }
-import ./helpers { piece, stroke }
-import ./page_helpers { count_of, draw, open_empty, pictured_pieces }
+import ./test_helpers/page { count_of, draw, open_empty, pictured_pieces }
+import ./test_helpers/shapes { piece, stroke }
 
 with test_tabs
 

@@ -1,4 +1,4 @@
-import ./helpers { piece }
+import ./test_helpers/shapes { piece }
 
 test "poles are counted by length, whichever way they lie" {
   pieces = [

@@ -1,5 +1,5 @@
 import test_tabs { BrowserTab, css, open_tab, wait }
-import ./page_helpers { count_of, draw, lines_in, open_empty, part_names, site, tally_column }
+import ./test_helpers/page { count_of, draw, lines_in, open_empty, part_names, site, tally_column }
 
 with test_tabs
 

@@ -1,10 +1,10 @@
 // Draws strokes one after another, and puts each plan past the slow checks.
-import ./auditor { audit }
+import ../piece { Kind, Piece }
+import ../planner { Plan }
+import ../slow_checks/auditor { audit }
+import ../slow_checks/engineer { inspect_plan }
+import ../slow_checks/inspector { inspect }
 import ./doodler { after }
-import ./engineer { inspect_plan }
-import ./inspector { inspect }
-import ./piece { Kind, Piece }
-import ./planner { Plan }
 
 // The plan after these strokes, which has to pass every check after each of them.
 pub fn drawn(

@@ -1,8 +1,8 @@
 // Helpers for page tests, which draw on the stage and read the picture back.
 import test_tabs { BrowserTab, css, open_tab }
-import ./drawing { Drawing, Ink, Stroke }
-import ./geometry { Box, Point }
-import ./piece { Kind, Piece }
+import ../drawing { Drawing, Ink, Stroke }
+import ../geometry { Box, Point }
+import ../piece { Kind, Piece }
 
 pub const site = css(".stage [role=application]")
 

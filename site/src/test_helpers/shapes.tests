@@ -1,7 +1,7 @@
 // Short ways to write pieces and drawings in tests.
-import ./drawing { Drawing, Ink, Stroke }
-import ./geometry { Point }
-import ./piece { Kind, Piece }
+import ../drawing { Drawing, Ink, Stroke }
+import ../geometry { Point }
+import ../piece { Kind, Piece }
 
 pub fn piece(kind: Kind, x1: Int, y1: Int, x2: Int, y2: Int) -> Piece {
   Piece { kind, from: Point(x1, y1), to: Point(x2, y2) }

@@ -1,10 +1,10 @@
 // Makes up the movements of a hand, like those that people make.
 import random { Rng }
-import ./drawing { Drawing }
-import ./geometry { Point, site_height, site_width }
-import ./gesture { Gesture, Tool }
-import ./piece { Piece }
-import ./planner { Plan }
+import ../drawing { Drawing }
+import ../geometry { Point, site_height, site_width }
+import ../gesture { Gesture, Tool }
+import ../piece { Piece }
+import ../planner { Plan }
 
 // A press at the first point, and a drag through the rest.
 pub data Sweep { tool: Tool, path: List<Point>, is_helium: Bool = false }

@@ -1,9 +1,9 @@
 // A slow, plain check that a finished picture has no scaffolding to spare, which shares no code
 // with the planner. It asks of each braced bay what it's for, and needs no order of building.
-import ./geometry { Point }
-import ./helpers
+import ../geometry { Point }
+import ../piece { Piece }
+import ../test_helpers/shapes
 import ./inspector { points_on }
-import ./piece { Piece }
 
 pub fn audit(pieces: [Piece]) {
   expect loose_ends(pieces) == []
@@ -278,27 +278,27 @@ fn stranded(pieces: [Piece], whole: [Piece]) -> List<Piece> {
 
 test "the auditor finds a bare pole, a lone leg, and a bay or a deck that serves nothing" {
   bay: List<Piece> = [
-    helpers.piece(:upright, 32, 0, 32, 32), helpers.piece(:upright, 64, 0, 64, 32),
-    helpers.piece(:ledger, 32, 32, 64, 32), helpers.piece(:brace, 32, 0, 64, 32),
+    shapes.piece(:upright, 32, 0, 32, 32), shapes.piece(:upright, 64, 0, 64, 32),
+    shapes.piece(:ledger, 32, 32, 64, 32), shapes.piece(:brace, 32, 0, 64, 32),
   ]
-  propped = bay + [helpers.piece(:prop, 48, 32, 48, 50)]
+  propped = bay + [shapes.piece(:prop, 48, 32, 48, 50)]
   audit(propped)
   expect idle_bays(bay) == [(1, 0)]
 
-  (pole, leg) = (helpers.piece(:upright, 32, 32, 32, 64), helpers.piece(:upright, 96, 0, 96, 32))
+  (pole, leg) = (shapes.piece(:upright, 32, 32, 32, 64), shapes.piece(:upright, 96, 0, 96, 32))
   expect loose_ends(propped + [pole]) == [pole]
   expect without_a_prop(propped + [leg]) == [leg]
 
-  annex = [leg, helpers.piece(:ledger, 64, 32, 96, 32), helpers.piece(:brace, 64, 0, 96, 32)]
+  annex = [leg, shapes.piece(:ledger, 64, 32, 96, 32), shapes.piece(:brace, 64, 0, 96, 32)]
   expect idle_bays(propped + annex) == [(2, 0)]
 
-  deck = helpers.piece(:deck, 32, 32, 64, 32)
-  expect stray_decks(propped + [helpers.piece(:ladder, 42, 0, 42, 32), deck]) == [deck]
+  deck = shapes.piece(:deck, 32, 32, 64, 32)
+  expect stray_decks(propped + [shapes.piece(:ladder, 42, 0, 42, 32), deck]) == [deck]
 }
 
 test "the auditor finds a rope ladder that leads to no prop" {
-  (prop, rope) = (helpers.piece(:prop, 48, 105, 48, 130), helpers.piece(:rope, 70, 0, 70, 102))
+  (prop, rope) = (shapes.piece(:prop, 48, 105, 48, 130), shapes.piece(:rope, 70, 0, 70, 102))
   audit([rope, prop])
-  far = helpers.piece(:rope, 90, 0, 90, 102)
+  far = shapes.piece(:rope, 90, 0, 90, 102)
   expect idle_ropes([rope, prop, far]) == [far]
 }

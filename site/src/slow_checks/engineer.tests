@@ -1,11 +1,11 @@
 // A slow, plain check that a drawing would stand on its props, which shares no code with Balance.
 // It only objects to what would clearly fall, since the page works in cells of 25 cm.
-import ./drawing { Drawing, pen_radius }
-import ./geometry { Box, Point }
-import ./helpers { in_helium, rectangle, stroke }
-import ./piece { Piece }
-import ./planner { Plan }
-import ./silhouette { Silhouette }
+import ../drawing { Drawing, pen_radius }
+import ../geometry { Box, Point }
+import ../piece { Piece }
+import ../planner { Plan }
+import ../silhouette { Silhouette }
+import ../test_helpers/shapes { in_helium, rectangle, stroke }
 import ./survey { Survey, beside, distance_to_line, peg_at, peg_count, pegs_in, point_of, spacing }
 
 // Ink holds on to whatever is this near to its middle.
@@ -325,7 +325,7 @@ test "the engineer finds a prop that's on a beam too soon, and a mark that one c
   (beam, dot) = (stroke([(300, 200), (700, 200)]), stroke([(400, 260), (400, 260)]))
   drawing = Drawing { strokes: [beam, dot] }
   (left, right, upper) =
-    (prop_to(400, 195), prop_to(600, 195), helpers.piece(:prop, 400, 205, 400, 255))
+    (prop_to(400, 195), prop_to(600, 195), shapes.piece(:prop, 400, 205, 400, 255))
   expect on_weak_ink([upper], [left, right, upper], drawing, []) == []
   expect on_weak_ink([upper], [left, upper, right], drawing, []) == [upper]
   expect on_weak_ink([upper], [prop_to(530, 195), prop_to(534, 195), upper], drawing, []) == [upper]
@@ -341,7 +341,7 @@ test "the engineer finds a prop that's on a beam too soon, and a mark that one c
 
 test "the engineer finds a bar that would slide off its props" {
   survey = Survey([stroke([(120, 60), (150, 60)])], [])
-  leaning = [70, 85].map(x => helpers.piece(:prop, x, 0, x + 55, 55))
+  leaning = [70, 85].map(x => shapes.piece(:prop, x, 0, x + 55, 55))
   expect easily_stopped_slide(leaning, survey, []) is not none
   expect easily_stopped_slide(leaning + [prop_to(130, 55)], survey, []) is none
 }

@@ -1,11 +1,11 @@
 // A slow, plain check of the site's rules, which shares no code with Scaffold. It measures real
 // distances, and walks the site as a worker would.
-import ./drawing { Drawing, pen_radius }
+import ../drawing { Drawing, pen_radius }
+import ../geometry { Box, Point }
+import ../piece { Piece }
+import ../scaffold { Scaffold }
+import ../test_helpers/shapes { drawing_of }
 import ./engineer { on_weak_ink, without_helium }
-import ./geometry { Box, Point }
-import ./helpers { drawing_of }
-import ./piece { Piece }
-import ./scaffold { Scaffold }
 import ./survey { Survey, distance_to_line, peg_at }
 
 pub fn inspect(scaffold: Scaffold) {

@@ -1,8 +1,8 @@
 // A slow, plain survey of a drawing, which shares no code with Silhouette. It measures the real
 // distance to the ink at every second unit, which is twice as fine as the page works.
-import ./drawing { Drawing, Stroke }
-import ./geometry { Box, Point, site_height, site_width }
-import ./helpers { rectangle, stroke }
+import ../drawing { Drawing, Stroke }
+import ../geometry { Box, Point, site_height, site_width }
+import ../test_helpers/shapes { rectangle, stroke }
 
 pub const spacing = 2
 const width = site_width / spacing + 1
