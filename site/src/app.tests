@@ -2,7 +2,7 @@ import test_tabs { BrowserTab, becomes_true, css, open_blank_tab, open_tab, role
 import ./drawing { Drawing }
 import ./geometry { Box }
 import ./slow_checks/inspector { cut_off_decks, hits }
-import ./test_helpers/page { draw, open_empty, pictured_pieces }
+import ./test_helpers/page { draw, open_empty, pictured_pieces, says }
 import ./test_helpers/shapes { stroke }
 
 with test_tabs
@@ -40,7 +40,7 @@ test "the picture keeps the rules while someone draws and marks through the work
     expect pieces.filter(piece => hits(piece, drawing)) == []
   }
 
-  expect tab.has_text(css(".report"), "It stands!")
+  expect says(tab).contains("It stands!")
   expect pictured_pieces(tab).any(it => it.kind == :deck and it.middle().x == 464)
 }
 

@@ -1,9 +1,7 @@
-import test_tabs { BrowserTab, css, open_blank_tab, open_tab, role, wait }
-import ./test_helpers/page { count_of, draw, open_empty }
+import test_tabs { open_blank_tab, open_tab, role, wait }
+import ./test_helpers/page { count_of, draw, mark_area, open_empty, says }
 
 with test_tabs
-
-fn says(tab: BrowserTab) -> Text { tab.texts(css(".report")).join("") }
 
 test "the report follows a dot from its order to its last piece" {
   tab = open_empty()
@@ -37,9 +35,7 @@ test "a post stands by itself, and a dot that's fenced off is marked" {
   tab = open_empty()
   draw(tab, [(800, 0), (800, 200)])
   expect says(tab) == "That stands by itself. Try something wilder."
-  tab.click("Keep clear")
-  draw(tab, [(200, 200), (400, 400)])
-  tab.click("Draw")
+  mark_area(tab, (200, 200), (400, 400))
   draw(tab, [(300, 300)])
   expect says(tab) == warning
   expect count_of(tab, ".weak-spot") == 1 and count_of(tab, ".piece") == 0

@@ -1,11 +1,10 @@
 // Hatching leaves the planner thousands of places to try, and few that a prop can reach.
 // test/hatching.sh limits the work that these take, and `stet profile` times the page's test.
-import json
-import test_tabs { css, open_blank_tab }
+import test_tabs
 import ./planner { Plan }
 import ./shelf { Sheet }
 import ./test_helpers/doodler { after }
-import ./test_helpers/page { draw }
+import ./test_helpers/page { draw, open_saved, says }
 
 // Each line starts 21 to the right of the last, and goes this far across on its way up.
 fn line(index: Int, run: Int = 500) -> List<(Int, Int)> {
@@ -21,10 +20,8 @@ fn hatched(lines: Int, run: Int = 500) -> Plan {
 
 test "30 slanting lines stand on the pieces that they always have" with test_tabs {
   set_time_limit(120s)
-  tab = open_blank_tab()
-  tab.store(:local, "sheet", json.encode(Sheet.of(hatched(29))))
-  tab.visit("/")
+  tab = open_saved(Sheet.of(hatched(29)))
   draw(tab, line(29))
   tab.click("Finish now")
-  expect tab.texts(css(".report")) == ["It stands! That took 645 pieces, with 157 props."]
+  expect says(tab) == "It stands! That took 645 pieces, with 157 props."
 }

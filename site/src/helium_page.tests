@@ -3,7 +3,7 @@ import test_tabs { BrowserTab, css, open_blank_tab, open_tab, role, wait }
 import ./drawing { Ink }
 import ./samples { Sample }
 import ./test_helpers/page {
-  count_of, draw, open_empty, pictured_pieces, read_drawing, read_picture, site,
+  count_of, draw, finish, open_empty, pictured_pieces, read_drawing, read_picture, says, site,
 }
 
 with test_tabs
@@ -13,10 +13,6 @@ const switch = role(:switch, "Helium")
 // Whether each stroke of a picture is helium.
 fn helium_in(tab: BrowserTab, picture: Str = ".stage") -> List<Bool> {
   read_drawing(tab, picture).strokes.map(line => line.is_helium)
-}
-
-fn finish(tab: BrowserTab) {
-  if tab.is_enabled("Finish now") { tab.click("Finish now") }
 }
 
 fn dot_and_sun() -> BrowserTab {
@@ -37,18 +33,18 @@ test "a bird in helium needs nothing, and the same bird without it is propped" {
   expect helium_in(tab) == [true]
     and count_of(tab, ".piece") == 0
     and count_of(tab, ".weak-spot") == 0
-  expect tab.texts(css(".report")) == ["Nothing to prop up yet."]
+  expect says(tab) == "Nothing to prop up yet."
   expect tab.is_enabled("Finished picture")
   tab.click("Undo")
   tab.click(switch)
   draw(tab, bird)
   finish(tab)
-  expect tab.texts(css(".report")) == ["It stands! That took 152 pieces, with 2 props."]
+  expect says(tab) == "It stands! That took 152 pieces, with 2 props."
 }
 
 test "a sun in helium is pale and filled, on the stage and in the download" {
   tab = dot_and_sun()
-  expect tab.texts(css(".report")) == ["No more is needed. It stands on 56 pieces, with 1 prop."]
+  expect says(tab) == "No more is needed. It stands on 56 pieces, with 1 prop."
   expect tab.attribute(css(".wash"), "fill") == "#f7c3b8" and count_of(tab, ".piece") == 56
   expect tab.attribute(css(".ink + .ink"), "stroke") == "#ea7f7a"
   expect tab.attribute(css(".ink + .ink"), "stroke-width") == "8"

@@ -1,9 +1,9 @@
-import test_tabs { css, wait }
+import test_tabs
 import ./bays { Bay, built_bays }
 import ./planner { Plan }
 import ./project { Project }
 import ./test_helpers/doodler { after }
-import ./test_helpers/page { count_of, draw, open_empty, pictured_pieces, tally_column }
+import ./test_helpers/page { count_of, draw, open_empty, pictured_pieces, says, tally_column }
 import ./test_helpers/shapes { piece }
 
 fn dot_in_the_sky() -> Plan { after(Plan.empty(), :pen, [(592, 400)]) }
@@ -14,7 +14,7 @@ test "a post up to a dot leaves no piece in the picture or the tally" with test_
   tab.click("Finish now")
   expect count_of(tab, ".piece") == 56
   draw(tab, [(592, 0), (592, 400)])
-  expect tab.texts(css(".report")) == ["That stands by itself. Try something wilder."]
+  expect says(tab) == "That stands by itself. Try something wilder."
   expect count_of(tab, ".piece") == 0
   expect tally_column(tab, 2) + tally_column(tab, 3) == List.filled(18, Text("0"))
 }

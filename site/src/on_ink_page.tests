@@ -2,7 +2,7 @@
 import test_tabs { BrowserTab, becomes_true, css, wait }
 import ./slow_checks/inspector { inspect_picture }
 import ./test_helpers/page {
-  count_of, draw, lines_in, open_empty, pictured_pieces, read_picture, tally_column,
+  count_of, draw, lines_in, open_empty, pictured_pieces, read_picture, says, tally_column,
 }
 
 with test_tabs
@@ -20,7 +20,7 @@ test "a dot over the horizon stands, is tallied twice over, and comes back from 
   tab = dot_over_horizon()
   seen = read_picture(tab, ".stage")
   inspect_picture(seen.pieces, seen.drawing, seen.fills)
-  expect tab.has_text(css(".report"), "It stands!") and seen.marks == []
+  expect says(tab).contains("It stands!") and seen.marks == []
   expect tally_column(tab, 2)[7..] == ["2", "2"]
   expect ["jack", "rope"].map(part => lines_in(tab, part).size) == [2, 2]
 
@@ -69,7 +69,7 @@ test "three roofs lose every piece when the ground is kept clear, and Undo bring
   tab.click("Undo")
   expect count_of(tab, ".piece") == 0
   tab.click("Finish now")
-  expect Set.of(pictured_pieces(tab)) == before and tab.has_text(css(".report"), "It stands!")
+  expect Set.of(pictured_pieces(tab)) == before and says(tab).contains("It stands!")
 }
 
 test "the foreman says what to do when no rope ladder can start" {
@@ -78,7 +78,6 @@ test "the foreman says what to do when no rope ladder can start" {
   draw(tab, [(592, 400)])
   tab.click("Keep clear")
   draw(tab, [(0, 5), (1152, 30)])
-  expect tab.texts(css(".report")) == [
-    "No prop can reach 1 overhang, marked in red. Draw something firm below, or rub out what's in the way.",
-  ]
+  expect says(tab)
+    == "No prop can reach 1 overhang, marked in red. Draw something firm below, or rub out what's in the way."
 }

@@ -5,7 +5,7 @@ import ./slow_checks/auditor { audit }
 import ./slow_checks/engineer { inspect_standing }
 import ./slow_checks/inspector { inspect_picture }
 import ./test_helpers/doodler { any_sweep }
-import ./test_helpers/page { Pictured, draw, open_empty, read_picture }
+import ./test_helpers/page { Pictured, draw, open_empty, read_picture, says }
 
 with test_tabs
 
@@ -13,7 +13,7 @@ with test_tabs
 fn inspect_stage(tab: BrowserTab) -> Pictured {
   seen = read_picture(tab, ".stage")
   inspect_picture(seen.pieces, seen.drawing, seen.fills)
-  if tab.has_text(css(".report"), "stands") {
+  if says(tab).contains("stands") {
     expect seen.marks == []
     inspect_standing(seen.pieces, seen.drawing, seen.fills, [])
   }

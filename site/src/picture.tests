@@ -1,9 +1,8 @@
-import json
-import test_tabs { BrowserTab, css, open_blank_tab, wait }
+import test_tabs { BrowserTab, css, wait }
 import ./drawing { Drawing, Ink, Stroke }
 import ./geometry { Box }
 import ./shelf { Sheet }
-import ./test_helpers/page { count_of, draw, lines_in, open_empty }
+import ./test_helpers/page { count_of, draw, lines_in, mark_area, open_empty, open_saved }
 import ./test_helpers/shapes { rectangle }
 
 with test_tabs
@@ -34,12 +33,6 @@ test "an overhang's arrow is where its prop will touch" {
   [(foot, tip)] = lines_in(tab, "prop") else panic("a dot needs one prop")
   expect arrow == "translate({tip.x} {tip.y})"
   expect foot.y == 128 and tip.y == 145 and (tip.x - 336).abs() <= 2
-}
-
-fn mark_area(tab: BrowserTab, from: (Int, Int), to: (Int, Int)) {
-  tab.click("Keep clear")
-  draw(tab, [from, to])
-  tab.click("Draw")
 }
 
 test "an area in the sea shows on the stage and in the download, and can be rubbed out" {
@@ -95,9 +88,7 @@ test "every picture has its areas over fills of any kind, and under all the line
   })
 
   areas = [0, 100].map(bottom => Box { left: 70, bottom, right: 1000, top: bottom + 60 })
-  tab = open_blank_tab()
-  tab.store(:local, "sheet", json.encode(Sheet { drawing: Drawing { strokes, clearings: areas } }))
-  tab.visit("/")
+  tab = open_saved(Sheet { drawing: Drawing { strokes, clearings: areas } })
   expect_areas_between_fills_and_lines(tab, ".stage", areas.size)
   tab.click("Finished picture")
   expect_areas_between_fills_and_lines(tab, ".poster", areas.size)

@@ -1,20 +1,16 @@
 // A change that would bring more red marks gets the better of two plans.
 import random
-import test_tabs { BrowserTab, css }
+import test_tabs { BrowserTab }
 import ./geometry { Point }
 import ./planner { Plan }
 import ./test_helpers/doodler { Sweep, after }
-import ./test_helpers/page { count_of, draw, open_empty, pictured_pieces }
+import ./test_helpers/page { count_of, draw, finish, mark_area, open_empty, pictured_pieces, says }
 
 const hook: List<(Int, Int)> = [(86, 14), (59, 85), (0, 308), (0, 160)]
 
-fn finish(tab: BrowserTab) {
-  if tab.is_enabled("Finish now") { tab.click("Finish now") }
-}
-
 fn expect_it_stands_through_reload(tab: BrowserTab, total: Str) {
   finish(tab)
-  expect count_of(tab, ".weak-spot") == 0 and tab.has_text(css(".report"), total)
+  expect count_of(tab, ".weak-spot") == 0 and says(tab).contains(total)
   pieces = Set.of(pictured_pieces(tab))
   tab.reload()
   expect count_of(tab, ".weak-spot") == 0 and Set.of(pictured_pieces(tab)) == pieces
@@ -43,9 +39,7 @@ test "a word's last stroke has the site planned afresh, if only that will prop i
   tab = open_empty()
   draw(tab, [(85, 192), (80, 111), (136, 109)])
   draw(tab, [(186, 194), (199, 110), (215, 166), (229, 112), (239, 194)])
-  tab.click("Keep clear")
-  draw(tab, [(242, 0), (332, 83)])
-  tab.click("Draw")
+  mark_area(tab, (242, 0), (332, 83))
   draw(tab, [(275, 192), (327, 198)])
   finish(tab)
   before = Set.of(pictured_pieces(tab))

@@ -1,6 +1,6 @@
 import test_tabs { css, wait }
 import ./slow_checks/survey { distance_to_line }
-import ./test_helpers/page { begin, count_of, draw, open_empty, read_picture, site }
+import ./test_helpers/page { begin, count_of, draw, open_empty, read_picture, says, site }
 
 with test_tabs
 
@@ -116,7 +116,7 @@ test "a keyboard stroke joins the drawing when the focus leaves, as one step of 
   expect points.starts_with("576,320 ") and points.ends_with(" 640,320")
   expect tab.attribute(css(".ink"), "stroke") == "#2f5fb3"
   tab.click("Finish now")
-  expect tab.has_text(css(".report"), "It stands!")
+  expect says(tab).contains("It stands!")
   tab.click("Undo")
   expect count_of(tab, ".ink") == 0
 }

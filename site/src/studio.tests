@@ -1,6 +1,7 @@
-import json
-import test_tabs { BrowserTab, css, open_blank_tab, open_tab, wait }
-import ./test_helpers/page { count_of, draw, open_empty, pictured_pieces }
+import test_tabs { open_tab, wait }
+import ./test_helpers/page {
+  count_of, draw, open_empty, open_saved, open_saved_text, pictured_pieces, says,
+}
 import ./test_helpers/shapes { piece, stroke }
 
 with test_tabs
@@ -33,9 +34,7 @@ test "a second tab follows the first, and can't undo its work" {
 }
 
 test "saved text that can't be read gives the whale" {
-  tab = open_blank_tab()
-  tab.store(:local, "sheet", `{"drawing":{"strokes":[{"ink":"red","points":[]}]}}`)
-  tab.visit("/")
+  tab = open_saved_text(`{"drawing":{"strokes":[{"ink":"red","points":[]}]}}`)
   expect count_of(tab, ".ink") == 6
 }
 
@@ -45,9 +44,7 @@ test "whatever is wrong with the saved text, the page says so until the next cha
   set_time_limit(120s)
   text = each("", "nonsense", "[]", `{"drawing":{"strokes":[{"ink":"r`, `{"pieces":[{}]}`)
   change = each("New sheet", "Floating word", "another tab", "with no room")
-  tab = open_blank_tab()
-  tab.store(:local, "sheet", text)
-  tab.visit("/")
+  tab = open_saved_text(text)
   tab.click("Finish now")
   tab.click("Green")
   expect count_of(tab, ".ink") == 6 and tab.is_visible(complaint)
@@ -74,13 +71,6 @@ test "a first visit, or one to a sheet that can be read, has no complaint" {
   expect not tab.is_visible(complaint)
 }
 
-fn open_saved(sheet: Sheet) -> BrowserTab {
-  tab = open_blank_tab()
-  tab.store(:local, "sheet", json.encode(sheet))
-  tab.visit("/")
-  tab
-}
-
 // Each pole has a prop on it, so neither is idle.
 test "a saved pole that hangs in the air isn't put up" {
   (standing, floating) = (piece(:upright, 40, 0, 40, 32), piece(:upright, 100, 64, 100, 96))
@@ -102,10 +92,8 @@ test "idle scaffolding that was saved comes down as it loads" {
 
 test "a saved drawing that's short of props gets them, and isn't said to be out of reach" {
   dot = `{"ink":"red","points":[{"x":336,"y":150},{"x":336,"y":150}]}`
-  tab = open_blank_tab()
-  tab.store(:local, "sheet", `{"drawing":{"strokes":[` + dot + `]},"pieces":[]}`)
-  tab.visit("/")
-  expect tab.texts(css(".report")) == ["It stands! That took 19 pieces, with 1 prop."]
+  tab = open_saved_text(`{"drawing":{"strokes":[` + dot + `]},"pieces":[]}`)
+  expect says(tab) == "It stands! That took 19 pieces, with 1 prop."
 }
 
 test "drawing goes on when the browser's storage is full" {

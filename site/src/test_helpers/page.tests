@@ -1,8 +1,10 @@
 // Helpers for page tests, which draw on the stage and read the picture back.
-import test_tabs { BrowserTab, css, open_tab }
+import json
+import test_tabs { BrowserTab, css, open_blank_tab, open_tab }
 import ../drawing { Drawing, Ink, Stroke }
 import ../geometry { Box, Point }
 import ../piece { Kind, Piece }
+import ../shelf { Sheet }
 
 pub const site = css(".stage [role=application]")
 
@@ -14,6 +16,16 @@ pub fn open_empty() -> BrowserTab {
   tab = open_tab("/")
   tab.set_frame_rate(20)
   tab.click("New sheet")
+  tab
+}
+
+pub fn open_saved(sheet: Sheet) -> BrowserTab { open_saved_text(json.encode(sheet)) }
+
+// Opens the page with this text where its sheet is saved, whether or not that can be read.
+pub fn open_saved_text(text: Str) -> BrowserTab {
+  tab = open_blank_tab()
+  tab.store(:local, "sheet", text)
+  tab.visit("/")
   tab
 }
 
@@ -29,6 +41,24 @@ pub fn begin(tab: BrowserTab, points: [(Int, Int)]) {
 pub fn draw(tab: BrowserTab, points: [(Int, Int)]) {
   begin(tab, points)
   tab.pointer_up()
+}
+
+// Marks an area to keep clear, and goes back to the pen.
+pub fn mark_area(tab: BrowserTab, from: (Int, Int), to: (Int, Int)) {
+  tab.click("Keep clear")
+  draw(tab, [from, to])
+  tab.click("Draw")
+}
+
+// Has the crew finish its work, if it has any.
+pub fn finish(tab: BrowserTab) {
+  if tab.is_enabled("Finish now") { tab.click("Finish now") }
+}
+
+// What the foreman says.
+pub fn says(tab: BrowserTab) -> Text {
+  [words] = tab.texts(css(".report")) else panic("there should be one report")
+  words
 }
 
 pub fn count_of(tab: BrowserTab, selector: Str) -> Int { tab.count(css(selector)) }
