@@ -72,8 +72,8 @@ test "the crew keeps up with a doodler who never waits, and always finishes" {
   doodler = each(110..140)
   var project = Project()
   for turn in 0..10 {
-    gesture = scribble(doodler * 100 + turn).gesture(project.plan.scaffold.drawing)
-    if gesture.revise(project.plan) is some(plan) { project.follow(plan) }
+    sweep = scribble(doodler * 100 + turn)
+    if sweep.revise(project.plan) is some(plan) { project.follow(plan) }
     work_for(edit project, 60)
   }
 
@@ -95,15 +95,14 @@ fn doodle_freely(
       2 => if history.redo(edit plan) { project.follow(plan) }
       3 => if rng.chance(0.5) { project.finish() } else { project.start_over() }
       else => {
-        drawing = plan.scaffold.drawing
         sweep = if is_aimed and rng.chance(0.4) {
           sweep_at(edit rng, plan.scaffold.pieces.filter(it => it.kind is :prop | :jack | :rope))
         } else {
-          any_sweep(edit rng, drawing)
+          any_sweep(edit rng, plan.scaffold.drawing)
         }
 
         is_helium = has_helium and rng.chance(0.5)
-        next = Sweep { ..sweep, is_helium }.gesture(drawing).revise(plan) else continue
+        next = Sweep { ..sweep, is_helium }.revise(plan) else continue
         history.record(plan)
         project.follow(next)
       }
@@ -124,7 +123,7 @@ test "it keeps up with one who also closes shapes, rubs out, undoes, redoes and 
 fn doodle_over_landscape(seed: Int, has_helium: Bool = false) {
   var rng = random.new(seed), project = Project()
   for sweep in [landscape(edit rng), scribble(seed), landscape(edit rng)] {
-    project.follow(sweep.gesture(project.plan.scaffold.drawing).revise(project.plan) else continue)
+    project.follow(sweep.revise(project.plan) else continue)
   }
 
   doodle_freely(edit rng, edit project, 10, is_aimed: true, has_helium: has_helium)
@@ -152,7 +151,7 @@ test "it keeps up with one who aims at the scaffolding" {
   for turn in 0..10 {
     plan = copy project.plan
     sweep = sweep_at(edit rng, if turn < 3 { [] } else { plan.scaffold.pieces })
-    project.follow(sweep.gesture(plan.scaffold.drawing).revise(plan) else continue)
+    project.follow(sweep.revise(plan) else continue)
     work_for(edit project, rng.below(600))
   }
 

@@ -3,14 +3,11 @@ import ./drawing { Drawing }
 import ./geometry { Box }
 import ./tally { tally }
 import ./test_helpers/shapes { drawing_of, piece }
+import ./test_helpers/sketches { built_columns }
 
 fn reach(edit scaffold: Scaffold, column: Int, level: Int) {
   free = free_bays(scaffold)
   build(edit scaffold, Routes(free, built_bays(scaffold)).path_to(Bay { column, level }), free)
-}
-
-fn built_columns(scaffold: Scaffold, level: Int) -> List<Int> {
-  built_bays(scaffold).keys().filter(bay => bay.level == level).map(bay => bay.column).sorted()
 }
 
 test "a tower of five lifts takes the longest poles that fit, with its joints staggered" {

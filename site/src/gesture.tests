@@ -1,6 +1,6 @@
 import ./test_helpers/shapes { stroke }
 
-fn after(drawing: Drawing, tool: Tool, from: Point, to: Point) -> Drawing {
+fn dragged(drawing: Drawing, tool: Tool, from: Point, to: Point) -> Drawing {
   var gesture = Gesture(tool, :red, from, drawing), changed = copy drawing
   gesture.move_to(to, drawing)
   gesture.apply(edit changed)
@@ -9,20 +9,20 @@ fn after(drawing: Drawing, tool: Tool, from: Point, to: Point) -> Drawing {
 
 test "one sweep of the eraser takes each stroke that it crosses, and no other" {
   posts = [100, 200, 300, 400].map(x => stroke([(x, 100), (x, 200)]))
-  left = after(Drawing { strokes: posts }, :eraser, Point(350, 150), Point(150, 150))
+  left = dragged(Drawing { strokes: posts }, :eraser, Point(350, 150), Point(150, 150))
   expect left.strokes == [posts[0], posts[3]]
 }
 
 test "the eraser takes the ink in a clearing before the clearing" {
   (inside, corner) = (Point(100, 100), Point(20, 20))
   dotted = Drawing { strokes: [stroke([(100, 100), (100, 100)])] }
-  marked = after(dotted, :clearing, corner, Point(200, 200))
-  once = after(marked, :eraser, inside, inside)
+  marked = dragged(dotted, :clearing, corner, Point(200, 200))
+  once = dragged(marked, :eraser, inside, inside)
   expect once == Drawing { clearings: marked.clearings } and once.clearings.size == 1
-  expect after(once, :eraser, inside, inside).is_empty()
+  expect dragged(once, :eraser, inside, inside).is_empty()
 }
 
 test "marking the same clearing again changes nothing" {
-  marked = after(Drawing {}, :clearing, Point(20, 20), Point(200, 200))
-  expect after(marked, :clearing, Point(201, 201), Point(21, 21)) == marked
+  marked = dragged(Drawing {}, :clearing, Point(20, 20), Point(200, 200))
+  expect dragged(marked, :clearing, Point(201, 201), Point(21, 21)) == marked
 }

@@ -94,14 +94,11 @@ test "a rope ladder passes in front of helium, on its way to firm ink" {
   expect with_helium(pool, onto: hill).scaffold.pieces == hill.scaffold.pieces
 }
 
-fn swept(plan: Plan, sweep: Sweep) -> Plan {
-  sweep.gesture(plan.scaffold.drawing).revise(plan) else plan
-}
-
 test "a sheet with only helium never gets a piece or a mark" {
   var rng = random.new(each(0..20)), plan = Plan.empty()
   for _ in 0..6 {
-    plan = swept(plan, Sweep { ..any_sweep(edit rng, plan.scaffold.drawing), is_helium: true })
+    sweep = Sweep { ..any_sweep(edit rng, plan.scaffold.drawing), is_helium: true }
+    plan = sweep.revise(plan) else plan
     expect plan.scaffold.pieces == [] and plan.weak_spots == []
     expect last_word([plan]) == "Nothing to prop up yet."
   }
@@ -111,13 +108,13 @@ test "helium that's in no piece's way changes no piece of a drawing that stands"
   set_time_limit(120s)
   var rng = random.new(each(0..30)), plan = Plan.empty()
   for _ in 0..3 {
-    plan = swept(plan, any_sweep(edit rng, plan.scaffold.drawing))
+    plan = any_sweep(edit rng, plan.scaffold.drawing).revise(plan) else plan
   }
 
   if not plan.weak_spots.is_empty() { return }
   for _ in 0..6 {
     sweep = Sweep { ..any_sweep(edit rng, plan.scaffold.drawing), tool: :pen, is_helium: true }
-    next = swept(plan, sweep)
+    next = sweep.revise(plan) else plan
     if plan.scaffold.pieces.all(it => is_clear(it, next.scaffold.drawing, next.scaffold.solids)) {
       expect next.scaffold.pieces == plan.scaffold.pieces and next.weak_spots == []
       plan = next

@@ -5,6 +5,7 @@ import ./project { Project }
 import ./test_helpers/doodler { after }
 import ./test_helpers/page { count_of, draw, open_empty, pictured_pieces, says, tally_column }
 import ./test_helpers/shapes { piece }
+import ./test_helpers/sketches { built_columns }
 
 fn dot_in_the_sky() -> Plan { after(Plan.empty(), :pen, [(592, 400)]) }
 
@@ -59,10 +60,6 @@ fn dots(places: [(Int, Int)]) -> Plan {
   plan
 }
 
-fn columns_at(plan: Plan, level: Int) -> List<Int> {
-  built_bays(plan.scaffold).keys().filter(bay => bay.level == level).map(bay => bay.column).sorted()
-}
-
 // Keeping a dot's own bay clear takes its prop, and leaves no way to give it another.
 fn fenced_off(plan: Plan, dot: (Int, Int)) -> Plan { after(plan, :clearing, [dot]) }
 
@@ -75,23 +72,24 @@ test "a prop that still touches ink stays, though the drawing could do without i
 
 test "when the middle one of three towers goes, the others are joined by a walkway" {
   three = dots([(336, 150), (400, 150), (464, 150)])
-  expect columns_at(three, 0) == [10, 12, 14]
+  expect built_columns(three.scaffold, 0) == [10, 12, 14]
   two = fenced_off(three, (400, 150))
-  expect columns_at(two, 0) == [10, 14]
+  expect built_columns(two.scaffold, 0) == [10, 14]
   expect two.scaffold.pieces.has(piece(:ledger, 352, 96, 448, 96))
   expect two.scaffold.pieces.size == 2 * 19 + 4
 }
 
 test "a tower stays whole when the one that it shared a leg with goes" {
   plan = fenced_off(dots([(336, 400), (368, 240)]), (336, 400))
-  expect columns_at(plan, 0) == [11]
+  expect built_columns(plan.scaffold, 0) == [11]
   expect plan.scaffold.pieces.size == dots([(368, 240)]).scaffold.pieces.size
 }
 
 test "a bridge keeps both of its piers while it has a load, and neither after that" {
   bridged = after(after(Plan.empty(), :clearing, [(400, 0), (520, 80)]), :pen, [(464, 215)])
-  expect columns_at(bridged, 0) == [11, 17]
-  expect columns_at(after(bridged, :pen, [(900, 150)]), 3) == [11, 12, 13, 14, 15, 16, 17, 28]
+  expect built_columns(bridged.scaffold, 0) == [11, 17]
+  expect built_columns(after(bridged, :pen, [(900, 150)]).scaffold, 3)
+    == [11, 12, 13, 14, 15, 16, 17, 28]
   expect fenced_off(bridged, (464, 215)).scaffold.pieces == []
 }
 
@@ -99,8 +97,8 @@ test "a bridge keeps both of its piers while it has a load, and neither after th
 test "a tower with no prop stays as far as it's the only way to one" {
   plan = after(dots([(336, 280)]), :clearing, [(336, 80)])
   expect plan.weak_spots == []
-  expect columns_at(plan, 0) == [10, 11] and columns_at(plan, 3) == [10, 11]
-  expect columns_at(plan, 4) == [10]
+  expect built_columns(plan.scaffold, 0) == [10, 11] and built_columns(plan.scaffold, 3) == [10, 11]
+  expect built_columns(plan.scaffold, 4) == [10]
 }
 
 test "a tower that was built up to a walkway keeps its share of that when the walkway goes" {
@@ -108,7 +106,8 @@ test "a tower that was built up to a walkway keeps its share of that when the wa
   three = dots([(336, 280), (464, 280), (400, 125)])
   expect three.scaffold.pieces.has(walkway)
   one = fenced_off(fenced_off(three, (336, 280)), (464, 280))
-  expect columns_at(one, 0) == [12] and one.scaffold.pieces.has(piece(:ledger, 384, 96, 416, 96))
+  expect built_columns(one.scaffold, 0) == [12]
+    and one.scaffold.pieces.has(piece(:ledger, 384, 96, 416, 96))
 }
 
 // The tall tower's leg goes on past the top of the short one, whose ledger and prop it holds.

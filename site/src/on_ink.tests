@@ -8,11 +8,14 @@ import ./test_helpers/sketches { all_of, checked, drawn }
 
 const horizon: List<(Int, Int)> = [(0, 130), (1152, 130)]
 
+// How many pieces the horizon takes by itself. They come first in a plan that begins with it.
+const horizon_size = 253
+
 test "a dot just over the horizon takes one prop, and one short rope ladder from a deck" {
   first = drawn([horizon])
   plan = drawn([[(592, 170)]], onto: first)
-  [rope, prop] = plan.scaffold.pieces[253..] else panic("there should be two more pieces")
-  expect plan.weak_spots == [] and plan.scaffold.pieces[..253] == first.scaffold.pieces
+  [rope, prop] = plan.scaffold.pieces[horizon_size..] else panic("there should be two more pieces")
+  expect plan.weak_spots == [] and plan.scaffold.pieces[..horizon_size] == first.scaffold.pieces
   expect rope.kind == :rope and rope.from.y >= 64 and (prop.from.y, prop.to.y) == (135, 165)
 }
 
@@ -46,20 +49,24 @@ test "a prop whose ledger is cut isn't left standing on the stroke that cut it" 
 test "a rope ladder comes down with the prop that it served" {
   plan = drawn([horizon, [(592, 180)]])
   fenced = checked(after(plan, :clearing, [(592, 180)]))
-  expect all_of(:rope, plan).size == 1 and fenced.scaffold.pieces == plan.scaffold.pieces[..253]
+  expect all_of(:rope, plan).size == 1
+    and fenced.scaffold.pieces == plan.scaffold.pieces[..horizon_size]
 }
 
 test "of two rope ladders to one prop, the shorter stays" {
   plan = drawn([horizon, [(592, 170)]])
   spare = Piece { kind: :rope, from: Point(556, 0), to: Point(556, 134) }
   pieces = plan.scaffold.pieces
-  expect Plan(plan.scaffold.drawing, earlier: pieces[..253] + [spare] + pieces[253..]) == plan
+  expect Plan(
+    plan.scaffold.drawing,
+    earlier: pieces[..horizon_size] + [spare] + pieces[horizon_size..],
+  ) == plan
 }
 
 test "a prop on ink stays if that ink is kept firm by a prop that came later" {
   plan = drawn([horizon, [(592, 170)]])
   pieces = plan.scaffold.pieces
-  loaded = Plan(plan.scaffold.drawing, earlier: pieces[253..] + pieces[..253])
+  loaded = Plan(plan.scaffold.drawing, earlier: pieces[horizon_size..] + pieces[..horizon_size])
   expect loaded == plan
 }
 
@@ -73,8 +80,8 @@ fn crossing(plan: Plan) -> List<Piece> {
 test "a dot high over the horizon gets a tower on two jacks, and the first pieces all stay" {
   first = drawn([horizon])
   plan = drawn([dot], onto: first)
-  expect first.scaffold.pieces.size == 253 and all_of(:prop, first).size == 19
-  expect plan.weak_spots == [] and plan.scaffold.pieces[..253] == first.scaffold.pieces
+  expect first.scaffold.pieces.size == horizon_size and all_of(:prop, first).size == 19
+  expect plan.weak_spots == [] and plan.scaffold.pieces[..horizon_size] == first.scaffold.pieces
   expect all_of(:jack, plan).map(it => (it.from.x, it.from.y, it.to.y))
     == [(576, 135, 160), (608, 135, 160)]
   expect crossing(plan).map(it => it.kind) == [:rope] and all_of(:rope, plan).size == 2
@@ -141,7 +148,8 @@ test "a boat at sea stands, and so does a bird over it" {
 
 test "jacks and rope ladders come down with the prop that they served" {
   plan = drawn([horizon, dot])
-  expect checked(after(plan, :clearing, dot)).scaffold.pieces == plan.scaffold.pieces[..253]
+  expect checked(after(plan, :clearing, dot)).scaffold.pieces
+    == plan.scaffold.pieces[..horizon_size]
 }
 
 test "the crew waits for the line to be firm, and passes the upper tower up the rope ladder" {

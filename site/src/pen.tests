@@ -1,6 +1,6 @@
 import ./geometry { site_height, site_width }
 
-fn drawn(corners: [(Int, Int)], drawing: Drawing = Drawing {}) -> Stroke {
+fn penned(corners: [(Int, Int)], drawing: Drawing = Drawing {}) -> Stroke {
   var stroke = start(:blue, Point(corners[0].0, corners[0].1))
   for (x, y) in corners { follow(edit stroke, Point(x, y)) }
   finish(stroke, drawing)
@@ -16,16 +16,16 @@ test "a quick sweep is filled in with short steps" (a: Point, b: Point) {
 }
 
 test "a loop that nearly closes is closed, but a short dash is left alone" {
-  expect tip(drawn([(100, 100), (200, 100), (200, 200), (110, 120)])) == Point(100, 100)
-  expect tip(drawn([(100, 100), (200, 100), (200, 200), (110, 140)])) == Point(110, 140)
-  expect tip(drawn([(100, 100), (120, 100)])) == Point(120, 100)
+  expect tip(penned([(100, 100), (200, 100), (200, 200), (110, 120)])) == Point(100, 100)
+  expect tip(penned([(100, 100), (200, 100), (200, 200), (110, 140)])) == Point(110, 140)
+  expect tip(penned([(100, 100), (120, 100)])) == Point(120, 100)
 }
 
 test "an end snaps to the ground or to other ink, if it's near" {
-  post = drawn([(100, 12), (100, 200)])
+  post = penned([(100, 12), (100, 200)])
   expect post.points[0] == Point(100, 0) and tip(post) == Point(100, 200)
-  expect drawn([(100, 20), (100, 200)]).points[0] == Point(100, 20)
-  expect tip(drawn([(300, 200), (110, 205)], Drawing { strokes: [post] })) == Point(100, 200)
+  expect penned([(100, 20), (100, 200)]).points[0] == Point(100, 20)
+  expect tip(penned([(300, 200), (110, 205)], Drawing { strokes: [post] })) == Point(100, 200)
 }
 
 test "a clearing covers whole bays, whichever way it's dragged" {

@@ -8,12 +8,11 @@ import ./slow_checks/engineer { inspect_plan, inspect_standing }
 import ./slow_checks/inspector { cut_off_decks, inspect }
 import ./test_helpers/doodler { any_sweep, landscape, scribble, sweep_at }
 import ./test_helpers/shapes { piece, rectangle, stroke }
+import ./test_helpers/sketches { all_of }
 
 fn plan_of(strokes: [Stroke], clearings: [Box] = []) -> Plan {
   Plan(Drawing { strokes, clearings })
 }
-
-fn props_of(plan: Plan) -> List<Piece> { plan.scaffold.pieces.filter(it => it.kind == :prop) }
 
 const slab = rectangle(300, 210, 600, 260)
 
@@ -25,9 +24,9 @@ test "a drawing that stands by itself gets no scaffolding" {
 test "a floating slab is propped all along its underside, by props that touch it" {
   plan = plan_of([slab])
   expect plan.weak_spots.is_empty()
-  expect props_of(plan).all(prop => prop.to.y == 210 - pen_radius - 1)
+  expect all_of(:prop, plan).all(prop => prop.to.y == 210 - pen_radius - 1)
   for x in 300..=600 {
-    expect props_of(plan).any(prop => (prop.to.x - x).abs() <= 2 * bay_size)
+    expect all_of(:prop, plan).any(prop => (prop.to.x - x).abs() <= 2 * bay_size)
   }
 }
 
@@ -40,7 +39,7 @@ test "something just off the ground is propped from the ground" {
 test "a dot is propped wherever it is" {
   (x, y) = (each(0, 13, 575, 576, site_width), each(20, 333, site_height))
   plan = plan_of([stroke([(x, y), (x, y)])])
-  expect plan.weak_spots.is_empty() and props_of(plan).size == 1
+  expect plan.weak_spots.is_empty() and all_of(:prop, plan).size == 1
 }
 
 test "a slab over a clearing is propped from a bridge" {
@@ -58,7 +57,7 @@ test "even a narrow clearing under the load is bridged" {
 
 test "a lopsided letter gets a few props, and not a heap of them in its corner" {
   plan = plan_of([stroke([(316, 490), (308, 310), (410, 304)])])
-  expect plan.weak_spots.is_empty() and props_of(plan).size <= 3
+  expect plan.weak_spots.is_empty() and all_of(:prop, plan).size <= 3
 }
 
 test "an overhang that can't be reached is pointed out, and nothing is built for it" {
@@ -76,24 +75,24 @@ test "a beam that a narrow clearing is marked across is carried from each side o
 test "a slab with one half fenced off is saved by a prop under its middle" {
   fence = Box { left: 198, bottom: 0, right: 346, top: 314 }
   plan = plan_of([rectangle(300, 210, 400, 260)], clearings: [fence])
-  expect plan.weak_spots == [] and props_of(plan).any(prop => prop.to.x <= 358)
+  expect plan.weak_spots == [] and all_of(:prop, plan).any(prop => prop.to.x <= 358)
 }
 
 test "a loose end whose prop goes to its neighbor still gets one of its own" {
   plan = plan_of([stroke([(0, 39), (0, 120), (60, 120), (160, 41), (32, 41)])])
-  expect plan.weak_spots == [] and props_of(plan).any(prop => prop.to.x < 8)
+  expect plan.weak_spots == [] and all_of(:prop, plan).any(prop => prop.to.x < 8)
 }
 
 test "a prop that a clearing stops just short of the ink doesn't count as holding it" {
   plan = plan_of([stroke([(330, 206), (370, 206)])], clearings: [
     Box { left: 262, bottom: 198, right: 442, top: 250 },
   ])
-  expect props_of(plan) == [] and not plan.weak_spots.is_empty()
+  expect all_of(:prop, plan) == [] and not plan.weak_spots.is_empty()
 }
 
 test "a leaning prop isn't laid over a brace" {
   plan = plan_of([stroke([(340, 80), (330, 190)]), stroke([(320, 270), (330, 270)])].map(retraced))
-  for prop in props_of(plan) {
+  for prop in all_of(:prop, plan) {
     lean = (prop.to.x - prop.from.x).clamp(-1, 1)
     corner = Point(prop.from.x + lean * bay_size, prop.from.y + bay_size)
     braces = plan.scaffold.pieces.filter(it => it.kind == :brace)
@@ -107,7 +106,7 @@ test "a saved prop that falls short is replaced by one that doesn't" {
   plan = Plan(Drawing { strokes: [stroke([(336, 50), (336, 50)])] }, earlier: [
     piece(:prop, 336, 0, 336, 41),
   ])
-  expect props_of(plan).map(prop => prop.to.y) == [45] and plan.weak_spots == []
+  expect all_of(:prop, plan).map(prop => prop.to.y) == [45] and plan.weak_spots == []
 }
 
 test "a new stroke extends the scaffolding that's there" {
@@ -115,7 +114,7 @@ test "a new stroke extends the scaffolding that's there" {
   second = Plan(Drawing { strokes: [slab, rectangle(420, 400, 480, 440)] }, earlier: first)
   expect second.scaffold.pieces[..first.size] == first
   expect second.weak_spots.is_empty()
-  expect props_of(second).any(prop => prop.to.y > 380)
+  expect all_of(:prop, second).any(prop => prop.to.y > 380)
 }
 
 test "a stroke through the scaffolding has it rebuilt round the new ink" {
@@ -195,7 +194,7 @@ test "a plan that was saved with any of its pieces missing is made good" (
 test "a saved plan that's off the grid, as only an editor could leave it, is made good too" {
   set_time_limit(120s)
   var rng = random.new(each(0..20))
-  plan = scribble(rng.below(1000)).gesture(Drawing {}).revise(Plan.empty()) else return
+  plan = scribble(rng.below(1000)).revise(Plan.empty()) else return
   shift = rng.between(1, 31)
   moved = plan.scaffold.pieces
     .filter(it => max(it.from.x, it.to.x) + shift <= site_width)
@@ -243,7 +242,7 @@ fn audit_change(earlier: [Piece], plan: Plan) {
   // Every prop stays, and the marks can only change if there's room for one more.
   props = whole.filter(it => it.kind == :prop)
   expect props.filter(prop => not pieces.has(prop)) == []
-  expect plan.weak_spots == marks or (props_of(plan).size > props.size)
+  expect plan.weak_spots == marks or (all_of(:prop, plan).size > props.size)
 
   // A bay that stays and had all four sides keeps them.
   (had, has) = (on_poles(whole), on_poles(pieces))
@@ -274,7 +273,7 @@ fn damage(seed: Int, landscapes: Int = 0) {
     }
 
     if sweep.tool == :eraser { continue }
-    plan = sweep.gesture(drawing).revise(plan) else continue
+    plan = sweep.revise(plan) else continue
     audit_change(earlier, plan)
 
     // A prop that stays isn't taken down and put back, unless the old work moves onto new bays.

@@ -68,7 +68,7 @@ fn crowded(edit rng: random.Rng) -> Plan {
       Sweep { tool: :pen, path }
     }
 
-    plan = sweep.gesture(plan.scaffold.drawing).revise(plan) else continue
+    plan = sweep.revise(plan) else continue
   }
 
   plan

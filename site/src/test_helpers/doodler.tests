@@ -15,8 +15,12 @@ pub fn Sweep.gesture(self, drawing: Drawing) -> Gesture {
   gesture
 }
 
+// The plan that the page would have next, or none if the drawing is unchanged.
+pub fn Sweep.revise(self, plan: Plan) -> Plan? { @gesture(plan.scaffold.drawing).revise(plan) }
+
+// The plan after a sweep that has to change the drawing.
 pub fn after(plan: Plan, tool: Tool, path: [(Int, Int)], is_helium: Bool = false) -> Plan {
-  Sweep { ..through(tool, path), is_helium }.gesture(plan.scaffold.drawing).revise(plan)
+  Sweep { ..through(tool, path), is_helium }.revise(plan)
     else panic("that should change the drawing")
 }
 

@@ -1,6 +1,9 @@
-// Draws strokes one after another, and puts each plan past the slow checks.
+// Draws strokes one after another, and puts each plan past the slow checks. It also picks out
+// what tests ask about in a plan.
+import ../bays { built_bays }
 import ../piece { Kind, Piece }
 import ../planner { Plan }
+import ../scaffold { Scaffold }
 import ../slow_checks/auditor { audit }
 import ../slow_checks/engineer { inspect_plan }
 import ../slow_checks/inspector { inspect }
@@ -30,4 +33,9 @@ pub fn checked(take plan: Plan) -> Plan {
 
 pub fn all_of(kind: Kind, plan: Plan) -> List<Piece> {
   plan.scaffold.pieces.filter(it => it.kind == kind)
+}
+
+// The columns that have a finished bay at this level, from the left.
+pub fn built_columns(scaffold: Scaffold, level: Int) -> List<Int> {
+  built_bays(scaffold).keys().filter(bay => bay.level == level).map(bay => bay.column).sorted()
 }
