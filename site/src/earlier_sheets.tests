@@ -1,7 +1,9 @@
 import random
 import test_tabs { BrowserTab, css, open_tab, role, wait }
 import ./drawing { Drawing }
-import ./test_helpers/page { count_of, draw, open_empty, read_drawing, read_picture, site }
+import ./test_helpers/page {
+  count_of, draw, open_empty, read_drawing, read_picture, says, site, tool_in_hand,
+}
 
 with test_tabs
 
@@ -229,6 +231,20 @@ test "a pick brings back the inks, the areas and the very same scaffolding, and 
   pick(tab, 0)
   tab.click("Undo")
   expect read_drawing(tab, ".stage").is_empty() and listed(tab) == [before.drawing]
+}
+
+test "a sheet with only areas has nothing to prop, but New sheet puts it away and picks Draw" {
+  tab = open_empty()
+  tab.click("Keep clear")
+  draw(tab, [(100, 5), (140, 40)])
+  expect says(tab) == "Nothing to prop up yet."
+  expect tab.is_disabled("Finished picture") and tab.is_enabled("New sheet")
+  draw(tab, [(400, 5), (520, 80)])
+  draw(tab, [(800, 200), (920, 280)])
+  tab.click("New sheet")
+  expect tool_in_hand(tab) == "Draw"
+  tab.click("Earlier sheets")
+  expect tab.texts(role(:menuitem)) == ["0 strokes, 3 areas"]
 }
 
 test "the list works by keyboard" {

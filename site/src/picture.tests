@@ -25,6 +25,16 @@ test "a clearing is drawn round the bays that were dragged over" {
   expect tab.attribute(css(".clearing > path[stroke-dasharray]"), "d") == "M 38 0 H 122 V 90 H 38 Z"
 }
 
+test "only a wide area says KEEP CLEAR, and only one that's on the ground too has ducks" {
+  tab = open_empty()
+  mark_area(tab, (100, 5), (140, 40))
+  mark_area(tab, (400, 5), (520, 80))
+  mark_area(tab, (800, 200), (920, 280))
+  expect tab.texts(css(".clearing")) == ["", "KEEP CLEAR", "KEEP CLEAR"]
+  ducks = [1, 2, 3].map(i => count_of(tab, ":nth-child({i} of .clearing) > g"))
+  expect ducks == [0, 4, 0]
+}
+
 test "an overhang's arrow is where its prop will touch" {
   tab = open_empty()
   draw(tab, [(336, 150)])

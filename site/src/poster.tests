@@ -1,5 +1,5 @@
 import test_tabs { css, wait }
-import ./test_helpers/page { count_of, draw, open_empty }
+import ./test_helpers/page { count_of, draw, mark_area, open_empty }
 
 with test_tabs
 
@@ -29,4 +29,18 @@ test "the download is an SVG file with every piece and the tally" {
   expect file.name == "scaffolding.svg" and text.contains(`xmlns="http://www.w3.org/2000/svg"`)
   expect text.split_text("pathLength").list().size - 1 == 19
   expect text.contains("19 pieces, with 24 m of pole")
+}
+
+test "the poster and its download both show a red mark" {
+  tab = open_empty()
+  mark_area(tab, (200, 200), (400, 400))
+  draw(tab, [(300, 300)])
+  draw(tab, [(656, 150)])
+  tab.click("Finish now")
+  tab.click("Finished picture")
+  expect count_of(tab, ".poster .weak-spot") == 1
+  expect tab.texts(css(".poster .total")) == ["19 pieces, with 24 m of pole"]
+  tab.click("Download SVG")
+  wait(1s)
+  expect tab.downloads()[0].text().split_text(`class="weak-spot`).list().size - 1 == 1
 }

@@ -91,3 +91,27 @@ test "a stroke that changes no piece or mark leaves no more marks once it's rubb
     }
   }
 }
+
+test "a fenced dot's mark leaves another's tower alone, and goes with the dot" with test_tabs {
+  set_time_limit(120s)
+  tab = open_empty()
+  draw(tab, [(592, 400)])
+  finish(tab)
+  tower = Set.of(pictured_pieces(tab))
+  draw(tab, [(630, 0), (630, 400), (592, 400)])
+  finish(tab)
+  expect tower.size == 56 and Set.of(pictured_pieces(tab)) == tower
+
+  mark_area(tab, (200, 200), (400, 400))
+  draw(tab, [(300, 300)])
+  finish(tab)
+  expect count_of(tab, ".weak-spot") == 1 and Set.of(pictured_pieces(tab)) == tower
+  tab.reload()
+  expect count_of(tab, ".weak-spot") == 1 and Set.of(pictured_pieces(tab)) == tower
+
+  tab.click("Rub out")
+  draw(tab, [(300, 300)])
+  finish(tab)
+  expect count_of(tab, ".ink") == 2 and count_of(tab, ".clearing") == 1
+  expect says(tab) == "It stands! That took 1 piece, with 1 prop."
+}

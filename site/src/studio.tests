@@ -1,10 +1,49 @@
-import test_tabs { open_tab, wait }
+import test_tabs { css, open_tab, wait }
 import ./test_helpers/page {
-  count_of, draw, open_empty, open_saved, open_saved_text, pictured_pieces, says,
+  count_of, draw, open_empty, open_saved, open_saved_text, pictured_pieces, says, site,
+  tool_in_hand,
 }
 import ./test_helpers/shapes { piece, stroke }
 
 with test_tabs
+
+test "each tool has a key and a hint, and picking an ink picks Draw" {
+  tab = open_empty()
+  for (key, label, hint) in [
+    ("k", "Keep clear", "Drag out an area where no pole may go."),
+    ("d", "Draw", "Draw anywhere in the sky."),
+    ("r", "Rub out", "Touch a stroke or a marked area to remove it."),
+  ] {
+    tab.focus(site)
+    tab.press(key)
+    expect tool_in_hand(tab) == label and tab.is_visible(hint)
+  }
+
+  tab.click("Green")
+  expect tool_in_hand(tab) == "Draw"
+}
+
+test "opening the example that's open already leaves its pieces up, and isn't a step to undo" {
+  set_time_limit(120s)
+  tab = open_empty()
+  for label in ["Examples", "Boat at sea", "Finish now", "Examples", "Boat at sea"] {
+    tab.click(label)
+  }
+
+  expect count_of(tab, ".piece") == 336
+  tab.click("Undo")
+  expect count_of(tab, ".ink") == 0 and tab.is_disabled("Earlier sheets")
+}
+
+test "Undo goes back a hundred steps, and no further" {
+  set_time_limit(240s)
+  tab = open_saved(Sheet {})
+  tab.click("Helium")
+  for i in 0..101 { draw(tab, [(30 + i % 30 * 30, 100 + i / 30 * 40)]) }
+  for _ in 0..100 { tab.click("Undo") }
+  expect tab.is_disabled("Undo") and count_of(tab, ".ink") == 1
+  expect tab.attribute(css(".ink"), "points") == "30,100 30,100"
+}
 
 test "a reload brings back the drawing, with the very same scaffolding" {
   tab = open_empty()

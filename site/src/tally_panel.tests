@@ -1,5 +1,7 @@
 import test_tabs { BrowserTab, css, open_tab, wait }
-import ./test_helpers/page { count_of, draw, lines_in, open_empty, part_names, site, tally_column }
+import ./test_helpers/page {
+  count_of, draw, lines_in, open_empty, part_names, pictured_pieces, says, site, tally_column,
+}
 
 with test_tabs
 
@@ -37,6 +39,28 @@ test "a dot's tower has the parts that were worked out by hand" {
   wait(12s)
   expect tally_column(tab, 2) == ["1", "2", "5", "4", "3", "3", "1", "0", "0"]
   expect tab.texts(css(".tally dd")) == ["19", "0", "24 m"]
+}
+
+test "the whale of a first visit has the parts that it always has" {
+  tab = open_tab("/")
+  expect says(tab) == "The crew is putting up 412 pieces."
+  tab.click("Finish now")
+  expect says(tab) == "It stands! That took 412 pieces, with 9 props."
+  expect tally_column(tab, 2) == ["38", "21", "104", "80", "94", "66", "9", "0", "0"]
+  expect tab.texts(css(".tally dd")) == ["412", "0", "520 m"]
+}
+
+test "the bays that hang down to a dot inside a cup are counted too" {
+  set_time_limit(120s)
+  tab = open_empty()
+  draw(tab, [(400, 400), (400, 200), (640, 200), (640, 400)])
+  tab.click("Finish now")
+  expect says(tab) == "It stands! That took 120 pieces, with 5 props."
+  draw(tab, [(520, 320)])
+  tab.click("Finish now")
+  expect pictured_pieces(tab).any(it => it.kind == :upright and it.to.y < it.from.y)
+  expect tally_column(tab, 2) == ["26", "9", "106", "68", "67", "51", "6", "0", "0"]
+  expect tab.texts(css(".tally dd")) == ["333", "0", "404 m"]
 }
 
 test "the tally matches the picture all through the work" {

@@ -61,6 +61,12 @@ pub fn says(tab: BrowserTab) -> Text {
   words
 }
 
+pub fn tool_in_hand(tab: BrowserTab) -> Text {
+  [label] = tab.texts(css("[aria-label=Tool] > [aria-pressed=true]"))
+    else panic("one tool should be picked")
+  label
+}
+
 pub fn count_of(tab: BrowserTab, selector: Str) -> Int { tab.count(css(selector)) }
 
 // The words of an attribute of the picture, split at spaces, commas and brackets, that are whole
