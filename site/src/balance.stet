@@ -32,7 +32,7 @@ pub fn Balance.new(bodies: Frozen<Bodies>, pieces: [Piece] = []) -> Balance {
 
   var balance = Balance {
     bodies,
-    held: List.filled(bodies.lumps.size, none),
+    held: List.filled(bodies.list.size, none),
     slack: List.filled(bodies.slices.size, 0),
   }
 
@@ -105,7 +105,7 @@ pub fn Balance.helps(self, held: Cell, spot: Cell) -> Bool {
 
 fn Balance.wants_prop(self, cell: Cell) -> Bool {
   @slack_at(cell) <= safety_margin
-    or @tips_toward(cell, steady_margin(@bodies.lumps[@body_at(cell)]))
+    or @tips_toward(cell, steady_margin(@bodies.list[@body_at(cell)]))
 }
 
 // Whether the drawing would really give way here, and isn't just short of a margin.
@@ -117,7 +117,7 @@ pub fn Balance.is_failing(self, cell: Cell) -> Bool {
 pub fn Balance.is_firm(self, point: Point) -> Bool {
   cell = @bodies.contact(point) else return false
   body = @body_at(cell)
-  @slack_at(cell) > 0 and is_steady(@bodies.lumps[body], @held[body])
+  @slack_at(cell) > 0 and is_steady(@bodies.list[body], @held[body])
 }
 
 // The same question, for one point alone. It's quick, since it leaves out the props that are too
@@ -126,7 +126,7 @@ pub fn is_firm_on(pieces: [Piece], point: Point, bodies: Frozen<Bodies>) -> Bool
   claim if result { is_held_on_both_sides(point, pieces, bodies.value) }
 
   body = bodies.body_near(point) else return false
-  around = bodies.lumps[body].box.grown_by(contact_radius)
+  around = bodies.list[body].box.grown_by(contact_radius)
   Balance(bodies, pieces: pieces.filter(it => it.kind == :prop and around.has(it.to)))
     .is_firm(point)
 }
@@ -134,12 +134,12 @@ pub fn is_firm_on(pieces: [Piece], point: Point, bodies: Frozen<Bodies>) -> Bool
 // Whether the ground or these props hold the very body that's at the point, on both sides of its
 // center of mass or within 50 cm of that.
 pub spec fn is_held_on_both_sides(point: Point, pieces: [Piece], bodies: Bodies) -> Bool {
-  body = bodies.body_near(point) else return false
-  lump = bodies.lumps.get(body) else return false
-  if lump.weight == 0 { return false }
-  center = lump.moment / lump.weight
-  (any x: Int { is_held_at(x, body, pieces, bodies) and x <= center + 8 })
-    and (any x: Int { is_held_at(x, body, pieces, bodies) and x >= center - 8 })
+  index = bodies.body_near(point) else return false
+  body = bodies.list.get(index) else return false
+  if body.weight == 0 { return false }
+  center = body.moment / body.weight
+  (any x: Int { is_held_at(x, index, pieces, bodies) and x <= center + 8 })
+    and (any x: Int { is_held_at(x, index, pieces, bodies) and x >= center - 8 })
 }
 
 spec fn is_held_at(x: Int, body: Int, pieces: [Piece], bodies: Bodies) -> Bool {
@@ -200,7 +200,7 @@ pub fn Balance.relief(self, cell: Cell) -> Int {
     @bodies.slices[index].beside.all(next => @slack[next] > 0 or span.has(next))
   })
 
-  (body, held) = (@bodies.lumps[@body_at(cell)], @held[@body_at(cell)])
+  (body, held) = (@bodies.list[@body_at(cell)], @held[@body_at(cell)])
   is_saved = not is_steady(body, held) and is_steady(body, widened(held, cell))
   mended.size + longest_span * [is_finished, is_saved].count(it => it)
 }
@@ -242,7 +242,7 @@ fn steady_margin(body: Body) -> Int {
 fn Balance.tips_toward(self, cell: Cell, margin: Int) -> Bool {
   (body, x) = (@body_at(cell), center_of(cell).x)
   (held_left, held_right) = @held[body] else return true
-  center = @bodies.lumps[body].center()
+  center = @bodies.list[body].center()
   x <= center - margin < held_left or held_right < center + margin <= x
 }
 

@@ -1,5 +1,5 @@
-// The drawing as lumps that hang together, each cut into upright slices. That's all that's needed
-// to weigh it, and is small enough for every plan to keep.
+// The drawing as separate bodies, each cut into upright slices. That's all that's needed to weigh
+// it, and is small enough for every plan to keep.
 import ./drawing { pen_radius }
 import ./geometry { Box, Point }
 import ./silhouette {
@@ -12,16 +12,16 @@ pub const contact_radius = pen_radius + 2
 // A run of solid cells, one above another. `beside` has the indexes of the slices that it touches.
 pub data Slice { bottom: Cell, top: Cell, body: Int = 0, beside: List<Int> = [] }
 
-// One connected lump of the drawing. `box` goes through the centers of its outermost cells.
+// Ink and fills that hang together. `box` goes through the centers of its outermost cells.
 pub data Body { weight: Int = 0, moment: Int = 0, box: Box }
 
 // The x of its center of mass.
 pub fn Body.center(self) -> Int { @moment / @weight }
 
-// The slices and the lumps are in order from the lowest up.
+// The slices and the list of bodies are in order from the lowest up.
 pub type Bodies {
   pub readonly slices: List<Slice> = [],
-  pub readonly lumps: List<Body> = [],
+  pub readonly list: List<Body> = [],
   // The solid cells that are on the ground.
   pub readonly grounded: List<Cell> = [],
   // The indexes of the slices in each column of cells.
@@ -36,7 +36,7 @@ pub fn Bodies.new(silhouette: Silhouette) -> Bodies {
 
   var is_seen = List.filled(bodies.slices.size, false)
   for start in 0..is_seen.size {
-    if not is_seen[start] { bodies.add_lump(start, edit is_seen) }
+    if not is_seen[start] { bodies.add_body(start, edit is_seen) }
   }
 
   bodies
@@ -58,14 +58,14 @@ fn Bodies.add_cell(edit self, cell: Cell) {
   }
 }
 
-fn Bodies.add_lump(edit self, start: Int, edit is_seen: List<Bool>) {
+fn Bodies.add_body(edit self, start: Int, edit is_seen: List<Bool>) {
   first = center_of(@slices[start].bottom)
   var body = Body { box: Box.around(first, first) }, ahead: List<Int> = [start]
   while ahead.pop() is some(index) {
     if is_seen[index] { continue }
     is_seen[index] = true
     edit slice = @slices[index]
-    slice.body = @lumps.size
+    slice.body = @list.size
     (x, weight) = (center_of(slice.bottom).x, (slice.top - slice.bottom) / grid_width + 1)
     body.weight += weight
     body.moment += weight * x
@@ -76,7 +76,7 @@ fn Bodies.add_lump(edit self, start: Int, edit is_seen: List<Bool>) {
     ahead.extend(slice.beside)
   }
 
-  @lumps.push(body)
+  @list.push(body)
 }
 
 // The index of the slice that a cell is in, unless it's air.

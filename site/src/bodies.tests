@@ -3,11 +3,11 @@ import ./test_helpers/shapes { rectangle, stroke }
 
 const cup = stroke([(100, 300), (200, 300), (200, 200), (100, 200)])
 
-test "a cup on its side is one lump, with two slices in a column through its mouth" {
+test "a cup on its side is one body, with two slices in a column through its mouth" {
   bodies = Bodies(Silhouette([cup, rectangle(400, 0, 440, 40)]))
   (lower, mouth, upper) =
     (cell_at(Point(150, 200)), cell_at(Point(150, 250)), cell_at(Point(150, 300)))
-  expect bodies.lumps.map(body => (body.box.left, body.box.right)) == [(398, 442), (98, 202)]
+  expect bodies.list.map(body => (body.box.left, body.box.right)) == [(398, 442), (98, 202)]
   expect bodies.slice_at(mouth) is none and bodies.slice_at(lower) != bodies.slice_at(upper)
   expect bodies.has_open_drop(cell_at(Point(150, 198))) and not bodies.has_open_drop(upper)
 }

@@ -31,7 +31,7 @@ pub fn Box.around(a: Point, b: Point) -> Box {
 }
 
 // The smallest box that has all of these points.
-pub fn Box.round(points: [Point]) -> Box? {
+pub fn Box.enclosing(points: [Point]) -> Box? {
   (xs, ys) = (points.map(it => it.x), points.map(it => it.y))
   Box.around(Point(try xs.min(), try ys.min()), Point(try xs.max(), try ys.max()))
 }
@@ -59,6 +59,15 @@ pub fn Segment.keeps_from(self, other: Segment, gap: Gap) -> Bool {
     or are_apart(a.x - a.y, b.x - b.y, c.x - c.y, d.x - d.y, slanted(gap))
 }
 
+// The test of `keeps_from`, between a segment and all that's in a box.
+pub fn Segment.keeps_out_of(self, box: Box, gap: Gap) -> Bool {
+  (a, b) = (@from, @to)
+  are_apart(a.x, b.x, box.left, box.right, gap)
+    or are_apart(a.y, b.y, box.bottom, box.top, gap)
+    or are_apart(a.x + a.y, b.x + b.y, box.left + box.bottom, box.right + box.top, slanted(gap))
+    or are_apart(a.x - a.y, b.x - b.y, box.left - box.top, box.right - box.bottom, slanted(gap))
+}
+
 // Whether a corridor of this width fits between this segment's start and the other, at whatever
 // angle suits them. It's slower, but a foot needs it to get close to a slope.
 pub fn Segment.starts_clear_of(self, other: Segment, gap: Gap) -> Bool {
@@ -74,15 +83,6 @@ fn Segment.is_apart_toward(self, other: Segment, across: Int, up: Int, gap: Gap)
   (c, d) = (other.from.x * across + other.from.y * up, other.to.x * across + other.to.y * up)
   room = max(min(a, b) - max(c, d), min(c, d) - max(a, b))
   room > 0 and room * room >= gap * gap * squared(across, up)
-}
-
-// The first test again, between a segment and all that's in a box.
-pub fn Segment.keeps_out_of(self, box: Box, gap: Gap) -> Bool {
-  (a, b) = (@from, @to)
-  are_apart(a.x, b.x, box.left, box.right, gap)
-    or are_apart(a.y, b.y, box.bottom, box.top, gap)
-    or are_apart(a.x + a.y, b.x + b.y, box.left + box.bottom, box.right + box.top, slanted(gap))
-    or are_apart(a.x - a.y, b.x - b.y, box.left - box.top, box.right - box.bottom, slanted(gap))
 }
 
 // Whether some point of the segment is within `reach` of this one. Unlike those above, it's exact.

@@ -208,7 +208,7 @@ fn Heights.from_bays(self, spot: Cell) -> List<Choice> {
 
 // The props on the ink itself whose feet a worker can get to, with the cost of that added.
 fn with_access(choices: [Choice], scaffold: Scaffold, balance: Balance) -> List<Choice> {
-  access = Access(Box.round(choices.map(it => it.aim.foot)) else return [], scaffold, balance)
+  access = Access(Box.enclosing(choices.map(it => it.aim.foot)) else return [], scaffold, balance)
   choices.filter_map(choice => {
     cost = choice.aim.cost + (try access.ropes_to(choice.aim.foot)).sum(rope => rope.cost)
     Choice { ..choice, aim: Aim { ..choice.aim, cost } }

@@ -77,20 +77,20 @@ fn is_solid(survey: Survey, peg: Int, radius: F64 = grip) -> Bool {
   survey.to_ink[peg] <= radius or survey.is_filled[peg]
 }
 
-// The pegs of each lump that hangs together.
-fn lumps(survey: Survey, radius: F64 = grip) -> List<Set<Int>> {
+// The pegs of each body that hangs together.
+fn bodies(survey: Survey, radius: F64 = grip) -> List<Set<Int>> {
   var found = List<Set<Int>>(), is_seen = List.filled(peg_count, false)
   for start in 0..peg_count {
     if is_seen[start] or not is_solid(survey, start, radius: radius) { continue }
-    var lump = Set<Int>(), ahead: List<Int> = [start]
+    var body = Set<Int>(), ahead: List<Int> = [start]
     while ahead.pop() is some(peg) {
       if is_seen[peg] or not is_solid(survey, peg, radius: radius) { continue }
       is_seen[peg] = true
-      lump.add(peg)
+      body.add(peg)
       ahead.extend(beside(peg))
     }
 
-    found.push(lump)
+    found.push(body)
   }
 
   found
@@ -98,11 +98,11 @@ fn lumps(survey: Survey, radius: F64 = grip) -> List<Set<Int>> {
 
 // A point of the drawing that would fall and has no red mark, if there's one.
 fn unmarked_fall(survey: Survey, props: [Piece], marks: [Point]) -> Point? {
-  for lump in lumps(survey) {
-    held = held_pegs(lump, props)
-    own_marks = marks.filter(mark => lump.has(peg_at(mark)))
-    if own_marks.is_empty() and tips(lump, held, survey) { return point_of(lump.key_at(0)) }
-    for point in out_of_span(lump, held) {
+  for body in bodies(survey) {
+    held = held_pegs(body, props)
+    own_marks = marks.filter(mark => body.has(peg_at(mark)))
+    if own_marks.is_empty() and tips(body, held, survey) { return point_of(body.key_at(0)) }
+    for point in out_of_span(body, held) {
       if own_marks.all(mark => (mark.x - point.x).abs() > mark_range) { return point }
     }
   }
@@ -110,25 +110,25 @@ fn unmarked_fall(survey: Survey, props: [Piece], marks: [Point]) -> Point? {
   none
 }
 
-fn held_pegs(lump: Set<Int>, props: [Piece], margin: Int = spacing) -> List<Int> {
+fn held_pegs(body: Set<Int>, props: [Piece], margin: Int = spacing) -> List<Int> {
   heads = props.flat_map(prop => pegs_in(Box.around(prop.to, prop.to), margin: margin))
-  lump.keys().filter(peg => point_of(peg).y == 0) + heads.filter(peg => lump.has(peg))
+  body.keys().filter(peg => point_of(peg).y == 0) + heads.filter(peg => body.has(peg))
 }
 
-fn tips(lump: Set<Int>, held: [Int], survey: Survey, allowance: Int = tipping_distance) -> Bool {
-  heavy = lump.keys().filter(peg => survey.to_ink[peg] <= F64(pen_radius) or survey.is_filled[peg])
+fn tips(body: Set<Int>, held: [Int], survey: Survey, allowance: Int = tipping_distance) -> Bool {
+  heavy = body.keys().filter(peg => survey.to_ink[peg] <= F64(pen_radius) or survey.is_filled[peg])
   center = heavy.sum(peg => point_of(peg).x) / heavy.size
   held.all(peg => point_of(peg).x < center - allowance)
     or held.all(peg => point_of(peg).x > center + allowance)
 }
 
-// The points that are too far sideways from what's held. Going up or down through a lump is free.
-fn out_of_span(lump: Set<Int>, held: [Int], span: Int = breaking_span) -> List<Point> {
+// The points that are too far sideways from what's held. Going up or down through a body is free.
+fn out_of_span(body: Set<Int>, held: [Int], span: Int = breaking_span) -> List<Point> {
   var safe = Set<Int>(), ahead: List<Int> = held
   for _ in 0..=span by spacing {
     var further = List<Int>()
     while ahead.pop() is some(peg) {
-      if not lump.has(peg) or not safe.add(peg) { continue }
+      if not body.has(peg) or not safe.add(peg) { continue }
       further.extend(beside(peg)[..2])
       ahead.extend(beside(peg)[2..])
     }
@@ -136,14 +136,16 @@ fn out_of_span(lump: Set<Int>, held: [Int], span: Int = breaking_span) -> List<P
     ahead = further
   }
 
-  lump.keys().filter(peg => not safe.has(peg)).map(point_of)
+  body.keys().filter(peg => not safe.has(peg)).map(point_of)
 }
 
 // Strokes that barely touch or barely miss may count either way. So the drawing is taken apart into
-// lumps twice, with a pen that's a little too wide and one that's a little too narrow.
-fn readings(survey: Survey) -> List<List<Set<Int>>> { [lumps(survey), lumps(survey, radius: 3.0)] }
+// bodies twice, with a pen that's a little too wide and one that's a little too narrow.
+fn readings(survey: Survey) -> List<List<Set<Int>>> {
+  [bodies(survey), bodies(survey, radius: 3.0)]
+}
 
-// Whether a lump at the point is firm on the ground and these props, by the limits that are given.
+// Whether a body at the point is firm on the ground and these props, by the limits that are given.
 fn is_firm(
   point: Point,
   reading: [Set<Int>],
@@ -152,11 +154,11 @@ fn is_firm(
   limits: (Int, Int),
 ) -> Bool {
   near = pegs_in(Box.around(point, point), margin: 6)
-  reading.filter(lump => near.any(peg => lump.has(peg))).any(lump => {
-    held = held_pegs(lump, props, margin: 6)
-    sagging = Set.of(out_of_span(lump, held, span: limits.0))
-    not tips(lump, held, survey, allowance: limits.1)
-      and near.any(peg => lump.has(peg) and not sagging.has(point_of(peg)))
+  reading.filter(body => near.any(peg => body.has(peg))).any(body => {
+    held = held_pegs(body, props, margin: 6)
+    sagging = Set.of(out_of_span(body, held, span: limits.0))
+    not tips(body, held, survey, allowance: limits.1)
+      and near.any(peg => body.has(peg) and not sagging.has(point_of(peg)))
   })
 }
 
@@ -204,23 +206,23 @@ fn easy_from_ink(
   })
 }
 
-// A place where an upright prop would easily reach a floating lump whose props all lean one way.
+// A place where an upright prop would easily reach a floating body whose props all lean one way.
 fn easily_stopped_slide(pieces: [Piece], survey: Survey, clearings: [Box]) -> Point? {
   props = pieces.filter(it => it.kind == :prop)
   if props.count(it => it.from.x != it.to.x) < 2 { return none }
   both = readings(survey)
-  for lump in both[1] {
-    own = props_under(lump, props)
+  for body in both[1] {
+    own = props_under(body, props)
     leans = Set.of(own.map(it => (it.to.x - it.from.x).clamp(-1, 1)))
     if own.size < 2 or leans.size > 1 or leans.has(0) { continue }
 
-    // A lump that may be part of a larger one is left alone.
-    whole = both[0].first_where(it => it.has(lump.key_at(0))) else continue
+    // A body that may be part of a larger one is left alone.
+    whole = both[0].first_where(it => it.has(body.key_at(0))) else continue
     if props_under(whole, props) != own or whole.keys().any(peg => point_of(peg).y == 0) {
       continue
     }
 
-    undersides = lump.keys().filter(peg => not lump.has(beside(peg)[2])).map(point_of)
+    undersides = body.keys().filter(peg => not body.has(beside(peg)[2])).map(point_of)
     if undersides.first_where(it => it.x % 32 == 16 and has_easy_prop(it, survey, clearings))
         is some(spot) {
       return spot
@@ -230,8 +232,8 @@ fn easily_stopped_slide(pieces: [Piece], survey: Survey, clearings: [Box]) -> Po
   none
 }
 
-fn props_under(lump: Set<Int>, props: [Piece]) -> List<Piece> {
-  props.filter(it => pegs_in(Box.around(it.to, it.to), margin: 4).any(peg => lump.has(peg)))
+fn props_under(body: Set<Int>, props: [Piece]) -> List<Piece> {
+  props.filter(it => pegs_in(Box.around(it.to, it.to), margin: 4).any(peg => body.has(peg)))
 }
 
 fn feet_of_prop(mark: Point, survey: Survey, clearings: [Box]) -> List<Point>? {
