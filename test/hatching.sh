@@ -7,7 +7,7 @@ limit=1700000000
 # Draws lines up to the 30th, and checks the work of each one after the first $1.
 check() {
   stet eval site/src/hatching.tests --cost --json --for 8m \
-    "hatched(each($1..=30), run: $2).weak_spots" |
+    "hatched(each($1..=30), run: $2).red_marks" |
     grep -o '"ending":"finished","work":[0-9]*' | cut -d: -f3 | sort -n |
     awk -v first="$1" -v run="$2" -v limit="$limit" '
       NR > 1 && $1 - before > limit {

@@ -247,7 +247,7 @@ fn Balance.tips_toward(self, cell: Cell, margin: Int) -> Bool {
 }
 
 // One point for each stretch that would give way, to point it out by.
-pub fn Balance.weak_spots(self) -> List<Point> {
+pub fn Balance.red_marks(self) -> List<Point> {
   var marked = List<Cell>()
   for cell in @overhangs().filter(cell => @is_failing(cell)) {
     is_marked = marked.any(

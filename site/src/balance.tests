@@ -20,8 +20,8 @@ test "a long shelf sags from two bays out" {
 
 test "a shelf gives way only from three bays out" {
   wall = rectangle(100, 0, 200, 400)
-  expect balance_of([wall, stroke([(200, 300), (290, 300)])]).weak_spots() == []
-  expect balance_of([wall, stroke([(200, 300), (320, 300)])]).weak_spots() == [Point(298, 298)]
+  expect balance_of([wall, stroke([(200, 300), (290, 300)])]).red_marks() == []
+  expect balance_of([wall, stroke([(200, 300), (320, 300)])]).red_marks() == [Point(298, 298)]
 }
 
 test "a thin tower that leans a little still tips, toward the side that it leans" {
@@ -30,14 +30,14 @@ test "a thin tower that leans a little still tips, toward the side that it leans
 }
 
 test "a tipping tower is marked where it wants a prop, and not at its center of mass" {
-  spots = balance_of([stroke([(100, 0), (200, 400)])]).weak_spots()
+  spots = balance_of([stroke([(100, 0), (200, 400)])]).red_marks()
   expect not spots.is_empty() and spots.all(spot => spot.x > 160)
 }
 
 test "a body whose weight is all at one edge is still marked when it tips that way" {
   var balance = balance_of([stroke([(310, 630), (310, 120), (430, 120)])])
   balance.hold([cell_at(Point(360, 118))])
-  expect balance.weak_spots() == [Point(310, 118)]
+  expect balance.red_marks() == [Point(310, 118)]
 }
 
 test "a floating block is steady only once it's held on both sides" {
@@ -51,9 +51,9 @@ test "a floating block is steady only once it's held on both sides" {
 
 test "holding one body does nothing for another" {
   var balance = balance_of([stroke([(100, 200), (100, 260)]), stroke([(130, 200), (130, 260)])])
-  expect balance.weak_spots().size == 2
+  expect balance.red_marks().size == 2
   balance.hold([cell_at(Point(100, 198))])
-  expect balance.weak_spots().map(spot => spot.x) == [130]
+  expect balance.red_marks().map(spot => spot.x) == [130]
 }
 
 test "what's drawn inside a solid shape is part of it" {

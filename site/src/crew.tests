@@ -1,6 +1,6 @@
 import ./drawing { Drawing }
+import ./examples { Example }
 import ./planner { Plan }
-import ./samples { Sample }
 import ./slow_checks/inspector { inspect }
 import ./test_helpers/shapes { piece, rectangle, stroke }
 
@@ -19,8 +19,8 @@ fn work_to_end(edit crew: Crew, edit standing: Scaffold) -> F64 {
   seconds
 }
 
-test "the gangs build each sample together in under a minute, standing only on what's built" {
-  drawing = each(Sample.all).drawing()
+test "the gangs build each example together in under a minute, standing only on what's built" {
+  drawing = each(Example.all).drawing()
   plan = Plan(drawing).scaffold
   var standing = Scaffold(drawing, solids: plan.solids), crew = Crew()
   crew.assign(plan, standing)
@@ -31,7 +31,7 @@ test "the gangs build each sample together in under a minute, standing only on w
 }
 
 test "every piece is fixed by someone who can reach it" {
-  drawing = each(:whale, :tower, :word, Sample.teapot).drawing()
+  drawing = each(:whale, :tower, :word, Example.teapot).drawing()
   for job in jobs_left(Plan(drawing).scaffold, Scaffold(drawing)) {
     if job.way.last() is some(deck) {
       expect deck.middle().distance_to(job.piece.from) < 40.0

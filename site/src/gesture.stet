@@ -99,10 +99,10 @@ pub fn Gesture.apply(self, edit drawing: Drawing) {
 // The plan for the drawing as this gesture leaves it, or none if the drawing is unchanged.
 pub fn Gesture.revise(self, plan: Plan) -> Plan? {
   // A change only brings more red marks if neither way of planning would leave fewer.
-  claim if result is some(next) and next.weak_spots.size > plan.weak_spots.size {
-    next.weak_spots.size <= Plan(next.scaffold.drawing).weak_spots.size
-      and next.weak_spots.size
-        <= Plan(next.scaffold.drawing, earlier: plan.scaffold.pieces).weak_spots.size
+  claim if result is some(next) and next.red_marks.size > plan.red_marks.size {
+    next.red_marks.size <= Plan(next.scaffold.drawing).red_marks.size
+      and next.red_marks.size
+        <= Plan(next.scaffold.drawing, earlier: plan.scaffold.pieces).red_marks.size
   }
 
   // Otherwise, and in a tie, rubbing out plans afresh and the other tools extend what's there.
@@ -110,7 +110,7 @@ pub fn Gesture.revise(self, plan: Plan) -> Plan? {
     earlier = if self is :rubbing(_, _) { [] } else { plan.scaffold.pieces }
     first_choice = Plan(next.scaffold.drawing, earlier: earlier)
     next == first_choice
-      or max(next.weak_spots.size, plan.weak_spots.size) < first_choice.weak_spots.size
+      or max(next.red_marks.size, plan.red_marks.size) < first_choice.red_marks.size
   }
 
   var changed = copy plan.scaffold.drawing
@@ -120,10 +120,10 @@ pub fn Gesture.revise(self, plan: Plan) -> Plan? {
   // Scaffolding that held something that has gone isn't wanted, so rubbing out plans afresh.
   (is_afresh, pieces) = (self is :rubbing(_, _), plan.scaffold.pieces)
   usual = Plan(changed, earlier: if is_afresh { [] } else { pieces })
-  if usual.weak_spots.size <= plan.weak_spots.size or pieces.is_empty() { return usual }
+  if usual.red_marks.size <= plan.red_marks.size or pieces.is_empty() { return usual }
 
   // One prop can be in the way of another, so either way of planning may reach what the other
   // can't.
   other = Plan(changed, earlier: if is_afresh { pieces } else { [] })
-  if other.weak_spots.size < usual.weak_spots.size { other } else { usual }
+  if other.red_marks.size < usual.red_marks.size { other } else { usual }
 }

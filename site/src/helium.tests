@@ -29,7 +29,7 @@ fn last_word(plans: [Plan]) -> Text {
 test "a bird in helium gets no piece and no mark" {
   bird: List<(Int, Int)> = [(170, 500), (200, 480), (230, 500)]
   (flying, heavy) = (with_helium(bird), drawn([bird]))
-  expect flying.scaffold.pieces == [] and flying.weak_spots == []
+  expect flying.scaffold.pieces == [] and flying.red_marks == []
   expect last_word([flying]) == "Nothing to prop up yet."
   expect last_word([heavy]) == "It stands! That took 152 pieces, with 2 props."
 }
@@ -64,26 +64,26 @@ test "a post in helium holds nothing up" {
   post: List<(Int, Int)> = [(600, 0), (600, 400)]
   expect drawn([dot], onto: drawn([post])).scaffold.pieces == []
   plan = drawn([dot], onto: with_helium(post))
-  expect all_of(:prop, plan).size == 1 and plan.weak_spots == []
+  expect all_of(:prop, plan).size == 1 and plan.red_marks == []
 }
 
 test "the fill of a shape that helium closes has no weight" {
   sail: List<(Int, Int)> = [(300, 500), (500, 500), (500, 200), (300, 200)]
   plan = with_helium(sail, onto: drawn([[(300, 0), (300, 500)]]))
-  expect not plan.washes.is_empty() and plan.weak_spots == [] and plan.scaffold.pieces == []
+  expect not plan.washes.is_empty() and plan.red_marks == [] and plan.scaffold.pieces == []
 }
 
 test "the crew builds round helium that's drawn through the scaffolding" {
   first = drawn([dot])
   plan = with_helium([(560, 200), (620, 200)], onto: first)
   expect plan.scaffold.pieces != first.scaffold.pieces
-  expect all_of(:prop, plan).size == 1 and plan.weak_spots == []
+  expect all_of(:prop, plan).size == 1 and plan.red_marks == []
 }
 
 test "ink that's above a horizon of helium, or shut inside helium, is marked in red" {
   (helium, x, y) = each((horizon, 592, 400), (sun, 950, 520))
   plan = drawn([[(x, y)]], onto: with_helium(helium))
-  [mark] = plan.weak_spots else panic("the dot should have one mark")
+  [mark] = plan.red_marks else panic("the dot should have one mark")
   expect (mark.x - x).abs() <= 4 and (mark.y - y).abs() <= 4 and plan.scaffold.pieces == []
 }
 
@@ -99,7 +99,7 @@ test "a sheet with only helium never gets a piece or a mark" {
   for _ in 0..6 {
     sweep = Sweep { ..any_sweep(edit rng, plan.scaffold.drawing), is_helium: true }
     plan = sweep.revise(plan) else plan
-    expect plan.scaffold.pieces == [] and plan.weak_spots == []
+    expect plan.scaffold.pieces == [] and plan.red_marks == []
     expect last_word([plan]) == "Nothing to prop up yet."
   }
 }
@@ -111,12 +111,12 @@ test "helium that's in no piece's way changes no piece of a drawing that stands"
     plan = any_sweep(edit rng, plan.scaffold.drawing).revise(plan) else plan
   }
 
-  if not plan.weak_spots.is_empty() { return }
+  if not plan.red_marks.is_empty() { return }
   for _ in 0..6 {
     sweep = Sweep { ..any_sweep(edit rng, plan.scaffold.drawing), tool: :pen, is_helium: true }
     next = sweep.revise(plan) else plan
     if plan.scaffold.pieces.all(it => is_clear(it, next.scaffold.drawing, next.scaffold.solids)) {
-      expect next.scaffold.pieces == plan.scaffold.pieces and next.weak_spots == []
+      expect next.scaffold.pieces == plan.scaffold.pieces and next.red_marks == []
       plan = next
     }
   }

@@ -1,7 +1,7 @@
 // Helium, as it's seen on the real page.
 import test_tabs { BrowserTab, css, open_blank_tab, open_tab, role, wait }
 import ./drawing { Ink }
-import ./samples { Sample }
+import ./examples { Example }
 import ./test_helpers/page {
   count_of, draw, finish, open_empty, pictured_pieces, read_drawing, read_picture, says, site,
 }
@@ -126,15 +126,15 @@ test "no example has any helium, even if it's opened with the switch on" {
   set_time_limit(120s)
   tab = open_empty()
   tab.click(switch)
-  for (sample, size) in [
-    (Sample.whale, 412),
+  for (example, size) in [
+    (Example.whale, 412),
     (:tower, 113),
     (:word, 698),
     (:teapot, 409),
     (:boat, 336),
   ] {
     tab.click("Examples")
-    tab.click(sample.label)
+    tab.click(example.label)
     finish(tab)
     expect not helium_in(tab).has(true) and count_of(tab, ".piece") == size
   }

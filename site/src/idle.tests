@@ -36,7 +36,7 @@ test "a dot that's fenced off keeps its red mark and no tower, until Undo" with 
 test "a tower that loses its top has no pole sticking up from it" {
   plan = after(dot_in_the_sky(), :pen, [(608, 328)])
   leg = plan.scaffold.pieces.filter(it => it.kind == :upright and it.from.x == 576)
-  expect plan.weak_spots == [] and leg.map(it => it.to.y).max() == 320
+  expect plan.red_marks == [] and leg.map(it => it.to.y).max() == 320
 }
 
 test "a dot that's elsewhere leaves the first tower as it is" {
@@ -49,7 +49,7 @@ test "a walkway doesn't keep a tower that ends under an area with nothing on it"
   tower = after(Plan.empty(), :pen, [(400, 0), (560, 480), (660, 450), (500, 0)])
   plan = after(tower, :clearing, [(540, 200), (700, 260)])
   expect built_bays(tower.scaffold).has(Bay { column: 20, level: 0 })
-  expect plan.weak_spots == []
+  expect plan.red_marks == []
     and built_bays(plan.scaffold).keys().all(bay => bay.column != 20 or bay.level > 6)
   expect Plan(plan.scaffold.drawing, earlier: plan.scaffold.pieces) == plan
 }
@@ -96,7 +96,7 @@ test "a bridge keeps both of its piers while it has a load, and neither after th
 // The area is inside the third lift. It takes the ladder there, and leaves the legs.
 test "a tower with no prop stays as far as it's the only way to one" {
   plan = after(dots([(336, 280)]), :clearing, [(336, 80)])
-  expect plan.weak_spots == []
+  expect plan.red_marks == []
   expect built_columns(plan.scaffold, 0) == [10, 11] and built_columns(plan.scaffold, 3) == [10, 11]
   expect built_columns(plan.scaffold, 4) == [10]
 }

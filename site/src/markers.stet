@@ -14,7 +14,7 @@ pub view Overhang(at: Point) {
   </g>
 }
 
-pub view WeakSpot(at: Point) {
+pub view RedMark(at: Point) {
   <g class="weak-spot" transform="translate({at.x} {at.y - 12})">
     <path
       d="M 0 9 L 10 -8 H -10 Z"

@@ -15,7 +15,7 @@ test "a dot just over the horizon takes one prop, and one short rope ladder from
   first = drawn([horizon])
   plan = drawn([[(592, 170)]], onto: first)
   [rope, prop] = plan.scaffold.pieces[horizon_size..] else panic("there should be two more pieces")
-  expect plan.weak_spots == [] and plan.scaffold.pieces[..horizon_size] == first.scaffold.pieces
+  expect plan.red_marks == [] and plan.scaffold.pieces[..horizon_size] == first.scaffold.pieces
   expect rope.kind == :rope and rope.from.y >= 64 and (prop.from.y, prop.to.y) == (135, 165)
 }
 
@@ -27,23 +27,23 @@ fn over_roof(point: Point) -> Int { point.y - 350 + (point.x - 570).abs() * 2 / 
 test "three roofs stand on each other, until the ground is kept clear" {
   plan = drawn([roof(150), roof(198), roof(246)])
   feet = all_of(:prop, plan).map(prop => over_roof(prop.from))
-  expect plan.weak_spots == [] and feet.any(it => 0 < it < 12) and feet.any(it => 48 < it < 60)
+  expect plan.red_marks == [] and feet.any(it => 0 < it < 12) and feet.any(it => 48 < it < 60)
 
   cleared = checked(after(plan, :clearing, [(0, 5), (1152, 100)]))
   expect cleared.scaffold.pieces == []
-  expect Set.of(cleared.weak_spots.map(spot => (over_roof(spot) + 24) / 48)) == Set.of([0, 1, 2])
+  expect Set.of(cleared.red_marks.map(spot => (over_roof(spot) + 24) / 48)) == Set.of([0, 1, 2])
 }
 
 test "nothing is built on ink while the ground can do the job" {
   plan = drawn([[(500, 0), (500, 100), (600, 100), (600, 0)], [(550, 170)]])
-  expect plan.weak_spots == [] and all_of(:rope, plan) == []
+  expect plan.red_marks == [] and all_of(:rope, plan) == []
 }
 
 test "a prop whose ledger is cut isn't left standing on the stroke that cut it" {
   first = drawn([[(336, 50)]])
   plan = drawn([[(344, 0), (344, 27), (328, 27)]], onto: first)
   expect all_of(:prop, first).map(it => it.from.y) == [32]
-  expect plan.weak_spots == [] and all_of(:prop, plan).all(it => it.from.y == 0 or it.lean() != 0)
+  expect plan.red_marks == [] and all_of(:prop, plan).all(it => it.from.y == 0 or it.lean() != 0)
 }
 
 test "a rope ladder comes down with the prop that it served" {
@@ -81,14 +81,14 @@ test "a dot high over the horizon gets a tower on two jacks, and the first piece
   first = drawn([horizon])
   plan = drawn([dot], onto: first)
   expect first.scaffold.pieces.size == horizon_size and all_of(:prop, first).size == 19
-  expect plan.weak_spots == [] and plan.scaffold.pieces[..horizon_size] == first.scaffold.pieces
+  expect plan.red_marks == [] and plan.scaffold.pieces[..horizon_size] == first.scaffold.pieces
   expect all_of(:jack, plan).map(it => (it.from.x, it.from.y, it.to.y))
     == [(576, 135, 160), (608, 135, 160)]
   expect crossing(plan).map(it => it.kind) == [:rope] and all_of(:rope, plan).size == 2
 }
 
 test "it stands if the dot is drawn first, or if a sheet from before there were jacks is loaded" {
-  expect drawn([dot, horizon]).weak_spots == []
+  expect drawn([dot, horizon]).red_marks == []
   plan = drawn([horizon, dot])
   expect Plan(plan.scaffold.drawing, earlier: drawn([horizon]).scaffold.pieces) == plan
 }
@@ -102,9 +102,9 @@ const hill: List<(Int, Int)> = [(0, 0), (576, 200), (1152, 0), (0, 0)]
 
 test "a tower on a solid hill has a rope ladder from the ground, unless that's kept clear" {
   plan = drawn([hill, dot])
-  expect plan.weak_spots == [] and all_of(:rope, plan).count(it => it.from.y == 0) == 1
+  expect plan.red_marks == [] and all_of(:rope, plan).count(it => it.from.y == 0) == 1
   cleared = checked(after(plan, :clearing, [(0, 5), (1152, 30)]))
-  expect cleared.scaffold.pieces == [] and cleared.weak_spots.size == 1
+  expect cleared.scaffold.pieces == [] and cleared.red_marks.size == 1
 }
 
 test "a tower or a lone prop stands right under a dot, on any slope up to 45 degrees" {
@@ -123,16 +123,16 @@ test "a tower or a lone prop stands right under a dot, on any slope up to 45 deg
 
   // On a steep slope, the next bay up is used if the rope ladder would have to hide a jack.
   legs = all_of(:jack, high).map(it => it.to.x)
-  expect high.weak_spots == [] and (legs == [128, 160] or (rise >= 380 and legs == [160, 192]))
-  expect low.weak_spots == [] and all_of(:prop, low).map(it => it.to.x - it.from.x) == [0]
+  expect high.red_marks == [] and (legs == [128, 160] or (rise >= 380 and legs == [160, 192]))
+  expect low.red_marks == [] and all_of(:prop, low).map(it => it.to.x - it.from.x) == [0]
 }
 
 test "a tower on the horizon reaches over a clearing, and stays only while its prop does" {
   fenced = checked(after(drawn([horizon]), :clearing, [(500, 150), (700, 250)]))
   plan = drawn([dot], onto: fenced)
-  expect plan.weak_spots == [] and all_of(:jack, plan).size == 2
+  expect plan.red_marks == [] and all_of(:jack, plan).size == 2
   posted = drawn([[(592, 130), (592, 400)]], onto: plan)
-  expect posted.weak_spots == []
+  expect posted.red_marks == []
   expect Plan(posted.scaffold.drawing).scaffold.pieces.all(it => it.to.y < 130)
 }
 
@@ -143,7 +143,7 @@ test "a boat at sea stands, and so does a bird over it" {
     [(580, 190), (580, 400), (720, 225), (580, 225)],
     [(200, 480)],
   ])
-  expect plan.weak_spots == []
+  expect plan.red_marks == []
 }
 
 test "jacks and rope ladders come down with the prop that they served" {
@@ -183,7 +183,7 @@ test "when ink stops being firm, what stood on it comes down until it's firm aga
 
   while project.crew.has_work() { project.work(0.05) }
   inspect(project.standing)
-  expect next.weak_spots == [] and project.standing.pieces.count(it => it.kind == :jack) == 2
+  expect next.red_marks == [] and project.standing.pieces.count(it => it.kind == :jack) == 2
 }
 
 // The area cuts the props under the right two thirds, and nothing can take their place.
@@ -198,7 +198,7 @@ test "what stands on a beam comes down when the beam would tip, though its own p
 test "lines over one another take few props, and no rope ladder hides a jack" {
   set_time_limit(120s)
   plan = drawn(List.filled_by(3, i => [(0, 70 + i * 100), (1152, 80 + i * 105)]))
-  expect plan.weak_spots == [] and all_of(:prop, plan).count(it => it.to.y > 100) <= 14
+  expect plan.red_marks == [] and all_of(:prop, plan).count(it => it.to.y > 100) <= 14
   for jack in all_of(:jack, plan) {
     beside = all_of(:rope, plan).filter(it => it.from.y < jack.to.y and it.to.y > jack.from.y)
     expect beside.all(rope => (rope.from.x - jack.from.x).abs() > 4)

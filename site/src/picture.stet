@@ -1,7 +1,7 @@
 // The picture of the site. It's in two layers, so the crew can move without repainting the rest.
 import ./artwork { Clearing, InkLine, Washes }
 import ./chain
-import ./markers { Dust, Overhang, WeakSpot }
+import ./markers { Dust, Overhang, RedMark }
 import ./parts { Pieces, before_ink, behind_ink }
 import ./piece { Piece }
 import ./scaffold { Scaffold }
@@ -33,7 +33,7 @@ pub view Moving() {
   <g transform="scale(1 -1)">
     for spot in works.dust key spot { <Dust at={spot}/> }
     for prop in @props_to_come key prop { <Overhang at={prop.to}/> }
-    for spot in works.plan.weak_spots key spot { <WeakSpot at={spot}/> }
+    for spot in works.plan.red_marks key spot { <RedMark at={spot}/> }
     for gang in works.crew.gangs { <GangAtWork gang={gang}/> }
     for lane in 0..2 {
       for gang in works.crew.gangs if gang.column % 2 == lane { <Van gang={gang}/> }

@@ -16,11 +16,11 @@ import ./sliding { slides }
 // Spots that are within this many cells of each other are tried together.
 const nearness = bay_size / grain
 
-// `weak_spots` are the overhangs that no prop could reach.
+// `red_marks` are the overhangs that no prop could reach.
 pub type Plan {
   pub readonly scaffold: Scaffold,
   pub readonly washes: List<Wash> = [],
-  pub readonly weak_spots: List<Point> = [],
+  pub readonly red_marks: List<Point> = [],
 }
   // The fills that are drawn are the ones that the pieces keep out of.
   claim @scaffold.solids == @washes.map(wash => wash.box)
@@ -79,7 +79,7 @@ pub fn Plan.new(drawing: Drawing, earlier: [Piece] = []) -> Plan {
     if tried.has(scaffold.pieces) { break }
   }
 
-  Plan { scaffold, washes, weak_spots: balance.weak_spots() }
+  Plan { scaffold, washes, red_marks: balance.red_marks() }
 }
 
 // New bays can make a prop worth having that wasn't before. Going on until none is left means that

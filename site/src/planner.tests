@@ -23,7 +23,7 @@ test "a drawing that stands by itself gets no scaffolding" {
 
 test "a floating slab is propped all along its underside, by props that touch it" {
   plan = plan_of([slab])
-  expect plan.weak_spots.is_empty()
+  expect plan.red_marks.is_empty()
   expect all_of(:prop, plan).all(prop => prop.to.y == 210 - pen_radius - 1)
   for x in 300..=600 {
     expect all_of(:prop, plan).any(prop => (prop.to.x - x).abs() <= 2 * bay_size)
@@ -32,19 +32,19 @@ test "a floating slab is propped all along its underside, by props that touch it
 
 test "something just off the ground is propped from the ground" {
   plan = plan_of([rectangle(300, 24, 400, 60)])
-  expect plan.weak_spots.is_empty()
+  expect plan.red_marks.is_empty()
   expect plan.scaffold.pieces.all(it => it.kind == :prop and it.from.y == 0)
 }
 
 test "a dot is propped wherever it is" {
   (x, y) = (each(0, 13, 575, 576, site_width), each(20, 333, site_height))
   plan = plan_of([stroke([(x, y), (x, y)])])
-  expect plan.weak_spots.is_empty() and all_of(:prop, plan).size == 1
+  expect plan.red_marks.is_empty() and all_of(:prop, plan).size == 1
 }
 
 test "a slab over a clearing is propped from a bridge" {
   plan = plan_of([slab], clearings: [Box { left: 262, bottom: 0, right: 634, top: 90 }])
-  expect plan.weak_spots.is_empty()
+  expect plan.red_marks.is_empty()
   feet = plan.scaffold.pieces.filter(it => it.kind == :upright and it.from.y == 0)
   expect feet.map(it => it.from.x).sorted() == [224, 256, 640, 672]
 }
@@ -57,37 +57,37 @@ test "even a narrow clearing under the load is bridged" {
 
 test "a lopsided letter gets a few props, and not a heap of them in its corner" {
   plan = plan_of([stroke([(316, 490), (308, 310), (410, 304)])])
-  expect plan.weak_spots.is_empty() and all_of(:prop, plan).size <= 3
+  expect plan.red_marks.is_empty() and all_of(:prop, plan).size <= 3
 }
 
 test "an overhang that can't be reached is pointed out, and nothing is built for it" {
   plan = plan_of([slab], clearings: [Box { left: 0, bottom: 0, right: site_width, top: 58 }])
-  expect plan.scaffold.pieces.is_empty() and not plan.weak_spots.is_empty()
+  expect plan.scaffold.pieces.is_empty() and not plan.red_marks.is_empty()
 }
 
 test "a beam that a narrow clearing is marked across is carried from each side of it" {
   beam = stroke([(200, 206), (700, 206)])
   fence = Box { left: 390, bottom: 0, right: 474, top: 218 }
   first = plan_of([beam]).scaffold.pieces
-  expect Plan(Drawing { strokes: [beam], clearings: [fence] }, earlier: first).weak_spots == []
+  expect Plan(Drawing { strokes: [beam], clearings: [fence] }, earlier: first).red_marks == []
 }
 
 test "a slab with one half fenced off is saved by a prop under its middle" {
   fence = Box { left: 198, bottom: 0, right: 346, top: 314 }
   plan = plan_of([rectangle(300, 210, 400, 260)], clearings: [fence])
-  expect plan.weak_spots == [] and all_of(:prop, plan).any(prop => prop.to.x <= 358)
+  expect plan.red_marks == [] and all_of(:prop, plan).any(prop => prop.to.x <= 358)
 }
 
 test "a loose end whose prop goes to its neighbor still gets one of its own" {
   plan = plan_of([stroke([(0, 39), (0, 120), (60, 120), (160, 41), (32, 41)])])
-  expect plan.weak_spots == [] and all_of(:prop, plan).any(prop => prop.to.x < 8)
+  expect plan.red_marks == [] and all_of(:prop, plan).any(prop => prop.to.x < 8)
 }
 
 test "a prop that a clearing stops just short of the ink doesn't count as holding it" {
   plan = plan_of([stroke([(330, 206), (370, 206)])], clearings: [
     Box { left: 262, bottom: 198, right: 442, top: 250 },
   ])
-  expect all_of(:prop, plan) == [] and not plan.weak_spots.is_empty()
+  expect all_of(:prop, plan) == [] and not plan.red_marks.is_empty()
 }
 
 test "a leaning prop isn't laid over a brace" {
@@ -99,21 +99,21 @@ test "a leaning prop isn't laid over a brace" {
     expect braces.filter(it => [it.from, it.to] == [prop.from, corner]) == []
   }
 
-  expect plan.weak_spots == []
+  expect plan.red_marks == []
 }
 
 test "a saved prop that falls short is replaced by one that doesn't" {
   plan = Plan(Drawing { strokes: [stroke([(336, 50), (336, 50)])] }, earlier: [
     piece(:prop, 336, 0, 336, 41),
   ])
-  expect all_of(:prop, plan).map(prop => prop.to.y) == [45] and plan.weak_spots == []
+  expect all_of(:prop, plan).map(prop => prop.to.y) == [45] and plan.red_marks == []
 }
 
 test "a new stroke extends the scaffolding that's there" {
   first = plan_of([slab]).scaffold.pieces
   second = Plan(Drawing { strokes: [slab, rectangle(420, 400, 480, 440)] }, earlier: first)
   expect second.scaffold.pieces[..first.size] == first
-  expect second.weak_spots.is_empty()
+  expect second.red_marks.is_empty()
   expect all_of(:prop, second).any(prop => prop.to.y > 380)
 }
 
@@ -121,7 +121,7 @@ test "a stroke through the scaffolding has it rebuilt round the new ink" {
   first = plan_of([slab]).scaffold.pieces
   second = Plan(Drawing { strokes: [slab, stroke([(280, 100), (620, 100)])] }, earlier: first)
   expect not first.all(it => second.scaffold.pieces.has(it))
-  expect second.weak_spots.is_empty()
+  expect second.red_marks.is_empty()
 }
 
 test "a tower that loses a leg keeps no braces or ladders that lead nowhere" {
@@ -156,7 +156,7 @@ test "any doodle passes inspection, after each of its marks" (marks: [Mark; 4]) 
     plan = Plan(drawing, earlier: pieces)
     pieces = plan.scaffold.pieces
     inspect(plan.scaffold)
-    inspect_standing(pieces, drawing, plan.scaffold.solids, plan.weak_spots)
+    inspect_standing(pieces, drawing, plan.scaffold.solids, plan.red_marks)
     audit(pieces)
   }
 }
@@ -212,7 +212,7 @@ test "a saved plan that's off the grid, as only an editor could leave it, is mad
     loaded.scaffold.pieces,
     Drawing { strokes },
     loaded.scaffold.solids,
-    loaded.weak_spots,
+    loaded.red_marks,
   )
 }
 
@@ -228,7 +228,7 @@ fn with_nothing_taken_down(plan: Plan, earlier: [Piece]) -> (List<Piece>, List<P
   var scaffold = spared(plan, earlier)
   var balance = scaffold.balance()
   add_props(edit scaffold, edit balance, free_bays(scaffold))
-  (scaffold.pieces, balance.weak_spots())
+  (scaffold.pieces, balance.red_marks())
 }
 
 fn audit_change(earlier: [Piece], plan: Plan) {
@@ -242,7 +242,7 @@ fn audit_change(earlier: [Piece], plan: Plan) {
   // Every prop stays, and the marks can only change if there's room for one more.
   props = whole.filter(it => it.kind == :prop)
   expect props.filter(prop => not pieces.has(prop)) == []
-  expect plan.weak_spots == marks or (all_of(:prop, plan).size > props.size)
+  expect plan.red_marks == marks or (all_of(:prop, plan).size > props.size)
 
   // A bay that stays and had all four sides keeps them.
   (had, has) = (on_poles(whole), on_poles(pieces))
@@ -322,8 +322,8 @@ test "whatever can be carried from outside a clearing stands, in any order of dr
     (start, y),
   ])
   drawing = Drawing { strokes: [retraced(shape)], clearings: [fence] }
-  expect Plan(drawing).weak_spots == []
-  expect Plan(drawing, earlier: plan_of(drawing.strokes).scaffold.pieces).weak_spots == []
+  expect Plan(drawing).red_marks == []
+  expect Plan(drawing, earlier: plan_of(drawing.strokes).scaffold.pieces).red_marks == []
 }
 
 fn retraced(line: Stroke) -> Stroke {

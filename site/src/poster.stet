@@ -2,7 +2,7 @@
 import browser
 import icons { Icon }
 import widgets/dialog
-import ./markers { WeakSpot }
+import ./markers { RedMark }
 import ./parts { Miniature }
 import ./picture { Lookouts, Still }
 import ./planner { Plan }
@@ -45,7 +45,7 @@ view Poster(plan: Plan) {
     <Still scaffold={plan.scaffold} washes={plan.washes}/>
     <g transform="scale(1 -1)">
       <Lookouts pieces={@pieces}/>
-      for spot in plan.weak_spots key spot { <WeakSpot at={spot}/> }
+      for spot in plan.red_marks key spot { <RedMark at={spot}/> }
     </g>
     <g transform="translate({-margin} {road_depth})" fill="#33363f">
       <rect width={picture_width} height={caption_height} fill="#fffdf7"/>

@@ -81,13 +81,13 @@ test "a stroke that changes no piece or mark leaves no more marks once it's rubb
   for is_helium in [true, true, true, false] {
     dot = (rng.below(1152), rng.below(640))
     added = after(plan, :pen, [dot], is_helium: is_helium)
-    if added.scaffold.pieces != plan.scaffold.pieces or added.weak_spots != plan.weak_spots {
+    if added.scaffold.pieces != plan.scaffold.pieces or added.red_marks != plan.red_marks {
       continue
     }
 
     rubbed = after(added, :eraser, [dot])
     if rubbed.scaffold.drawing == plan.scaffold.drawing {
-      expect rubbed.weak_spots.size <= plan.weak_spots.size
+      expect rubbed.red_marks.size <= plan.red_marks.size
     }
   }
 }

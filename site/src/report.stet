@@ -18,7 +18,7 @@ pub fn report(project: Project, is_paused: Bool) -> Text {
   // The foreman says that it stands just when every piece is up and nothing is marked in red.
   spec is_all_up = project.plan.scaffold.pieces.all(piece => project.standing.pieces.has(piece))
   spec has_weight = project.plan.scaffold.drawing.strokes.any(stroke => not stroke.is_helium)
-  claim says_it_stands(result) == (has_weight and is_all_up and project.plan.weak_spots.is_empty())
+  claim says_it_stands(result) == (has_weight and is_all_up and project.plan.red_marks.is_empty())
   claim if not has_weight { result == "Nothing to prop up yet." }
 
   proof work_ends_with_the_last_piece(project)
@@ -30,16 +30,16 @@ pub fn report(project: Project, is_paused: Bool) -> Text {
   news = match Progress.of(project, is_paused) {
     :paused => "The crew is on a tea break."
     :working => work_in_hand(order)
-    :done => return if plan.weak_spots.is_empty() { outcome(plan, order) } else { warning(plan) }
+    :done => return if plan.red_marks.is_empty() { outcome(plan, order) } else { warning(plan) }
   }
 
-  if plan.weak_spots.is_empty() { news } else { "{news} {warning(plan)}" }
+  if plan.red_marks.is_empty() { news } else { "{news} {warning(plan)}" }
 }
 
 fn warning(plan: Plan) -> Text {
   claim result.starts_with("No prop can reach")
 
-  overhangs = plan.weak_spots.size.with_noun("overhang", "overhangs")
+  overhangs = plan.red_marks.size.with_noun("overhang", "overhangs")
   "No prop can reach {overhangs}, marked in red. Draw something firm below, or rub out what's in the way."
 }
 

@@ -1,9 +1,9 @@
 // A drawing as it's saved, and the shelf of earlier ones that can be brought back.
 import json { Json }
 import ./drawing { Drawing }
+import ./examples { Example }
 import ./piece { Piece }
 import ./planner { Plan }
-import ./samples { Sample }
 
 const shelf_size = 5
 
@@ -23,7 +23,7 @@ pub fn Sheet.plan(self) -> Plan {
 
 // An empty sheet or an unchanged example can be had again at any time.
 pub fn is_worth_keeping(drawing: Drawing) -> Bool {
-  not drawing.is_empty() and Sample.all.all(sample => sample.drawing() != drawing)
+  not drawing.is_empty() and Example.all.all(example => example.drawing() != drawing)
 }
 
 // The newest sheet is first.

@@ -35,7 +35,7 @@ test "a sheet that's kept takes the open one's place if it needs one, and else t
 
 test "anything is worth keeping but an empty sheet or an unchanged example" {
   area = Box { left: 6, bottom: 0, right: 26, top: 26 }
-  example = each(:whale, :tower, :word, Sample.teapot).drawing()
+  example = each(:whale, :tower, :word, Example.teapot).drawing()
   expect not is_worth_keeping(Drawing {}) and not is_worth_keeping(example)
   expect is_worth_keeping(Drawing { clearings: [area] })
   expect is_worth_keeping(Drawing { ..example, clearings: example.clearings + [area] })

@@ -15,7 +15,7 @@ test "a box over a house gets a prop that doesn't lean like the other two" {
     [(520, 480), (600, 480), (600, 540), (520, 540), (520, 480)],
   ])
   leans = leans_above(470, plan)
-  expect plan.weak_spots == [] and leans.size == 3 and leans[..2] == [1, 1] and leans[2] != 1
+  expect plan.red_marks == [] and leans.size == 3 and leans[..2] == [1, 1] and leans[2] != 1
   expect all_of(:rope, plan) == []
 }
 
@@ -36,7 +36,7 @@ test "that prop stands on firm ink if need be" {
 test "if no such prop can reach, there's no red mark" {
   roof = Box { left: 38, bottom: 70, right: 410, top: 122 }
   plan = bar_over(block, clearings: [roof, Box { left: 116, bottom: 0, right: 410, top: 28 }])
-  expect leans_above(50, plan) == [1, 1] and plan.weak_spots == []
+  expect leans_above(50, plan) == [1, 1] and plan.red_marks == []
 }
 
 test "a part that reaches the ground can't slide" {

@@ -2,10 +2,10 @@
 import storage
 import extra/undo
 import ./drawing { Drawing, Ink }
+import ./examples { Example }
 import ./geometry { Point }
 import ./gesture { Gesture, Tool }
 import ./planner { Plan }
-import ./samples { Sample }
 import ./shelf { Sheet, Shelf, is_worth_keeping }
 import ./tally { Part }
 import ./works
@@ -31,7 +31,7 @@ live version = Version { plan: works.plan, is_picked: @is_picked }
 // A slot doesn't save its own default over text that it can't read. So that's a sheet which no
 // change can make: the whale, before it has been planned.
 live saved =
-  storage.slot("sheet", Sheet { drawing: Sample.whale.drawing() }, on.outside_change: load())
+  storage.slot("sheet", Sheet { drawing: Example.whale.drawing() }, on.outside_change: load())
 
 live shelved =
   storage.slot("earlier", Shelf(), from_text: Shelf.from_lines, to_text: Shelf.to_lines)

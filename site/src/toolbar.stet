@@ -3,8 +3,8 @@ import icons { Icon }
 import widgets/menus
 import ./drawing { Drawing, Ink }
 import ./earlier_sheets { EarlierSheets }
+import ./examples { Example }
 import ./gesture { Tool }
-import ./samples { Sample }
 import ./studio
 
 pub view Toolbar() {
@@ -47,8 +47,8 @@ pub view Toolbar() {
       </button>
       <menus.Menu class="ghost">
         view label() { <Icon name={icons.shapes}/>"Examples" }
-        for sample in Sample.all {
-          <menus.MenuItem on.click={studio.open(sample.drawing())}>{sample.label}</menus.MenuItem>
+        for example in Example.all {
+          <menus.MenuItem on.click={studio.open(example.drawing())}>{example.label}</menus.MenuItem>
         }
       </menus.Menu>
       <EarlierSheets/>

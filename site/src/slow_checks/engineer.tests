@@ -44,14 +44,14 @@ fn boxes_round_helium(drawing: Drawing) -> List<Box> {
 // The plan would stand but for its marks, and nothing's marked that's easy to prop.
 pub fn inspect_plan(plan: Plan) {
   (drawing, fills) = (plan.scaffold.drawing, plan.washes.map(wash => wash.box))
-  inspect_standing(plan.scaffold.pieces, drawing, fills, plan.weak_spots)
+  inspect_standing(plan.scaffold.pieces, drawing, fills, plan.red_marks)
 
   (heavy, heavy_fills) = without_helium(drawing, fills)
   helium = boxes_round_helium(drawing) + fills.filter(fill => not heavy_fills.has(fill))
   (survey, pieces) = (Survey(heavy.strokes, heavy_fills), plan.scaffold.pieces)
   in_the_way = drawing.clearings + helium
-  expect plan.weak_spots.filter(mark => has_easy_prop(mark, survey, in_the_way)) == []
-  expect easy_from_ink(plan.weak_spots, pieces, survey, drawing.clearings, helium: helium) == []
+  expect plan.red_marks.filter(mark => has_easy_prop(mark, survey, in_the_way)) == []
+  expect easy_from_ink(plan.red_marks, pieces, survey, drawing.clearings, helium: helium) == []
   expect easily_stopped_slide(pieces, survey, in_the_way) is none
 }
 

@@ -4,15 +4,15 @@ import ./drawing { Drawing, Ink, Stroke }
 import ./geometry { Point }
 import ./pen
 
-pub table Sample | label: Str {
-  whale          | "Whale in midair"
-  tower          | "Leaning tower"
-  word           | "Floating word"
-  teapot         | "Tea for a giant"
-  boat           | "Boat at sea"
+pub table Example | label: Str {
+  whale           | "Whale in midair"
+  tower           | "Leaning tower"
+  word            | "Floating word"
+  teapot          | "Tea for a giant"
+  boat            | "Boat at sea"
 }
 
-pub fn Sample.drawing(self) -> Drawing {
+pub fn Example.drawing(self) -> Drawing {
   match self {
     :whale => whale()
     :tower => tower()
