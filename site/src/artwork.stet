@@ -1,13 +1,13 @@
-// Draws what the doodler made: ink, the washes inside it, and the areas to keep clear.
+// Draws what the doodler made: ink, the fills inside it, and the areas to keep clear.
 import ./drawing { Ink, Stroke, pen_radius }
 import ./geometry { Box }
-import ./silhouette { Wash }
+import ./silhouette { Fill }
 
-pub view Washes(washes: [Wash]) {
+pub view Fills(fills: [Fill]) {
   for ink in Ink.all {
-    strips = washes.filter(wash => wash.ink == ink).map(wash => outline(wash.box))
+    strips = fills.filter(fill => fill.ink == ink).map(fill => outline(fill.box))
     if not strips.is_empty() {
-      <path class="wash" d={strips.join(" ")} fill={ink.wash}/>
+      <path class="wash" d={strips.join(" ")} fill={ink.fill}/>
     }
   }
 }

@@ -36,7 +36,7 @@ pub fn free_bays(scaffold: Scaffold) -> Set<Bay> {
 fn has_room(scaffold: Scaffold, box: Box) -> Bool {
   girth = Kind.deck.girth
   scaffold.drawing.clearings.all(clearing => box.keeps_out_of(clearing, girth))
-    and scaffold.solids.all(solid => box.keeps_out_of(solid, girth))
+    and scaffold.fill_boxes.all(filled => box.keeps_out_of(filled, girth))
     and scaffold.drawing.strokes.all(stroke => stroke.keeps_out_of(box, pen_radius + girth))
 }
 

@@ -70,7 +70,7 @@ pub fn Crew.assign(edit self, plan: Scaffold, standing: Scaffold) {
 // Gangs may have to wait for each other, but never all at once. The earliest job that's left is at
 // the front of some gang's list, and all that it needs is standing.
 pub fn Crew.work(edit self, edit standing: Scaffold, seconds: F64) {
-  claim standing.drawing == old standing.drawing and standing.solids == old standing.solids
+  claim standing.drawing == old standing.drawing and standing.fill_boxes == old standing.fill_boxes
   claim every piece: Piece {
     standing.pieces.count_of(piece) + @jobs_for(piece)
       == old standing.pieces.count_of(piece) + old @jobs_for(piece)
@@ -81,7 +81,7 @@ pub fn Crew.work(edit self, edit standing: Scaffold, seconds: F64) {
 }
 
 fn Gang.work(edit self, edit standing: Scaffold, seconds: F64) {
-  claim standing.drawing == old standing.drawing and standing.solids == old standing.solids
+  claim standing.drawing == old standing.drawing and standing.fill_boxes == old standing.fill_boxes
   claim every piece: Piece {
     standing.pieces.count_of(piece) + @jobs_for(piece)
       == old standing.pieces.count_of(piece) + old @jobs_for(piece)

@@ -22,7 +22,7 @@ fn work_to_end(edit crew: Crew, edit standing: Scaffold) -> F64 {
 test "the gangs build each example together in under a minute, standing only on what's built" {
   drawing = each(Example.all).drawing()
   plan = Plan(drawing).scaffold
-  var standing = Scaffold(drawing, solids: plan.solids), crew = Crew()
+  var standing = Scaffold(drawing, fill_boxes: plan.fill_boxes), crew = Crew()
   crew.assign(plan, standing)
   expect crew.gangs.size > 1
   expect work_to_end(edit crew, edit standing) < 60.0
@@ -60,14 +60,14 @@ test "a leg that's left alone goes to a gang beside it, and not to the next towe
 test "a gang whose tower is cut steps down to what's left, and builds the new plan" {
   slab = rectangle(300, 310, 400, 360)
   first = Plan(Drawing { strokes: [slab] }).scaffold
-  var standing = Scaffold(first.drawing, solids: first.solids), crew = Crew()
+  var standing = Scaffold(first.drawing, fill_boxes: first.fill_boxes), crew = Crew()
   crew.assign(first, standing)
   for _ in 0..200 { crew.work(edit standing, tick) }
   expect crew.gangs.all(gang => gang.reach > 5.0)
 
   drawing = Drawing { strokes: [slab, stroke([(250, 120), (450, 120)])] }
   second = Plan(drawing, earlier: first.pieces).scaffold
-  var left = Scaffold(drawing, solids: second.solids)
+  var left = Scaffold(drawing, fill_boxes: second.fill_boxes)
   left.salvage(standing.pieces)
   crew.assign(second, left)
   expect crew.gangs.all(gang => gang.reach <= 4.0)

@@ -53,7 +53,7 @@ fn work_for(edit project: Project, ticks: Int) {
   // The foreman's word is judged by what's standing at that moment, with no marks to excuse it.
   if report(project, false).contains("stands") {
     standing = project.standing
-    inspect_standing(standing.pieces, standing.drawing, standing.solids, [])
+    inspect_standing(standing.pieces, standing.drawing, standing.fill_boxes, [])
   }
 }
 

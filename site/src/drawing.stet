@@ -5,8 +5,8 @@ import ./geometry { Box, Gap, Point, Segment }
 // Half the width of a stroke.
 pub const pen_radius = 4
 
-// `pale` is for a line of helium, and `wash` is for a fill.
-pub table Ink | label: Str | color: Literal | pale: Literal | wash: Literal {
+// `pale` is for a line of helium, and `fill` is for the inside of a closed shape.
+pub table Ink | label: Str | color: Literal | pale: Literal | fill: Literal {
   blue        | "Blue"     | "#2f5fb3"      | "#6896e0"     | "#b5cdf2"
   red         | "Red"      | "#cf4440"      | "#ea7f7a"     | "#f7c3b8"
   green       | "Green"    | "#2f855a"      | "#56ad80"     | "#bce3c0"

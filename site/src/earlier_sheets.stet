@@ -1,7 +1,7 @@
 // The menu of drawings that were replaced, each with a small picture.
 import icons { Icon }
 import widgets/menus
-import ./artwork { Clearing, InkLine, Washes }
+import ./artwork { Clearing, Fills, InkLine }
 import ./drawing { Drawing }
 import ./geometry { site_width }
 import ./parts { shape }
@@ -35,7 +35,7 @@ view Thumbnail(sheet: Sheet) {
     aria-hidden="true"
   >
     <g transform="scale(1 -1)">
-      <Washes washes={Silhouette(sheet.drawing.strokes).washes()}/>
+      <Fills fills={Silhouette(sheet.drawing.strokes).fills()}/>
       for i, box in sheet.drawing.clearings key i { <Clearing class="clearing" box={box}/> }
       <path class="scaffolding" d={sheet.pieces.map(shape).join(" ")}/>
       for i, stroke in sheet.drawing.strokes key i { <InkLine class="ink" stroke={stroke}/> }

@@ -28,7 +28,7 @@ pub fn foot_below(top: Point, lean: Int, scaffold: Scaffold) -> Point? {
   for drop in reverse max(rough - most_shortfall, 1)..=rough {
     foot = Point(top.x - lean * drop, top.y - drop)
     stub = Piece { kind: :prop, from: foot, to: Point(foot.x + lean, foot.y + 1) }
-    if is_clear(stub, drawing, scaffold.solids) {
+    if is_clear(stub, drawing, scaffold.fill_boxes) {
       return if is_on_top_of_ink(foot, drawing) { foot } else { none }
     }
   }
@@ -41,7 +41,7 @@ pub fn jack_under(corner: Point, scaffold: Scaffold) -> Piece? {
   foot = try foot_below(corner, 0, scaffold)
   if corner.y - foot.y > longest_pole { return none }
   jack = Piece { kind: :jack, from: foot, to: corner }
-  if is_clear(jack, ink_by(foot, corner, scaffold), scaffold.solids) { jack } else { none }
+  if is_clear(jack, ink_by(foot, corner, scaffold), scaffold.fill_boxes) { jack } else { none }
 }
 
 // The pieces that give a bay a floor on two jacks, and a way up to it, in the order that they go

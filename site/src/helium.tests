@@ -38,7 +38,7 @@ test "a sun in helium is filled as ever, and leaves the dot's pieces as they wer
   first = drawn([dot])
   (flying, heavy) = (with_helium(sun, onto: first), drawn([sun], onto: first))
   expect flying.scaffold.pieces == first.scaffold.pieces and heavy.scaffold.pieces.size == 194
-  expect flying.washes == heavy.washes and not flying.washes.is_empty()
+  expect flying.fills == heavy.fills and not flying.fills.is_empty()
   expect last_word([first, flying]) == "No more is needed. It stands on 56 pieces, with 1 prop."
 }
 
@@ -70,7 +70,7 @@ test "a post in helium holds nothing up" {
 test "the fill of a shape that helium closes has no weight" {
   sail: List<(Int, Int)> = [(300, 500), (500, 500), (500, 200), (300, 200)]
   plan = with_helium(sail, onto: drawn([[(300, 0), (300, 500)]]))
-  expect not plan.washes.is_empty() and plan.red_marks == [] and plan.scaffold.pieces == []
+  expect not plan.fills.is_empty() and plan.red_marks == [] and plan.scaffold.pieces == []
 }
 
 test "the crew builds round helium that's drawn through the scaffolding" {
@@ -115,7 +115,9 @@ test "helium that's in no piece's way changes no piece of a drawing that stands"
   for _ in 0..6 {
     sweep = Sweep { ..any_sweep(edit rng, plan.scaffold.drawing), tool: :pen, is_helium: true }
     next = sweep.revise(plan) else plan
-    if plan.scaffold.pieces.all(it => is_clear(it, next.scaffold.drawing, next.scaffold.solids)) {
+    if plan.scaffold.pieces.all(
+      it => is_clear(it, next.scaffold.drawing, next.scaffold.fill_boxes)
+    ) {
       expect next.scaffold.pieces == plan.scaffold.pieces and next.red_marks == []
       plan = next
     }

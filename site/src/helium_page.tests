@@ -166,6 +166,6 @@ fn brightness(color: Str) -> F64 {
 test "each color's helium is clearly paler than its ink, and darker than the sky and its fill" {
   ink = each(Ink.all)
   pale = brightness("{ink.pale}")
-  expect pale / brightness("{ink.color}") >= 1.6 and brightness("{ink.wash}") / pale >= 1.6
+  expect pale / brightness("{ink.color}") >= 1.6 and brightness("{ink.fill}") / pale >= 1.6
   expect ["#e0eff5", "#fdf4e1"].all(sky => brightness(sky) / pale >= 2.2)
 }

@@ -21,7 +21,7 @@ const cost_of_leaning = 100
 
 // Goes through the drawing a body at a time, since each may be the footing for the next.
 pub fn prop_from_ink(edit scaffold: Scaffold, edit balance: Balance, free: Set<Bay>) {
-  claim scaffold.drawing == old scaffold.drawing and scaffold.solids == old scaffold.solids
+  claim scaffold.drawing == old scaffold.drawing and scaffold.fill_boxes == old scaffold.fill_boxes
 
   failures = balance.failures()
   if failures.is_empty() { return }
@@ -48,7 +48,7 @@ pub fn prop_from_ink(edit scaffold: Scaffold, edit balance: Balance, free: Set<B
 
 // Gives a part that would slide a prop that's upright or leans the other way, if one can reach.
 pub fn stop_slide(slide: Slide, edit scaffold: Scaffold, edit balance: Balance, free: Set<Bay>) {
-  claim scaffold.drawing == old scaffold.drawing and scaffold.solids == old scaffold.solids
+  claim scaffold.drawing == old scaffold.drawing and scaffold.fill_boxes == old scaffold.fill_boxes
 
   bodies = copy scaffold.bodies
   var heights = Heights(scaffold, balance, free)
@@ -136,7 +136,7 @@ fn Heights.prop_one(
   good: fn(Balance, Cell) -> Int,
   suits: fn(Aim) -> Bool,
 ) -> Bool {
-  claim scaffold.drawing == old scaffold.drawing and scaffold.solids == old scaffold.solids
+  claim scaffold.drawing == old scaffold.drawing and scaffold.fill_boxes == old scaffold.fill_boxes
 
   // Most spots have nothing to stand a prop on, so only the others are weighed up.
   stands = spots.flat_map(spot => stands_under(spot, scaffold, balance))
@@ -178,7 +178,7 @@ fn Heights.with_prop(
   balance: Balance,
 ) -> Scaffold? {
   claim if result is some(it) {
-    it.drawing == scaffold.drawing and it.solids == scaffold.solids
+    it.drawing == scaffold.drawing and it.fill_boxes == scaffold.fill_boxes
   }
 
   var extended = copy scaffold

@@ -1,23 +1,23 @@
 // The picture of the site. It's in two layers, so the crew can move without repainting the rest.
-import ./artwork { Clearing, InkLine, Washes }
+import ./artwork { Clearing, Fills, InkLine }
 import ./chain
 import ./markers { Dust, Overhang, RedMark }
 import ./parts { Pieces, before_ink, behind_ink }
 import ./piece { Piece }
 import ./scaffold { Scaffold }
 import ./scenery { Scenery }
-import ./silhouette { Wash }
+import ./silhouette { Fill }
 import ./tally { Part }
 import ./workers { Figure, GangAtWork, Van }
 import ./works
 
 // The drawing and the pieces come from one Scaffold, so its rules hold of the picture.
-pub view Still(scaffold: Scaffold, washes: [Wash], picked_out: Part? = none) {
+pub view Still(scaffold: Scaffold, fills: [Fill], picked_out: Part? = none) {
   live drawing = scaffold.drawing
 
   <g transform="scale(1 -1)">
     <Scenery/>
-    <Washes washes={washes}/>
+    <Fills fills={fills}/>
     for i, box in @drawing.clearings key i { <Clearing class="clearing" box={box}/> }
     <Pieces pieces={scaffold.pieces} layers={behind_ink} picked_out={picked_out}/>
     for i, stroke in @drawing.strokes key i { <InkLine class="ink" stroke={stroke}/> }

@@ -7,7 +7,7 @@ import ./test_helpers/shapes { rectangle }
 
 with test_tabs
 
-test "a closed shape is filled with a wash of its ink, and an open one isn't" {
+test "a closed shape is filled in its ink's color, and an open one isn't" {
   tab = open_empty()
   draw(tab, [(100, 300), (100, 200), (200, 200), (200, 300)])
   expect count_of(tab, ".wash") == 0

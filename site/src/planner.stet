@@ -10,7 +10,7 @@ import ./on_ink { prop_from_ink, stop_slide }
 import ./piece { Piece }
 import ./props { Propping, best_propping }
 import ./scaffold { Scaffold, can_clamp, is_supported }
-import ./silhouette { Cell, Silhouette, Wash, center_of, grain, grid_width }
+import ./silhouette { Cell, Fill, Silhouette, center_of, grain, grid_width }
 import ./sliding { slides }
 
 // Spots that are within this many cells of each other are tried together.
@@ -19,11 +19,11 @@ const nearness = bay_size / grain
 // `red_marks` are the overhangs that no prop could reach.
 pub type Plan {
   pub readonly scaffold: Scaffold,
-  pub readonly washes: List<Wash> = [],
+  pub readonly fills: List<Fill> = [],
   pub readonly red_marks: List<Point> = [],
 }
   // The fills that are drawn are the ones that the pieces keep out of.
-  claim @scaffold.solids == @washes.map(wash => wash.box)
+  claim @scaffold.fill_boxes == @fills.map(fill => fill.box)
   // No jack is left with nothing on it.
   claim every piece in @scaffold.pieces {
     if piece.kind == :jack { is_joined(piece, piece.to, @scaffold.pieces) }
@@ -56,8 +56,8 @@ pub fn Plan.empty() -> Plan { Plan { scaffold: Scaffold(Drawing {}) } }
 pub fn Plan.new(drawing: Drawing, earlier: [Piece] = []) -> Plan {
   claim result.scaffold.drawing == drawing
 
-  washes = Silhouette(drawing.strokes).washes()
-  var scaffold = Scaffold(drawing, solids: washes.map(wash => wash.box))
+  fills = Silhouette(drawing.strokes).fills()
+  var scaffold = Scaffold(drawing, fill_boxes: fills.map(fill => fill.box))
   touching = earlier.filter(it => it.kind != :prop or scaffold.bodies.contact(it.to) is not none)
   restore(edit scaffold, touching)
 
@@ -79,13 +79,13 @@ pub fn Plan.new(drawing: Drawing, earlier: [Piece] = []) -> Plan {
     if tried.has(scaffold.pieces) { break }
   }
 
-  Plan { scaffold, washes, red_marks: balance.red_marks() }
+  Plan { scaffold, fills, red_marks: balance.red_marks() }
 }
 
 // New bays can make a prop worth having that wasn't before. Going on until none is left means that
 // a finished plan comes back from the planner just as it was, as it has to after a reload.
 fn add_props(edit scaffold: Scaffold, edit balance: Balance, free: Set<Bay>) {
-  claim scaffold.drawing == old scaffold.drawing and scaffold.solids == old scaffold.solids
+  claim scaffold.drawing == old scaffold.drawing and scaffold.fill_boxes == old scaffold.fill_boxes
 
   loop {
     size = copy scaffold.pieces.size
@@ -102,7 +102,7 @@ fn add_props(edit scaffold: Scaffold, edit balance: Balance, free: Set<Bay>) {
 // Ink that has lost one prop may be kept firm by a later one. What stands on it then has to wait
 // for that, and so takes another turn.
 fn restore(edit scaffold: Scaffold, earlier: [Piece]) {
-  claim scaffold.drawing == old scaffold.drawing and scaffold.solids == old scaffold.solids
+  claim scaffold.drawing == old scaffold.drawing and scaffold.fill_boxes == old scaffold.fill_boxes
 
   loop {
     size = copy scaffold.pieces.size
@@ -131,7 +131,7 @@ fn has_lost_its_pole(piece: Piece, earlier: [Piece], scaffold: Scaffold) -> Bool
 // A stroke through the scaffolding leaves stubs that are of no use. Each one that's taken down may
 // leave others.
 fn clear_stubs(edit scaffold: Scaffold) {
-  claim scaffold.drawing == old scaffold.drawing and scaffold.solids == old scaffold.solids
+  claim scaffold.drawing == old scaffold.drawing and scaffold.fill_boxes == old scaffold.fill_boxes
 
   loop {
     var useful = List<Piece>()
@@ -190,7 +190,7 @@ fn prop_flanks(edit scaffold: Scaffold, edit balance: Balance, free: Set<Bay>) {
 }
 
 fn stop_slides(edit scaffold: Scaffold, edit balance: Balance, free: Set<Bay>) {
-  claim scaffold.drawing == old scaffold.drawing and scaffold.solids == old scaffold.solids
+  claim scaffold.drawing == old scaffold.drawing and scaffold.fill_boxes == old scaffold.fill_boxes
 
   for slide in slides(scaffold) {
     var routes = Routes(free, built_bays(scaffold))

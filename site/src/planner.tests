@@ -156,7 +156,7 @@ test "any doodle passes inspection, after each of its marks" (marks: [Mark; 4]) 
     plan = Plan(drawing, earlier: pieces)
     pieces = plan.scaffold.pieces
     inspect(plan.scaffold)
-    inspect_standing(pieces, drawing, plan.scaffold.solids, plan.red_marks)
+    inspect_standing(pieces, drawing, plan.scaffold.fill_boxes, plan.red_marks)
     audit(pieces)
   }
 }
@@ -211,14 +211,14 @@ test "a saved plan that's off the grid, as only an editor could leave it, is mad
   inspect_standing(
     loaded.scaffold.pieces,
     Drawing { strokes },
-    loaded.scaffold.solids,
+    loaded.scaffold.fill_boxes,
     loaded.red_marks,
   )
 }
 
 // What a change leaves of the earlier pieces, before anything is added or found to be idle.
 fn spared(plan: Plan, earlier: [Piece]) -> Scaffold {
-  var scaffold = Scaffold(plan.scaffold.drawing, solids: plan.scaffold.solids)
+  var scaffold = Scaffold(plan.scaffold.drawing, fill_boxes: plan.scaffold.fill_boxes)
   restore(edit scaffold, earlier)
   scaffold
 }

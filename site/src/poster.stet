@@ -42,7 +42,7 @@ view Poster(plan: Plan) {
     role="img"
     aria-label="Your drawing in its scaffolding, with the parts tally"
   >
-    <Still scaffold={plan.scaffold} washes={plan.washes}/>
+    <Still scaffold={plan.scaffold} fills={plan.fills}/>
     <g transform="scale(1 -1)">
       <Lookouts pieces={@pieces}/>
       for spot in plan.red_marks key spot { <RedMark at={spot}/> }

@@ -19,7 +19,7 @@ pub type Project {
 }
   // What stands was checked against the very drawing and fills that the plan has.
   claim @standing.drawing == @plan.scaffold.drawing
-  claim @standing.solids == @plan.washes.map(wash => wash.box)
+  claim @standing.fill_boxes == @plan.fills.map(fill => fill.box)
   // Each piece of the plan is either standing or one gang's job, and nothing else is either.
   claim every piece: Piece {
     @standing.pieces.count_of(piece) + @crew.jobs_for(piece)
@@ -47,7 +47,8 @@ pub fn Project.follow(edit self, take next: Plan) -> ignorable List<Piece> {
   // A pole that's only too long is changed on the spot, so that what it holds can stay up. That, or
   // a deck whose way in has changed, may have to go back in the plan's order.
   spare = @standing.pieces.filter(
-    piece => not wanted.has(piece) and is_clear(piece, next.scaffold.drawing, next.scaffold.solids)
+    piece => not wanted.has(piece)
+      and is_clear(piece, next.scaffold.drawing, next.scaffold.fill_boxes)
   )
   in_place =
     next.scaffold.pieces.filter(piece => up.has(piece) or spare.any(it => it.covers(piece)))

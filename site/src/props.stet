@@ -96,7 +96,7 @@ pub fn screw_out(aim: Aim, scaffold: Scaffold) -> Piece? {
   for rise in max(aim.rise - most_shortfall, 1)..=min(aim.rise, longest_pole) {
     tip = Point(aim.foot.x + aim.lean * rise, aim.foot.y + rise)
     prop = Piece { kind: :prop, from: aim.foot, to: tip }
-    if not is_clear(prop, drawing, scaffold.solids) { break }
+    if not is_clear(prop, drawing, scaffold.fill_boxes) { break }
     longest = prop
   }
 

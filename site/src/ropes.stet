@@ -55,7 +55,7 @@ pub fn rope_up_to(hook: Point, nearby: [Piece], scaffold: Scaffold) -> Rope? {
 
   start = beside.filter(it => it.to.y < hook.y and is_start_at(it, hook.x)).map(it => it.to.y).max()
   piece = Piece { kind: :rope, from: Point(hook.x, start else 0), to: hook }
-  if not is_clear(piece, scaffold.drawing, scaffold.solids) { return none }
+  if not is_clear(piece, scaffold.drawing, scaffold.fill_boxes) { return none }
   if beside.any(it => it.doubles(piece)) { return none }
   hidden = beside.sum(it => cost_of_hiding(it, piece))
   Rope { piece, cost: cost_of_a_rope + piece.to.y - piece.from.y + hidden }

@@ -13,12 +13,12 @@ import ./silhouette { Silhouette }
 // edge. The fitting on the end fills some of that gap.
 pub const touching_distance = pen_radius + 3
 
-// `solids` are the filled insides of the drawing, and `bodies` is the drawing as it's weighed,
+// `fill_boxes` are the boxes of the drawing's fills, and `bodies` is the drawing as it's weighed,
 // which is without its helium. `atlas` is for the planner, and no rule relies on it. `pieces` are
 // in the order they were added.
 pub type Scaffold {
   pub readonly drawing: Drawing,
-  pub readonly solids: List<Box>,
+  pub readonly fill_boxes: List<Box>,
   pub readonly bodies: Frozen<Bodies>,
   pub readonly atlas: Frozen<Atlas>,
   pub readonly pieces: List<Piece>,
@@ -30,22 +30,22 @@ pub type Scaffold {
   }
   // No piece but a rope ladder passes through the drawing, and none into an area that's to be kept
   // clear.
-  claim every piece in @pieces { is_clear(piece, @drawing, @solids) }
+  claim every piece in @pieces { is_clear(piece, @drawing, @fill_boxes) }
   // Every prop touches ink that isn't helium.
   claim every piece in @pieces { not falls_short(piece, @drawing) }
   // No piece hides another or is there twice, so each one that's counted can be seen.
   claim every i, piece in @pieces { is_new(piece, @pieces[..i]) }
   claim every piece: Piece { @pieces.count_of(piece) <= 1 }
 
-pub fn Scaffold.new(take drawing: Drawing, take solids: List<Box> = []) -> Scaffold {
-  claim result.pieces.is_empty() and result.drawing == drawing and result.solids == solids
+pub fn Scaffold.new(take drawing: Drawing, take fill_boxes: List<Box> = []) -> Scaffold {
+  claim result.pieces.is_empty() and result.drawing == drawing and result.fill_boxes == fill_boxes
 
   bodies = Frozen.of(Bodies(Silhouette(drawing.ordinary_strokes())))
-  Scaffold { drawing, solids, bodies, atlas: Frozen.of(Atlas(drawing)), pieces: [] }
+  Scaffold { drawing, fill_boxes, bodies, atlas: Frozen.of(Atlas(drawing)), pieces: [] }
 }
 
 pub fn Scaffold.take_down(edit self) {
-  claim @pieces.is_empty() and @drawing == old @drawing and @solids == old @solids
+  claim @pieces.is_empty() and @drawing == old @drawing and @fill_boxes == old @fill_boxes
 
   @pieces.clear()
 }
@@ -119,11 +119,11 @@ pub fn touches_ink(point: Point, drawing: Drawing) -> Bool {
   )
 }
 
-pub fn is_clear(piece: Piece, drawing: Drawing, solids: [Box]) -> Bool {
+pub fn is_clear(piece: Piece, drawing: Drawing, fill_boxes: [Box]) -> Bool {
   (line, girth) = (piece.line(), piece.kind.girth)
   if not drawing.clearings.all(clearing => line.keeps_out_of(clearing, girth)) { return false }
   if piece.kind == :rope { return true }
-  keeps_from_ink(piece, drawing) and solids.all(solid => line.keeps_out_of(solid, girth))
+  keeps_from_ink(piece, drawing) and fill_boxes.all(box => line.keeps_out_of(box, girth))
 }
 
 fn keeps_from_ink(piece: Piece, drawing: Drawing) -> Bool {
@@ -145,7 +145,7 @@ fn is_new(piece: Piece, pieces: [Piece]) -> Bool { pieces.all(other => not piece
 pub fn Scaffold.accepts(self, piece: Piece) -> Bool {
   is_new(piece, @pieces)
     and (is_supported(piece, @pieces) or is_on_firm_ink(piece, @pieces, @drawing, @bodies))
-    and is_clear(piece, @drawing, @solids)
+    and is_clear(piece, @drawing, @fill_boxes)
     and not falls_short(piece, @drawing)
 }
 
@@ -153,7 +153,7 @@ pub fn Scaffold.accepts(self, piece: Piece) -> Bool {
 pub fn Scaffold.add(edit self, piece: Piece) -> ignorable Bool {
   claim result == old @accepts(piece)
   claim @pieces == if result { old @pieces + [piece] } else { old @pieces }
-  claim @drawing == old @drawing and @solids == old @solids
+  claim @drawing == old @drawing and @fill_boxes == old @fill_boxes
 
   if not @accepts(piece) { return false }
   @pieces.push(piece)
@@ -164,7 +164,7 @@ pub fn Scaffold.add(edit self, piece: Piece) -> ignorable Bool {
 // the pieces that the new ink crosses, and all that depended on them.
 pub fn Scaffold.salvage(edit self, pieces: [Piece]) {
   claim every piece in @pieces { old @pieces.has(piece) or pieces.has(piece) }
-  claim @drawing == old @drawing and @solids == old @solids
+  claim @drawing == old @drawing and @fill_boxes == old @fill_boxes
 
   for piece in pieces { @add(piece) }
 }

@@ -20,7 +20,7 @@ type Matter = air | ink(Ink) | inside
 pub type Silhouette { cells: List<Matter> }
 
 // A strip of the color that fills a closed shape.
-pub data Wash { box: Box, ink: Ink }
+pub data Fill { box: Box, ink: Ink }
 
 pub fn cell_at(point: Point) -> Cell {
   min(point.y / grain, grid_height - 1) * grid_width + min(point.x / grain, grid_width - 1)
@@ -115,8 +115,8 @@ fn Silhouette.fill_with_air(edit self, start: Cell) {
 pub fn Silhouette.is_solid(self, cell: Cell) -> Bool { @cells[cell] is not :air }
 
 // Each closed shape takes the color of its outline. Its strips reach one cell under that outline.
-pub fn Silhouette.washes(self) -> List<Wash> {
-  var tints = List<Ink?>.filled(cell_count, none), washes = List<Wash>(), start = 0
+pub fn Silhouette.fills(self) -> List<Fill> {
+  var tints = List<Ink?>.filled(cell_count, none), fills = List<Fill>(), start = 0
   for cell in 0..cell_count {
     if @cells[cell] is not :inside { continue }
     if tints[cell] is none { @tint(edit tints, cell) }
@@ -124,11 +124,11 @@ pub fn Silhouette.washes(self) -> List<Wash> {
     // Air fills the first and last columns, so there's always ink at each end of a strip.
     if @cells[cell - 1] is :ink(_) { start = cell }
     if @cells[cell + 1] is :ink(_) and tints[cell] is some(ink) {
-      washes.push(Wash { box: strip(start, cell), ink })
+      fills.push(Fill { box: strip(start, cell), ink })
     }
   }
 
-  washes
+  fills
 }
 
 // Tints one closed shape with the ink that makes up most of its outline.

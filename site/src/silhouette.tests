@@ -42,34 +42,34 @@ test "a beast whose legs are far apart is still solid" {
   expect is_solid_at([back, belly], 350, 250) and not is_solid_at([back, belly], 350, 100)
 }
 
-test "each closed shape is washed in the color of its own outline" {
-  washes =
-    Silhouette([rectangle(100, 100, 300, 300), rectangle(180, 180, 220, 220, ink: :red)]).washes()
-  expect washes.filter(wash => wash.box.has(Point(200, 200))).all(wash => wash.ink == :red)
-  expect washes.filter(wash => wash.box.has(Point(260, 200))).all(wash => wash.ink == :blue)
-  expect washes.any(wash => wash.box.has(Point(200, 200)))
-  expect washes.any(wash => wash.box.has(Point(260, 200)))
+test "each closed shape is filled in the color of its own outline" {
+  fills =
+    Silhouette([rectangle(100, 100, 300, 300), rectangle(180, 180, 220, 220, ink: :red)]).fills()
+  expect fills.filter(fill => fill.box.has(Point(200, 200))).all(fill => fill.ink == :red)
+  expect fills.filter(fill => fill.box.has(Point(260, 200))).all(fill => fill.ink == :blue)
+  expect fills.any(fill => fill.box.has(Point(200, 200)))
+  expect fills.any(fill => fill.box.has(Point(260, 200)))
 }
 
 test "a shape with two inks round it takes the one there's more of" {
   wall = stroke([(100, 100), (100, 200)], ink: :black)
-  washes =
-    Silhouette([wall, stroke([(100, 100), (200, 100), (200, 200), (100, 200)], ink: :red)]).washes()
-  expect not washes.is_empty() and washes.all(wash => wash.ink == :red)
+  fills =
+    Silhouette([wall, stroke([(100, 100), (200, 100), (200, 200), (100, 200)], ink: :red)]).fills()
+  expect not fills.is_empty() and fills.all(fill => fill.ink == :red)
 }
 
-test "a wash meets its outline, and never shows outside it" {
-  washes = Silhouette([rectangle(101, 102, 203, 200)]).washes()
+test "a fill meets its outline, and never shows outside it" {
+  fills = Silhouette([rectangle(101, 102, 203, 200)]).fills()
   outer = Box { left: 97, bottom: 98, right: 207, top: 204 }
-  expect washes.all(wash => outer.has(Point(wash.box.left, wash.box.bottom)))
-  expect washes.all(wash => outer.has(Point(wash.box.right, wash.box.top)))
+  expect fills.all(fill => outer.has(Point(fill.box.left, fill.box.bottom)))
+  expect fills.all(fill => outer.has(Point(fill.box.right, fill.box.top)))
   for corner in [Point(105, 106), Point(199, 196)] {
-    expect washes.any(wash => wash.box.has(corner))
+    expect fills.any(fill => fill.box.has(corner))
   }
 }
 
 test "a line round the very edge of the site fills all of it" {
   frame = rectangle(0, 0, site_width, site_height)
   expect is_solid_at([frame], 500, 300)
-  expect Silhouette([frame]).washes().size == grid_height - 2
+  expect Silhouette([frame]).fills().size == grid_height - 2
 }

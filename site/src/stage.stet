@@ -60,7 +60,7 @@ pub view Stage() {
     >
       <picture.Still
         scaffold={works.standing}
-        washes={works.plan.washes}
+        fills={works.plan.fills}
         picked_out={studio.picked_out}
       />
     </svg>

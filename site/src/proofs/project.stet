@@ -1,7 +1,7 @@
 // What a Project's claims come to, for someone who's watching the picture.
 part of project
 
-import ../silhouette { Wash }
+import ../silhouette { Fill }
 
 // Nothing stands that the plan doesn't have, and nothing that stands is brought up a second time.
 pub proof fn what_stands_is_planned(project: Project, piece: Piece) {
@@ -22,8 +22,8 @@ pub proof fn work_ends_with_the_last_piece(project: Project) {
 
 // The picture takes its pieces from what's standing and its fills from the plan, and only a rope
 // ladder meets a fill.
-pub proof fn nothing_stands_in_a_wash(project: Project, piece: Piece, wash: Wash) {
-  require project.standing.pieces.has(piece) and project.plan.washes.has(wash)
+pub proof fn nothing_stands_in_a_fill(project: Project, piece: Piece, fill: Fill) {
+  require project.standing.pieces.has(piece) and project.plan.fills.has(fill)
   require piece.kind != :rope
-  claim piece.line().keeps_out_of(wash.box, piece.kind.girth)
+  claim piece.line().keeps_out_of(fill.box, piece.kind.girth)
 }

@@ -110,7 +110,7 @@ pub proof fn no_piece_enters_the_ink(
 pub proof fn no_piece_trespasses(scaffold: Scaffold, index: Size, box: Box, at: Fraction) {
   require index < scaffold.pieces.size
   require scaffold.drawing.clearings.has(box)
-    or (scaffold.solids.has(box) and scaffold.pieces[index].kind != :rope)
+    or (scaffold.fill_boxes.has(box) and scaffold.pieces[index].kind != :rope)
 
   spec piece = scaffold.pieces[index]
   spec x = between(piece.from.x, piece.to.x, at)

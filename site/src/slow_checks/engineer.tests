@@ -23,7 +23,7 @@ const mark_range = 128 + 8
 pub fn without_helium(drawing: Drawing, fills: [Box]) -> (Drawing, List<Box>) {
   strokes = drawing.strokes.filter(line => not line.is_helium)
   if strokes == drawing.strokes { return (drawing, fills) }
-  heavy_fills = Silhouette(strokes).washes().map(wash => wash.box)
+  heavy_fills = Silhouette(strokes).fills().map(fill => fill.box)
   survey = Survey(strokes, heavy_fills)
   expect survey.missed_fill(survey.insides()) is none and survey.spilled_fill() is none
   (Drawing { ..drawing, strokes }, heavy_fills)
@@ -43,7 +43,7 @@ fn boxes_round_helium(drawing: Drawing) -> List<Box> {
 
 // The plan would stand but for its marks, and nothing's marked that's easy to prop.
 pub fn inspect_plan(plan: Plan) {
-  (drawing, fills) = (plan.scaffold.drawing, plan.washes.map(wash => wash.box))
+  (drawing, fills) = (plan.scaffold.drawing, plan.fills.map(fill => fill.box))
   inspect_standing(plan.scaffold.pieces, drawing, fills, plan.red_marks)
 
   (heavy, heavy_fills) = without_helium(drawing, fills)

@@ -11,10 +11,10 @@ import ./survey { Survey, distance_to_line, peg_at }
 pub fn inspect(scaffold: Scaffold) {
   (pieces, drawing) = (scaffold.pieces, scaffold.drawing)
   on_ink = unsupported(pieces)
-  (heavy, heavy_fills) = without_helium(drawing, scaffold.solids)
+  (heavy, heavy_fills) = without_helium(drawing, scaffold.fill_boxes)
   expect on_ink.filter(piece => not meets_ink(piece, heavy)) == []
   expect on_weak_ink(on_ink, pieces, heavy, heavy_fills) == []
-  inspect_picture(pieces, drawing, scaffold.solids)
+  inspect_picture(pieces, drawing, scaffold.fill_boxes)
 }
 
 // All that can be checked without knowing which piece came first.
