@@ -30,8 +30,8 @@ test "the picture keeps the rules while someone draws and marks through the work
   wait(3s)
   tab.click("Draw")
   draw(tab, slash)
-  clearing = Box { left: 390, bottom: 0, right: 506, top: 58 }
-  drawing = Drawing { strokes: [stroke(beam), stroke(slash)], clearings: [clearing] }
+  area = Box { left: 390, bottom: 0, right: 506, top: 58 }
+  drawing = Drawing { strokes: [stroke(beam), stroke(slash)], areas: [area] }
   tab.click("Hurry")
   for pause in [0s, 1s, 12s] {
     wait(pause)

@@ -28,7 +28,7 @@ pub view InkLine(stroke: Stroke, ...polyline) {
   />
 }
 
-pub view Clearing(box: Box, ...g) {
+pub view Area(box: Box, ...g) {
   live width = box.right - box.left
 
   <g ...>

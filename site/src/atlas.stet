@@ -53,5 +53,5 @@ pub fn Atlas.near(self, box: Box) -> Drawing {
     }
   })
 
-  Drawing { strokes, clearings: @drawing.clearings }
+  Drawing { strokes, areas: @drawing.areas }
 }

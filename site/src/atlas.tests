@@ -19,6 +19,6 @@ test "no ink that comes into a box is left out of what's near it" (seed: u32, bo
   atlas = Atlas(drawing)
   for box in boxes {
     (found, all) = (atlas.near(box).cropped(box), drawing.cropped(box))
-    expect Set.of(found.strokes) == Set.of(all.strokes) and found.clearings == all.clearings
+    expect Set.of(found.strokes) == Set.of(all.strokes) and found.areas == all.areas
   }
 }

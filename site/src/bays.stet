@@ -35,7 +35,7 @@ pub fn free_bays(scaffold: Scaffold) -> Set<Bay> {
 
 fn has_room(scaffold: Scaffold, box: Box) -> Bool {
   girth = Kind.deck.girth
-  scaffold.drawing.clearings.all(clearing => box.keeps_out_of(clearing, girth))
+  scaffold.drawing.areas.all(area => box.keeps_out_of(area, girth))
     and scaffold.fill_boxes.all(filled => box.keeps_out_of(filled, girth))
     and scaffold.drawing.strokes.all(stroke => stroke.keeps_out_of(box, pen_radius + girth))
 }

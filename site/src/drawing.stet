@@ -21,9 +21,12 @@ pub Ink is Json
 pub data Stroke is Json { ink: Ink, points: List<Point>, is_helium: Bool = false }
   where points.size >= 2
 
-pub data Drawing is Json { strokes: List<Stroke> = [], clearings: List<Box> = [] }
+pub data Drawing { strokes: List<Stroke> = [], areas: List<Box> = [] }
 
-pub fn Drawing.is_empty(self) -> Bool { @strokes.is_empty() and @clearings.is_empty() }
+// Sheets have always been saved with this name for their areas.
+pub Drawing is Json { areas as "clearings" }
+
+pub fn Drawing.is_empty(self) -> Bool { @strokes.is_empty() and @areas.is_empty() }
 
 pub fn Drawing.ordinary_strokes(self) -> List<Stroke> {
   claim every stroke: Stroke {
@@ -35,8 +38,8 @@ pub fn Drawing.ordinary_strokes(self) -> List<Stroke> {
   @strokes.filter(stroke => not stroke.is_helium)
 }
 
-pub fn Drawing.is_over_clearing(self, point: Point) -> Bool {
-  @clearings.any(box => box.left <= point.x <= box.right and box.top <= point.y)
+pub fn Drawing.is_over_area(self, point: Point) -> Bool {
+  @areas.any(box => box.left <= point.x <= box.right and box.top <= point.y)
 }
 
 // Just the stretches of ink that come into the box, for asking many questions about one place.
@@ -57,7 +60,7 @@ pub fn Drawing.cropped(self, box: Box) -> Drawing {
     }
   }
 
-  Drawing { strokes, clearings: @clearings }
+  Drawing { strokes, areas: @areas }
 }
 
 fn comes_into(box: Box, a: Point, b: Point) -> Bool {

@@ -1,7 +1,7 @@
 // The menu of drawings that were replaced, each with a small picture.
 import icons { Icon }
 import widgets/menus
-import ./artwork { Clearing, Fills, InkLine }
+import ./artwork { Area, Fills, InkLine }
 import ./drawing { Drawing }
 import ./geometry { site_width }
 import ./parts { shape }
@@ -24,8 +24,8 @@ pub view EarlierSheets() {
 
 fn contents(drawing: Drawing) -> Text {
   strokes = drawing.strokes.size.with_noun("stroke", "strokes")
-  if drawing.clearings.is_empty() { return strokes }
-  "{strokes}, {drawing.clearings.size.with_noun("area", "areas")}"
+  if drawing.areas.is_empty() { return strokes }
+  "{strokes}, {drawing.areas.size.with_noun("area", "areas")}"
 }
 
 view Thumbnail(sheet: Sheet) {
@@ -36,7 +36,7 @@ view Thumbnail(sheet: Sheet) {
   >
     <g transform="scale(1 -1)">
       <Fills fills={Silhouette(sheet.drawing.strokes).fills()}/>
-      for i, box in sheet.drawing.clearings key i { <Clearing class="clearing" box={box}/> }
+      for i, box in sheet.drawing.areas key i { <Area class="clearing" box={box}/> }
       <path class="scaffolding" d={sheet.pieces.map(shape).join(" ")}/>
       for i, stroke in sheet.drawing.strokes key i { <InkLine class="ink" stroke={stroke}/> }
     </g>

@@ -38,7 +38,7 @@ fn whale() -> Drawing {
       curve(:blue, [(400, 511), (398, 556), (384, 580), (364, 572)]),
       curve(:blue, [(400, 511), (404, 564), (420, 592), (440, 584)]),
     ],
-    clearings: [pen.clearing_between(Point(460, 0), Point(660, 80))],
+    areas: [pen.area_between(Point(460, 0), Point(660, 80))],
   }
 }
 
@@ -83,7 +83,7 @@ fn word() -> Drawing {
       lines(:red, [(890, 530), (1040, 510)]),
       lines(:red, [(965, 520), (944, 344)]),
     ],
-    clearings: [pen.clearing_between(Point(490, 0), Point(620, 80))],
+    areas: [pen.area_between(Point(490, 0), Point(620, 80))],
   }
 }
 

@@ -17,8 +17,8 @@ pub fn build(edit scaffold: Scaffold, path: [Bay], free: Set<Bay>) {
     if path[start].level != bay.level { start = end }
     if end == start or path.get(end + 1)?.level == bay.level { continue }
 
-    // A single bay is only a bracket, unless it's the start of the way over a clearing.
-    if end - start > 1 or scaffold.drawing.is_over_clearing(bay.center()) {
+    // A single bay is only a bracket, unless it's the start of the way over an area.
+    if end - start > 1 or scaffold.drawing.is_over_area(bay.center()) {
       land_bridge(edit scaffold, path[..end + 1], start, free)
     }
   }

@@ -28,9 +28,8 @@ test "building a path again adds nothing" {
   expect scaffold.pieces == before
 }
 
-test "a clearing gets a bridge with a pier at each end" {
-  var scaffold =
-    Scaffold(Drawing { clearings: [Box { left: 166, bottom: 0, right: 346, top: 90 }] })
+test "an area gets a bridge with a pier at each end" {
+  var scaffold = Scaffold(Drawing { areas: [Box { left: 166, bottom: 0, right: 346, top: 90 }] })
   reach(edit scaffold, 7, 6)
   expect built_columns(scaffold, 0) == [4, 11]
   expect built_columns(scaffold, 3) == [4, 5, 6, 7, 8, 9, 10, 11]
@@ -38,7 +37,7 @@ test "a clearing gets a bridge with a pier at each end" {
 }
 
 test "with no ground on the far side, a bridge stops where it's needed" {
-  var scaffold = Scaffold(Drawing { clearings: [Box { left: 6, bottom: 0, right: 346, top: 90 }] })
+  var scaffold = Scaffold(Drawing { areas: [Box { left: 6, bottom: 0, right: 346, top: 90 }] })
   reach(edit scaffold, 7, 3)
   expect built_columns(scaffold, 3) == [7, 8, 9, 10, 11]
 }

@@ -8,12 +8,12 @@ const eraser_radius = 8
 
 pub table Tool | label: Str   | hint: Str {
   pen          | "Draw"       | "Draw anywhere in the sky."
-  clearing     | "Keep clear" | "Drag out an area where no pole may go."
+  area         | "Keep clear" | "Drag out an area where no pole may go."
   eraser       | "Rub out"    | "Touch a stroke or a marked area to remove it."
 }
 
-// The indexes of the strokes and the clearings that the eraser has been over.
-pub data Rubbed { strokes: Set<Int> = Set(), clearings: Set<Int> = Set() }
+// The indexes of the strokes and the areas that the eraser has been over.
+pub data Rubbed { strokes: Set<Int> = Set(), areas: Set<Int> = Set() }
 
 pub type Gesture =
   | inking(Stroke)
@@ -33,7 +33,7 @@ pub fn Gesture.new(
 
   match tool {
     :pen => :inking(pen.start(ink, point, is_helium: is_helium))
-    :clearing => :marking(point, point)
+    :area => :marking(point, point)
     :eraser => :rubbing(point, rub(Rubbed {}, point, point, drawing))
   }
 }
@@ -57,8 +57,8 @@ fn rub(take rubbed: Rubbed, from: Point, to: Point, drawing: Drawing) -> Rubbed 
       if not stroke.keeps_from(dab, pen_radius + eraser_radius) { rubbed.strokes.add(i) }
     }
 
-    for i, box in drawing.clearings {
-      if not dab.keeps_out_of(box, eraser_radius) { rubbed.clearings.add(i) }
+    for i, box in drawing.areas {
+      if not dab.keeps_out_of(box, eraser_radius) { rubbed.areas.add(i) }
     }
   }
 
@@ -66,7 +66,7 @@ fn rub(take rubbed: Rubbed, from: Point, to: Point, drawing: Drawing) -> Rubbed 
 }
 
 // What would go if the eraser were lifted now. Ink comes first, so that a stroke can be rubbed out
-// of a clearing without losing the clearing too.
+// of an area without losing the area too.
 pub fn Gesture.doomed(self) -> Rubbed {
   :rubbing(_, rubbed) = self else return Rubbed {}
   if rubbed.strokes.is_empty() { rubbed } else { Rubbed { strokes: rubbed.strokes } }
@@ -87,11 +87,11 @@ pub fn Gesture.apply(self, edit drawing: Drawing) {
       finished = pen.finish(stroke, drawing)
       drawing.strokes.push(finished)
     }
-    :marking(from, to) => drawing.clearings.push_unique(pen.clearing_between(from, to))
+    :marking(from, to) => drawing.areas.push_unique(pen.area_between(from, to))
     :rubbing(_, _) => {
       doomed = @doomed()
       for i in reverse doomed.strokes.keys().sorted() { drawing.strokes.remove(i) }
-      for i in reverse doomed.clearings.keys().sorted() { drawing.clearings.remove(i) }
+      for i in reverse doomed.areas.keys().sorted() { drawing.areas.remove(i) }
     }
   }
 }

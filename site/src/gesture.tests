@@ -13,16 +13,16 @@ test "one sweep of the eraser takes each stroke that it crosses, and no other" {
   expect left.strokes == [posts[0], posts[3]]
 }
 
-test "the eraser takes the ink in a clearing before the clearing" {
+test "the eraser takes the ink in an area before the area" {
   (inside, corner) = (Point(100, 100), Point(20, 20))
   dotted = Drawing { strokes: [stroke([(100, 100), (100, 100)])] }
-  marked = dragged(dotted, :clearing, corner, Point(200, 200))
+  marked = dragged(dotted, :area, corner, Point(200, 200))
   once = dragged(marked, :eraser, inside, inside)
-  expect once == Drawing { clearings: marked.clearings } and once.clearings.size == 1
+  expect once == Drawing { areas: marked.areas } and once.areas.size == 1
   expect dragged(once, :eraser, inside, inside).is_empty()
 }
 
-test "marking the same clearing again changes nothing" {
-  marked = dragged(Drawing {}, :clearing, Point(20, 20), Point(200, 200))
-  expect dragged(marked, :clearing, Point(201, 201), Point(21, 21)) == marked
+test "marking the same area again changes nothing" {
+  marked = dragged(Drawing {}, :area, Point(20, 20), Point(200, 200))
+  expect dragged(marked, :area, Point(201, 201), Point(21, 21)) == marked
 }

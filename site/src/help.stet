@@ -8,7 +8,7 @@ pub type Shortcut = pick(Tool) | helium | step_back | step_forward | cancel
 
 pub const commands: List<Command<Shortcut>> = [
   Command { id: :pick(:pen), label: "Draw", keys: "d" },
-  Command { id: :pick(:clearing), label: "Keep clear", keys: "k" },
+  Command { id: :pick(:area), label: "Keep clear", keys: "k" },
   Command { id: :pick(:eraser), label: "Rub out", keys: "r" },
   Command { id: :helium, label: "Helium on or off", keys: "h" },
   Command { id: :step_back, label: "Undo", keys: "mod+z" },

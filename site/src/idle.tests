@@ -47,7 +47,7 @@ test "a dot that's elsewhere leaves the first tower as it is" {
 
 test "a walkway doesn't keep a tower that ends under an area with nothing on it" {
   tower = after(Plan.empty(), :pen, [(400, 0), (560, 480), (660, 450), (500, 0)])
-  plan = after(tower, :clearing, [(540, 200), (700, 260)])
+  plan = after(tower, :area, [(540, 200), (700, 260)])
   expect built_bays(tower.scaffold).has(Bay { column: 20, level: 0 })
   expect plan.red_marks == []
     and built_bays(plan.scaffold).keys().all(bay => bay.column != 20 or bay.level > 6)
@@ -61,7 +61,7 @@ fn dots(places: [(Int, Int)]) -> Plan {
 }
 
 // Keeping a dot's own bay clear takes its prop, and leaves no way to give it another.
-fn fenced_off(plan: Plan, dot: (Int, Int)) -> Plan { after(plan, :clearing, [dot]) }
+fn fenced_off(plan: Plan, dot: (Int, Int)) -> Plan { after(plan, :area, [dot]) }
 
 test "a prop that still touches ink stays, though the drawing could do without it" {
   first = dot_in_the_sky()
@@ -86,7 +86,7 @@ test "a tower stays whole when the one that it shared a leg with goes" {
 }
 
 test "a bridge keeps both of its piers while it has a load, and neither after that" {
-  bridged = after(after(Plan.empty(), :clearing, [(400, 0), (520, 80)]), :pen, [(464, 215)])
+  bridged = after(after(Plan.empty(), :area, [(400, 0), (520, 80)]), :pen, [(464, 215)])
   expect built_columns(bridged.scaffold, 0) == [11, 17]
   expect built_columns(after(bridged, :pen, [(900, 150)]).scaffold, 3)
     == [11, 12, 13, 14, 15, 16, 17, 28]
@@ -95,7 +95,7 @@ test "a bridge keeps both of its piers while it has a load, and neither after th
 
 // The area is inside the third lift. It takes the ladder there, and leaves the legs.
 test "a tower with no prop stays as far as it's the only way to one" {
-  plan = after(dots([(336, 280)]), :clearing, [(336, 80)])
+  plan = after(dots([(336, 280)]), :area, [(336, 80)])
   expect plan.red_marks == []
   expect built_columns(plan.scaffold, 0) == [10, 11] and built_columns(plan.scaffold, 3) == [10, 11]
   expect built_columns(plan.scaffold, 4) == [10]

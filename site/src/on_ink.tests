@@ -29,7 +29,7 @@ test "three roofs stand on each other, until the ground is kept clear" {
   feet = all_of(:prop, plan).map(prop => over_roof(prop.from))
   expect plan.red_marks == [] and feet.any(it => 0 < it < 12) and feet.any(it => 48 < it < 60)
 
-  cleared = checked(after(plan, :clearing, [(0, 5), (1152, 100)]))
+  cleared = checked(after(plan, :area, [(0, 5), (1152, 100)]))
   expect cleared.scaffold.pieces == []
   expect Set.of(cleared.red_marks.map(spot => (over_roof(spot) + 24) / 48)) == Set.of([0, 1, 2])
 }
@@ -48,7 +48,7 @@ test "a prop whose ledger is cut isn't left standing on the stroke that cut it" 
 
 test "a rope ladder comes down with the prop that it served" {
   plan = drawn([horizon, [(592, 180)]])
-  fenced = checked(after(plan, :clearing, [(592, 180)]))
+  fenced = checked(after(plan, :area, [(592, 180)]))
   expect all_of(:rope, plan).size == 1
     and fenced.scaffold.pieces == plan.scaffold.pieces[..horizon_size]
 }
@@ -103,7 +103,7 @@ const hill: List<(Int, Int)> = [(0, 0), (576, 200), (1152, 0), (0, 0)]
 test "a tower on a solid hill has a rope ladder from the ground, unless that's kept clear" {
   plan = drawn([hill, dot])
   expect plan.red_marks == [] and all_of(:rope, plan).count(it => it.from.y == 0) == 1
-  cleared = checked(after(plan, :clearing, [(0, 5), (1152, 30)]))
+  cleared = checked(after(plan, :area, [(0, 5), (1152, 30)]))
   expect cleared.scaffold.pieces == [] and cleared.red_marks.size == 1
 }
 
@@ -127,8 +127,8 @@ test "a tower or a lone prop stands right under a dot, on any slope up to 45 deg
   expect low.red_marks == [] and all_of(:prop, low).map(it => it.to.x - it.from.x) == [0]
 }
 
-test "a tower on the horizon reaches over a clearing, and stays only while its prop does" {
-  fenced = checked(after(drawn([horizon]), :clearing, [(500, 150), (700, 250)]))
+test "a tower on the horizon reaches over an area, and stays only while its prop does" {
+  fenced = checked(after(drawn([horizon]), :area, [(500, 150), (700, 250)]))
   plan = drawn([dot], onto: fenced)
   expect plan.red_marks == [] and all_of(:jack, plan).size == 2
   posted = drawn([[(592, 130), (592, 400)]], onto: plan)
@@ -148,8 +148,7 @@ test "a boat at sea stands, and so does a bird over it" {
 
 test "jacks and rope ladders come down with the prop that they served" {
   plan = drawn([horizon, dot])
-  expect checked(after(plan, :clearing, dot)).scaffold.pieces
-    == plan.scaffold.pieces[..horizon_size]
+  expect checked(after(plan, :area, dot)).scaffold.pieces == plan.scaffold.pieces[..horizon_size]
 }
 
 test "the crew waits for the line to be firm, and passes the upper tower up the rope ladder" {
@@ -174,7 +173,7 @@ test "the crew waits for the line to be firm, and passes the upper tower up the 
 // The area takes the props from under the tower's feet, and the crew bridges it to put in others.
 test "when ink stops being firm, what stood on it comes down until it's firm again" {
   first = drawn([[(0, 230), (1152, 230)], dot])
-  next = checked(after(first, :clearing, [(450, 0), (730, 60)]))
+  next = checked(after(first, :area, [(450, 0), (730, 60)]))
   var project = Project()
   project.follow(first)
   project.finish()
@@ -189,7 +188,7 @@ test "when ink stops being firm, what stood on it comes down until it's firm aga
 // The area cuts the props under the right two thirds, and nothing can take their place.
 test "what stands on a beam comes down when the beam would tip, though its own prop is still there" {
   first = drawn([[(0, 230), (1152, 230)], [(208, 400)]])
-  next = checked(after(first, :clearing, [(400, 0), (1152, 220)]))
+  next = checked(after(first, :area, [(400, 0), (1152, 220)]))
   expect all_of(:jack, first).size == 2
     and all_of(:prop, next).any(it => (it.to.x - 208).abs() < 64)
   expect next.scaffold.pieces.all(it => it.to.y < 230)

@@ -1,4 +1,4 @@
-// Turns the path of a pointer into strokes and clearings, and forgives an unsteady hand.
+// Turns the path of a pointer into strokes and areas, and forgives an unsteady hand.
 import ./drawing { Drawing, Ink, Stroke }
 import ./geometry { Box, Point, bay_size, columns, levels }
 
@@ -12,8 +12,8 @@ const snap_distance = 14
 // A loop whose ends are this near each other was meant to be closed.
 const closing_distance = 28.0
 
-// A clearing stops short of its bays' edges, which leaves room for a pole right beside it.
-const clearing_inset = 6
+// An area stops short of its bays' edges, which leaves room for a pole right beside it.
+const area_inset = 6
 
 pub fn start(ink: Ink, point: Point, is_helium: Bool = false) -> Stroke {
   Stroke { ink, points: [point, point], is_helium }
@@ -64,17 +64,17 @@ fn anchor_near(end: Point, drawing: Drawing) -> Point? {
     .min_by(point => point.distance_to(end))
 }
 
-// The clearing that covers the bays from one corner to the other.
-pub fn clearing_between(a: Point, b: Point) -> Box {
+// The area that covers the bays from one corner to the other.
+pub fn area_between(a: Point, b: Point) -> Box {
   box = Box.around(a, b)
   (left, right) = (bay_index(box.left, columns), bay_index(box.right, columns) + 1)
   (bottom, top) = (bay_index(box.bottom, levels), bay_index(box.top, levels) + 1)
   Box.around(
     Point(
-      left * bay_size + clearing_inset,
-      if bottom == 0 { 0 } else { bottom * bay_size + clearing_inset },
+      left * bay_size + area_inset,
+      if bottom == 0 { 0 } else { bottom * bay_size + area_inset },
     ),
-    Point(right * bay_size - clearing_inset, top * bay_size - clearing_inset),
+    Point(right * bay_size - area_inset, top * bay_size - area_inset),
   )
 }
 

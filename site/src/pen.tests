@@ -28,9 +28,9 @@ test "an end snaps to the ground or to other ink, if it's near" {
   expect tip(penned([(300, 200), (110, 205)], Drawing { strokes: [post] })) == Point(100, 200)
 }
 
-test "a clearing covers whole bays, whichever way it's dragged" {
-  expect clearing_between(Point(100, 70), Point(40, 5))
+test "an area covers whole bays, whichever way it's dragged" {
+  expect area_between(Point(100, 70), Point(40, 5))
     == Box { left: 38, bottom: 0, right: 122, top: 90 }
   corner = Point(site_width, site_height)
-  expect clearing_between(corner, corner) == Box { left: 1126, bottom: 614, right: 1146, top: 634 }
+  expect area_between(corner, corner) == Box { left: 1126, bottom: 614, right: 1146, top: 634 }
 }

@@ -1,5 +1,5 @@
 // The picture of the site. It's in two layers, so the crew can move without repainting the rest.
-import ./artwork { Clearing, Fills, InkLine }
+import ./artwork { Area, Fills, InkLine }
 import ./chain
 import ./markers { Dust, Overhang, RedMark }
 import ./parts { Pieces, before_ink, behind_ink }
@@ -18,7 +18,7 @@ pub view Still(scaffold: Scaffold, fills: [Fill], picked_out: Part? = none) {
   <g transform="scale(1 -1)">
     <Scenery/>
     <Fills fills={fills}/>
-    for i, box in @drawing.clearings key i { <Clearing class="clearing" box={box}/> }
+    for i, box in @drawing.areas key i { <Area class="clearing" box={box}/> }
     <Pieces pieces={scaffold.pieces} layers={behind_ink} picked_out={picked_out}/>
     for i, stroke in @drawing.strokes key i { <InkLine class="ink" stroke={stroke}/> }
     <Pieces pieces={scaffold.pieces} layers={before_ink} picked_out={picked_out}/>

@@ -18,7 +18,7 @@ test "a closed shape is filled in its ink's color, and an open one isn't" {
   expect strips.ends_with("M 101 289 H 199 V 299 H 101 Z")
 }
 
-test "a clearing is drawn round the bays that were dragged over" {
+test "an area is drawn round the bays that were dragged over" {
   tab = open_empty()
   tab.click("Keep clear")
   draw(tab, [(100, 70), (40, 5)])
@@ -98,7 +98,7 @@ test "every picture has its areas over fills of any kind, and under all the line
   })
 
   areas = [0, 100].map(bottom => Box { left: 70, bottom, right: 1000, top: bottom + 60 })
-  tab = open_saved(Sheet { drawing: Drawing { strokes, clearings: areas } })
+  tab = open_saved(Sheet { drawing: Drawing { strokes, areas } })
   expect_areas_between_fills_and_lines(tab, ".stage", areas.size)
   tab.click("Finished picture")
   expect_areas_between_fills_and_lines(tab, ".poster", areas.size)

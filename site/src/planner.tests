@@ -10,9 +10,7 @@ import ./test_helpers/doodler { any_sweep, landscape, scribble, sweep_at }
 import ./test_helpers/shapes { piece, rectangle, stroke }
 import ./test_helpers/sketches { all_of }
 
-fn plan_of(strokes: [Stroke], clearings: [Box] = []) -> Plan {
-  Plan(Drawing { strokes, clearings })
-}
+fn plan_of(strokes: [Stroke], areas: [Box] = []) -> Plan { Plan(Drawing { strokes, areas }) }
 
 const slab = rectangle(300, 210, 600, 260)
 
@@ -42,16 +40,16 @@ test "a dot is propped wherever it is" {
   expect plan.red_marks.is_empty() and all_of(:prop, plan).size == 1
 }
 
-test "a slab over a clearing is propped from a bridge" {
-  plan = plan_of([slab], clearings: [Box { left: 262, bottom: 0, right: 634, top: 90 }])
+test "a slab over an area is propped from a bridge" {
+  plan = plan_of([slab], areas: [Box { left: 262, bottom: 0, right: 634, top: 90 }])
   expect plan.red_marks.is_empty()
   feet = plan.scaffold.pieces.filter(it => it.kind == :upright and it.from.y == 0)
   expect feet.map(it => it.from.x).sorted() == [224, 256, 640, 672]
 }
 
-test "even a narrow clearing under the load is bridged" {
+test "even a narrow area under the load is bridged" {
   ball = rectangle(380, 300, 480, 380)
-  plan = plan_of([ball], clearings: [Box { left: 358, bottom: 0, right: 506, top: 90 }])
+  plan = plan_of([ball], areas: [Box { left: 358, bottom: 0, right: 506, top: 90 }])
   expect plan.scaffold.pieces.count(it => it.kind == :deck and it.from.y == 96) == 7
 }
 
@@ -61,20 +59,20 @@ test "a lopsided letter gets a few props, and not a heap of them in its corner" 
 }
 
 test "an overhang that can't be reached is pointed out, and nothing is built for it" {
-  plan = plan_of([slab], clearings: [Box { left: 0, bottom: 0, right: site_width, top: 58 }])
+  plan = plan_of([slab], areas: [Box { left: 0, bottom: 0, right: site_width, top: 58 }])
   expect plan.scaffold.pieces.is_empty() and not plan.red_marks.is_empty()
 }
 
-test "a beam that a narrow clearing is marked across is carried from each side of it" {
+test "a beam that a narrow area is marked across is carried from each side of it" {
   beam = stroke([(200, 206), (700, 206)])
   fence = Box { left: 390, bottom: 0, right: 474, top: 218 }
   first = plan_of([beam]).scaffold.pieces
-  expect Plan(Drawing { strokes: [beam], clearings: [fence] }, earlier: first).red_marks == []
+  expect Plan(Drawing { strokes: [beam], areas: [fence] }, earlier: first).red_marks == []
 }
 
 test "a slab with one half fenced off is saved by a prop under its middle" {
   fence = Box { left: 198, bottom: 0, right: 346, top: 314 }
-  plan = plan_of([rectangle(300, 210, 400, 260)], clearings: [fence])
+  plan = plan_of([rectangle(300, 210, 400, 260)], areas: [fence])
   expect plan.red_marks == [] and all_of(:prop, plan).any(prop => prop.to.x <= 358)
 }
 
@@ -83,8 +81,8 @@ test "a loose end whose prop goes to its neighbor still gets one of its own" {
   expect plan.red_marks == [] and all_of(:prop, plan).any(prop => prop.to.x < 8)
 }
 
-test "a prop that a clearing stops just short of the ink doesn't count as holding it" {
-  plan = plan_of([stroke([(330, 206), (370, 206)])], clearings: [
+test "a prop that an area stops just short of the ink doesn't count as holding it" {
+  plan = plan_of([stroke([(330, 206), (370, 206)])], areas: [
     Box { left: 262, bottom: 198, right: 442, top: 250 },
   ])
   expect all_of(:prop, plan) == [] and not plan.red_marks.is_empty()
@@ -128,7 +126,7 @@ test "a tower that loses a leg keeps no braces or ladders that lead nowhere" {
   dot = stroke([(336, 150), (336, 150)])
   first = plan_of([dot]).scaffold.pieces
   fence = Box { left: 340, bottom: 70, right: site_width, top: site_height }
-  var stump = Scaffold(Drawing { clearings: [fence] })
+  var stump = Scaffold(Drawing { areas: [fence] })
   stump.salvage(first)
   clear_stubs(edit stump)
   second = stump.pieces
@@ -138,13 +136,13 @@ test "a tower that loses a leg keeps no braces or ladders that lead nowhere" {
   expect Plan(stump.drawing, earlier: first).scaffold.pieces == []
 }
 
-type Mark = line(Point, Point, Point) | block(Point, Point) | clearing(Point, Point)
+type Mark = line(Point, Point, Point) | block(Point, Point) | area(Point, Point)
 
 fn add_mark(edit drawing: Drawing, mark: Mark) {
   match mark {
     :line(a, b, c) => drawing.strokes.push(Stroke { ink: :red, points: [a, b, c] })
     :block(a, b) => drawing.strokes.push(rectangle(a.x, a.y, b.x, b.y))
-    :clearing(a, b) => drawing.clearings.push(Box.around(a, b))
+    :area(a, b) => drawing.areas.push(Box.around(a, b))
   }
 }
 
@@ -301,11 +299,11 @@ test "the same goes for scaffolding on the ink" {
 
 // A part only gives way 6 m from what holds it. So a beam or a slab can cross 9 m that no prop may
 // enter, and its end can stick 4.5 m into such a place.
-test "whatever can be carried from outside a clearing stands, in any order of drawing" (seed: u32) {
+test "whatever can be carried from outside an area stands, in any order of drawing" (seed: u32) {
   set_time_limit(120s)
   var rng = random.new(seed)
   (left, bays) = (rng.between(8, 20) * bay_size, rng.between(3, 5))
-  fence = pen.clearing_between(Point(left, 0), Point(left + (bays - 1) * bay_size, site_height))
+  fence = pen.area_between(Point(left, 0), Point(left + (bays - 1) * bay_size, site_height))
   start = fence.left - rng.between(130, 250)
   end = if rng.chance(0.5) {
     fence.right + rng.between(100, 250)
@@ -321,7 +319,7 @@ test "whatever can be carried from outside a clearing stands, in any order of dr
     (start, y + thickness),
     (start, y),
   ])
-  drawing = Drawing { strokes: [retraced(shape)], clearings: [fence] }
+  drawing = Drawing { strokes: [retraced(shape)], areas: [fence] }
   expect Plan(drawing).red_marks == []
   expect Plan(drawing, earlier: plan_of(drawing.strokes).scaffold.pieces).red_marks == []
 }

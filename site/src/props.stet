@@ -31,7 +31,7 @@ pub fn best_propping(
 ) -> Propping? {
   var aims = spots.flat_map(spot => aims_at(center_of(spot), routes))
   aims.retain(aim => unwanted_lean != aim.lean)
-  if scaffold.drawing.is_over_clearing(center_of(spots[0]))
+  if scaffold.drawing.is_over_area(center_of(spots[0]))
       and scaffold.bodies.has_open_drop(spots[0]) {
     // A bridge right under the load is better than a long prop that leans in from the side.
     aims.sort_by(aim => (not is_on_bridge(aim, scaffold.drawing), aim.cost))
@@ -52,7 +52,7 @@ pub fn best_propping(
 }
 
 fn is_on_bridge(aim: Aim, drawing: Drawing) -> Bool {
-  aim.bay is some(bay) and drawing.is_over_clearing(bay.center())
+  aim.bay is some(bay) and drawing.is_over_area(bay.center())
 }
 
 // A prop can stand on the ground, or anywhere along the top of a bay that can be reached, though
@@ -88,7 +88,7 @@ fn takes_place_of_brace(foot: Point, lean: Int, rise: Int, routes: Routes) -> Bo
 // A good prop is short and upright.
 pub fn prop_cost(lean: Int, rise: Int) -> Int { rise * rise * (1 + lean.abs()) / 50 }
 
-// Lengthens a prop until it meets the ink. It's no use if a clearing stops it first.
+// Lengthens a prop until it meets the ink. It's no use if an area stops it first.
 pub fn screw_out(aim: Aim, scaffold: Scaffold) -> Piece? {
   drawing =
     ink_by(aim.foot, Point(aim.foot.x + aim.lean * aim.rise, aim.foot.y + aim.rise), scaffold)

@@ -63,7 +63,7 @@ fn crowded(edit rng: random.Rng) -> Plan {
     (x, y) = (rng.between(0, 200), rng.between(40, 220))
     path = List.filled_by(3, _ => Point(x + rng.between(-50, 50), y + rng.between(-50, 50)))
     sweep = if rng.chance(0.2) {
-      Sweep { tool: :clearing, path: path[..1] }
+      Sweep { tool: :area, path: path[..1] }
     } else {
       Sweep { tool: :pen, path }
     }

@@ -121,7 +121,7 @@ pub fn touches_ink(point: Point, drawing: Drawing) -> Bool {
 
 pub fn is_clear(piece: Piece, drawing: Drawing, fill_boxes: [Box]) -> Bool {
   (line, girth) = (piece.line(), piece.kind.girth)
-  if not drawing.clearings.all(clearing => line.keeps_out_of(clearing, girth)) { return false }
+  if not drawing.areas.all(area => line.keeps_out_of(area, girth)) { return false }
   if piece.kind == :rope { return true }
   keeps_from_ink(piece, drawing) and fill_boxes.all(box => line.keeps_out_of(box, girth))
 }

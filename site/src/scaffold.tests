@@ -68,11 +68,11 @@ test "a stroke through one leg takes down all that rested on it" {
   expect built(tower, drawing_of([(70, 50), (200, 50)])).pieces == tower
 }
 
-test "clearings and fills are kept out of" {
+test "areas and fills are kept out of" {
   box = Box { left: 60, bottom: 40, right: 100, top: 100 }
-  expect not Scaffold(Drawing { clearings: [box] }).accepts(right_leg)
+  expect not Scaffold(Drawing { areas: [box] }).accepts(right_leg)
   expect not Scaffold(Drawing {}, fill_boxes: [box]).accepts(right_leg)
-  expect Scaffold(Drawing { clearings: [box] }, fill_boxes: [box]).accepts(left_leg)
+  expect Scaffold(Drawing { areas: [box] }, fill_boxes: [box]).accepts(left_leg)
 }
 
 test "the way to a deck goes up the ladder and along the walkway" {
@@ -129,13 +129,13 @@ test "a deck on jacks is reached by one rope ladder to the ink, and another to i
   expect not built(raft.filter(it => it != raft[missing]), beam).pieces.has(raft[6])
 }
 
-test "a rope ladder passes in front of ink and fills, but not into a clearing" {
+test "a rope ladder passes in front of ink and fills, but not into an area" {
   (post, box) = (stroke([(100, 0), (100, 200)]), Box { left: 90, bottom: 40, right: 110, top: 60 })
   rope = piece(:rope, 100, 0, 100, 207)
   expect Scaffold(Drawing { strokes: [post] }, fill_boxes: [box]).accepts(rope)
   expect not Scaffold(Drawing { strokes: [post] }).accepts(piece(:rope, 100, 0, 100, 208))
   expect not Scaffold(Drawing { strokes: [post] }).accepts(piece(:rope, 100, 9, 100, 207))
-  expect not Scaffold(Drawing { strokes: [post], clearings: [box] }).accepts(rope)
+  expect not Scaffold(Drawing { strokes: [post], areas: [box] }).accepts(rope)
 }
 
 test "helium is in a pole's way, and no prop holds it" {

@@ -37,8 +37,8 @@ test "anything is worth keeping but an empty sheet or an unchanged example" {
   area = Box { left: 6, bottom: 0, right: 26, top: 26 }
   example = each(:whale, :tower, :word, Example.teapot).drawing()
   expect not is_worth_keeping(Drawing {}) and not is_worth_keeping(example)
-  expect is_worth_keeping(Drawing { clearings: [area] })
-  expect is_worth_keeping(Drawing { ..example, clearings: example.clearings + [area] })
+  expect is_worth_keeping(Drawing { areas: [area] })
+  expect is_worth_keeping(Drawing { ..example, areas: example.areas + [area] })
   expect is_worth_keeping(Drawing { ..example, strokes: example.strokes[1..] })
 }
 

@@ -20,8 +20,8 @@ test "a box over a house gets a prop that doesn't lean like the other two" {
 }
 
 // The bar is on two props that lean in from the left.
-fn bar_over(floor: Stroke, clearings: [Box] = []) -> Plan {
-  drawing = Drawing { strokes: [stroke([(120, 60), (150, 60)]), floor], clearings }
+fn bar_over(floor: Stroke, areas: [Box] = []) -> Plan {
+  drawing = Drawing { strokes: [stroke([(120, 60), (150, 60)]), floor], areas }
   leaning = [70, 85].map(x => Piece { kind: :prop, from: Point(x, 0), to: Point(x + 55, 55) })
   checked(Plan(drawing, earlier: leaning))
 }
@@ -29,13 +29,13 @@ fn bar_over(floor: Stroke, clearings: [Box] = []) -> Plan {
 const block = rectangle(120, 0, 400, 20)
 
 test "that prop stands on firm ink if need be" {
-  plan = bar_over(block, clearings: [Box { left: 38, bottom: 70, right: 410, top: 122 }])
+  plan = bar_over(block, areas: [Box { left: 38, bottom: 70, right: 410, top: 122 }])
   expect leans_above(50, plan) == [1, 1, 0] and all_of(:prop, plan)[2].from.y == 25
 }
 
 test "if no such prop can reach, there's no red mark" {
   roof = Box { left: 38, bottom: 70, right: 410, top: 122 }
-  plan = bar_over(block, clearings: [roof, Box { left: 116, bottom: 0, right: 410, top: 28 }])
+  plan = bar_over(block, areas: [roof, Box { left: 116, bottom: 0, right: 410, top: 28 }])
   expect leans_above(50, plan) == [1, 1] and plan.red_marks == []
 }
 

@@ -1,5 +1,5 @@
 // The picture as a surface to draw on.
-import ./artwork { Clearing, InkLine }
+import ./artwork { Area, InkLine }
 import ./geometry { Point, site_height, site_width }
 import ./gesture { Gesture }
 import ./pen
@@ -105,12 +105,12 @@ view Draft(gesture: Gesture) {
 
   <g class="draft" transform="scale(1 -1)">
     if gesture is :inking(stroke) { <InkLine stroke={stroke}/> }
-    if gesture is :marking(from, to) { <Clearing box={pen.clearing_between(from, to)}/> }
+    if gesture is :marking(from, to) { <Area box={pen.area_between(from, to)}/> }
     for i in @doomed.strokes {
       <InkLine class="doomed" stroke={studio.drawing.strokes[i]}/>
     }
-    for i in @doomed.clearings {
-      <Clearing class="doomed" box={studio.drawing.clearings[i]}/>
+    for i in @doomed.areas {
+      <Area class="doomed" box={studio.drawing.areas[i]}/>
     }
   </g>
 }

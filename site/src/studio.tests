@@ -56,6 +56,14 @@ test "a reload brings back the drawing, with the very same scaffolding" {
   expect Set.of(pictured_pieces(tab)) == Set.of(before)
 }
 
+test "a sheet's areas are read and saved under the name that they've always had" {
+  area = `"clearings":[{"left":38,"bottom":0,"right":122,"top":90}]`
+  tab = open_saved_text(`{"drawing":{"strokes":[],` + area + `},"pieces":[]}`)
+  expect count_of(tab, ".clearing") == 1
+  tab.click("New sheet")
+  expect (tab.stored(:local, "earlier") else "").contains(area)
+}
+
 test "an empty sheet stays empty after a reload" {
   tab = open_empty()
   tab.reload()

@@ -11,7 +11,7 @@ pub view Toolbar() {
   <div class="tools">
     <div class="segmented" role="group" aria-label="Tool">
       <ToolButton tool={:pen}><Icon name={icons.pencil}/></ToolButton>
-      <ToolButton tool={:clearing}><Icon name={icons.traffic_cone}/></ToolButton>
+      <ToolButton tool={:area}><Icon name={icons.traffic_cone}/></ToolButton>
       <ToolButton tool={:eraser}><Icon name={icons.eraser}/></ToolButton>
     </div>
     <div class="inks" role="group" aria-label="Ink">

@@ -109,7 +109,7 @@ pub proof fn no_piece_enters_the_ink(
 // a filled shape.
 pub proof fn no_piece_trespasses(scaffold: Scaffold, index: Size, box: Box, at: Fraction) {
   require index < scaffold.pieces.size
-  require scaffold.drawing.clearings.has(box)
+  require scaffold.drawing.areas.has(box)
     or (scaffold.fill_boxes.has(box) and scaffold.pieces[index].kind != :rope)
 
   spec piece = scaffold.pieces[index]

@@ -49,9 +49,9 @@ pub fn inspect_plan(plan: Plan) {
   (heavy, heavy_fills) = without_helium(drawing, fills)
   helium = boxes_round_helium(drawing) + fills.filter(fill => not heavy_fills.has(fill))
   (survey, pieces) = (Survey(heavy.strokes, heavy_fills), plan.scaffold.pieces)
-  in_the_way = drawing.clearings + helium
+  in_the_way = drawing.areas + helium
   expect plan.red_marks.filter(mark => has_easy_prop(mark, survey, in_the_way)) == []
-  expect easy_from_ink(plan.red_marks, pieces, survey, drawing.clearings, helium: helium) == []
+  expect easy_from_ink(plan.red_marks, pieces, survey, drawing.areas, helium: helium) == []
   expect easily_stopped_slide(pieces, survey, in_the_way) is none
 }
 
@@ -186,16 +186,15 @@ fn easy_from_ink(
   marks: [Point],
   pieces: [Piece],
   survey: Survey,
-  clearings: [Box],
+  areas: [Box],
   helium: [Box] = [],
 ) -> List<Point> {
   if marks.is_empty() { return [] }
-  in_the_way = clearings + helium
+  in_the_way = areas + helium
   (both, props) = (readings(survey), pieces.filter(it => it.kind == :prop))
   marks.filter(mark => {
-    has_way_up = clearings.all(
-      area => area.left > mark.x + 48 or area.right < mark.x - 48 or area.bottom > mark.y
-    )
+    has_way_up =
+      areas.all(area => area.left > mark.x + 48 or area.right < mark.x - 48 or area.bottom > mark.y)
     has_way_up
       and [feet_of_prop(mark, survey, in_the_way), feet_of_tower(mark, survey, in_the_way)].any(
         feet => feet is some(all_feet)
@@ -207,7 +206,7 @@ fn easy_from_ink(
 }
 
 // A place where an upright prop would easily reach a floating body whose props all lean one way.
-fn easily_stopped_slide(pieces: [Piece], survey: Survey, clearings: [Box]) -> Point? {
+fn easily_stopped_slide(pieces: [Piece], survey: Survey, areas: [Box]) -> Point? {
   props = pieces.filter(it => it.kind == :prop)
   if props.count(it => it.from.x != it.to.x) < 2 { return none }
   both = readings(survey)
@@ -223,7 +222,7 @@ fn easily_stopped_slide(pieces: [Piece], survey: Survey, clearings: [Box]) -> Po
     }
 
     undersides = body.keys().filter(peg => not body.has(beside(peg)[2])).map(point_of)
-    if undersides.first_where(it => it.x % 32 == 16 and has_easy_prop(it, survey, clearings))
+    if undersides.first_where(it => it.x % 32 == 16 and has_easy_prop(it, survey, areas))
         is some(spot) {
       return spot
     }
@@ -236,19 +235,19 @@ fn props_under(body: Set<Int>, props: [Piece]) -> List<Piece> {
   props.filter(it => pegs_in(Box.around(it.to, it.to), margin: 4).any(peg => body.has(peg)))
 }
 
-fn feet_of_prop(mark: Point, survey: Survey, clearings: [Box]) -> List<Point>? {
+fn feet_of_prop(mark: Point, survey: Survey, areas: [Box]) -> List<Point>? {
   feet = try surface(mark.x - 8, mark.x + 8, mark.y - 24, survey)
   shaft = Box.around(Point(mark.x, feet[0].y + 24), Point(mark.x, mark.y - 14))
-  if mark.y - feet[0].y <= 80 and is_roomy(shaft, survey, clearings) { feet } else { none }
+  if mark.y - feet[0].y <= 80 and is_roomy(shaft, survey, areas) { feet } else { none }
 }
 
-fn feet_of_tower(mark: Point, survey: Survey, clearings: [Box]) -> List<Point>? {
+fn feet_of_tower(mark: Point, survey: Survey, areas: [Box]) -> List<Point>? {
   left = min(mark.x / 32 * 32, 1120)
   feet = try surface(left - 8, left + 40, mark.y - 24, survey)
   (bottom, top) = (max(feet[0].y, feet[1].y) + 24, (mark.y - 24) / 32 * 32)
   tower = Box.around(Point(left, bottom), Point(left + 32, top))
   shaft = Box.around(Point(mark.x, top), Point(mark.x, mark.y - 14))
-  has_room = is_roomy(tower, survey, clearings) and is_roomy(shaft, survey, clearings)
+  has_room = is_roomy(tower, survey, areas) and is_roomy(shaft, survey, areas)
   if top >= bottom + 56 and has_room { feet } else { none }
 }
 
@@ -268,14 +267,14 @@ fn surface(left: Int, right: Int, below: Int, survey: Survey) -> List<Point>? {
 
 // Whether there's plenty of room for an upright prop under the mark, and a plain tower under that.
 // Without this, a planner could build nothing and mark everything.
-fn has_easy_prop(mark: Point, survey: Survey, clearings: [Box]) -> Bool {
+fn has_easy_prop(mark: Point, survey: Survey, areas: [Box]) -> Bool {
   left = min(mark.x / 32 * 32, 1120)
   for floor in 0..mark.y - 16 by 32 {
     prop = Box.around(Point(mark.x, floor), Point(mark.x, mark.y - 14))
     tower = Box.around(Point(left, 0), Point(left + 32, floor))
     if mark.y - floor <= 96
-        and is_roomy(prop, survey, clearings)
-        and (floor == 0 or is_roomy(tower, survey, clearings)) {
+        and is_roomy(prop, survey, areas)
+        and (floor == 0 or is_roomy(tower, survey, areas)) {
       return true
     }
   }
@@ -283,8 +282,8 @@ fn has_easy_prop(mark: Point, survey: Survey, clearings: [Box]) -> Bool {
   false
 }
 
-fn is_roomy(box: Box, survey: Survey, clearings: [Box]) -> Bool {
-  pegs_in(box, margin: 4).all(peg => not is_solid(survey, peg)) and clearings.all(area => {
+fn is_roomy(box: Box, survey: Survey, areas: [Box]) -> Bool {
+  pegs_in(box, margin: 4).all(peg => not is_solid(survey, peg)) and areas.all(area => {
     across = max(area.left - box.right, box.left - area.right)
     max(across, max(area.bottom - box.top, box.bottom - area.top)) > 16
   })

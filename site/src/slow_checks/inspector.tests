@@ -54,7 +54,7 @@ pub fn points_on(piece: Piece) -> List<Point> {
 
 pub fn hits(piece: Piece, drawing: Drawing) -> Bool {
   points = points_on(piece)
-  for area in drawing.clearings {
+  for area in drawing.areas {
     if points.any(p => area.left <= p.x <= area.right and area.bottom <= p.y <= area.top) {
       return true
     }

@@ -24,11 +24,11 @@ pub fn after(plan: Plan, tool: Tool, path: [(Int, Int)], is_helium: Bool = false
     else panic("that should change the drawing")
 }
 
-// A wandering line, or now and then a clearing.
+// A wandering line, or now and then an area.
 pub fn scribble(seed: Int) -> Sweep {
   var rng = random.new(seed)
   var x = F64(rng.below(site_width)), y = F64(rng.below(site_height)), heading = rng.float() * 6.28
-  tool: Tool = if rng.below(6) == 0 { :clearing } else { :pen }
+  tool: Tool = if rng.below(6) == 0 { :area } else { :pen }
   var path: List<Point> = [Point(x.to_int_clamped(), y.to_int_clamped())]
   curl = rng.float() * 0.5 - 0.25
   for _ in 0..rng.below(45) {
@@ -51,10 +51,10 @@ pub fn any_sweep(edit rng: Rng, drawing: Drawing) -> Sweep {
     0 => through(:pen, [(left, at.y), (at.x + lean, top), (right, at.y - lean), (left, at.y)])
     1 => through(:pen, [(left, 0), (left + lean, top), (right + lean, top), (right, 0)])
 
-    // A line that joins one stroke to another, a dot, and a clearing under something.
+    // A line that joins one stroke to another, a dot, and an area under something.
     2 => Sweep { tool: :pen, path: List.filled_by(2, _ => near_ink(edit rng, drawing, within: 12)) }
     3 => Sweep { tool: :pen, path: [at] }
-    4 => through(:clearing, [(left, 0), (right, height)])
+    4 => through(:area, [(left, 0), (right, height)])
     5 => Sweep { tool: :eraser, path: [near_ink(edit rng, drawing, within: 4), at] }
     else => scribble(rng.below(1_000_000))
   }
@@ -69,13 +69,13 @@ pub fn landscape(edit rng: Rng) -> Sweep {
   through(:pen, if rng.below(5) == 0 { line + [(site_width, 0), (0, 0), line[0]] } else { line })
 }
 
-// A dot, a dash or a small clearing on one of these pieces, which brings down a part of them.
+// A dot, a dash or a small area on one of these pieces, which brings down a part of them.
 pub fn sweep_at(edit rng: Rng, pieces: [Piece]) -> Sweep {
   at = rng.choice(pieces)?.middle() else return scribble(rng.below(1_000_000))
   (x, y) = (at.x + rng.between(-9, 9), at.y + rng.between(-9, 9))
   far = (x + rng.between(-70, 70), y + rng.between(-70, 70))
   match rng.below(4) {
-    0 => through(:clearing, [(x, y), far])
+    0 => through(:area, [(x, y), far])
     1 => through(:pen, [(x, y), far])
     else => through(:pen, [(x, y)])
   }

@@ -137,8 +137,8 @@ pub fn read_drawing(tab: BrowserTab, picture: Str) -> Drawing {
     }
   })
 
-  clearings = numbers_of_each(tab, picture, "clearing", "d", inside: " > [stroke-dasharray]")
-  Drawing { strokes, clearings: clearings.flat_map(it => boxes_in(it)) }
+  areas = numbers_of_each(tab, picture, "clearing", "d", inside: " > [stroke-dasharray]")
+  Drawing { strokes, areas: areas.flat_map(it => boxes_in(it)) }
 }
 
 pub fn read_picture(tab: BrowserTab, picture: Str) -> Pictured {
