@@ -3,7 +3,7 @@
 import ./drawing { pen_radius }
 import ./geometry { Box, Point }
 import ./silhouette {
-  Cell, Silhouette, cell_at, cell_count, center_of, grain, each_cell_near, grid_width, is_on_ground,
+  Cell, Silhouette, cell_at, cell_count, center_of, each_cell_near, grain, grid_width, is_on_ground,
 }
 
 // A piece is touching the drawing if it's this near a solid cell's center.

@@ -1,6 +1,6 @@
 import ./drawing { Drawing }
 import ./examples { Example }
-import ./planner { Plan }
+import ./plan { Plan }
 import ./slow_checks/inspector { inspect }
 import ./test_helpers/shapes { piece, rectangle, stroke }
 

@@ -5,7 +5,7 @@ import ./chain
 import ./crew { Gang }
 import ./geometry { Point }
 import ./jobs { Job }
-import ./planner { Plan }
+import ./plan { Plan }
 import ./project { Project }
 import ./report { report }
 import ./slow_checks/auditor { audit }

@@ -1,4 +1,4 @@
-import ./planner { Plan }
+import ./plan { Plan }
 import ./slow_checks/auditor { audit }
 import ./slow_checks/engineer { inspect_plan }
 import ./slow_checks/inspector { inspect }

@@ -2,7 +2,7 @@
 import ./drawing { Drawing, Ink, Stroke, pen_radius }
 import ./geometry { Point, Segment }
 import ./pen
-import ./planner { Plan }
+import ./plan { Plan }
 
 const eraser_radius = 8
 

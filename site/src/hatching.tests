@@ -1,7 +1,7 @@
 // Hatching leaves the planner thousands of places to try, and few that a prop can reach.
 // test/hatching.sh limits the work that these take, and `stet profile` times the page's test.
 import test_tabs
-import ./planner { Plan }
+import ./plan { Plan }
 import ./shelf { Sheet }
 import ./test_helpers/doodler { after }
 import ./test_helpers/page { draw, open_saved, says }

@@ -1,6 +1,6 @@
 // What the planner makes of helium.
 import random
-import ./planner { Plan }
+import ./plan { Plan }
 import ./project { Project }
 import ./report { report }
 import ./scaffold { is_clear }

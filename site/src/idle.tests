@@ -1,6 +1,6 @@
 import test_tabs
 import ./bays { Bay, built_bays }
-import ./planner { Plan }
+import ./plan { Plan }
 import ./project { Project }
 import ./test_helpers/doodler { after }
 import ./test_helpers/page { count_of, draw, open_empty, pictured_pieces, says, tally_column }

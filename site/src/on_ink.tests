@@ -1,6 +1,6 @@
 import ./chain
 import ./piece { Piece }
-import ./planner { Plan }
+import ./plan { Plan }
 import ./project { Project }
 import ./slow_checks/inspector { inspect }
 import ./test_helpers/doodler { after }

@@ -5,7 +5,7 @@ import widgets/dialog
 import ./markers { RedMark }
 import ./parts { Miniature }
 import ./picture { Lookouts, Still }
-import ./planner { Plan }
+import ./plan { Plan }
 import ./scenery { margin, picture_height, picture_top, picture_width, road_depth }
 import ./tally { Line, meters_of_pole, tally }
 

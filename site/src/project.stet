@@ -5,7 +5,7 @@ part proofs/project
 import ./crew { Crew }
 import ./drawing { Drawing }
 import ./piece { Piece }
-import ./planner { Plan }
+import ./plan { Plan }
 import ./scaffold { Scaffold, is_clear }
 
 // What the latest change meant for the crew, in pieces.

@@ -2,7 +2,7 @@
 import random
 import test_tabs { BrowserTab }
 import ./geometry { Point }
-import ./planner { Plan }
+import ./plan { Plan }
 import ./test_helpers/doodler { Sweep, after }
 import ./test_helpers/page { count_of, draw, finish, mark_area, open_empty, pictured_pieces, says }
 

@@ -1,5 +1,5 @@
 // The foreman's word on how things stand.
-import ./planner { Plan }
+import ./plan { Plan }
 import ./project { Order, Project, work_ends_with_the_last_piece }
 
 pub type Progress = working | paused | done

@@ -3,7 +3,7 @@ import json { Json }
 import ./drawing { Drawing }
 import ./examples { Example }
 import ./piece { Piece }
-import ./planner { Plan }
+import ./plan { Plan }
 
 const shelf_size = 5
 

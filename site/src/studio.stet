@@ -5,7 +5,7 @@ import ./drawing { Drawing, Ink }
 import ./examples { Example }
 import ./geometry { Point }
 import ./gesture { Gesture, Tool }
-import ./planner { Plan }
+import ./plan { Plan }
 import ./shelf { Sheet, Shelf, is_worth_keeping }
 import ./tally { Part }
 import ./works

@@ -1,7 +1,7 @@
 // The state of the site: the plan, how much of it is standing, and the crew that's putting it up.
 import ./geometry { Point }
 import ./piece { Piece }
-import ./planner { Plan }
+import ./plan { Plan }
 import ./project { Project }
 import ./report { Progress, report }
 

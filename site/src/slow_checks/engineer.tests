@@ -3,7 +3,7 @@
 import ../drawing { Drawing, pen_radius }
 import ../geometry { Box, Point }
 import ../piece { Piece }
-import ../planner { Plan }
+import ../plan { Plan }
 import ../silhouette { Silhouette }
 import ../test_helpers/shapes { in_helium, rectangle, stroke }
 import ./survey { Survey, beside, distance_to_line, peg_at, peg_count, pegs_in, point_of, spacing }

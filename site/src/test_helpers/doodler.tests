@@ -4,7 +4,7 @@ import ../drawing { Drawing }
 import ../geometry { Point, site_height, site_width }
 import ../gesture { Gesture, Tool }
 import ../piece { Piece }
-import ../planner { Plan }
+import ../plan { Plan }
 
 // A press at the first point, and a drag through the rest.
 pub data Sweep { tool: Tool, path: List<Point>, is_helium: Bool = false }

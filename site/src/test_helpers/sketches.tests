@@ -2,7 +2,7 @@
 // what tests ask about in a plan.
 import ../bays { built_bays }
 import ../piece { Kind, Piece }
-import ../planner { Plan }
+import ../plan { Plan }
 import ../scaffold { Scaffold }
 import ../slow_checks/auditor { audit }
 import ../slow_checks/engineer { inspect_plan }
