@@ -1,9 +1,8 @@
 // Finds where a prop or a tower can stand on the drawing.
-import ./balance { Balance }
-import ./bays { Bay }
-import ./geometry { Box, Point, bay_size }
+import ./geometry { Box, Point }
 import ./jobs { arms_reach, can_reach }
 import ./piece { Piece, longest_pole }
+import ./planner { Planner }
 import ./props { ink_by, most_shortfall }
 import ./ropes { Rope, pieces_by, rope_up_to }
 import ./scaffold { Scaffold, is_clear, is_on_top_of_ink, touches_ink, underfoot }
@@ -50,8 +49,9 @@ pub data Footing { pieces: List<Piece>, cost: Int }
 
 // One rope ladder goes up to the ink, for a worker to fix the jacks and the ledger from. A second
 // carries on from that to the ledger. The first is left out if they're within reach already.
-pub fn footing_on(jacks: [Piece], scaffold: Scaffold, balance: Balance) -> Footing? {
-  if not jacks.all(jack => balance.is_firm(underfoot(jack.from))) { return none }
+pub fn footing_on(jacks: [Piece], planner: Planner) -> Footing? {
+  scaffold = planner.scaffold
+  if not jacks.all(jack => planner.balance.is_firm(underfoot(jack.from))) { return none }
   floor = Box.around(jacks[0].to, jacks[1].to)
   nearby = pieces_by(floor.grown_by(arms_reach), scaffold)
   if jacks.any(jack => nearby.any(it => it != jack and it.doubles(jack))) { return none }
@@ -59,7 +59,7 @@ pub fn footing_on(jacks: [Piece], scaffold: Scaffold, balance: Balance) -> Footi
   var footings = List<Footing>()
   for x in floor.left + grain / 2..floor.right by grain {
     if footing_from([], jacks, x, nearby, scaffold) is some(footing) { footings.push(footing) }
-    hook = hook_under(x, floor, scaffold, balance) else continue
+    hook = hook_under(x, floor, planner) else continue
     lower = rope_up_to(hook, nearby, scaffold) else continue
     footings.push(footing_from([lower], jacks, x, nearby, scaffold) else continue)
   }
@@ -69,12 +69,13 @@ pub fn footing_on(jacks: [Piece], scaffold: Scaffold, balance: Balance) -> Footi
 
 // Where a rope ladder could hook on the ink under a floor. On a slope, it may have to hook as high
 // as it can for a worker to reach a corner.
-fn hook_under(x: Int, floor: Box, scaffold: Scaffold, balance: Balance) -> Point? {
+fn hook_under(x: Int, floor: Box, planner: Planner) -> Point? {
+  scaffold = planner.scaffold
   top = try scaffold.bodies.tops_between(x, x).map(center_of).last_where(it => it.y < floor.top)
   aside = min(x - floor.left, floor.right - x)
   stretch = F64(arms_reach * arms_reach - aside * aside).sqrt().floor().to_int_clamped()
   hook = Point(x, max(top.y, floor.top - stretch))
-  if balance.is_firm(hook) and (hook == top or touches_ink(hook, scaffold.drawing)) {
+  if planner.balance.is_firm(hook) and (hook == top or touches_ink(hook, scaffold.drawing)) {
     hook
   } else {
     none

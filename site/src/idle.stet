@@ -10,7 +10,6 @@ import ./sequence { in_building_order }
 
 // Returns whether anything changed. Each turn leaves less scaffolding, so the work always ends.
 pub fn take_down_idle(edit scaffold: Scaffold) -> Bool {
-  claim scaffold.drawing == old scaffold.drawing and scaffold.fill_boxes == old scaffold.fill_boxes
   claim every piece in scaffold.pieces { not is_loose(piece, scaffold.pieces) }
 
   var has_changed = false

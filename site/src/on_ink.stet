@@ -2,12 +2,11 @@
 import ./balance { Balance }
 import ./bays { Bay, Routes, built_bays }
 import ./footings { Footing, drop_from, foot_below, footing_on, jack_under }
-import ./framing
 import ./geometry { Box, Point, bay_size }
-import ./jobs { is_within_reach }
 import ./layout { bays_of }
 import ./piece { Piece }
-import ./props { Aim, aims_at, prop_cost, screw_out }
+import ./planner { Planner }
+import ./props { Aim, Propping, aims_at, prop_cost, screw_out }
 import ./ropes { Access }
 import ./scaffold { Scaffold }
 import ./silhouette { Cell, center_of }
@@ -20,25 +19,17 @@ const cost_of_a_prop = 100
 const cost_of_leaning = 100
 
 // Goes through the drawing a body at a time, since each may be the footing for the next.
-pub fn prop_from_ink(edit scaffold: Scaffold, edit balance: Balance, free: Set<Bay>) {
-  claim scaffold.drawing == old scaffold.drawing and scaffold.fill_boxes == old scaffold.fill_boxes
-
-  failures = balance.failures()
+pub fn prop_from_ink(edit planner: Planner) {
+  failures = planner.balance.failures()
   if failures.is_empty() { return }
 
   // Each turn leaves less that would give way, or gives up on some spots, so the work always ends.
-  var tried = Set<Cell>(), heights = Heights(scaffold, balance, free)
+  var tried = Set<Cell>(), heights = Heights(planner)
   for failing in failures {
-    while balance.is_failing(failing) {
-      spots = balance.carriers(failing).filter(spot => not tried.has(spot))
+    while planner.balance.is_failing(failing) {
+      spots = planner.balance.carriers(failing).filter(spot => not tried.has(spot))
       if spots.is_empty() { break }
-      if not heights.prop_one(
-        spots,
-        edit scaffold,
-        edit balance,
-        (now, spot) => now.relief(spot),
-        _ => true,
-      ) {
+      if not heights.prop_one(spots, edit planner, (now, spot) => now.relief(spot), _ => true) {
         tried.extend(spots)
         break
       }
@@ -47,15 +38,12 @@ pub fn prop_from_ink(edit scaffold: Scaffold, edit balance: Balance, free: Set<B
 }
 
 // Gives a part that would slide a prop that's upright or leans the other way, if one can reach.
-pub fn stop_slide(slide: Slide, edit scaffold: Scaffold, edit balance: Balance, free: Set<Bay>) {
-  claim scaffold.drawing == old scaffold.drawing and scaffold.fill_boxes == old scaffold.fill_boxes
-
-  bodies = copy scaffold.bodies
-  var heights = Heights(scaffold, balance, free)
+pub fn stop_slide(slide: Slide, edit planner: Planner) {
+  bodies = copy planner.scaffold.bodies
+  var heights = Heights(planner)
   _ = heights.prop_one(
     slide.spots,
-    edit scaffold,
-    edit balance,
+    edit planner,
     (_, _) => 1,
     aim => {
       aim.lean != slide.lean and (aim.bay is not none or bodies.body_near(aim.foot) != slide.body)
@@ -67,36 +55,34 @@ pub fn stop_slide(slide: Slide, edit scaffold: Scaffold, edit balance: Balance, 
 type Heights {
   free: Set<Bay>,
   // The two jacks for each of those bays that's just above ink, firm or not.
-  jacks: Map<Bay, List<Piece>>,
+  jacks: Map<Bay, List<Piece>> = Map(),
   footings: Map<Bay, Footing> = Map(),
-  routes: Routes,
+  routes: Routes = Routes(Set(), Set()),
 }
 
-fn Heights.new(scaffold: Scaffold, balance: Balance, all_free: Set<Bay>) -> Heights {
-  from_ground = Routes(all_free, Set())
-  free = Set.of(all_free.keys().filter(bay => from_ground.cost_to(bay) is none))
-  var heights = Heights { free, jacks: Map(), routes: from_ground }
+fn Heights.new(planner: Planner) -> Heights {
+  free = Set.of(planner.free.keys().filter(bay => planner.routes.cost_to(bay) is none))
+  var heights = Heights { free }
   for bay in free {
     if free.has(bay.moved(0, -1)) { continue }
-    left = jack_under(bay.corner(0, 0), scaffold) else continue
-    heights.jacks[bay] = [left, jack_under(bay.corner(1, 0), scaffold) else continue]
+    left = jack_under(bay.corner(0, 0), planner.scaffold) else continue
+    heights.jacks[bay] = [left, jack_under(bay.corner(1, 0), planner.scaffold) else continue]
   }
 
-  heights.survey(scaffold, balance)
+  heights.survey(planner)
   heights
 }
 
 // A route starts in a bay that has a deck already, or on a new footing.
-fn Heights.survey(edit self, scaffold: Scaffold, balance: Balance) {
+fn Heights.survey(edit self, planner: Planner) {
+  scaffold = planner.scaffold
   built = built_bays(scaffold)
   decked = scaffold.pieces.filter(it => it.kind == :deck).flat_map(bays_of)
   for jack in scaffold.pieces.filter(it => it.kind == :jack) { @give_way_to(jack) }
   var starts = Map.of(decked.filter(bay => built.has(bay) and @free.has(bay)), bay => (bay, 0))
   for bay, jacks in @jacks {
     if starts.has(bay) or not @free.has(bay) { continue }
-    if not @footings.has(bay) {
-      @footings[bay] = footing_on(jacks, scaffold, balance) else continue
-    }
+    if not @footings.has(bay) { @footings[bay] = footing_on(jacks, planner) else continue }
 
     starts[bay] = @footings[bay].cost
   }
@@ -131,73 +117,49 @@ fn Choice.cost(self) -> Int {
 fn Heights.prop_one(
   edit self,
   spots: [Cell],
-  edit scaffold: Scaffold,
-  edit balance: Balance,
+  edit planner: Planner,
   good: fn(Balance, Cell) -> Int,
   suits: fn(Aim) -> Bool,
 ) -> Bool {
-  claim scaffold.drawing == old scaffold.drawing and scaffold.fill_boxes == old scaffold.fill_boxes
-
   // Most spots have nothing to stand a prop on, so only the others are weighed up.
-  stands = spots.flat_map(spot => stands_under(spot, scaffold, balance))
+  stands = spots.flat_map(spot => stands_under(spot, planner))
   on_bays = spots.flat_map(spot => @from_bays(spot))
   in_reach = Set.of((stands + on_bays).map(it => it.spot))
-  worth = Map.of(in_reach.keys(), spot => (spot, good(balance, spot)))
-  choices = with_access(stands.filter(it => worth[it.spot] > 0), scaffold, balance)
+  worth = Map.of(in_reach.keys(), spot => (spot, good(planner.balance, spot)))
+  choices = with_access(stands.filter(it => worth[it.spot] > 0), planner)
     + on_bays.filter(it => worth[it.spot] > 0)
   var refused = Set<Bay>()
   for choice in choices.sorted_by(it => 1000 * it.cost() / worth[it.spot]) {
+    (scaffold, balance) = (planner.scaffold, planner.balance)
     if not suits(choice.aim) { continue }
     if choice.aim.bay is some(bay) and refused.has(bay) { continue }
     prop = screw_out(placed(choice, scaffold) else continue, scaffold) else continue
     held = scaffold.bodies.contact(prop.to) else continue
     if not balance.is_one_body(held, choice.spot) or good(balance, held) == 0 { continue }
     if scaffold.pieces.any(it => it.doubles(prop)) { continue }
-
-    if @with_prop(prop, choice.aim.bay, scaffold, balance) is some(extended) {
-      @forget_footings_by(extended.pieces[scaffold.pieces.size..])
-      scaffold = extended
-      balance.hold([held])
-      @survey(scaffold, balance)
-      return true
-    }
-
+    if @put_up(Propping { prop, held, bay: choice.aim.bay }, edit planner) { return true }
     if choice.aim.bay is some(bay) { refused.add(bay) }
   }
 
   false
 }
 
-// The scaffold with this prop and all that it needs, if the rules allow them and the crew can fix
-// them.
-fn Heights.with_prop(
-  self,
-  prop: Piece,
-  bay: Bay?,
-  scaffold: Scaffold,
-  balance: Balance,
-) -> Scaffold? {
-  claim if result is some(it) {
-    it.drawing == scaffold.drawing and it.fill_boxes == scaffold.fill_boxes
-  }
-
-  var extended = copy scaffold
-  if bay is some(under) {
-    path = @routes.path_to(under)
-    if @footings.get(path[0]) is some(footing) { extended.salvage(footing.pieces) }
-    framing.build(edit extended, path, @free)
+// Adds a prop and all that it needs, if the rules allow them and the crew can fix them.
+fn Heights.put_up(edit self, propping: Propping, edit planner: Planner) -> Bool {
+  (size, foot) = (copy planner.scaffold.pieces.size, propping.prop.from)
+  var access = List<Piece>(), path = List<Bay>()
+  if propping.bay is some(bay) {
+    path = @routes.path_to(bay)
+    if @footings.get(path[0]) is some(footing) { access = copy footing.pieces }
   } else {
-    access = Access(Box.around(prop.from, prop.from), scaffold, balance)
-    extended.salvage((try access.ropes_to(prop.from)).map(rope => rope.piece))
+    ropes = Access(Box.around(foot, foot), planner).ropes_to(foot) else return false
+    access = ropes.map(rope => rope.piece)
   }
 
-  if not extended.add(prop) { return none }
-  pieces = extended.pieces
-  is_in_reach = every i in scaffold.pieces.size..pieces.size {
-    is_within_reach(pieces[i], pieces[..i])
-  }
-
-  if is_in_reach { extended } else { none }
+  if not planner.put_up_on_ink(propping, access, path, @free) { return false }
+  @forget_footings_by(planner.scaffold.pieces[size..])
+  @survey(planner)
+  true
 }
 
 fn Heights.from_bays(self, spot: Cell) -> List<Choice> {
@@ -207,22 +169,22 @@ fn Heights.from_bays(self, spot: Cell) -> List<Choice> {
 }
 
 // The props on the ink itself whose feet a worker can get to, with the cost of that added.
-fn with_access(choices: [Choice], scaffold: Scaffold, balance: Balance) -> List<Choice> {
-  access = Access(Box.enclosing(choices.map(it => it.aim.foot)) else return [], scaffold, balance)
+fn with_access(choices: [Choice], planner: Planner) -> List<Choice> {
+  access = Access(Box.enclosing(choices.map(it => it.aim.foot)) else return [], planner)
   choices.filter_map(choice => {
     cost = choice.aim.cost + (try access.ropes_to(choice.aim.foot)).sum(rope => rope.cost)
     Choice { ..choice, aim: Aim { ..choice.aim, cost } }
   })
 }
 
-fn stands_under(spot: Cell, scaffold: Scaffold, balance: Balance) -> List<Choice> {
+fn stands_under(spot: Cell, planner: Planner) -> List<Choice> {
   top = center_of(spot)
   [0, -1, 1].filter_map(lean => {
     // One that leans through the corners of the bays would be in the way of their braces.
     if lean != 0 and (top.x - lean * top.y) % bay_size == 0 { return none }
-    rise = try drop_from(top, lean, scaffold)
+    rise = try drop_from(top, lean, planner.scaffold)
     foot = Point(top.x - lean * rise, top.y - rise)
-    if not balance.is_firm(foot) { return none }
+    if not planner.balance.is_firm(foot) { return none }
     Choice { spot, aim: Aim { foot, lean, rise, bay: none, cost: prop_cost(lean, rise) } }
   })
 }

@@ -1,6 +1,7 @@
 import random
+import ./bays { built_bays }
 import ./drawing { Stroke, pen_radius }
-import ./geometry { Box, site_height, site_width }
+import ./geometry { Box, bay_size, site_height, site_width }
 import ./pen
 import ./project { Project }
 import ./slow_checks/auditor { audit, on_poles }
@@ -223,10 +224,9 @@ fn spared(plan: Plan, earlier: [Piece]) -> Scaffold {
 
 // The plan as it would be if nothing came down for being idle.
 fn with_nothing_taken_down(plan: Plan, earlier: [Piece]) -> (List<Piece>, List<Point>) {
-  var scaffold = spared(plan, earlier)
-  var balance = scaffold.balance()
-  add_props(edit scaffold, edit balance, free_bays(scaffold))
-  (scaffold.pieces, balance.red_marks())
+  var planner = Planner(spared(plan, earlier))
+  add_props(edit planner)
+  (planner.scaffold.pieces, planner.balance.red_marks())
 }
 
 fn audit_change(earlier: [Piece], plan: Plan) {

@@ -1,9 +1,9 @@
 // Chooses where a screw prop should meet an overhang, and what it should stand on.
 import ./bays { Bay, Routes }
-import ./bodies { Bodies }
-import ./drawing { Drawing, pen_radius }
+import ./drawing { Drawing }
 import ./geometry { Box, Point, bay_size }
 import ./piece { Piece, longest_pole }
+import ./planner { Planner }
 import ./scaffold { Scaffold, falls_short, is_clear }
 import ./silhouette { Cell, center_of }
 
@@ -23,13 +23,13 @@ pub data Aim { foot: Point, lean: Int, rise: Int, bay: Bay?, cost: Int }
 // that called for it, and `helps` says whether holding a cell would do what's wanted.
 pub fn best_propping(
   spots: [Cell],
-  routes: Routes,
-  scaffold: Scaffold,
+  planner: Planner,
   helps: fn(Cell) -> Bool,
   is_for_a_margin: Bool = false,
   unwanted_lean: Int? = none,
 ) -> Propping? {
-  var aims = spots.flat_map(spot => aims_at(center_of(spot), routes))
+  scaffold = planner.scaffold
+  var aims = spots.flat_map(spot => aims_at(center_of(spot), planner.routes))
   aims.retain(aim => unwanted_lean != aim.lean)
   if scaffold.drawing.is_over_area(center_of(spots[0]))
       and scaffold.bodies.has_open_drop(spots[0]) {

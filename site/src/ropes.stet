@@ -1,9 +1,9 @@
 // Chooses the rope ladders that get a worker to a place on the drawing. They cover the drawing, so
 // each has a cost, which favors few and short ones.
-import ./balance { Balance }
 import ./geometry { Box, Point, site_width }
 import ./jobs { arms_reach, can_reach }
 import ./piece { Kind, Piece }
+import ./planner { Planner }
 import ./scaffold { Scaffold, is_clear }
 import ./silhouette { center_of }
 
@@ -19,12 +19,12 @@ pub data Rope { piece: Piece, cost: Int }
 // there already, and `offers` are the rope ladders that could be added, with the cheapest first.
 pub type Access { posts: List<Piece>, offers: List<Rope> }
 
-pub fn Access.new(box: Box, scaffold: Scaffold, balance: Balance) -> Access {
-  around = box.grown_by(arms_reach)
+pub fn Access.new(box: Box, planner: Planner) -> Access {
+  (scaffold, around) = (planner.scaffold, box.grown_by(arms_reach))
   nearby = pieces_by(around, scaffold)
   offers = scaffold.bodies.tops_between(around.left, around.right)
     .map(center_of)
-    .filter(hook => hook.y >= around.bottom and balance.is_firm(hook))
+    .filter(hook => hook.y >= around.bottom and planner.balance.is_firm(hook))
     .filter_map(hook => rope_up_to(hook, nearby, scaffold))
 
   posts = nearby.filter(it => it.kind is :deck | :rope and it.to.y >= around.bottom)

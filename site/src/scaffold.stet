@@ -36,6 +36,8 @@ pub type Scaffold {
   // No piece hides another or is there twice, so each one that's counted can be seen.
   claim every i, piece in @pieces { is_new(piece, @pieces[..i]) }
   claim every piece: Piece { @pieces.count_of(piece) <= 1 }
+  // Pieces come and go, but the drawing that they're checked against stays the same.
+  claim every method { @drawing == old @drawing and @fill_boxes == old @fill_boxes }
 
 pub fn Scaffold.new(take drawing: Drawing, take fill_boxes: List<Box> = []) -> Scaffold {
   claim result.pieces.is_empty() and result.drawing == drawing and result.fill_boxes == fill_boxes
@@ -45,10 +47,13 @@ pub fn Scaffold.new(take drawing: Drawing, take fill_boxes: List<Box> = []) -> S
 }
 
 pub fn Scaffold.take_down(edit self) {
-  claim @pieces.is_empty() and @drawing == old @drawing and @fill_boxes == old @fill_boxes
+  claim @pieces.is_empty()
 
   @pieces.clear()
 }
+
+// Takes down the latest pieces, and leaves this many.
+pub fn Scaffold.take_down_to(edit self, size: Size) { @pieces.truncate(size) }
 
 pub fn Scaffold.balance(self) -> Balance { Balance(@bodies, pieces: @pieces) }
 
@@ -153,7 +158,6 @@ pub fn Scaffold.accepts(self, piece: Piece) -> Bool {
 pub fn Scaffold.add(edit self, piece: Piece) -> ignorable Bool {
   claim result == old @accepts(piece)
   claim @pieces == if result { old @pieces + [piece] } else { old @pieces }
-  claim @drawing == old @drawing and @fill_boxes == old @fill_boxes
 
   if not @accepts(piece) { return false }
   @pieces.push(piece)
@@ -164,7 +168,6 @@ pub fn Scaffold.add(edit self, piece: Piece) -> ignorable Bool {
 // the pieces that the new ink crosses, and all that depended on them.
 pub fn Scaffold.salvage(edit self, pieces: [Piece]) {
   claim every piece in @pieces { old @pieces.has(piece) or pieces.has(piece) }
-  claim @drawing == old @drawing and @fill_boxes == old @fill_boxes
 
   for piece in pieces { @add(piece) }
 }
