@@ -1,10 +1,10 @@
 // Finds where a prop or a tower can stand on the drawing.
-import ./geometry { Box, Point }
+import ./geometry { Box, Point, bay_size }
 import ./jobs { arms_reach, can_reach }
 import ./piece { Piece, longest_pole }
 import ./planner { Planner }
 import ./props { ink_by, most_shortfall }
-import ./ropes { Rope, pieces_by, rope_up_to }
+import ./ropes { Rope, elbow_room, pieces_by, rope_up_to }
 import ./scaffold { Scaffold, is_clear, is_on_top_of_ink, touches_ink, underfoot }
 import ./silhouette { cell_at, center_of, grain }
 
@@ -46,6 +46,10 @@ pub fn jack_under(corner: Point, scaffold: Scaffold) -> Piece? {
 // The pieces that give a bay a floor on two jacks, and a way up to it, in the order that they go
 // up.
 pub data Footing { pieces: List<Piece>, cost: Int }
+
+// A footing only depends on the pieces that are within this many columns of its bay. They're the
+// ones that a worker could reach it from, or that a rope ladder there would hide.
+pub const footing_range = (arms_reach + elbow_room).ceil_div(bay_size)
 
 // One rope ladder goes up to the ink, for a worker to fix the jacks and the ledger from. A second
 // carries on from that to the ledger. The first is left out if they're within reach already.

@@ -30,7 +30,7 @@ fn from_ground(free: Set<Bay>, scaffold: Scaffold) -> Routes { Routes(free, buil
 
 // Builds from the ground out to a prop, and adds it. Returns false if the rules refuse the prop.
 pub fn Planner.put_up(edit self, propping: Propping) -> ignorable Bool {
-  if propping.bay is some(bay) {
+  if propping.base is :top_of(bay) {
     framing.build(edit @scaffold, @routes.path_to(bay), @free)
     @routes = from_ground(@free, @scaffold)
   }

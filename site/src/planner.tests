@@ -11,7 +11,7 @@ const dot_over_block = Drawing {
 const rope = piece(:rope, 180, 0, 180, 104)
 
 fn up_to(height: Int) -> Propping {
-  Propping { prop: piece(:prop, 200, 105, 200, height), held: cell_at(Point(198, 150)), bay: none }
+  Propping { prop: piece(:prop, 200, 105, 200, height), held: cell_at(Point(198, 150)), base: :ink }
 }
 
 test "a prop that goes up is in both the scaffold and the balance" {

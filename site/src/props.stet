@@ -13,11 +13,14 @@ pub const most_shortfall = 12
 // An overhang that would just about hold is worth a tower or a bracket, but not a long bridge.
 const most_for_a_margin = 500
 
-// A prop, the cell that it holds, and the bay whose top it stands on unless it's on the ground.
-pub data Propping { prop: Piece, held: Cell, bay: Bay? }
+// What a prop stands on.
+pub type Base = ground | top_of(Bay) | ink
+
+// A prop, and the cell that it holds.
+pub data Propping { prop: Piece, held: Cell, base: Base }
 
 // `lean` is -1, 0 or 1, and `rise` is the height of the overhang above the foot.
-pub data Aim { foot: Point, lean: Int, rise: Int, bay: Bay?, cost: Int }
+pub data Aim { foot: Point, lean: Int, rise: Int, base: Base, cost: Int }
 
 // The cheapest way to prop one of these spots, which are all on one body. The first spot is the one
 // that called for it, and `helps` says whether holding a cell would do what's wanted.
@@ -41,18 +44,22 @@ pub fn best_propping(
   }
 
   for aim in aims {
-    prop = screw_out(aim, scaffold) else continue
-    held = scaffold.bodies.contact(prop.to) else continue
-    if helps(held) and not scaffold.pieces.any(it => it.doubles(prop)) {
-      return Propping { prop, held, bay: aim.bay }
-    }
+    if aim.propping(scaffold, helps) is some(propping) { return propping }
   }
 
   none
 }
 
+// The prop that this aim gives, if it holds a cell that `helps` and lies along no other piece.
+pub fn Aim.propping(self, scaffold: Scaffold, helps: fn(Cell) -> Bool) -> Propping? {
+  prop = try screw_out(self, scaffold)
+  held = try scaffold.bodies.contact(prop.to)
+  if not helps(held) or scaffold.pieces.any(it => it.doubles(prop)) { return none }
+  Propping { prop, held, base: @base }
+}
+
 fn is_on_bridge(aim: Aim, drawing: Drawing) -> Bool {
-  aim.bay is some(bay) and drawing.is_over_area(bay.center())
+  aim.base is :top_of(bay) and drawing.is_over_area(bay.center())
 }
 
 // A prop can stand on the ground, or anywhere along the top of a bay that can be reached, though
@@ -66,11 +73,12 @@ pub fn aims_at(spot: Point, routes: Routes) -> List<Aim> {
       foot = Point(x, level * bay_size)
       if foot.x != x or takes_place_of_brace(foot, lean, rise, routes) { continue }
 
-      bay = if level > 0 { some(Bay { column: x / bay_size, level: level - 1 }) } else { none }
-      route_cost = if bay is some(under) { routes.cost_to(under) else continue } else { 0 }
+      base: Base =
+        if level == 0 { :ground } else { :top_of(Bay { column: x / bay_size, level: level - 1 }) }
+      route_cost = if base is :top_of(bay) { routes.cost_to(bay) else continue } else { 0 }
       off_center = (x % bay_size - bay_size / 2).abs()
       cost = route_cost + prop_cost(lean, rise) + off_center / 4
-      aims.push(Aim { foot, lean, rise, bay, cost })
+      aims.push(Aim { foot, lean, rise, base, cost })
     }
   }
 
@@ -89,7 +97,7 @@ fn takes_place_of_brace(foot: Point, lean: Int, rise: Int, routes: Routes) -> Bo
 pub fn prop_cost(lean: Int, rise: Int) -> Int { rise * rise * (1 + lean.abs()) / 50 }
 
 // Lengthens a prop until it meets the ink. It's no use if an area stops it first.
-pub fn screw_out(aim: Aim, scaffold: Scaffold) -> Piece? {
+fn screw_out(aim: Aim, scaffold: Scaffold) -> Piece? {
   drawing =
     ink_by(aim.foot, Point(aim.foot.x + aim.lean * aim.rise, aim.foot.y + aim.rise), scaffold)
   var longest: Piece? = none

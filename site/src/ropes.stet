@@ -11,7 +11,7 @@ import ./silhouette { center_of }
 const cost_of_a_rope = 80
 
 // A rope ladder that's nearer than this to an upright piece hides some of it.
-const elbow_room = 7
+pub const elbow_room = 7
 
 pub data Rope { piece: Piece, cost: Int }
 
