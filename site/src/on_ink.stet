@@ -9,7 +9,6 @@ import ./props { Aim, aims_at, prop_cost }
 import ./ropes { Access }
 import ./scaffold { Scaffold }
 import ./silhouette { Cell, center_of }
-import ./sliding { Slide }
 
 // What any prop costs, so that one which carries a lot is better than two which carry a little.
 const cost_of_a_prop = 100
@@ -48,17 +47,6 @@ fn best_value_first(choices: [Choice], balance: Balance) -> List<Choice> {
   spots = Set.of(choices.map(it => it.spot))
   relief = Map.of(spots.keys(), spot => (spot, balance.relief(spot)))
   choices.filter(it => relief[it.spot] > 0).sorted_by(it => thousandths * it.cost / relief[it.spot])
-}
-
-// Gives a part that would slide a prop that's upright or leans the other way, if one can reach.
-pub fn stop_slide(slide: Slide, edit planner: Planner) {
-  var heights = Heights(planner)
-  choices = choices_at(slide.spots, heights, planner).filter(it => {
-    is_strut = it.place is :on_ink(foot) and planner.scaffold.bodies.body_near(foot) == slide.body
-    it.lean != slide.lean and not is_strut
-  })
-
-  put_up_first(choices.sorted_by(it => it.cost), edit heights, edit planner, (_, _) => true)
 }
 
 // A way to prop a spot without the ground.

@@ -5,13 +5,12 @@ import ./geometry { Point }
 import ./idle { is_loose }
 import ./jobs { is_within_reach }
 import ./on_ground { prop_flanks, prop_overhangs }
-import ./on_ink { prop_from_ink, stop_slide }
+import ./on_ink { prop_from_ink }
 import ./piece { Piece }
 import ./planner { Planner }
-import ./props { best_propping }
 import ./scaffold { Scaffold, can_clamp, is_supported }
 import ./silhouette { Fill, Silhouette }
-import ./sliding { slides }
+import ./sliding { stop_slides }
 
 // `red_marks` are the overhangs that no prop could reach.
 pub type Plan {
@@ -127,18 +126,5 @@ fn clear_stubs(edit scaffold: Scaffold) {
     if useful.size == scaffold.pieces.size { return }
     scaffold.take_down()
     scaffold.salvage(useful)
-  }
-}
-
-fn stop_slides(edit planner: Planner) {
-  for slide in slides(planner.scaffold) {
-    best = best_propping(
-      slide.spots,
-      planner,
-      held => planner.balance.is_one_body(held, slide.spots[0]),
-      unwanted_lean: slide.lean,
-    )
-    is_stopped = best is some(propping) and planner.put_up(propping)
-    if not is_stopped { stop_slide(slide, edit planner) }
   }
 }

@@ -1,5 +1,6 @@
 import ./drawing { Drawing, Stroke }
-import ./geometry { Box }
+import ./geometry { Box, Point }
+import ./piece { Piece }
 import ./plan { Plan }
 import ./test_helpers/shapes { rectangle, stroke }
 import ./test_helpers/sketches { all_of, checked, drawn }
