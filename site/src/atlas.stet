@@ -1,4 +1,5 @@
-// Finds the ink that's near a place, without going through all the rest.
+// Finds the ink that's near a place, without going through all the rest. Use `near` to judge a
+// piece, and `cropped` to search for one.
 import ./drawing { Drawing, Stroke }
 import ./geometry { Box, Point, bay_size, columns, levels }
 
@@ -40,7 +41,8 @@ fn join(edit passages: List<Passage>, more: Passage) {
   (passage.first, passage.last) = (min(passage.first, more.first), max(passage.last, more.last))
 }
 
-// The drawing without most of the ink that stays out of the box. No stroke is cut in two.
+// The drawing without most of the ink that stays out of the box. No stroke is cut in two, so a rule
+// says just the same about what's in the box as it would with the whole drawing.
 pub fn Atlas.near(self, box: Box) -> Drawing {
   var passages = List<Passage>()
   each_square_of(box, square => for passage in @squares[square] { join(edit passages, passage) })
@@ -54,4 +56,36 @@ pub fn Atlas.near(self, box: Box) -> Drawing {
   })
 
   Drawing { strokes, areas: @drawing.areas }
+}
+
+// Just the stretches of ink that come into the box. It takes longer than `near`, which pays when
+// there are many pieces to try there. A stroke that leaves and comes back is cut in two, so a
+// search may miss a foot that only the whole stroke would hold.
+pub fn Atlas.cropped(self, box: Box) -> Drawing { crop(@near(box), box) }
+
+fn crop(drawing: Drawing, box: Box) -> Drawing {
+  var strokes = List<Stroke>()
+  for stroke in drawing.strokes {
+    var start = 0
+    for end in 1..=stroke.points.size {
+      if end < stroke.points.size and comes_into(box, stroke.points[end - 1], stroke.points[end]) {
+        continue
+      }
+
+      if end - start >= 2 {
+        strokes.push(Stroke { ..stroke, points: stroke.points[start..end] })
+      }
+
+      start = end
+    }
+  }
+
+  Drawing { strokes, areas: drawing.areas }
+}
+
+fn comes_into(box: Box, a: Point, b: Point) -> Bool {
+  (a.x >= box.left or b.x >= box.left)
+    and (a.x <= box.right or b.x <= box.right)
+    and (a.y >= box.bottom or b.y >= box.bottom)
+    and (a.y <= box.top or b.y <= box.top)
 }

@@ -18,7 +18,21 @@ test "no ink that comes into a box is left out of what's near it" (seed: u32, bo
 
   atlas = Atlas(drawing)
   for box in boxes {
-    (found, all) = (atlas.near(box).cropped(box), drawing.cropped(box))
+    (found, all) = (atlas.cropped(box), crop(drawing, box))
     expect Set.of(found.strokes) == Set.of(all.strokes) and found.areas == all.areas
   }
+}
+
+test "a cropped drawing has the stretches that come into the box, and no join between them" {
+  zigzag =
+    stroke([(0, 0), (40, 0), (60, 0), (60, 90), (70, 90), (80, 90), (80, 0), (200, 0), (300, 0)])
+  cropped = crop(Drawing { strokes: [zigzag] }, Box { left: 50, bottom: 0, right: 100, top: 20 })
+  expect cropped.strokes
+    == [stroke([(40, 0), (60, 0), (60, 90)]), stroke([(80, 90), (80, 0), (200, 0)])]
+}
+
+test "a stretch of helium is still helium when it's cropped" {
+  line = in_helium(stroke([(0, 0), (40, 0), (60, 0), (200, 0), (300, 0)]))
+  cropped = crop(Drawing { strokes: [line] }, Box { left: 50, bottom: 0, right: 100, top: 20 })
+  expect cropped.strokes == [in_helium(stroke([(40, 0), (60, 0), (200, 0)]))]
 }

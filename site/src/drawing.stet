@@ -42,34 +42,6 @@ pub fn Drawing.is_over_area(self, point: Point) -> Bool {
   @areas.any(box => box.left <= point.x <= box.right and box.top <= point.y)
 }
 
-// Just the stretches of ink that come into the box, for asking many questions about one place.
-pub fn Drawing.cropped(self, box: Box) -> Drawing {
-  var strokes = List<Stroke>()
-  for stroke in @strokes {
-    var start = 0
-    for end in 1..=stroke.points.size {
-      if end < stroke.points.size and comes_into(box, stroke.points[end - 1], stroke.points[end]) {
-        continue
-      }
-
-      if end - start >= 2 {
-        strokes.push(Stroke { ..stroke, points: stroke.points[start..end] })
-      }
-
-      start = end
-    }
-  }
-
-  Drawing { strokes, areas: @areas }
-}
-
-fn comes_into(box: Box, a: Point, b: Point) -> Bool {
-  (a.x >= box.left or b.x >= box.left)
-    and (a.x <= box.right or b.x <= box.right)
-    and (a.y >= box.bottom or b.y >= box.bottom)
-    and (a.y <= box.top or b.y <= box.top)
-}
-
 // The part of the stroke that ends at this point.
 pub fn Stroke.segment(self, end: Int) -> Segment {
   require 1 <= end < @points.size

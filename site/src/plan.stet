@@ -8,7 +8,7 @@ import ./on_ground { prop_flanks, prop_overhangs }
 import ./on_ink { prop_from_ink }
 import ./piece { Piece }
 import ./planner { Planner }
-import ./scaffold { Scaffold, can_clamp, is_supported }
+import ./scaffold { Scaffold, can_clamp, grip_of, is_supported }
 import ./silhouette { Fill, Silhouette }
 import ./sliding { stop_slides }
 
@@ -96,7 +96,7 @@ fn restore(edit scaffold: Scaffold, earlier: [Piece]) {
 
     clear_stubs(edit scaffold)
     is_any_late = earlier.any(it => {
-      it.kind is :prop | :jack | :rope
+      grip_of(it) is not none
         and scaffold.accepts(it)
         and not is_supported(it, scaffold.pieces)
     })

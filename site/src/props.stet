@@ -111,8 +111,8 @@ fn screw_out(aim: Aim, scaffold: Scaffold) -> Piece? {
   if falls_short(try longest, drawing) { none } else { longest }
 }
 
-// All of the drawing that could matter to a prop or a jack between two points.
+// All of the drawing that could matter to a prop or a jack between two points. Each search
+// tries a dozen lengths against it.
 pub fn ink_by(a: Point, b: Point, scaffold: Scaffold) -> Drawing {
-  box = Box.around(a, b).grown_by(most_shortfall)
-  scaffold.atlas.near(box).cropped(box)
+  scaffold.atlas.cropped(Box.around(a, b).grown_by(most_shortfall))
 }

@@ -90,20 +90,32 @@ pub fn is_supported(piece: Piece, pieces: [Piece]) -> Bool {
 }
 
 fn is_on_firm_ink(piece: Piece, pieces: [Piece], drawing: Drawing, bodies: Frozen<Bodies>) -> Bool {
-  grips_ink(piece, pieces, drawing) and is_firm_on(pieces, grip_of(piece), bodies)
+  grip = grip_of(piece) else return false
+  grips_ink(piece, pieces, drawing) and is_firm_on(pieces, grip, bodies)
 }
 
-// Whether the drawing would hold this piece, if it were firm at the piece's grip.
-pub fn grips_ink(piece: Piece, pieces: [Piece], drawing: Drawing) -> Bool {
+// The point where ink has to be firm to hold this piece, if it's of a kind that ink can hold.
+pub fn grip_of(piece: Piece) -> Point? {
   match piece.kind {
-    :prop | :jack => is_on_top_of_ink(piece.from, drawing)
-    :rope => has_way_in(piece, pieces) and touches_ink(piece.to, drawing)
-    else => false
+    :prop | :jack => underfoot(piece.from)
+    :rope => piece.to
+    else => none
   }
 }
 
-pub fn grip_of(piece: Piece) -> Point {
-  if piece.kind == :rope { piece.to } else { underfoot(piece.from) }
+// The ink that holds a piece is no further than this from its grip. A foot is one touching distance
+// above its grip, and may touch ink that's another beyond it.
+pub const grip_range = 2 * touching_distance
+
+// Whether the drawing would hold a piece that has a grip, if it were firm there.
+pub fn grips_ink(piece: Piece, pieces: [Piece], drawing: Drawing) -> Bool {
+  require grip_of(piece) is not none
+
+  if piece.kind == :rope {
+    has_way_in(piece, pieces) and touches_ink(piece.to, drawing)
+  } else {
+    is_on_top_of_ink(piece.from, drawing)
+  }
 }
 
 // A foot has to have the stroke under it, and not just beside it.

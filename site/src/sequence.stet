@@ -4,7 +4,7 @@ import ./balance { Balance }
 import ./geometry { Box }
 import ./jobs { arms_reach, is_within_reach }
 import ./piece { Piece }
-import ./scaffold { Scaffold, grip_of, grips_ink, is_supported, touching_distance }
+import ./scaffold { Scaffold, grip_of, grip_range, grips_ink, is_supported }
 
 // Returns the pieces in an order that the crew can follow on this site, and those that it can't put
 // up at all.
@@ -49,10 +49,10 @@ fn Sequence.add(edit self, piece: Piece, site: Scaffold) -> Bool {
   true
 }
 
-// A piece may be tried many times before its ink is firm, so that's asked first.
+// This is a Scaffold's own test, made quicker. A piece may be tried many times before its ink is
+// firm, so that's asked first, and the ink near its grip is only looked up once it is.
 fn Sequence.is_on_firm_ink(self, piece: Piece, at_start: [Piece], site: Scaffold) -> Bool {
-  grip = grip_of(piece)
-  if piece.kind is not :prop | :jack | :rope or not @balance.is_firm(grip) { return false }
-  around = Box.around(grip, grip).grown_by(2 * touching_distance)
-  grips_ink(piece, at_start, site.atlas.near(around))
+  grip = grip_of(piece) else return false
+  @balance.is_firm(grip)
+    and grips_ink(piece, at_start, site.atlas.near(Box.around(grip, grip).grown_by(grip_range)))
 }

@@ -31,7 +31,7 @@ pub proof fn nothing_hangs_in_the_air(scaffold: Scaffold, index: Size) {
     if piece.kind == :rope {
       prove has_way_in(piece, earlier)
     } else {
-      prove grip_of(piece) == underfoot(piece.from)
+      prove grip_of(piece) == some(underfoot(piece.from))
       prove is_held_on_both_sides(underfoot(piece.from), earlier, scaffold.bodies.value)
     }
   }
