@@ -3,39 +3,52 @@ import ./balance { Balance }
 import ./geometry { bay_size }
 import ./planner { Planner }
 import ./props { best_propping }
-import ./silhouette { Cell, grain, grid_width }
+import ./silhouette { Cell, center_of }
 
-// Spots that are within this many cells of each other are tried together.
-const nearness = bay_size / grain
-
+// Each turn adds a prop or gives up on a spot, so the work always ends.
 pub fn prop_overhangs(edit planner: Planner) {
-  // Each turn adds a prop or gives up on a spot, so the work always ends.
-  var tried = Set<Cell>(), waiting = untried(planner.balance, tried)
-  while waiting.first() is some(lowest) {
-    // They're in order, so only the first few can be near the lowest.
+  var tried = Set<Cell>()
+  loop {
+    waiting = untried(planner.balance, tried)
+    if waiting.is_empty() { return }
+    prop_lowest(waiting, edit tried, edit planner)
+  }
+}
+
+// Tries the lowest spot with its neighbors, and then the next lowest, until a prop is found. That
+// changes which spots want one, so the rest of the list is then out of date.
+fn prop_lowest(waiting: [Cell], edit tried: Set<Cell>, edit planner: Planner) {
+  for i, lowest in waiting {
+    if tried.has(lowest) { continue }
     balance = planner.balance
-    low = waiting.partition_point(cell => cell - lowest <= nearness * grid_width)
-    spots = waiting[..low].filter(it => are_near(it, lowest) and balance.is_one_body(it, lowest))
+    is_failing = balance.is_failing(lowest)
+    spots =
+      near_first(waiting[i..]).filter(it => balance.is_one_body(it, lowest) and not tried.has(it))
     best = best_propping(
       spots,
       planner,
-      held => balance.helps(held, spots[0]),
-      is_for_a_margin: not balance.is_failing(spots[0]),
+      held => balance.helps(held, lowest),
+      is_for_a_margin: not is_failing,
     )
     if best is some(propping) {
       is_added = planner.put_up(propping)
 
       // The prop may have gone to a neighbor, and left this spot to fall.
       if not is_added or not planner.balance.is_failing(lowest) { tried.add(lowest) }
-      waiting = untried(planner.balance, tried)
-    } else {
-      // A spot that's failing is worth more trouble, so it still gets a turn of its own.
-      tried.extend(spots.filter(cell => balance.is_failing(lowest) or not balance.is_failing(cell)))
-      left = waiting[..low].filter(cell => not are_near(cell, lowest) or not tried.has(cell))
-      waiting.replace_range(0, low, left)
-      if waiting.is_empty() { waiting = untried(balance, tried) }
+      return
     }
+
+    // A spot that's failing is worth more trouble, so it still gets a turn of its own.
+    tried.extend(spots.filter(it => is_failing or not balance.is_failing(it)))
   }
+}
+
+// The spots within a bay of the first. They're in order from the lowest up, so only the first few
+// need a look.
+fn near_first(spots: [Cell]) -> List<Cell> {
+  first = center_of(spots[0])
+  too_high = spots.partition_point(it => center_of(it).y <= first.y + bay_size)
+  spots[..too_high].filter(it => center_of(it).is_within(bay_size, first))
 }
 
 fn untried(balance: Balance, tried: Set<Cell>) -> List<Cell> {
@@ -45,11 +58,6 @@ fn untried(balance: Balance, tried: Set<Cell>) -> List<Cell> {
   } else {
     overhangs
   }
-}
-
-fn are_near(a: Cell, b: Cell) -> Bool {
-  (across, up) = (a % grid_width - b % grid_width, a / grid_width - b / grid_width)
-  across * across + up * up <= nearness * nearness
 }
 
 // A stretch that sags where no prop can reach it may still be carried from beside it.

@@ -96,9 +96,7 @@ fn restore(edit scaffold: Scaffold, earlier: [Piece]) {
 
     clear_stubs(edit scaffold)
     is_any_late = earlier.any(it => {
-      grip_of(it) is not none
-        and scaffold.accepts(it)
-        and not is_supported(it, scaffold.pieces)
+      grip_of(it) is not none and scaffold.accepts(it) and not is_supported(it, scaffold.pieces)
     })
 
     if scaffold.pieces.size <= size or not is_any_late { return }
