@@ -26,10 +26,6 @@ pub fn Point.new(x: Int, y: Int) -> Point {
 
 pub fn Point.distance_to(self, other: Point) -> F64 { F64(@x - other.x).hypot(F64(@y - other.y)) }
 
-pub fn Point.is_within(self, distance: Int, other: Point) -> Bool {
-  squared(@x - other.x, @y - other.y) <= distance * distance
-}
-
 pub fn Box.around(a: Point, b: Point) -> Box {
   Box { left: min(a.x, b.x), bottom: min(a.y, b.y), right: max(a.x, b.x), top: max(a.y, b.y) }
 }

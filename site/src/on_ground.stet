@@ -3,7 +3,7 @@ import ./balance { Balance }
 import ./geometry { bay_size }
 import ./planner { Planner }
 import ./props { best_propping }
-import ./silhouette { Cell, center_of }
+import ./silhouette { Cell, are_within, center_of }
 
 // Each turn adds a prop or gives up on a spot, so the work always ends.
 pub fn prop_overhangs(edit planner: Planner) {
@@ -46,9 +46,9 @@ fn prop_lowest(waiting: [Cell], edit tried: Set<Cell>, edit planner: Planner) {
 // The spots within a bay of the first. They're in order from the lowest up, so only the first few
 // need a look.
 fn near_first(spots: [Cell]) -> List<Cell> {
-  first = center_of(spots[0])
-  too_high = spots.partition_point(it => center_of(it).y <= first.y + bay_size)
-  spots[..too_high].filter(it => center_of(it).is_within(bay_size, first))
+  ceiling = center_of(spots[0]).y + bay_size
+  low_enough = spots[..spots.partition_point(it => center_of(it).y <= ceiling)]
+  low_enough.filter(it => are_within(bay_size, it, spots[0]))
 }
 
 fn untried(balance: Balance, tried: Set<Cell>) -> List<Cell> {

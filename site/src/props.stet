@@ -73,8 +73,12 @@ pub fn aims_at(spot: Point, routes: Routes) -> List<Aim> {
       foot = Point(x, level * bay_size)
       if foot.x != x or takes_place_of_brace(foot, lean, rise, routes) { continue }
 
-      base: Base =
-        if level == 0 { :ground } else { :top_of(Bay { column: x / bay_size, level: level - 1 }) }
+      base: Base = if level == 0 {
+        :ground
+      } else {
+        :top_of(Bay { column: x / bay_size, level: level - 1 })
+      }
+
       route_cost = if base is :top_of(bay) { routes.cost_to(bay) else continue } else { 0 }
       off_center = (x % bay_size - bay_size / 2).abs()
       cost = route_cost + prop_cost(lean, rise) + off_center / 4

@@ -32,6 +32,12 @@ pub fn center_of(cell: Cell) -> Point {
 
 pub fn is_on_ground(cell: Cell) -> Bool { cell < grid_width }
 
+// Whether the centers of two cells are no more than this far apart.
+pub fn are_within(distance: Int, a: Cell, b: Cell) -> Bool {
+  (across, up) = (a % grid_width - b % grid_width, a / grid_width - b / grid_width)
+  (across * across + up * up) * grain * grain <= distance * distance
+}
+
 // Visits the cells that share a side with this one.
 fn each_neighbor(cell: Cell, visit: fn(Cell)) {
   if cell % grid_width > 0 { visit(cell - 1) }
