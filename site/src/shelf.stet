@@ -36,7 +36,8 @@ pub Shelf is Json
 
 pub fn Shelf.new() -> Shelf { Shelf {} }
 
-pub fn Shelf.put_away(edit self, sheet: Sheet) {
+// Puts a sheet on top, and moves it there if its drawing is on the shelf already.
+pub fn Shelf.put_on_top(edit self, sheet: Sheet) {
   spec others = (old @sheets).filter(other => other.drawing != sheet.drawing)
   claim @sheets == [sheet] + others[..min(others.size, 4)]
 
@@ -51,9 +52,9 @@ pub fn Shelf.put_away(edit self, sheet: Sheet) {
   @sheets.insert(0, sheet)
 }
 
-// Puts a sheet away unless it's there already. If that needs room, the drawing that's open gives up
-// its place, since it's saved anyway.
-pub fn Shelf.keep(edit self, sheet: Sheet, open: Drawing) {
+// Puts a sheet on top only if its drawing isn't on the shelf. If that needs room, the drawing
+// that's open gives up its place, since it's saved anyway.
+pub fn Shelf.put_if_missing(edit self, sheet: Sheet, open: Drawing) {
   spec was_there = (old @sheets).any(it => it.drawing == sheet.drawing)
   claim if was_there { @sheets == old @sheets } else { @sheets.first() == sheet }
 
@@ -66,7 +67,7 @@ pub fn Shelf.keep(edit self, sheet: Sheet, open: Drawing) {
 
   if @sheets.any(it => it.drawing == sheet.drawing) { return }
   if @sheets.size == shelf_size { @sheets.retain(other => other.drawing != open) }
-  @put_away(sheet)
+  @put_on_top(sheet)
 }
 
 // Each sheet has a line to itself, so one that can't be read doesn't take the others with it.
@@ -75,7 +76,7 @@ pub fn Shelf.to_lines(self) -> Text { @sheets.map(sheet => json.encode(sheet)).j
 pub fn Shelf.from_lines(text: Str) -> Shelf? {
   var shelf = Shelf()
   for line in reverse text.lines() {
-    if json.try_decode<Sheet>(line) is some(sheet) { shelf.put_away(sheet) }
+    if json.try_decode<Sheet>(line) is some(sheet) { shelf.put_on_top(sheet) }
   }
 
   shelf

@@ -5,7 +5,7 @@ fn dot_at(x: Int) -> Sheet { Sheet { drawing: drawing_of([(x, 200), (x, 200)]) }
 
 fn shelf_of(dots: [Int]) -> Shelf {
   var shelf = Shelf()
-  for x in dots { shelf.put_away(dot_at(x)) }
+  for x in dots { shelf.put_on_top(dot_at(x)) }
   shelf
 }
 
@@ -17,19 +17,19 @@ test "a sixth sheet pushes out the oldest, and one that's there already only mov
 test "a drawing that's put away again keeps the scaffolding that it had last" {
   propped = Sheet { ..dot_at(1), pieces: [piece(:upright, 32, 0, 32, 32)] }
   var shelf = shelf_of([1, 2])
-  shelf.put_away(propped)
+  shelf.put_on_top(propped)
   expect shelf.sheets == [propped, dot_at(2)]
 }
 
-test "a sheet that's kept takes the open one's place if it needs one, and else the oldest's" {
-  (count, kept, open, expected) = each(
+test "a sheet that's missing takes the open one's place if it needs one, and else the oldest's" {
+  (count, added, open, expected) = each(
     (5, 9, 3, [9, 5, 4, 2, 1]),
     (5, 9, 8, [9, 5, 4, 3, 2]),
     (4, 9, 3, [9, 4, 3, 2, 1]),
     (5, 2, 3, [5, 4, 3, 2, 1]),
   )
   var shelf = shelf_of([1, 2, 3, 4, 5][..count])
-  shelf.keep(dot_at(kept), dot_at(open).drawing)
+  shelf.put_if_missing(dot_at(added), dot_at(open).drawing)
   expect shelf.sheets == expected.map(dot_at)
 }
 
@@ -44,7 +44,7 @@ test "anything is worth keeping but an empty sheet or an unchanged example" {
 
 test "a shelf reads back as it was written" (drawings: List<Drawing>) {
   var shelf = Shelf()
-  for drawing in drawings { shelf.put_away(Sheet { drawing }) }
+  for drawing in drawings { shelf.put_on_top(Sheet { drawing }) }
   expect Shelf.from_lines(shelf.to_lines()) == shelf
 }
 

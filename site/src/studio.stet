@@ -114,7 +114,7 @@ fn replace_with(take plan: Plan, is_picked: Bool = false) {
   replaced = Sheet.of(works.plan)
   adopt(plan, is_picked: is_picked)
   if replaced.drawing != @drawing and is_worth_keeping(replaced.drawing) {
-    @shelved.change(it => it.put_away(replaced))
+    @shelved.change(it => it.put_on_top(replaced))
     retry_save()
   }
 }
@@ -135,7 +135,7 @@ fn step_to(take reached: Version, is_over_pick: Bool = false) {
   (left, opened) = (Sheet.of(works.plan), copy reached.plan.scaffold.drawing)
   show(reached)
   if is_over_pick and is_worth_keeping(left.drawing) {
-    @shelved.change(it => it.keep(left, opened))
+    @shelved.change(it => it.put_if_missing(left, opened))
     retry_save()
   }
 }
