@@ -4,8 +4,8 @@ import widgets/tooltips
 import ./foreman { CrewPanel, Report }
 import ./help { HelpDialog }
 import ./poster { PosterDialog }
+import ./sheets
 import ./stage { Stage }
-import ./studio
 import ./tally_panel { TallyPanel }
 import ./toolbar { Toolbar }
 import ./works
@@ -34,7 +34,7 @@ view Page() {
       <CrewPanel/>
       <button
         class="primary"
-        disabled={studio.drawing.strokes.is_empty()}
+        disabled={sheets.drawing.strokes.is_empty()}
         on.click={@shows_poster = true}
       >
         <Icon name={icons.image}/>"Finished picture"

@@ -6,15 +6,15 @@ import ./drawing { Drawing }
 import ./geometry { site_width }
 import ./parts { shape }
 import ./scenery { margin, picture_top, picture_width }
+import ./sheets
 import ./shelf { Sheet }
 import ./silhouette { Silhouette }
-import ./studio
 
 pub view EarlierSheets() {
-  <menus.Menu class="ghost" disabled={studio.earlier_sheets.is_empty()}>
+  <menus.Menu class="ghost" disabled={sheets.earlier.is_empty()}>
     view label() { <Icon name={icons.history}/>"Earlier sheets" }
-    for i, sheet in studio.earlier_sheets key i {
-      <menus.MenuItem on.click={studio.bring_back(sheet)}>
+    for i, sheet in sheets.earlier key i {
+      <menus.MenuItem on.click={sheets.bring_back(sheet)}>
         <Thumbnail sheet={sheet}/>
         {contents(sheet.drawing)}
       </menus.MenuItem>

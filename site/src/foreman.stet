@@ -1,11 +1,12 @@
 // The report under the picture, and the buttons that boss the crew about.
 import icons { Icon }
+import ./sheets
 import ./studio
 import ./works { Pace }
 
 pub view Report() {
   <div class="footnotes">
-    if studio.is_unreadable {
+    if sheets.is_unreadable {
       <p class="alert warning" role="alert">"The saved drawing couldn't be read."</p>
     }
     <p class="report" role="status">{works.news}</p>

@@ -2,6 +2,7 @@
 import widgets/dialog
 import widgets/shortcuts { Command }
 import ./gesture { Tool }
+import ./sheets
 import ./studio
 
 pub type Shortcut = pick(Tool) | helium | step_back | step_forward | cancel
@@ -21,8 +22,8 @@ pub fn run(shortcut: Shortcut, is_repeat: Bool) {
   match shortcut {
     :pick(tool) => studio.pick_tool(tool)
     :helium => if not is_repeat { studio.switch_helium() }
-    :step_back => studio.step_back()
-    :step_forward => studio.step_forward()
+    :step_back => sheets.step_back()
+    :step_forward => sheets.step_forward()
     :cancel => studio.cancel()
   }
 }

@@ -5,6 +5,7 @@ import ./gesture { Gesture }
 import ./pen
 import ./picture
 import ./scenery { margin, picture_height, picture_top, picture_width }
+import ./sheets
 import ./studio
 import ./works
 
@@ -69,7 +70,7 @@ pub view Stage() {
       if studio.gesture is some(gesture) { <Draft gesture={gesture}/> }
       if @nib is some(at) { <circle class="nib" cx={at.x} cy={-at.y} r="9"/> }
     </svg>
-    if studio.drawing.is_empty() and studio.gesture is none {
+    if sheets.drawing.is_empty() and studio.gesture is none {
       <p class="invitation">
         <strong>"Draw something that could never stand."</strong>
         "A tipping tower, a floating word, a cow on the moon. The crew is on its way."
@@ -107,10 +108,10 @@ view Draft(gesture: Gesture) {
     if gesture is :inking(stroke) { <InkLine stroke={stroke}/> }
     if gesture is :marking(from, to) { <Area box={pen.area_between(from, to)}/> }
     for i in @doomed.strokes {
-      <InkLine class="doomed" stroke={studio.drawing.strokes[i]}/>
+      <InkLine class="doomed" stroke={sheets.drawing.strokes[i]}/>
     }
     for i in @doomed.areas {
-      <Area class="doomed" box={studio.drawing.areas[i]}/>
+      <Area class="doomed" box={sheets.drawing.areas[i]}/>
     }
   </g>
 }

@@ -5,6 +5,7 @@ import ./drawing { Drawing, Ink }
 import ./earlier_sheets { EarlierSheets }
 import ./examples { Example }
 import ./gesture { Tool }
+import ./sheets
 import ./studio
 
 pub view Toolbar() {
@@ -31,8 +32,8 @@ pub view Toolbar() {
         class="ghost icon"
         aria-label="Undo"
         data-tip="Undo"
-        disabled={not studio.can_undo}
-        on.click={studio.step_back()}
+        disabled={not sheets.can_undo}
+        on.click={sheets.step_back()}
       >
         <Icon name={icons.undo_2}/>
       </button>
@@ -40,19 +41,19 @@ pub view Toolbar() {
         class="ghost icon"
         aria-label="Redo"
         data-tip="Redo"
-        disabled={not studio.can_redo}
-        on.click={studio.step_forward()}
+        disabled={not sheets.can_redo}
+        on.click={sheets.step_forward()}
       >
         <Icon name={icons.redo_2}/>
       </button>
       <menus.Menu class="ghost">
         view label() { <Icon name={icons.shapes}/>"Examples" }
         for example in Example.all {
-          <menus.MenuItem on.click={studio.open(example.drawing())}>{example.label}</menus.MenuItem>
+          <menus.MenuItem on.click={sheets.open(example.drawing())}>{example.label}</menus.MenuItem>
         }
       </menus.Menu>
       <EarlierSheets/>
-      <button disabled={studio.drawing.is_empty()} on.click={start_afresh()}>
+      <button disabled={sheets.drawing.is_empty()} on.click={start_afresh()}>
         <Icon name={icons.file}/>"New sheet"
       </button>
     </div>
@@ -60,7 +61,7 @@ pub view Toolbar() {
 }
 
 fn start_afresh() {
-  studio.open(Drawing {})
+  sheets.open(Drawing {})
   studio.pick_tool(:pen)
 }
 
