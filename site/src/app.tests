@@ -2,7 +2,7 @@ import test_tabs { BrowserTab, becomes_true, css, open_blank_tab, open_tab, role
 import ./drawing { Drawing }
 import ./geometry { Box }
 import ./slow_checks/inspector { cut_off_decks, hits }
-import ./test_helpers/page { draw, open_empty, pictured_pieces, says }
+import ./test_helpers/page { draw, open_empty, pictured_pieces, says, site }
 import ./test_helpers/shapes { stroke }
 
 with test_tabs
@@ -17,6 +17,23 @@ test "the page opens on a whale, and a crew comes to prop it up" {
   wait(40s)
   expect tab.count(css("[data-part=prop] .piece")) == 9
   expect tab.count(css(".van")) == 0 and tab.count(css(".load")) == 0
+}
+
+test "the first drawing in README.md goes as it says" {
+  tab = open_tab("/")
+  tab.set_frame_rate(20)
+  tab.click("New sheet")
+  expect says(tab) == "Nothing to prop up yet."
+  while not tab.is_focused(site) { tab.press("tab") }
+  for _ in 0..2 { tab.press("space") }
+  expect says(tab) == "The crew is putting up 42 pieces."
+  wait(30s)
+  expect says(tab) == "It stands! That took 42 pieces, with 1 prop."
+  tab.press("space")
+  for _ in 0..8 { tab.press("right") }
+  tab.press("space")
+  wait(30s)
+  expect says(tab) == "It stands! That took 91 pieces, with 3 props."
 }
 
 test "the picture keeps the rules while someone draws and marks through the work" {
