@@ -17,7 +17,7 @@ fn Shelving.applies(self, left: Drawing, opened: Drawing) -> Bool {
   match self {
     :unshelved => false
 
-    // A pick may only bring other scaffolding for the drawing that's open.
+    // A pick can bring back the very drawing that's open, with other scaffolding.
     :on_top => left != opened and is_worth_keeping(left)
     :if_missing => is_worth_keeping(left)
   }
